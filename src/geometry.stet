@@ -1,0 +1,25 @@
+// Points and directions on the panel. Lengths are in micrometers, x runs right and y runs up.
+
+pub const microns_per_mm = 1000.0
+
+// Half a kilometer each way is as far as the cross product of two differences fits in an Int.
+pub type Coordinate = Int where -500_000_000 <= it <= 500_000_000
+
+// A surveyed point. It's whole numbers, so that whether two center lines cross is decided exactly.
+pub data Point { x: Coordinate, y: Coordinate }
+
+// A place or a direction that was computed.
+pub data Vector { x: F64, y: F64 }
+
+pub fn Point.vector(self) -> Vector { Vector { x: F64(@x), y: F64(@y) } }
+
+// Returns a length in millimeters, to the nearest micrometer.
+pub fn mm_text(microns: F64) -> Text {
+  // Adding zero turns -0 into 0.
+  (microns.round() / microns_per_mm + 0.0).without_exponent()
+}
+
+// Returns the place as a survey would give it.
+pub fn Vector.label(self) -> Text { "{mm_text(@x)},{mm_text(@y)}" }
+
+expect Vector { x: -0.2, y: 12_500.4 }.label() == "0,12.5"

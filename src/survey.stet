@@ -1,0 +1,111 @@
+// Reads a survey file. README.md describes the format.
+import ./geometry { Coordinate, Point, microns_per_mm }
+
+// A length in micrometers.
+pub type Length = Int where 1 <= it <= 500_000_000
+
+const default_border = 1000
+const default_snap = 500
+
+// A center line. A loop's first point is repeated at its end.
+pub data Line { points: List<Point>, width: Length, line_number: Int }
+
+// A crossing whose order is still visible. The strap on top runs from `at` toward `toward`.
+pub data Sighting { at: Point, toward: Point, line_number: Int }
+
+pub data Survey {
+  lines: List<Line>,
+  sightings: List<Sighting>,
+  border: Length,  // the dark edge on each side of a band, which is part of its width
+  snap: Length,    // how close points have to be to count as one
+}
+
+// Something that the survey's author has to mend before anything can be drawn.
+pub data Mistake { line_number: Int, message: Text }
+
+// What's been read so far.
+type Draft {
+  lines: List<Line> = [],
+  sightings: List<Sighting> = [],
+  width: Length? = none,
+  border: Length? = none,
+  snap: Length? = none,
+}
+
+// A mistake on the line that's being read.
+type Unreadable { message: Text }
+
+pub fn parse(text: Str) -> Survey {
+  var draft = Draft {}
+  rows = text.trim_prefix("\u{feff}").lines()
+  for index, row in rows {
+    (content, _) = row.cut('#')
+    draft.read(content.words().list(), index + 1) catch e {
+      fail Mistake { line_number: index + 1, message: e.message }
+    }
+  }
+
+  if draft.lines.is_empty() {
+    fail Mistake { line_number: max(rows.size, 1), message: "the survey has no center lines" }
+  }
+
+  border: Length = draft.border else default_border
+  if draft.lines.first_where(line => line.width <= 2 * border) is some(narrow) {
+    message = "the band has to be wider than its two borders"
+    fail Mistake { line_number: narrow.line_number, message }
+  }
+
+  snap: Length = draft.snap else default_snap
+  Survey { lines: take draft.lines, sightings: take draft.sightings, border, snap }
+}
+
+fn Draft.read(edit self, words: [Str], line_number: Int) {
+  match words {
+    [] => {}
+    ["width", size] => @width = parse_length(size)
+    ["border", size] if @border is none => @border = parse_length(size)
+    ["snap", size] if @snap is none => @snap = parse_length(size)
+    ["border", _] | ["snap", _] => fail Unreadable { message: "{words[0]} is given twice" }
+    ["line", _, _, ..] => @add_line(words[1..].map(parse_point), line_number)
+    ["loop", first, _, _, ..] => {
+      @add_line(words[1..].map(parse_point) + [parse_point(first)], line_number)
+    }
+    ["over", at, "toward", toward] => {
+      @sightings.push(Sighting { at: parse_point(at), toward: parse_point(toward), line_number })
+    }
+    else => fail Unreadable { message: "expected {usage(words[0])}" }
+  }
+}
+
+fn Draft.add_line(edit self, take points: List<Point>, line_number: Int) {
+  width = @width else fail Unreadable { message: "give a width before the first center line" }
+  @lines.push(Line { points, width, line_number })
+}
+
+table usage(keyword: Str) -> Str {
+  "width"  => "width MM"
+  "border" => "border MM"
+  "snap"   => "snap MM"
+  "line"   => "line X,Y X,Y ..."
+  "loop"   => "loop X,Y X,Y X,Y ..."
+  "over"   => "over X,Y toward X,Y"
+  else     => "width, border, snap, line, loop or over"
+}
+
+// Reads millimeters, and rounds them to micrometers.
+fn parse_microns(word: Str) -> Int? { ((try word.to_float()) * microns_per_mm).round().to_int() }
+
+fn parse_length(word: Str) -> Length {
+  if parse_microns(word) is some(microns) and Length.of(microns) is some(length) { return length }
+  fail Unreadable { message: "{word} isn't a length from 0.001 to 500000 mm" }
+}
+
+fn parse_point(word: Str) -> Point {
+  (x, some(y)) = word.cut(',') else fail Unreadable { message: "{word} isn't a point, X,Y" }
+  Point { x: parse_coordinate(x, word), y: parse_coordinate(y, word) }
+}
+
+fn parse_coordinate(number: Str, point: Str) -> Coordinate {
+  if parse_microns(number) is some(microns) and Coordinate.of(microns) is some(x) { return x }
+  fail Unreadable { message: "{point} isn't two numbers from -500000 to 500000 mm" }
+}
