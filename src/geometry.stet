@@ -13,6 +13,18 @@ pub data Vector { x: F64, y: F64 }
 
 pub fn Point.vector(self) -> Vector { Vector { x: F64(@x), y: F64(@y) } }
 
+pub fn Vector.plus(self, other: Vector) -> Vector { Vector { x: @x + other.x, y: @y + other.y } }
+pub fn Vector.minus(self, other: Vector) -> Vector { Vector { x: @x - other.x, y: @y - other.y } }
+pub fn Vector.times(self, factor: F64) -> Vector { Vector { x: @x * factor, y: @y * factor } }
+pub fn Vector.dot(self, other: Vector) -> F64 { @x * other.x + @y * other.y }
+pub fn Vector.length(self) -> F64 { @dot(self).sqrt() }
+pub fn Vector.distance(self, other: Vector) -> F64 { @minus(other).length() }
+
+// Returns the place that's `fraction` of the way to `other`.
+pub fn Vector.toward(self, other: Vector, fraction: F64) -> Vector {
+  @plus(other.minus(self).times(fraction))
+}
+
 // Returns a length in millimeters, to the nearest micrometer.
 pub fn mm_text(microns: F64) -> Text {
   // Adding zero turns -0 into 0.
