@@ -13,6 +13,19 @@ pub data Vector { x: F64, y: F64 }
 
 pub fn Point.vector(self) -> Vector { Vector { x: F64(@x), y: F64(@y) } }
 
+// Positive if `point` is left of the line from `from` to `to`, and zero if it's on it. It's the
+// distance from that line, times the distance between the two.
+pub fn leftness(from: Point, to: Point, point: Point) -> Int {
+  (to.x - from.x) * (point.y - from.y) - (to.y - from.y) * (point.x - from.x)
+}
+
+// Like `leftness`, for how far ahead of `from` the point is.
+pub fn progress(from: Point, to: Point, point: Point) -> Int {
+  (to.x - from.x) * (point.x - from.x) + (to.y - from.y) * (point.y - from.y)
+}
+
+pub fn Point.distance(self, other: Point) -> F64 { @vector().distance(other.vector()) }
+
 pub fn Vector.plus(self, other: Vector) -> Vector { Vector { x: @x + other.x, y: @y + other.y } }
 pub fn Vector.minus(self, other: Vector) -> Vector { Vector { x: @x - other.x, y: @y - other.y } }
 pub fn Vector.times(self, factor: F64) -> Vector { Vector { x: @x * factor, y: @y * factor } }

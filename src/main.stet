@@ -2,6 +2,7 @@
 import cli
 import io
 import system
+import ./network
 import ./survey { Mistake }
 
 // Weaves surveyed center lines into interlaced straps, and draws them at full size.
@@ -22,8 +23,8 @@ fn run(options: Options) {
     fail Failure { exit_code: cannot_start, message: "{e}" }
   }
 
-  surveyed = survey.parse(text)
-  io.write_stdout("{surveyed.lines.size.with_noun("center line", "center lines")}\n") catch e {
+  joined = network.join(survey.parse(text))
+  io.write_stdout("{joined.edges.size.with_noun("segment", "segments")}\n") catch e {
     fail Failure { exit_code: output_lost, message: "{e}" }
   }
 }

@@ -1,0 +1,146 @@
+// Joins the surveyed lines into one network, forgiving the small errors of a survey.
+import graph
+import ./geometry { Point, leftness, progress }
+import ./grid { Capsule, Grid }
+import ./survey { Length, Mistake, Survey }
+
+// A straight piece of a center line, between two different nodes.
+pub data Edge { from: Int, to: Int, width: Length, line_number: Int }
+
+// Two edges may share a node, or cross away from their nodes, but they never touch in another way.
+pub data Network { nodes: List<Point>, edges: List<Edge> }
+
+// Lines that cross at a shallow angle stay within snapping distance for a while. If they share no
+// more than this many times that distance, they're taken to meet at one point.
+const longest_meeting = 10.0
+
+pub fn join(survey: Survey) -> Network {
+  snap = F64(survey.snap)
+  var network = snap_points(survey)
+  network.split_at_nodes(snap)
+  network.shrink_shared_stretches(longest_meeting * snap)
+
+  // Both of those moved edges, which may have landed on other nodes. This moves nothing.
+  network.split_at_nodes(0.0)
+  if network.shared_edges().first() is some((first, second)) {
+    fail network.running_together(first, second)
+  }
+
+  remaining = Set.of(network.edges.map(edge => edge.line_number))
+  if survey.lines.first_where(line => not remaining.has(line.line_number)) is some(lost) {
+    message = "this line is too short to tell from a point. Remove it, or lower snap"
+    fail Mistake { line_number: lost.line_number, message }
+  }
+
+  network
+}
+
+// Moves each point to the nearest earlier node within snapping distance, or makes it a new node.
+fn snap_points(survey: Survey) -> Network {
+  snap = F64(survey.snap)
+  var nodes = List<Point>(), edges = List<Edge>(), grid = Grid.new(8.0 * snap)
+  for line in survey.lines {
+    var previous: Int? = none
+    for point in line.points {
+      var nearby = grid.near(Capsule.around(point.vector(), snap))
+      nearby.retain(id => nodes[id].distance(point) <= snap)
+      node = nearby.min_by(id => nodes[id].distance(point)) else nodes.size
+      if node == nodes.size {
+        nodes.push(point)
+        grid.add(node, Capsule.around(point.vector(), 0.0))
+      }
+
+      if previous is some(from) and from != node {
+        edges.push(Edge { from, to: node, width: line.width, line_number: line.line_number })
+      }
+
+      previous = node
+    }
+  }
+
+  Network { nodes, edges }
+}
+
+fn Network.capsule(self, edge: Edge, reach: F64) -> Capsule {
+  Capsule { from: @nodes[edge.from].vector(), to: @nodes[edge.to].vector(), reach }
+}
+
+// Reroutes each edge through the nodes that are within `tolerance` of it.
+fn Network.split_at_nodes(edit self, tolerance: F64) {
+  grid = Grid.of(@edges.map(edge => @capsule(edge, tolerance)))
+  var is_used = List.filled(@nodes.size, false)
+  for edge in @edges { (is_used[edge.from], is_used[edge.to]) = (true, true) }
+
+  var stops = List.filled(@edges.size, List<Int>())
+  for id, node in @nodes {
+    if not is_used[id] { continue }
+    for index in grid.near(Capsule.around(node.vector(), 0.0)) {
+      edge = @edges[index]
+      if is_beside(@nodes[edge.from], @nodes[edge.to], node, tolerance) { stops[index].push(id) }
+    }
+  }
+
+  var pieces = List<Edge>()
+  for index, edge in @edges {
+    stops[index].sort_by(id => progress(@nodes[edge.from], @nodes[edge.to], @nodes[id]))
+    var from = edge.from
+    for to in stops[index] {
+      pieces.push(Edge { ..edge, from, to })
+      from = to
+    }
+
+    pieces.push(Edge { ..edge, from })
+  }
+
+  @edges = pieces
+}
+
+// Whether the point is strictly between the segment's ends, and within `tolerance` of it.
+fn is_beside(from: Point, to: Point, point: Point, tolerance: F64) -> Bool {
+  0 < progress(from, to, point) < progress(from, to, to)
+    and F64(leftness(from, to, point)).abs() <= tolerance * from.distance(to)
+}
+
+// Returns pairs of edges that join the same two nodes.
+fn Network.shared_edges(self) -> List<(Edge, Edge)> {
+  var first_between = Map<(Int, Int), Int>(), pairs = List<(Edge, Edge)>()
+  for index, edge in @edges {
+    first = first_between.get_or_insert((min(edge.from, edge.to), max(edge.from, edge.to)), index)
+    if first != index { pairs.push((@edges[first], edge)) }
+  }
+
+  pairs
+}
+
+// Shrinks each stretch that two lines share to one of its nodes, if none moves beyond `limit`.
+fn Network.shrink_shared_stretches(edit self, limit: F64) {
+  shared = @shared_edges()
+  var stretches = graph.UnionFind.new()
+  for (edge, _) in shared { _ = stretches.union(edge.from, edge.to) }
+
+  for (first, second) in shared {
+    kept = @nodes[stretches.find(first.from)]
+    if max(kept.distance(@nodes[first.from]), kept.distance(@nodes[first.to])) > limit {
+      fail @running_together(first, second)
+    }
+  }
+
+  for edit edge in @edges {
+    edge.from = stretches.find(edge.from)
+    edge.to = stretches.find(edge.to)
+  }
+
+  @edges.retain(edge => edge.from != edge.to)
+}
+
+fn Network.running_together(self, first: Edge, second: Edge) -> Mistake {
+  middle = @nodes[first.from].vector().toward(@nodes[first.to].vector(), 0.5)
+  other = if first.line_number == second.line_number {
+    "itself"
+  } else {
+    "line {first.line_number}"
+  }
+
+  message = "this center line runs along {other} near {middle.label()}"
+  Mistake { line_number: second.line_number, message }
+}

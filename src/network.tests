@@ -1,0 +1,65 @@
+import ./survey
+
+// Joins center lines that begin on the survey's second line, and lists the edges.
+fn joined(lines: Str) -> Text {
+  network = join(survey.parse("width 10\n{lines}")) catch e {
+    return "{e.line_number}: {e.message}"
+  }
+
+  network.edges
+    .map(edge => [edge.from, edge.to].map(id => network.nodes[id].vector().label()).join(">"))
+    .join(" ")
+}
+
+test "ends that nearly meet are joined, and others aren't" {
+  expect joined("line 0,0 50,0\nline 50.3,0.4 50,50") == "0,0>50,0 50,0>50,50"
+  expect joined("line 0,0 50,0\nline 50.3,0.401 50,50") == "0,0>50,0 50.3,0.401>50,50"
+  expect joined("snap 2\nline 0,0 50,0\nline 51,1 50,50") == "0,0>50,0 50,0>50,50"
+  expect joined("line 0,0 0,0 50,0 50.1,0") == "0,0>50,0"
+}
+
+test "a line is split where others end on it, in order" {
+  expect joined("line 0,0 90,0\nline 60,0.4 60,50\nline 30,0 30,50")
+    == "0,0>30,0 30,0>60,0.4 60,0.4>90,0 60,0.4>60,50 30,0>30,50"
+}
+
+test "two bends that are each on the other's line become one node" {
+  expect joined("line -50,0 0.4,0 50,0\nline 0,-50 0,0.4 0,50")
+    == "-50,0>0.4,0 0.4,0>50,0 0,-50>0.4,0 0.4,0>0,50"
+}
+
+test "lines that run along each other are refused" {
+  expect joined("line 0,0 90,0\nline 30,0.2 60,0")
+    == "3: this center line runs along line 2 near 45,0.1"
+  expect joined("line 0,0 90,0 30,0") == "2: this center line runs along itself near 60,0"
+
+  // Each step is short enough to shrink, but the whole stretch isn't.
+  expect joined("line 0,0 4,0 8,0 12,0\nline 0,0 12,0")
+    == "3: this center line runs along line 2 near 6,0"
+}
+
+test "a line that would vanish is refused" {
+  expect joined("line 0,0 90,0\nline 9,9 9,9.1")
+    == "3: this line is too short to tell from a point. Remove it, or lower snap"
+}
+
+type Near = Int where 0 <= it <= 40
+
+// The points are a quarter of a millimeter apart, so that many of them snap.
+test "no node is left inside an edge" (ends: List<(Near, Near, Near, Near)>) {
+  lines = ends.first_items(5).map(((a, b, c, d)) => {
+    "line {F64(a) / 4.0},{F64(b) / 4.0} {F64(c) / 4.0},{F64(d) / 4.0}"
+  })
+
+  network = join(survey.parse("width 10\n{lines.join("\n")}")) catch _ { return }
+  for edge in network.edges {
+    (from, to) = (network.nodes[edge.from], network.nodes[edge.to])
+    expect from != to
+    for other in network.edges {
+      for node in [network.nodes[other.from], network.nodes[other.to]] {
+        if leftness(from, to, node) != 0 { continue }
+        expect progress(from, to, node) <= 0 or progress(to, from, node) <= 0
+      }
+    }
+  }
+}
