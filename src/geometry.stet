@@ -32,6 +32,7 @@ pub fn Vector.times(self, factor: F64) -> Vector { Vector { x: @x * factor, y: @
 pub fn Vector.dot(self, other: Vector) -> F64 { @x * other.x + @y * other.y }
 pub fn Vector.length(self) -> F64 { @dot(self).sqrt() }
 pub fn Vector.distance(self, other: Vector) -> F64 { @minus(other).length() }
+pub fn Vector.unit(self) -> Vector { @times(1.0 / @length()) }
 
 // Returns the place that's `fraction` of the way to `other`.
 pub fn Vector.toward(self, other: Vector, fraction: F64) -> Vector {

@@ -3,6 +3,7 @@ import cli
 import io
 import system
 import ./network
+import ./straps
 import ./survey { Mistake }
 
 // Weaves surveyed center lines into interlaced straps, and draws them at full size.
@@ -23,8 +24,8 @@ fn run(options: Options) {
     fail Failure { exit_code: cannot_start, message: "{e}" }
   }
 
-  joined = network.join(survey.parse(text))
-  io.write_stdout("{joined.edges.size.with_noun("segment", "segments")}\n") catch e {
+  traced = straps.trace_all(network.join(survey.parse(text)))
+  io.write_stdout("{traced.straps.size.with_noun("strap", "straps")}\n") catch e {
     fail Failure { exit_code: output_lost, message: "{e}" }
   }
 }
