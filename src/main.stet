@@ -2,8 +2,7 @@
 import cli
 import io
 import system
-import ./network
-import ./straps
+import ./pattern { Pattern }
 import ./survey { Mistake }
 
 // Weaves surveyed center lines into interlaced straps, and draws them at full size.
@@ -24,8 +23,8 @@ fn run(options: Options) {
     fail Failure { exit_code: cannot_start, message: "{e}" }
   }
 
-  traced = straps.trace_all(network.join(survey.parse(text)))
-  io.write_stdout("{traced.straps.size.with_noun("strap", "straps")}\n") catch e {
+  traced = Pattern.of(survey.parse(text))
+  io.write_stdout("{traced.crossings.size.with_noun("crossing", "crossings")}\n") catch e {
     fail Failure { exit_code: output_lost, message: "{e}" }
   }
 }

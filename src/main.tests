@@ -8,7 +8,7 @@ fn with_survey(text: Str, scene: fn()) {
 
 test "a survey is read" with scenarios {
   with_survey("width 9\nline 0,0 50,0", () => {
-    expect run_command("in") == CommandResult { stdout: "1 strap\n" }
+    expect run_command("in") == CommandResult { stdout: "0 crossings\n" }
   })
 }
 

@@ -1,0 +1,158 @@
+// Finds where the straps cross, and which crossing follows which along each strap.
+import parallel
+import ./geometry { Point, Vector, leftness }
+import ./grid { Capsule, Grid }
+import ./network
+import ./straps { Leg, Strap }
+import ./survey { Length, Mistake, Survey }
+
+// Which of a crossing's two passages is meant. Both may belong to the same strap.
+pub type Side = first | second
+
+pub fn Side.other(self) -> Side {
+  if self is :first { :second } else { :first }
+}
+
+// One way through a crossing. Its legs are the same unless it has a corner there.
+pub data Passage {
+  arriving: Int,
+  leaving: Int,
+  along: F64,  // how far along the strap it is
+}
+
+pub data Crossing { at: Vector, first: Passage, second: Passage }
+
+pub fn Crossing.passage(self, side: Side) -> Passage {
+  if side is :first { @first } else { @second }
+}
+
+// Names a passage.
+pub data Pass { crossing: Int, side: Side }
+
+// The stretch of a strap from one crossing to the next. It should be on top at just one end.
+pub data Link { from: Pass, to: Pass }
+
+pub data Pattern {
+  straps: List<Strap>,
+  legs: List<Leg>,
+  crossings: List<Crossing>,  // from the top of the panel down, and then from the left
+  links: List<Link>,
+  border: Length,
+}
+
+pub fn Pattern.of(survey: Survey) -> Pattern {
+  tracing = straps.trace_all(network.join(survey))
+  var crossings = crossings_at_nodes(tracing.legs)
+  crossings.append(crossings_between_nodes(tracing.legs))
+  crossings.sort_by(crossing => (-crossing.at.y.round(), crossing.at.x))
+
+  var pattern = Pattern {
+    straps: take tracing.straps,
+    legs: take tracing.legs,
+    crossings,
+    links: [],
+    border: survey.border,
+  }
+
+  pattern.links = pattern.find_links(F64(survey.snap))
+  pattern
+}
+
+pub fn Pattern.passage(self, pass: Pass) -> Passage { @crossings[pass.crossing].passage(pass.side) }
+
+pub fn Pattern.leg_of(self, pass: Pass) -> Leg { @legs[@passage(pass).leaving] }
+
+// The direction in which the strap leaves the crossing, or would if it didn't end there.
+pub fn Pattern.forward(self, pass: Pass) -> Vector { @leg_of(pass).direction() }
+
+// The direction that it came from.
+pub fn Pattern.backward(self, pass: Pass) -> Vector {
+  @legs[@passage(pass).arriving].direction().times(-1.0)
+}
+
+// A node is a crossing if straps visit it twice. One of them may end there.
+fn crossings_at_nodes(legs: [Leg]) -> List<Crossing> {
+  var visits = List<(Point, Passage)>()
+  for id, leg in legs {
+    visits.push(
+      (leg.from, Passage { arriving: leg.previous else id, leaving: id, along: leg.start })
+    )
+    if leg.next is none {
+      visits.push((leg.to, Passage { arriving: id, leaving: id, along: leg.start + leg.length() }))
+    }
+  }
+
+  var first_visits = Map<Point, Passage>(), crossings = List<Crossing>()
+  for (point, passage) in visits {
+    if first_visits.get(point) is some(first) {
+      crossings.push(Crossing { at: point.vector(), first, second: passage })
+    } else {
+      first_visits[point] = passage
+    }
+  }
+
+  crossings
+}
+
+fn crossings_between_nodes(legs: [Leg]) -> List<Crossing> {
+  capsules = legs.map(leg => Capsule { from: leg.from.vector(), to: leg.to.vector(), reach: 0.0 })
+  grid = Grid.of(capsules)
+  found = parallel.filled_by(legs.size, id => {
+    grid.near(capsules[id])
+      .filter_map(other => if id < other { cross(legs, id, other) } else { none })
+  })
+
+  found.flatten()
+}
+
+fn cross(legs: [Leg], first: Int, second: Int) -> Crossing? {
+  (a, b) = (legs[first], legs[second])
+  along_a = try fraction_to_cross(a, b)
+  along_b = try fraction_to_cross(b, a)
+  Crossing {
+    at: a.from.vector().toward(a.to.vector(), along_a),
+    first: Passage { arriving: first, leaving: first, along: a.start + along_a * a.length() },
+    second: Passage { arriving: second, leaving: second, along: b.start + along_b * b.length() },
+  }
+}
+
+// How far along `leg` it crosses the line through `other`, if its ends are on opposite sides.
+fn fraction_to_cross(leg: Leg, other: Leg) -> F64? {
+  before = leftness(other.from, other.to, leg.from)
+  after = leftness(other.from, other.to, leg.to)
+  if before.sign() * after.sign() >= 0 { return none }
+  F64(before) / (F64(before) - F64(after))
+}
+
+fn Pattern.find_links(self, snap: F64) -> List<Link> {
+  var passes_of = List.filled(@straps.size, List<Pass>())
+  for crossing in 0..@crossings.size {
+    for side in Side.all {
+      pass = Pass { crossing, side }
+      passes_of[@leg_of(pass).strap].push(pass)
+    }
+  }
+
+  var links = List<Link>()
+  for id, strap in @straps {
+    edit passes = passes_of[id]
+    passes.sort_by(pass => @passage(pass).along)
+    for index, from in passes {
+      is_last = index + 1 == passes.size
+      if is_last and not strap.is_closed { break }
+      to = passes[if is_last { 0 } else { index + 1 }]
+      length = @passage(to).along - @passage(from).along + if is_last { strap.length } else { 0.0 }
+
+      // With three straps through one point, there's no telling which crossing comes first.
+      if length <= snap {
+        message =
+          "two crossings at {@crossings[from.crossing].at.label()} are too close to tell apart"
+        fail Mistake { line_number: @leg_of(from).line_number, message }
+      }
+
+      links.push(Link { from, to })
+    }
+  }
+
+  links
+}

@@ -1,0 +1,55 @@
+import ./samples { Scribble, pattern_of, pentagram }
+
+fn places(pattern: Pattern) -> Text {
+  pattern.crossings.map(crossing => crossing.at.label()).join(" ")
+}
+
+test "a crossing is found between nodes, at a node, and where a strap ends" {
+  expect places(pattern_of("line 0,0 90,30\nline 30,-20 30,50")) == "30,10"
+  expect places(pattern_of("line 0,0 30,10 90,0\nline 30,-20 30,50")) == "30,10"
+  expect places(pattern_of("line 0,0 90,30\nline 30,10 30,50")) == "30,10"
+  expect places(pattern_of("line 0,0 90,30\nline 30,11 30,50")) == ""
+  expect places(pattern_of("line 0,0 30,10\nline 30,10 30,50")) == ""
+}
+
+test "the largest coordinates are exact" {
+  lines = "line -500000,-500000 500000,500000\nline -500000,500000 500000,-500000"
+  expect places(pattern_of(lines)) == "0,0"
+}
+
+test "links follow the strap, and go all the way round a closed one" {
+  ladder = pattern_of("line 0,0 90,0\nline 70,-9 70,9\nline 20,-9 20,9\nline 45,-9 45,9")
+  expect ladder.links.map(link => (link.from.crossing, link.to.crossing)) == [(0, 1), (1, 2)]
+
+  star = pattern_of(pentagram)
+  expect star.crossings.size == 5 and star.links.size == 10
+  for index, link in star.links { expect link.to == star.links[(index + 1) % 10].from }
+}
+
+test "three straps through one point are refused" {
+  expect pattern_of("line -50,0 50,0\nline 0,-50 0,50\nline -50,-50 50,50.2") fails Mistake {
+    line_number: 2,
+    ..,
+  }
+}
+
+// Solves for the point where two legs' lines meet, and says whether it's inside both.
+fn plainly_cross(a: Leg, b: Leg) -> Bool {
+  (ax, ay) = (a.to.x - a.from.x, a.to.y - a.from.y)
+  (bx, by) = (b.to.x - b.from.x, b.to.y - b.from.y)
+  (dx, dy) = (b.from.x - a.from.x, b.from.y - a.from.y)
+  divisor = ax * by - ay * bx
+  [dx * by - dy * bx, dx * ay - dy * ax].all(n => 0 < n * divisor.sign() < divisor.abs())
+}
+
+test "it finds as many crossings as trying every pair does" (scribble: Scribble) {
+  pattern = pattern_of(scribble.text()) catch _ { return }
+  var between_nodes = 0, arms = Map<Point, Int>()
+  for index, leg in pattern.legs {
+    between_nodes += pattern.legs[..index].count(other => plainly_cross(leg, other))
+    arms.increment(leg.from)
+    arms.increment(leg.to)
+  }
+
+  expect pattern.crossings.size == between_nodes + arms.count((_, count) => count >= 3)
+}
