@@ -30,9 +30,13 @@ pub fn Vector.plus(self, other: Vector) -> Vector { Vector { x: @x + other.x, y:
 pub fn Vector.minus(self, other: Vector) -> Vector { Vector { x: @x - other.x, y: @y - other.y } }
 pub fn Vector.times(self, factor: F64) -> Vector { Vector { x: @x * factor, y: @y * factor } }
 pub fn Vector.dot(self, other: Vector) -> F64 { @x * other.x + @y * other.y }
+pub fn Vector.cross(self, other: Vector) -> F64 { @x * other.y - @y * other.x }
 pub fn Vector.length(self) -> F64 { @dot(self).sqrt() }
 pub fn Vector.distance(self, other: Vector) -> F64 { @minus(other).length() }
 pub fn Vector.unit(self) -> Vector { @times(1.0 / @length()) }
+
+// Returns an angle from 0 to pi, whichever way it turns.
+pub fn Vector.angle_to(self, other: Vector) -> F64 { @cross(other).abs().atan2(@dot(other)) }
 
 // Returns the place that's `fraction` of the way to `other`.
 pub fn Vector.toward(self, other: Vector, fraction: F64) -> Vector {
