@@ -2,12 +2,16 @@
 import cli
 import io
 import system
+import ./evidence
 import ./pattern { Pattern }
+import ./report
 import ./survey { Mistake }
+import ./weave
 
 // Weaves surveyed center lines into interlaced straps, and draws them at full size.
 data Options {
   survey: cli.File,  // the center lines, widths and visible crossings
+  list: Bool,        // also list every strap and crossing
 }
 
 Options is cli.Cli { survey as "SURVEY" }
@@ -23,10 +27,13 @@ fn run(options: Options) {
     fail Failure { exit_code: cannot_start, message: "{e}" }
   }
 
-  traced = Pattern.of(survey.parse(text))
-  io.write_stdout("{traced.crossings.size.with_noun("crossing", "crossings")}\n") catch e {
-    fail Failure { exit_code: output_lost, message: "{e}" }
-  }
+  surveyed = survey.parse(text)
+  pattern = Pattern.of(surveyed)
+  woven = weave.solve(evidence.surveyed_tops(pattern, surveyed.sightings), pattern.links)
+
+  var findings = report.summary(pattern, woven)
+  if options.list { findings.add(report.listing(pattern, woven)) }
+  io.write_stdout(findings) catch e { fail Failure { exit_code: output_lost, message: "{e}" } }
 }
 
 fn complain(exit_code: u8, message: Str) -> u8 {

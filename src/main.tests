@@ -6,9 +6,49 @@ fn with_survey(text: Str, scene: fn()) {
   scenarios.run(main, autostart: false, files: [("in", text)], scene)
 }
 
-test "a survey is read" with scenarios {
-  with_survey("width 9\nline 0,0 50,0", () => {
-    expect run_command("in") == CommandResult { stdout: "0 crossings\n" }
+const ladder = """
+  width 10
+  line 0,0 90,0
+  line 20,-30 20,30
+  line 45,-30 45,30
+  line 70,-30 70,30
+  over 20,0 toward 0,0
+  """
+
+test "the listing has every strap and crossing" with scenarios {
+  with_survey(ladder, () => {
+    stdout = """
+      4 straps: 0 closed, 4 with ends
+      3 crossings: 1 surveyed, 2 inferred, 0 guessed
+      0 conflicts
+      strap 1: 90 mm, from 0,0 to 90,0
+      strap 2: 60 mm, from 20,-30 to 20,30
+      strap 3: 60 mm, from 45,-30 to 45,30
+      strap 4: 60 mm, from 70,-30 to 70,30
+      over 20,0 toward 30,0  # surveyed: strap 1 over 2
+      over 45,0 toward 45,10  # inferred: strap 3 over 1
+      over 70,0 toward 80,0  # inferred: strap 1 over 4
+      """
+    expect run_command("in --list") == CommandResult { stdout: "{stdout}\n" }
+  })
+}
+
+test "evidence that doesn't alternate is kept, and listed" with scenarios {
+  with_survey("{ladder}\nover 45,0 toward 0,0", () => {
+    stdout = """
+      4 straps: 0 closed, 4 with ends
+      3 crossings: 2 surveyed, 1 inferred, 0 guessed
+      1 conflict
+        strap 1 is over at both 20,0 (surveyed) and 45,0 (surveyed)
+      """
+    expect run_command("in") == CommandResult { stdout: "{stdout}\n" }
+  })
+}
+
+test "a loop with one crossing can't alternate" with scenarios {
+  with_survey("width 10\nloop 0,0 90,0 0,90\nline 40,-20 40,20", () => {
+    expect run_command("in").stdout
+      .ends_with("1 conflict\n  strap 2 is closed, and its only crossing is 40,0 (guessed)\n")
   })
 }
 

@@ -1,0 +1,54 @@
+// Puts what was worked out into words.
+import ./geometry { mm_text }
+import ./pattern { Link, Pass, Pattern }
+import ./weave { Basis, Weave }
+
+pub fn summary(pattern: Pattern, weave: Weave) -> Text {
+  closed = pattern.straps.count(strap => strap.is_closed)
+  counts = Basis.all.map(basis => "{weave.bases.count(each => each == basis)} {basis.name}")
+  var text = "{pattern.straps.size.with_noun("strap", "straps")}: "
+  text.add("{closed} closed, {pattern.straps.size - closed} with ends\n")
+  text.add("{pattern.crossings.size.with_noun("crossing", "crossings")}: {counts.join(", ")}\n")
+  text.add("{weave.conflicts.size.with_noun("conflict", "conflicts")}\n")
+  for id in weave.conflicts {
+    text.add("  {conflict(pattern, weave, pattern.links[id])}\n")
+  }
+
+  text
+}
+
+fn conflict(pattern: Pattern, weave: Weave, link: Link) -> Text {
+  strap = "strap {pattern.leg_of(link.from).strap + 1}"
+  from = crossing_name(pattern, weave, link.from.crossing)
+  if link.from == link.to { return "{strap} is closed, and its only crossing is {from}" }
+
+  level = if weave.is_over(link.from) { "over" } else { "under" }
+  "{strap} is {level} at both {from} and {crossing_name(pattern, weave, link.to.crossing)}"
+}
+
+fn crossing_name(pattern: Pattern, weave: Weave, crossing: Int) -> Text {
+  "{pattern.crossings[crossing].at.label()} ({weave.bases[crossing].name})"
+}
+
+// Lists every strap, and then every crossing as a survey would give it.
+pub fn listing(pattern: Pattern, weave: Weave) -> Text {
+  var text = ""
+  for id, strap in pattern.straps {
+    start = pattern.legs[strap.first_leg].from.vector().label()
+    end = pattern.legs[strap.last_leg].to.vector().label()
+    course = if strap.is_closed { "closed, through {start}" } else { "from {start} to {end}" }
+    text.add("strap {id + 1}: {mm_text(strap.length)} mm, {course}\n")
+  }
+
+  for crossing, side in weave.tops {
+    at = pattern.crossings[crossing].at
+    top = Pass { crossing, side }
+    upper = pattern.leg_of(top)
+    lower = pattern.leg_of(Pass { crossing, side: side.other() })
+    toward = at.plus(pattern.forward(top).times(F64(upper.width)))
+    text.add("over {at.label()} toward {toward.label()}  ")
+    text.add("# {weave.bases[crossing].name}: strap {upper.strap + 1} over {lower.strap + 1}\n")
+  }
+
+  text
+}
