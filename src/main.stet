@@ -6,7 +6,7 @@ import ./evidence
 import ./pattern { Pattern }
 import ./report
 import ./survey { Mistake }
-import ./weave
+import ./weaver
 
 // Weaves surveyed center lines into interlaced straps, and draws them at full size.
 data Options {
@@ -29,7 +29,7 @@ fn run(options: Options) {
 
   surveyed = survey.parse(text)
   pattern = Pattern.of(surveyed)
-  woven = weave.solve(evidence.surveyed_tops(pattern, surveyed.sightings), pattern.links)
+  woven = weaver.weave_pattern(pattern, evidence.surveyed_tops(pattern, surveyed.sightings))
 
   var findings = report.summary(pattern, woven)
   if options.list { findings.add(report.listing(pattern, woven)) }

@@ -1,6 +1,6 @@
 // Surveys that several modules' tests use.
 import random
-import ./pattern { Pattern }
+import ./pattern { Link, Pass, Pattern, Side }
 import ./survey
 
 pub const pentagram = "loop 0,100 59,-81 -95,31 95,31 -59,-81"
@@ -38,4 +38,37 @@ test "most scribbles are accepted" {
   }
 
   expect accepted >= 12
+}
+
+// Straight straps 30 mm apart, `count` in each direction. They cross at 0,0 and up and to the
+// right.
+pub fn basket(count: Int) -> Text {
+  end = count * 30 - 10
+  List
+    .filled_by(count, i => "line -20,{i * 30} {end},{i * 30}\nline {i * 30},-20 {i * 30},{end}\n")
+    .join("")
+}
+
+pub fn unseen(count: Size) -> List<Side?> { List<Side?>.filled(count, none) }
+
+// Small puzzles, which need not be drawable, and every way of weaving them.
+const few = 5
+pub type Few = Int where 0 <= it < few
+pub data Puzzle { seen: [Side?; few], ends: List<(Few, Side, Few, Side)> }
+
+pub fn Puzzle.links(self) -> List<Link> {
+  @ends.first_items(9).map(((a, a_side, b, b_side)) => {
+    Link { from: Pass { crossing: a, side: a_side }, to: Pass { crossing: b, side: b_side } }
+  })
+}
+
+pub fn alternates(tops: [Side], link: Link) -> Bool {
+  [link.from, link.to].count(pass => tops[pass.crossing] == pass.side) == 1
+}
+
+// Every choice of tops that keeps what was seen.
+pub fn all_weaves(seen: [Side?]) -> List<List<Side>> {
+  List.filled_by(1 << seen.size, bits => {
+    List.filled_by(seen.size, crossing => seen[crossing] else Side.all[(bits >> crossing) & 1])
+  })
 }

@@ -21,8 +21,9 @@ spec fn repeats(tops: [Side], link: Link) -> Bool {
   (tops[link.from.crossing] == link.from.side) == (tops[link.to.crossing] == link.to.side)
 }
 
-// `seen` has, for each crossing, the side that was seen on top.
-pub fn solve(seen: [Side?], links: [Link]) -> Weave {
+// `seen` has, for each crossing, the side that was seen on top. The links in `yielding` only
+// alternate where the others let them. A bad choice of those costs conflicts, and nothing else.
+pub fn solve(seen: [Side?], links: [Link], yielding: Set<Int> = Set()) -> Weave {
   claim result.tops.size == seen.size and result.bases.size == seen.size
 
   // A surveyed crossing is never reversed.
@@ -44,8 +45,11 @@ pub fn solve(seen: [Side?], links: [Link]) -> Weave {
     if top is some(side) { parities.relate(known, crossing, side is :second) }
   }
 
-  for link in links {
-    parities.relate(link.from.crossing, link.to.crossing, needs_other_side(link))
+  for yields in [false, true] {
+    for id, link in links {
+      if yielding.has(id) != yields { continue }
+      parities.relate(link.from.crossing, link.to.crossing, needs_other_side(link))
+    }
   }
 
   reference = parities.standing(known)

@@ -1,6 +1,4 @@
-import ./samples { pattern_of, pentagram }
-
-fn unseen(count: Size) -> List<Side?> { List<Side?>.filled(count, none) }
+import ./samples { Puzzle, all_weaves, alternates, pattern_of, pentagram, unseen }
 
 test "one surveyed crossing settles a whole star, either way round" {
   star = pattern_of(pentagram)
@@ -22,31 +20,9 @@ test "straps that aren't woven with any evidence alternate, but are only guessed
   expect weave.bases == [:surveyed, :guessed, :guessed, :guessed, :guessed, :guessed]
 }
 
-// Small puzzles, which need not be drawable, and every way of weaving them.
-const few = 5
-type Few = Int where 0 <= it < few
-data Puzzle { seen: [Side?; few], ends: List<(Few, Side, Few, Side)> }
-
-fn Puzzle.links(self) -> List<Link> {
-  @ends.first_items(9).map(((a, a_side, b, b_side)) => {
-    Link { from: Pass { crossing: a, side: a_side }, to: Pass { crossing: b, side: b_side } }
-  })
-}
-
-fn alternates(tops: [Side], link: Link) -> Bool {
-  [link.from, link.to].count(pass => tops[pass.crossing] == pass.side) == 1
-}
-
-// Every choice of tops that keeps what was seen.
-fn all_weaves(seen: [Side?]) -> List<List<Side>> {
-  List.filled_by(1 << seen.size, bits => {
-    List.filled_by(seen.size, crossing => seen[crossing] else Side.all[(bits >> crossing) & 1])
-  })
-}
-
-test "no conflict could be mended without making a new one" (puzzle: Puzzle) {
+test "no conflict could be mended without making a new one" (puzzle: Puzzle, yielding: List<u8>) {
   links = puzzle.links()
-  weave = solve(puzzle.seen, links)
+  weave = solve(puzzle.seen, links, Set.of(yielding.map(id => Int(id) % 9)))
   kept = links.filter(link => alternates(weave.tops, link))
   expect weave.conflicts.size == links.size - kept.size
   for tops in all_weaves(puzzle.seen) {

@@ -1,0 +1,38 @@
+// Chooses where the conflicts fall, so that there are few of them. Spreading outward from the
+// evidence would turn one odd crossing into a fault that runs across the whole panel.
+import graph
+import ./pattern { Link, Pattern, Side }
+import ./weave { Weave }
+
+pub fn weave_pattern(pattern: Pattern, seen: [Side?]) -> Weave {
+  draft = weave.solve(seen.map(_ => none), pattern.links)
+  fit_evidence(draft, seen, pattern.links)
+}
+
+// The draft ignores the evidence. Some surveyed crossings agree with it, and the rest lie in
+// regions that have to be reversed. Each link that leaves such a region is a conflict, so the best
+// regions are a minimum cut between the two groups.
+fn fit_evidence(draft: Weave, seen: [Side?], links: [Link]) -> Weave {
+  (agreeing, disagreeing) = (seen.size, seen.size + 1)
+  var edges = links.map(link => (link.from.crossing, link.to.crossing))
+  var capacities = List.filled(links.size, u32(1))
+  for id in draft.conflicts { capacities[id] = 0 }
+
+  for crossing, top in seen {
+    side = top else continue
+    edges.push((crossing, if side == draft.tops[crossing] { agreeing } else { disagreeing }))
+    capacities.push(u32.max_value())
+  }
+
+  network = graph.Network.undirected(seen.size + 2, edges) else panic("links join real crossings")
+  stays = network.max_flow(agreeing, disagreeing, capacities).is_source_side
+
+  var yielding = Set<Int>()
+  for id, link in links {
+    was_conflict = capacities[id] == 0
+    is_cut = stays[link.from.crossing] != stays[link.to.crossing]
+    if was_conflict != is_cut { yielding.add(id) }
+  }
+
+  weave.solve(seen, links, yielding)
+}
