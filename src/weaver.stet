@@ -1,11 +1,18 @@
 // Chooses where the conflicts fall, so that there are few of them. Spreading outward from the
 // evidence would turn one odd crossing into a fault that runs across the whole panel.
 import graph
+import ./openings
 import ./pattern { Link, Pattern, Side }
 import ./weave { Weave }
 
 pub fn weave_pattern(pattern: Pattern, seen: [Side?]) -> Weave {
-  draft = weave.solve(seen.map(_ => none), pattern.links)
+  nothing_seen: List<Side?> = seen.map(_ => none)
+  var draft = weave.solve(nothing_seen, pattern.links)
+  if not draft.conflicts.is_empty() {
+    yielding = openings.links_to_yield(pattern, draft.conflicts)
+    draft = weave.solve(nothing_seen, pattern.links, yielding)
+  }
+
   fit_evidence(draft, seen, pattern.links)
 }
 

@@ -1,4 +1,4 @@
-import ./samples { Puzzle, all_weaves, alternates, basket, pattern_of, unseen }
+import ./samples { Puzzle, Scribble, all_weaves, alternates, basket, pattern_of, unseen }
 
 fn fewest_conflicts(seen: [Side?], links: [Link]) -> Int {
   counts = all_weaves(seen).map(tops => links.count(link => not alternates(tops, link)))
@@ -29,4 +29,30 @@ test "one odd crossing among the evidence costs only its own four links" {
   woven = weave_pattern(pattern, seen)
   expect woven.conflicts.size == 4
   for crossing, top in woven.tops { expect (top == plain.tops[crossing]) == (crossing != 77) }
+}
+
+// The basket of 12, with the level strap at this height lost between two places.
+fn torn(lines: Str, height: Int, from: Int, to: Int) -> Text {
+  remains = "line -20,{height} {from},{height}\nline {to},{height} 350,{height}"
+  lines.replace("line -20,{height} 350,{height}", remains)
+}
+
+test "a lost stretch of strap costs a conflict on each strap that it crossed, and no more" {
+  lost_crossings = each(1..4)
+  pattern = pattern_of(torn(basket(12), 150, 135, 135 + 30 * lost_crossings))
+  woven = weave_pattern(pattern, unseen(pattern.crossings.size))
+  expect woven.conflicts.size == lost_crossings
+}
+
+test "each of several losses is mended close by" {
+  pattern = pattern_of(torn(torn(basket(12), 240, 75, 135), 90, 225, 255))
+  woven = weave_pattern(pattern, unseen(pattern.crossings.size))
+  expect woven.conflicts.size == 3
+}
+
+test "a pattern with only two loose ends gets the fewest conflicts" (scribble: Scribble) {
+  pattern = pattern_of(scribble.text()) catch _ { return }
+  if pattern.crossings.size > 8 or pattern.straps.count(strap => not strap.is_closed) > 1 { return }
+  seen = unseen(pattern.crossings.size)
+  expect weave_pattern(pattern, seen).conflicts.size == fewest_conflicts(seen, pattern.links)
 }
