@@ -35,6 +35,9 @@ pub fn Vector.length(self) -> F64 { @dot(self).sqrt() }
 pub fn Vector.distance(self, other: Vector) -> F64 { @minus(other).length() }
 pub fn Vector.unit(self) -> Vector { @times(1.0 / @length()) }
 
+// Returns it turned a quarter turn counterclockwise.
+pub fn Vector.left(self) -> Vector { Vector { x: -@y, y: @x } }
+
 // Returns an angle from 0 to pi, whichever way it turns.
 pub fn Vector.angle_to(self, other: Vector) -> F64 { @cross(other).abs().atan2(@dot(other)) }
 

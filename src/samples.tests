@@ -1,6 +1,8 @@
 // Surveys that several modules' tests use.
 import random
+import ./geometry { Vector }
 import ./pattern { Link, Pass, Pattern, Side }
+import ./polygon { Polygon }
 import ./survey
 
 pub const pentagram = "loop 0,100 59,-81 -95,31 95,31 -59,-81"
@@ -70,5 +72,18 @@ pub fn alternates(tops: [Side], link: Link) -> Bool {
 pub fn all_weaves(seen: [Side?]) -> List<List<Side>> {
   List.filled_by(1 << seen.size, bits => {
     List.filled_by(seen.size, crossing => seen[crossing] else Side.all[(bits >> crossing) & 1])
+  })
+}
+
+pub fn mm(x: F64, y: F64) -> Vector { Vector { x: x * 1000.0, y: y * 1000.0 } }
+
+pub fn is_inside(place: Vector, polygons: [Polygon]) -> Bool {
+  polygons.any(polygon => {
+    var is_left_of_all = true
+    polygon.for_each_side((from, to) => {
+      if to.minus(from).cross(place.minus(from)) < 0.0 { is_left_of_all = false }
+    })
+
+    is_left_of_all
   })
 }
