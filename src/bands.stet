@@ -1,5 +1,6 @@
 // Widens each leg into a piece of band, with a miter where it turns into the next.
 import ./geometry { Vector, leftness }
+import ./grid { Capsule }
 import ./pattern { Pattern }
 import ./polygon { Polygon }
 import ./straps { Leg }
@@ -32,6 +33,19 @@ pub fn Band.of(pattern: Pattern, leg: Leg) -> Band {
   }
 
   band
+}
+
+// Returns a capsule that holds the leg's band.
+pub fn Band.capsule(self, leg: Leg) -> Capsule {
+  (from, to) = (leg.from.vector(), leg.to.vector())
+  var reach = 0.0
+  for polygon in @outline {
+    for corner in polygon.corners {
+      reach = max(reach, min(corner.distance(from), corner.distance(to)))
+    }
+  }
+
+  Capsule { from, to, reach }
 }
 
 // How far the outline and the face go past one end of a leg. The border runs across a strap's end,

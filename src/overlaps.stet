@@ -1,0 +1,150 @@
+// Sorts out why each two pieces of band overlap. Pieces of one strap that only meet around a corner
+// are merged. Any other pair belongs to an overlap, which reaches as far along the two straps as
+// they stay on top of each other. That's the local mask: one strap hides the other there, and the
+// order anywhere else makes no difference.
+import parallel
+import ./bands { Band }
+import ./geometry { Vector }
+import ./grid { Capsule, Grid }
+import ./pattern { Pattern, Side }
+import ./polygon { Polygon }
+
+// In each of an overlap's pairs, the leg from one of the straps is called the leader.
+pub type Contact = merged | layered(overlap: Int, leader: Int)
+
+// A crossing in an overlap, and which of its sides leads.
+pub data Anchor { crossing: Int, at: Vector, leading: Side }
+
+// Nearly always there's one anchor. There are more if the straps cross back before their bands have
+// parted, and none if the bands overlap but the center lines don't cross.
+pub data Overlap { anchors: List<Anchor> }
+
+pub type Overlaps {
+  contacts: Map<(Int, Int), Contact>,
+  pub readonly all: List<Overlap>,
+  pub readonly strays: List<Stray>,
+}
+
+// A place where two straps overlap by more than a border, with no crossing to put them in order.
+pub data Stray { at: Vector, upper: Int, lower: Int }
+
+pub fn Overlaps.contact(self, a: Int, b: Int) -> Contact? { @contacts.get(unordered(a, b)) }
+
+fn unordered(a: Int, b: Int) -> (Int, Int) { (min(a, b), max(a, b)) }
+
+// What the search reads.
+type Layout {
+  pattern: read Pattern,
+  bands: [Band],
+  joints: List<List<Polygon>>,                  // what each leg shares with the next
+  crossing_pairs: Map<(Int, Int), (Int, Int)>,  // for two legs, their crossing and its first leg
+}
+
+pub fn Overlaps.of(pattern: Pattern, bands: [Band]) -> Overlaps {
+  joints = parallel.filled_by(bands.size, leg => {
+    next = pattern.legs[leg].next else return []
+    intersections(bands[leg].outline, bands[next].outline)
+  })
+
+  layout = Layout { pattern, bands, joints, crossing_pairs: crossing_pairs(pattern) }
+  var overlaps = Overlaps { contacts: Map(), all: [], strays: [] }
+  for id, leg in pattern.legs {
+    if leg.next is some(next) { _ = overlaps.spread(layout, id, next, none) }
+  }
+
+  for (a, b), _ in layout.crossing_pairs { overlaps.add_overlap(layout, a, b) }
+  for (a, b) in touching_pairs(pattern, bands, overlaps) { overlaps.add_overlap(layout, a, b) }
+  overlaps
+}
+
+fn crossing_pairs(pattern: Pattern) -> Map<(Int, Int), (Int, Int)> {
+  var pairs = Map<(Int, Int), (Int, Int)>()
+  for id, crossing in pattern.crossings {
+    for a in [crossing.first.arriving, crossing.first.leaving] {
+      for b in [crossing.second.arriving, crossing.second.leaving] {
+        pairs[unordered(a, b)] = (id, a)
+      }
+    }
+  }
+
+  pairs
+}
+
+fn Overlaps.add_overlap(edit self, layout: Layout, a: Int, b: Int) {
+  pairs = @spread(layout, a, b, @all.size)
+  if pairs.is_empty() { return }
+
+  var anchors = List<Anchor>()
+  for (leader, other) in pairs {
+    (crossing, first_leg) = layout.crossing_pairs.get(unordered(leader, other)) else continue
+    leading: Side = if first_leg == leader { :first } else { :second }
+    anchors.push_unique(Anchor { crossing, at: layout.pattern.crossings[crossing].at, leading })
+  }
+
+  if anchors.is_empty() and find_stray(layout, pairs) is some(stray) { @strays.push(stray) }
+  @all.push(Overlap { anchors })
+}
+
+// Claims the pair for the overlap, or merges it if that's none, and so on along both straps for as
+// long as their joints touch the other band. Returns the pairs that it claimed, leader first.
+fn Overlaps.spread(edit self, layout: Layout, a: Int, b: Int, overlap: Int?) -> List<(Int, Int)> {
+  var claimed = List<(Int, Int)>(), waiting: List<(Int, Int)> = [(a, b)]
+  while waiting.pop() is some((leader, other)) {
+    pair = unordered(leader, other)
+    if leader == other or @contacts.has(pair) { continue }
+    if overlap is none and layout.crossing_pairs.has(pair) { continue }
+
+    @contacts[pair] = if overlap is some(id) {
+      :layered(overlap: id, leader: leader)
+    } else {
+      :merged
+    }
+
+    claimed.push((leader, other))
+    layout.for_each_step(leader, other, step => waiting.push((step, other)))
+    layout.for_each_step(other, leader, step => waiting.push((leader, step)))
+  }
+
+  claimed
+}
+
+// Visits the leg's neighbors whose joints with it touch the other leg's band.
+fn Layout.for_each_step(self, leg: Int, other: Int, visit: fn(Int)) {
+  outline = @bands[other].outline
+  if @pattern.legs[leg].next is some(next) and touch(@joints[leg], outline) { visit(next) }
+  if @pattern.legs[leg].previous is some(previous) and touch(@joints[previous], outline) {
+    visit(previous)
+  }
+}
+
+fn find_stray(layout: Layout, pairs: [(Int, Int)]) -> Stray? {
+  for (upper, lower) in pairs {
+    hidden = intersections(layout.bands[upper].outline, layout.bands[lower].face)
+    if hidden.first() is some(part) { return Stray { at: part.middle(), upper, lower } }
+  }
+
+  none
+}
+
+// Returns the pairs of legs whose bands touch, apart from those that are already known.
+fn touching_pairs(pattern: Pattern, bands: [Band], known: Overlaps) -> List<(Int, Int)> {
+  capsules = List.filled_by(bands.size, id => bands[id].capsule(pattern.legs[id]))
+  grid = Grid.of(capsules)
+  found = parallel.filled_by(bands.size, a => {
+    var others = grid.near(capsules[a])
+    others.retain(
+      b => a < b and known.contact(a, b) is none and touch(bands[a].outline, bands[b].outline)
+    )
+    others.map(b => (a, b))
+  })
+
+  found.flatten()
+}
+
+fn touch(these: [Polygon], those: [Polygon]) -> Bool {
+  these.any(one => those.any(other => one.touches(other)))
+}
+
+fn intersections(these: [Polygon], those: [Polygon]) -> List<Polygon> {
+  these.flat_map(one => those.filter_map(other => one.intersection(other)))
+}

@@ -1,0 +1,59 @@
+import ./samples { Scribble, pattern_of, pentagram }
+
+fn overlaps_of(lines: Str) -> Overlaps {
+  pattern = pattern_of(lines)
+  Overlaps.of(pattern, pattern.legs.map(leg => Band.of(pattern, leg)))
+}
+
+fn anchor_counts(lines: Str) -> List<Int> {
+  overlaps_of(lines).all.map(overlap => overlap.anchors.size)
+}
+
+test "each crossing of a star has its own overlap" {
+  expect anchor_counts(pentagram) == [1, 1, 1, 1, 1]
+}
+
+test "an overlap goes on past the legs that cross" {
+  overlaps = overlaps_of("line -50,0 -2,0 2,0 4,0 50,0\nline 0,-50 0,50")
+  expect overlaps.all.size == 1
+  for leg in 0..4 {
+    expect overlaps.contact(leg, 4) == :layered(overlap: 0, leader: leg)
+  }
+}
+
+test "straps that cross back share an overlap only if their bands don't part" {
+  expect anchor_counts("line -90,0 90,0\nline -60,-40 0,40 60,-40") == [1, 1]
+  expect anchor_counts("line -90,0 90,0\nline -60,-40 0,6 60,-40") == [2]
+}
+
+test "short legs around a corner are merged" {
+  overlaps = overlaps_of("line -50,0 0,0 0,2 0,4 0,50")
+  expect overlaps.all.is_empty() and overlaps.contact(0, 3) == :merged
+}
+
+test "a strap that stops short of another's center line is a stray" {
+  strays = overlaps_of("line -50,0 50,0\nline 0,2 0,50").strays
+  expect strays.map(stray => (stray.at.label(), stray.upper, stray.lower)) == [("0,4", 0, 1)]
+
+  // Bands that lie side by side only share their borders.
+  expect overlaps_of("line -50,0 50,0\nline -50,9.5 50,9.5").strays.is_empty()
+}
+
+test "every two bands that touch have a contact, and every crossing has an anchor" (
+  scribble: Scribble,
+) {
+  pattern = pattern_of(scribble.text()) catch _ { return }
+  bands = pattern.legs.map(leg => Band.of(pattern, leg))
+  overlaps = Overlaps.of(pattern, bands)
+  for a, band in bands {
+    for b in 0..a {
+      contact = overlaps.contact(a, b)
+      if touch(band.outline, bands[b].outline) { expect contact is not none }
+      if contact == :merged { expect pattern.legs[a].strap == pattern.legs[b].strap }
+    }
+  }
+
+  anchored =
+    Set.of(overlaps.all.flat_map(overlap => overlap.anchors.map(anchor => anchor.crossing)))
+  expect anchored.size == pattern.crossings.size
+}
