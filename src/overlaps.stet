@@ -13,7 +13,7 @@ import ./polygon { Polygon }
 pub type Contact = merged | layered(overlap: Int, leader: Int)
 
 // A crossing in an overlap, and which of its sides leads.
-pub data Anchor { crossing: Int, at: Vector, leading: Side }
+pub data Anchor { crossing: Int, leading: Side }
 
 // Nearly always there's one anchor. There are more if the straps cross back before their bands have
 // parted, and none if the bands overlap but the center lines don't cross.
@@ -78,7 +78,7 @@ fn Overlaps.add_overlap(edit self, layout: Layout, a: Int, b: Int) {
   for (leader, other) in pairs {
     (crossing, first_leg) = layout.crossing_pairs.get(unordered(leader, other)) else continue
     leading: Side = if first_leg == leader { :first } else { :second }
-    anchors.push_unique(Anchor { crossing, at: layout.pattern.crossings[crossing].at, leading })
+    anchors.push_unique(Anchor { crossing, leading })
   }
 
   if anchors.is_empty() and find_stray(layout, pairs) is some(stray) { @strays.push(stray) }

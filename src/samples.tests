@@ -1,9 +1,12 @@
 // Surveys that several modules' tests use.
 import random
+import ./evidence
 import ./geometry { Vector }
 import ./pattern { Link, Pass, Pattern, Side }
 import ./polygon { Polygon }
+import ./scene { Cover, Scene, View, face_bit, outline_bit }
 import ./survey
+import ./weaver
 
 pub const pentagram = "loop 0,100 59,-81 -95,31 95,31 -59,-81"
 
@@ -86,4 +89,26 @@ pub fn is_inside(place: Vector, polygons: [Polygon]) -> Bool {
 
     is_left_of_all
   })
+}
+
+// Reads a whole survey, whose bands are 10 mm wide unless it says otherwise.
+pub fn scene_of(lines: Str) -> Scene {
+  surveyed = survey.parse("width 10\n{lines}")
+  pattern = Pattern.of(surveyed)
+  seen = evidence.surveyed_tops(pattern, surveyed.sightings)
+  Scene.of(pattern, weaver.weave_pattern(pattern, seen))
+}
+
+// Looks at a place the slow way, by trying every polygon.
+pub fn plain_look(scene: Scene, place: Vector) -> View {
+  var covers = List<Cover>()
+  for leg, band in scene.bands {
+    if is_inside(place, band.face) {
+      covers.push(Cover { leg, shapes: face_bit(0) })
+    } else if is_inside(place, band.outline) {
+      covers.push(Cover { leg, shapes: outline_bit(0) })
+    }
+  }
+
+  scene.look(covers, place)
 }

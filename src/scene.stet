@@ -1,0 +1,128 @@
+// Decides what shows at a place, given the bands that cover it.
+import parallel
+import ./bands { Band }
+import ./geometry { Vector }
+import ./overlaps { Overlaps }
+import ./pattern { Crossing, Pattern }
+import ./weave { Basis, Weave }
+
+pub type Tone = ground | border | plaster | inferred | guessed
+
+// A surveyed crossing is drawn as it was seen, like the rest of its strap.
+table tint(basis: Basis) -> Tone {
+  :surveyed => :plaster
+  :inferred => :inferred
+  :guessed  => :guessed
+}
+
+pub data Scene {
+  crossings: List<Crossing>,
+  bands: List<Band>,
+  overlaps: Overlaps,
+  weave: Weave,
+  border: F64,
+}
+
+pub fn Scene.of(pattern: Pattern, take weave: Weave) -> Scene {
+  bands = parallel.map(pattern.legs, leg => Band.of(pattern, leg))
+  overlaps = Overlaps.of(pattern, bands)
+  Scene { crossings: pattern.crossings, bands, overlaps, weave, border: F64(pattern.border) }
+}
+
+// A leg whose band covers a place. `shapes` has a bit for each of its polygons that does.
+pub data Cover { leg: Int, shapes: u8 }
+
+pub fn outline_bit(index: Int) -> u8 { 1 << index }
+pub fn face_bit(index: Int) -> u8 { 4 << index }
+fn Cover.is_face(self) -> Bool { @shapes >= face_bit(0) }
+
+pub data View {
+  tone: Tone,
+  leg: Int?,         // the one that's on top
+  is_uniform: Bool,  // whether it's the same wherever the covers are
+}
+
+// An overlap's bid to put a leg on top. Where there are several, the nearest crossing's wins, so
+// each crossing shows its own upper strap however crowded the bands are.
+data Bid {
+  distance: F64,
+  crossing: Int? = none,
+  at: Vector,
+  upper: Int,
+  is_own: Bool = false,  // whether `upper` itself goes through the crossing
+}
+
+// The order of the covers makes no difference.
+pub fn Scene.look(self, covers: [Cover], place: Vector) -> View {
+  if covers.is_empty() { return View { tone: :ground, leg: none, is_uniform: true } }
+
+  var best: Bid? = none, is_uniform = true
+  @for_each_bid(covers, place, bid => {
+    if best is some(held) and held.crossing != bid.crossing { is_uniform = false }
+    if best is not some(held) or bid.beats(held) { best = bid }
+  })
+
+  upper = best?.upper else covers.min_by(cover => cover.leg)?.leg else panic("there's a cover")
+  is_face = covers.any(cover => cover.is_face() and not @are_layered(cover.leg, upper))
+  is_seam = not is_uniform and best is some(winner) and @is_on_seam(covers, place, winner)
+  tone: Tone = if not is_face or is_seam {
+    :border
+  } else if best?.crossing is some(crossing) {
+    tint(@weave.bases[crossing])
+  } else {
+    :plaster
+  }
+
+  View { tone, leg: upper, is_uniform }
+}
+
+fn Bid.beats(self, other: Bid) -> Bool {
+  (@distance, @crossing else 0, not @is_own, @upper)
+    < (other.distance, other.crossing else 0, not other.is_own, other.upper)
+}
+
+fn Scene.are_layered(self, a: Int, b: Int) -> Bool {
+  a != b and @overlaps.contact(a, b) is some(:layered(_, _))
+}
+
+fn Scene.for_each_bid(self, covers: [Cover], place: Vector, visit: fn(Bid)) {
+  for index, one in covers {
+    for other in covers[..index] {
+      some(:layered(overlap, leader)) = @overlaps.contact(one.leg, other.leg) else continue
+      follower = if leader == one.leg { other.leg } else { one.leg }
+      anchors = @overlaps.all[overlap].anchors
+      if anchors.is_empty() {
+        visit(Bid { distance: F64.infinity(), at: place, upper: leader })
+      }
+
+      for anchor in anchors {
+        is_leader_upper = @weave.tops[anchor.crossing] == anchor.leading
+        upper = if is_leader_upper { leader } else { follower }
+        crossing = @crossings[anchor.crossing]
+        top = crossing.passage(@weave.tops[anchor.crossing])
+        visit(Bid {
+          distance: crossing.at.distance(place),
+          crossing: anchor.crossing,
+          at: crossing.at,
+          upper,
+          is_own: upper == top.arriving or upper == top.leaving,
+        })
+      }
+    }
+  }
+}
+
+// Where one crossing's upper strap gives way to another's, halfway between them, neither band has
+// an edge of its own. So a border is drawn there, though never as far as a crossing.
+fn Scene.is_on_seam(self, covers: [Cover], place: Vector, winner: Bid) -> Bool {
+  var is_on_seam = false
+  @for_each_bid(covers, place, rival => {
+    if rival.crossing is none or rival.crossing == winner.crossing { return }
+    if not @are_layered(rival.upper, winner.upper) { return }
+    apart = rival.at.distance(winner.at)
+    to_seam = (rival.distance.powi(2) - winner.distance.powi(2)) / (2.0 * apart)
+    if to_seam < min(@border / 2.0, apart / 4.0) { is_on_seam = true }
+  })
+
+  is_on_seam
+}
