@@ -1,0 +1,139 @@
+// Goes down the picture a line of samples at a time, and finds what shows between each two sides of
+// the bands' polygons. All that it computes depends on the line alone, and not on where the sweep
+// began, which is why bands and strips join without a mark.
+import ./frame { Frame }
+import ./geometry { Vector }
+import ./polygon { Polygon }
+import ./scene { Cover, Scene, Tone, face_bit, outline_bit }
+
+// A polygon's side, which crosses the lines `first_line..end_line`.
+pub data Boundary { first_line: Int, end_line: Int, first_x: F64, slope: F64, toggles: Cover }
+
+// A line is a list of these, from left to right. Each ends before the sample `end`.
+pub data Span { end: Int, tone: Tone }
+
+// Returns the sides of all the polygons, in the order that a sweep comes to them.
+pub fn boundaries(scene: Scene, frame: Frame) -> List<Boundary> {
+  var all = List<Boundary>()
+  for leg, band in scene.bands {
+    for index, polygon in band.outline {
+      add_sides(edit all, frame, polygon, Cover { leg, shapes: outline_bit(index) })
+    }
+
+    for index, polygon in band.face {
+      add_sides(edit all, frame, polygon, Cover { leg, shapes: face_bit(index) })
+    }
+  }
+
+  all.sort_by_int(boundary => boundary.first_line)
+  all
+}
+
+fn add_sides(edit all: List<Boundary>, frame: Frame, polygon: Polygon, toggles: Cover) {
+  polygon.for_each_side((from, to) => {
+    (a, b) = (frame.in_samples(from), frame.in_samples(to))
+    (top, bottom) = if a.y < b.y { (a, b) } else { (b, a) }
+    (first_line, end_line) = (next_sample(top.y), next_sample(bottom.y))
+    if first_line == end_line { return }
+
+    slope = (bottom.x - top.x) / (bottom.y - top.y)
+    first_x = top.x + (F64(first_line) - top.y) * slope
+    all.push(Boundary { first_line, end_line, first_x, slope, toggles })
+  })
+}
+
+inline fn next_sample(position: F64) -> Int {
+  position.ceil().to_int() else panic("the frame holds every polygon")
+}
+
+// Keeps the boundaries that cross any of the lines `first..end`.
+pub fn within(boundaries: [Boundary], first: Int, end: Int) -> List<Boundary> {
+  started = boundaries.partition_point(boundary => boundary.first_line < end)
+  boundaries[..started].filter(boundary => boundary.end_line > first)
+}
+
+// A boundary that the current line crosses, and the first sample that's right of it.
+data Active { column: Int, boundary: Boundary }
+
+pub type Sweep {
+  scene: read Scene,
+  frame: Frame,
+  waiting: [Boundary],
+  line: Int,
+  active: List<Active>,
+  covers: List<Cover>,
+}
+
+pub fn Sweep.new(scene: Scene, frame: Frame, boundaries: [Boundary], first_line: Int) -> Sweep {
+  Sweep { scene, frame, waiting: boundaries, line: first_line, active: [], covers: [] }
+}
+
+// Puts the next line's spans in `spans`. They reach to the sample `width`.
+pub fn Sweep.next_line(edit self, width: Int, edit spans: List<Span>) {
+  @update_active()
+  spans.clear()
+  var column = 0
+  for active in @active {
+    while column < active.column {
+      view = @scene.look(@covers, @frame.sample_place(column, @line))
+      column = if view.is_uniform { active.column } else { column + 1 }
+      add_span(edit spans, column, view.tone)
+    }
+
+    toggle(edit @covers, active.boundary.toggles)
+  }
+
+  if column < width { add_span(edit spans, width, :ground) }
+  @line += 1
+}
+
+// From one line to the next the order hardly changes, so it's mended by insertion, unless more than
+// this many boundaries have just begun.
+const few_new = 8
+
+fn Sweep.update_active(edit self) {
+  line = @line
+  continuing = @active.size
+  while @waiting.first() is some(boundary) and boundary.first_line <= line {
+    @active.push(Active { column: 0, boundary })
+    @waiting = @waiting[1..]
+  }
+
+  has_many_new = @active.size - continuing > few_new
+  @active.retain(active => active.boundary.end_line > line)
+  for edit active in @active {
+    boundary = active.boundary
+    active.column = next_sample(boundary.first_x + F64(line - boundary.first_line) * boundary.slope)
+  }
+
+  if has_many_new {
+    @active.sort_by_int(active => active.column)
+  } else {
+    insertion_sort(edit @active)
+  }
+}
+
+fn insertion_sort(edit actives: [Active]) {
+  for index in 1..actives.size {
+    var at = index
+    while at > 0 and actives[at - 1].column > actives[at].column {
+      actives.swap(at - 1, at)
+      at -= 1
+    }
+  }
+}
+
+// A line crosses each polygon twice, so it doesn't matter which of the two sides comes first.
+inline fn toggle(edit covers: List<Cover>, change: Cover) {
+  index = covers.find_where(cover => cover.leg == change.leg) else return covers.push(change)
+  covers[index].shapes ^= change.shapes
+  if covers[index].shapes == 0 { covers.swap_remove(index) }
+}
+
+inline fn add_span(edit spans: List<Span>, end: Int, tone: Tone) {
+  if edit spans.last() is some(last) and last.tone == tone {
+    last.end = end
+  } else {
+    spans.push(Span { end, tone })
+  }
+}

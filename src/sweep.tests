@@ -1,0 +1,33 @@
+import ./frame { lines_per_row, samples_across }
+import ./samples { Scribble, plain_look, scene_of }
+
+// A sample that's on a side, to within rounding, may fairly fall on either hand of it.
+fn is_plain_tone(scene: Scene, place: Vector, tone: Tone) -> Bool {
+  nudges = [(0.0, 0.0), (1e-5, 0.0), (-1e-5, 0.0), (0.0, 1e-5), (0.0, -1e-5)]
+  nudges.any(((x, y)) => plain_look(scene, place.plus(Vector { x, y })).tone == tone)
+}
+
+test "a sweep from any line finds what trying each sample does" (scribble: Scribble, start: u8) {
+  scene = scene_of(scribble.text()) catch _ { return }
+  frame = Frame.around(scene.bands, 5)
+  first = (Int(start) + scribble.seed) % (frame.height * lines_per_row - 3)
+  crossed = within(boundaries(scene, frame), first, first + 4)
+  var sweep = Sweep.new(scene, frame, crossed, first), spans = List<Span>()
+  for line in first..first + 4 {
+    sweep.next_line(frame.width * samples_across, edit spans)
+    tones = List.filled_by(frame.width * samples_across, column => {
+      spans.first_where(span => column < span.end)?.tone else panic("the spans fill the line")
+    })
+
+    for column, tone in tones {
+      expect is_plain_tone(scene, frame.sample_place(column, line), tone)
+    }
+  }
+}
+
+test "the frame has a margin of 10 mm, at the density that it states" {
+  frame = Frame.around(scene_of("line 0,0 80,0").bands, 254)
+  corner = Vector { x: -10_000.0, y: 15_000.0 }
+  expect frame == Frame { corner, width: 1000, height: 300, pixels_per_meter: 10_000 }
+  expect Frame.around(scene_of("line 0,0 80,0").bands, 300).pixels_per_meter == 11_811
+}
