@@ -3,18 +3,24 @@ import cli
 import io
 import system
 import ./evidence
+import ./frame { Dpi, Frame }
 import ./pattern { Pattern }
+import ./picture { Picture }
+import ./png
 import ./report
+import ./scene { Scene }
 import ./survey { Mistake }
 import ./weaver
 
 // Weaves surveyed center lines into interlaced straps, and draws them at full size.
 data Options {
   survey: cli.File,  // the center lines, widths and visible crossings
+  out: cli.File?,    // where to save the picture, as a PNG
+  dpi: Dpi = 300,    // its pixels per inch
   list: Bool,        // also list every strap and crossing
 }
 
-Options is cli.Cli { survey as "SURVEY" }
+Options is cli.Cli { survey as "SURVEY", out as "-o --out" }
 
 const bad_survey: u8 = 1
 const cannot_start: u8 = 2
@@ -23,17 +29,37 @@ const output_lost: u8 = 3
 type Failure { exit_code: u8, message: Text }
 
 fn run(options: Options) {
-  text = io.read_text(options.survey.path()) catch e {
-    fail Failure { exit_code: cannot_start, message: "{e}" }
-  }
-
-  surveyed = survey.parse(text)
+  surveyed = survey.parse(read_survey(options))
   pattern = Pattern.of(surveyed)
   woven = weaver.weave_pattern(pattern, evidence.surveyed_tops(pattern, surveyed.sightings))
+  scene = Scene.of(pattern, woven)
 
-  var findings = report.summary(pattern, woven)
-  if options.list { findings.add(report.listing(pattern, woven)) }
-  io.write_stdout(findings) catch e { fail Failure { exit_code: output_lost, message: "{e}" } }
+  var findings = report.summary(pattern, scene.weave)
+  findings.add(report.strays(pattern, scene.overlaps.strays))
+  if options.list { findings.add(report.listing(pattern, scene.weave)) }
+
+  if options.out is some(out) {
+    frame = Frame.around(scene.bands, options.dpi)
+    if max(frame.width, frame.height) > png.max_side {
+      fail Failure { exit_code: cannot_start, message: "that's too large for a PNG. Lower --dpi" }
+    }
+
+    picture = Picture.of(scene, frame)
+    io.save_with(out.path(), add => picture.write(0, frame.height, add))
+    findings.add(report.placement("picture", frame, 0, frame.height))
+  }
+
+  io.write_stdout(findings)
+}
+
+fn read_survey(options: Options) -> Text {
+  path = options.survey.path()
+  text = io.read_text(path) catch e { fail Failure { exit_code: cannot_start, message: "{e}" } }
+  if options.out is some(out) and io.is_same_file(path, out.path()) {
+    fail Failure { exit_code: cannot_start, message: "--out would overwrite the survey" }
+  }
+
+  text
 }
 
 fn complain(exit_code: u8, message: Str) -> u8 {
@@ -46,6 +72,7 @@ fn main() -> u8 {
     return match e {
       Mistake(mistake) => complain(bad_survey, "line {mistake.line_number}: {mistake.message}")
       Failure(failure) => complain(failure.exit_code, failure.message)
+      io.Error(error) => complain(output_lost, "{error}")
     }
   }
 

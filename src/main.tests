@@ -1,5 +1,8 @@
 // These tests run the real main on a simulated machine.
-import server/scenarios { CommandResult, run_command }
+import server/scenarios {
+  CommandResult, check_all_or_nothing, read_file, read_file_bytes, run_command,
+}
+import ./png_reader { Image, read_png }
 
 // Runs a test's commands on a machine where the file `in` holds this survey.
 fn with_survey(text: Str, scene: fn()) {
@@ -59,4 +62,46 @@ test "a bad survey exits with 1, and a missing one with 2" with scenarios {
     expect run_command("x")
       == CommandResult { exit_code: 2, stderr: "straps: \"x\": no such file or folder\n" }
   })
+}
+
+fn saved_image(path: Str) -> Image {
+  read_png(read_file_bytes(path) else panic("it wasn't saved"))
+}
+
+test "the picture is saved, and the report says where it goes" with scenarios {
+  with_survey(ladder, () => {
+    expect run_command("in -o out.png --dpi 25").stdout
+      .ends_with("picture: 109 x 79 pixels, 110.772 x 80.285 mm, top left at -10,40\n")
+
+    // The crossings are 40 mm from the top. The middle one wasn't seen, and the first was.
+    row = saved_image("out.png").rows[39]
+    expect row[29] == row[40] and row[54] != row[40]
+  })
+}
+
+test "bands that overlap without crossing are pointed out" with scenarios {
+  with_survey("width 10\nline -50,0 50,0\nline 0,2 0,50", () => {
+    expect run_command("in").stdout
+      .ends_with("1 overlap without a crossing\n  strap 1 is drawn over strap 2 near 0,4\n")
+  })
+}
+
+test "the survey is never overwritten, and a failed save exits with 3" with scenarios {
+  with_survey(ladder, () => {
+    expect run_command("in -o ./in")
+      == CommandResult { exit_code: 2, stderr: "straps: --out would overwrite the survey\n" }
+    expect read_file("in") == ladder
+    expect run_command("in -o missing/out.png --dpi 5").exit_code == 3
+  })
+}
+
+test "a picture that a PNG can't hold is refused" with scenarios {
+  with_survey("width 500000\nline -500000,0 500000,0 -500000,9000", () => {
+    expect run_command("in -o out.png --dpi 25400")
+      == CommandResult { exit_code: 2, stderr: "straps: that's too large for a PNG. Lower --dpi\n" }
+  })
+}
+
+test "whatever fails, no half of a picture is left" with scenarios {
+  with_survey(ladder, () => check_all_or_nothing("in -o out.png --dpi 5"))
 }

@@ -1,5 +1,7 @@
 // Puts what was worked out into words.
-import ./geometry { mm_text }
+import ./frame { Frame }
+import ./geometry { Vector, mm_text }
+import ./overlaps { Stray }
 import ./pattern { Link, Pass, Pattern }
 import ./weave { Basis, Weave }
 
@@ -28,6 +30,26 @@ fn conflict(pattern: Pattern, weave: Weave, link: Link) -> Text {
 
 fn crossing_name(pattern: Pattern, weave: Weave, crossing: Int) -> Text {
   "{pattern.crossings[crossing].at.label()} ({weave.bases[crossing].name})"
+}
+
+// These are usually slips in the survey, so they're pointed out. It's empty if there are none.
+pub fn strays(pattern: Pattern, found: [Stray]) -> Text {
+  if found.is_empty() { return "" }
+  var text = "{found.size.with_noun("overlap", "overlaps")} without a crossing\n"
+  for stray in found {
+    (upper, lower) = (pattern.legs[stray.upper].strap + 1, pattern.legs[stray.lower].strap + 1)
+    text.add("  strap {upper} is drawn over strap {lower} near {stray.at.label()}\n")
+  }
+
+  text
+}
+
+// Says where the rows `first..end` go on the panel.
+pub fn placement(name: Str, frame: Frame, first: Int, end: Int) -> Text {
+  corner = Vector { ..frame.corner, y: frame.corner.y - frame.length_of(F64(first)) }
+  (width, height) = (frame.length_of(F64(frame.width)), frame.length_of(F64(end - first)))
+  size = "{frame.width} x {end - first} pixels, {mm_text(width)} x {mm_text(height)} mm"
+  "{name}: {size}, top left at {corner.label()}\n"
 }
 
 // Lists every strap, and then every crossing as a survey would give it.

@@ -1,0 +1,54 @@
+import ./frame { Dpi }
+import ./png_reader { Image, read_png }
+import ./samples { Scribble, pentagram, plain_look, scene_of }
+
+fn picture_of(lines: Str, dpi: Dpi) -> Picture {
+  scene = scene_of(lines)
+  Picture.of(scene, Frame.around(scene.bands, dpi))
+}
+
+fn Picture.image(self, first: Int, end: Int) -> Image {
+  var file = List<u8>()
+  @write(first, end, bytes => file.extend(bytes))
+  read_png(file)
+}
+
+test "each pixel is the mix of its own samples" {
+  picture = picture_of("width 16\n{pentagram}\nline -9,-50 9,-30\nline -9,-30 9,-55", 3)
+  for y, row in picture.image(0, picture.frame.height).rows {
+    for x, pixel in row {
+      tones = List.filled_by(32, sample => {
+        place = picture.frame.sample_place(8 * x + sample % 8, 4 * y + sample / 8)
+        plain_look(picture.scene, place).tone
+      })
+
+      counts = light_tones.list().map(light => tones.count(tone => tone == light))
+      expect pixel % 33 == tones.count(tone => tone is :border)
+      expect counts[pixel / 33] == counts.max()
+    }
+  }
+}
+
+test "the palette runs from each tone to the border's" {
+  for index, tone in light_tones {
+    expect palette[33 * index] == color(tone) and palette[33 * index + 32] == color(:border)
+  }
+
+  expect Set.of(Tone.all.list().map(color)).size == 5
+}
+
+test "a band is as many pixels wide as its millimeters call for" {
+  image = picture_of("line 0,0 0,20", 254).image(150, 151)
+  (ground, border, plaster) =
+    (List.filled(100, u8(0)), List.filled(10, u8(32)), List.filled(80, u8(33)))
+  expect image.rows[0] == ground + border + plaster + border + ground
+  expect image.pixels_per_meter == 10_000
+}
+
+test "rows are the same wherever the picture is cut" (scribble: Scribble) {
+  picture = picture_of(scribble.text(), 10) catch _ { return }
+  height = picture.frame.height
+  cut = 1 + scribble.seed % (height - 1)
+  expect picture.image(0, cut).rows + picture.image(cut, height).rows
+    == picture.image(0, height).rows
+}
