@@ -9,18 +9,24 @@ import ./picture { Picture }
 import ./png
 import ./report
 import ./scene { Scene }
+import ./strips
 import ./survey { Mistake }
 import ./weaver
 
 // Weaves surveyed center lines into interlaced straps, and draws them at full size.
 data Options {
-  survey: cli.File,  // the center lines, widths and visible crossings
-  out: cli.File?,    // where to save the picture, as a PNG
-  dpi: Dpi = 300,    // its pixels per inch
-  list: Bool,        // also list every strap and crossing
-}
+  survey: cli.File,      // the center lines, widths and visible crossings
+  out: cli.File?,        // where to save the picture, as a PNG
+  dpi: Dpi = 300,        // its pixels per inch
+  strips: Millimeters?,  // cut it into strips at most MM high, and make --out their folder
+  list: Bool,            // also list every strap and crossing
+} where strips is none or out is not none, "--strips needs --out"
 
-Options is cli.Cli { survey as "SURVEY", out as "-o --out" }
+type Millimeters = u32 where it > 0, "must be at least 1"
+
+Options is cli.Cli {
+  survey as "SURVEY", out as "-o --out PATH", strips as "--strips MM"
+}
 
 const bad_survey: u8 = 1
 const cannot_start: u8 = 2
@@ -39,17 +45,45 @@ fn run(options: Options) {
   if options.list { findings.add(report.listing(pattern, scene.weave)) }
 
   if options.out is some(out) {
-    frame = Frame.around(scene.bands, options.dpi)
-    if max(frame.width, frame.height) > png.max_side {
-      fail Failure { exit_code: cannot_start, message: "that's too large for a PNG. Lower --dpi" }
-    }
-
-    picture = Picture.of(scene, frame)
-    io.save_with(out.path(), add => picture.write(0, frame.height, add))
-    findings.add(report.placement("picture", frame, 0, frame.height))
+    findings.add(draw(scene, out.path(), options.dpi, options.strips))
   }
 
   io.write_stdout(findings)
+}
+
+// Saves the picture or its strips, and returns a line about each file.
+fn draw(take scene: Scene, out: Path, dpi: Dpi, strip_height: Millimeters?) -> Text {
+  frame = Frame.around(scene.bands, dpi)
+  if max(frame.width, frame.height) > png.max_side {
+    fail Failure { exit_code: cannot_start, message: "that's too large for a PNG. Lower --dpi" }
+  }
+
+  picture = Picture.of(scene, frame)
+  if strip_height is some(height) { return save_strips(picture, out, height) }
+  io.save_with(out, add => picture.write(0, frame.height, add))
+  report.placement("picture", frame, 0, frame.height)
+}
+
+fn save_strips(picture: Picture, folder: Path, strip_height: Millimeters) -> Text {
+  max_rows = Int(strip_height) * picture.frame.pixels_per_meter / 1000
+  if max_rows == 0 {
+    fail Failure { exit_code: cannot_start, message: "--strips is less than one row of pixels" }
+  }
+
+  parts = strips.cut(picture.frame.height, max_rows)
+  names = List.filled_by(parts.size, index => strips.file_name(index, parts.size))
+
+  // If this run stops halfway, an earlier run's strips mustn't make the set look complete.
+  io.make_folders(folder)
+  for name in names { io.remove("{folder}/{name}") }
+
+  var placements = ""
+  for index, strip in parts {
+    io.save_with("{folder}/{names[index]}", add => picture.write(strip.first, strip.end, add))
+    placements.add(report.placement(names[index], picture.frame, strip.first, strip.end))
+  }
+
+  placements
 }
 
 fn read_survey(options: Options) -> Text {

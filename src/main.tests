@@ -1,6 +1,6 @@
 // These tests run the real main on a simulated machine.
 import server/scenarios {
-  CommandResult, check_all_or_nothing, read_file, read_file_bytes, run_command,
+  CommandResult, check_all_or_nothing, read_file, read_file_bytes, run_command, write_file,
 }
 import ./png_reader { Image, read_png }
 
@@ -104,4 +104,36 @@ test "a picture that a PNG can't hold is refused" with scenarios {
 
 test "whatever fails, no half of a picture is left" with scenarios {
   with_survey(ladder, () => check_all_or_nothing("in -o out.png --dpi 5"))
+}
+
+test "the strips, edge to edge, are the whole picture" with scenarios {
+  with_survey("{ladder}\nline 0,-25 90,21", () => {
+    expect run_command("in -o whole.png --dpi 25").exit_code == 0
+    placements = """
+      strip-1-of-3.png: 113 x 29 pixels, 114.837 x 29.472 mm, top left at -12,40
+      strip-2-of-3.png: 113 x 29 pixels, 114.837 x 29.472 mm, top left at -12,10.528
+      strip-3-of-3.png: 113 x 21 pixels, 114.837 x 21.341 mm, top left at -12,-18.943
+      """
+    expect run_command("in -o roll --dpi 25 --strips 30").stdout.ends_with("{placements}\n")
+    joined = List.filled_by(3, index => saved_image("roll/strip-{index + 1}-of-3.png").rows)
+    expect joined.flatten() == saved_image("whole.png").rows
+  })
+}
+
+test "a run that fails leaves no mix of old and new strips" with scenarios {
+  with_survey(ladder, () => {
+    write_file("roll/strip-1-of-2.png", "old")
+    write_file("roll/strip-2-of-2.png/in-the-way", "")
+    expect run_command("in -o roll --dpi 5 --strips 50").exit_code == 3
+    expect read_file_bytes("roll/strip-1-of-2.png") is none
+  })
+}
+
+test "strips need a folder, and at least a row each" with scenarios {
+  with_survey(ladder, () => {
+    expect run_command("in --strips 50").stderr.contains("--strips needs --out")
+    expect run_command("in -o roll --strips 0").exit_code == 2
+    expect run_command("in -o roll --dpi 5 --strips 5")
+      == CommandResult { exit_code: 2, stderr: "straps: --strips is less than one row of pixels\n" }
+  })
 }
