@@ -38,8 +38,8 @@ fn Cover.is_face(self) -> Bool { @shapes >= face_bit(0) }
 
 pub data View {
   tone: Tone,
-  leg: Int?,         // the one that's on top
-  is_uniform: Bool,  // whether it's the same wherever the covers are
+  leg: Int?,       // the one that's on top
+  clearance: F64,  // the tone is the same for at least this far, if the covers are
 }
 
 // An overlap's bid to put a leg on top. Where there are several, the nearest crossing's wins, so
@@ -54,18 +54,25 @@ data Bid {
 
 // The order of the covers makes no difference.
 pub fn Scene.look(self, covers: [Cover], place: Vector) -> View {
-  if covers.is_empty() { return View { tone: :ground, leg: none, is_uniform: true } }
+  if covers.is_empty() {
+    return View { tone: :ground, leg: none, clearance: F64.infinity() }
+  }
 
-  var best: Bid? = none, is_uniform = true
+  var best: Bid? = none, is_crowded = false
   @for_each_bid(covers, place, bid => {
-    if best is some(held) and held.crossing != bid.crossing { is_uniform = false }
+    if best is some(held) and held.crossing != bid.crossing { is_crowded = true }
     if best is not some(held) or bid.beats(held) { best = bid }
   })
 
   upper = best?.upper else covers.min_by(cover => cover.leg)?.leg else panic("there's a cover")
   is_face = covers.any(cover => cover.is_face() and not @are_layered(cover.leg, upper))
-  is_seam = not is_uniform and best is some(winner) and @is_on_seam(covers, place, winner)
-  tone: Tone = if not is_face or is_seam {
+  seam = if is_crowded and best is some(winner) {
+    @find_seam(covers, place, winner)
+  } else {
+    Seam {}
+  }
+
+  tone: Tone = if not is_face or seam.is_here {
     :border
   } else if best?.crossing is some(crossing) {
     tint(@weave.bases[crossing])
@@ -73,7 +80,7 @@ pub fn Scene.look(self, covers: [Cover], place: Vector) -> View {
     :plaster
   }
 
-  View { tone, leg: upper, is_uniform }
+  View { tone, leg: upper, clearance: seam.clearance }
 }
 
 fn Bid.beats(self, other: Bid) -> Bool {
@@ -114,15 +121,18 @@ fn Scene.for_each_bid(self, covers: [Cover], place: Vector, visit: fn(Bid)) {
 
 // Where one crossing's upper strap gives way to another's, halfway between them, neither band has
 // an edge of its own. So a border is drawn there, though never as far as a crossing.
-fn Scene.is_on_seam(self, covers: [Cover], place: Vector, winner: Bid) -> Bool {
-  var is_on_seam = false
+type Seam { is_here: Bool = false, clearance: F64 = F64.infinity() }
+
+fn Scene.find_seam(self, covers: [Cover], place: Vector, winner: Bid) -> Seam {
+  var seam = Seam {}
   @for_each_bid(covers, place, rival => {
     if rival.crossing is none or rival.crossing == winner.crossing { return }
-    if not @are_layered(rival.upper, winner.upper) { return }
     apart = rival.at.distance(winner.at)
-    to_seam = (rival.distance.powi(2) - winner.distance.powi(2)) / (2.0 * apart)
-    if to_seam < min(@border / 2.0, apart / 4.0) { is_on_seam = true }
+    to_halfway = (rival.distance.powi(2) - winner.distance.powi(2)) / (2.0 * apart)
+    to_border = to_halfway - min(@border / 2.0, apart / 4.0)
+    if to_border < 0.0 and @are_layered(rival.upper, winner.upper) { seam.is_here = true }
+    seam.clearance = min(seam.clearance, min(to_halfway, to_border.abs()))
   })
 
-  is_on_seam
+  seam
 }

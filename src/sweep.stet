@@ -1,7 +1,7 @@
 // Goes down the picture a line of samples at a time, and finds what shows between each two sides of
 // the bands' polygons. All that it computes depends on the line alone, and not on where the sweep
 // began, which is why bands and strips join without a mark.
-import ./frame { Frame }
+import ./frame { Frame, samples_across }
 import ./geometry { Vector }
 import ./polygon { Polygon }
 import ./scene { Cover, Scene, Tone, face_bit, outline_bit }
@@ -72,11 +72,12 @@ pub fn Sweep.new(scene: Scene, frame: Frame, boundaries: [Boundary], first_line:
 pub fn Sweep.next_line(edit self, width: Int, edit spans: List<Span>) {
   @update_active()
   spans.clear()
+  samples_per_micron = F64(samples_across) / @frame.length_of(1.0)
   var column = 0
   for active in @active {
     while column < active.column {
       view = @scene.look(@covers, @frame.sample_place(column, @line))
-      column = if view.is_uniform { active.column } else { column + 1 }
+      column += (view.clearance * samples_per_micron).to_int_clamped(1, active.column - column)
       add_span(edit spans, column, view.tone)
     }
 

@@ -1,5 +1,5 @@
-import ./frame { lines_per_row, samples_across }
-import ./samples { Scribble, plain_look, scene_of }
+import ./frame { lines_per_row }
+import ./samples { Scribble, pentagram, plain_look, scene_of }
 
 // A sample that's on a side, to within rounding, may fairly fall on either hand of it.
 fn is_plain_tone(scene: Scene, place: Vector, tone: Tone) -> Bool {
@@ -7,22 +7,29 @@ fn is_plain_tone(scene: Scene, place: Vector, tone: Tone) -> Bool {
   nudges.any(((x, y)) => plain_look(scene, place.plus(Vector { x, y })).tone == tone)
 }
 
+fn check_lines(scene: Scene, frame: Frame, first: Int, end: Int) {
+  crossed = within(boundaries(scene, frame), first, end)
+  var sweep = Sweep.new(scene, frame, crossed, first), spans = List<Span>()
+  for line in first..end {
+    sweep.next_line(frame.width * samples_across, edit spans)
+    for column in 0..frame.width * samples_across {
+      span = spans.first_where(each => column < each.end) else panic("the spans fill the line")
+      expect is_plain_tone(scene, frame.sample_place(column, line), span.tone)
+    }
+  }
+}
+
 test "a sweep from any line finds what trying each sample does" (scribble: Scribble, start: u8) {
   scene = scene_of(scribble.text()) catch _ { return }
   frame = Frame.around(scene.bands, 5)
   first = (Int(start) + scribble.seed) % (frame.height * lines_per_row - 3)
-  crossed = within(boundaries(scene, frame), first, first + 4)
-  var sweep = Sweep.new(scene, frame, crossed, first), spans = List<Span>()
-  for line in first..first + 4 {
-    sweep.next_line(frame.width * samples_across, edit spans)
-    tones = List.filled_by(frame.width * samples_across, column => {
-      spans.first_where(span => column < span.end)?.tone else panic("the spans fill the line")
-    })
+  check_lines(scene, frame, first, first + 4)
+}
 
-    for column, tone in tones {
-      expect is_plain_tone(scene, frame.sample_place(column, line), tone)
-    }
-  }
+test "no seam is stepped over where the bands are crowded" {
+  scene = scene_of("width 50\n{pentagram}\nover 22,31 toward 90,31")
+  frame = Frame.around(scene.bands, 4)
+  check_lines(scene, frame, 0, frame.height * lines_per_row)
 }
 
 test "the frame has a margin of 10 mm, at the density that it states" {
