@@ -20,6 +20,11 @@ expect_text() {
 
 printf 'width 10\nline 0,0 90,90\nline 0,90 90,0\n' > in
 expect_exit 0 "$PROGRAM" in
+expect_text out '1 crossing: 0 surveyed, 0 inferred, 1 guessed'
+
+printf 'over 9,45 toward 0,0\n' >> in
+expect_exit 1 "$PROGRAM" in
+expect_text err "line 4: there's no crossing at 9,45"
 
 expect_exit 2 "$PROGRAM" missing
 expect_text err 'no such file or folder'
