@@ -16,3 +16,26 @@
 5. I can tell a crossing that was worked out from one that I saw.
 6. The strips, laid edge to edge, are the whole picture: no row is lost, doubled or changed.
 7. A millimeter of the panel prints as a millimeter.
+
+## Other rules
+- Lengths are rounded to a micrometer. Coordinates are within 500 m of the origin, which keeps the
+  test for a crossing exact.
+- A point within `snap` of an earlier point moves to it, and a line bends to pass through a point
+  that's within `snap` of it.
+- Center lines that run together for up to ten times `snap` meet at one point. Any longer is refused,
+  and so is a line that snapping would shrink to nothing.
+- Two crossings within `snap` of each other along a strap are refused, like three straps at a point.
+- An `over` line has to be within half a band's width of its crossing, at least twice as near to it as
+  to any other, and more than twice as close in angle to one strap as to the other. Otherwise it's
+  refused. So are two that disagree, since one of them would have to be reversed.
+- Where lost pieces keep the lines themselves from alternating, the conflicts are kept few and near
+  the loss, but they aren't always the fewest possible.
+- A corner sharper than about 12 degrees has its miter cut off, five band widths from the corner.
+- A strap's end is square, and has a border. A strap may change its width at any point of its line.
+- Where bands are so wide that crossings run into each other, each place shows the upper strap of
+  its nearest crossing, and a border divides them.
+- Bands that overlap by more than a border, though their center lines don't cross, are reported.
+  Which of them is drawn on top means nothing.
+- The picture has a margin of about 10 mm, and its top left corner is on whole millimeters.
+- A file is saved whole or not at all. Strips with the same names are removed before any is saved,
+  and other files in their folder are left alone.
