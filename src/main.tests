@@ -79,6 +79,68 @@ test "the picture is saved, and the report says where it goes" with scenarios {
   })
 }
 
+// Draws bands 14 mm wide with a border of 1.5, at ten pixels to the millimeter. Checks the report,
+// and the pixel at each place: + for the border, # for a plain face and . for the ground.
+fn check_panel(lines: Str, stdout: Str, top: F64, places: [(F64, F64)], marks: Str) {
+  with_survey("width 14\nborder 1.5\n{lines}\n", () => {
+    expect run_command("in -o out.png --dpi 254") == CommandResult { stdout }
+    rows = saved_image("out.png").rows
+    found: List<Text> = places.map(((x, y)) => {
+      match rows[pixels_in(top - y)][pixels_in(x + 10.0)] {
+        0 => "."
+        32 => "+"
+        33 => "#"
+        else => "?"
+      }
+    })
+
+    expect found.join("") == marks
+  })
+}
+
+fn pixels_in(mm: F64) -> Int { (mm * 10.0).to_int() else panic("it's in the picture") }
+
+fn lone_strap_report(width_mm: Int) -> Text {
+  """
+    1 strap: 0 closed, 1 with ends
+    0 crossings: 0 surveyed, 0 inferred, 0 guessed
+    0 conflicts
+    picture: {width_mm * 10} x 340 pixels, {width_mm} x 34 mm, top left at -10,17
+
+    """
+}
+
+test "a strap that breaks off just past a corner keeps its border" with scenarios {
+  lines = each("line 0,0 30,0 30,3", "line 30,3 30,0\nline 0,0 30,0")
+  places = [(29.3, 4.5), (27.0, 4.0), (33.0, 0.0), (32.0, 5.0)]
+  check_panel(lines, lone_strap_report(57), 17.0, places, "+##.")
+}
+
+test "so does one that breaks off just past a gentle turn" with scenarios {
+  check_panel("line 0,0 30,0 32,2", lone_strap_report(57), 17.0, [(29.3, 5.0)], "+")
+}
+
+test "a last piece that's shorter than the border doesn't thin it" with scenarios {
+  if each(true, false) {
+    places = [(33.0, -0.25), (33.0, -0.8)]
+    check_panel("line 0,0 30,0 30,1", lone_strap_report(57), 17.0, places, "+#")
+  } else {
+    places = [(29.6, 0.0), (29.0, 0.0)]
+    check_panel("line 0,0 30,0 30.8,0", lone_strap_report(51), 17.0, places, "+#")
+  }
+}
+
+test "a broken end has its border over another strap too" with scenarios {
+  lines = "line 0,0 30,0 30,3\nwidth 24\nline 26,-40 26,40\nover 26,0 toward 0,0"
+  stdout = """
+    2 straps: 0 closed, 2 with ends
+    1 crossing: 1 surveyed, 0 inferred, 0 guessed
+    0 conflicts
+    picture: 580 x 1000 pixels, 58 x 100 mm, top left at -10,50
+    """
+  check_panel(lines, "{stdout}\n", 50.0, [(29.3, 4.5), (26.0, 0.0), (32.0, 5.0)], "+##")
+}
+
 test "bands that overlap without crossing are pointed out" with scenarios {
   with_survey("width 10\nline -50,0 50,0\nline 0,2 0,50", () => {
     expect run_command("in").stdout
