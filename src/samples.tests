@@ -112,3 +112,41 @@ pub fn plain_look(scene: Scene, place: Vector) -> View {
 
   scene.look(covers, place)
 }
+
+// What's left of a damaged panel: a strap or two that wander in pieces, most of them shorter than
+// the band is wide, and now and then change their width. If they're square, edges often coincide.
+pub data Remnant { seed: u32, is_square: Bool }
+
+pub fn Remnant.text(self) -> Text {
+  var rng = random.new(@seed)
+  var text = "border {F64(rng.between(1, 4)) / 2.0}\n"
+  for _ in 0..rng.between(1, 2) {
+    var at = mm(F64(rng.below(20)), F64(rng.below(20))), heading = 90 * rng.below(4)
+    for piece in 0..rng.between(2, 6) {
+      if piece == 0 or rng.chance(0.2) { text.add("width {rng.between(5, 16)}\n") }
+      heading += if @is_square { 90 * rng.between(-1, 1) } else { rng.between(-170, 170) }
+      length = F64(rng.between(2, rng.choice([4, 16, 80]) else panic("there are three"))) / 2.0
+      to = at.plus(heading_of(heading).times(length * 1000.0))
+      text.add("line {at.label()} {to.label()}\n")
+      at = to
+    }
+  }
+
+  text
+}
+
+pub fn heading_of(degrees: Int) -> Vector {
+  angle = F64(degrees).to_radians()
+  Vector { x: angle.cos(), y: angle.sin() }
+}
+
+test "most remnants are accepted" {
+  is_square = each(false, true)
+  var accepted = 0
+  for seed in 0..20 {
+    _ = pattern_of(Remnant { seed: u32(seed), is_square }.text()) catch _ { continue }
+    accepted += 1
+  }
+
+  expect accepted >= 12
+}

@@ -1,6 +1,8 @@
 import random
 import ./pattern { Pass, Side }
-import ./samples { Scribble, mm, pattern_of, plain_look, scene_of, unseen }
+import ./samples {
+  Remnant, Scribble, heading_of, is_inside, mm, pattern_of, plain_look, scene_of, unseen,
+}
 import ./weaver
 
 table letter(tone: Tone) -> Str {
@@ -99,6 +101,95 @@ test "the strap that shows at each crossing is the one that was put on top" (scr
     (strap, along) = (pattern.straps[upper.strap], pattern.passage(top).along)
     if strap.is_closed or scene.border < along < strap.length - scene.border {
       expect view.tone == tint(scene.weave.bases[id])
+    }
+  }
+}
+
+// Visits each side of each leg's outline, moved just outside of it.
+fn Scene.for_each_outer_side(self, visit: fn(Int, Vector, Vector)) {
+  for leg, band in @bands {
+    for polygon in band.outline {
+      polygon.for_each_side((from, to) => {
+        outward = from.minus(to).unit().left().times(0.5)
+        visit(leg, from.plus(outward), to.plus(outward))
+      })
+    }
+  }
+}
+
+fn Scene.legs_at(self, place: Vector) -> List<Int> {
+  List.filled_by(@bands.size, leg => leg).filter(leg => is_inside(place, @bands[leg].outline))
+}
+
+// Wherever a face shows, its band has to go on for a border's width in every direction. The ground
+// doesn't count as the band, and nor does another strap, or a part of its own that it lies over.
+fn check_borders(lines: Str, seed: u32) {
+  pattern = pattern_of(lines) catch _ { return }
+  scene = scene_of(lines)
+  var rng = random.new(seed)
+  scene.for_each_outer_side((_, from, to) => {
+    for _ in 0..12 {
+      beyond = from.toward(to, rng.float())
+      distance = (scene.border - 5.0) * min(2.0 * rng.float(), 1.0)
+      place = beyond.plus(heading_of(rng.below(360)).times(distance))
+      view = plain_look(scene, place)
+      if view.tone is :ground | :border { continue }
+
+      top = view.leg else panic("a face shows")
+      hidden = scene.legs_at(place).filter(leg => scene.are_layered(leg, top))
+      expect scene.legs_at(beyond)
+        .any(leg => pattern.legs[leg].strap == pattern.legs[top].strap and not hidden.has(leg))
+    }
+  })
+}
+
+test "no face shows within a border of its band's outline" (remnant: Remnant, scribble: Scribble) {
+  check_borders(remnant.text(), remnant.seed)
+  check_borders(scribble.text(), scribble.seed)
+}
+
+// Searches for a place within `reach` at which the band that `top` is a piece of has stopped.
+fn Scene.has_edge_near(self, pattern: Pattern, top: Int, place: Vector, reach: F64) -> Bool {
+  var has_edge = false
+  @for_each_outer_side((owner, from, to) => {
+    abreast = place.minus(from).dot(to.minus(from).unit())
+    for step in -50..=50 {
+      fraction = (abreast + reach * F64(step) / 50.0) / from.distance(to)
+      beyond = from.toward(to, fraction.clamp(0.0, 1.0))
+      if has_edge or beyond.distance(place) > reach { continue }
+      has_edge = @legs_at(beyond).all(leg => {
+        pattern.legs[leg].strap != pattern.legs[top].strap
+          or @are_layered(leg, top)
+          or @are_layered(leg, owner)
+      })
+    }
+  })
+
+  has_edge
+}
+
+test "between its side borders, a strap is only dark near its outline" (remnant: Remnant) {
+  pattern = pattern_of(remnant.text()) catch _ { return }
+
+  // Crowded crossings are also divided by a border.
+  if pattern.crossings.size > 1 { return }
+  scene = scene_of(remnant.text())
+  var rng = random.new(remnant.seed)
+  for id, leg in pattern.legs {
+    for _ in 0..40 {
+      // Half of the places are on a joint.
+      along = leg.length() * (2.0 * rng.float() - 0.5).clamp(0.0, 1.0)
+      aside = (F64(leg.width) - 2.0 * scene.border) * (rng.float() - 0.5)
+      from_start = leg.start + along
+      if min(from_start, pattern.straps[leg.strap].length - from_start) <= scene.border { continue }
+
+      place = leg.from.vector()
+        .plus(leg.direction().times(along))
+        .plus(leg.direction().left().times(aside))
+      view = plain_look(scene, place)
+      top = view.leg else panic("the leg covers it")
+      if scene.are_layered(id, top) { continue }
+      expect view.tone != :border or scene.has_edge_near(pattern, top, place, 1.05 * scene.border)
     }
   }
 }
