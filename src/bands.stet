@@ -8,11 +8,11 @@ import ./straps { Leg }
 // Each list has up to two polygons: the leg's rectangle, and the miter at its far end.
 pub data Band {
   outline: List<Polygon>,  // all that it covers
-  face: List<Polygon>,     // the part that isn't border
+  face: List<Polygon>,     // the part inside its own borders, which bare edges may darken too
 }
 
 // Neighboring pieces overlap by this many micrometers, so that rounding can't open a crack.
-const lap = 1.0
+pub const lap = 1.0
 
 // A miter is cut off this many widths beyond its corner. Only a corner under 12 degrees gets there.
 const longest_miter = 5.0

@@ -46,6 +46,18 @@ pub fn Vector.toward(self, other: Vector, fraction: F64) -> Vector {
   @plus(other.minus(self).times(fraction))
 }
 
+// A straight line between two places.
+pub data Segment { from: Vector, to: Vector }
+
+pub fn Segment.at(self, fraction: F64) -> Vector { @from.toward(@to, fraction) }
+
+pub fn Segment.distance(self, place: Vector) -> F64 {
+  along = @to.minus(@from)
+  ahead = place.minus(@from).dot(along)
+  nearest = if ahead <= 0.0 { @from } else { @at(min(ahead / along.dot(along), 1.0)) }
+  nearest.distance(place)
+}
+
 // Returns a length in millimeters, to the nearest micrometer.
 pub fn mm_text(microns: F64) -> Text {
   // Adding zero turns -0 into 0.

@@ -1,9 +1,12 @@
 // The command. This is the only module that reads or writes anything.
 import cli
 import io
+import parallel
 import system
+import ./bands { Band }
 import ./evidence
 import ./frame { Dpi, Frame }
+import ./overlaps { Overlaps }
 import ./pattern { Pattern }
 import ./picture { Picture }
 import ./png
@@ -38,13 +41,15 @@ fn run(options: Options) {
   surveyed = survey.parse(read_survey(options))
   pattern = Pattern.of(surveyed)
   woven = weaver.weave_pattern(pattern, evidence.surveyed_tops(pattern, surveyed.sightings))
-  scene = Scene.of(pattern, woven)
+  bands = parallel.map(pattern.legs, leg => Band.of(pattern, leg))
+  overlaps = Overlaps.of(pattern, bands)
 
-  var findings = report.summary(pattern, scene.weave)
-  findings.add(report.strays(pattern, scene.overlaps.strays))
-  if options.list { findings.add(report.listing(pattern, scene.weave)) }
+  var findings = report.summary(pattern, woven)
+  findings.add(report.strays(pattern, overlaps.strays))
+  if options.list { findings.add(report.listing(pattern, woven)) }
 
   if options.out is some(out) {
+    scene = Scene.of(pattern, bands, overlaps, woven)
     findings.add(draw(scene, out.path(), options.dpi, options.strips))
   }
 

@@ -30,6 +30,22 @@ pub data Stray { at: Vector, upper: Int, lower: Int }
 
 pub fn Overlaps.contact(self, a: Int, b: Int) -> Contact? { @contacts.get(unordered(a, b)) }
 
+pub fn Overlaps.are_layered(self, a: Int, b: Int) -> Bool {
+  a != b and @contact(a, b) is some(:layered(_, _))
+}
+
+// Returns the legs that each leg is merged with.
+pub fn Overlaps.merged_legs(self, leg_count: Size) -> List<List<Int>> {
+  var merged = List.filled(leg_count, List<Int>())
+  for (a, b), contact in @contacts {
+    if contact is not :merged { continue }
+    merged[a].push(b)
+    merged[b].push(a)
+  }
+
+  merged
+}
+
 fn unordered(a: Int, b: Int) -> (Int, Int) { (min(a, b), max(a, b)) }
 
 // What the search reads.

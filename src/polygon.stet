@@ -1,5 +1,8 @@
 // Convex polygons.
-import ./geometry { Vector }
+import ./geometry { Segment, Vector }
+
+// A side or a crack that's smaller than this many micrometers only comes from rounding.
+pub const hairline = 0.1
 
 // The corners go counterclockwise.
 pub data Polygon { corners: List<Vector> }
@@ -32,6 +35,38 @@ fn Polygon.left_of(self, start: Vector, end: Vector) -> Polygon {
   })
 
   Polygon { corners }
+}
+
+// Returns how far along the segment it enters the polygon and leaves it, as fractions of its
+// length.
+pub fn Polygon.part_of(self, segment: Segment) -> (F64, F64)? {
+  var enters = 0.0, leaves = 1.0, from = try @corners.last()
+  for to in @corners {
+    along = to.minus(from)
+    (before, after) = (along.cross(segment.from.minus(from)), along.cross(segment.to.minus(from)))
+    from = to
+
+    // If two corners all but coincide, the direction between them means nothing.
+    if along.dot(along) < hairline * hairline { continue }
+    if before < 0.0 and after < 0.0 { return none }
+    if before < 0.0 { enters = max(enters, before / (before - after)) }
+    if after < 0.0 { leaves = min(leaves, before / (before - after)) }
+  }
+
+  if enters <= leaves { (enters, leaves) } else { none }
+}
+
+// Whether any of it is less than `reach` from the segment.
+pub fn Polygon.is_near(self, segment: Segment, reach: F64) -> Bool {
+  if @part_of(segment) is not none { return true }
+  var gap = F64.infinity()
+  @for_each_side((from, to) => {
+    side = Segment { from, to }
+    gap = min(gap, segment.distance(to))
+    gap = min(gap, min(side.distance(segment.from), side.distance(segment.to)))
+  })
+
+  gap < reach
 }
 
 // Two convex polygons are apart just if there's a gap between them along one of their sides.

@@ -33,3 +33,13 @@ test "an intersection is the shared part" {
     == [(2.0, 3.0), (2.0, 4.0), (4.0, 3.0), (4.0, 4.0)]
   expect shared.middle() == Vector { x: 3.0, y: 3.5 }
 }
+
+test "a segment is near a polygon by their closest places" {
+  across = Segment { from: Vector { x: -4.0, y: 1.0 }, to: Vector { x: 12.0, y: 1.0 } }
+  expect square(0.0, 0.0).part_of(across) == (0.25, 0.5) and square(0.0, 0.0).is_near(across, 0.1)
+
+  // First it's a corner that's closest, and then one of the segment's ends.
+  polygon = each(square(0.0, 3.0), square(14.0, -1.0), square(-10.0, -1.0))
+  expect polygon.part_of(across) is none
+  expect polygon.is_near(across, 2.1) and not polygon.is_near(across, 1.9)
+}

@@ -1,7 +1,9 @@
 // Surveys that several modules' tests use.
 import random
+import ./bands { Band }
 import ./evidence
 import ./geometry { Vector }
+import ./overlaps { Overlaps }
 import ./pattern { Link, Pass, Pattern, Side }
 import ./polygon { Polygon }
 import ./scene { Cover, Scene, View, face_bit, outline_bit }
@@ -95,8 +97,12 @@ pub fn is_inside(place: Vector, polygons: [Polygon]) -> Bool {
 pub fn scene_of(lines: Str) -> Scene {
   surveyed = survey.parse("width 10\n{lines}")
   pattern = Pattern.of(surveyed)
-  seen = evidence.surveyed_tops(pattern, surveyed.sightings)
-  Scene.of(pattern, weaver.weave_pattern(pattern, seen))
+  woven_scene(pattern, evidence.surveyed_tops(pattern, surveyed.sightings))
+}
+
+pub fn woven_scene(pattern: Pattern, seen: [Side?]) -> Scene {
+  bands = pattern.legs.map(leg => Band.of(pattern, leg))
+  Scene.of(pattern, bands, Overlaps.of(pattern, bands), weaver.weave_pattern(pattern, seen))
 }
 
 // Looks at a place the slow way, by trying every polygon.

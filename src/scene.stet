@@ -1,6 +1,6 @@
 // Decides what shows at a place, given the bands that cover it.
-import parallel
 import ./bands { Band }
+import ./edges { BareEdges }
 import ./geometry { Vector }
 import ./overlaps { Overlaps }
 import ./pattern { Crossing, Pattern }
@@ -18,15 +18,21 @@ table tint(basis: Basis) -> Tone {
 pub data Scene {
   crossings: List<Crossing>,
   bands: List<Band>,
+  bare_edges: List<BareEdges>,  // of each leg
   overlaps: Overlaps,
   weave: Weave,
   border: F64,
 }
 
-pub fn Scene.of(pattern: Pattern, take weave: Weave) -> Scene {
-  bands = parallel.map(pattern.legs, leg => Band.of(pattern, leg))
-  overlaps = Overlaps.of(pattern, bands)
-  Scene { crossings: pattern.crossings, bands, overlaps, weave, border: F64(pattern.border) }
+pub fn Scene.of(
+  pattern: Pattern,
+  take bands: List<Band>,
+  take overlaps: Overlaps,
+  take weave: Weave,
+) -> Scene {
+  border = F64(pattern.border)
+  bare_edges = edges.find_bare(bands, overlaps, border)
+  Scene { crossings: pattern.crossings, bands, bare_edges, overlaps, weave, border }
 }
 
 // A leg whose band covers a place. `shapes` has a bit for each of its polygons that does.
@@ -65,14 +71,20 @@ pub fn Scene.look(self, covers: [Cover], place: Vector) -> View {
   })
 
   upper = best?.upper else covers.min_by(cover => cover.leg)?.leg else panic("there's a cover")
-  is_face = covers.any(cover => cover.is_face() and not @are_layered(cover.leg, upper))
+  is_face = covers.any(cover => cover.is_face() and not @overlaps.are_layered(cover.leg, upper))
   seam = if is_crowded and best is some(winner) {
     @find_seam(covers, place, winner)
   } else {
     Seam {}
   }
 
-  tone: Tone = if not is_face or seam.is_here {
+  past_border = if is_face {
+    @distance_to_edge(covers, place, upper) - @border
+  } else {
+    F64.infinity()
+  }
+
+  tone: Tone = if not is_face or past_border < 0.0 or seam.is_here {
     :border
   } else if best?.crossing is some(crossing) {
     tint(@weave.bases[crossing])
@@ -80,16 +92,31 @@ pub fn Scene.look(self, covers: [Cover], place: Vector) -> View {
     :plaster
   }
 
-  View { tone, leg: upper, clearance: seam.clearance }
+  View { tone, leg: upper, clearance: min(seam.clearance, past_border.abs()) }
+}
+
+// How far a place is from the nearest bare edge of the band that's on top there.
+fn Scene.distance_to_edge(self, covers: [Cover], place: Vector, upper: Int) -> F64 {
+  var distance = @bare_edges[upper].distance(place)
+  if distance >= @border or not @bare_edges[upper].is_knotted { return distance }
+
+  // A knotted leg's edges may include a joint. That's no edge if another leg on top goes through.
+  for cover in covers {
+    is_on_top = covers.all(other => {
+      @overlaps.are_layered(cover.leg, other.leg) == @overlaps.are_layered(upper, other.leg)
+    })
+
+    if is_on_top {
+      distance = max(distance, @bare_edges[cover.leg].distance(place))
+    }
+  }
+
+  distance
 }
 
 fn Bid.beats(self, other: Bid) -> Bool {
   (@distance, @crossing else 0, not @is_own, @upper)
     < (other.distance, other.crossing else 0, not other.is_own, other.upper)
-}
-
-fn Scene.are_layered(self, a: Int, b: Int) -> Bool {
-  a != b and @overlaps.contact(a, b) is some(:layered(_, _))
 }
 
 fn Scene.for_each_bid(self, covers: [Cover], place: Vector, visit: fn(Bid)) {
@@ -130,7 +157,7 @@ fn Scene.find_seam(self, covers: [Cover], place: Vector, winner: Bid) -> Seam {
     apart = rival.at.distance(winner.at)
     to_halfway = (rival.distance.powi(2) - winner.distance.powi(2)) / (2.0 * apart)
     to_border = to_halfway - min(@border / 2.0, apart / 4.0)
-    if to_border < 0.0 and @are_layered(rival.upper, winner.upper) { seam.is_here = true }
+    if to_border < 0.0 and @overlaps.are_layered(rival.upper, winner.upper) { seam.is_here = true }
     seam.clearance = min(seam.clearance, min(to_halfway, to_border.abs()))
   })
 

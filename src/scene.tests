@@ -1,9 +1,10 @@
 import random
+import ./geometry { Segment }
 import ./pattern { Pass, Side }
 import ./samples {
   Remnant, Scribble, heading_of, is_inside, mm, pattern_of, plain_look, scene_of, unseen,
+  woven_scene,
 }
-import ./weaver
 
 table letter(tone: Tone) -> Str {
   :ground   => "."
@@ -75,7 +76,7 @@ test "the strap that shows at each crossing is the one that was put on top" (scr
     if rng.chance(0.5) { top = rng.choice(Side.all) }
   }
 
-  scene = Scene.of(pattern, weaver.weave_pattern(pattern, seen))
+  scene = woven_scene(pattern, seen)
   for id, crossing in pattern.crossings {
     top = Pass { crossing: id, side: seen[id] else scene.weave.tops[id] }
     upper = pattern.leg_of(top)
@@ -95,7 +96,7 @@ test "the strap that shows at each crossing is the one that was put on top" (scr
     view = plain_look(scene, place)
     shown = view.leg else panic("nothing shows")
     expect pattern.legs[shown].strap == upper.strap
-    expect not scene.are_layered(shown, pattern.passage(top).leaving)
+    expect not scene.overlaps.are_layered(shown, pattern.passage(top).leaving)
 
     // The border across a strap's end may lie on the crossing.
     (strap, along) = (pattern.straps[upper.strap], pattern.passage(top).along)
@@ -105,16 +106,19 @@ test "the strap that shows at each crossing is the one that was put on top" (scr
   }
 }
 
-// Visits each side of each leg's outline, moved just outside of it.
-fn Scene.for_each_outer_side(self, visit: fn(Int, Vector, Vector)) {
+// Returns each side of each leg's outline, moved `outward` by that many micrometers.
+fn Scene.sides(self, outward: F64) -> List<(Int, Segment)> {
+  var sides = List<(Int, Segment)>()
   for leg, band in @bands {
     for polygon in band.outline {
       polygon.for_each_side((from, to) => {
-        outward = from.minus(to).unit().left().times(0.5)
-        visit(leg, from.plus(outward), to.plus(outward))
+        shift = from.minus(to).unit().left().times(outward)
+        sides.push((leg, Segment { from: from.plus(shift), to: to.plus(shift) }))
       })
     }
   }
+
+  sides
 }
 
 fn Scene.legs_at(self, place: Vector) -> List<Int> {
@@ -127,20 +131,20 @@ fn check_borders(lines: Str, seed: u32) {
   pattern = pattern_of(lines) catch _ { return }
   scene = scene_of(lines)
   var rng = random.new(seed)
-  scene.for_each_outer_side((_, from, to) => {
+  for (_, side) in scene.sides(0.5) {
     for _ in 0..12 {
-      beyond = from.toward(to, rng.float())
+      beyond = side.at(rng.float())
       distance = (scene.border - 5.0) * min(2.0 * rng.float(), 1.0)
       place = beyond.plus(heading_of(rng.below(360)).times(distance))
       view = plain_look(scene, place)
       if view.tone is :ground | :border { continue }
 
       top = view.leg else panic("a face shows")
-      hidden = scene.legs_at(place).filter(leg => scene.are_layered(leg, top))
+      hidden = scene.legs_at(place).filter(leg => scene.overlaps.are_layered(leg, top))
       expect scene.legs_at(beyond)
         .any(leg => pattern.legs[leg].strap == pattern.legs[top].strap and not hidden.has(leg))
     }
-  })
+  }
 }
 
 test "no face shows within a border of its band's outline" (remnant: Remnant, scribble: Scribble) {
@@ -148,33 +152,41 @@ test "no face shows within a border of its band's outline" (remnant: Remnant, sc
   check_borders(scribble.text(), scribble.seed)
 }
 
-// Searches for a place within `reach` at which the band that `top` is a piece of has stopped.
-fn Scene.has_edge_near(self, pattern: Pattern, top: Int, place: Vector, reach: F64) -> Bool {
-  var has_edge = false
-  @for_each_outer_side((owner, from, to) => {
-    abreast = place.minus(from).dot(to.minus(from).unit())
-    for step in -50..=50 {
-      fraction = (abreast + reach * F64(step) / 50.0) / from.distance(to)
-      beyond = from.toward(to, fraction.clamp(0.0, 1.0))
-      if has_edge or beyond.distance(place) > reach { continue }
-      has_edge = @legs_at(beyond).all(leg => {
-        pattern.legs[leg].strap != pattern.legs[top].strap
-          or @are_layered(leg, top)
-          or @are_layered(leg, owner)
-      })
-    }
-  })
+// Whether the band that `top` is a piece of has an edge within a border of the place. It cuts each
+// side wherever the line of another meets it, so that it can't miss even a pinhole.
+fn Scene.has_edge_near(self, pattern: Pattern, top: Int, place: Vector) -> Bool {
+  reach = @border + 1.0
+  sides = @sides(0.0)
+  @sides(0.01).any(((owner, outer)) => {
+    if outer.distance(place) >= reach { return false }
+    var cuts = sides.map(((_, side)) => {
+      along = side.to.minus(side.from)
+      along.cross(side.from.minus(outer.from)) / along.cross(outer.to.minus(outer.from))
+    })
 
-  has_edge
+    cuts = (cuts.filter(cut => 0.0 < cut < 1.0) + [0.0, 1.0]).sorted()
+    parts = List.filled_by(cuts.size - 1, i => Segment {
+      from: outer.at(cuts[i]),
+      to: outer.at(cuts[i + 1]),
+    })
+
+    parts.any(part => {
+      part.distance(place) < reach and @legs_at(part.at(0.5)).all(leg => {
+        pattern.legs[leg].strap != pattern.legs[top].strap
+          or @overlaps.are_layered(leg, top)
+          or @overlaps.are_layered(leg, owner)
+      })
+    })
+  })
 }
 
-test "between its side borders, a strap is only dark near its outline" (remnant: Remnant) {
-  pattern = pattern_of(remnant.text()) catch _ { return }
+fn check_faces(lines: Str, seed: u32) {
+  pattern = pattern_of(lines) catch _ { return }
 
   // Crowded crossings are also divided by a border.
   if pattern.crossings.size > 1 { return }
-  scene = scene_of(remnant.text())
-  var rng = random.new(remnant.seed)
+  scene = scene_of(lines)
+  var rng = random.new(seed)
   for id, leg in pattern.legs {
     for _ in 0..40 {
       // Half of the places are on a joint.
@@ -188,8 +200,29 @@ test "between its side borders, a strap is only dark near its outline" (remnant:
         .plus(leg.direction().left().times(aside))
       view = plain_look(scene, place)
       top = view.leg else panic("the leg covers it")
-      if scene.are_layered(id, top) { continue }
-      expect view.tone != :border or scene.has_edge_near(pattern, top, place, 1.05 * scene.border)
+      if scene.overlaps.are_layered(id, top) { continue }
+      expect view.tone != :border or scene.has_edge_near(pattern, top, place)
     }
   }
+}
+
+test "between its side borders, a strap is only dark near its outline" (remnant: Remnant) {
+  check_faces(remnant.text(), remnant.seed)
+}
+
+// A generated case found this. The fold's pieces leave a hole of 12 micrometers in the upper layer.
+test "even a pinhole in a knot has its border" {
+  lines = "width 8\nline 8,18 10.113,21.973\nwidth 7\nline 10.113,21.973 8.505,27.233 10.004,27.259 8.513,-1.202"
+  (pattern, scene, place) = (pattern_of(lines), scene_of(lines), mm(8.51, 26.925))
+  expect plain_look(scene, place).tone == :border and scene.has_edge_near(pattern, 1, place)
+}
+
+// The first and last pieces cross, and the middle one joins them both.
+test "a knot's joint gets no line where the face goes on through it" {
+  scene = scene_of(
+    "border 2\nline 5,3 -0.985,2.581\nwidth 12\nline -0.985,2.581 -0.95,0.582 21.566,13.582"
+  )
+  view = plain_look(scene, mm(0.265, -2.083))
+  expect view.tone == :plaster
+  expect view.leg is some(top) and scene.bare_edges[top].distance(mm(0.265, -2.083)) < scene.border
 }

@@ -1,5 +1,5 @@
 import ./frame { lines_per_row }
-import ./samples { Scribble, pentagram, plain_look, scene_of }
+import ./samples { Remnant, Scribble, pentagram, plain_look, scene_of }
 
 // A sample that's on a side, to within rounding, may fairly fall on either hand of it.
 fn is_plain_tone(scene: Scene, place: Vector, tone: Tone) -> Bool {
@@ -24,6 +24,16 @@ test "a sweep from any line finds what trying each sample does" (scribble: Scrib
   frame = Frame.around(scene.bands, 5)
   first = (Int(start) + scribble.seed) % (frame.height * lines_per_row - 3)
   check_lines(scene, frame, first, first + 4)
+}
+
+test "no bare edge's border is stepped over" (remnant: Remnant) {
+  scene = scene_of(remnant.text()) catch _ { return }
+  frame = Frame.around(scene.bands, 30)
+  edges = scene.bare_edges.flat_map(bare => bare.segments)
+  for edge in edges.first_items(2) + edges.last_items(2) {
+    line = next_sample(frame.in_samples(edge.at(0.5)).y)
+    check_lines(scene, frame, line, line + 1)
+  }
 }
 
 test "no seam is stepped over where the bands are crowded" {
