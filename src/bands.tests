@@ -38,6 +38,11 @@ test "where the width changes, the border stays whole" {
   expect probe(straight, [(49.5, 0.0), (50.1, 7.0), (49.5, 7.0), (48.9, 7.0)]) == "##+."
 }
 
+test "no line crosses a neck that's too short to show in the outline" {
+  neck = "width 20\nline 0,0 50,0\nline 51.5,0 90,0\nwidth 10\nline 50,0 51.5,0"
+  expect probe(neck, [(50.7, 0.0), (50.7, 7.0), (50.7, 9.5), (50.7, 10.1)]) == "##+."
+}
+
 test "every polygon is convex, and counterclockwise" (scribble: Scribble) {
   pattern = pattern_of(scribble.text()) catch _ { return }
   for leg in pattern.legs {
