@@ -226,3 +226,23 @@ test "a knot's joint gets no line where the face goes on through it" {
   expect view.tone == :plaster
   expect view.leg is some(top) and scene.bare_edges[top].distance(mm(0.265, -2.083)) < scene.border
 }
+
+// A straight strap's corners are all square, so its border reaches no farther than their diagonal.
+test "however its width changes, no line crosses a straight strap's face" (seed: u32) {
+  var rng = random.new(seed), lines = "", length = 0
+  for _ in 0..8 {
+    end = length + rng.between(6, 25)
+    lines.add("width {rng.between(3, 20)}\nline {F64(length) / 10.0},0 {F64(end) / 10.0},0\n")
+    length = end
+  }
+
+  scene = scene_of(lines)
+  for _ in 0..200 {
+    place = mm(F64(length) / 10.0 * rng.float(), 10.0 * rng.float())
+    if plain_look(scene, place).tone != :border { continue }
+
+    // The pieces' ends are on tenths of a millimeter, so these steps miss no gap between them.
+    around = List.filled_by(41, step => place.plus(mm(F64(step - 20) / 20.0, 1.0)))
+    expect around.any(near => scene.legs_at(near).is_empty())
+  }
+}
