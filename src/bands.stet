@@ -19,15 +19,13 @@ const longest_miter = 5.0
 
 pub fn Band.of(pattern: Pattern, leg: Leg) -> Band {
   border = F64(pattern.border)
-  previous = leg.previous.map(id => pattern.legs[id])
-  next = leg.next.map(id => pattern.legs[id])
-  (outline_before, face_before) = overhangs(leg, previous, border)
-  (outline_after, face_after) = overhangs(leg, next, border)
+  (outline_before, face_before) = overhangs(pattern, leg, piece => piece.previous)
+  (outline_after, face_after) = overhangs(pattern, leg, piece => piece.next)
 
   var band = Band { outline: [], face: [] }
   if rectangle(leg, 0.0, outline_before, outline_after) is some(body) { band.outline.push(body) }
   if rectangle(leg, border, face_before, face_after) is some(body) { band.face.push(body) }
-  if next is some(after) {
+  if leg.next.map(id => pattern.legs[id]) is some(after) {
     if miter(leg, after, 0.0) is some(corner) { band.outline.push(corner) }
     if miter(leg, after, border) is some(corner) { band.face.push(corner) }
   }
@@ -50,9 +48,22 @@ pub fn Band.capsule(self, leg: Leg) -> Capsule {
 
 // How far the outline and the face go past one end of a leg. The border runs across a strap's end,
 // and across the shoulders where a band narrows.
-fn overhangs(leg: Leg, neighbor: Leg?, border: F64) -> (F64, F64) {
-  other = neighbor else return (0.0, -border)
-  (if other.width < leg.width { border } else { lap }, lap)
+fn overhangs(pattern: Pattern, leg: Leg, onward: fn(Leg) -> Int?) -> (F64, F64) {
+  border = F64(pattern.border)
+  neighbor = onward(leg) else return (0.0, -border)
+  var other = pattern.legs[neighbor], neck = 0.0
+  if other.width >= leg.width { return (lap, lap) }
+
+  // If the band widens again within two borders, the shoulders meet, so the face goes on through.
+  // Whatever is left of them in the outline gets its border as a bare edge.
+  while onward(other) is some(beyond) {
+    neck += other.length()
+    if neck > 2.0 * border { break }
+    if pattern.legs[beyond].width > other.width { return (border, border) }
+    other = pattern.legs[beyond]
+  }
+
+  (border, lap)
 }
 
 fn half_width(leg: Leg, inset: F64) -> F64 { F64(leg.width) / 2.0 - inset }
