@@ -1,12 +1,13 @@
 # Notes
 
 ## Open questions
-- **Three straps through one point.** The spec doesn't say what over and under mean there, so the
-  survey is refused, and the message gives the point.
-- **A strap that ends on another.** On a damaged panel that's usually a crossing whose fourth arm is
-  lost, so it counts as a crossing, and takes its turn in both straps' alternation.
-- **"Banded" and "strips".** Both readings are met: the picture is made a band of rows at a time, and
-  it can also be cut into separate files for a plotter's roll.
+- **A strap that doubles back against itself.** In `line 0,0 30,0 30,12 0,12` at width 14 and border
+  1.5, the two runs overlap by less than their two borders. That's taken as lying side by side, and
+  not as merely joining, so a line stays between them, as it does on the inside of a sharp corner.
+- **Three bands on top of each other.** The strap that shows can change at the edge of a hidden
+  band, and no line is drawn there, since it's the outline of neither strap that shows. See 121,86.5
+  with `line 120,80 120,200` at width 11 and `line 160,160 80,0 160,0 80,200` at width 8. Should the
+  hidden band's border be drawn there?
 
 ## Rules that must always hold
 1. A crossing that I surveyed is never reversed, in the report or in the picture.
@@ -16,6 +17,9 @@
 5. I can tell a crossing that was worked out from one that I saw.
 6. The strips, laid edge to edge, are the whole picture: no row is lost, doubled or changed.
 7. A millimeter of the panel prints as a millimeter.
+8. Every edge of a band that shows has a border of the full thickness: all of a band that's within
+   `border` of its own outline is dark, over the ground or over a strap, however short its pieces.
+9. A strap's face is unbroken where its pieces join.
 
 ## Other rules
 - Lengths are rounded to a micrometer. Coordinates are within 500 m of the origin, which keeps the
@@ -24,7 +28,10 @@
   that's within `snap` of it.
 - Center lines that run together for up to ten times `snap` meet at one point. Any longer is refused,
   and so is a line that snapping would shrink to nothing.
-- Two crossings within `snap` of each other along a strap are refused, like three straps at a point.
+- Three straps through one point are refused, and the message gives the point. So are two crossings
+  within `snap` of each other along a strap.
+- A strap that ends on another makes a crossing, which takes its turn in both straps' alternation.
+- A crossing that no evidence reaches has its own tint, so that it can't pass for an inferred one.
 - An `over` line has to be within half a band's width of its crossing, at least twice as near to it as
   to any other, and more than twice as close in angle to one strap as to the other. Otherwise it's
   refused. So are two that disagree, since one of them would have to be reversed.
@@ -32,10 +39,14 @@
   the loss, but they aren't always the fewest possible.
 - A corner sharper than about 12 degrees has its miter cut off, five band widths from the corner.
 - A strap's end is square, and has a border. A strap may change its width at any point of its line.
+- The border is mitered on the inside of a turn. Around a notch that a short piece leaves in the
+  outline, it's rounded.
 - Where bands are so wide that crossings run into each other, each place shows the upper strap of
-  its nearest crossing, and a border divides them.
+  its nearest crossing, and a border divides them halfway between the crossings.
 - Bands that overlap by more than a border, though their center lines don't cross, are reported.
   Which of them is drawn on top means nothing.
+- "Banded" and "strips" hold in both senses: the picture is made a band of rows at a time, and it can
+  also be cut into separate files for a plotter's roll.
 - The picture has a margin of about 10 mm, and its top left corner is on whole millimeters.
 - A file is saved whole or not at all. Strips with the same names are removed before any is saved,
   and other files in their folder are left alone.

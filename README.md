@@ -50,6 +50,9 @@ three meet, the straightest two go on, and the third ends in a crossing.
 | inferred | blue | it follows by alternating from what you saw |
 | guessed | red | nothing woven with it was surveyed, so that whole group could be the other way |
 
+All of a band that's within `border` of its outline is dark wherever it shows, even where the strap
+breaks off just past a corner. No line is drawn where its pieces merely join.
+
 A conflict is a stretch of strap that's over at both ends, or under at both. It comes from evidence
 that disagrees, or from a lost piece of strap. The report gives both of its crossings.
 
@@ -73,5 +76,7 @@ The rest is only tested:
   the lines alone can alternate, the conflicts are the fewest possible. These are compared with
   every possible weave of small puzzles.
 - The strap that was put on top is the one that shows, with the right tint, even among crowded bands.
+- No face shows within a border of its band's outline, and no line crosses a face where pieces join.
+  These are checked by brute force, on random straps of short pieces.
 - The pixels match a slow renderer's, print at the surveyed size, and are the same wherever the
   picture is cut. The PNGs are read back with zlib.
