@@ -58,8 +58,9 @@ data Bid {
   is_own: Bool = false,  // whether `upper` itself goes through the crossing
 }
 
-// The order of the covers makes no difference.
-pub fn Scene.look(self, covers: [Cover], place: Vector) -> View {
+// The order of the covers makes no difference. A large picture takes a tenth longer if the sweep
+// has to call this.
+pub inline fn Scene.look(self, covers: [Cover], place: Vector) -> View {
   if covers.is_empty() {
     return View { tone: :ground, leg: none, clearance: F64.infinity() }
   }
@@ -78,7 +79,7 @@ pub fn Scene.look(self, covers: [Cover], place: Vector) -> View {
     Seam {}
   }
 
-  past_border = if is_face {
+  past_border = if is_face and not @bare_edges[upper].segments.is_empty() {
     @distance_to_edge(covers, place, upper) - @border
   } else {
     F64.infinity()
