@@ -13,7 +13,8 @@ import ./png
 import ./report
 import ./scene { Scene }
 import ./strips
-import ./survey { Mistake }
+import ./survey { Mistake, Survey }
+import ./weave { Weave }
 import ./weaver
 
 // Weaves surveyed center lines into interlaced straps, and draws them at full size.
@@ -36,6 +37,24 @@ const cannot_start: u8 = 2
 const output_lost: u8 = 3
 
 type Failure { exit_code: u8, message: Text }
+
+// Whatever is reported or drawn is woven to fit the `over` lines of the survey that was read.
+claim before report.summary(pattern, woven) {
+  last survey.parse(_) returned surveyed and is_woven_from(surveyed, pattern, woven)
+}
+
+claim before report.listing(pattern, woven) {
+  last survey.parse(_) returned surveyed and is_woven_from(surveyed, pattern, woven)
+}
+
+claim before Scene.of(pattern, _, _, woven) {
+  last survey.parse(_) returned surveyed and is_woven_from(surveyed, pattern, woven)
+}
+
+spec fn is_woven_from(surveyed: Survey, pattern: Pattern, woven: Weave) -> Bool {
+  evidence.surveyed_tops(pattern, surveyed.sightings) returns seen
+    and woven.is_right_for(seen, pattern.links)
+}
 
 fn run(options: Options) {
   surveyed = survey.parse(read_survey(options))

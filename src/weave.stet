@@ -18,25 +18,39 @@ pub fn Weave.is_over(self, pass: Pass) -> Bool { @tops[pass.crossing] == pass.si
 
 // Whether the strap is on top at both ends of the link, or underneath at both.
 spec fn repeats(tops: [Side], link: Link) -> Bool {
-  (tops[link.from.crossing] == link.from.side) == (tops[link.to.crossing] == link.to.side)
+  (tops.get(link.from.crossing) == link.from.side) == (tops.get(link.to.crossing) == link.to.side)
 }
 
-// `seen` has, for each crossing, the side that was seen on top. The links in `yielding` only
-// alternate where the others let them. A bad choice of those costs conflicts, and nothing else.
-pub fn solve(seen: [Side?], links: [Link], yielding: Set<Int> = Set()) -> Weave {
-  claim result.tops.size == seen.size and result.bases.size == seen.size
-
-  // A surveyed crossing is never reversed.
-  claim every crossing, top in seen {
-    if top is some(side) { result.tops[crossing] == side }
+// Whether `tops` has a side for each crossing, and reverses none that was surveyed. `seen` has, for
+// each crossing, the side that was seen on top.
+spec fn keeps_evidence(tops: [Side], seen: [Side?]) -> Bool {
+  tops.size == seen.size and every crossing, top in seen {
+    if top is some(side) { tops[crossing] == side }
   }
+}
 
-  // Nothing that was worked out is passed off as surveyed, nor the other way round.
-  claim every crossing, top in seen { (result.bases[crossing] is :surveyed) == (top is not none) }
+// Nothing that was worked out is passed off as surveyed, nor the other way round.
+spec fn marks_surveyed(bases: [Basis], seen: [Side?]) -> Bool {
+  bases.size == seen.size
+    and every crossing, top in seen { (bases[crossing] is :surveyed) == (top is not none) }
+}
 
-  // The conflicts are exactly the links that don't alternate.
-  claim every id, link in links { result.conflicts.has(id) == repeats(result.tops, link) }
-  claim every id in result.conflicts { 0 <= id < links.size }
+// The conflicts are exactly the links that don't alternate. They're in order, so none comes twice.
+spec fn lists_conflicts(weave: Weave, links: [Link]) -> Bool {
+  (every id, link in links { weave.conflicts.has(id) == repeats(weave.tops, link) })
+    and (every id in weave.conflicts { 0 <= id < links.size })
+    and every at in 1..weave.conflicts.size { weave.conflicts[at - 1] < weave.conflicts[at] }
+}
+
+// All that a weave has to be, before it's reported or drawn.
+pub spec fn Weave.is_right_for(self, seen: [Side?], links: [Link]) -> Bool {
+  keeps_evidence(@tops, seen) and marks_surveyed(@bases, seen) and lists_conflicts(self, links)
+}
+
+// The links in `yielding` only alternate where the others let them. A bad choice of those costs
+// conflicts, and nothing else.
+pub fn solve(seen: [Side?], links: [Link], yielding: Set<Int> = Set()) -> Weave {
+  claim result.is_right_for(seen, links)
 
   // The item after the crossings stands for "the first side is on top".
   known = seen.size

@@ -6,6 +6,8 @@ import ./pattern { Link, Pattern, Side }
 import ./weave { Weave }
 
 pub fn weave_pattern(pattern: Pattern, seen: [Side?]) -> Weave {
+  claim result.is_right_for(seen, pattern.links)
+
   nothing_seen: List<Side?> = seen.map(_ => none)
   var draft = weave.solve(nothing_seen, pattern.links)
   if not draft.conflicts.is_empty() {
@@ -20,6 +22,8 @@ pub fn weave_pattern(pattern: Pattern, seen: [Side?]) -> Weave {
 // regions that have to be reversed. Each link that leaves such a region is a conflict, so the best
 // regions are a minimum cut between the two groups.
 fn fit_evidence(draft: Weave, seen: [Side?], links: [Link]) -> Weave {
+  claim result.is_right_for(seen, links)
+
   (agreeing, disagreeing) = (seen.size, seen.size + 1)
   var edges = links.map(link => (link.from.crossing, link.to.crossing))
   var capacities = List.filled(links.size, u32(1))
