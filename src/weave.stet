@@ -1,4 +1,6 @@
 // Decides which side of each crossing is on top.
+part weave_proof
+
 import ./parity { Parities }
 import ./pattern { Link, Pass, Side }
 
@@ -36,39 +38,68 @@ spec fn marks_surveyed(bases: [Basis], seen: [Side?]) -> Bool {
 }
 
 // The conflicts are exactly the links that don't alternate. They're in order, so none comes twice.
-spec fn lists_conflicts(weave: Weave, links: [Link]) -> Bool {
-  (every id, link in links { weave.conflicts.has(id) == repeats(weave.tops, link) })
-    and (every id in weave.conflicts { 0 <= id < links.size })
-    and every at in 1..weave.conflicts.size { weave.conflicts[at - 1] < weave.conflicts[at] }
+spec fn lists_conflicts(conflicts: [Int], tops: [Side], links: [Link]) -> Bool {
+  (every id, link in links { conflicts.has(id) == repeats(tops, link) })
+    and (every id in conflicts { 0 <= id < links.size })
+    and every at in 1..conflicts.size { conflicts[at - 1] < conflicts[at] }
+}
+
+// If any weave that keeps the evidence alternates everywhere, there's no conflict.
+spec fn alternates_if_possible(weave: Weave, seen: [Side?], links: [Link]) -> Bool {
+  every other: List<Side> {
+    if keeps_evidence(other, seen) and every link in links { not repeats(other, link) } {
+      weave.conflicts.is_empty()
+    }
+  }
+}
+
+// Whether `other` keeps the evidence, and alternates wherever `tops` does.
+spec fn is_rival(other: [Side], tops: [Side], seen: [Side?], links: [Link]) -> Bool {
+  keeps_evidence(other, seen)
+    and every link in links { repeats(tops, link) or not repeats(other, link) }
+}
+
+// An inferred crossing can't be the other way without a new conflict.
+spec fn infers_soundly(weave: Weave, seen: [Side?], links: [Link]) -> Bool {
+  every other: List<Side> {
+    if is_rival(other, weave.tops, seen, links) {
+      every crossing, basis in weave.bases {
+        if basis is :inferred { other.get(crossing) == weave.tops.get(crossing) }
+      }
+    }
+  }
+}
+
+// A guessed crossing is only linked to other guessed ones, so no evidence reaches it.
+spec fn guesses_apart(bases: [Basis], links: [Link]) -> Bool {
+  every link in links {
+    (bases.get(link.from.crossing) is some(:guessed))
+      == (bases.get(link.to.crossing) is some(:guessed))
+  }
 }
 
 // All that a weave has to be, before it's reported or drawn.
 pub spec fn Weave.is_right_for(self, seen: [Side?], links: [Link]) -> Bool {
-  keeps_evidence(@tops, seen) and marks_surveyed(@bases, seen) and lists_conflicts(self, links)
+  keeps_evidence(@tops, seen)
+    and marks_surveyed(@bases, seen)
+    and lists_conflicts(@conflicts, @tops, links)
+    and alternates_if_possible(self, seen, links)
+    and infers_soundly(self, seen, links)
+    and guesses_apart(@bases, links)
 }
 
 // The links in `yielding` only alternate where the others let them. A bad choice of those costs
 // conflicts, and nothing else.
 pub fn solve(seen: [Side?], links: [Link], yielding: Set<Int> = Set()) -> Weave {
+  require links.all(link => is_among(link, seen.size))
   claim result.is_right_for(seen, links)
 
-  // The item after the crossings stands for "the first side is on top".
-  known = seen.size
-  var parities = Parities.new(seen.size + 1)
-  for crossing, top in seen {
-    if top is some(side) { parities.relate(known, crossing, side is :second) }
-  }
-
-  for yields in [false, true] {
-    for id, link in links {
-      if yielding.has(id) != yields { continue }
-      parities.relate(link.from.crossing, link.to.crossing, needs_other_side(link))
-    }
-  }
-
-  reference = parities.standing(known)
+  parities = relate_all(seen, links, yielding)
+  reference = parities.standing(seen.size)
   var tops = List<Side>(), bases = List<Basis>()
   for crossing, top in seen {
+    invariant is_read_off(tops, bases, parities, seen[..crossing])
+
     standing = parities.standing(crossing)
     worked_out: Side = if standing.differs == reference.differs { :first } else { :second }
     tops.push(top else worked_out)
@@ -76,7 +107,45 @@ pub fn solve(seen: [Side?], links: [Link], yielding: Set<Int> = Set()) -> Weave 
   }
 
   conflicts = find_conflicts(tops, links)
-  Weave { tops, bases, conflicts }
+  weave = Weave { tops, bases, conflicts }
+  proof read_off_weave_is_right(weave, parities, seen, links)
+  weave
+}
+
+// Takes the evidence first, and then the links. The item after the crossings stands for "the first
+// side is on top".
+fn relate_all(seen: [Side?], links: [Link], yielding: Set<Int>) -> Parities {
+  proved require every link in links { is_among(link, seen.size) }
+  claim follows_from(result, seen, links) and knows_evidence(result, seen, seen.size)
+  claim every link in links { is_settled(link, result) }
+
+  known = seen.size
+  var parities = Parities.new(seen.size + 1)
+  for crossing, top in seen {
+    invariant follows_from(parities, seen, links) and knows_evidence(parities, seen, crossing)
+    invariant are_unrelated(parities, crossing, known)
+
+    if top is some(side) { parities.relate(known, crossing, side is :second) }
+  }
+
+  for round, yields in [false, true] {
+    invariant follows_from(parities, seen, links) and knows_evidence(parities, seen, known)
+    invariant has_settled(parities, links, yielding, round, 0)
+
+    for id, link in links {
+      invariant follows_from(parities, seen, links) and knows_evidence(parities, seen, known)
+      invariant has_settled(parities, links, yielding, round, id)
+
+      if yielding.has(id) != yields { continue }
+      parities.relate(link.from.crossing, link.to.crossing, needs_other_side(link))
+    }
+  }
+
+  parities
+}
+
+fn is_among(link: Link, count: Int) -> Bool {
+  0 <= link.from.crossing < count and 0 <= link.to.crossing < count
 }
 
 // Whether the link's two crossings need different sides on top, for it to alternate.
@@ -89,6 +158,8 @@ table basis(was_seen: Bool, is_tied_to_evidence: Bool) -> Basis {
 }
 
 fn find_conflicts(tops: [Side], links: [Link]) -> List<Int> {
+  claim lists_conflicts(result, tops, links)
+
   var conflicts = List<Int>()
   for id, link in links {
     differ = tops[link.from.crossing] != tops[link.to.crossing]
