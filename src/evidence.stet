@@ -2,17 +2,67 @@
 // would reverse a surveyed crossing, so whatever could be read in two ways is refused.
 import ./geometry { Vector }
 import ./grid { Capsule, Grid }
-import ./pattern { Pass, Pattern, Side }
+import ./pattern { Pass, Passage, Pattern, Side }
 import ./survey { Mistake, Sighting }
 
 // The best match has to be this many times closer than the next, in distance and in angle.
 const clear_lead = 2.0
 
+// Whether the place is within half of the wider band's width of the crossing.
+spec fn is_at(pattern: Pattern, crossing: Int, place: Vector) -> Bool {
+  pattern.crossings.get(crossing) is some(found)
+    and pattern.legs.get(found.first.leaving) is some(first)
+    and pattern.legs.get(found.second.leaving) is some(second)
+    and found.at.distance(place) <= F64(max(first.width, second.width)) / 2.0
+}
+
+// Whether the direction is more than twice as close in angle to this side as to the other.
+spec fn is_along(pattern: Pattern, crossing: Int, side: Side, direction: Vector) -> Bool {
+  found = pattern.crossings.get(crossing) else return false
+  first = angle_from(pattern, found.first, direction) else return false
+  second = angle_from(pattern, found.second, direction) else return false
+  if side is :first { 2.0 * first < second } else { 2.0 * second < first }
+}
+
+spec fn angle_from(pattern: Pattern, passage: Passage, direction: Vector) -> F64? {
+  onward = (try pattern.legs.get(passage.leaving)).direction()
+  back = (try pattern.legs.get(passage.arriving)).direction().times(-1.0)
+  min(onward.angle_to(direction), back.angle_to(direction))
+}
+
+// Whether the sighting says that this side of this crossing is on top. That no other crossing is
+// nearer to it depends on the grid, and is only tested.
+spec fn says(sighting: Sighting, pattern: Pattern, crossing: Int, side: Side) -> Bool {
+  (at, toward) = (sighting.at.vector(), sighting.toward.vector())
+  is_at(pattern, crossing, at)
+    and is_along(pattern, crossing, side, toward.minus(at))
+    and is_along(pattern, crossing, side, toward.minus(pattern.crossings[crossing].at))
+}
+
+// Whether no sighting is lost or reversed, and none is made up.
+pub spec fn records(seen: [Side?], pattern: Pattern, sightings: [Sighting]) -> Bool {
+  seen.size == pattern.crossings.size
+    and (every sighting in sightings {
+      any crossing, top in seen {
+        top is some(side) and says(sighting, pattern, crossing, side)
+      }
+    })
+    and every crossing, top in seen {
+      if top is some(side) {
+        any sighting in sightings { says(sighting, pattern, crossing, side) }
+      }
+    }
+}
+
 // Returns, for each crossing, the side that was seen on top.
 pub fn surveyed_tops(pattern: Pattern, sightings: [Sighting]) -> List<Side?> {
+  claim if succeeds { records(result, pattern, sightings) }
+
   grid = Grid.of(List.filled_by(pattern.crossings.size, crossing => extent(pattern, crossing)))
   var tops = List<Side?>.filled(pattern.crossings.size, none), seen_on_line = Map<Int, Int>()
-  for sighting in sightings {
+  for done, sighting in sightings {
+    invariant records(tops, pattern, sightings[..done])
+
     crossing = find_crossing(pattern, grid, sighting)
     side = find_side(pattern, crossing, sighting)
     first_line = seen_on_line.get_or_insert(crossing, sighting.line_number)
@@ -38,6 +88,8 @@ fn extent(pattern: Pattern, crossing: Int) -> Capsule {
 }
 
 fn find_crossing(pattern: Pattern, grid: Grid, sighting: Sighting) -> Int {
+  claim if succeeds { is_at(pattern, result, sighting.at.vector()) }
+
   at = sighting.at.vector()
   var found = grid.near(Capsule.around(at, 0.0))
   found.retain(id => pattern.crossings[id].at.distance(at) <= extent(pattern, id).reach)
@@ -66,6 +118,8 @@ fn find_side(pattern: Pattern, crossing: Int, sighting: Sighting) -> Side {
 }
 
 fn side_along(pattern: Pattern, crossing: Int, direction: Vector) -> Side? {
+  claim if result is some(side) { is_along(pattern, crossing, side, direction) }
+
   if direction.length() < 1.0 { return none }
   for side in Side.all {
     angle = angle_off(pattern, Pass { crossing, side }, direction)

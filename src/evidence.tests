@@ -1,3 +1,6 @@
+import random
+import ./geometry { Point }
+import ./samples { Remnant, Scribble, heading_of, pattern_of }
 import ./survey
 
 // For each crossing, the line of the survey that has the strap on top, or "-".
@@ -50,4 +53,83 @@ test "a sighting that's in doubt is refused" {
 test "two sightings that disagree are refused, since one would have to be reversed" {
   expect lines_on_top("{ladder}\nover 20,0 toward 0,0\nover 20,1 toward 20,9")
     == "6: line 5 puts the other strap on top at this crossing"
+}
+
+// The angle from a direction to the nearer arm of a passage.
+fn plain_angle(pattern: Pattern, passage: Passage, direction: Vector) -> F64 {
+  (onward, back) = (pattern.legs[passage.leaving], pattern.legs[passage.arriving])
+  arms = [
+    onward.to.vector().minus(onward.from.vector()),
+    back.from.vector().minus(back.to.vector()),
+  ]
+  cosine = arms.map(arm => arm.unit().dot(direction.unit())).max() else panic("there are two")
+  cosine.clamp(-1.0, 1.0).acos()
+}
+
+// Reads a sighting by the rule in NOTES.md, trying every crossing. It's none if it's in doubt.
+fn plain_match(pattern: Pattern, sighting: Sighting) -> Pass? {
+  (at, toward) = (sighting.at.vector(), sighting.toward.vector())
+  for id, crossing in pattern.crossings {
+    distance = crossing.at.distance(at)
+    widths = [crossing.first, crossing.second].map(passage => pattern.legs[passage.leaving].width)
+    if widths.all(width => 2.0 * distance > F64(width)) { continue }
+    if pattern.crossings.any(
+      other => other != crossing and other.at.distance(at) < 2.0 * distance
+    ) {
+      continue
+    }
+
+    for side in Side.all {
+      is_clear = [toward.minus(at), toward.minus(crossing.at)].all(direction => {
+        2.0 * plain_angle(pattern, crossing.passage(side), direction)
+          < plain_angle(pattern, crossing.passage(side.other()), direction)
+      })
+
+      if is_clear { return Pass { crossing: id, side } }
+    }
+  }
+
+  none
+}
+
+fn point_near(place: Vector) -> Point {
+  x = place.x.round().to_int() else panic("it's on the panel")
+  y = place.y.round().to_int() else panic("it's on the panel")
+  Point { x, y }
+}
+
+// Up to 8 mm from one of the crossings, and pointing anywhere.
+fn stray_sighting(pattern: Pattern, edit rng: random.Rng, line_number: Int) -> Sighting {
+  crossing = pattern.crossings[rng.below(pattern.crossings.size)]
+  at = crossing.at.plus(heading_of(rng.below(360)).times(8000.0 * rng.float()))
+  heading = heading_of(rng.below(360)).toward(heading_of(rng.below(360)), rng.float()).unit()
+  toward = at.plus(heading.times(1000.0 + 40_000.0 * rng.float()))
+  Sighting { at: point_near(at), toward: point_near(toward), line_number }
+}
+
+fn check_matching(lines: Str, seed: u32) {
+  pattern = pattern_of(lines) catch _ { return }
+  if pattern.crossings.is_empty() { return }
+
+  // Each sighting that's accepted is kept, so that later ones can repeat it or disagree with it.
+  var rng = random.new(seed), kept = List<Sighting>()
+  var expected = List<Side?>.filled(pattern.crossings.size, none)
+  for line_number in 0..30 {
+    sighting = stray_sighting(pattern, edit rng, line_number)
+    if plain_match(pattern, sighting) is some(top) and expected[top.crossing] != top.side.other() {
+      expected[top.crossing] = top.side
+      kept.push(sighting)
+      expect surveyed_tops(pattern, kept) == expected
+    } else {
+      expect surveyed_tops(pattern, kept + [sighting]) fails Mistake { .. }
+    }
+  }
+}
+
+test "a sighting is matched, or refused, as trying every crossing would have it" (
+  scribble: Scribble,
+  remnant: Remnant,
+) {
+  check_matching(scribble.text(), scribble.seed)
+  check_matching(remnant.text(), remnant.seed)
 }

@@ -53,6 +53,7 @@ claim before Scene.of(pattern, _, _, woven) {
 
 spec fn is_woven_from(surveyed: Survey, pattern: Pattern, woven: Weave) -> Bool {
   evidence.surveyed_tops(pattern, surveyed.sightings) returns seen
+    and evidence.records(seen, pattern, surveyed.sightings)
     and woven.is_right_for(seen, pattern.links)
 }
 
