@@ -35,6 +35,8 @@
 - An `over` line has to be within half a band's width of its crossing, at least twice as near to it as
   to any other, and more than twice as close in angle to one strap as to the other. Otherwise it's
   refused. So are two that disagree, since one of them would have to be reversed.
+- Which strap an `over` line points along, and which two of three arms are straightest, go by the
+  lines as they were surveyed, and not as snapping bent them.
 - Where lost pieces keep the lines themselves from alternating, the conflicts are kept few and near
   the loss, but they aren't always the fewest possible.
 - A corner sharper than about 12 degrees has its miter cut off, five band widths from the corner.

@@ -25,8 +25,8 @@ spec fn is_along(pattern: Pattern, crossing: Int, side: Side, direction: Vector)
 }
 
 spec fn angle_from(pattern: Pattern, passage: Passage, direction: Vector) -> F64? {
-  onward = (try pattern.legs.get(passage.leaving)).direction()
-  back = (try pattern.legs.get(passage.arriving)).direction().times(-1.0)
+  onward = (try pattern.legs.get(passage.leaving)).heading
+  back = (try pattern.legs.get(passage.arriving)).heading.times(-1.0)
   min(onward.angle_to(direction), back.angle_to(direction))
 }
 

@@ -36,6 +36,14 @@ test "either arm of a bent strap will do, and so will the lost arm of one that e
   expect lines_on_top("{ending}\nover 0,0 toward {each("0,40", "0,-40")}") == "3"
 }
 
+// The level line bends to the other's point, so the 0.6 mm up to its own point is drawn at 48
+// degrees. That made the other strap look like the one that was meant.
+test "a sighting goes by the lines as they were surveyed, however snapping bent them" {
+  kinked = "line -50,0 0.4,0 50,0\nline -47,-16.65 0,0.45 47,17.55"
+  expect lines_on_top("{kinked}\nover 0,0 toward {each("50,0", "-50,0")}") == "2"
+  expect lines_on_top("{kinked}\nover 0,0 toward 47,17") == "3"
+}
+
 test "a sighting that's in doubt is refused" {
   expect lines_on_top("{ladder}\nover 14,0 toward 0,0") == "5: there's no crossing at 14,0"
   expect lines_on_top("{ladder}\nover 23,0 toward 0,0")
@@ -57,12 +65,8 @@ test "two sightings that disagree are refused, since one would have to be revers
 
 // The angle from a direction to the nearer arm of a passage.
 fn plain_angle(pattern: Pattern, passage: Passage, direction: Vector) -> F64 {
-  (onward, back) = (pattern.legs[passage.leaving], pattern.legs[passage.arriving])
-  arms = [
-    onward.to.vector().minus(onward.from.vector()),
-    back.from.vector().minus(back.to.vector()),
-  ]
-  cosine = arms.map(arm => arm.unit().dot(direction.unit())).max() else panic("there are two")
+  ahead = pattern.legs[passage.leaving].heading.dot(direction.unit())
+  cosine = max(ahead, -pattern.legs[passage.arriving].heading.dot(direction.unit()))
   cosine.clamp(-1.0, 1.0).acos()
 }
 

@@ -1,11 +1,17 @@
 // Joins the surveyed lines into one network, forgiving the small errors of a survey.
 import graph
-import ./geometry { Point, leftness, progress }
+import ./geometry { Point, Vector, leftness, progress }
 import ./grid { Capsule, Grid }
 import ./survey { Length, Mistake, Survey }
 
 // A straight piece of a center line, between two different nodes.
-pub data Edge { from: Int, to: Int, width: Length, line_number: Int }
+pub data Edge {
+  from: Int,
+  to: Int,
+  heading: Vector,  // its direction in the survey. Snapping can turn a short edge far from that
+  width: Length,
+  line_number: Int,
+}
 
 // Two edges may share a node, or cross away from their nodes, but they never touch in another way.
 pub data Network { nodes: List<Point>, edges: List<Edge> }
@@ -40,7 +46,7 @@ fn snap_points(survey: Survey) -> Network {
   snap = F64(survey.snap)
   var nodes = List<Point>(), edges = List<Edge>(), grid = Grid.new(8.0 * snap)
   for line in survey.lines {
-    var previous: Int? = none
+    var previous: (Int, Point)? = none  // the last node, and the point that came to it first
     for point in line.points {
       var nearby = grid.near(Capsule.around(point.vector(), snap))
       nearby.retain(id => nodes[id].distance(point) <= snap)
@@ -50,11 +56,19 @@ fn snap_points(survey: Survey) -> Network {
         grid.add(node, Capsule.around(point.vector(), 0.0))
       }
 
-      if previous is some(from) and from != node {
-        edges.push(Edge { from, to: node, width: line.width, line_number: line.line_number })
+      if previous is some((from, start)) {
+        if from == node { continue }
+        heading = point.vector().minus(start.vector()).unit()
+        edges.push(Edge {
+          from,
+          to: node,
+          heading,
+          width: line.width,
+          line_number: line.line_number,
+        })
       }
 
-      previous = node
+      previous = (node, point)
     }
   }
 

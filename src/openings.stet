@@ -41,7 +41,9 @@ pub fn links_to_yield(pattern: Pattern, conflicts: [Int]) -> Set<Int> {
 fn Openings.of(pattern: Pattern) -> Openings {
   var leaving = List.filled(pattern.crossings.size, List<(F64, Int)>())
   for id, link in pattern.links {
-    (forward, backward) = (pattern.forward(link.from), pattern.backward(link.to))
+    // The order around a crossing is that of the legs as they're drawn, and not as surveyed.
+    forward = pattern.leg_of(link.from).direction()
+    backward = pattern.legs[pattern.passage(link.to).arriving].direction().times(-1.0)
     leaving[link.from.crossing].push((forward.y.atan2(forward.x), 2 * id))
     leaving[link.to.crossing].push((backward.y.atan2(backward.x), 2 * id + 1))
   }

@@ -62,12 +62,12 @@ pub fn Pattern.passage(self, pass: Pass) -> Passage { @crossings[pass.crossing].
 
 pub fn Pattern.leg_of(self, pass: Pass) -> Leg { @legs[@passage(pass).leaving] }
 
-// The direction in which the strap leaves the crossing, or would if it didn't end there.
-pub fn Pattern.forward(self, pass: Pass) -> Vector { @leg_of(pass).direction() }
+// The direction in which the survey has the strap leave the crossing, or go on if it ends there.
+pub fn Pattern.forward(self, pass: Pass) -> Vector { @leg_of(pass).heading }
 
 // The direction that it came from.
 pub fn Pattern.backward(self, pass: Pass) -> Vector {
-  @legs[@passage(pass).arriving].direction().times(-1.0)
+  @legs[@passage(pass).arriving].heading.times(-1.0)
 }
 
 // A node is a crossing if straps visit it twice. One of them may end there.

@@ -8,6 +8,7 @@ import ./survey { Length, Mistake }
 pub data Leg {
   from: Point,
   to: Point,
+  heading: Vector,  // its direction in the survey, before snapping bent it
   width: Length,
   strap: Int,
   start: F64,      // how far along the strap it begins
@@ -63,6 +64,7 @@ fn Tracing.follow(
     leg = Leg {
       from: point_of(network, arm),
       to: point_of(network, arm ^ 1),
+      heading: heading(network, arm),
       width: edge.width,
       strap: @straps.size,
       start: length,
@@ -126,6 +128,8 @@ fn straightest(network: Network, pairs: [(Int, Int)]) -> (Int, Int) {
   pairs.min_by(((a, b)) => heading(network, a).dot(heading(network, b))) else panic("no pairs")
 }
 
+// The direction in which the arm was surveyed to leave its node.
 fn heading(network: Network, arm: Int) -> Vector {
-  point_of(network, arm ^ 1).vector().minus(point_of(network, arm).vector()).unit()
+  edge = network.edges[arm / 2]
+  if arm % 2 == 0 { edge.heading } else { edge.heading.times(-1.0) }
 }

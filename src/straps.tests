@@ -30,6 +30,11 @@ test "where three arms meet, the straightest two go on" {
   expect traced("line 0,50 0,0 50,0\nline 0,0 -50,5") == ["0,50 0,0", "50,0 0,0 -50,5"]
 }
 
+test "a strap that snapping bent toward another's end still goes on" {
+  expect traced("line -50,0 0.4,0 50,0\nline 0,0.45 50,20")
+    == ["-50,0 0,0.45 0.4,0 50,0", "0,0.45 50,20"]
+}
+
 test "five arms are refused" {
   expect traced("line -50,0 0,0 50,0\nline 0,-50 0,50\nline 0,0 50,50") fails Mistake {
     line_number: 2,
