@@ -42,15 +42,20 @@ pub fn join(survey: Survey) -> Network {
 }
 
 // Moves each point to the nearest earlier node within snapping distance, or makes it a new node.
+// But ends that meet all go to one node, or a third point could pull them apart and break a strap.
 fn snap_points(survey: Survey) -> Network {
   snap = F64(survey.snap)
+  meetings = find_meetings(survey)
+  var node_of_meeting = List<Int?>.filled(meetings.size, none)
   var nodes = List<Point>(), edges = List<Edge>(), grid = Grid.new(8.0 * snap)
-  for line in survey.lines {
+  for id, line in survey.lines {
     var previous: (Int, Point)? = none  // the last node, and the point that came to it first
-    for point in line.points {
-      var nearby = grid.near(Capsule.around(point.vector(), snap))
-      nearby.retain(id => nodes[id].distance(point) <= snap)
-      node = nearby.min_by(id => nodes[id].distance(point)) else nodes.size
+    for index, point in line.points {
+      is_end = index == 0 or index == line.points.size - 1
+      meeting = meetings[if index == 0 { 2 * id } else { 2 * id + 1 }]
+      met = if is_end { node_of_meeting[meeting] } else { none }
+      node = met else nearest_node(nodes, grid, point, snap) else nodes.size
+      if is_end { node_of_meeting[meeting] = node }
       if node == nodes.size {
         nodes.push(point)
         grid.add(node, Capsule.around(point.vector(), 0.0))
@@ -58,7 +63,10 @@ fn snap_points(survey: Survey) -> Network {
 
       if previous is some((from, start)) {
         if from == node { continue }
-        heading = point.vector().minus(start.vector()).unit()
+
+        // A line that gives its end twice has no direction there.
+        (tail, tip) = if start == point { (nodes[from], nodes[node]) } else { (start, point) }
+        heading = tip.vector().minus(tail.vector()).unit()
         edges.push(Edge {
           from,
           to: node,
@@ -73,6 +81,29 @@ fn snap_points(survey: Survey) -> Network {
   }
 
   Network { nodes, edges }
+}
+
+fn nearest_node(nodes: [Point], grid: Grid, point: Point, snap: F64) -> Int? {
+  var nearby = grid.near(Capsule.around(point.vector(), snap))
+  nearby.retain(id => nodes[id].distance(point) <= snap)
+  nearby.min_by(id => nodes[id].distance(point))
+}
+
+// Numbers the lines' ends so that those within snapping distance of each other have the same
+// number. Line n has the ends 2n and 2n + 1.
+fn find_meetings(survey: Survey) -> List<Size> {
+  snap = F64(survey.snap)
+  ends = survey.lines.flat_map(line => [line.points[0], line.points[line.points.size - 1]])
+  var meetings = graph.UnionFind.new(), grid = Grid.new(8.0 * snap)
+  for id, end in ends {
+    for other in grid.near(Capsule.around(end.vector(), snap)) {
+      if ends[other].distance(end) <= snap { _ = meetings.union(other, id) }
+    }
+
+    grid.add(id, Capsule.around(end.vector(), 0.0))
+  }
+
+  meetings.labels(ends.size)
 }
 
 fn Network.capsule(self, edge: Edge, reach: F64) -> Capsule {

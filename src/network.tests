@@ -18,6 +18,21 @@ test "ends that nearly meet are joined, and others aren't" {
   expect joined("line 0,0 0,0 50,0 50.1,0") == "0,0>50,0"
 }
 
+// A generated case found this. The upright's point drew just one of the ends to it.
+test "ends that nearly meet are joined, even if another point is nearer to one of them" {
+  expect joined("line 0,-50 0,0 0,50\nline 50,0 0.4,0\nline 0.8,0 -50,0")
+    == "0,-50>0,0 0,0>0,50 50,0>0,0 0,0>-50,0"
+  expect joined("line 0,-50 0,0 0,50\nline -50,0 0.4,0\nline 0.8,0 0.8,0 50,0")
+    == "0,-50>0,0 0,0>0,50 -50,0>0,0 0,0>0.8,0 0.8,0>50,0"
+}
+
+test "a strap that's cut just beside a crossing stays whole, whatever the order of the lines" {
+  lines: List<Text> = ["line 0,-50 0,0", "line 0,0 0,50", "line -50,0 0.4,0", "line 0.8,0 50,0"]
+  first = each(0..4)
+  network = join(survey.parse("width 10\n{(lines[first..] + lines[..first]).join("\n")}"))
+  expect network.nodes.size == 5 and network.edges.size == 4
+}
+
 test "a line is split where others end on it, in order" {
   expect joined("line 0,0 90,0\nline 60,0.4 60,50\nline 30,0 30,50")
     == "0,0>30,0 30,0>60,0.4 60,0.4>90,0 60,0.4>60,50 30,0>30,50"
