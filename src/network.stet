@@ -1,6 +1,6 @@
 // Joins the surveyed lines into one network, forgiving the small errors of a survey.
 import graph
-import ./geometry { Point, Vector, leftness, progress }
+import ./geometry { Point, leftness, progress }
 import ./grid { Capsule, Grid }
 import ./survey { Length, Mistake, Survey }
 
@@ -8,7 +8,7 @@ import ./survey { Length, Mistake, Survey }
 pub data Edge {
   from: Int,
   to: Int,
-  heading: Vector,  // its direction in the survey. Snapping can turn a short edge far from that
+  surveyed: (Point, Point),  // the piece of line that it's from, before snapping moved or bent it
   width: Length,
   line_number: Int,
 }
@@ -65,12 +65,11 @@ fn snap_points(survey: Survey) -> Network {
         if from == node { continue }
 
         // A line that gives its end twice has no direction there.
-        (tail, tip) = if start == point { (nodes[from], nodes[node]) } else { (start, point) }
-        heading = tip.vector().minus(tail.vector()).unit()
+        surveyed = if start == point { (nodes[from], nodes[node]) } else { (start, point) }
         edges.push(Edge {
           from,
           to: node,
-          heading,
+          surveyed,
           width: line.width,
           line_number: line.line_number,
         })
@@ -106,11 +105,25 @@ fn find_meetings(survey: Survey) -> List<Size> {
   meetings.labels(ends.size)
 }
 
-fn Network.capsule(self, edge: Edge, reach: F64) -> Capsule {
-  Capsule { from: @nodes[edge.from].vector(), to: @nodes[edge.to].vector(), reach }
+// Returns a capsule that holds every point that the edge passes.
+fn Network.capsule(self, edge: Edge, tolerance: F64) -> Capsule {
+  (from, to) = (@nodes[edge.from], @nodes[edge.to])
+  drift = max(from.distance(edge.surveyed.0), to.distance(edge.surveyed.1))
+  reach = if tolerance > 0.0 { tolerance + drift } else { 0.0 }
+  Capsule { from: from.vector(), to: to.vector(), reach }
 }
 
-// Reroutes each edge through the nodes that are within `tolerance` of it.
+// Whether the point is strictly between the edge's ends, and within `tolerance` of it. Snapping may
+// have moved the edge away, so with any tolerance it's enough to be that near to where it was.
+fn Network.passes(self, edge: Edge, point: Point, tolerance: F64) -> Bool {
+  (from, to) = (@nodes[edge.from], @nodes[edge.to])
+  is_beside(from, to, point, tolerance)
+    or tolerance > 0.0
+      and is_between(from, to, point)
+      and is_beside(edge.surveyed.0, edge.surveyed.1, point, tolerance)
+}
+
+// Reroutes each edge through the nodes that it passes.
 fn Network.split_at_nodes(edit self, tolerance: F64) {
   grid = Grid.of(@edges.map(edge => @capsule(edge, tolerance)))
   var is_used = List.filled(@nodes.size, false)
@@ -120,8 +133,7 @@ fn Network.split_at_nodes(edit self, tolerance: F64) {
   for id, node in @nodes {
     if not is_used[id] { continue }
     for index in grid.near(Capsule.around(node.vector(), 0.0)) {
-      edge = @edges[index]
-      if is_beside(@nodes[edge.from], @nodes[edge.to], node, tolerance) { stops[index].push(id) }
+      if @passes(@edges[index], node, tolerance) { stops[index].push(id) }
     }
   }
 
@@ -140,9 +152,13 @@ fn Network.split_at_nodes(edit self, tolerance: F64) {
   @edges = pieces
 }
 
+fn is_between(from: Point, to: Point, point: Point) -> Bool {
+  0 < progress(from, to, point) < progress(from, to, to)
+}
+
 // Whether the point is strictly between the segment's ends, and within `tolerance` of it.
 fn is_beside(from: Point, to: Point, point: Point, tolerance: F64) -> Bool {
-  0 < progress(from, to, point) < progress(from, to, to)
+  is_between(from, to, point)
     and F64(leftness(from, to, point)).abs() <= tolerance * from.distance(to)
 }
 

@@ -38,6 +38,12 @@ test "a line is split where others end on it, in order" {
     == "0,0>30,0 30,0>60,0.4 60,0.4>90,0 60,0.4>60,50 30,0>30,50"
 }
 
+// A generated case found this. The level line is drawn 0.8 mm from the end that touches it.
+test "a line that has moved still meets an end that's within snap of where it was" {
+  expect joined("line 0,0.4 0,50\nline 0,0 90,0\nline 9,-0.45 9,-50")
+    == "0,0.4>0,50 0,0.4>9,-0.45 9,-0.45>90,0 9,-0.45>9,-50"
+}
+
 test "two bends that are each on the other's line become one node" {
   expect joined("line -50,0 0.4,0 50,0\nline 0,-50 0,0.4 0,50")
     == "-50,0>0.4,0 0.4,0>50,0 0,-50>0.4,0 0.4,0>0,50"

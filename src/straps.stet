@@ -130,6 +130,7 @@ fn straightest(network: Network, pairs: [(Int, Int)]) -> (Int, Int) {
 
 // The direction in which the arm was surveyed to leave its node.
 fn heading(network: Network, arm: Int) -> Vector {
-  edge = network.edges[arm / 2]
-  if arm % 2 == 0 { edge.heading } else { edge.heading.times(-1.0) }
+  (from, to) = network.edges[arm / 2].surveyed
+  (tail, tip) = if arm % 2 == 0 { (from, to) } else { (to, from) }
+  tip.vector().minus(tail.vector()).unit()
 }
