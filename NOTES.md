@@ -25,7 +25,7 @@
 - Lengths are rounded to a micrometer. Coordinates are within 500 m of the origin, which keeps the
   test for a crossing exact.
 - A point within `snap` of an earlier point moves to it, and a line bends to pass through a point
-  that's within `snap` of it, or of where it was surveyed.
+  that's within `snap` of it. It also meets a strap's end that's within `snap` of where it was.
 - Ends of lines that are within `snap` of each other always meet, even if one of them has moved.
 - Center lines that run together for up to ten times `snap` meet at one point. Any longer is refused,
   and so is a line that snapping would shrink to nothing.

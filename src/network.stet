@@ -105,7 +105,7 @@ fn find_meetings(survey: Survey) -> List<Size> {
   meetings.labels(ends.size)
 }
 
-// Returns a capsule that holds every point that the edge passes.
+// Returns a capsule that holds every node that the edge may be rerouted through.
 fn Network.capsule(self, edge: Edge, tolerance: F64) -> Capsule {
   (from, to) = (@nodes[edge.from], @nodes[edge.to])
   drift = max(from.distance(edge.surveyed.0), to.distance(edge.surveyed.1))
@@ -113,27 +113,31 @@ fn Network.capsule(self, edge: Edge, tolerance: F64) -> Capsule {
   Capsule { from: from.vector(), to: to.vector(), reach }
 }
 
-// Whether the point is strictly between the edge's ends, and within `tolerance` of it. Snapping may
-// have moved the edge away, so with any tolerance it's enough to be that near to where it was.
-fn Network.passes(self, edge: Edge, point: Point, tolerance: F64) -> Bool {
-  (from, to) = (@nodes[edge.from], @nodes[edge.to])
-  is_beside(from, to, point, tolerance)
-    or tolerance > 0.0
-      and is_between(from, to, point)
-      and is_beside(edge.surveyed.0, edge.surveyed.1, point, tolerance)
+// Whether the edge goes past the point, and was within `tolerance` of it before snapping moved it.
+fn Network.was_beside(self, edge: Edge, point: Point, tolerance: F64) -> Bool {
+  is_between(@nodes[edge.from], @nodes[edge.to], point)
+    and is_beside(edge.surveyed.0, edge.surveyed.1, point, tolerance)
 }
 
-// Reroutes each edge through the nodes that it passes.
+// Reroutes each edge through the nodes that are within `tolerance` of it. With any tolerance, it
+// also goes through a strap's end that touched it in the survey, or their crossing would be lost.
 fn Network.split_at_nodes(edit self, tolerance: F64) {
   grid = Grid.of(@edges.map(edge => @capsule(edge, tolerance)))
-  var is_used = List.filled(@nodes.size, false)
-  for edge in @edges { (is_used[edge.from], is_used[edge.to]) = (true, true) }
+  var arms = List.filled(@nodes.size, 0)
+  for edge in @edges {
+    arms[edge.from] += 1
+    arms[edge.to] += 1
+  }
 
   var stops = List.filled(@edges.size, List<Int>())
   for id, node in @nodes {
-    if not is_used[id] { continue }
+    if arms[id] == 0 { continue }
     for index in grid.near(Capsule.around(node.vector(), 0.0)) {
-      if @passes(@edges[index], node, tolerance) { stops[index].push(id) }
+      edge = @edges[index]
+      if is_beside(@nodes[edge.from], @nodes[edge.to], node, tolerance)
+          or tolerance > 0.0 and arms[id] == 1 and @was_beside(edge, node, tolerance) {
+        stops[index].push(id)
+      }
     }
   }
 

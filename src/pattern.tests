@@ -12,6 +12,12 @@ test "a crossing is found between nodes, at a node, and where a strap ends" {
   expect places(pattern_of("line 0,0 30,10\nline 30,10 30,50")) == ""
 }
 
+// A generated case found this. The level line's point is within snap of where the other line was.
+test "a line that has moved isn't bent back to a strap that it has just crossed" {
+  lines = "line -50,17 1.2,-0.8\nline 1.4,-0.4 50,-17\nline -50,0 1.7,-0.05 50,0"
+  expect pattern_of(lines).crossings.size == 1
+}
+
 test "the largest coordinates are exact" {
   lines = "line -500000,-500000 500000,500000\nline -500000,500000 500000,-500000"
   expect places(pattern_of(lines)) == "0,0"
