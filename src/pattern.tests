@@ -1,3 +1,5 @@
+import random
+import ./panels { Panel }
 import ./samples { Scribble, pattern_of, pentagram }
 
 fn places(pattern: Pattern) -> Text {
@@ -58,4 +60,38 @@ test "it finds as many crossings as trying every pair does" (scribble: Scribble)
   }
 
   expect pattern.crossings.size == between_nodes + arms.count((_, count) => count >= 3)
+}
+
+test "a survey with measuring error gives the panel's own straps, crossings and links" (seed: u32) {
+  var rng = random.new(seed)
+  panel = Panel.draw(edit rng)
+  pattern = pattern_of(panel.survey(edit rng))
+
+  // A strap is known by its width.
+  widths = pattern.straps.map(strap => pattern.legs[strap.first_leg].width / 1000)
+  expect pattern.legs.all(leg => leg.width == 1000 * widths[leg.strap])
+  traced = List.filled_by(widths.size, id => (widths[id], pattern.straps[id].is_closed))
+  expect traced.sorted() == panel.straps.map(strap => (strap.width, strap.is_closed))
+
+  true_ids = pattern.crossings.map(crossing => panel.crossing_at(crossing.at) else -1)
+  expect true_ids.sorted() == List.filled_by(panel.crossings.size, id => id)
+
+  found = pattern.links.map(link => {
+    stretch(
+      widths[pattern.leg_of(link.from).strap],
+      true_ids[link.from.crossing],
+      true_ids[link.to.crossing],
+    )
+  })
+
+  expected = panel.links().map(link => {
+    stretch(panel.straps[panel.visit(link.from).strap].width, link.from.crossing, link.to.crossing)
+  })
+
+  expect found.sorted() == expected.sorted()
+}
+
+// A link, whichever way its strap was traced.
+fn stretch(width: Int, from: Int, to: Int) -> (Int, Int, Int) {
+  (width, min(from, to), max(from, to))
 }
