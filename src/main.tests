@@ -1,7 +1,10 @@
 // These tests run the real main on a simulated machine.
+import random
 import server/scenarios {
   CommandResult, check_all_or_nothing, read_file, read_file_bytes, run_command, write_file,
 }
+import ./panels { Panel }
+import ./plain_report
 import ./png_reader { Image, read_png }
 
 // Runs a test's commands on a machine where the file `in` holds this survey.
@@ -52,6 +55,18 @@ test "a loop with one crossing can't alternate" with scenarios {
   with_survey("width 10\nloop 0,0 90,0 0,90\nline 40,-20 40,20", () => {
     expect run_command("in").stdout
       .ends_with("1 conflict\n  strap 2 is closed, and its only crossing is 40,0 (guessed)\n")
+  })
+}
+
+test "a whole survey with evidence and measuring error is reported truly" (seed: u32)
+    with scenarios {
+  var rng = random.new(seed)
+  panel = Panel.draw(edit rng)
+  seen = plain_report.draw_evidence(panel, edit rng)
+  with_survey(panel.survey(edit rng) + plain_report.over_lines(panel, seen, edit rng), () => {
+    result = run_command("in --list")
+    expect result.stderr == "" and result.exit_code == 0
+    plain_report.check(result.stdout, panel, seen)
   })
 }
 

@@ -1,0 +1,130 @@
+// Reads a report as its user would, and checks it against the true panel.
+import random
+import ./geometry { Vector }
+import ./panels { Panel, measure }
+import ./pattern { Link, Pass, Side }
+import ./samples { alternates, mm, unseen }
+
+// Fills in each crossing that's linked to a known one, so that the link alternates.
+fn spread(take tops: List<Side?>, links: [Link]) -> List<Side?> {
+  for _ in 0..tops.size {
+    for link in links {
+      for (from, to) in [(link.from, link.to), (link.to, link.from)] {
+        if tops[to.crossing] is none and tops[from.crossing] is some(top) {
+          tops[to.crossing] = if top == from.side { to.side.other() } else { to.side }
+        }
+      }
+    }
+  }
+
+  tops
+}
+
+// Each step is forced, or else free, so this alternates everywhere if any weave does.
+fn plain_weave(seen: [Side?], links: [Link]) -> List<Side> {
+  var tops = spread(seen, links)
+  while tops.find_where(top => top is none) is some(free) {
+    tops[free] = :first
+    tops = spread(tops, links)
+  }
+
+  tops.filter_map(top => top)
+}
+
+// Some of a weave's crossings. On half of the panels, a few of those are then reversed.
+pub fn draw_evidence(panel: Panel, edit rng: random.Rng) -> List<Side?> {
+  var seen = unseen(panel.crossings.size)
+  (visible, reversed) = (rng.float(), if rng.chance(0.5) { 0.3 } else { 0.0 })
+  for crossing, top in plain_weave(unseen(seen.size), panel.links()) {
+    if rng.chance(visible) {
+      seen[crossing] = if rng.chance(reversed) { top.other() } else { top }
+    }
+  }
+
+  seen
+}
+
+pub fn over_lines(panel: Panel, seen: [Side?], edit rng: random.Rng) -> Text {
+  var lines = ""
+  for crossing, top in seen {
+    side = top else continue
+    at = panel.crossings[crossing].at
+    toward = at.plus(panel.visit(Pass { crossing, side }).arms[rng.below(2)].times(30_000.0))
+    lines.add("over {measure(at, edit rng)} toward {measure(toward, edit rng)}\n")
+  }
+
+  lines
+}
+
+fn place_named(word: Str) -> Vector {
+  [x, y] = word.split(',').filter_map(number => number.to_float()) else panic("it's a point")
+  mm(x, y)
+}
+
+fn crossing_named(panel: Panel, word: Str) -> Int {
+  panel.crossing_at(place_named(word)) else panic("the report names a crossing that isn't there")
+}
+
+// Returns the side that's on top at each crossing, and the word for how that's known.
+fn read_crossings(report: Str, panel: Panel) -> (List<Side>, List<Text>) {
+  var listed = List<(Int, Side, Text)>()
+  for line in report.lines() {
+    ["over", at, "toward", toward, "#", basis, ..] = line.words().list() else continue
+    crossing = crossing_named(panel, at)
+    direction = place_named(toward).minus(place_named(at))
+    side = Side.all.first_where(each => {
+      panel.visit(Pass { crossing, side: each }).arms
+        .any(arm => { arm.angle_to(direction) < F64(8).to_radians() })
+    })
+
+    listed.push((crossing, side else panic("it's along neither strap"), basis.trim_suffix(":")))
+  }
+
+  listed.sort_by(entry => entry.0)
+  expect listed.map(entry => entry.0) == List.filled_by(panel.crossings.size, id => id)
+  (listed.map(entry => entry.1), listed.map(entry => entry.2))
+}
+
+fn conflict(level: Str, from: Int, to: Int) -> Text { "{level} {min(from, to)} {max(from, to)}" }
+
+fn read_conflicts(report: Str, panel: Panel) -> List<Text> {
+  report.lines().filter_map(line => match line.words().list() {
+    ["strap", _, "is", level, "at", "both", from, _, "and", to, _] => {
+      some(conflict(level, crossing_named(panel, from), crossing_named(panel, to)))
+    }
+    ["strap", _, "is", "closed,", "and", "its", "only", "crossing", "is", at, _] => {
+      some(conflict("only", crossing_named(panel, at), crossing_named(panel, at)))
+    }
+    else => none
+  })
+}
+
+// Checks rules 1, 2, 3 and 5 of NOTES.md.
+pub fn check(report: Str, panel: Panel, seen: [Side?]) {
+  links = panel.links()
+  (tops, bases) = read_crossings(report, panel)
+  reached = spread(seen, links)
+  for crossing, top in seen {
+    if top is some(side) {
+      expect tops[crossing] == side and bases[crossing] == "surveyed"
+    } else {
+      expect bases[crossing] == if reached[crossing] is none { "guessed" } else { "inferred" }
+    }
+  }
+
+  broken = links.filter(link => not alternates(tops, link))
+  best = plain_weave(seen, links)
+  expect broken.is_empty() == links.all(link => alternates(best, link))
+
+  expected = broken.map(link => {
+    is_over = tops[link.from.crossing] == link.from.side
+    level = if link.from == link.to { "only" } else if is_over { "over" } else { "under" }
+    conflict(level, link.from.crossing, link.to.crossing)
+  })
+
+  expect read_conflicts(report, panel).sorted() == expected.sorted()
+
+  counts =
+    ["surveyed", "inferred", "guessed"].map(word => "{bases.count(each => each == word)} {word}")
+  expect report.contains(": {counts.join(", ")}\n{broken.size} conflict")
+}
