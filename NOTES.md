@@ -41,7 +41,9 @@
 - Where lost pieces keep the lines themselves from alternating, the conflicts are kept few and near
   the loss, but they aren't always the fewest possible.
 - A corner sharper than about 12 degrees has its miter cut off, five band widths from the corner.
+  The border across the cut can be up to a tenth thicker.
 - A strap's end is square, and has a border. A strap may change its width at any point of its line.
+  The wider part then goes on for a border. At a turn, the border may step in to the narrower part's.
 - The border is mitered on the inside of a turn. Around a notch that a short piece leaves in the
   outline, it's rounded.
 - Where bands are so wide that crossings run into each other, each place shows the upper strap of

@@ -1,6 +1,7 @@
 import random
 import ./geometry { Segment }
 import ./pattern { Pass, Side }
+import ./plain_bands { Model }
 import ./samples {
   Remnant, Scribble, heading_of, is_inside, mm, pattern_of, plain_look, scene_of, unseen,
   woven_scene,
@@ -68,14 +69,20 @@ test "a strap that folds over itself shows the right fold at each crossing" {
   expect plain_look(scene, mm(25.227, 164.381)).leg == 2
 }
 
-// Some crossings are surveyed at random, so the weave has conflicts, and many bands are crowded.
-test "the strap that shows at each crossing is the one that was put on top" (scribble: Scribble) {
-  pattern = pattern_of(scribble.text()) catch _ { return }
-  var rng = random.new(scribble.seed), seen = unseen(pattern.crossings.size)
+fn some_seen(pattern: Pattern, edit rng: random.Rng) -> List<Side?> {
+  var seen = unseen(pattern.crossings.size)
   for edit top in seen {
     if rng.chance(0.5) { top = rng.choice(Side.all) }
   }
 
+  seen
+}
+
+// Some crossings are surveyed at random, so the weave has conflicts, and many bands are crowded.
+test "the strap that shows at each crossing is the one that was put on top" (scribble: Scribble) {
+  pattern = pattern_of(scribble.text()) catch _ { return }
+  var rng = random.new(scribble.seed)
+  seen = some_seen(pattern, edit rng)
   scene = woven_scene(pattern, seen)
   for id, crossing in pattern.crossings {
     top = Pass { crossing: id, side: seen[id] else scene.weave.tops[id] }
@@ -245,4 +252,55 @@ test "however its width changes, no line crosses a straight strap's face" (seed:
     around = List.filled_by(41, step => place.plus(mm(F64(step - 20) / 20.0, 1.0)))
     expect around.any(near => scene.legs_at(near).is_empty())
   }
+}
+
+// Places near the pieces' sides, their joints and the crossings.
+fn places_to_try(pattern: Pattern, model: Model, edit rng: random.Rng) -> List<Vector> {
+  var places = List<Vector>()
+  sides = model.sides()
+  for _ in 0..40 {
+    aside = heading_of(rng.below(360)).times(2.0 * F64(pattern.border) * rng.float())
+    places.push(sides[rng.below(sides.size)].at(rng.float()).plus(aside))
+    away = heading_of(rng.below(360)).times(10_000.0 * rng.float())
+    places.push(pattern.legs[rng.below(pattern.legs.size)].to.vector().plus(away))
+    if rng.choice(pattern.crossings) is some(crossing) { places.push(crossing.at.plus(away)) }
+  }
+
+  places
+}
+
+fn check_against_model(lines: Str, seed: u32) {
+  pattern = pattern_of(lines) catch _ { return }
+  var rng = random.new(seed)
+  scene = woven_scene(pattern, some_seen(pattern, edit rng))
+  model = Model.of(pattern, scene.weave)
+  for place in places_to_try(pattern, model, edit rng) {
+    expect model.allowed(place).has(plain_look(scene, place).tone)
+  }
+}
+
+test "each place has the tone that a model of the rules gives it" (
+  remnant: Remnant,
+  scribble: Scribble,
+) {
+  check_against_model(remnant.text(), remnant.seed)
+  check_against_model(scribble.text(), scribble.seed)
+}
+
+test "the model seldom leaves a choice" {
+  is_remnant = each(true, false)
+  var rng = random.new(1), counts = List<Int>()
+  for seed in 0..u32(20) {
+    lines = if is_remnant {
+      Remnant { seed, is_square: seed % 2 == 0 }.text()
+    } else {
+      Scribble { seed, is_on_lattice: seed % 2 == 0 }.text()
+    }
+
+    pattern = pattern_of(lines) catch _ { continue }
+    model = Model.of(pattern, scene_of(lines).weave)
+    for place in places_to_try(pattern, model, edit rng) { counts.push(model.allowed(place).size) }
+  }
+
+  expect 100 * counts.count(count => count == 1) >= 80 * counts.size
 }
