@@ -1,7 +1,8 @@
+import arrays
 import random
 import ./geometry { Segment }
 import ./pattern { Pass, Side }
-import ./plain_bands { Model }
+import ./plain_bands { Model, is_halfway }
 import ./samples {
   Remnant, Scribble, heading_of, is_inside, mm, pattern_of, plain_look, scene_of, unseen,
   woven_scene,
@@ -187,11 +188,25 @@ fn Scene.has_edge_near(self, pattern: Pattern, top: Int, place: Vector) -> Bool 
   })
 }
 
+// Crowded crossings are also divided by a border. That takes two of them, both among the straps
+// that cover the place, and a place that's halfway between them.
+fn Scene.is_between_crossings(self, pattern: Pattern, place: Vector) -> Bool {
+  straps = @legs_at(place).map(leg => pattern.legs[leg].strap)
+  crossings = pattern.crossings.filter(crossing => {
+    [first, second] =
+      arrays.map(Side.all, side => pattern.legs[crossing.passage(side).leaving].strap)
+    if first == second {
+      straps.count(strap => strap == first) > 1
+    } else {
+      straps.has(first) and straps.has(second)
+    }
+  })
+
+  crossings.any(a => crossings.any(b => is_halfway(a, b, place, @border)))
+}
+
 fn check_faces(lines: Str, seed: u32) {
   pattern = pattern_of(lines) catch _ { return }
-
-  // Crowded crossings are also divided by a border.
-  if pattern.crossings.size > 1 { return }
   scene = scene_of(lines)
   var rng = random.new(seed)
   for id, leg in pattern.legs {
@@ -208,13 +223,19 @@ fn check_faces(lines: Str, seed: u32) {
       view = plain_look(scene, place)
       top = view.leg else panic("the leg covers it")
       if scene.overlaps.are_layered(id, top) { continue }
-      expect view.tone != :border or scene.has_edge_near(pattern, top, place)
+      expect view.tone != :border
+        or scene.has_edge_near(pattern, top, place)
+        or scene.is_between_crossings(pattern, place)
     }
   }
 }
 
-test "between its side borders, a strap is only dark near its outline" (remnant: Remnant) {
+test "between its side borders, a strap is only dark near its outline" (
+  remnant: Remnant,
+  scribble: Scribble,
+) {
   check_faces(remnant.text(), remnant.seed)
+  check_faces(scribble.text(), scribble.seed)
 }
 
 // A generated case found this. The fold's pieces leave a hole of 12 micrometers in the upper layer.
