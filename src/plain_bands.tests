@@ -267,16 +267,22 @@ pub fn Model.allowed(self, place: Vector) -> List<Tone> {
   }
 
   crossings = @crossings_between(covering, place)
-  var uppers = copy covering, deciders = crossings
+  var uppers = copy covering, deciders = crossings, rivals = copy crossings
   if crossings.is_empty() { tones = [:plaster] }
   if @decider(crossings, covering, place) is some(id) {
     uppers.retain(run => goes_through(run, @pattern.crossings[id], @weave.tops[id]))
     deciders = [id]
     tones = [face(@weave.bases[id])]
+
+    // No border divides two crossings that have the same band on top. If its strap covers the place
+    // twice, they may have different folds of it on top.
+    if uppers is [upper] and covering.count(run => @strap_of(run) == @strap_of(upper)) == 1 {
+      rivals.retain(rival => not goes_through(upper, @pattern.crossings[rival], @weave.tops[rival]))
+    }
   }
 
   is_on_seam = deciders.any(a => {
-    crossings.any(b => is_halfway(@pattern.crossings[a], @pattern.crossings[b], place, @border))
+    rivals.any(b => is_halfway(@pattern.crossings[a], @pattern.crossings[b], place, @border))
   })
 
   if not uppers.any(upper => @may_show_face(upper, near, place)) { tones.clear() }

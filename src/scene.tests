@@ -63,6 +63,12 @@ test "where two crossings share an overlap, a border divides their straps" {
     == [:plaster, :plaster, :border, :inferred, :inferred]
 }
 
+test "no border divides two crossings that have the same strap on top" {
+  lines = "width 6\nline -40,0 40,0\nline -40,-9 0,1 40,-9"
+  scene = scene_of("{lines}\nover -4,0 toward -40,0\nover 4,0 toward 40,0")
+  expect plain_look(scene, mm(each(-4.0, 0.0, 0.2, 4.0), 0.0)).tone == :plaster
+}
+
 // A generated case found this. The zigzag's three legs all share one overlap with the other strap.
 test "a strap that folds over itself shows the right fold at each crossing" {
   zigzag = "line 36,194 21,121 25,177 28,10"
