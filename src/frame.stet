@@ -21,6 +21,9 @@ pub data Frame {
 
 // Returns a frame with a margin around the bands, whose corner is on whole millimeters.
 pub fn Frame.around(bands: [Band], dpi: Dpi) -> Frame {
+  // The density is the one that was asked for, to the nearest pixel per meter.
+  claim (254 * result.pixels_per_meter - 10_000 * dpi).abs() <= 127
+
   var left = F64.infinity(), right = -F64.infinity(), bottom = F64.infinity(), top = -F64.infinity()
   for band in bands {
     for polygon in band.outline {

@@ -45,6 +45,23 @@ test "a band is as many pixels wide as its millimeters call for" {
   expect image.pixels_per_meter == 10_000
 }
 
+type Coarse = Int where 10 <= it <= 100
+
+// The sum of a line of pixels' shares of border, in millimeters at the density that the file
+// states.
+fn dark_mm(pixels: [u8], image: Image) -> F64 {
+  F64(pixels.sum(pixel => Int(pixel) % 33)) / 32.0 * 1000.0 / F64(image.pixels_per_meter)
+}
+
+// The borders take up all of the band but a hairline, so its size can be measured within a pixel.
+test "at any density, a band prints at its surveyed length and width" (dpi: Coarse) {
+  picture = picture_of("width 40\nborder 19.999\nline 0,0 150,0", dpi)
+  image = picture.image(0, picture.frame.height)
+  quarter_pixel = 25.4 / F64(dpi) / 4.0
+  expect (dark_mm(image.rows[image.rows.size / 4], image) - 150.0).abs() <= quarter_pixel
+  expect (dark_mm(image.rows.map(row => row[image.width / 2]), image) - 40.0).abs() <= quarter_pixel
+}
+
 test "rows are the same wherever the picture is cut" (scribble: Scribble) {
   picture = picture_of(scribble.text(), 10) catch _ { return }
   height = picture.frame.height
