@@ -98,8 +98,6 @@ pub fn solve(seen: [Side?], links: [Link], yielding: Set<Int> = Set()) -> Weave 
   reference = parities.standing(seen.size)
   var tops = List<Side>(), bases = List<Basis>()
   for crossing, top in seen {
-    invariant is_read_off(tops, bases, parities, seen[..crossing])
-
     standing = parities.standing(crossing)
     worked_out: Side = if standing.differs == reference.differs { :first } else { :second }
     tops.push(top else worked_out)
@@ -129,9 +127,6 @@ fn relate_all(seen: [Side?], links: [Link], yielding: Set<Int>) -> Parities {
   }
 
   for round, yields in [false, true] {
-    invariant follows_from(parities, seen, links) and knows_evidence(parities, seen, known)
-    invariant has_settled(parities, links, yielding, round, 0)
-
     for id, link in links {
       invariant follows_from(parities, seen, links) and knows_evidence(parities, seen, known)
       invariant has_settled(parities, links, yielding, round, id)

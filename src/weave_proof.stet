@@ -58,7 +58,7 @@ spec fn follows_from(parities: Parities, seen: [Side?], links: [Link]) -> Bool {
   }
 }
 
-// Whether the tops and bases are what the parities say. `seen` may be just the first crossings.
+// Whether the tops and bases are what the parities say.
 spec fn is_read_off(tops: [Side], bases: [Basis], parities: Parities, seen: [Side?]) -> Bool {
   known = parities.standings.size - 1
   tops.size == seen.size
@@ -78,11 +78,6 @@ proof fn read_off_weave_is_right(weave: Weave, parities: Parities, seen: [Side?]
   require lists_conflicts(weave.conflicts, weave.tops, links)
   claim weave.is_right_for(seen, links)
 
-  prove keeps_evidence(weave.tops, seen)
-  prove marks_surveyed(weave.bases, seen)
-  prove infers_soundly(weave, seen, links)
-  prove guesses_apart(weave.bases, links)
-
   // A weave that alternates everywhere fits the parities, so it agrees with them on every link.
   prove every other: List<Side> {
     if keeps_evidence(other, seen) and keeps_links(other, parities, links) {
@@ -91,5 +86,4 @@ proof fn read_off_weave_is_right(weave: Weave, parities: Parities, seen: [Side?]
   }
 
   prove if weave.conflicts.first() is some(id) { repeats(weave.tops, links[id]) }
-  prove alternates_if_possible(weave, seen, links)
 }
