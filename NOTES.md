@@ -1,6 +1,11 @@
 # Notes
 
 ## Open questions
+- **Lines that meet twice within a few millimeters.** If two lines cross at a shallow angle, and are
+  measured about every millimeter, their error can make them meet twice. See `line -50,0 50,0` with
+  `line -50,-18 -1,-0.3 0,-0.6 1,0.3 50,18`. That's taken as two crossings, so each strap turns back
+  along the other line. Should meetings within ten times `snap` be merged, or refused? Either would
+  also catch a corner that really pokes just across a strap.
 - **A strap that doubles back against itself.** In `line 0,0 30,0 30,12 0,12` at width 14 and border
   1.5, the two runs overlap by less than their two borders. That's taken as lying side by side, and
   not as merely joining, so a line stays between them, as it does on the inside of a sharp corner.
@@ -36,6 +41,8 @@
 - An `over` line has to be within half a band's width of its crossing, at least twice as near to it as
   to any other, and more than twice as close in angle to one strap as to the other. Otherwise it's
   refused. So are two that disagree, since one of them would have to be reversed.
+- If a piece at the crossing is shorter than four times `snap`, an `over` line is also refused when
+  the next twenty times `snap` of strap would put it nearer to the other one.
 - Which strap an `over` line points along, and which two of three arms are straightest, go by the
   lines as they were surveyed, and not as snapping bent them.
 - Where lost pieces keep the lines themselves from alternating, the conflicts are kept few and near

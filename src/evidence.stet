@@ -3,10 +3,16 @@
 import ./geometry { Vector }
 import ./grid { Capsule, Grid }
 import ./pattern { Pass, Passage, Pattern, Side }
+import ./straps { Leg }
 import ./survey { Mistake, Sighting }
 
 // The best match has to be this many times closer than the next, in distance and in angle.
 const clear_lead = 2.0
+
+// Measuring error can turn a piece far off if it's shorter than the first of these many times
+// `snap`. The second is far enough along its strap to see which way that really runs.
+const shaky_length = 4.0
+const steady_length = 20.0
 
 // Whether the place is within half of the wider band's width of the crossing.
 spec fn is_at(pattern: Pattern, crossing: Int, place: Vector) -> Bool {
@@ -113,7 +119,12 @@ fn find_side(pattern: Pattern, crossing: Int, sighting: Sighting) -> Side {
   toward = sighting.toward.vector()
   as_direction = side_along(pattern, crossing, toward.minus(sighting.at.vector()))
   as_place = side_along(pattern, crossing, toward.minus(pattern.crossings[crossing].at))
-  if as_direction is some(side) and as_place == side { return side }
+  if as_direction is some(side)
+      and as_place == side
+      and not is_misled(pattern, Pass { crossing, side }, toward.minus(sighting.at.vector())) {
+    return side
+  }
+
   fail refusal(sighting, "toward {toward.label()} isn't clearly along either strap")
 }
 
@@ -134,4 +145,36 @@ fn side_along(pattern: Pattern, crossing: Int, direction: Vector) -> Side? {
 // The angle from the direction to the nearer of the pass's two arms.
 fn angle_off(pattern: Pattern, pass: Pass, direction: Vector) -> F64 {
   min(pattern.forward(pass).angle_to(direction), pattern.backward(pass).angle_to(direction))
+}
+
+// Whether the direction is nearer to the other strap's, once short pieces are seen past.
+fn is_misled(pattern: Pattern, pass: Pass, direction: Vector) -> Bool {
+  other = Pass { ..pass, side: pass.side.other() }
+
+  // In a tiny loop both passes can lead to the same place, and then rounding mustn't decide.
+  steady_angle_off(pattern, pass, direction) - steady_angle_off(pattern, other, direction) > 1e-9
+}
+
+fn steady_angle_off(pattern: Pattern, pass: Pass, direction: Vector) -> F64 {
+  passage = pattern.passage(pass)
+  forward = steady_heading(pattern, pattern.legs[passage.leaving], leg => leg.next)
+  backward =
+    steady_heading(pattern, pattern.legs[passage.arriving], leg => leg.previous).times(-1.0)
+  min(forward.angle_to(direction), backward.angle_to(direction))
+}
+
+// A leg's own heading, or if that's shaky, the strap's over a longer stretch that begins with it.
+fn steady_heading(pattern: Pattern, first: Leg, onward: fn(Leg) -> Int?) -> Vector {
+  snap = F64(pattern.snap)
+  if first.measured >= shaky_length * snap { return first.heading }
+
+  var leg = first, total = Vector { x: 0.0, y: 0.0 }, left = steady_length * snap
+  while left > 0.0 {
+    total = total.plus(leg.direction().times(min(leg.length(), left)))
+    left -= leg.length()
+    leg = pattern.legs[onward(leg) else break]
+  }
+
+  // A stretch that ends where it began has no direction.
+  if total.length() < 1.0 { first.heading } else { total }
 }

@@ -1,5 +1,6 @@
 import random
 import ./geometry { Point }
+import ./panels { measure }
 import ./samples { Remnant, Scribble, heading_of, pattern_of }
 import ./survey
 
@@ -58,6 +59,46 @@ test "a sighting that's in doubt is refused" {
     == "5: toward 20,1 isn't clearly along either strap"
 }
 
+test "a sighting is refused if a very short piece makes the wrong strap look like the one" {
+  shaky = "line -50,0 0,0.24 0.6,-0.24 50,0\nline -50,-14.76 50,15.24"
+  expect lines_on_top("{shaky}\nover 0,0 toward 50,0")
+    == "4: toward 50,0 isn't clearly along either strap"
+  expect lines_on_top("{shaky}\nover 0,0 toward -50,0") == "2"
+}
+
+// A straight line through 0,0 whose points near there are about a millimeter apart, and a little
+// off.
+fn shaky_line(heading: Vector, edit rng: random.Rng) -> Text {
+  var line = "line {heading.times(-50_000.0).label()}", along = -8000.0 * (1.0 + rng.float())
+  while along < 8000.0 {
+    line.add(" {measure(heading.times(along), edit rng)}")
+    along += 600.0 + 1000.0 * rng.float()
+  }
+
+  "{line} {heading.times(50_000.0).label()}"
+}
+
+// Returns what's made of a sighting along the second line of the survey.
+fn read_shaky_crossing(seed: u32) -> Text {
+  var rng = random.new(seed)
+  degrees = rng.below(360)
+  (upper, lower) = (heading_of(degrees), heading_of(degrees + rng.between(20, 160)))
+  lines = "{shaky_line(upper, edit rng)}\n{shaky_line(lower, edit rng)}"
+  lines_on_top("{lines}\nover 0,0 toward {upper.times(30_000.0).label()}") catch e {
+    "{e.line_number}: {e.message}"
+  }
+}
+
+// Lines that wobble enough to meet twice are traced as other straps. That's a question in NOTES.md.
+test "where closely measured lines cross once, a sighting is never reversed" (seed: u32) {
+  expect read_shaky_crossing(seed) != "3"
+}
+
+test "and it's seldom refused" {
+  expect List.filled_by(50, seed => read_shaky_crossing(u32(seed))).count(found => found == "2")
+    >= 40
+}
+
 test "two sightings that disagree are refused, since one would have to be reversed" {
   expect lines_on_top("{ladder}\nover 20,0 toward 0,0\nover 20,1 toward 20,9")
     == "6: line 5 puts the other strap on top at this crossing"
@@ -68,6 +109,28 @@ fn plain_angle(pattern: Pattern, passage: Passage, direction: Vector) -> F64 {
   ahead = pattern.legs[passage.leaving].heading.dot(direction.unit())
   cosine = max(ahead, -pattern.legs[passage.arriving].heading.dot(direction.unit()))
   cosine.clamp(-1.0, 1.0).acos()
+}
+
+// The way that a strap runs over this length, from a leg forward or back.
+fn plain_course(pattern: Pattern, id: Int?, is_forward: Bool, length: F64) -> Vector {
+  leg = pattern.legs[id else return Vector { x: 0.0, y: 0.0 }]
+  if leg.length() >= length { return leg.direction().times(length) }
+  onward = if is_forward { leg.next } else { leg.previous }
+  leg.direction()
+    .times(leg.length())
+    .plus(plain_course(pattern, onward, is_forward, length - leg.length()))
+}
+
+// Like `plain_angle`, but it looks past a piece that's under 2 mm.
+fn plain_far_angle(pattern: Pattern, passage: Passage, direction: Vector) -> F64 {
+  angles = [(passage.leaving, true), (passage.arriving, false)].map(((id, is_forward)) => {
+    leg = pattern.legs[id]
+    far = plain_course(pattern, id, is_forward, 10_000.0)
+    course = if leg.measured < 2000.0 and far.length() >= 1.0 { far } else { leg.heading }
+    course.angle_to(direction.times(if is_forward { 1.0 } else { -1.0 }))
+  })
+
+  min(angles[0], angles[1])
 }
 
 // Reads a sighting by the rule in NOTES.md, trying every crossing. It's none if it's in doubt.
@@ -89,7 +152,9 @@ fn plain_match(pattern: Pattern, sighting: Sighting) -> Pass? {
           < plain_angle(pattern, crossing.passage(side.other()), direction)
       })
 
-      if is_clear { return Pass { crossing: id, side } }
+      is_misled = plain_far_angle(pattern, crossing.passage(side.other()), toward.minus(at))
+        < plain_far_angle(pattern, crossing.passage(side), toward.minus(at)) - 1e-9
+      if is_clear and not is_misled { return Pass { crossing: id, side } }
     }
   }
 
@@ -136,4 +201,11 @@ test "a sighting is matched, or refused, as trying every crossing would have it"
 ) {
   check_matching(scribble.text(), scribble.seed)
   check_matching(remnant.text(), remnant.seed)
+}
+
+// Generated cases found these. In one, both passes lead to one place. In the other, a pass leads
+// back to where it began.
+test "rounding doesn't decide a sighting in a tiny loop" {
+  seed: u32 = each(1_712_404_065, 1_339_175_651)
+  check_matching(Remnant { seed, is_square: false }.text(), seed)
 }

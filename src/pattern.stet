@@ -38,6 +38,7 @@ pub data Pattern {
   crossings: List<Crossing>,  // from the top of the panel down, and then from the left
   links: List<Link>,
   border: Length,
+  snap: Length,
 }
 
 pub fn Pattern.of(survey: Survey) -> Pattern {
@@ -52,9 +53,10 @@ pub fn Pattern.of(survey: Survey) -> Pattern {
     crossings,
     links: [],
     border: survey.border,
+    snap: survey.snap,
   }
 
-  pattern.links = pattern.find_links(F64(survey.snap))
+  pattern.links = pattern.find_links()
   pattern
 }
 
@@ -124,7 +126,7 @@ fn fraction_to_cross(leg: Leg, other: Leg) -> F64? {
   F64(before) / (F64(before) - F64(after))
 }
 
-fn Pattern.find_links(self, snap: F64) -> List<Link> {
+fn Pattern.find_links(self) -> List<Link> {
   var passes_of = List.filled(@straps.size, List<Pass>())
   for crossing in 0..@crossings.size {
     for side in Side.all {
@@ -144,7 +146,7 @@ fn Pattern.find_links(self, snap: F64) -> List<Link> {
       length = @passage(to).along - @passage(from).along + if is_last { strap.length } else { 0.0 }
 
       // With three straps through one point, there's no telling which crossing comes first.
-      if length <= snap {
+      if length <= F64(@snap) {
         message =
           "two crossings at {@crossings[from.crossing].at.label()} are too close to tell apart"
         fail Mistake { line_number: @leg_of(from).line_number, message }

@@ -9,6 +9,7 @@ pub data Leg {
   from: Point,
   to: Point,
   heading: Vector,  // its direction in the survey, before snapping bent it
+  measured: F64,    // the length of the surveyed piece that gives that direction
   width: Length,
   strap: Int,
   start: F64,      // how far along the strap it begins
@@ -65,6 +66,7 @@ fn Tracing.follow(
       from: point_of(network, arm),
       to: point_of(network, arm ^ 1),
       heading: heading(network, arm),
+      measured: edge.surveyed.0.distance(edge.surveyed.1),
       width: edge.width,
       strap: @straps.size,
       start: length,
