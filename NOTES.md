@@ -32,6 +32,7 @@
 - A point within `snap` of an earlier point moves to it, and a line bends to pass through a point
   that's within `snap` of it. It also meets a strap's end that's within `snap` of where it was.
 - Ends of lines that are within `snap` of each other always meet, even if one of them has moved.
+  A short line whose two ends both meet a third in that way shrinks to nothing.
 - Center lines that run together for up to ten times `snap` meet at one point. Any longer is refused,
   and so is a line that snapping would shrink to nothing.
 - Three straps through one point are refused, and the message gives the point. So are two crossings

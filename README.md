@@ -61,22 +61,36 @@ takes 3 seconds and 40 MB of memory, and makes a file of 240 MB.
 
 ## How sure it is
 
-Proved, for every input:
-- The step that chooses overs and unders never reverses a surveyed crossing, and marks exactly those
-  crossings as surveyed.
-- Of the stretches between crossings that it's given, it lists as conflicts exactly those that don't
-  alternate.
+Proved, for every survey, of the weave that's handed to the report and to the picture:
+- No `over` line is lost or reversed. Each is kept at a crossing within half a band's width of it,
+  with the strap that it points along on top. Just those crossings are marked as surveyed.
+- If any weave that keeps your evidence alternates everywhere, there's no conflict.
+- The conflicts are exactly the stretches that don't alternate, and none is there twice.
+- An inferred crossing couldn't be the other way without making a new conflict. A guessed one is
+  joined by stretches only to other guessed ones, so no evidence reaches it.
+
+Those proofs begin with the crossings, the stretches and the straps' directions as they were found,
+and end before anything is worded or drawn. They don't say that an `over` line goes to the *nearest*
+crossing, that a survey is accepted, or that a run finishes. That the stretches join real crossings
+is checked on every run.
+
+Also proved:
 - The strips' rows run from the top of the picture to the bottom with no gap or overlap, and no strip
-  has more rows than were allowed.
+  has more rows than were allowed. Drawing and saving those rows is only tested.
+- The picture's density is the one that you asked for, to the nearest pixel per meter.
 
 The rest is only tested:
-- Reading the survey, tracing the straps, finding the crossings and the stretches between them,
-  matching each `over` line to its crossing, and wording the report.
-- There's no conflict if the evidence permits, and none could be mended without making another. If
-  the lines alone can alternate, the conflicts are the fewest possible. These are compared with
-  every possible weave of small puzzles.
-- The strap that was put on top is the one that shows, with the right tint, even among crowded bands.
-- No face shows within a border of its band's outline, and no line crosses a face where pieces join.
-  These are checked by brute force, on random straps of short pieces.
+- Reading the survey, tracing the straps, and finding the crossings and the stretches between them.
+  Random panels are cut up, shuffled and measured with errors of up to half of `snap`, and what's
+  found is compared with the true panel. So is the whole report, with random evidence. Their corners
+  and crossings are at least 12 mm apart, and their straps cross at 20 degrees or more.
+- Which crossing an `over` line goes to, and which lines are refused. That's compared with trying
+  every crossing. It's also tried on lines with a shaky point every millimeter, where they cross once.
+- No conflict could be mended without making another. If the lines alone can alternate, the conflicts
+  are the fewest possible. These are compared with every possible weave of small puzzles.
+- The strap that was put on top is the one that shows, with the right tint. No face shows within a
+  border of its band's outline, and no line crosses a face where pieces join. Random patterns are
+  compared with a model that works out its own outlines and layers. It leaves tight knots and some
+  crowded places open, and there the checks use the program's own outlines and layers.
 - The pixels match a slow renderer's, print at the surveyed size, and are the same wherever the
   picture is cut. The PNGs are read back with zlib.
