@@ -1,4 +1,3 @@
-import arrays
 import random
 import ./geometry { Segment }
 import ./pattern { Pass, Side }
@@ -199,8 +198,8 @@ fn Scene.has_edge_near(self, pattern: Pattern, top: Int, place: Vector) -> Bool 
 fn Scene.is_between_crossings(self, pattern: Pattern, place: Vector) -> Bool {
   straps = @legs_at(place).map(leg => pattern.legs[leg].strap)
   crossings = pattern.crossings.filter(crossing => {
-    [first, second] =
-      arrays.map(Side.all, side => pattern.legs[crossing.passage(side).leaving].strap)
+    first = pattern.legs[crossing.first.leaving].strap
+    second = pattern.legs[crossing.second.leaving].strap
     if first == second {
       straps.count(strap => strap == first) > 1
     } else {
