@@ -69,10 +69,10 @@ Proved, for every survey, of the weave that's handed to the report and to the pi
 - An inferred crossing couldn't be the other way without making a new conflict. A guessed one is
   joined by stretches only to other guessed ones, so no evidence reaches it.
 
-Those proofs begin with the crossings, the stretches and the straps' directions as they were found,
-and end before anything is worded or drawn. They don't say that an `over` line goes to the *nearest*
-crossing, that a survey is accepted, or that a run finishes. That the stretches join real crossings
-is checked on every run.
+Those proofs begin with the `over` lines as they were read, and with the crossings, stretches and
+directions as they were found. They end before anything is worded or drawn. They don't say that an
+`over` line goes to the *nearest* crossing, that a survey is accepted, or that a run finishes. That
+the stretches join real crossings is checked on every run.
 
 Also proved:
 - The strips' rows run from the top of the picture to the bottom with no gap or overlap, and no strip
