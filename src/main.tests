@@ -172,6 +172,20 @@ test "the survey is never overwritten, and a failed save exits with 3" with scen
   })
 }
 
+test "nor does a strip replace the survey, and that refusal changes no file" with scenarios {
+  with_survey(ladder, () => {
+    write_file("roll/strip-1-of-2.png", "old")
+    write_file("roll/strip-2-of-2.png", ladder)
+    expect run_command("roll/strip-2-of-2.png -o roll --dpi 5 --strips 50")
+      == CommandResult { exit_code: 2, stderr: "straps: --out would overwrite the survey\n" }
+    expect read_file("roll/strip-1-of-2.png") == "old"
+    expect read_file("roll/strip-2-of-2.png") == ladder
+
+    // Under any other name, it can share their folder.
+    expect run_command("in -o . --dpi 5 --strips 50").exit_code == 0
+  })
+}
+
 test "a picture that a PNG can't hold is refused" with scenarios {
   with_survey("width 500000\nline -500000,0 500000,0 -500000,9000", () => {
     expect run_command("in -o out.png --dpi 25400")
