@@ -57,6 +57,15 @@ spec fn is_woven_from(surveyed: Survey, pattern: Pattern, woven: Weave) -> Bool 
     and woven.is_right_for(seen, pattern.links)
 }
 
+// No file is replaced or removed until it's been found not to be the survey.
+claim before io.save_with(path) { is_not_the_survey(path) }
+claim before io.remove(path) { is_not_the_survey(path) }
+claim never uses files except [files.read, io.make_folders, io.remove, io.save_with]
+
+spec fn is_not_the_survey(path: Path) -> Bool {
+  last io.read_text(surveyed) returned _ and io.is_same_file(surveyed, path) returned false
+}
+
 fn run(options: Options) {
   surveyed = survey.parse(read_survey(options))
   pattern = Pattern.of(surveyed)
