@@ -79,26 +79,29 @@ fn run(options: Options) {
 
   if options.out is some(out) {
     scene = Scene.of(pattern, bands, overlaps, woven)
-    findings.add(draw(scene, out.path(), options.dpi, options.strips))
+    findings.add(draw(scene, out.path(), options))
   }
 
   io.write_stdout(findings)
 }
 
 // Saves the picture or its strips, and returns a line about each file.
-fn draw(take scene: Scene, out: Path, dpi: Dpi, strip_height: Millimeters?) -> Text {
-  frame = Frame.around(scene.bands, dpi)
+fn draw(take scene: Scene, out: Path, options: Options) -> Text {
+  frame = Frame.around(scene.bands, options.dpi)
   if max(frame.width, frame.height) > png.max_side {
     fail Failure { exit_code: cannot_start, message: "that's too large for a PNG. Lower --dpi" }
   }
 
   picture = Picture.of(scene, frame)
-  if strip_height is some(height) { return save_strips(picture, out, height) }
+  if options.strips is some(height) {
+    return save_strips(picture, out, height, options.survey.path())
+  }
+
   io.save_with(out, add => picture.write(0, frame.height, add))
   report.placement("picture", frame, 0, frame.height)
 }
 
-fn save_strips(picture: Picture, folder: Path, strip_height: Millimeters) -> Text {
+fn save_strips(picture: Picture, folder: Path, strip_height: Millimeters, source: Path) -> Text {
   max_rows = Int(strip_height) * picture.frame.pixels_per_meter / 1000
   if max_rows == 0 {
     fail Failure { exit_code: cannot_start, message: "--strips is less than one row of pixels" }
@@ -106,14 +109,20 @@ fn save_strips(picture: Picture, folder: Path, strip_height: Millimeters) -> Tex
 
   parts = strips.cut(picture.frame.height, max_rows)
   names = List.filled_by(parts.size, index => strips.file_name(index, parts.size))
+  paths: List<Path> = names.map(name => "{folder}/{name}")
+  for checked, path in paths {
+    invariant every index in 0..checked { io.is_same_file(source, paths[index]) returned false }
+
+    spare_survey(source, path)
+  }
 
   // If this run stops halfway, an earlier run's strips mustn't make the set look complete.
   io.make_folders(folder)
-  for name in names { io.remove("{folder}/{name}") }
+  for path in paths { io.remove(path) }
 
   var placements = ""
   for index, strip in parts {
-    io.save_with("{folder}/{names[index]}", add => picture.write(strip.first, strip.end, add))
+    io.save_with(paths[index], add => picture.write(strip.first, strip.end, add))
     placements.add(report.placement(names[index], picture.frame, strip.first, strip.end))
   }
 
@@ -123,11 +132,14 @@ fn save_strips(picture: Picture, folder: Path, strip_height: Millimeters) -> Tex
 fn read_survey(options: Options) -> Text {
   path = options.survey.path()
   text = io.read_text(path) catch e { fail Failure { exit_code: cannot_start, message: "{e}" } }
-  if options.out is some(out) and io.is_same_file(path, out.path()) {
+  if options.out is some(out) { spare_survey(path, out.path()) }
+  text
+}
+
+fn spare_survey(source: Path, output: Path) {
+  if io.is_same_file(source, output) {
     fail Failure { exit_code: cannot_start, message: "--out would overwrite the survey" }
   }
-
-  text
 }
 
 fn complain(exit_code: u8, message: Str) -> u8 {
