@@ -49,6 +49,13 @@ test "two bends that are each on the other's line become one node" {
     == "-50,0>0.4,0 0.4,0>50,0 0,-50>0.4,0 0.4,0>0,50"
 }
 
+// Each line's first point past the crossing is on the other line. Once those two are one node, both
+// lines have the same edge to it.
+test "a stretch that only appears when another has shrunk is shrunk too" {
+  expect joined("line -50,0 0,0 1,0 50,0\nline -43.3,-25 0,0 0.87,0.495 43.3,25")
+    == "-50,0>0,0 0,0>50,0 -43.3,-25>0,0 0,0>43.3,25"
+}
+
 test "lines that run along each other are refused" {
   expect joined("line 0,0 90,0\nline 30,0.2 60,0")
     == "3: this center line runs along line 2 near 45,0.1"
