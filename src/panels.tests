@@ -143,9 +143,41 @@ pub fn Panel.crossing_at(self, place: Vector) -> Int? {
 }
 
 // Half of the measurements are as far off as they can be.
-pub fn measure(place: Vector, edit rng: random.Rng) -> Text {
-  error = measuring_error * min(2.0 * rng.float(), 1.0)
+pub fn measure(place: Vector, edit rng: random.Rng, worst: F64 = measuring_error) -> Text {
+  error = worst * min(2.0 * rng.float(), 1.0)
   place.plus(heading_of(rng.below(360)).times(error)).label()
+}
+
+// A line through these corners, with more points between them. Those are from 0.2 to 2 mm apart.
+pub fn close_line(corners: [Vector], worst: F64, edit rng: random.Rng) -> Text {
+  step = 200.0 + 1100.0 * rng.float()
+  var line = "line"
+  for index in 1..corners.size {
+    piece = Segment { from: corners[index - 1], to: corners[index] }
+    var along = 0.0
+    while along < course(piece).length() {
+      line.add(" {measure(piece.at(along / course(piece).length()), edit rng, worst)}")
+      along += step * (1.0 + 0.5 * rng.float())
+    }
+  }
+
+  "{line} {measure(corners[corners.size - 1], edit rng, worst)}\n"
+}
+
+// Two closely measured straight lines, which cross at 0,0 and reach 20 mm each way.
+pub data Saltire { headings: [Vector; 2], text: Text }
+
+// Half of them cross at less than 35 degrees, where the lines stay close for the longest.
+pub fn Saltire.draw(worst: F64, edit rng: random.Rng) -> Saltire {
+  (first, angle) = (rng.below(360), rng.between(20, if rng.chance(0.5) { 35 } else { 90 }))
+  headings = [heading_of(first), heading_of(first + angle * (2 * rng.below(2) - 1))]
+  var text = ""
+  for heading in headings {
+    ends = [heading.times(-20_000.0), heading.times(20_000.0)]
+    text.add(close_line(if rng.chance(0.5) { ends } else { [ends[1], ends[0]] }, worst, edit rng))
+  }
+
+  Saltire { headings, text }
 }
 
 // The center lines, cut into pieces, in any order and direction.

@@ -1,6 +1,6 @@
 import random
-import ./panels { Panel }
-import ./samples { Scribble, pattern_of, pentagram }
+import ./panels { Panel, Saltire, close_line }
+import ./samples { Scribble, heading_of, mm, pattern_of, pentagram }
 
 fn places(pattern: Pattern) -> Text {
   pattern.crossings.map(crossing => crossing.at.label()).join(" ")
@@ -94,4 +94,28 @@ test "a survey with measuring error gives the panel's own straps, crossings and 
 // A link, whichever way its strap was traced.
 fn stretch(width: Int, from: Int, to: Int) -> (Int, Int, Int) {
   (width, min(from, to), max(from, to))
+}
+
+// Checks that there's one crossing, and that each strap goes straight through it.
+fn check_saltire(lines: Str) {
+  pattern = pattern_of(lines)
+  expect pattern.crossings.size == 1 and pattern.straps.size == 2
+  for strap in pattern.straps {
+    (start, end) = (pattern.legs[strap.first_leg].from, pattern.legs[strap.last_leg].to)
+    expect start.vector().plus(end.vector()).length() < 2000.0
+  }
+}
+
+test "exact lines give one crossing, however close their points are" (seed: u32) {
+  var rng = random.new(seed)
+  check_saltire(Saltire.draw(0.0, edit rng).text)
+}
+
+test "and an exact corner gives none" (seed: u32) {
+  var rng = random.new(seed)
+  degrees = rng.below(360)
+  (back, ahead) = (heading_of(degrees), heading_of(degrees + rng.between(20, 60)))
+  corners = [back.times(20_000.0), mm(0.0, 0.0), ahead.times(20_000.0)]
+  pattern = pattern_of(close_line(corners, 0.0, edit rng))
+  expect pattern.crossings.is_empty() and pattern.straps.size == 1
 }
