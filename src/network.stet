@@ -24,12 +24,15 @@ pub fn join(survey: Survey) -> Network {
   snap = F64(survey.snap)
   var network = snap_points(survey)
   network.split_at_nodes(snap)
-  network.shrink_shared_stretches(longest_meeting * snap)
 
-  // Both of those moved edges, which may have landed on other nodes. This moves nothing.
-  network.split_at_nodes(0.0)
-  if network.shared_edges().first() is some((first, second)) {
-    fail network.running_together(first, second)
+  // Shrinking moves edges, which may land on other nodes or edges, and so make a meeting longer.
+  var together = network.shared_edges()
+  loop {
+    network.shrink(together, longest_meeting * snap)
+    network.split_at_nodes(0.0)
+    more = network.shared_edges()
+    if more.is_empty() { break }
+    together.extend(more)
   }
 
   remaining = Set.of(network.edges.map(edge => edge.line_number))
@@ -177,9 +180,9 @@ fn Network.shared_edges(self) -> List<(Edge, Edge)> {
   pairs
 }
 
-// Shrinks each stretch that two lines share to one of its nodes, if none moves beyond `limit`.
-fn Network.shrink_shared_stretches(edit self, limit: F64) {
-  shared = @shared_edges()
+// Shrinks each stretch that two lines share to one of its nodes, if none moves beyond `limit`. The
+// edges that have shrunk already are among `shared`, so that the limit is on a whole stretch.
+fn Network.shrink(edit self, shared: [(Edge, Edge)], limit: F64) {
   var stretches = graph.UnionFind.new()
   for (edge, _) in shared { _ = stretches.union(edge.from, edge.to) }
 
