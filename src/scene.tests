@@ -75,6 +75,18 @@ test "a strap that folds over itself shows the right fold at each crossing" {
   expect plain_look(scene, mm(25.227, 164.381)).leg == 2
 }
 
+// A generated case found this. Snapping makes these lines touch 3 mm from where they cross.
+test "lines that wobble where they cross still show the surveyed strap on top" {
+  scene = scene_of("""
+    line 50,5.3 2.57,0.4 1.7,-0.03 0.82,0.1 -0.41,-0.13 -1.07,0.08 -2.01,-0.41 -2.92,-0.36 -50,-5.3
+    line 45,22 2.69,1.52 1.8,1.09 1.15,0.75 0.21,0.1 -0.88,-0.19 -1.35,-0.76 -2.68,-1.07 -45,-22
+    over 0,0 toward -45,-22
+    """)
+  for step in -100..=100 {
+    expect plain_look(scene, mm(0.45, 0.22).times(F64(step) / 2.0)).tone == :plaster
+  }
+}
+
 fn some_seen(pattern: Pattern, edit rng: random.Rng) -> List<Side?> {
   var seen = unseen(pattern.crossings.size)
   for edit top in seen {
