@@ -89,9 +89,9 @@ fn read_shaky_crossing(seed: u32) -> Text {
   }
 }
 
-// Lines that wobble enough to meet twice are traced as other straps. That's a question in NOTES.md.
-test "where closely measured lines cross once, a sighting is never reversed" (seed: u32) {
-  expect read_shaky_crossing(seed) != "3"
+test "where closely measured lines cross, a sighting is never reversed" (seed: u32) {
+  found = read_shaky_crossing(seed)
+  expect found == "2" or found.starts_with("4: toward")
 }
 
 test "and it's seldom refused" {

@@ -1,5 +1,5 @@
 import random
-import ./panels { Panel, Saltire, close_line }
+import ./panels { Panel, Saltire, close_line, measuring_error }
 import ./samples { Scribble, heading_of, mm, pattern_of, pentagram }
 
 fn places(pattern: Pattern) -> Text {
@@ -109,6 +109,11 @@ fn check_saltire(lines: Str) {
 test "exact lines give one crossing, however close their points are" (seed: u32) {
   var rng = random.new(seed)
   check_saltire(Saltire.draw(0.0, edit rng).text)
+}
+
+test "so do lines that have measuring error" (seed: u32) {
+  var rng = random.new(seed)
+  check_saltire(Saltire.draw(measuring_error, edit rng).text)
 }
 
 test "and an exact corner gives none" (seed: u32) {
