@@ -24,6 +24,13 @@ pub fn progress(from: Point, to: Point, point: Point) -> Int {
   (to.x - from.x) * (point.x - from.x) + (to.y - from.y) * (point.y - from.y)
 }
 
+// How far from `from` to `to` the line through `a` and `b` is, if they're on opposite sides of it.
+pub fn fraction_to_cross(from: Point, to: Point, a: Point, b: Point) -> F64? {
+  (before, after) = (leftness(a, b, from), leftness(a, b, to))
+  if before.sign() * after.sign() >= 0 { return none }
+  F64(before) / (F64(before) - F64(after))
+}
+
 pub fn Point.distance(self, other: Point) -> F64 { @vector().distance(other.vector()) }
 
 pub fn Vector.plus(self, other: Vector) -> Vector { Vector { x: @x + other.x, y: @y + other.y } }

@@ -16,6 +16,34 @@ pub data Edge {
 // Two edges may share a node, or cross away from their nodes, but they never touch in another way.
 pub data Network { nodes: List<Point>, edges: List<Edge> }
 
+// An arm is an edge as it's seen from one of its nodes. Edge n has the arms 2n and 2n + 1, so
+// `arm ^ 1` is the other end of the same edge.
+pub fn Network.node_of(self, arm: Int) -> Int {
+  edge = @edges[arm / 2]
+  if arm % 2 == 0 { edge.from } else { edge.to }
+}
+
+pub fn Network.point_of(self, arm: Int) -> Point { @nodes[@node_of(arm)] }
+
+// Returns each node's arms, counterclockwise.
+pub fn Network.arms_around(self) -> List<List<Int>> {
+  var arms_at = List.filled(@nodes.size, List<Int>())
+  for arm in 0..2 * @edges.size { arms_at[@node_of(arm)].push(arm) }
+  for node, center in @nodes {
+    arms_at[node].sort_with((a, b) => turns_earlier(center, @point_of(a ^ 1), @point_of(b ^ 1)))
+  }
+
+  arms_at
+}
+
+// Whether a hand that turns counterclockwise about `center`, from the right, reaches `a` before
+// `b`.
+fn turns_earlier(center: Point, a: Point, b: Point) -> Bool {
+  is_a_below = (a.y, a.x) < (center.y, center.x)
+  is_b_below = (b.y, b.x) < (center.y, center.x)
+  if is_a_below == is_b_below { leftness(center, a, b) > 0 } else { is_b_below }
+}
+
 // Lines that cross at a shallow angle stay within snapping distance for a while. If they share no
 // more than this many times that distance, they're taken to meet at one point.
 const longest_meeting = 10.0

@@ -1,6 +1,6 @@
 // Finds where the straps cross, and which crossing follows which along each strap.
 import parallel
-import ./geometry { Point, Vector, leftness }
+import ./geometry { Point, Vector, fraction_to_cross }
 import ./grid { Capsule, Grid }
 import ./network
 import ./straps { Leg, Strap }
@@ -109,21 +109,13 @@ fn crossings_between_nodes(legs: [Leg]) -> List<Crossing> {
 
 fn cross(legs: [Leg], first: Int, second: Int) -> Crossing? {
   (a, b) = (legs[first], legs[second])
-  along_a = try fraction_to_cross(a, b)
-  along_b = try fraction_to_cross(b, a)
+  along_a = try fraction_to_cross(a.from, a.to, b.from, b.to)
+  along_b = try fraction_to_cross(b.from, b.to, a.from, a.to)
   Crossing {
     at: a.from.vector().toward(a.to.vector(), along_a),
     first: Passage { arriving: first, leaving: first, along: a.start + along_a * a.length() },
     second: Passage { arriving: second, leaving: second, along: b.start + along_b * b.length() },
   }
-}
-
-// How far along `leg` it crosses the line through `other`, if its ends are on opposite sides.
-fn fraction_to_cross(leg: Leg, other: Leg) -> F64? {
-  before = leftness(other.from, other.to, leg.from)
-  after = leftness(other.from, other.to, leg.to)
-  if before.sign() * after.sign() >= 0 { return none }
-  F64(before) / (F64(before) - F64(after))
 }
 
 fn Pattern.find_links(self) -> List<Link> {

@@ -1,6 +1,6 @@
 // Follows the network's edges through its nodes, to find the continuous straps. Only the geometry
 // decides, so it makes no difference how the surveyor divided it into lines.
-import ./geometry { Point, Vector, leftness }
+import ./geometry { Point, Vector }
 import ./network { Network }
 import ./survey { Length, Mistake }
 
@@ -25,15 +25,6 @@ pub fn Leg.direction(self) -> Vector { @to.vector().minus(@from.vector()).unit()
 pub data Strap { first_leg: Int, last_leg: Int, length: F64, is_closed: Bool }
 
 pub data Tracing { straps: List<Strap> = [], legs: List<Leg> = [] }
-
-// An arm is an edge as it's seen from one of its nodes. Edge n has the arms 2n and 2n + 1, so
-// `arm ^ 1` is the other end of the same edge.
-fn node_of(network: Network, arm: Int) -> Int {
-  edge = network.edges[arm / 2]
-  if arm % 2 == 0 { edge.from } else { edge.to }
-}
-
-fn point_of(network: Network, arm: Int) -> Point { network.nodes[node_of(network, arm)] }
 
 pub fn trace_all(network: Network) -> Tracing {
   partners = pair_arms(network)
@@ -63,8 +54,8 @@ fn Tracing.follow(
     is_traced[arm / 2] = true
     edge = network.edges[arm / 2]
     leg = Leg {
-      from: point_of(network, arm),
-      to: point_of(network, arm ^ 1),
+      from: network.point_of(arm),
+      to: network.point_of(arm ^ 1),
       heading: heading(network, arm),
       measured: edge.surveyed.0.distance(edge.surveyed.1),
       width: edge.width,
@@ -90,16 +81,8 @@ fn Tracing.follow(
 
 // Returns, for each arm, the arm that its strap goes on along, or none if the strap ends there.
 fn pair_arms(network: Network) -> List<Int?> {
-  var arms_at = List.filled(network.nodes.size, List<Int>())
-  for arm in 0..2 * network.edges.size { arms_at[node_of(network, arm)].push(arm) }
-
   var partners = List<Int?>.filled(2 * network.edges.size, none)
-  for node, center in network.nodes {
-    edit arms = arms_at[node]
-    arms.sort_with((a, b) => {
-      turns_earlier(center, point_of(network, a ^ 1), point_of(network, b ^ 1))
-    })
-
+  for node, arms in network.arms_around() {
     pairs: List<(Int, Int)> = match arms {
       [] | [_] => []
       [a, b] => [(a, b)]
@@ -107,7 +90,8 @@ fn pair_arms(network: Network) -> List<Int?> {
       [a, b, c, d] => [(a, c), (b, d)]
       else => {
         line_number = network.edges[arms[0] / 2].line_number
-        message = "{arms.size} arms meet at {center.vector().label()}, and a crossing has only 4"
+        center = network.nodes[node].vector()
+        message = "{arms.size} arms meet at {center.label()}, and a crossing has only 4"
         fail Mistake { line_number, message }
       }
     }
@@ -116,14 +100,6 @@ fn pair_arms(network: Network) -> List<Int?> {
   }
 
   partners
-}
-
-// Whether a hand that turns counterclockwise about `center`, from the right, reaches `a` before
-// `b`.
-fn turns_earlier(center: Point, a: Point, b: Point) -> Bool {
-  is_a_below = (a.y, a.x) < (center.y, center.x)
-  is_b_below = (b.y, b.x) < (center.y, center.x)
-  if is_a_below == is_b_below { leftness(center, a, b) > 0 } else { is_b_below }
 }
 
 fn straightest(network: Network, pairs: [(Int, Int)]) -> (Int, Int) {
