@@ -1,11 +1,6 @@
 # Notes
 
 ## Open questions
-- **Lines that meet twice within a few millimeters.** If two lines cross at a shallow angle, and are
-  measured about every millimeter, their error can make them meet twice. See `line -50,0 50,0` with
-  `line -50,-18 -1,-0.3 0,-0.6 1,0.3 50,18`. That's taken as two crossings, so each strap turns back
-  along the other line. Should meetings within ten times `snap` be merged, or refused? Either would
-  also catch a corner that really pokes just across a strap.
 - **A strap that doubles back against itself.** In `line 0,0 30,0 30,12 0,12` at width 14 and border
   1.5, the two runs overlap by less than their two borders. That's taken as lying side by side, and
   not as merely joining, so a line stays between them, as it does on the inside of a sharp corner.
@@ -35,6 +30,8 @@
   A short line whose two ends both meet a third in that way shrinks to nothing.
 - Center lines that run together for up to ten times `snap` meet at one point. Any longer is refused,
   and so is a line that snapping would shrink to nothing.
+- Where two lines only touch, and meet again within ten times `snap`, they're taken to run together
+  between the two. A corner that pokes across a strap still crosses it twice.
 - Three straps through one point are refused, and the message gives the point. So are two crossings
   within `snap` of each other along a strap.
 - A strap that ends on another makes a crossing, which takes its turn in both straps' alternation.

@@ -3,6 +3,7 @@ import graph
 import ./geometry { Point, leftness, progress }
 import ./grid { Capsule, Grid }
 import ./survey { Length, Mistake, Survey }
+import ./wobbles
 
 // A straight piece of a center line, between two different nodes.
 pub data Edge {
@@ -14,6 +15,7 @@ pub data Edge {
 }
 
 // Two edges may share a node, or cross away from their nodes, but they never touch in another way.
+// Each line's edges follow one another in the list.
 pub data Network { nodes: List<Point>, edges: List<Edge> }
 
 // An arm is an edge as it's seen from one of its nodes. Edge n has the arms 2n and 2n + 1, so
@@ -58,7 +60,8 @@ pub fn join(survey: Survey) -> Network {
   loop {
     network.shrink(together, longest_meeting * snap)
     network.split_at_nodes(0.0)
-    more = network.shared_edges()
+    var more = network.shared_edges()
+    if more.is_empty() { more = wobbles.find(network, longest_meeting * snap) }
     if more.is_empty() { break }
     together.extend(more)
   }
@@ -212,11 +215,11 @@ fn Network.shared_edges(self) -> List<(Edge, Edge)> {
 // edges that have shrunk already are among `shared`, so that the limit is on a whole stretch.
 fn Network.shrink(edit self, shared: [(Edge, Edge)], limit: F64) {
   var stretches = graph.UnionFind.new()
-  for (edge, _) in shared { _ = stretches.union(edge.from, edge.to) }
+  for (_, edge) in shared { _ = stretches.union(edge.from, edge.to) }
 
   for (first, second) in shared {
-    kept = @nodes[stretches.find(first.from)]
-    if max(kept.distance(@nodes[first.from]), kept.distance(@nodes[first.to])) > limit {
+    kept = @nodes[stretches.find(second.from)]
+    if max(kept.distance(@nodes[second.from]), kept.distance(@nodes[second.to])) > limit {
       fail @running_together(first, second)
     }
   }
@@ -230,7 +233,7 @@ fn Network.shrink(edit self, shared: [(Edge, Edge)], limit: F64) {
 }
 
 fn Network.running_together(self, first: Edge, second: Edge) -> Mistake {
-  middle = @nodes[first.from].vector().toward(@nodes[first.to].vector(), 0.5)
+  middle = @nodes[second.from].vector().toward(@nodes[second.to].vector(), 0.5)
   other = if first.line_number == second.line_number {
     "itself"
   } else {

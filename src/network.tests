@@ -56,6 +56,13 @@ test "a stretch that only appears when another has shrunk is shrunk too" {
     == "-50,0>0,0 0,0>50,0 -43.3,-25>0,0 0,0>43.3,25"
 }
 
+test "a touch beside a crossing is part of it, whether they cross at a node or between nodes" {
+  expect joined("line -50,0 50,0\nline -50,-18 -1,-0.3 0,-0.9 1,0.3 50,18")
+    == "-50,0>-1,-0.3 -1,-0.3>50,0 -50,-18>-1,-0.3 -1,-0.3>50,18"
+  expect joined("line -50,0 50,0\nline -50,-18 -1,-0.3 0,-0.9 2,0.9 50,18")
+    == "-50,0>-1,-0.3 -1,-0.3>50,0 -50,-18>-1,-0.3 -1,-0.3>2,0.9 2,0.9>50,18"
+}
+
 test "lines that run along each other are refused" {
   expect joined("line 0,0 90,0\nline 30,0.2 60,0")
     == "3: this center line runs along line 2 near 45,0.1"

@@ -20,6 +20,11 @@ test "a line that has moved isn't bent back to a strap that it has just crossed"
   expect pattern_of(lines).crossings.size == 1
 }
 
+test "a corner that pokes just across a strap crosses it twice" {
+  poke = each("-50,-50 0,1 50,-50", "-50,-50 -1,0 0,1 1,0 50,-50")
+  expect pattern_of("line -50,0 50,0\nline {poke}").crossings.size == 2
+}
+
 test "the largest coordinates are exact" {
   lines = "line -500000,-500000 500000,500000\nline -500000,500000 500000,-500000"
   expect places(pattern_of(lines)) == "0,0"
@@ -111,12 +116,22 @@ test "exact lines give one crossing, however close their points are" (seed: u32)
   check_saltire(Saltire.draw(0.0, edit rng).text)
 }
 
-test "so do lines that have measuring error" (seed: u32) {
+fn check_shaky_saltire(seed: u32) {
   var rng = random.new(seed)
-  check_saltire(Saltire.draw(measuring_error, edit rng).text)
+  saltire = Saltire.draw(measuring_error, edit rng)
+  check_saltire(saltire.text) catch e {
+    // Under 25 degrees, the error can keep them together for more than ten times snap.
+    expect saltire.headings[0].angle_to(saltire.headings[1]) < F64(25).to_radians()
+    expect e.message.contains("runs along")
+  }
 }
 
-test "and an exact corner gives none" (seed: u32) {
+test "so do lines that have measuring error" (seed: u32) { check_shaky_saltire(seed) }
+
+// A generated case found this.
+test "unless that keeps them together for too long" { check_shaky_saltire(3_732_515_391) }
+
+test "an exact corner gives no crossing" (seed: u32) {
   var rng = random.new(seed)
   degrees = rng.below(360)
   (back, ahead) = (heading_of(degrees), heading_of(degrees + rng.between(20, 60)))

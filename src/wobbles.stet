@@ -1,0 +1,78 @@
+// Closely measured lines wobble, so at a shallow crossing snapping can also make them touch. Each
+// meeting would count as a crossing, and each strap would be traced back along the other line. A
+// corner that really pokes across a strap is different, since its lines cross at both meetings.
+import ./geometry { Point, fraction_to_cross }
+import ./network { Edge, Network }
+
+// Finds where two lines touch without crossing, and meet again within `limit`. Returns the edges
+// that lie between the two meetings, each after an edge of the other line.
+pub fn find(network: Network, limit: F64) -> List<(Edge, Edge)> {
+  arms_at = network.arms_around()
+  var between = List<(Edge, Edge)>()
+  for arms in arms_at {
+    for (a, b) in facing_arms(network, arms) {
+      (one, other) = (follow(network, arms_at, a, limit), follow(network, arms_at, b, limit))
+      (one_size, other_size) = next_meeting(network, one, other, limit) else continue
+      for arm in one[..one_size] { between.push((network.edges[b / 2], network.edges[arm / 2])) }
+      for arm in other[..other_size] {
+        between.push((network.edges[a / 2], network.edges[arm / 2]))
+      }
+    }
+  }
+
+  between
+}
+
+// If two lines only touch at a node, returns the arms that face each other on each side of it.
+fn facing_arms(network: Network, arms: [Int]) -> List<(Int, Int)> {
+  [a, b, c, d] = arms else return []
+  if is_one_line(network, a, b) or is_one_line(network, c, d) { return [(b, c), (d, a)] }
+  if is_one_line(network, b, c) or is_one_line(network, d, a) { return [(a, b), (c, d)] }
+  []
+}
+
+// Whether a line of the survey comes in by one of these arms, and goes on by the other.
+fn is_one_line(network: Network, a: Int, b: Int) -> Bool {
+  (arriving, leaving) = (min(a, b), max(a, b))
+  arriving % 2 == 1
+    and leaving == arriving + 1
+    and network.edges[a / 2].line_number == network.edges[b / 2].line_number
+}
+
+// Returns the arms that lead on from `first`, to a junction, an end or a node that's beyond
+// `limit`.
+fn follow(network: Network, arms_at: [List<Int>], first: Int, limit: F64) -> List<Int> {
+  var path: List<Int> = [first], back = first ^ 1
+  while arms_at[network.node_of(back)] is [a, b]
+      and network.point_of(back).distance(network.point_of(first)) <= limit {
+    onward = if a == back { b } else { a }
+    path.push(onward)
+    back = onward ^ 1
+  }
+
+  path
+}
+
+// If two paths from one node meet again within `limit`, returns how many whole edges of each come
+// before that.
+fn next_meeting(network: Network, one: [Int], other: [Int], limit: F64) -> (Int, Int)? {
+  start = network.point_of(one[0]).vector()
+  for index, arm in one {
+    (from, to) = ends(network, arm)
+    for other_index, other_arm in other {
+      (a, b) = ends(network, other_arm)
+      if to == b and to.vector().distance(start) <= limit { return (index + 1, other_index + 1) }
+      if fraction_to_cross(from, to, a, b) is some(fraction)
+          and fraction_to_cross(a, b, from, to) is not none
+          and from.vector().toward(to.vector(), fraction).distance(start) <= limit {
+        return (index, other_index)
+      }
+    }
+  }
+
+  none
+}
+
+fn ends(network: Network, arm: Int) -> (Point, Point) {
+  (network.point_of(arm), network.point_of(arm ^ 1))
+}
