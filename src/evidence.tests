@@ -66,6 +66,14 @@ test "a sighting is refused if a very short piece makes the wrong strap look lik
   expect lines_on_top("{shaky}\nover 0,0 toward -50,0") == "2"
 }
 
+// These pieces are 3 mm long, but the lines cross at only 10 degrees.
+test "at a shallow crossing, a longer piece can mislead too" {
+  shaky = "line -50,0 0,0.24 3,-0.24 50,0\nline -50,-8.8 0,0.24 3,0.3 50,8.8"
+  expect lines_on_top("{shaky}\nover 0,0 toward 50,0")
+    == "4: toward 50,0 isn't clearly along either strap"
+  expect lines_on_top("{shaky}\nover 0,0 toward -50,0") == "2"
+}
+
 // A straight line through 0,0 whose points near there are about a millimeter apart, and a little
 // off.
 fn shaky_line(heading: Vector, edit rng: random.Rng) -> Text {
