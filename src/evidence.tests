@@ -107,6 +107,41 @@ test "and it's seldom refused" {
     >= 40
 }
 
+// A straight line through 0,0 with measuring error, whose points are from one step to two apart.
+fn stepped_line(heading: Vector, step: F64, edit rng: random.Rng) -> Text {
+  var line = "line", along = -80_000.0 - step * rng.float()
+  while along < 80_000.0 {
+    line.add(" {measure(heading.times(along), edit rng)}")
+    along += step * (1.0 + rng.float())
+  }
+
+  line
+}
+
+fn read_shallow_crossing(seed: u32) -> Text {
+  var rng = random.new(seed)
+  (degrees, angle) = (rng.below(360), rng.between(3, 20) * (2 * rng.below(2) - 1))
+  (upper, lower) = (heading_of(degrees), heading_of(degrees + angle))
+  step = 1000.0 * F64(rng.between(1, 8))
+  lines = "{stepped_line(upper, step, edit rng)}\n{stepped_line(lower, step, edit rng)}"
+  lines_on_top("{lines}\nover 0,0 toward {upper.times(60_000.0).label()}") catch e {
+    "{e.line_number}: {e.message}"
+  }
+}
+
+// A refusal has a colon.
+test "however shallow a crossing is, its sighting is kept or refused" (seeds: [u32; 5]) {
+  for seed in seeds {
+    found = read_shallow_crossing(seed)
+    expect found == "2" or found.contains(":")
+  }
+}
+
+test "and it's more often kept" {
+  expect List.filled_by(50, seed => read_shallow_crossing(u32(seed))).count(found => found == "2")
+    > 25
+}
+
 test "two sightings that disagree are refused, since one would have to be reversed" {
   expect lines_on_top("{ladder}\nover 20,0 toward 0,0\nover 20,1 toward 20,9")
     == "6: line 5 puts the other strap on top at this crossing"
