@@ -30,8 +30,9 @@
   A short line whose two ends both meet a third in that way shrinks to nothing.
 - Center lines that run together for up to ten times `snap` meet at one point. Any longer is refused,
   and so is a line that snapping would shrink to nothing.
-- Where two lines only touch, and meet again within ten times `snap`, they're taken to run together
-  between the two. A corner that pokes across a strap still crosses it twice.
+- Where two lines only touch, and stay within three times `snap` until they meet again, they run
+  together between the two. A corner that pokes across a strap still crosses it twice. A line that
+  touches itself loses the loop, if all of that is within ten times `snap`.
 - Three straps through one point are refused, and the message gives the point. So are two crossings
   within `snap` of each other along a strap.
 - A strap that ends on another makes a crossing, which takes its turn in both straps' alternation.
@@ -39,8 +40,9 @@
 - An `over` line has to be within half a band's width of its crossing, at least twice as near to it as
   to any other, and more than twice as close in angle to one strap as to the other. Otherwise it's
   refused. So are two that disagree, since one of them would have to be reversed.
-- If a piece at the crossing is shorter than four times `snap`, an `over` line is also refused when
-  the next twenty times `snap` of strap would put it nearer to the other one.
+- An `over` line is also refused if errors of half of `snap` could have made it nearer to the wrong
+  strap. That goes by the pieces at the crossing, or by the next twenty times `snap` of strap. A
+  piece that's shorter than four times `snap` isn't enough.
 - Which strap an `over` line points along, and which two of three arms are straightest, go by the
   lines as they were surveyed, and not as snapping bent them.
 - Where lost pieces keep the lines themselves from alternating, the conflicts are kept few and near

@@ -121,7 +121,7 @@ fn find_side(pattern: Pattern, crossing: Int, sighting: Sighting) -> Side {
   as_place = side_along(pattern, crossing, toward.minus(pattern.crossings[crossing].at))
   if as_direction is some(side)
       and as_place == side
-      and not is_misled(pattern, Pass { crossing, side }, toward.minus(sighting.at.vector())) {
+      and is_sure(pattern, Pass { crossing, side }, toward.minus(sighting.at.vector())) {
     return side
   }
 
@@ -147,28 +147,35 @@ fn angle_off(pattern: Pattern, pass: Pass, direction: Vector) -> F64 {
   min(pattern.forward(pass).angle_to(direction), pattern.backward(pass).angle_to(direction))
 }
 
-// Whether the direction is nearer to the other strap's, once short pieces are seen past.
-fn is_misled(pattern: Pattern, pass: Pass, direction: Vector) -> Bool {
-  other = Pass { ..pass, side: pass.side.other() }
-
-  // In a tiny loop both passes can lead to the same place, and then rounding mustn't decide.
-  steady_angle_off(pattern, pass, direction) - steady_angle_off(pattern, other, direction) > 1e-9
-}
-
-fn steady_angle_off(pattern: Pattern, pass: Pass, direction: Vector) -> F64 {
-  passage = pattern.passage(pass)
-  forward = steady_heading(pattern, pattern.legs[passage.leaving], leg => leg.next)
-  backward =
-    steady_heading(pattern, pattern.legs[passage.arriving], leg => leg.previous).times(-1.0)
-  min(forward.angle_to(direction), backward.angle_to(direction))
-}
-
-// A leg's own heading, or if that's shaky, the strap's over a longer stretch that begins with it.
-fn steady_heading(pattern: Pattern, first: Leg, onward: fn(Leg) -> Int?) -> Vector {
+// Whether the direction is nearer to this strap than to the other, however measuring error has
+// turned them. The pieces at the crossing may be enough to tell, or it may take longer stretches.
+fn is_sure(pattern: Pattern, pass: Pass, direction: Vector) -> Bool {
   snap = F64(pattern.snap)
-  if first.measured >= shaky_length * snap { return first.heading }
+  other = Pass { ..pass, side: pass.side.other() }
+  [shaky_length, steady_length].any(shortest => {
+    arms(pattern, pass, shortest * snap).any(own => {
+      arms(pattern, other, shortest * snap).all(rival => {
+        error = snap / own.length() + snap / rival.length()
+        own.angle_to(direction) + error < rival.angle_to(direction)
+      })
+    })
+  })
+}
 
-  var leg = first, total = Vector { x: 0.0, y: 0.0 }, left = steady_length * snap
+// The pass's two ways out of its crossing, each as long as the stretch that gives its direction.
+fn arms(pattern: Pattern, pass: Pass, shortest: F64) -> [Vector; 2] {
+  passage = pattern.passage(pass)
+  forward = course(pattern, pattern.legs[passage.leaving], shortest, leg => leg.next)
+  backward = course(pattern, pattern.legs[passage.arriving], shortest, leg => leg.previous)
+  [forward, backward.times(-1.0)]
+}
+
+// A leg's surveyed piece, or if that's too short, a longer stretch of strap that begins with it.
+fn course(pattern: Pattern, first: Leg, shortest: F64, onward: fn(Leg) -> Int?) -> Vector {
+  piece = first.heading.times(first.measured)
+  if first.measured >= shortest { return piece }
+
+  var leg = first, total = Vector { x: 0.0, y: 0.0 }, left = steady_length * F64(pattern.snap)
   while left > 0.0 {
     total = total.plus(leg.direction().times(min(leg.length(), left)))
     left -= leg.length()
@@ -176,5 +183,5 @@ fn steady_heading(pattern: Pattern, first: Leg, onward: fn(Leg) -> Int?) -> Vect
   }
 
   // A stretch that ends where it began has no direction.
-  if total.length() < 1.0 { first.heading } else { total }
+  if total.length() < 1.0 { piece } else { total }
 }

@@ -164,16 +164,25 @@ fn plain_course(pattern: Pattern, id: Int?, is_forward: Bool, length: F64) -> Ve
     .plus(plain_course(pattern, onward, is_forward, length - leg.length()))
 }
 
-// Like `plain_angle`, but it looks past a piece that's under 2 mm.
-fn plain_far_angle(pattern: Pattern, passage: Passage, direction: Vector) -> F64 {
-  angles = [(passage.leaving, true), (passage.arriving, false)].map(((id, is_forward)) => {
+// The least and the most that `plain_angle` could be, if each end of a piece is 0.25 mm off. It
+// looks 10 mm along the strap in place of a piece that's under `shortest`.
+fn plain_bounds(
+  pattern: Pattern,
+  passage: Passage,
+  direction: Vector,
+  shortest: F64,
+) -> (F64, F64) {
+  var least = F64.infinity(), most = F64.infinity()
+  for (id, is_forward) in [(passage.leaving, true), (passage.arriving, false)] {
     leg = pattern.legs[id]
     far = plain_course(pattern, id, is_forward, 10_000.0)
-    course = if leg.measured < 2000.0 and far.length() >= 1.0 { far } else { leg.heading }
-    course.angle_to(direction.times(if is_forward { 1.0 } else { -1.0 }))
-  })
+    is_far = leg.measured < shortest and far.length() >= 1.0
+    (heading, length) = if is_far { (far, far.length()) } else { (leg.heading, leg.measured) }
+    angle = heading.angle_to(direction.times(if is_forward { 1.0 } else { -1.0 }))
+    (least, most) = (min(least, angle - 500.0 / length), min(most, angle + 500.0 / length))
+  }
 
-  min(angles[0], angles[1])
+  (least, most)
 }
 
 // Reads a sighting by the rule in NOTES.md, trying every crossing. It's none if it's in doubt.
@@ -195,9 +204,12 @@ fn plain_match(pattern: Pattern, sighting: Sighting) -> Pass? {
           < plain_angle(pattern, crossing.passage(side.other()), direction)
       })
 
-      is_misled = plain_far_angle(pattern, crossing.passage(side.other()), toward.minus(at))
-        < plain_far_angle(pattern, crossing.passage(side), toward.minus(at)) - 1e-9
-      if is_clear and not is_misled { return Pass { crossing: id, side } }
+      is_beyond_error = [2000.0, 10_000.0].any(shortest => {
+        plain_bounds(pattern, crossing.passage(side), toward.minus(at), shortest).1
+          < plain_bounds(pattern, crossing.passage(side.other()), toward.minus(at), shortest).0
+      })
+
+      if is_clear and is_beyond_error { return Pass { crossing: id, side } }
     }
   }
 

@@ -48,7 +48,7 @@ fn turns_earlier(center: Point, a: Point, b: Point) -> Bool {
 
 // Lines that cross at a shallow angle stay within snapping distance for a while. If they share no
 // more than this many times that distance, they're taken to meet at one point.
-const longest_meeting = 10.0
+pub const longest_meeting = 10.0
 
 pub fn join(survey: Survey) -> Network {
   snap = F64(survey.snap)
@@ -61,7 +61,7 @@ pub fn join(survey: Survey) -> Network {
     network.shrink(together, longest_meeting * snap)
     network.split_at_nodes(0.0)
     var more = network.shared_edges()
-    if more.is_empty() { more = wobbles.find(network, longest_meeting * snap) }
+    if more.is_empty() { more = wobbles.find(network, snap) }
     if more.is_empty() { break }
     together.extend(more)
   }

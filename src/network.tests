@@ -68,6 +68,10 @@ test "lines that run along each other are refused" {
     == "3: this center line runs along line 2 near 45,0.1"
   expect joined("line 0,0 90,0 30,0") == "2: this center line runs along itself near 60,0"
 
+  // These touch, and cross 9 mm later, but are never a millimeter apart in between.
+  expect joined("line -50,0 50,0\nline -50,-5 0,0 6,-0.9 12,0.9 50,5")
+    == "3: this center line runs along line 2 near 3,-0.45"
+
   // Each step is short enough to shrink, but the whole stretch isn't.
   expect joined("line 0,0 4,0 8,0 12,0\nline 0,0 12,0")
     == "3: this center line runs along line 2 near 6,0"

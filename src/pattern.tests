@@ -25,6 +25,12 @@ test "a corner that pokes just across a strap crosses it twice" {
   expect pattern_of("line -50,0 50,0\nline {poke}").crossings.size == 2
 }
 
+test "a touch is a crossing of its own if the lines really part after it" {
+  expect places(pattern_of("line -50,0 50,0\nline -50,-18 0,0 4,-3 12,3 50,18")) == "0,0 8,0"
+  expect places(pattern_of("line -50,-20 0,0 9,-3 9,3 0,0 -50,20")) == "0,0"
+  expect places(pattern_of("line -50,-20 0,0 2,-0.4 2,0.4 0,0 -50,20")) == ""
+}
+
 test "the largest coordinates are exact" {
   lines = "line -500000,-500000 500000,500000\nline -500000,500000 500000,-500000"
   expect places(pattern_of(lines)) == "0,0"

@@ -1,18 +1,32 @@
 // Closely measured lines wobble, so at a shallow crossing snapping can also make them touch. Each
 // meeting would count as a crossing, and each strap would be traced back along the other line. A
 // corner that really pokes across a strap is different, since its lines cross at both meetings.
-import ./geometry { Point, fraction_to_cross }
-import ./network { Edge, Network }
+import ./geometry { Point, Segment, fraction_to_cross }
+import ./network { Edge, Network, longest_meeting }
 
-// Finds where two lines touch without crossing, and meet again within `limit`. Returns the edges
-// that lie between the two meetings, each after an edge of the other line.
-pub fn find(network: Network, limit: F64) -> List<(Edge, Edge)> {
+// Between two meetings that measuring error and snapping made, the lines are no farther apart than
+// the first of these many times `snap`. They're followed for as far as the second.
+const widest_gap = 3.0
+const farthest_meeting = 100.0
+
+// Finds where two lines touch without crossing, and stay close until they meet again. Returns the
+// edges that lie between the two meetings, each after an edge of the other line.
+pub fn find(network: Network, snap: F64) -> List<(Edge, Edge)> {
+  limit = farthest_meeting * snap
   arms_at = network.arms_around()
   var between = List<(Edge, Edge)>()
   for arms in arms_at {
     for (a, b) in facing_arms(network, arms) {
       (one, other) = (follow(network, arms_at, a, limit), follow(network, arms_at, b, limit))
       (one_size, other_size) = next_meeting(network, one, other, limit) else continue
+      is_close = if one.last() == (b ^ 1) {
+        is_tiny_loop(network, one, snap)
+      } else {
+        stays_near(network, one[..one_size], other, snap)
+          and stays_near(network, other[..other_size], one, snap)
+      }
+
+      if not is_close { continue }
       for arm in one[..one_size] { between.push((network.edges[b / 2], network.edges[arm / 2])) }
       for arm in other[..other_size] {
         between.push((network.edges[a / 2], network.edges[arm / 2]))
@@ -71,6 +85,22 @@ fn next_meeting(network: Network, one: [Int], other: [Int], limit: F64) -> (Int,
   }
 
   none
+}
+
+// A line can also touch itself, as it does in the point of a star.
+fn is_tiny_loop(network: Network, path: [Int], snap: F64) -> Bool {
+  start = network.point_of(path[0])
+  path.all(arm => network.point_of(arm).distance(start) <= longest_meeting * snap)
+}
+
+fn stays_near(network: Network, path: [Int], other: [Int], snap: F64) -> Bool {
+  path.all(arm => {
+    place = network.point_of(arm ^ 1).vector()
+    other.any(beside => {
+      (from, to) = ends(network, beside)
+      Segment { from: from.vector(), to: to.vector() }.distance(place) <= widest_gap * snap
+    })
+  })
 }
 
 fn ends(network: Network, arm: Int) -> (Point, Point) {
