@@ -56,7 +56,7 @@ pub fn over_lines(panel: Panel, seen: [Side?], edit rng: random.Rng) -> Text {
   lines
 }
 
-fn place_named(word: Str) -> Vector {
+pub fn place_named(word: Str) -> Vector {
   [x, y] = word.split(',').filter_map(number => number.to_float()) else panic("it's a point")
   mm(x, y)
 }
