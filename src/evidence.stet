@@ -128,6 +128,17 @@ fn find_side(pattern: Pattern, crossing: Int, sighting: Sighting) -> Side {
   fail refusal(sighting, "toward {toward.label()} isn't clearly along either strap")
 }
 
+// Returns a unit direction that names this pass. If it can, it's one that a sighting could give.
+pub fn direction_of(pattern: Pattern, pass: Pass) -> Vector {
+  [onward, back] = arms(pattern, pass, steady_length * F64(pattern.snap))
+  choices = arms(pattern, pass, 0.0).list() + [onward, back]
+  clear = choices.first_where(direction => {
+    side_along(pattern, pass.crossing, direction) == pass.side and is_sure(pattern, pass, direction)
+  })
+
+  (clear else onward).unit()
+}
+
 fn side_along(pattern: Pattern, crossing: Int, direction: Vector) -> Side? {
   claim if result is some(side) { is_along(pattern, crossing, side, direction) }
 

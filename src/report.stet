@@ -1,4 +1,5 @@
 // Puts what was worked out into words.
+import ./evidence
 import ./frame { Frame }
 import ./geometry { Vector, mm_text }
 import ./overlaps { Stray }
@@ -67,7 +68,7 @@ pub fn listing(pattern: Pattern, weave: Weave) -> Text {
     top = Pass { crossing, side }
     upper = pattern.leg_of(top)
     lower = pattern.leg_of(Pass { crossing, side: side.other() })
-    toward = at.plus(pattern.forward(top).times(F64(upper.width)))
+    toward = at.plus(evidence.direction_of(pattern, top).times(F64(upper.width)))
     text.add("over {at.label()} toward {toward.label()}  ")
     text.add("# {weave.bases[crossing].name}: strap {upper.strap + 1} over {lower.strap + 1}\n")
   }
