@@ -39,6 +39,11 @@ test "a strap that stops short of another's center line is a stray" {
   expect overlaps_of("line -50,0 50,0\nline -50,9.5 50,9.5").strays.is_empty()
 }
 
+// A generated case found this. Two of the pieces fan out and meet, past all the joints between.
+test "a shaky line doesn't overlap itself" {
+  expect overlaps_of("line -30,0 0,-0.2 0.7,0.2 1.7,0 2.3,0 2.9,0.2 30,0").all.is_empty()
+}
+
 test "every two bands that touch have a contact, and every crossing has an anchor" (
   scribble: Scribble,
 ) {
