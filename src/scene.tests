@@ -1,5 +1,6 @@
 import random
 import ./geometry { Segment }
+import ./panels { Saltire, measuring_error }
 import ./pattern { Pass, Side }
 import ./plain_bands { Model, is_halfway }
 import ./samples {
@@ -84,6 +85,24 @@ test "lines that wobble where they cross still show the surveyed strap on top" {
     """)
   for step in -100..=100 {
     expect plain_look(scene, mm(0.45, 0.22).times(F64(step) / 2.0)).tone == :plaster
+  }
+}
+
+// The bands' edges are rough, so this keeps to the middle 4 mm of the upper one.
+test "shaky lines overlap only at their crossing, and the upper one's face is clean" (seed: u32) {
+  var rng = random.new(seed)
+  pattern = pattern_of(Saltire.draw(measuring_error, edit rng).text) catch _ { return }
+  top = Pass { crossing: 0, side: Side.all[rng.below(2)] }
+  scene = woven_scene(pattern, [some(top.side)])
+  expect scene.overlaps.strays.is_empty()
+
+  upper = pattern.straps[pattern.leg_of(top).strap]
+  (start, end) =
+    (pattern.legs[upper.first_leg].from.vector(), pattern.legs[upper.last_leg].to.vector())
+  for _ in 0..50 {
+    aside = end.minus(start).unit().left().times(4000.0 * (rng.float() - 0.5))
+    place = start.toward(end, 0.2 + 0.6 * rng.float()).plus(aside)
+    expect plain_look(scene, place).tone == :plaster
   }
 }
 
