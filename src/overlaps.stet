@@ -69,7 +69,10 @@ pub fn Overlaps.of(pattern: Pattern, bands: [Band]) -> Overlaps {
   }
 
   for (a, b), _ in layout.crossing_pairs { overlaps.add_overlap(layout, a, b) }
-  for (a, b) in touching_pairs(pattern, bands, overlaps) { overlaps.add_overlap(layout, a, b) }
+
+  others = touching_pairs(pattern, bands, overlaps)
+  overlaps.absorb_all(layout, others)
+  for (a, b) in others { overlaps.add_overlap(layout, a, b) }
   overlaps
 }
 
@@ -99,6 +102,37 @@ fn Overlaps.add_overlap(edit self, layout: Layout, a: Int, b: Int) {
 
   if anchors.is_empty() and find_stray(layout, pairs) is some(stray) { @strays.push(stray) }
   @all.push(Overlap { anchors })
+}
+
+// The short pieces of a shaky line fan out, so one may reach a leg that none of its joints does.
+// Each pair that's absorbed may lead to another.
+fn Overlaps.absorb_all(edit self, layout: Layout, pairs: [(Int, Int)]) {
+  var known = 0
+  while known < @contacts.size and not pairs.is_empty() {
+    known = @contacts.size
+    merged = @merged_legs(layout.bands.size)
+    for (a, b) in pairs {
+      @absorb(layout, merged[a], a, b)
+      @absorb(layout, merged[b], b, a)
+    }
+  }
+}
+
+// If a piece that's merged with `leg` meets `other` in the same place, they have the same contact.
+fn Overlaps.absorb(edit self, layout: Layout, merged: [Int], leg: Int, other: Int) {
+  if @contact(leg, other) is not none { return }
+  shared = intersections(layout.bands[leg].outline, layout.bands[other].outline)
+  for piece in merged {
+    contact = @contact(piece, other) else continue
+    if not touch(shared, layout.bands[piece].outline) { continue }
+    _ = match contact {
+      :merged => @spread(layout, leg, other, none)
+      :layered(overlap, leader) if leader == piece => @spread(layout, leg, other, overlap)
+      :layered(overlap, _) => @spread(layout, other, leg, overlap)
+    }
+
+    return
+  }
 }
 
 // Claims the pair for the overlap, or merges it if that's none, and so on along both straps for as

@@ -89,12 +89,18 @@ test "lines that wobble where they cross still show the surveyed strap on top" {
 }
 
 // The bands' edges are rough, so this keeps to the middle 4 mm of the upper one.
-test "shaky lines overlap only at their crossing, and the upper one's face is clean" (seed: u32) {
+fn check_shaky_overlap(seed: u32) {
   var rng = random.new(seed)
   pattern = pattern_of(Saltire.draw(measuring_error, edit rng).text) catch _ { return }
   top = Pass { crossing: 0, side: Side.all[rng.below(2)] }
   scene = woven_scene(pattern, [some(top.side)])
-  expect scene.overlaps.strays.is_empty()
+
+  // A spike of one band may reach the other, away from where the crossing's overlap has them both.
+  for stray in scene.overlaps.strays {
+    legs = scene.legs_at(stray.at)
+    expect pattern.legs[stray.upper].strap != pattern.legs[stray.lower].strap
+    expect legs.all(a => legs.all(b => scene.overlaps.contact(a, b) is not some(:layered(0, _))))
+  }
 
   upper = pattern.straps[pattern.leg_of(top).strap]
   (start, end) =
@@ -105,6 +111,13 @@ test "shaky lines overlap only at their crossing, and the upper one's face is cl
     expect plain_look(scene, place).tone == :plaster
   }
 }
+
+test "shaky lines overlap only at their crossing, and the upper one's face is clean" (seed: u32) {
+  check_shaky_overlap(seed)
+}
+
+// A generated case found this.
+test "or where a spike really reaches across" { check_shaky_overlap(23_479) }
 
 fn some_seen(pattern: Pattern, edit rng: random.Rng) -> List<Side?> {
   var seen = unseen(pattern.crossings.size)
