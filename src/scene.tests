@@ -76,6 +76,17 @@ test "a strap that folds over itself shows the right fold at each crossing" {
   expect plain_look(scene, mm(25.227, 164.381)).leg == 2
 }
 
+// The loop is narrower than its band, so its two sides are merged all the way to the crossing.
+test "a strap that's on top of a narrow loop has its border, in however many pieces" {
+  lines = each(
+    "line -40,-20 16,8 24,0 16,-8 -40,20",
+    "line -40,-20 -20,-10 -2,-1 2,1 16,8 24,0 16,-8 2,-1 -2,1 -20,10 -40,20",
+  )
+  scene = scene_of("width 20\n{lines}\nover 0,0 toward 16,8")
+  expect [-8.0, -9.5, -11.0].map(x => plain_look(scene, mm(x, -x / 2.0).times(1.118)).tone)
+    == [:plaster, :border, :plaster]
+}
+
 // A generated case found this. Snapping makes these lines touch 3 mm from where they cross.
 test "lines that wobble where they cross still show the surveyed strap on top" {
   scene = scene_of("""
