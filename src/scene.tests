@@ -87,6 +87,53 @@ test "a strap that's on top of a narrow loop has its border, in however many pie
     == [:plaster, :border, :plaster]
 }
 
+// A strap that comes up from the left, crosses itself at 0,0 and leaves to the upper left. Each of
+// its sides is cut into a few pieces or many.
+fn looped_line(degrees: Int, width: F64, edit rng: random.Rng) -> Text {
+  (rising, falling) = (heading_of(degrees), heading_of(-degrees))
+  size = width * (0.5 + 2.0 * rng.float())
+  corners = [
+    rising.times(-60_000.0),
+    rising.times(size),
+    Vector { x: size * (1.0 + rng.float()), y: 0.0 },
+    falling.times(size),
+    falling.times(-60_000.0),
+  ]
+
+  var line = "line {corners[0].label()}"
+  for index in 1..corners.size {
+    (from, to) = (corners[index - 1], corners[index])
+    count = rng.between(1, (from.distance(to) / 3000.0).to_int_clamped(1, 20))
+    for cut in 1..=count {
+      line.add(" {from.toward(to, F64(cut) / F64(count)).label()}")
+    }
+  }
+
+  line
+}
+
+test "whatever its loop, a strap's tail goes under the border of the part on top" (seed: u32) {
+  var rng = random.new(seed)
+  (degrees, width) = (rng.between(15, 45), 1000.0 * F64(rng.between(8, 24)))
+  side = 2 * rng.below(2) - 1
+  (upper, lower) = (heading_of(side * degrees), heading_of(-side * degrees))
+  scene = scene_of("""
+    snap 0.1
+    width {width / 1000.0}
+    {looped_line(degrees, width, edit rng)}
+    over 0,0 toward {upper.times(-30_000.0).label()}
+    """)
+
+  // The upper band's face, its border, and the tail's face beyond. Snapping may shift them a
+  // little.
+  tones = [-2000.0, -500.0, 1000.0].map(past_edge => {
+    along = (width / 2.0 + past_edge) / lower.cross(upper).abs()
+    plain_look(scene, lower.times(-along)).tone
+  })
+
+  expect tones == [:plaster, :border, :plaster]
+}
+
 // A generated case found this. Snapping makes these lines touch 3 mm from where they cross.
 test "lines that wobble where they cross still show the surveyed strap on top" {
   scene = scene_of("""
