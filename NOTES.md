@@ -55,6 +55,8 @@
   outline, it's rounded.
 - Where bands are so wide that crossings run into each other, each place shows the upper strap of
   its nearest crossing, and a border divides them halfway between the crossings.
+- In a loop that's narrower than its band, the upper side's border and tint go on from the crossing
+  about halfway to the far end. Beyond that, the two sides merely join.
 - Bands that overlap by more than a border, though their center lines don't cross, are reported.
   Which of them is drawn on top means nothing.
 - "Banded" and "strips" hold in both senses: the picture is made a band of rows at a time, and it can

@@ -6,8 +6,9 @@ import parallel
 import ./bands { Band }
 import ./geometry { Vector }
 import ./grid { Capsule, Grid }
-import ./pattern { Pattern, Side }
+import ./pattern { Crossing, Pattern, Side }
 import ./polygon { Polygon }
+import ./straps { Leg, Strap }
 
 // In each of an overlap's pairs, the leg from one of the straps is called the leader.
 pub type Contact = merged | layered(overlap: Int, leader: Int)
@@ -68,6 +69,11 @@ pub fn Overlaps.of(pattern: Pattern, bands: [Band]) -> Overlaps {
     if leg.next is some(next) { _ = overlaps.spread(layout, id, next, none) }
   }
 
+  for pair, (crossing, first_leg) in layout.crossing_pairs {
+    second_leg = if first_leg == pair.0 { pair.1 } else { pair.0 }
+    overlaps.unmerge(layout, pattern.crossings[crossing], first_leg, second_leg)
+  }
+
   for (a, b), _ in layout.crossing_pairs { overlaps.add_overlap(layout, a, b) }
 
   others = touching_pairs(pattern, bands, overlaps)
@@ -87,6 +93,38 @@ fn crossing_pairs(pattern: Pattern) -> Map<(Int, Int), (Int, Int)> {
   }
 
   pairs
+}
+
+// If a loop is narrower than its band, merging runs along its two sides and on around the crossing
+// that closes it. This gives that crossing back the pairs that belong to it.
+fn Overlaps.unmerge(edit self, layout: Layout, crossing: Crossing, first: Int, second: Int) {
+  legs = layout.pattern.legs
+  if legs[first].strap != legs[second].strap { return }
+
+  var waiting = layout.steps_from(first, second)
+  while waiting.pop() is some((a, b)) {
+    if @contact(a, b) is some(:merged) and is_shortcut(layout.pattern, crossing, legs[a], legs[b]) {
+      _ = @contacts.swap_remove(unordered(a, b))
+      waiting.append(layout.steps_from(a, b))
+    }
+  }
+}
+
+// Whether the way from `a` to `b` is shorter if it changes from the crossing's first passage to its
+// second than if it keeps to their strap.
+fn is_shortcut(pattern: Pattern, crossing: Crossing, a: Leg, b: Leg) -> Bool {
+  strap = pattern.straps[a.strap]
+  on_a = (a.start, a.start + a.length())
+  on_b = (b.start, b.start + b.length())
+  (first, second) = (crossing.first.along, crossing.second.along)
+  gap(strap, on_a, (first, first)) + gap(strap, (second, second), on_b) < gap(strap, on_a, on_b)
+}
+
+// The length of strap between two of its stretches, each of which is a start and an end.
+fn gap(strap: Strap, one: (F64, F64), other: (F64, F64)) -> F64 {
+  direct = max(one.0, other.0) - min(one.1, other.1)
+  around = strap.length - (max(one.1, other.1) - min(one.0, other.0))
+  max(if strap.is_closed { min(direct, around) } else { direct }, 0.0)
 }
 
 fn Overlaps.add_overlap(edit self, layout: Layout, a: Int, b: Int) {
@@ -151,11 +189,18 @@ fn Overlaps.spread(edit self, layout: Layout, a: Int, b: Int, overlap: Int?) -> 
     }
 
     claimed.push((leader, other))
-    layout.for_each_step(leader, other, step => waiting.push((step, other)))
-    layout.for_each_step(other, leader, step => waiting.push((leader, step)))
+    waiting.append(layout.steps_from(leader, other))
   }
 
   claimed
+}
+
+// Returns the pairs that are one joint away from this one, in the same order.
+fn Layout.steps_from(self, a: Int, b: Int) -> List<(Int, Int)> {
+  var pairs = List<(Int, Int)>()
+  @for_each_step(a, b, step => pairs.push((step, b)))
+  @for_each_step(b, a, step => pairs.push((a, step)))
+  pairs
 }
 
 // Visits the leg's neighbors whose joints with it touch the other leg's band.

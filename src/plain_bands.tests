@@ -3,7 +3,7 @@
 import ./geometry { Segment, Vector }
 import ./pattern { Crossing, Pattern, Side }
 import ./scene { Tone }
-import ./straps { Leg }
+import ./straps { Leg, Strap }
 import ./weave { Basis, Weave }
 
 // A convex shape. Its sides go counterclockwise, and its rims are those that aren't joints.
@@ -167,6 +167,29 @@ fn Model.are_knotted(self, a: [Int], b: [Int]) -> Bool {
   @strap_of(a) == @strap_of(b) and a.size > 1 and @cross(a, b)
 }
 
+// Whether the run has both sides of a loop here, nearer to the crossing that closes it than to each
+// other. They may then be layered as they are at that crossing.
+fn Model.is_in_loop(self, run: [Int]) -> Bool {
+  strap = @pattern.straps[@strap_of(run)]
+  legs = run.map(id => @pattern.legs[id])
+  @pattern.crossings.any(crossing => {
+    passages = [crossing.first, crossing.second]
+    passages.all(passage => @pattern.legs[passage.leaving].strap == @strap_of(run))
+      and legs.any(a => legs.any(b => {
+        apart = min(way_to(strap, a, b.start), way_to(strap, a, b.start + b.length()))
+        way_to(strap, a, crossing.first.along) + way_to(strap, b, crossing.second.along) < apart
+      }))
+  })
+}
+
+// How much strap there is between a leg and a place along it.
+fn way_to(strap: Strap, leg: Leg, along: F64) -> F64 {
+  laps: List<F64> = if strap.is_closed { [-strap.length, 0.0, strap.length] } else { [0.0] }
+  ways =
+    laps.map(lap => (along + lap - (along + lap).clamp(leg.start, leg.start + leg.length())).abs())
+  ways.min() else panic("there's a lap")
+}
+
 // Whether the run turns so far that it may come back over itself, around a hole.
 fn Model.is_curled(self, run: [Int]) -> Bool {
   turns = run.filter_map(id => {
@@ -262,9 +285,11 @@ pub fn Model.allowed(self, place: Vector) -> List<Tone> {
 
   // In a knot, the rules don't say where one layer ends and the next begins.
   var tones = Basis.all.map(face)
-  if near.any(run => @is_curled(run) or near.any(other => @are_knotted(run, other))) {
-    return tones + [:border]
-  }
+  is_knot = near.any(run => {
+    @is_curled(run) or @is_in_loop(run) or near.any(other => @are_knotted(run, other))
+  })
+
+  if is_knot { return tones + [:border] }
 
   crossings = @crossings_between(covering, place)
   var uppers = copy covering, deciders = crossings, rivals = copy crossings

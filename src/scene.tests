@@ -415,6 +415,11 @@ test "each place has the tone that a model of the rules gives it" (
   check_against_model(scribble.text(), scribble.seed)
 }
 
+// A generated case found this. A hairpin's two sides overlap, and one then turns across the other.
+test "the model knows that a loop's layers reach past its crossing" {
+  check_against_model(Remnant { seed: 66_277_862, is_square: true }.text(), 66_277_862)
+}
+
 test "the model seldom leaves a choice" {
   is_remnant = each(true, false)
   var rng = random.new(1), counts = List<Int>()
