@@ -59,6 +59,15 @@ spec fn is_rival(other: [Side], tops: [Side], seen: [Side?], links: [Link]) -> B
     and every link in links { repeats(tops, link) or not repeats(other, link) }
 }
 
+// Even where some conflict can't be avoided, none could be mended without making another.
+spec fn has_no_needless_conflict(tops: [Side], seen: [Side?], links: [Link]) -> Bool {
+  every other: List<Side> {
+    if is_rival(other, tops, seen, links) {
+      every link in links { repeats(other, link) == repeats(tops, link) }
+    }
+  }
+}
+
 // An inferred crossing can't be the other way without a new conflict.
 spec fn infers_soundly(weave: Weave, seen: [Side?], links: [Link]) -> Bool {
   every other: List<Side> {
@@ -84,6 +93,7 @@ pub spec fn Weave.is_right_for(self, seen: [Side?], links: [Link]) -> Bool {
     and marks_surveyed(@bases, seen)
     and lists_conflicts(@conflicts, @tops, links)
     and alternates_if_possible(self, seen, links)
+    and has_no_needless_conflict(@tops, seen, links)
     and infers_soundly(self, seen, links)
     and guesses_apart(@bases, links)
 }
