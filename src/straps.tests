@@ -35,6 +35,12 @@ test "a strap that snapping bent toward another's end still goes on" {
     == ["-50,0 0,0.45 0.4,0 50,0", "0,0.45 50,20"]
 }
 
+// The level line's pieces at the junction are each over 20 degrees off.
+test "a shaky piece doesn't decide which two go on" {
+  expect traced("line -50,0 -1,-0.2 0,0.2 0.9,-0.22 50,0\nline 0,0.2 0.9,0.4 43,25")
+    == ["-50,0 -1,-0.2 0,0.2 0.9,-0.22 50,0", "0,0.2 0.9,0.4 43,25"]
+}
+
 test "five arms are refused" {
   expect traced("line -50,0 0,0 50,0\nline 0,-50 0,50\nline 0,0 50,50") fails Mistake {
     line_number: 2,
