@@ -137,6 +137,22 @@ test "so do lines that have measuring error" (seed: u32) { check_shaky_saltire(s
 // A generated case found this.
 test "unless that keeps them together for too long" { check_shaky_saltire(3_732_515_391) }
 
+test "a shaky strap that ends on another doesn't divert it" (seed: u32) {
+  var rng = random.new(seed)
+  degrees = rng.below(360)
+  (through, ending) = (heading_of(degrees), heading_of(degrees + rng.between(30, 150)))
+  lines = close_line([through.times(-20_000.0), through.times(20_000.0)], measuring_error, edit rng)
+    + "width 11\n"
+    + close_line([mm(0.0, 0.0), ending.times(20_000.0)], measuring_error, edit rng)
+
+  // A strap is known by its width.
+  pattern = pattern_of(lines)
+  expect pattern.crossings.size == 1 and pattern.straps.size == 2
+  for leg in pattern.legs {
+    expect leg.width == pattern.legs[pattern.straps[leg.strap].first_leg].width
+  }
+}
+
 test "an exact corner gives no crossing" (seed: u32) {
   var rng = random.new(seed)
   degrees = rng.below(360)
