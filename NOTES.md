@@ -44,7 +44,8 @@
   strap. That goes by the pieces at the crossing, or by the next twenty times `snap` of strap. A
   piece that's shorter than four times `snap` isn't enough.
 - Which strap an `over` line points along, and which two of three arms are straightest, go by the
-  lines as they were surveyed, and not as snapping bent them.
+  lines as they were surveyed, and not as snapping bent them. If errors of half of `snap` could
+  change which two are straightest, the next twenty times `snap` of each arm decides.
 - Where lost pieces keep the lines themselves from alternating, the conflicts are kept few and near
   the loss, but they aren't always the fewest possible.
 - A corner sharper than about 12 degrees has its miter cut off, five band widths from the corner.

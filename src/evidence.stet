@@ -2,6 +2,7 @@
 // would reverse a surveyed crossing, so whatever could be read in two ways is refused.
 import ./geometry { Vector }
 import ./grid { Capsule, Grid }
+import ./network { steady_length }
 import ./pattern { Pass, Passage, Pattern, Side }
 import ./straps { Leg }
 import ./survey { Mistake, Sighting }
@@ -9,10 +10,8 @@ import ./survey { Mistake, Sighting }
 // The best match has to be this many times closer than the next, in distance and in angle.
 const clear_lead = 2.0
 
-// Measuring error can turn a piece far off if it's shorter than the first of these many times
-// `snap`. The second is far enough along its strap to see which way that really runs.
+// Measuring error can turn a piece far off if it's shorter than this many times `snap`.
 const shaky_length = 4.0
-const steady_length = 20.0
 
 // Whether the place is within half of the wider band's width of the crossing.
 spec fn is_at(pattern: Pattern, crossing: Int, place: Vector) -> Bool {

@@ -16,7 +16,7 @@ pub data Edge {
 
 // Two edges may share a node, or cross away from their nodes, but they never touch in another way.
 // Each line's edges follow one another in the list.
-pub data Network { nodes: List<Point>, edges: List<Edge> }
+pub data Network { nodes: List<Point>, edges: List<Edge>, snap: F64 }
 
 // An arm is an edge as it's seen from one of its nodes. Edge n has the arms 2n and 2n + 1, so
 // `arm ^ 1` is the other end of the same edge.
@@ -38,6 +38,19 @@ pub fn Network.arms_around(self) -> List<List<Int>> {
   arms_at
 }
 
+// Returns the arms that lead on from `first`, to a junction, an end or a node that's beyond
+// `limit`.
+pub fn Network.follow(self, arms_at: [List<Int>], first: Int, limit: F64) -> List<Int> {
+  var path: List<Int> = [first], back = first ^ 1
+  while arms_at[@node_of(back)] is [a, b] and @point_of(back).distance(@point_of(first)) <= limit {
+    onward = if a == back { b } else { a }
+    path.push(onward)
+    back = onward ^ 1
+  }
+
+  path
+}
+
 // Whether a hand that turns counterclockwise about `center`, from the right, reaches `a` before
 // `b`.
 fn turns_earlier(center: Point, a: Point, b: Point) -> Bool {
@@ -50,6 +63,9 @@ fn turns_earlier(center: Point, a: Point, b: Point) -> Bool {
 // more than this many times that distance, they're taken to meet at one point.
 pub const longest_meeting = 10.0
 
+// This many times snapping distance is far enough along a shaky line to see which way it runs.
+pub const steady_length = 20.0
+
 pub fn join(survey: Survey) -> Network {
   snap = F64(survey.snap)
   var network = snap_points(survey)
@@ -61,7 +77,7 @@ pub fn join(survey: Survey) -> Network {
     network.shrink(together, longest_meeting * snap)
     network.split_at_nodes(0.0)
     var more = network.shared_edges()
-    if more.is_empty() { more = wobbles.find(network, snap) }
+    if more.is_empty() { more = wobbles.find(network) }
     if more.is_empty() { break }
     together.extend(more)
   }
@@ -113,7 +129,7 @@ fn snap_points(survey: Survey) -> Network {
     }
   }
 
-  Network { nodes, edges }
+  Network { nodes, edges, snap }
 }
 
 fn nearest_node(nodes: [Point], grid: Grid, point: Point, snap: F64) -> Int? {

@@ -1,7 +1,7 @@
 // Follows the network's edges through its nodes, to find the continuous straps. Only the geometry
 // decides, so it makes no difference how the surveyor divided it into lines.
 import ./geometry { Point, Vector }
-import ./network { Network }
+import ./network { Network, steady_length }
 import ./survey { Length, Mistake }
 
 // A straight piece of a strap.
@@ -56,8 +56,8 @@ fn Tracing.follow(
     leg = Leg {
       from: network.point_of(arm),
       to: network.point_of(arm ^ 1),
-      heading: heading(network, arm),
-      measured: edge.surveyed.0.distance(edge.surveyed.1),
+      heading: piece(network, arm).unit(),
+      measured: piece(network, arm).length(),
       width: edge.width,
       strap: @straps.size,
       start: length,
@@ -82,11 +82,12 @@ fn Tracing.follow(
 // Returns, for each arm, the arm that its strap goes on along, or none if the strap ends there.
 fn pair_arms(network: Network) -> List<Int?> {
   var partners = List<Int?>.filled(2 * network.edges.size, none)
-  for node, arms in network.arms_around() {
+  arms_at = network.arms_around()
+  for node, arms in arms_at {
     pairs: List<(Int, Int)> = match arms {
       [] | [_] => []
       [a, b] => [(a, b)]
-      [a, b, c] => [straightest(network, [(a, b), (b, c), (c, a)])]
+      [_, _, _] => [straightest(network, arms_at, arms)]
       [a, b, c, d] => [(a, c), (b, d)]
       else => {
         line_number = network.edges[arms[0] / 2].line_number
@@ -102,13 +103,43 @@ fn pair_arms(network: Network) -> List<Int?> {
   partners
 }
 
-fn straightest(network: Network, pairs: [(Int, Int)]) -> (Int, Int) {
-  pairs.min_by(((a, b)) => heading(network, a).dot(heading(network, b))) else panic("no pairs")
+// Returns the two of three arms that go on. If measuring error could have made those the
+// straightest, it looks past their first pieces.
+fn straightest(network: Network, arms_at: [List<Int>], arms: [Int]) -> (Int, Int) {
+  pieces = arms.map(arm => piece(network, arm))
+  angles = angles_between(pieces).sorted()
+  error = 2.0 * pieces.sum(each => network.snap / each.length())
+  is_sure = angles[2] - angles[1] > error
+  directions = if is_sure { pieces } else { arms.map(arm => course(network, arms_at, arm)) }
+  widest = angles_between(directions).find_max_by(angle => angle) else panic("there are three")
+  (arms[widest], arms[(widest + 1) % 3])
 }
 
-// The direction in which the arm was surveyed to leave its node.
-fn heading(network: Network, arm: Int) -> Vector {
+// The angle from each direction to the next.
+fn angles_between(directions: [Vector]) -> List<F64> {
+  List.filled_by(
+    directions.size,
+    at => directions[at].angle_to(directions[(at + 1) % directions.size]),
+  )
+}
+
+// The surveyed piece of line along which the arm leaves its node.
+fn piece(network: Network, arm: Int) -> Vector {
   (from, to) = network.edges[arm / 2].surveyed
   (tail, tip) = if arm % 2 == 0 { (from, to) } else { (to, from) }
-  tip.vector().minus(tail.vector()).unit()
+  tip.vector().minus(tail.vector())
+}
+
+// The arm's piece, or if that's short, a longer stretch of line that begins with it.
+fn course(network: Network, arms_at: [List<Int>], first: Int) -> Vector {
+  var left = steady_length * network.snap, total = Vector { x: 0.0, y: 0.0 }
+  if piece(network, first).length() >= left { return piece(network, first) }
+  for arm in network.follow(arms_at, first, left) {
+    edge = network.point_of(arm ^ 1).vector().minus(network.point_of(arm).vector())
+    length = min(edge.length(), left)
+    total = total.plus(edge.unit().times(length))
+    left -= length
+  }
+
+  total
 }

@@ -11,19 +11,19 @@ const farthest_meeting = 100.0
 
 // Finds where two lines touch without crossing, and stay close until they meet again. Returns the
 // edges that lie between the two meetings, each after an edge of the other line.
-pub fn find(network: Network, snap: F64) -> List<(Edge, Edge)> {
-  limit = farthest_meeting * snap
+pub fn find(network: Network) -> List<(Edge, Edge)> {
+  limit = farthest_meeting * network.snap
   arms_at = network.arms_around()
   var between = List<(Edge, Edge)>()
   for arms in arms_at {
     for (a, b) in facing_arms(network, arms) {
-      (one, other) = (follow(network, arms_at, a, limit), follow(network, arms_at, b, limit))
+      (one, other) = (network.follow(arms_at, a, limit), network.follow(arms_at, b, limit))
       (one_size, other_size) = next_meeting(network, one, other, limit) else continue
       is_close = if one.last() == (b ^ 1) {
-        is_tiny_loop(network, one, snap)
+        is_tiny_loop(network, one)
       } else {
-        stays_near(network, one[..one_size], other, snap)
-          and stays_near(network, other[..other_size], one, snap)
+        stays_near(network, one[..one_size], other)
+          and stays_near(network, other[..other_size], one)
       }
 
       if not is_close { continue }
@@ -53,20 +53,6 @@ fn is_one_line(network: Network, a: Int, b: Int) -> Bool {
     and network.edges[a / 2].line_number == network.edges[b / 2].line_number
 }
 
-// Returns the arms that lead on from `first`, to a junction, an end or a node that's beyond
-// `limit`.
-fn follow(network: Network, arms_at: [List<Int>], first: Int, limit: F64) -> List<Int> {
-  var path: List<Int> = [first], back = first ^ 1
-  while arms_at[network.node_of(back)] is [a, b]
-      and network.point_of(back).distance(network.point_of(first)) <= limit {
-    onward = if a == back { b } else { a }
-    path.push(onward)
-    back = onward ^ 1
-  }
-
-  path
-}
-
 // If two paths from one node meet again within `limit`, returns how many whole edges of each come
 // before that.
 fn next_meeting(network: Network, one: [Int], other: [Int], limit: F64) -> (Int, Int)? {
@@ -88,17 +74,17 @@ fn next_meeting(network: Network, one: [Int], other: [Int], limit: F64) -> (Int,
 }
 
 // A line can also touch itself, as it does in the point of a star.
-fn is_tiny_loop(network: Network, path: [Int], snap: F64) -> Bool {
+fn is_tiny_loop(network: Network, path: [Int]) -> Bool {
   start = network.point_of(path[0])
-  path.all(arm => network.point_of(arm).distance(start) <= longest_meeting * snap)
+  path.all(arm => network.point_of(arm).distance(start) <= longest_meeting * network.snap)
 }
 
-fn stays_near(network: Network, path: [Int], other: [Int], snap: F64) -> Bool {
+fn stays_near(network: Network, path: [Int], other: [Int]) -> Bool {
   path.all(arm => {
     place = network.point_of(arm ^ 1).vector()
     other.any(beside => {
       (from, to) = ends(network, beside)
-      Segment { from: from.vector(), to: to.vector() }.distance(place) <= widest_gap * snap
+      Segment { from: from.vector(), to: to.vector() }.distance(place) <= widest_gap * network.snap
     })
   })
 }
