@@ -45,6 +45,12 @@ test "a sighting goes by the lines as they were surveyed, however snapping bent 
   expect lines_on_top("{kinked}\nover 0,0 toward 47,17") == "3"
 }
 
+test "where a band narrows at a crossing, a sighting may be anywhere on its wider part" {
+  wide = each("line -50,0 0,0", "line 0,0 -50,0")
+  lines = "width 4\nline 0,-50 0,50\nwidth 20\n{wide}\nwidth 4\nline 0,0 50,0"
+  expect lines_on_top("{lines}\nover -4,0 toward 0,50") == "3"
+}
+
 test "a sighting that's in doubt is refused" {
   expect lines_on_top("{ladder}\nover 14,0 toward 0,0") == "5: there's no crossing at 14,0"
   expect lines_on_top("{ladder}\nover 23,0 toward 0,0")
