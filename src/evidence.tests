@@ -51,6 +51,21 @@ test "where a band narrows at a crossing, a sighting may be anywhere on its wide
   expect lines_on_top("{lines}\nover -4,0 toward 0,50") == "3"
 }
 
+test "a sighting's reach is half of the widest arm, however the lines are entered" (seed: u32) {
+  var rng = random.new(seed), lines = List<Text>(), widest = 0
+  for end in ["50,0", "0,50", "-50,0", "0,-50"] {
+    width = rng.between(3, 20)
+    widest = max(widest, width)
+    lines.push("width {width}\nline {if rng.chance(0.5) { "0,0 {end}" } else { "{end} 0,0" }}\n")
+  }
+
+  rng.shuffle(edit lines)
+  is_within = each(true, false)
+  x = F64(widest) / 2.0 + if is_within { 0.0 } else { 0.001 }
+  found = lines_on_top("{lines.join("")}over {x},0 toward 50,0")
+  expect found.contains("there's no crossing") != is_within
+}
+
 test "a sighting that's in doubt is refused" {
   expect lines_on_top("{ladder}\nover 14,0 toward 0,0") == "5: there's no crossing at 14,0"
   expect lines_on_top("{ladder}\nover 23,0 toward 0,0")
@@ -196,7 +211,9 @@ fn plain_match(pattern: Pattern, sighting: Sighting) -> Pass? {
   (at, toward) = (sighting.at.vector(), sighting.toward.vector())
   for id, crossing in pattern.crossings {
     distance = crossing.at.distance(at)
-    widths = [crossing.first, crossing.second].map(passage => pattern.legs[passage.leaving].width)
+    legs =
+      [crossing.first, crossing.second].flat_map(passage => [passage.arriving, passage.leaving])
+    widths = legs.map(leg => pattern.legs[leg].width)
     if widths.all(width => 2.0 * distance > F64(width)) { continue }
     if pattern.crossings.any(
       other => other != crossing and other.at.distance(at) < 2.0 * distance
