@@ -37,9 +37,9 @@
   within `snap` of each other along a strap.
 - A strap that ends on another makes a crossing, which takes its turn in both straps' alternation.
 - A crossing that no evidence reaches has its own tint, so that it can't pass for an inferred one.
-- An `over` line has to be within half a band's width of its crossing, at least twice as near to it as
-  to any other, and more than twice as close in angle to one strap as to the other. Otherwise it's
-  refused. So are two that disagree, since one of them would have to be reversed.
+- An `over` line has to be within half the widest arm's width of its crossing, at least twice as near
+  to it as to any other, and more than twice as close in angle to one strap as to the other.
+  Otherwise it's refused. So are two that disagree, since one of them would have to be reversed.
 - An `over` line is also refused if errors of half of `snap` could have made it nearer to the wrong
   strap. That goes by the pieces at the crossing, or by the next twenty times `snap` of strap. A
   piece that's shorter than four times `snap` isn't enough.

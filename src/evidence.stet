@@ -13,12 +13,16 @@ const clear_lead = 2.0
 // Measuring error can turn a piece far off if it's shorter than this many times `snap`.
 const shaky_length = 4.0
 
-// Whether the place is within half of the wider band's width of the crossing.
+// Whether the place is within half of the widest arm's width of the crossing.
 spec fn is_at(pattern: Pattern, crossing: Int, place: Vector) -> Bool {
   pattern.crossings.get(crossing) is some(found)
-    and pattern.legs.get(found.first.leaving) is some(first)
-    and pattern.legs.get(found.second.leaving) is some(second)
-    and found.at.distance(place) <= F64(max(first.width, second.width)) / 2.0
+    and width_of(pattern, found.first) is some(first)
+    and width_of(pattern, found.second) is some(second)
+    and found.at.distance(place) <= F64(max(first, second)) / 2.0
+}
+
+spec fn width_of(pattern: Pattern, passage: Passage) -> Int? {
+  max((try pattern.legs.get(passage.arriving)).width, (try pattern.legs.get(passage.leaving)).width)
 }
 
 // Whether the direction is more than twice as close in angle to this side as to the other.
@@ -85,11 +89,12 @@ fn refusal(sighting: Sighting, message: Str) -> Mistake {
   Mistake { line_number: sighting.line_number, message }
 }
 
-// A sighting may be as far from a crossing as the edge of its wider band.
+// A sighting may be as far from a crossing as the edge of its widest arm.
 fn extent(pattern: Pattern, crossing: Int) -> Capsule {
-  first = pattern.leg_of(Pass { crossing, side: :first })
-  second = pattern.leg_of(Pass { crossing, side: :second })
-  Capsule.around(pattern.crossings[crossing].at, F64(max(first.width, second.width)) / 2.0)
+  found = pattern.crossings[crossing]
+  first = max(pattern.legs[found.first.arriving].width, pattern.legs[found.first.leaving].width)
+  second = max(pattern.legs[found.second.arriving].width, pattern.legs[found.second.leaving].width)
+  Capsule.around(found.at, F64(max(first, second)) / 2.0)
 }
 
 fn find_crossing(pattern: Pattern, grid: Grid, sighting: Sighting) -> Int {
