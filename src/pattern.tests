@@ -25,6 +25,12 @@ test "a corner that pokes just across a strap crosses it twice" {
   expect pattern_of("line -50,0 50,0\nline {poke}").crossings.size == 2
 }
 
+test "a touch beside a crossing is part of it, even if both lines are cut there" {
+  level = "line -50,0 -1,0\nline -1,0 50,0"
+  rising = "line -50,-18 -1,-0.3\nline -1,-0.3 0,-0.9 1,0.3 50,18"
+  expect places(pattern_of("{level}\n{rising}")) == "-1,0"
+}
+
 test "a touch is a crossing of its own if the lines really part after it" {
   expect places(pattern_of("line -50,0 50,0\nline -50,-18 0,0 4,-3 12,3 50,18")) == "0,0 8,0"
   expect places(pattern_of("line -50,-20 0,0 9,-3 9,3 0,0 -50,20")) == "0,0"
