@@ -1,5 +1,6 @@
 import random
 import ./panels { Panel, Saltire, close_line, measuring_error }
+import ./plain_report { place_named }
 import ./samples { Scribble, heading_of, mm, pattern_of, pentagram }
 
 fn places(pattern: Pattern) -> Text {
@@ -128,9 +129,7 @@ test "exact lines give one crossing, however close their points are" (seed: u32)
   check_saltire(Saltire.draw(0.0, edit rng).text)
 }
 
-fn check_shaky_saltire(seed: u32) {
-  var rng = random.new(seed)
-  saltire = Saltire.draw(measuring_error, edit rng)
+fn check_shaky(saltire: Saltire) {
   check_saltire(saltire.text) catch e {
     // Under 25 degrees, the error can keep them together for more than ten times snap.
     expect saltire.headings[0].angle_to(saltire.headings[1]) < F64(25).to_radians()
@@ -138,10 +137,37 @@ fn check_shaky_saltire(seed: u32) {
   }
 }
 
-test "so do lines that have measuring error" (seed: u32) { check_shaky_saltire(seed) }
+test "so do lines that have measuring error" (seed: u32) {
+  var rng = random.new(seed)
+  check_shaky(Saltire.draw(measuring_error, edit rng))
+}
 
 // A generated case found this.
-test "unless that keeps them together for too long" { check_shaky_saltire(3_732_515_391) }
+test "unless that keeps them together for too long" {
+  var rng = random.new(u32(3_732_515_391))
+  check_shaky(Saltire.draw(measuring_error, edit rng))
+}
+
+// Cuts each line in two, near to the crossing and to the other line's cut.
+fn cut_near_crossing(lines: Str, edit rng: random.Rng) -> Text {
+  var text = "", place = heading_of(rng.below(360)).times(2000.0 * rng.float())
+  for line in lines.lines() {
+    points = line.words().list()[1..]
+    cut = points.min_by(word => place_named(word).distance(place)) else panic("it has points")
+    place = place_named(cut)
+    text.add("{line.replace(" {cut} ", " {cut}\nline {cut} ")}\n")
+  }
+
+  text
+}
+
+test "shaky lines cross once, wherever they're cut" (seeds: [u32; 10]) {
+  for seed in seeds {
+    var rng = random.new(seed)
+    saltire = Saltire.draw(measuring_error, edit rng)
+    check_shaky(Saltire { ..saltire, text: cut_near_crossing(saltire.text, edit rng) })
+  }
+}
 
 test "a shaky strap that ends on another doesn't divert it" (seed: u32) {
   var rng = random.new(seed)
