@@ -37,12 +37,14 @@ pub fn find(network: Network) -> List<(Edge, Edge)> {
   between
 }
 
-// If two lines only touch at a node, returns the arms that face each other on each side of it.
+// Unless a line is seen to cross at a node, its two lines may only touch there. Returns the arms
+// that may then face each other.
 fn facing_arms(network: Network, arms: [Int]) -> List<(Int, Int)> {
   [a, b, c, d] = arms else return []
+  if is_one_line(network, a, c) or is_one_line(network, b, d) { return [] }
   if is_one_line(network, a, b) or is_one_line(network, c, d) { return [(b, c), (d, a)] }
   if is_one_line(network, b, c) or is_one_line(network, d, a) { return [(a, b), (c, d)] }
-  []
+  [(a, b), (b, c), (c, d), (d, a)]
 }
 
 // Whether a line of the survey comes in by one of these arms, and goes on by the other.
