@@ -1,6 +1,14 @@
 # Notes
 
 ## Open questions
+- **A short line that's swallowed by a crossing.** If a piece of a millimeter or two is entered as a
+  line of its own, just where another crosses, it shrinks to nothing and the survey is refused. See
+  `line -50,0 0,0`, `line 0,0 1,0` and `line 1,0 50,0` with `line -47,-17 47,17`. A curve that's
+  exported one piece to a line often has those. Should a piece that's joined at both ends be let go?
+- **A crossing between evidence that disagrees.** If three crossings are in a row, and the outer two
+  were surveyed and can't both alternate with the middle one, it follows either of them. It's tinted
+  as inferred, and the other stretch is the conflict, though the reverse is as good. Should such a
+  crossing be tinted as guessed?
 - **A strap that doubles back against itself.** In `line 0,0 30,0 30,12 0,12` at width 14 and border
   1.5, the two runs overlap by less than their two borders. That's taken as lying side by side, and
   not as merely joining, so a line stays between them, as it does on the inside of a sharp corner.
@@ -60,9 +68,11 @@
 - In a loop that's narrower than its band, the upper side's border and tint go on from the crossing
   about halfway to the far end. Beyond that, the two sides merely join.
 - Bands that overlap by more than a border, though their center lines don't cross, are reported.
-  Which of them is drawn on top means nothing.
+  Which of them is drawn on top means nothing. An overlap that runs on from a crossing isn't one.
 - "Banded" and "strips" hold in both senses: the picture is made a band of rows at a time, and it can
   also be cut into separate files for a plotter's roll.
 - The picture has a margin of about 10 mm, and its top left corner is on whole millimeters.
 - A file is saved whole or not at all. Strips with the same names are removed before any is saved,
-  and other files in their folder are left alone.
+  and other files in their folder are left alone. If one would be the survey, nothing is changed.
+- `--list` points each `over` line along its upper strap. At a shallow crossing of shaky lines there
+  may be no direction that's clear enough to be accepted back into the survey.

@@ -64,7 +64,8 @@ takes 3 seconds and 40 MB of memory, and makes a file of 240 MB.
 Proved, for every survey, of the weave that's handed to the report and to the picture:
 - No `over` line is lost or reversed. Each is kept at a crossing within half a band's width of it,
   with the strap that it points along on top. Just those crossings are marked as surveyed.
-- If any weave that keeps your evidence alternates everywhere, there's no conflict.
+- If any weave that keeps your evidence alternates everywhere, there's no conflict. Otherwise no
+  conflict could be mended without making another.
 - The conflicts are exactly the stretches that don't alternate, and none is there twice.
 - An inferred crossing couldn't be the other way without making a new conflict. A guessed one is
   joined by stretches only to other guessed ones, so no evidence reaches it.
@@ -77,20 +78,24 @@ the stretches join real crossings is checked on every run.
 Also proved:
 - The strips' rows run from the top of the picture to the bottom with no gap or overlap, and no strip
   has more rows than were allowed. Drawing and saving those rows is only tested.
+- No picture is saved, and no old strip removed, until its path has been found not to be the survey.
+  Nothing else is written, apart from the strips' folder.
 - The picture's density is the one that you asked for, to the nearest pixel per meter.
 
 The rest is only tested:
 - Reading the survey, tracing the straps, and finding the crossings and the stretches between them.
   Random panels are cut up, shuffled and measured with errors of up to half of `snap`, and what's
   found is compared with the true panel. So is the whole report, with random evidence. Their corners
-  and crossings are at least 12 mm apart, and their straps cross at 20 degrees or more.
+  and crossings are at least 12 mm apart, and their straps cross at 20 degrees or more. Single
+  crossings, corners and junctions are also tried with points from 0.2 to 2 mm apart.
 - Which crossing an `over` line goes to, and which lines are refused. That's compared with trying
-  every crossing. It's also tried on lines with a shaky point every millimeter, where they cross once.
-- No conflict could be mended without making another. If the lines alone can alternate, the conflicts
-  are the fewest possible. These are compared with every possible weave of small puzzles.
+  every crossing. On shaky lines that cross at 3 degrees or more, it has to be kept or refused.
+- If the lines alone can alternate, the conflicts are the fewest possible. That's compared with every
+  possible weave of small puzzles.
 - The strap that was put on top is the one that shows, with the right tint. No face shows within a
   border of its band's outline, and no line crosses a face where pieces join. Random patterns are
   compared with a model that works out its own outlines and layers. It leaves tight knots and some
-  crowded places open, and there the checks use the program's own outlines and layers.
+  crowded places open, and there the checks use the program's own outlines and layers. Narrow
+  loops and shaky lines are checked against their true center lines.
 - The pixels match a slow renderer's, print at the surveyed size, and are the same wherever the
   picture is cut. The PNGs are read back with zlib.
