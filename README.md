@@ -79,7 +79,7 @@ Also proved:
 - The strips' rows run from the top of the picture to the bottom with no gap or overlap, and no strip
   has more rows than were allowed. Drawing and saving those rows is only tested.
 - No picture is saved, and no old strip removed, until its path has been found not to be the survey.
-  Nothing else is written, apart from the strips' folder.
+  The only other change that it can make to files is to create folders.
 - The picture's density is the one that you asked for, to the nearest pixel per meter.
 
 The rest is only tested:
