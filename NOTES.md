@@ -39,9 +39,9 @@
 - Center lines that run together for up to ten times `snap` meet at one point. Any longer is refused,
   and so is a line that snapping would shrink to nothing.
 - Where two lines only touch, and stay within three times `snap` until they meet again, they run
-  together between the two. Four ends that meet count as such a touch. A corner that pokes across a
-  strap still crosses it twice. A line that touches itself loses the loop, if all of that is within
-  ten times `snap`.
+  together between the two, if those are within a hundred times `snap` of each other. Four ends that
+  meet count as such a touch. A corner that pokes across a strap still crosses it twice. A line that
+  touches itself loses the loop, if all of that is within ten times `snap`.
 - Three straps through one point are refused, and the message gives the point. So are two crossings
   within `snap` of each other along a strap.
 - A strap that ends on another makes a crossing, which takes its turn in both straps' alternation.

@@ -79,6 +79,13 @@ test "a bad survey exits with 1, and a missing one with 2" with scenarios {
   })
 }
 
+test "lines that touch, and stay close until they cross, are refused" with scenarios {
+  with_survey("width 10\nline -50,0 80,0\nline -50,-10 0,0 20,-0.9 40,0.9 80,10\n", () => {
+    stderr = "straps: line 3: this center line runs along line 2 near 10,-0.45\n"
+    expect run_command("in") == CommandResult { exit_code: 1, stderr }
+  })
+}
+
 fn saved_image(path: Str) -> Image {
   read_png(read_file_bytes(path) else panic("it wasn't saved"))
 }

@@ -77,6 +77,16 @@ test "lines that run along each other are refused" {
     == "3: this center line runs along line 2 near 6,0"
 }
 
+test "lines that touch and stay close run together, if they meet within a hundred times snap" {
+  expect joined("line -50,0 80,0\nline -50,-10 0,0 20,-0.9 40,0.9 80,10")
+    == "3: this center line runs along line 2 near 10,-0.45"
+
+  // These cross 49.9 mm after they touch, and then 50.1 mm after.
+  expect joined("line -50,0 99,0\nline -50,-10 0,0 39.9,-0.9 59.9,0.9 99,10").contains("runs along")
+  expect joined("line -50,0 99,0\nline -50,-10 0,0 40.1,-0.9 60.1,0.9 99,10")
+    == "-50,0>0,0 0,0>99,0 -50,-10>0,0 0,0>40.1,-0.9 40.1,-0.9>60.1,0.9 60.1,0.9>99,10"
+}
+
 test "a line that would vanish is refused" {
   expect joined("line 0,0 90,0\nline 9,9 9,9.1")
     == "3: this line is too short to tell from a point. Remove it, or lower snap"
