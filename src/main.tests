@@ -86,6 +86,21 @@ test "lines that touch, and stay close until they cross, are refused" with scena
   })
 }
 
+test "a U-shaped strap isn't turned down its stem" with scenarios {
+  lines = "width 4\nline -6,40 -6,0 0,0 6,0 6,40\nline 0,0 0,-40\nover 0,0 toward 6,0\n"
+  with_survey(lines, () => {
+    stdout = """
+      2 straps: 0 closed, 2 with ends
+      1 crossing: 1 surveyed, 0 inferred, 0 guessed
+      0 conflicts
+      strap 1: 92 mm, from -6,40 to 6,40
+      strap 2: 40 mm, from 0,0 to 0,-40
+      over 0,0 toward 4,0  # surveyed: strap 1 over 2
+      """
+    expect run_command("in --list") == CommandResult { stdout: "{stdout}\n" }
+  })
+}
+
 fn saved_image(path: Str) -> Image {
   read_png(read_file_bytes(path) else panic("it wasn't saved"))
 }

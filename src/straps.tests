@@ -41,6 +41,12 @@ test "a shaky piece doesn't decide which two go on" {
     == ["-50,0 -1,-0.2 0,0.2 0.9,-0.22 50,0", "0,0.2 0.9,0.4 43,25"]
 }
 
+// Over the next 10 mm, each side of the U is nearer to the stem's direction than to the other's.
+test "the first pieces decide which two go on, unless measuring error could change that" {
+  expect traced("line -6,40 -6,0 0,0 6,0 6,40\nline 0,0 0,-40")
+    == ["-6,40 -6,0 0,0 6,0 6,40", "0,0 0,-40"]
+}
+
 test "five arms are refused" {
   expect traced("line -50,0 0,0 50,0\nline 0,-50 0,50\nline 0,0 50,50") fails Mistake {
     line_number: 2,
