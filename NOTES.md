@@ -9,9 +9,6 @@
   were surveyed and can't both alternate with the middle one, it follows either of them. It's tinted
   as inferred, and the other stretch is the conflict, though the reverse is as good. Should such a
   crossing be tinted as guessed?
-- **A strap that doubles back against itself.** In `line 0,0 30,0 30,12 0,12` at width 14 and border
-  1.5, the two runs overlap by less than their two borders. That's taken as lying side by side, and
-  not as merely joining, so a line stays between them, as it does on the inside of a sharp corner.
 - **Three bands on top of each other.** The strap that shows can change at the edge of a hidden
   band, and no line is drawn there, since it's the outline of neither strap that shows. See 121,86.5
   with `line 120,80 120,200` at width 11 and `line 160,160 80,0 160,0 80,200` at width 8. Should the
@@ -28,6 +25,8 @@
 8. Every edge of a band that shows has a border of the full thickness: all of a band that's within
    `border` of its own outline is dark, over the ground or over a strap, however short its pieces.
 9. A strap's face is unbroken where its pieces join.
+10. A strap that doubles back, and overlaps itself by less than two borders, keeps the line between
+    its runs.
 
 ## Other rules
 - Lengths are rounded to a micrometer. Coordinates are within 500 m of the origin, which keeps the

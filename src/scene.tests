@@ -382,6 +382,19 @@ test "however its width changes, no line crosses a straight strap's face" (seed:
   }
 }
 
+// The runs are 14 mm wide, so they overlap by up to 2.9 mm.
+test "a strap that doubles back by less than two borders keeps the line between its runs" {
+  apart = each(11.1, 12.0, 12.5, 13.9)
+  step = each(30, 2)
+  xs = List.filled_by(30 / step + 1, index => index * step)
+  points = xs.map(x => "{x},0") + xs.reversed().map(x => "{x},{apart}")
+  scene = scene_of("width 14\nborder 1.5\nline {points.join(" ")}")
+  for x in 2..=23 {
+    tones = [5.45, apart / 2.0, apart - 5.45].map(y => plain_look(scene, mm(F64(x), y)).tone)
+    expect tones == [:plaster, :border, :plaster]
+  }
+}
+
 // Places near the pieces' sides, their joints and the crossings.
 fn places_to_try(pattern: Pattern, model: Model, edit rng: random.Rng) -> List<Vector> {
   var places = List<Vector>()
