@@ -105,6 +105,69 @@ fn saved_image(path: Str) -> Image {
   read_png(read_file_bytes(path) else panic("it wasn't saved"))
 }
 
+const plait = """
+  width 8
+  line 0,15 30,-15 60,15 90,-15 120,15 150,-15 180,15
+  line 0,-15 30,15 60,-15 90,15 120,-15 150,15 180,-15
+  over 45,0 toward 60,15
+  over 135,0 toward 150,-15
+  """
+
+test "the crossings between two that disagree are only guessed" with scenarios {
+  with_survey(plait, () => {
+    stdout = """
+      2 straps: 0 closed, 2 with ends
+      6 crossings: 2 surveyed, 2 inferred, 2 guessed
+      2 conflicts
+        strap 1 is over at both 105,0 (guessed) and 135,0 (surveyed)
+        strap 2 is under at both 105,0 (guessed) and 135,0 (surveyed)
+      strap 1: 254.558 mm, from 0,15 to 180,15
+      strap 2: 254.558 mm, from 0,-15 to 180,-15
+      over 15,0 toward 20.657,5.657  # inferred: strap 2 over 1
+      over 45,0 toward 50.657,5.657  # surveyed: strap 1 over 2
+      over 75,0 toward 80.657,5.657  # guessed: strap 2 over 1
+      over 105,0 toward 110.657,5.657  # guessed: strap 1 over 2
+      over 135,0 toward 140.657,-5.657  # surveyed: strap 1 over 2
+      over 165,0 toward 170.657,-5.657  # inferred: strap 2 over 1
+      """
+    expect run_command("in --list") == CommandResult { stdout: "{stdout}\n" }
+
+    // The palette has 33 shades each of the ground, plaster, blue and red.
+    expect run_command("in -o out.png --dpi 25").stdout.ends_with("top left at -13,31\n")
+    row = saved_image("out.png").rows[30]
+    expect [27, 57, 86, 116, 145, 175].map(x => row[x]) == [66, 33, 99, 99, 33, 66]
+  })
+}
+
+test "a crossing beside a conflict is inferred, if the other way would be worse" with scenarios {
+  lines = """
+    width 10
+    line -20,0 100,0
+    line -20,40 100,40
+    line -20,80 100,80
+    line 0,-20 0,100
+    line 40,-20 40,100
+    line 80,-20 80,100
+    over 0,0 toward 20,0
+    over 80,0 toward 100,0
+    over 0,80 toward 20,80
+    over 80,80 toward 100,80
+    over 40,40 toward 40,60
+    """
+  with_survey(lines, () => {
+    stdout = """
+      6 straps: 0 closed, 6 with ends
+      9 crossings: 5 surveyed, 4 inferred, 0 guessed
+      4 conflicts
+        strap 2 is under at both 0,40 (inferred) and 40,40 (surveyed)
+        strap 2 is under at both 40,40 (surveyed) and 80,40 (inferred)
+        strap 5 is over at both 40,0 (inferred) and 40,40 (surveyed)
+        strap 5 is over at both 40,40 (surveyed) and 40,80 (inferred)
+      """
+    expect run_command("in") == CommandResult { stdout: "{stdout}\n" }
+  })
+}
+
 test "the picture is saved, and the report says where it goes" with scenarios {
   with_survey(ladder, () => {
     expect run_command("in -o out.png --dpi 25").stdout
