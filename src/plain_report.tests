@@ -31,6 +31,42 @@ fn plain_weave(seen: [Side?], links: [Link]) -> List<Side> {
   tops.filter_map(top => top)
 }
 
+// Whether a weave that keeps the evidence has this crossing the other way, and no more conflicts.
+pub fn could_turn(crossing: Int, tops: [Side], seen: [Side?], links: [Link]) -> Bool {
+  var chosen = copy seen
+  chosen[crossing] = tops[crossing].other()
+  can_finish(edit chosen, links, links.count(link => not alternates(tops, link)))
+}
+
+pub fn could_turn_alone(crossing: Int, tops: [Side], links: [Link]) -> Bool {
+  could_turn(crossing, tops, tops.map(top => some(top)), links)
+}
+
+// Tries both sides of each crossing that's left, starting next to those that are chosen.
+fn can_finish(edit chosen: List<Side?>, links: [Link], most_conflicts: Int) -> Bool {
+  var conflicts = 0, next = chosen.find_where(top => top is none)
+  for link in links {
+    match (chosen[link.from.crossing], chosen[link.to.crossing]) {
+      (some(from), some(to)) => if (from == link.from.side) == (to == link.to.side) {
+        conflicts += 1
+      }
+      (some(_), none) => next = link.to.crossing
+      (none, some(_)) => next = link.from.crossing
+      (none, none) => {}
+    }
+  }
+
+  if conflicts > most_conflicts { return false }
+  crossing = next else return true
+  for side in Side.all {
+    chosen[crossing] = side
+    if can_finish(edit chosen, links, most_conflicts) { return true }
+  }
+
+  chosen[crossing] = none
+  false
+}
+
 // Some of a weave's crossings. On half of the panels, a few of those are then reversed.
 pub fn draw_evidence(panel: Panel, edit rng: random.Rng) -> List<Side?> {
   var seen = unseen(panel.crossings.size)
@@ -103,16 +139,22 @@ fn read_conflicts(report: Str, panel: Panel) -> List<Text> {
 pub fn check(report: Str, panel: Panel, seen: [Side?]) {
   links = panel.links()
   (tops, bases) = read_crossings(report, panel)
+  broken = links.filter(link => not alternates(tops, link))
   reached = spread(seen, links)
+  unaided = plain_weave(unseen(seen.size), links)
+  do_lines_alternate = links.all(link => alternates(unaided, link))
   for crossing, top in seen {
     if top is some(side) {
       expect tops[crossing] == side and bases[crossing] == "surveyed"
-    } else {
-      expect bases[crossing] == if reached[crossing] is none { "guessed" } else { "inferred" }
+    } else if reached[crossing] is none {
+      expect bases[crossing] == "guessed"
+    } else if not could_turn(crossing, tops, seen, links) {
+      expect bases[crossing] == "inferred"
+    } else if do_lines_alternate or could_turn_alone(crossing, tops, links) {
+      expect bases[crossing] == "guessed"
     }
   }
 
-  broken = links.filter(link => not alternates(tops, link))
   best = plain_weave(seen, links)
   expect broken.is_empty() == links.all(link => alternates(best, link))
 

@@ -79,6 +79,20 @@ spec fn infers_soundly(weave: Weave, seen: [Side?], links: [Link]) -> Bool {
   }
 }
 
+spec fn conflict_count(tops: [Side], links: [Link]) -> Int {
+  links.count(link => repeats(tops, link))
+}
+
+// Turning an inferred crossing alone would raise the number of conflicts.
+spec fn infers_no_toss_up(weave: Weave, links: [Link]) -> Bool {
+  every crossing, top in weave.tops {
+    if weave.bases.get(crossing) is some(:inferred) {
+      conflict_count(weave.tops.with_item_at(crossing, top.other()), links)
+        > conflict_count(weave.tops, links)
+    }
+  }
+}
+
 // A guessed crossing is only linked to other guessed ones, so no evidence reaches it.
 spec fn guesses_apart(bases: [Basis], links: [Link]) -> Bool {
   every link in links {
@@ -89,6 +103,10 @@ spec fn guesses_apart(bases: [Basis], links: [Link]) -> Bool {
 
 // All that a weave has to be, before it's reported or drawn.
 pub spec fn Weave.is_right_for(self, seen: [Side?], links: [Link]) -> Bool {
+  @is_solved_for(seen, links) and infers_no_toss_up(self, links)
+}
+
+pub spec fn Weave.is_solved_for(self, seen: [Side?], links: [Link]) -> Bool {
   keeps_evidence(@tops, seen)
     and marks_surveyed(@bases, seen)
     and lists_conflicts(@conflicts, @tops, links)
@@ -102,7 +120,7 @@ pub spec fn Weave.is_right_for(self, seen: [Side?], links: [Link]) -> Bool {
 // conflicts, and nothing else.
 pub fn solve(seen: [Side?], links: [Link], yielding: Set<Int> = Set()) -> Weave {
   require links.all(link => is_among(link, seen.size))
-  claim result.is_right_for(seen, links)
+  claim result.is_solved_for(seen, links)
 
   parities = relate_all(seen, links, yielding)
   reference = parities.standing(seen.size)

@@ -1,3 +1,5 @@
+import random
+import ./plain_report { could_turn, could_turn_alone }
 import ./samples { Puzzle, Scribble, all_weaves, alternates, basket, pattern_of, unseen }
 
 fn fewest_conflicts(seen: [Side?], links: [Link]) -> Int {
@@ -55,4 +57,37 @@ test "a pattern with only two loose ends gets the fewest conflicts" (scribble: S
   if pattern.crossings.size > 8 or pattern.straps.count(strap => not strap.is_closed) > 1 { return }
   seen = unseen(pattern.crossings.size)
   expect weave_pattern(pattern, seen).conflicts.size == fewest_conflicts(seen, pattern.links)
+}
+
+// A crossing is only guessed if it could be the other way with no more conflicts. It's only
+// inferred if it couldn't, or else if the lines don't alternate and it couldn't by itself.
+fn check_bases(woven: Weave, seen: [Side?], links: [Link], do_lines_alternate: Bool) {
+  for crossing, basis in woven.bases {
+    if basis is :surveyed { continue }
+    if basis is :guessed or do_lines_alternate {
+      expect (basis is :guessed) == could_turn(crossing, woven.tops, seen, links)
+    } else {
+      expect not could_turn_alone(crossing, woven.tops, links)
+    }
+  }
+}
+
+test "a crossing is guessed just if the other way is as good" (puzzle: Puzzle) {
+  draft = weave.solve(unseen(puzzle.seen.size), puzzle.links())
+  fitted = fit_evidence(draft, puzzle.seen, puzzle.links())
+  check_bases(fitted, puzzle.seen, puzzle.links(), draft.conflicts.is_empty())
+}
+
+test "so it is in a basket with random evidence, whole or torn" (seed: u32, is_torn: Bool) {
+  var rng = random.new(seed)
+  lines = if is_torn {
+    basket(4).replace("line -20,30 110,30", "line -20,30 15,30\nline 45,30 110,30")
+  } else {
+    basket(4)
+  }
+
+  pattern = pattern_of(lines)
+  var seen = unseen(pattern.crossings.size)
+  for _ in 0..rng.between(2, 6) { seen[rng.below(seen.size)] = rng.choice(Side.all) }
+  check_bases(weave_pattern(pattern, seen), seen, pattern.links, not is_torn)
 }
