@@ -5,10 +5,6 @@
   line of its own, just where another crosses, it shrinks to nothing and the survey is refused. See
   `line -50,0 0,0`, `line 0,0 1,0` and `line 1,0 50,0` with `line -47,-17 47,17`. A curve that's
   exported one piece to a line often has those. Should a piece that's joined at both ends be let go?
-- **A crossing between evidence that disagrees.** If three crossings are in a row, and the outer two
-  were surveyed and can't both alternate with the middle one, it follows either of them. It's tinted
-  as inferred, and the other stretch is the conflict, though the reverse is as good. Should such a
-  crossing be tinted as guessed?
 - **Three bands on top of each other.** The strap that shows can change at the edge of a hidden
   band, and no line is drawn there, since it's the outline of neither strap that shows. See 121,86.5
   with `line 120,80 120,200` at width 11 and `line 160,160 80,0 160,0 80,200` at width 8. Should the
@@ -27,6 +23,8 @@
 9. A strap's face is unbroken where its pieces join.
 10. A strap that doubles back, and overlaps itself by less than two borders, keeps the line between
     its runs.
+11. A blue crossing is one that my evidence settles: every weave that keeps the evidence, and has it
+    the other way, has more conflicts. README.md gives the limit where pieces are lost.
 
 ## Other rules
 - Lengths are rounded to a micrometer. Coordinates are within 500 m of the origin, which keeps the
@@ -44,7 +42,6 @@
 - Three straps through one point are refused, and the message gives the point. So are two crossings
   within `snap` of each other along a strap.
 - A strap that ends on another makes a crossing, which takes its turn in both straps' alternation.
-- A crossing that no evidence reaches has its own tint, so that it can't pass for an inferred one.
 - An `over` line has to be within half the widest arm's width of its crossing, at least twice as near
   to it as to any other, and more than twice as close in angle to one strap as to the other.
   Otherwise it's refused. So are two that disagree, since one of them would have to be reversed.

@@ -47,8 +47,12 @@ three meet, the straightest two go on, and the third ends in a crossing.
 | A crossing that's | is | because |
 |-|-|-|
 | surveyed | plain, like its strap | you saw it |
-| inferred | blue | it follows by alternating from what you saw |
-| guessed | red | nothing woven with it was surveyed, so that whole group could be the other way |
+| inferred | blue | what you saw settles it: the other way would have more conflicts |
+| guessed | red | some weave that keeps what you saw has it the other way, with no more conflicts |
+
+So a crossing is red if nothing woven with it was surveyed, or if it's a toss-up between surveyed ones
+that disagree. Where lost pieces keep the lines themselves from alternating, a toss-up may still be
+blue if it can only be turned along with other crossings. One that could be turned alone never is.
 
 All of a band that's within `border` of its outline is dark wherever it shows, even where the strap
 breaks off just past a corner. No line is drawn where its pieces merely join.
@@ -67,8 +71,11 @@ Proved, for every survey, of the weave that's handed to the report and to the pi
 - If any weave that keeps your evidence alternates everywhere, there's no conflict. Otherwise no
   conflict could be mended without making another.
 - The conflicts are exactly the stretches that don't alternate, and none is there twice.
-- An inferred crossing couldn't be the other way without making a new conflict. A guessed one is
-  joined by stretches only to other guessed ones, so no evidence reaches it.
+- An inferred crossing couldn't be the other way without making a new conflict, and turning it alone
+  would raise their number. A guessed one is the other way in some weave that keeps your evidence,
+  and has no more conflicts.
+- If there's no conflict, a guessed crossing is joined by stretches only to other guessed ones. So
+  the guessed ones are then just those that no evidence reaches.
 
 Those proofs begin with the `over` lines as they were read, and with the crossings, stretches and
 directions as they were found. They end before anything is worded or drawn. They don't say that an
@@ -90,8 +97,9 @@ The rest is only tested:
   crossings, corners and junctions are also tried with points from 0.2 to 2 mm apart.
 - Which crossing an `over` line goes to, and which lines are refused. That's compared with trying
   every crossing. On shaky lines that cross at 3 degrees or more, it has to be kept or refused.
-- If the lines alone can alternate, the conflicts are the fewest possible. That's compared with every
-  possible weave of small puzzles.
+- If the lines alone can alternate, the conflicts are the fewest possible, and every toss-up is
+  guessed, even if it takes several crossings to turn it. That's compared with every possible weave
+  of small puzzles, and the toss-ups also with those of baskets and of the random panels.
 - The strap that was put on top is the one that shows, with the right tint. No face shows within a
   border of its band's outline, and no line crosses a face where pieces join. Random patterns are
   compared with a model that works out its own outlines and layers. It leaves tight knots and some

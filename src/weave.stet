@@ -1,5 +1,5 @@
 // Decides which side of each crossing is on top.
-part weave_proof
+part toss_ups, weave_proof
 
 import ./parity { Parities }
 import ./pattern { Link, Pass, Side }
@@ -8,7 +8,7 @@ import ./pattern { Link, Pass, Side }
 pub type Basis =
   | surveyed
   | inferred  // by alternating from a surveyed crossing
-  | guessed   // nothing that it's woven with was surveyed, so all of those could be the other way
+  | guessed   // a weave that keeps the evidence has it the other way, with no more conflicts
 
 pub data Weave {
   tops: List<Side>,
@@ -93,6 +93,21 @@ spec fn infers_no_toss_up(weave: Weave, links: [Link]) -> Bool {
   }
 }
 
+// Whether a weave that keeps the evidence has the crossing the other way, with no more conflicts.
+spec fn is_toss_up(crossing: Int, tops: [Side], seen: [Side?], links: [Link]) -> Bool {
+  any other: List<Side> {
+    keeps_evidence(other, seen)
+      and other.get(crossing) != tops.get(crossing)
+      and conflict_count(other, links) <= conflict_count(tops, links)
+  }
+}
+
+spec fn guesses_only_toss_ups(weave: Weave, seen: [Side?], links: [Link]) -> Bool {
+  every crossing, basis in weave.bases {
+    if basis is :guessed { is_toss_up(crossing, weave.tops, seen, links) }
+  }
+}
+
 // A guessed crossing is only linked to other guessed ones, so no evidence reaches it.
 spec fn guesses_apart(bases: [Basis], links: [Link]) -> Bool {
   every link in links {
@@ -103,9 +118,13 @@ spec fn guesses_apart(bases: [Basis], links: [Link]) -> Bool {
 
 // All that a weave has to be, before it's reported or drawn.
 pub spec fn Weave.is_right_for(self, seen: [Side?], links: [Link]) -> Bool {
-  @is_solved_for(seen, links) and infers_no_toss_up(self, links)
+  @is_solved_for(seen, links)
+    and infers_no_toss_up(self, links)
+    and guesses_only_toss_ups(self, seen, links)
+    and if @conflicts.is_empty() { guesses_apart(@bases, links) }
 }
 
+// What holds both before and after the toss-ups are found.
 pub spec fn Weave.is_solved_for(self, seen: [Side?], links: [Link]) -> Bool {
   keeps_evidence(@tops, seen)
     and marks_surveyed(@bases, seen)
@@ -113,14 +132,13 @@ pub spec fn Weave.is_solved_for(self, seen: [Side?], links: [Link]) -> Bool {
     and alternates_if_possible(self, seen, links)
     and has_no_needless_conflict(@tops, seen, links)
     and infers_soundly(self, seen, links)
-    and guesses_apart(@bases, links)
 }
 
 // The links in `yielding` only alternate where the others let them. A bad choice of those costs
-// conflicts, and nothing else.
+// conflicts, and nothing else. Every crossing that evidence reaches is marked as inferred.
 pub fn solve(seen: [Side?], links: [Link], yielding: Set<Int> = Set()) -> Weave {
   require links.all(link => is_among(link, seen.size))
-  claim result.is_solved_for(seen, links)
+  claim result.is_solved_for(seen, links) and guesses_apart(result.bases, links)
 
   parities = relate_all(seen, links, yielding)
   reference = parities.standing(seen.size)
@@ -185,9 +203,12 @@ fn find_conflicts(tops: [Side], links: [Link]) -> List<Int> {
 
   var conflicts = List<Int>()
   for id, link in links {
-    differ = tops[link.from.crossing] != tops[link.to.crossing]
-    if differ != needs_other_side(link) { conflicts.push(id) }
+    if is_conflict(tops, link) { conflicts.push(id) }
   }
 
   conflicts
+}
+
+fn is_conflict(tops: [Side], link: Link) -> Bool {
+  (tops[link.from.crossing] != tops[link.to.crossing]) != needs_other_side(link)
 }

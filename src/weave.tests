@@ -32,7 +32,7 @@ test "no conflict could be mended without making a new one" (puzzle: Puzzle, yie
   }
 }
 
-test "a crossing is guessed just if it could be the other way at no cost" (puzzle: Puzzle) {
+test "solving only guesses what could be the other way without a new conflict" (puzzle: Puzzle) {
   links = puzzle.links()
   weave = solve(puzzle.seen, links)
   kept = links.filter(link => alternates(weave.tops, link))

@@ -76,7 +76,7 @@ proof fn read_off_weave_is_right(weave: Weave, parities: Parities, seen: [Side?]
   require every link in links { is_among(link, seen.size) and is_settled(link, parities) }
   require is_read_off(weave.tops, weave.bases, parities, seen)
   require lists_conflicts(weave.conflicts, weave.tops, links)
-  claim weave.is_solved_for(seen, links)
+  claim weave.is_solved_for(seen, links) and guesses_apart(weave.bases, links)
 
   // A weave that alternates everywhere fits the parities, so it agrees with them on every link.
   prove every other: List<Side> {

@@ -45,5 +45,18 @@ fn fit_evidence(draft: Weave, seen: [Side?], links: [Link]) -> Weave {
     if was_conflict != is_cut { yielding.add(id) }
   }
 
-  weave.solve(seen, links, yielding)
+  // That cut is as near to the agreeing evidence as it can be. The one that's nearest to the rest
+  // is as good, so the regions between the two are in doubt.
+  var regions = graph.UnionFind.new()
+  if not yielding.is_empty() {
+    goes = network.max_flow(disagreeing, agreeing, capacities).is_source_side
+    for id, link in links {
+      ends = [link.from.crossing, link.to.crossing]
+      if not yielding.has(id) and ends.all(end => not stays[end] and not goes[end]) {
+        _ = regions.union(ends[0], ends[1])
+      }
+    }
+  }
+
+  weave.mark_toss_ups(weave.solve(seen, links, yielding), regions.labels(seen.size), seen, links)
 }
