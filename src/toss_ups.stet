@@ -84,6 +84,7 @@ proof fn free_turn_is_toss_up(
     is_toss_up(crossing, tops, seen, links)
   }
 
+  // That turned weave is the one that shows it.
   prove keeps_evidence(turned(tops, regions[crossing], regions, seen), seen)
 }
 
@@ -113,14 +114,5 @@ proof fn toss_ups_need_a_conflict(weave: Weave, seen: [Side?], links: [Link]) {
     if weave.conflicts.is_empty() and basis is :inferred {
       not is_toss_up(crossing, weave.tops, seen, links)
     }
-  }
-
-  count_range(links, link => repeats(weave.tops, link))
-  prove every other: List<Side> {
-    if conflict_count(other, links) <= 0 {
-      every link in links { not repeats(other, link) }
-    }
-  } by {
-    count_range(links, link => repeats(other, link))
   }
 }
