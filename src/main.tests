@@ -86,6 +86,52 @@ test "lines that touch, and stay close until they cross, are refused" with scena
   })
 }
 
+test "a piece that a crossing swallows is let go, and its strap goes through or ends"
+    with scenarios {
+  lines = """
+    width 10
+    line -50,0 0,0
+    line 0,0 1,0
+    line 1,0 50,0
+    line -47,-17 47,17
+    line -50,100 0,100
+    line 0,100 1,100
+    line -47,83 47,117
+    over 0,0 toward 50,0
+    over 0,100 toward -50,100
+    """
+  with_survey(lines, () => {
+    stdout = """
+      4 straps: 0 closed, 4 with ends
+      2 crossings: 2 surveyed, 0 inferred, 0 guessed
+      0 conflicts
+      strap 1: 100 mm, from -50,0 to 50,0
+      strap 2: 99.96 mm, from -47,-17 to 47,17
+      strap 3: 50 mm, from -50,100 to 0,100
+      strap 4: 99.96 mm, from -47,83 to 47,117
+      over 0,100 toward 10,100  # surveyed: strap 3 over 4
+      over 0,0 toward 10,0  # surveyed: strap 1 over 2
+      """
+    expect run_command("in --list") == CommandResult { stdout: "{stdout}\n" }
+  })
+}
+
+// Fifteen level lines of 0.8 mm, end to end. Each end meets one of the other strap's.
+fn short_pieces(start: F64) -> Text {
+  ends = List.filled_by(16, index => "{(start + 0.8 * F64(index)).to_fixed(1)},0")
+  List.filled_by(15, index => "line {ends[index]} {ends[index + 1]}\n").join("")
+}
+
+test "pieces that would vanish over more than ten times snap are refused" with scenarios {
+  level = "line -30,0 0,0\n{short_pieces(0.0)}line 12,0 40,0\n"
+  rising = "line -30,-20 0.4,0\n{short_pieces(0.4)}line 12.4,0 40,20\n"
+  with_survey("width 10\n{level}{rising}", () => {
+    stderr =
+      "straps: line 3: this line is too short to tell from a point. Remove it, or lower snap\n"
+    expect run_command("in") == CommandResult { exit_code: 1, stderr }
+  })
+}
+
 test "a U-shaped strap isn't turned down its stem" with scenarios {
   lines = "width 4\nline -6,40 -6,0 0,0 6,0 6,40\nline 0,0 0,-40\nover 0,0 toward 6,0\n"
   with_survey(lines, () => {
