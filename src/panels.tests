@@ -148,9 +148,14 @@ pub fn measure(place: Vector, edit rng: random.Rng, worst: F64 = measuring_error
   place.plus(heading_of(rng.below(360)).times(error)).label()
 }
 
-// A line through these corners, with more points between them. Those are from 0.2 to 2 mm apart.
-pub fn close_line(corners: [Vector], worst: F64, edit rng: random.Rng) -> Text {
-  step = 200.0 + 1100.0 * rng.float()
+// A line through these corners, with more points between them. Those are up to 2 mm apart.
+pub fn close_line(
+  corners: [Vector],
+  worst: F64,
+  edit rng: random.Rng,
+  least_step: F64 = 200.0,
+) -> Text {
+  step = least_step + (1300.0 - least_step) * rng.float()
   var line = "line"
   for index in 1..corners.size {
     piece = Segment { from: corners[index - 1], to: corners[index] }

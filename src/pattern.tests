@@ -193,3 +193,76 @@ test "an exact corner gives no crossing" (seed: u32) {
   pattern = pattern_of(close_line(corners, 0.0, edit rng))
   expect pattern.crossings.is_empty() and pattern.straps.size == 1
 }
+
+// Enters each piece of these lines as a line of its own, in any order and direction.
+fn in_pieces(lines: Str, edit rng: random.Rng) -> Text {
+  var pieces = List<Text>()
+  for line in lines.lines() {
+    points = line.words().list()[1..]
+    for index in 1..points.size {
+      (a, b) = (points[index - 1], points[index])
+      pieces.push(if rng.chance(0.5) { "line {a} {b}\n" } else { "line {b} {a}\n" })
+    }
+  }
+
+  if rng.chance(0.5) { rng.shuffle(edit pieces) }
+  pieces.join("")
+}
+
+// A circle of radius 20 mm, in pieces of 1 mm.
+fn ring(center: Vector, edit rng: random.Rng) -> Text {
+  start = rng.float()
+  points = List.filled_by(126, index => {
+    angle = start + (360.0 * F64(index) / 126.0).to_radians()
+    center.plus(mm(angle.cos(), angle.sin()).times(20.0)).label()
+  })
+
+  "line {points.join(" ")} {points[0]}\n"
+}
+
+// Each ring crosses the next at 25 to 90 degrees.
+test "interlaced rings are the same rings, when each piece is a line" (seed: u32) {
+  var rng = random.new(seed)
+  first = rng.below(360)
+  centers = [0, 120, 240].map(degrees => heading_of(first + degrees))
+  spread = if rng.chance(0.5) { 5500.0 + 9000.0 * rng.float() } else { 22_000.0 }
+  var lines = ""
+  for center in centers { lines.add(ring(center.times(spread), edit rng)) }
+
+  pattern = pattern_of(in_pieces(lines, edit rng))
+  expect pattern.straps.size == 3 and pattern.crossings.size == 6
+  for strap in pattern.straps {
+    legs = pattern.legs[strap.first_leg..=strap.last_leg]
+    expect strap.is_closed and centers.any(center => {
+      legs.all(leg => (leg.from.vector().distance(center.times(spread)) - 20_000.0).abs() < 1000.0)
+    })
+  }
+}
+
+// A corner that pokes across a level strap, too far for snapping to make it a touch. Both have a
+// point every millimeter or so.
+fn poke(edit rng: random.Rng) -> Text {
+  tip = mm(0.0, 1.2 + rng.float())
+  arms = [180 + rng.between(20, 60), -rng.between(20, 60)].map(heading_of)
+  corners = [tip.plus(arms[0].times(15_000.0)), tip, tip.plus(arms[1].times(15_000.0))]
+  close_line([mm(-15.0, 0.0), mm(15.0, 0.0)], 0.0, edit rng, least_step: 550.0)
+    + close_line(corners, 0.0, edit rng, least_step: 550.0)
+}
+
+test "letting a piece go never breaks a strap or loses a crossing" (seed: u32) {
+  var rng = random.new(seed)
+  lines = in_pieces(poke(edit rng), edit rng)
+  pattern = pattern_of(lines) catch e {
+    // A line's last piece may be no longer than snap, and one may vanish in the corner itself.
+    [_, a, b] = lines.lines()[e.line_number - 2].words().list() else panic("it's one piece")
+    ends = [a, b].map(place_named)
+    expect e.message.contains("too short")
+    expect ends[0].distance(ends[1]) <= 500.0 or ends.any(end => end.x == 0.0 and end.y > 0.0)
+    return
+  }
+
+  expect pattern.crossings.size == 2 and pattern.straps.size == 2
+  for strap in pattern.straps {
+    expect (pattern.legs[strap.first_leg].from.y == 0) == (pattern.legs[strap.last_leg].to.y == 0)
+  }
+}
