@@ -1,10 +1,6 @@
 # Notes
 
 ## Open questions
-- **A short line that's swallowed by a crossing.** If a piece of a millimeter or two is entered as a
-  line of its own, just where another crosses, it shrinks to nothing and the survey is refused. See
-  `line -50,0 0,0`, `line 0,0 1,0` and `line 1,0 50,0` with `line -47,-17 47,17`. A curve that's
-  exported one piece to a line often has those. Should a piece that's joined at both ends be let go?
 - **Three bands on top of each other.** The strap that shows can change at the edge of a hidden
   band, and no line is drawn there, since it's the outline of neither strap that shows. See 121,86.5
   with `line 120,80 120,200` at width 11 and `line 160,160 80,0 160,0 80,200` at width 8. Should the
@@ -25,6 +21,7 @@
     its runs.
 11. A blue crossing is one that my evidence settles: every weave that keeps the evidence, and has it
     the other way, has more conflicts. README.md gives the limit where pieces are lost.
+12. Letting a piece go never breaks a strap or loses a crossing.
 
 ## Other rules
 - Lengths are rounded to a micrometer. Coordinates are within 500 m of the origin, which keeps the
@@ -33,12 +30,18 @@
   that's within `snap` of it. It also meets a strap's end that's within `snap` of where it was.
 - Ends of lines that are within `snap` of each other always meet, even if one of them has moved.
   A short line whose two ends both meet a third in that way shrinks to nothing.
-- Center lines that run together for up to ten times `snap` meet at one point. Any longer is refused,
-  and so is a line that snapping would shrink to nothing.
+- Center lines that run together for up to ten times `snap` meet at one point. Any longer is refused.
+- Just two ends at the very same point are joined only to each other. Lines that are joined end to
+  end count as one line in telling a touch from a crossing.
+- For rule 12, a piece that README.md would let go is still refused if no line of its strap is left,
+  or if it's a strap's last piece and either crosses a third strap or would leave its own to go on
+  along another. So is one between a touch and another meeting, if more than two ends are joined
+  there, since the touch may have been a crossing.
 - Where two lines only touch, and stay within three times `snap` until they meet again, they run
   together between the two, if those are within a hundred times `snap` of each other. Four ends that
-  meet count as such a touch. A corner that pokes across a strap still crosses it twice. A line that
-  touches itself loses the loop, if all of that is within ten times `snap`.
+  are all joined count as such a touch. A corner that pokes across a strap still crosses it twice,
+  though snapping may make it a touch if it's less than about twice `snap` deep. A line that touches
+  itself loses the loop, if all of that is within ten times `snap`.
 - Three straps through one point are refused, and the message gives the point. So are two crossings
   within `snap` of each other along a strap.
 - A strap that ends on another makes a crossing, which takes its turn in both straps' alternation.

@@ -42,6 +42,12 @@ Enter the lines in any order and in any pieces. Two that meet end to end are one
 arms meet, the opposite ones are one strap, even if you entered two shapes that only touch. Where
 three meet, the straightest two go on, and the third ends in a crossing.
 
+A curve may be entered one piece to a line. If a piece shrinks to nothing at a crossing, it's let go,
+and its strap goes through that crossing or ends there. It has to be longer than `snap` and joined
+end to end to another line, and all that vanishes at one crossing has to be within ten times `snap`.
+Any other line that vanishes is refused as "too short to tell from a point", and so is one whose loss
+could break a strap or hide a crossing.
+
 ## The picture
 
 | A crossing that's | is | because |
@@ -94,7 +100,8 @@ The rest is only tested:
   Random panels are cut up, shuffled and measured with errors of up to half of `snap`, and what's
   found is compared with the true panel. So is the whole report, with random evidence. Their corners
   and crossings are at least 12 mm apart, and their straps cross at 20 degrees or more. Single
-  crossings, corners and junctions are also tried with points from 0.2 to 2 mm apart.
+  crossings, corners and junctions are also tried with points from 0.2 to 2 mm apart. Rings, and
+  corners that poke across a strap, are tried with each piece as a line of its own.
 - Which crossing an `over` line goes to, and which lines are refused. That's compared with trying
   every crossing. On shaky lines that cross at 3 degrees or more, it has to be kept or refused.
 - If the lines alone can alternate, the conflicts are the fewest possible, and every toss-up is

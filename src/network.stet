@@ -2,6 +2,8 @@
 import graph
 import ./geometry { Point, leftness, progress }
 import ./grid { Capsule, Grid }
+import ./vanished
+import ./joints { Joints }
 import ./survey { Length, Mistake, Survey }
 import ./wobbles
 
@@ -16,7 +18,16 @@ pub data Edge {
 
 // Two edges may share a node, or cross away from their nodes, but they never touch in another way.
 // Each line's edges follow one another in the list.
-pub data Network { nodes: List<Point>, edges: List<Edge>, snap: F64 }
+pub data Network {
+  nodes: List<Point>,
+  edges: List<Edge>,
+  snap: F64,
+  first_nodes: List<Int>,  // where snapping put each line's first point
+  kept: List<Size> = [],   // the node that each node has shrunk to, which is usually itself
+}
+
+// The node where the survey's line begins, even if that's all that's left of it.
+pub fn Network.start_of(self, line: Int) -> Int { @kept[@first_nodes[line]] }
 
 // An arm is an edge as it's seen from one of its nodes. Edge n has the arms 2n and 2n + 1, so
 // `arm ^ 1` is the other end of the same edge.
@@ -68,36 +79,38 @@ pub const steady_length = 20.0
 
 pub fn join(survey: Survey) -> Network {
   snap = F64(survey.snap)
-  var network = snap_points(survey)
+  meetings = find_meetings(survey)
+  var network = snap_points(survey, meetings)
   network.split_at_nodes(snap)
 
   // Shrinking moves edges, which may land on other nodes or edges, and so make a meeting longer.
-  var together = network.shared_edges()
+  var together = network.shared_edges(), wobbly = List<Int>()
   loop {
     network.shrink(together, longest_meeting * snap)
     network.split_at_nodes(0.0)
     var more = network.shared_edges()
-    if more.is_empty() { more = wobbles.find(network) }
-    if more.is_empty() { break }
+    if more.is_empty() {
+      joints = Joints.of(survey, meetings, network)
+      more = wobbles.find(network, joints)
+      if more.is_empty() {
+        vanished.check(survey, network, joints, wobbly)
+        return network
+      }
+
+      wobbly.extend(more.map(((_, edge)) => edge.from))
+    }
+
     together.extend(more)
   }
-
-  remaining = Set.of(network.edges.map(edge => edge.line_number))
-  if survey.lines.first_where(line => not remaining.has(line.line_number)) is some(lost) {
-    message = "this line is too short to tell from a point. Remove it, or lower snap"
-    fail Mistake { line_number: lost.line_number, message }
-  }
-
-  network
 }
 
 // Moves each point to the nearest earlier node within snapping distance, or makes it a new node.
 // But ends that meet all go to one node, or a third point could pull them apart and break a strap.
-fn snap_points(survey: Survey) -> Network {
+fn snap_points(survey: Survey, meetings: [Size]) -> Network {
   snap = F64(survey.snap)
-  meetings = find_meetings(survey)
   var node_of_meeting = List<Int?>.filled(meetings.size, none)
   var nodes = List<Point>(), edges = List<Edge>(), grid = Grid.new(8.0 * snap)
+  var first_nodes = List<Int>()
   for id, line in survey.lines {
     var previous: (Int, Point)? = none  // the last node, and the point that came to it first
     for index, point in line.points {
@@ -106,6 +119,7 @@ fn snap_points(survey: Survey) -> Network {
       met = if is_end { node_of_meeting[meeting] } else { none }
       node = met else nearest_node(nodes, grid, point, snap) else nodes.size
       if is_end { node_of_meeting[meeting] = node }
+      if index == 0 { first_nodes.push(node) }
       if node == nodes.size {
         nodes.push(point)
         grid.add(node, Capsule.around(point.vector(), 0.0))
@@ -129,7 +143,7 @@ fn snap_points(survey: Survey) -> Network {
     }
   }
 
-  Network { nodes, edges, snap }
+  Network { nodes, edges, snap, first_nodes }
 }
 
 fn nearest_node(nodes: [Point], grid: Grid, point: Point, snap: F64) -> Int? {
@@ -156,7 +170,7 @@ fn find_meetings(survey: Survey) -> List<Size> {
 }
 
 // Returns a capsule that holds every node that the edge may be rerouted through.
-fn Network.capsule(self, edge: Edge, tolerance: F64) -> Capsule {
+pub fn Network.capsule(self, edge: Edge, tolerance: F64) -> Capsule {
   (from, to) = (@nodes[edge.from], @nodes[edge.to])
   drift = max(from.distance(edge.surveyed.0), to.distance(edge.surveyed.1))
   reach = if tolerance > 0.0 { tolerance + drift } else { 0.0 }
@@ -240,9 +254,10 @@ fn Network.shrink(edit self, shared: [(Edge, Edge)], limit: F64) {
     }
   }
 
+  @kept = stretches.labels(@nodes.size)
   for edit edge in @edges {
-    edge.from = stretches.find(edge.from)
-    edge.to = stretches.find(edge.to)
+    edge.from = @kept[edge.from]
+    edge.to = @kept[edge.to]
   }
 
   @edges.retain(edge => edge.from != edge.to)

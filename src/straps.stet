@@ -105,7 +105,7 @@ fn pair_arms(network: Network) -> List<Int?> {
 
 // Returns the two of three arms that go on. If measuring error could have made those the
 // straightest, it looks past their first pieces.
-fn straightest(network: Network, arms_at: [List<Int>], arms: [Int]) -> (Int, Int) {
+pub fn straightest(network: Network, arms_at: [List<Int>], arms: [Int]) -> (Int, Int) {
   pieces = arms.map(arm => piece(network, arm))
   angles = angles_between(pieces).sorted()
   error = 2.0 * pieces.sum(each => network.snap / each.length())

@@ -1,7 +1,9 @@
 // Closely measured lines wobble, so at a shallow crossing snapping can also make them touch. Each
 // meeting would count as a crossing, and each strap would be traced back along the other line. A
 // corner that really pokes across a strap is different, since its lines cross at both meetings.
+import arrays
 import ./geometry { Point, Segment, fraction_to_cross }
+import ./joints { Joints }
 import ./network { Edge, Network, longest_meeting }
 
 // Between two meetings that measuring error and snapping made, the lines are no farther apart than
@@ -11,12 +13,12 @@ const farthest_meeting = 100.0
 
 // Finds where two lines touch without crossing, and stay close until they meet again. Returns the
 // edges that lie between the two meetings, each after an edge of the other line.
-pub fn find(network: Network) -> List<(Edge, Edge)> {
+pub fn find(network: Network, joints: Joints) -> List<(Edge, Edge)> {
   limit = farthest_meeting * network.snap
   arms_at = network.arms_around()
   var between = List<(Edge, Edge)>()
   for arms in arms_at {
-    for (a, b) in facing_arms(network, arms) {
+    for (a, b) in facing_arms(network, joints, arms) {
       (one, other) = (network.follow(arms_at, a, limit), network.follow(arms_at, b, limit))
       (one_size, other_size) = next_meeting(network, one, other, limit) else continue
       is_close = if one.last() == (b ^ 1) {
@@ -39,20 +41,14 @@ pub fn find(network: Network) -> List<(Edge, Edge)> {
 
 // Unless a line is seen to cross at a node, its two lines may only touch there. Returns the arms
 // that may then face each other.
-fn facing_arms(network: Network, arms: [Int]) -> List<(Int, Int)> {
+fn facing_arms(network: Network, joints: Joints, arms: [Int]) -> List<(Int, Int)> {
   [a, b, c, d] = arms else return []
-  if is_one_line(network, a, c) or is_one_line(network, b, d) { return [] }
-  if is_one_line(network, a, b) or is_one_line(network, c, d) { return [(b, c), (d, a)] }
-  if is_one_line(network, b, c) or is_one_line(network, d, a) { return [(a, b), (c, d)] }
+  [from_a, from_b, from_c, from_d] =
+    arrays.map([a, b, c, d], arm => joints.onward(network, arm, arms))
+  if from_a == c or from_b == d { return [] }
+  if from_a == b or from_c == d { return [(b, c), (d, a)] }
+  if from_b == c or from_d == a { return [(a, b), (c, d)] }
   [(a, b), (b, c), (c, d), (d, a)]
-}
-
-// Whether a line of the survey comes in by one of these arms, and goes on by the other.
-fn is_one_line(network: Network, a: Int, b: Int) -> Bool {
-  (arriving, leaving) = (min(a, b), max(a, b))
-  arriving % 2 == 1
-    and leaving == arriving + 1
-    and network.edges[a / 2].line_number == network.edges[b / 2].line_number
 }
 
 // If two paths from one node meet again within `limit`, returns how many whole edges of each come

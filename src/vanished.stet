@@ -1,0 +1,93 @@
+// A curve may be entered one piece to a line, and a crossing can shrink a whole piece to nothing.
+// That's harmless if its strap is still there, and crosses all that it did. Any other line that
+// vanishes is refused.
+import ./geometry { Point, fraction_to_cross }
+import ./grid { Capsule, Grid }
+import ./joints { Joints }
+import ./network { Network, longest_meeting }
+import ./straps
+import ./survey { Line, Mistake, Survey }
+
+// What's left once the lines have vanished.
+type Remains {
+  network: read Network,
+  joints: read Joints,
+  arms_at: List<List<Int>>,
+  grid: Grid,                        // of the edges
+  swallowed: Map<Int, List<Point>>,  // the points of the lines that vanished at each node
+  wobbled: Set<Size>,                // the nodes that a wobble has shrunk to
+}
+
+// `wobbly` has a node of each wobble that has shrunk.
+pub fn check(survey: Survey, network: Network, joints: Joints, wobbly: [Int]) {
+  if joints.vanished.is_empty() { return }
+
+  var swallowed = Map<Int, List<Point>>()
+  for id in joints.vanished {
+    swallowed.get_or_insert(network.start_of(id), []).extend(survey.lines[id].points)
+  }
+
+  remains = Remains {
+    network,
+    joints,
+    arms_at: network.arms_around(),
+    grid: Grid.of(network.edges.map(edge => network.capsule(edge, 0.0))),
+    swallowed,
+    wobbled: Set.of(wobbly.map(node => network.kept[node])),
+  }
+
+  for id in joints.vanished {
+    (line, node) = (survey.lines[id], network.start_of(id))
+    if not remains.is_within_limits(line, node) or not remains.can_spare(line, node) {
+      message = "this line is too short to tell from a point. Remove it, or lower snap"
+      fail Mistake { line_number: line.line_number, message }
+    }
+  }
+}
+
+fn Remains.is_within_limits(self, line: Line, node: Int) -> Bool {
+  lengths =
+    List.filled_by(line.points.size - 1, at => line.points[at].distance(line.points[at + 1]))
+  lengths.sum() > @network.snap and line.points.all(point => {
+    @swallowed[node].all(other => point.distance(other) <= longest_meeting * @network.snap)
+  })
+}
+
+// Whether the node is a crossing, and the line's strap goes through it or ends there.
+fn Remains.can_spare(self, line: Line, node: Int) -> Bool {
+  arms = @arms_at[node]
+  if arms.size < 3 or @may_hide_crossing(node) { return false }
+  joined = @joints.arms_to(@network, @joints.of_line(line), arms)
+  [last] = joined else return joined.size > 1
+
+  // The strap went no farther than this line, so it mustn't go on along another's arm.
+  if arms.size > 3 { return false }
+  (a, b) = straps.straightest(@network, @arms_at, arms)
+  last != a and last != b and not @crosses_elsewhere(line, node)
+}
+
+// Ends that could go on in several ways are taken for a touch, though they may have been a
+// crossing.
+fn Remains.may_hide_crossing(self, node: Int) -> Bool {
+  arms = @arms_at[node]
+  @wobbled.has(node)
+    and arms.any(arm => @joints.arms_to(@network, @joints.of_arm(@network, arm), arms).size > 2)
+}
+
+// Whether the line crosses an edge that doesn't come to the node.
+fn Remains.crosses_elsewhere(self, line: Line, node: Int) -> Bool {
+  for at in 1..line.points.size {
+    (from, to) = (line.points[at - 1], line.points[at])
+    for id in @grid.near(Capsule { from: from.vector(), to: to.vector(), reach: 0.0 }) {
+      edge = @network.edges[id]
+      if edge.from == node or edge.to == node { continue }
+      (a, b) = (@network.nodes[edge.from], @network.nodes[edge.to])
+      if fraction_to_cross(from, to, a, b) is not none
+          and fraction_to_cross(a, b, from, to) is not none {
+        return true
+      }
+    }
+  }
+
+  false
+}
