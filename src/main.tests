@@ -287,6 +287,37 @@ test "a broken end has its border over another strap too" with scenarios {
   check_panel(lines, "{stdout}\n", 50.0, [(29.3, 4.5), (26.0, 0.0), (32.0, 5.0)], "+##")
 }
 
+const pile = """
+  width 14
+  border 1.5
+  line -60,0 60,0
+  line -50,-20 50,30
+  line 50,-20 -50,30
+  over 0,5 toward 50,30
+  """
+
+test "where three bands pile up, the line goes on along the hidden one's edge" with scenarios {
+  with_survey(pile, () => {
+    stdout = """
+      3 straps: 0 closed, 3 with ends
+      3 crossings: 1 surveyed, 2 inferred, 0 guessed
+      0 conflicts
+      picture: 1400 x 820 pixels, 140 x 82 mm, top left at -70,46
+      """
+    expect run_command("in -o out.png --dpi 254") == CommandResult { stdout: "{stdout}\n" }
+
+    // At x = -2 the third strap's edge is at y = -1.83, and a border at its slope is 1.68 mm high.
+    column = saved_image("out.png").rows.map(row => row[680])
+    marks: List<Text> = [0.0, -0.3, -1.7, -2.0].map(y => match column[pixels_in(45.99 - y)] {
+      33 => "plain"
+      66 => "blue"
+      shade => if shade % 33 == 32 { "dark" } else { "mixed" }
+    })
+
+    expect marks == ["plain", "dark", "dark", "blue"]
+  })
+}
+
 test "bands that overlap without crossing are pointed out" with scenarios {
   with_survey("width 10\nline -50,0 50,0\nline 0,2 0,50", () => {
     expect run_command("in").stdout

@@ -79,6 +79,60 @@ def check_example():
         check_on_top(*map(float, numbers), "surveyed")
 
 
+def pieces_of(png):
+    """Returns each row's runs of pixels that are mostly light, and a function that names a run's piece."""
+    light = bytes(int(index % 33 < 16) for index in range(256))
+    data, parents, rows = b"".join(png.pieces()).translate(light), {}, []
+
+    def piece(run):
+        while parents[run] != run:
+            parents[run] = parents[parents[run]]
+            run = parents[run]
+        return run
+
+    for y in range(png.height):
+        row = data[y * (png.width + 1) + 1 : (y + 1) * (png.width + 1)]
+        runs = [(y, *found.span()) for found in re.finditer(b"\x01+", row)]
+        for run in runs:
+            parents[run] = run
+            for above in rows[-1] if rows else []:
+                if above[1] <= run[2] and run[1] <= above[2]:
+                    parents[piece(run)] = piece(above)
+        rows.append(runs)
+    return rows, piece
+
+
+def check_pile(lines, expected):
+    """These straps alternate, so no two crossings are in one piece of face, nor any in the ground."""
+    with open("pile.survey", "w") as survey:
+        survey.write(lines)
+    command = ["pile.survey", "-o", "pile.png", "--dpi", "254"]
+    assert run(*command) == expected
+    left, top = map(float, re.search(r"top left at (\S+),(\S+)", expected).groups())
+    rows, piece = pieces_of(Png("pile.png"))
+    found = [piece(rows[0][0])]
+    for x, y in re.findall(r"over (\S+),(\S+) toward", run("pile.survey", "--list")):
+        column, row = int((float(x) - left) * 10), int((top - float(y)) * 10)
+        [here] = [each for each in rows[row] if each[1] <= column < each[2]]
+        found.append(piece(here))
+    assert len(set(found)) == len(found), f"only {len(set(found))} pieces of {len(found)}"
+
+
+def check_piles():
+    check_pile(
+        "width 14\nborder 1.5\nline -60,0 60,0\nline -50,-20 50,30\nline 50,-20 -50,30\n"
+        "over 0,5 toward 50,30\n",
+        "3 straps: 0 closed, 3 with ends\n3 crossings: 1 surveyed, 2 inferred, 0 guessed\n"
+        "0 conflicts\npicture: 1400 x 820 pixels, 140 x 82 mm, top left at -70,46\n",
+    )
+    check_pile(
+        "width 18\nborder 1.5\nloop 150,0 -121.4,88.2 46.4,-142.7 46.4,142.7 -121.4,-88.2\n"
+        "loop 121.4,88.2 -150,0 121.4,-88.2 -46.4,142.7 -46.4,-142.7\n",
+        "2 straps: 2 closed, 0 with ends\n30 crossings: 0 surveyed, 0 inferred, 30 guessed\n"
+        "0 conflicts\npicture: 3780 x 3600 pixels, 378 x 360 mm, top left at -189,180\n",
+    )
+
+
 def checksum(paths):
     total = 0
     for path in paths:
@@ -105,4 +159,5 @@ def check_wall():
 
 
 check_example()
+check_piles()
 check_wall()
