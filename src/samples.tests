@@ -2,7 +2,7 @@
 import random
 import ./bands { Band }
 import ./evidence
-import ./geometry { Vector }
+import ./geometry { Segment, Vector }
 import ./overlaps { Overlaps }
 import ./pattern { Link, Pass, Pattern, Side }
 import ./polygon { Polygon }
@@ -139,6 +139,54 @@ pub fn Remnant.text(self) -> Text {
   }
 
   text
+}
+
+// Three to five wide straps that pass near 0,0. Some turn there, end on another, or are in short
+// pieces, and some are parts of one strap that goes round a long way.
+pub data Pile { seed: u32 }
+
+pub fn Pile.text(self) -> Text {
+  var rng = random.new(@seed), text = "border {F64(rng.between(1, 4)) / 2.0}", is_open = false
+  var straight: Segment? = none
+  for _ in 0..rng.between(3, 5) {
+    (center, degrees) = (mm(F64(rng.between(-9, 9)), F64(rng.between(-9, 9))), rng.below(360))
+    turn = if rng.chance(0.25) { rng.between(-150, 150) } else { 0 }
+    (back, ahead) = (heading_of(degrees).times(-1.0), heading_of(degrees + turn))
+    if not is_open { text.add("\nwidth {rng.between(6, 20)}\nline") }
+    is_open = rng.chance(0.2)
+    if straight is some(other) and rng.chance(0.2) {
+      end = other.at(rng.float())
+      text.add(" {end.plus(back.times(60_000.0)).label()} {end.label()}")
+      is_open = false
+      continue
+    }
+
+    steps: List<F64> = if rng.chance(0.2) { [1.5, 3.0, 4.5, 6.0, 7.5, 9.0, 60.0] } else { [60.0] }
+    for way in steps.reversed().map(step => back.times(step))
+        + [mm(0.0, 0.0)]
+        + steps.map(step => ahead.times(step)) {
+      text.add(" {center.plus(way.times(1000.0)).label()}")
+    }
+
+    if turn == 0 {
+      straight = Segment {
+        from: center.plus(back.times(8000.0)),
+        to: center.plus(ahead.times(8000.0)),
+      }
+    }
+  }
+
+  text
+}
+
+test "most piles are accepted" {
+  var accepted = 0
+  for seed in 0..u32(20) {
+    _ = pattern_of(Pile { seed }.text()) catch _ { continue }
+    accepted += 1
+  }
+
+  expect accepted >= 12
 }
 
 pub fn heading_of(degrees: Int) -> Vector {

@@ -4,7 +4,7 @@ import ./panels { Saltire, measuring_error }
 import ./pattern { Pass, Side }
 import ./plain_bands { Model, is_halfway }
 import ./samples {
-  Remnant, Scribble, heading_of, is_inside, mm, pattern_of, plain_look, scene_of, unseen,
+  Pile, Remnant, Scribble, heading_of, is_inside, mm, pattern_of, plain_look, scene_of, unseen,
   woven_scene,
 }
 
@@ -187,9 +187,9 @@ fn some_seen(pattern: Pattern, edit rng: random.Rng) -> List<Side?> {
 }
 
 // Some crossings are surveyed at random, so the weave has conflicts, and many bands are crowded.
-test "the strap that shows at each crossing is the one that was put on top" (scribble: Scribble) {
-  pattern = pattern_of(scribble.text()) catch _ { return }
-  var rng = random.new(scribble.seed)
+fn check_crossings(lines: Str, seed: u32) {
+  pattern = pattern_of(lines) catch _ { return }
+  var rng = random.new(seed)
   seen = some_seen(pattern, edit rng)
   scene = woven_scene(pattern, seen)
   for id, crossing in pattern.crossings {
@@ -219,6 +219,104 @@ test "the strap that shows at each crossing is the one that was put on top" (scr
       expect view.tone == tint(scene.weave.bases[id])
     }
   }
+}
+
+test "the strap that shows at each crossing is the one that was put on top" (
+  scribble: Scribble,
+  pile: Pile,
+) {
+  check_crossings(scribble.text(), scribble.seed)
+  check_crossings(pile.text(), pile.seed)
+}
+
+fn show_two_straps(pattern: Pattern, one: View, other: View) -> Bool {
+  (some(a), some(b)) = (one.leg, other.leg) else return false
+  pattern.legs[a].strap != pattern.legs[b].strap
+}
+
+// How thick a line has to be here. It may be thinner to avoid a crossing, and so may one that's
+// halfway between two which are less than two borders apart. Its rounded ends are polygons.
+fn least_thickness(pattern: Pattern, place: Vector) -> F64 {
+  border = F64(pattern.border)
+  near = pattern.crossings.count(each => each.at.distance(place) < 3.0 * border)
+  is_on_thin_seam = pattern.crossings.any(a => pattern.crossings.any(b => {
+    a.at.distance(b.at) < 2.0 * border and is_halfway(a, b, place, 2.0 * border)
+  }))
+
+  if near > 1 or is_on_thin_seam { 20.0 } else if near == 1 { 0.45 * border } else { 0.97 * border }
+}
+
+// Walks about the crossings, and closes in on each place where the strap that shows changes. Faces
+// have to be a line apart across it, in every direction.
+fn check_changes(lines: Str, seed: u32) {
+  pattern = pattern_of(lines) catch _ { return }
+  var rng = random.new(seed)
+  scene = woven_scene(pattern, some_seen(pattern, edit rng))
+  for _ in 0..60 {
+    crossing = rng.choice(pattern.crossings) else return
+    var from = crossing.at.plus(heading_of(rng.below(360)).times(10_000.0 * rng.float()))
+    var to = from.plus(heading_of(rng.below(360)).times(5000.0))
+    start = plain_look(scene, from)
+    if not show_two_straps(pattern, start, plain_look(scene, to)) { continue }
+    while from.distance(to) > 1.0 {
+      middle = from.toward(to, 0.5)
+      if show_two_straps(pattern, start, plain_look(scene, middle)) {
+        to = middle
+      } else {
+        from = middle
+      }
+    }
+
+    gap = least_thickness(pattern, from)
+    for _ in 0..8 {
+      across = heading_of(rng.below(360)).times(gap)
+      near = from.minus(across.times(rng.float()))
+      views = [plain_look(scene, near), plain_look(scene, near.plus(across))]
+      expect views.any(view => view.tone is :border)
+        or not show_two_straps(pattern, views[0], views[1])
+    }
+  }
+}
+
+test "the faces of two straps have a whole border between them" (
+  pile: Pile,
+  scribble: Scribble,
+  remnant: Remnant,
+) {
+  check_changes(pile.text(), pile.seed)
+  check_changes(scribble.text(), scribble.seed)
+  check_changes(remnant.text(), remnant.seed)
+}
+
+// In a regular star, the lines halfway between crossings often lie just along the bands' sides.
+test "so do the faces of a star" (seed: u32) {
+  var rng = random.new(seed), lines = ""
+  (points, skip) =
+    rng.choice([(8, 2), (9, 3), (10, 4), (12, 3), (12, 4)]) else panic("there are five")
+  for first in 0..points.gcd(skip) {
+    corners = List.filled_by(points / points.gcd(skip), index => {
+      heading_of((first + index * skip) * 360 / points).times(60_000.0).label()
+    })
+
+    lines.add("loop {corners.join(" ")}\n")
+  }
+
+  check_changes("width {rng.between(6, 30)}\n{lines}", seed)
+}
+
+// The upright strap ends under the level one, which lies under the slanting one from there on.
+test "a line that would cover a crossing's point moves to the other side, and is as thick" {
+  scene = scene_of("""
+    width 14
+    line -60,0 60,0
+    line 0,-60 0,0
+    line -44,-14 56,26
+    over 0,0 toward 60,0
+    over -9,0 toward 56,26
+    """)
+  views = [-0.05, 0.05, 0.95, 1.05].map(y => plain_look(scene, mm(0.0, y)))
+  expect views.map(view => view.tone) == [:plaster, :border, :border, :plaster]
+  expect views[0].leg != views[3].leg
 }
 
 // Returns each side of each leg's outline, moved `outward` by that many micrometers.
