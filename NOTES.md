@@ -1,10 +1,7 @@
 # Notes
 
 ## Open questions
-- **Three bands on top of each other.** The strap that shows can change at the edge of a hidden
-  band, and no line is drawn there, since it's the outline of neither strap that shows. See 121,86.5
-  with `line 120,80 120,200` at width 11 and `line 160,160 80,0 160,0 80,200` at width 8. Should the
-  hidden band's border be drawn there?
+None.
 
 ## Rules that must always hold
 1. A crossing that I surveyed is never reversed, in the report or in the picture.
@@ -22,6 +19,7 @@
 11. A blue crossing is one that my evidence settles: every weave that keeps the evidence, and has it
     the other way, has more conflicts. README.md gives the limit where pieces are lost.
 12. Letting a piece go never breaks a strap or loses a crossing.
+13. The faces of two straps never meet without a dark line between them.
 
 ## Other rules
 - Lengths are rounded to a micrometer. Coordinates are within 500 m of the origin, which keeps the
@@ -63,7 +61,11 @@
 - The border is mitered on the inside of a turn. Around a notch that a short piece leaves in the
   outline, it's rounded.
 - Where bands are so wide that crossings run into each other, each place shows the upper strap of
-  its nearest crossing, and a border divides them halfway between the crossings.
+  its nearest crossing, and a border divides them halfway between the crossings. If those are less
+  than two borders apart, it's half as thick as that distance.
+- A line at the edge of a hidden band lies inside that edge, where the band's own border would. It
+  goes at most halfway to a crossing's point, and makes up the rest on the other side if there's
+  room. So a crossing at the end of a hidden strap can be at the very edge of a line.
 - In a loop that's narrower than its band, the upper side's border and tint go on from the crossing
   about halfway to the far end. Beyond that, the two sides merely join.
 - Bands that overlap by more than a border, though their center lines don't cross, are reported.

@@ -63,6 +63,9 @@ blue if it can only be turned along with other crossings. One that could be turn
 All of a band that's within `border` of its outline is dark wherever it shows, even where the strap
 breaks off just past a corner. No line is drawn where its pieces merely join.
 
+Where three bands pile up, a line of one `border` is drawn wherever the strap that shows changes, even
+at the edge of a hidden band. It never covers a crossing's own point, and may be thinner to avoid one.
+
 A conflict is a stretch of strap that's over at both ends, or under at both. It comes from evidence
 that disagrees, or from a lost piece of strap. The report gives both of its crossings.
 
@@ -112,5 +115,7 @@ The rest is only tested:
   compared with a model that works out its own outlines and layers. It leaves tight knots and some
   crowded places open, and there the checks use the program's own outlines and layers. Narrow
   loops and shaky lines are checked against their true center lines.
+- The faces of two straps have a line between them, which leaves each crossing's point clear. That's
+  tried on random piles of up to five bands, and on stars.
 - The pixels match a slow renderer's, print at the surveyed size, and are the same wherever the
   picture is cut. The PNGs are read back with zlib.

@@ -1,5 +1,5 @@
 // Widens each leg into a piece of band, with a miter where it turns into the next.
-import ./geometry { Vector, leftness }
+import ./geometry { Segment, Vector, leftness }
 import ./grid { Capsule }
 import ./pattern { Pattern }
 import ./polygon { Polygon }
@@ -31,6 +31,16 @@ pub fn Band.of(pattern: Pattern, leg: Leg) -> Band {
   }
 
   band
+}
+
+// The sides of its outline's polygons, each with the band on its left.
+pub fn Band.sides(self) -> List<Segment> {
+  var all = List<Segment>()
+  for polygon in @outline {
+    polygon.for_each_side((from, to) => all.push(Segment { from, to }))
+  }
+
+  all
 }
 
 // Returns a capsule that holds the leg's band.

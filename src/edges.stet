@@ -8,7 +8,7 @@ import ./overlaps { Overlaps }
 import ./polygon { Polygon, hairline }
 
 // The legs that are one band with a given leg, as far as a border away from it.
-data Stretch {
+pub data Stretch {
   legs: List<Int>,
   is_knotted: Bool = false,  // whether the strap turns so tightly that it crosses the leg here
 }
@@ -47,7 +47,7 @@ pub fn find_bare(bands: [Band], overlaps: Overlaps, border: F64) -> List<BareEdg
 }
 
 // Where a strap crosses itself, the other layer is left out, so that it hides none of these edges.
-fn stretch_around(
+pub fn stretch_around(
   leg: Int,
   bands: [Band],
   overlaps: Overlaps,
@@ -62,7 +62,7 @@ fn stretch_around(
       if overlaps.are_layered(leg, other) {
         stretch.is_knotted = true
       } else if piece == leg
-          or sides(bands[other]).any(side => is_near(side, bands[leg].outline, border)) {
+          or bands[other].sides().any(side => is_near(side, bands[leg].outline, border)) {
         stretch.legs.push(other)
       }
     }
@@ -77,18 +77,9 @@ fn stretch_around(
 fn bare_sides(piece: Int, stretch: Stretch, bands: [Band], border: F64) -> List<Segment> {
   // A face laps over its joints, which doesn't count as thinning the border.
   reach = border - 2.0 * lap
-  sides(bands[piece])
+  bands[piece].sides()
     .flat_map(side => uncovered(side, bands, stretch.legs))
     .filter(edge => stretch.legs.any(leg => is_near(edge, bands[leg].face, reach)))
-}
-
-fn sides(band: Band) -> List<Segment> {
-  var all = List<Segment>()
-  for polygon in band.outline {
-    polygon.for_each_side((from, to) => all.push(Segment { from, to }))
-  }
-
-  all
 }
 
 fn is_near(segment: Segment, polygons: [Polygon], reach: F64) -> Bool {

@@ -58,6 +58,17 @@ pub data Segment { from: Vector, to: Vector }
 
 pub fn Segment.at(self, fraction: F64) -> Vector { @from.toward(@to, fraction) }
 
+pub fn Segment.length(self) -> F64 { @from.distance(@to) }
+
+pub fn Segment.part(self, start: F64, end: F64) -> Segment {
+  Segment { from: @at(start), to: @at(end) }
+}
+
+pub fn Segment.moved_left(self, distance: F64) -> Segment {
+  shift = @to.minus(@from).unit().left().times(distance)
+  Segment { from: @from.plus(shift), to: @to.plus(shift) }
+}
+
 pub fn Segment.distance(self, place: Vector) -> F64 {
   along = @to.minus(@from)
   ahead = place.minus(@from).dot(along)

@@ -47,6 +47,23 @@ pub fn Overlaps.merged_legs(self, leg_count: Size) -> List<List<Int>> {
   merged
 }
 
+// How a leg is layered with others: not at all, always on the same side of one overlap, or
+// otherwise.
+pub type Layering = bare | once(overlap: Int, leads: Bool) | crowded
+
+pub fn Overlaps.layerings(self, leg_count: Size) -> List<Layering> {
+  var layerings = List.filled(leg_count, Layering.bare)
+  for (a, b), contact in @contacts {
+    :layered(overlap, leader) = contact else continue
+    for leg in [a, b] {
+      own: Layering = :once(overlap: overlap, leads: leg == leader)
+      layerings[leg] = if layerings[leg] is :bare or layerings[leg] == own { own } else { :crowded }
+    }
+  }
+
+  layerings
+}
+
 fn unordered(a: Int, b: Int) -> (Int, Int) { (min(a, b), max(a, b)) }
 
 // What the search reads.

@@ -14,7 +14,11 @@ fn Picture.image(self, first: Int, end: Int) -> Image {
 }
 
 test "each pixel is the mix of its own samples" {
-  picture = picture_of("width 16\n{pentagram}\nline -9,-50 9,-30\nline -9,-30 9,-55", 3)
+  lines = each(
+    "width 16\n{pentagram}\nline -9,-50 9,-30\nline -9,-30 9,-55",
+    "width 70\nborder 12\nline -60,0 60,0\nline -50,-20 50,30\nline 50,-20 -50,30",
+  )
+  picture = picture_of(lines, 3)
   for y, row in picture.image(0, picture.frame.height).rows {
     for x, pixel in row {
       tones = List.filled_by(32, sample => {

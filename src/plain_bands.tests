@@ -190,14 +190,18 @@ fn way_to(strap: Strap, leg: Leg, along: F64) -> F64 {
   ways.min() else panic("there's a lap")
 }
 
-// Whether the run turns so far that it may come back over itself, around a hole.
-fn Model.is_curled(self, run: [Int]) -> Bool {
-  turns = run.filter_map(id => {
+// The angles at the run's joints.
+fn Model.turns(self, run: [Int]) -> List<F64> {
+  run.filter_map(id => {
     next = try @pattern.legs[id].next
     (before, after) = (@pattern.legs[id].direction(), @pattern.legs[next].direction())
     if run.has(next) { some(before.cross(after).atan2(before.dot(after))) } else { none }
   })
+}
 
+// Whether the run turns so far that it may come back over itself, around a hole.
+fn Model.is_curled(self, run: [Int]) -> Bool {
+  turns = @turns(run)
   max(turns.sum(turn => max(turn, 0.0)), turns.sum(turn => max(-turn, 0.0))) > F64(181).to_radians()
 }
 
@@ -270,6 +274,15 @@ fn Model.may_show_border(self, upper: [Int], place: Vector) -> Bool {
   @has_edge_near(upper, place, @border + slack, 0.01) or @is_in_every_border(upper, place)
 }
 
+// Where three bands pile up, the one that shows may change at the edge of any of them. The line
+// that's then drawn lies on two of them at least. A run that turns back may be two of the three.
+fn Model.may_be_divided(self, near: [List<Int>], covering: [List<Int>], place: Vector) -> Bool {
+  bands = near.size + near.count(run => @turns(run).sum(turn => turn.abs()) > F64(90).to_radians())
+  covering.size >= 2
+    and bands >= 3
+    and near.flatten().any(leg => @has_edge_near([leg], place, @border + slack, 0.01))
+}
+
 table face(basis: Basis) -> Tone {
   :surveyed => :plaster
   :inferred => :inferred
@@ -311,6 +324,11 @@ pub fn Model.allowed(self, place: Vector) -> List<Tone> {
   })
 
   if not uppers.any(upper => @may_show_face(upper, near, place)) { tones.clear() }
-  if is_on_seam or uppers.any(upper => @may_show_border(upper, place)) { tones.push(:border) }
+  if is_on_seam
+      or @may_be_divided(near, covering, place)
+      or uppers.any(upper => @may_show_border(upper, place)) {
+    tones.push(:border)
+  }
+
   tones
 }

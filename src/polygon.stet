@@ -15,6 +15,23 @@ pub inline fn Polygon.for_each_side(self, visit: fn(Vector, Vector)) {
   }
 }
 
+// With this many sides, a quarter of a circle is within 2% of its radius.
+const sides_per_quarter = 4
+
+// Returns what's on the left of the segment, and within `depth` of it.
+pub fn Polygon.beside(segment: Segment, depth: F64) -> Polygon {
+  ahead = segment.to.minus(segment.from).unit().times(depth)
+  var corners = List<Vector>()
+  for quarter, center in [segment.to, segment.from] {
+    for step in 0..=sides_per_quarter {
+      angle = (90.0 * (F64(quarter) + F64(step) / F64(sides_per_quarter))).to_radians()
+      corners.push(center.plus(ahead.times(angle.cos())).plus(ahead.left().times(angle.sin())))
+    }
+  }
+
+  Polygon { corners }
+}
+
 // Returns the part that's also in `other`, if there is any.
 pub fn Polygon.intersection(self, other: Polygon) -> Polygon? {
   var part = self

@@ -116,7 +116,10 @@ pub fn plain_look(scene: Scene, place: Vector) -> View {
     }
   }
 
-  scene.look(covers, place)
+  dividers = List
+    .filled_by(scene.dividers.size, id => id)
+    .filter(id => is_inside(place, [scene.dividers[id].polygon]))
+  scene.look(covers, dividers, place)
 }
 
 // What's left of a damaged panel: a strap or two that wander in pieces, most of them shorter than

@@ -1,9 +1,15 @@
 // Decides what shows at a place, given the bands that cover it.
-import ./bands { Band }
+part piles
+
+import parallel
+import ./bands { Band, lap }
 import ./edges { BareEdges }
-import ./geometry { Vector }
+import ./geometry { Segment, Vector }
+import ./grid { Capsule, Grid }
 import ./overlaps { Overlaps }
 import ./pattern { Crossing, Pattern }
+import ./polygon { Polygon, hairline }
+import ./straps { Leg }
 import ./weave { Basis, Weave }
 
 pub type Tone = ground | border | plaster | inferred | guessed
@@ -22,6 +28,7 @@ pub data Scene {
   overlaps: Overlaps,
   weave: Weave,
   border: F64,
+  dividers: List<Divider> = [],
 }
 
 pub fn Scene.of(
@@ -32,7 +39,9 @@ pub fn Scene.of(
 ) -> Scene {
   border = F64(pattern.border)
   bare_edges = edges.find_bare(bands, overlaps, border)
-  Scene { crossings: pattern.crossings, bands, bare_edges, overlaps, weave, border }
+  var scene = Scene { crossings: pattern.crossings, bands, bare_edges, overlaps, weave, border }
+  scene.dividers = scene.find_dividers(pattern.legs)
+  scene
 }
 
 // A leg whose band covers a place. `shapes` has a bit for each of its polygons that does.
@@ -42,10 +51,17 @@ pub fn outline_bit(index: Int) -> u8 { 1 << index }
 pub fn face_bit(index: Int) -> u8 { 4 << index }
 fn Cover.is_face(self) -> Bool { @shapes >= face_bit(0) }
 
+// A line crosses each polygon twice, so it doesn't matter which of the two sides comes first.
+pub inline fn toggle_cover(edit covers: List<Cover>, change: Cover) {
+  index = covers.find_where(cover => cover.leg == change.leg) else return covers.push(change)
+  covers[index].shapes ^= change.shapes
+  if covers[index].shapes == 0 { covers.swap_remove(index) }
+}
+
 pub data View {
   tone: Tone,
   leg: Int?,       // the one that's on top
-  clearance: F64,  // the tone is the same for at least this far, if the covers are
+  clearance: F64,  // the tone is the same for at least this far, if the covers and dividers are
 }
 
 // An overlap's bid to put a leg on top. Where there are several, the nearest crossing's wins, so
@@ -58,9 +74,9 @@ data Bid {
   is_own: Bool = false,  // whether `upper` itself goes through the crossing
 }
 
-// The order of the covers makes no difference. A large picture takes a tenth longer if the sweep
-// has to call this.
-pub inline fn Scene.look(self, covers: [Cover], place: Vector) -> View {
+// `dividers` are those that cover the place. Their order makes no difference, and nor does that of
+// the covers. A large picture takes a tenth longer if the sweep has to call this.
+pub inline fn Scene.look(self, covers: [Cover], dividers: [Int], place: Vector) -> View {
   if covers.is_empty() {
     return View { tone: :ground, leg: none, clearance: F64.infinity() }
   }
@@ -85,7 +101,8 @@ pub inline fn Scene.look(self, covers: [Cover], place: Vector) -> View {
     F64.infinity()
   }
 
-  tone: Tone = if not is_face or past_border < 0.0 or seam.is_here {
+  is_divided = dividers.any(id => @dividers[id].darkens(covers, upper))
+  tone: Tone = if not is_face or past_border < 0.0 or seam.is_here or is_divided {
     :border
   } else if best?.crossing is some(crossing) {
     tint(@weave.bases[crossing])

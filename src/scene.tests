@@ -410,6 +410,21 @@ fn Scene.is_between_crossings(self, pattern: Pattern, place: Vector) -> Bool {
   crossings.any(a => crossings.any(b => is_halfway(a, b, place, @border)))
 }
 
+// Whether three pieces are within a border of the place, and one of them is layered with the two
+// others in different ways. The strap that shows may then change at any of their sides.
+fn Scene.is_by_pile(self, place: Vector) -> Bool {
+  beside =
+    @sides(0.0).filter(((_, side)) => side.distance(place) < @border + 1.0).map(each => each.0)
+  legs = Set.of(beside + @legs_at(place)).keys()
+  not beside.is_empty() and legs.any(middle => legs.any(a => legs.any(b => {
+    some(:layered(one, one_leader)) = @overlaps.contact(middle, a) else return false
+    some(:layered(other, other_leader)) = @overlaps.contact(middle, b) else return false
+    one != other
+      or (one_leader == middle) != (other_leader == middle)
+      or @overlaps.are_layered(a, b)
+  })))
+}
+
 fn check_faces(lines: Str, seed: u32) {
   pattern = pattern_of(lines) catch _ { return }
   scene = scene_of(lines)
@@ -431,11 +446,12 @@ fn check_faces(lines: Str, seed: u32) {
       expect view.tone != :border
         or scene.has_edge_near(pattern, top, place)
         or scene.is_between_crossings(pattern, place)
+        or scene.is_by_pile(place)
     }
   }
 }
 
-test "between its side borders, a strap is only dark near its outline" (
+test "between its side borders, a strap is only dark near its outline or a pile" (
   remnant: Remnant,
   scribble: Scribble,
 ) {
@@ -521,7 +537,9 @@ fn check_against_model(lines: Str, seed: u32) {
 test "each place has the tone that a model of the rules gives it" (
   remnant: Remnant,
   scribble: Scribble,
+  pile: Pile,
 ) {
+  check_against_model(pile.text(), pile.seed)
   check_against_model(remnant.text(), remnant.seed)
   check_against_model(scribble.text(), scribble.seed)
 }

@@ -4,10 +4,13 @@
 import ./frame { Frame, samples_across }
 import ./geometry { Vector }
 import ./polygon { Polygon }
-import ./scene { Cover, Scene, Tone, face_bit, outline_bit }
+import ./scene { Cover, Scene, Tone, face_bit, outline_bit, toggle_cover }
+
+// What a polygon is a part of.
+pub type Owner = band(Cover) | divider(Int)
 
 // A polygon's side, which crosses the lines `first_line..end_line`.
-pub data Boundary { first_line: Int, end_line: Int, first_x: F64, slope: F64, toggles: Cover }
+pub data Boundary { first_line: Int, end_line: Int, first_x: F64, slope: F64, toggles: Owner }
 
 // A line is a list of these, from left to right. Each ends before the sample `end`.
 pub data Span { end: Int, tone: Tone }
@@ -17,19 +20,21 @@ pub fn boundaries(scene: Scene, frame: Frame) -> List<Boundary> {
   var all = List<Boundary>()
   for leg, band in scene.bands {
     for index, polygon in band.outline {
-      add_sides(edit all, frame, polygon, Cover { leg, shapes: outline_bit(index) })
+      add_sides(edit all, frame, polygon, :band(Cover { leg, shapes: outline_bit(index) }))
     }
 
     for index, polygon in band.face {
-      add_sides(edit all, frame, polygon, Cover { leg, shapes: face_bit(index) })
+      add_sides(edit all, frame, polygon, :band(Cover { leg, shapes: face_bit(index) }))
     }
   }
+
+  for id, divider in scene.dividers { add_sides(edit all, frame, divider.polygon, :divider(id)) }
 
   all.sort_by_int(boundary => boundary.first_line)
   all
 }
 
-fn add_sides(edit all: List<Boundary>, frame: Frame, polygon: Polygon, toggles: Cover) {
+fn add_sides(edit all: List<Boundary>, frame: Frame, polygon: Polygon, toggles: Owner) {
   polygon.for_each_side((from, to) => {
     (a, b) = (frame.in_samples(from), frame.in_samples(to))
     (top, bottom) = if a.y < b.y { (a, b) } else { (b, a) }
@@ -62,10 +67,19 @@ pub type Sweep {
   line: Int,
   active: List<Active>,
   covers: List<Cover>,
+  dividers: List<Int>,
 }
 
 pub fn Sweep.new(scene: Scene, frame: Frame, boundaries: [Boundary], first_line: Int) -> Sweep {
-  Sweep { scene, frame, waiting: boundaries, line: first_line, active: [], covers: [] }
+  Sweep {
+    scene,
+    frame,
+    waiting: boundaries,
+    line: first_line,
+    active: [],
+    covers: [],
+    dividers: [],
+  }
 }
 
 // Puts the next line's spans in `spans`. They reach to the sample `width`.
@@ -76,12 +90,15 @@ pub fn Sweep.next_line(edit self, width: Int, edit spans: List<Span>) {
   var column = 0
   for active in @active {
     while column < active.column {
-      view = @scene.look(@covers, @frame.sample_place(column, @line))
+      view = @scene.look(@covers, @dividers, @frame.sample_place(column, @line))
       column += (view.clearance * samples_per_micron).to_int_clamped(1, active.column - column)
       add_span(edit spans, column, view.tone)
     }
 
-    toggle(edit @covers, active.boundary.toggles)
+    match active.boundary.toggles {
+      :band(cover) => toggle_cover(edit @covers, cover)
+      :divider(id) => toggle_divider(edit @dividers, id)
+    }
   }
 
   if column < width { add_span(edit spans, width, :ground) }
@@ -124,11 +141,9 @@ fn insertion_sort(edit actives: [Active]) {
   }
 }
 
-// A line crosses each polygon twice, so it doesn't matter which of the two sides comes first.
-inline fn toggle(edit covers: List<Cover>, change: Cover) {
-  index = covers.find_where(cover => cover.leg == change.leg) else return covers.push(change)
-  covers[index].shapes ^= change.shapes
-  if covers[index].shapes == 0 { covers.swap_remove(index) }
+fn toggle_divider(edit dividers: List<Int>, id: Int) {
+  index = dividers.find(id) else return dividers.push(id)
+  _ = dividers.swap_remove(index)
 }
 
 inline fn add_span(edit spans: List<Span>, end: Int, tone: Tone) {
