@@ -3,8 +3,6 @@
 // which has no border to be seen. This finds those changes, and lays a line along each.
 part of scene
 
-import arrays
-
 // A part of such a line. It keeps other faces a border away from the band that shows across it.
 pub data Divider { polygon: Polygon, across: List<Int> }
 
@@ -72,10 +70,8 @@ fn Scene.beside_clipped_seams(self, cut: Cut) -> List<Cut> {
     if beyond.has(crossing) and cut.right.winner.crossing == winner.crossing { return }
 
     // How far each end is short of the seam.
-    [start, end] = arrays.map([cut.segment.from, cut.segment.to], place => {
-      to_halfway(place, winner.at, rival.at) - @border / 2.0
-    })
-
+    start = to_halfway(cut.segment.from, winner.at, rival.at) - @border / 2.0
+    end = to_halfway(cut.segment.to, winner.at, rival.at) - @border / 2.0
     if min(start, end) >= 0.0 { return }
     limit = start / (start - end)
     segment =

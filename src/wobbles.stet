@@ -1,7 +1,6 @@
 // Closely measured lines wobble, so at a shallow crossing snapping can also make them touch. Each
 // meeting would count as a crossing, and each strap would be traced back along the other line. A
 // corner that really pokes across a strap is different, since its lines cross at both meetings.
-import arrays
 import ./geometry { Point, Segment, fraction_to_cross }
 import ./joints { Joints }
 import ./network { Edge, Network, longest_meeting }
@@ -43,11 +42,10 @@ pub fn find(network: Network, joints: Joints) -> List<(Edge, Edge)> {
 // that may then face each other.
 fn facing_arms(network: Network, joints: Joints, arms: [Int]) -> List<(Int, Int)> {
   [a, b, c, d] = arms else return []
-  [from_a, from_b, from_c, from_d] =
-    arrays.map([a, b, c, d], arm => joints.onward(network, arm, arms))
-  if from_a == c or from_b == d { return [] }
-  if from_a == b or from_c == d { return [(b, c), (d, a)] }
-  if from_b == c or from_d == a { return [(a, b), (c, d)] }
+  onward = arms.map(arm => joints.onward(network, arm, arms))
+  if onward[0] == c or onward[1] == d { return [] }
+  if onward[0] == b or onward[2] == d { return [(b, c), (d, a)] }
+  if onward[1] == c or onward[3] == a { return [(a, b), (c, d)] }
   [(a, b), (b, c), (c, d), (d, a)]
 }
 

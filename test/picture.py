@@ -80,7 +80,7 @@ def check_example():
 
 
 def pieces_of(png):
-    """Returns each row's runs of pixels that are mostly light, and a function that names a run's piece."""
+    """Returns each row's runs of mostly light pixels, and a function that names a run's piece."""
     light = bytes(int(index % 33 < 16) for index in range(256))
     data, parents, rows = b"".join(png.pieces()).translate(light), {}, []
 
@@ -103,7 +103,7 @@ def pieces_of(png):
 
 
 def check_pile(lines, expected):
-    """These straps alternate, so no two crossings are in one piece of face, nor any in the ground."""
+    """These straps alternate, so each crossing has its own piece of face, apart from the ground."""
     with open("pile.survey", "w") as survey:
         survey.write(lines)
     command = ["pile.survey", "-o", "pile.png", "--dpi", "254"]
