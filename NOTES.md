@@ -28,7 +28,8 @@ None.
   that's within `snap` of it. It also meets a strap's end that's within `snap` of where it was.
 - Ends of lines that are within `snap` of each other always meet, even if one of them has moved.
   A short line whose two ends both meet a third in that way shrinks to nothing.
-- Center lines that run together for up to ten times `snap` meet at one point. Any longer is refused.
+- Center lines that run together for up to ten times `snap` meet at one point. Any longer is
+  refused.
 - Just two ends at the very same point are joined only to each other. Lines that are joined end to
   end count as one line in telling a touch from a crossing.
 - For rule 12, a piece that README.md would let go is still refused if no line of its strap is left,

@@ -42,11 +42,11 @@ Enter the lines in any order and in any pieces. Two that meet end to end are one
 arms meet, the opposite ones are one strap, even if you entered two shapes that only touch. Where
 three meet, the straightest two go on, and the third ends in a crossing.
 
-A curve may be entered one piece to a line. If a piece shrinks to nothing at a crossing, it's let go,
-and its strap goes through that crossing or ends there. It has to be longer than `snap` and joined
-end to end to another line, and all that vanishes at one crossing has to be within ten times `snap`.
-Any other line that vanishes is refused as "too short to tell from a point", and so is one whose loss
-could break a strap or hide a crossing.
+A curve may be entered one piece to a line. If a piece shrinks to nothing at a crossing, it's let
+go, and its strap goes through that crossing or ends there. It has to be longer than `snap` and
+joined end to end to another line, and all that vanishes at one crossing has to be within ten times
+`snap`. Any other line that vanishes is refused as "too short to tell from a point", and so is one
+whose loss could break a strap or hide a crossing.
 
 ## The picture
 
@@ -56,15 +56,17 @@ could break a strap or hide a crossing.
 | inferred | blue | what you saw settles it: the other way would have more conflicts |
 | guessed | red | some weave that keeps what you saw has it the other way, with no more conflicts |
 
-So a crossing is red if nothing woven with it was surveyed, or if it's a toss-up between surveyed ones
-that disagree. Where lost pieces keep the lines themselves from alternating, a toss-up may still be
-blue if it can only be turned along with other crossings. One that could be turned alone never is.
+So a crossing is red if nothing woven with it was surveyed, or if it's a toss-up between surveyed
+ones that disagree. Where lost pieces keep the lines themselves from alternating, a toss-up may
+still be blue if it can only be turned along with other crossings. One that could be turned alone
+never is.
 
 All of a band that's within `border` of its outline is dark wherever it shows, even where the strap
 breaks off just past a corner. No line is drawn where its pieces merely join.
 
-Where three bands pile up, a line of one `border` is drawn wherever the strap that shows changes, even
-at the edge of a hidden band. It never covers a crossing's own point, and may be thinner to avoid one.
+Where three bands pile up, a line of one `border` is drawn wherever the strap that shows changes,
+even at the edge of a hidden band. It never covers a crossing's own point, and may be thinner to
+avoid one.
 
 A conflict is a stretch of strap that's over at both ends, or under at both. It comes from evidence
 that disagrees, or from a lost piece of strap. The report gives both of its crossings.
@@ -92,8 +94,8 @@ directions as they were found. They end before anything is worded or drawn. They
 the stretches join real crossings is checked on every run.
 
 Also proved:
-- The strips' rows run from the top of the picture to the bottom with no gap or overlap, and no strip
-  has more rows than were allowed. Drawing and saving those rows is only tested.
+- The strips' rows run from the top of the picture to the bottom with no gap or overlap, and no
+  strip has more rows than were allowed. Drawing and saving those rows is only tested.
 - No picture is saved, and no old strip removed, until its path has been found not to be the survey.
   The only other change that it can make to files is to create folders.
 - The picture's density is the one that you asked for, to the nearest pixel per meter.
@@ -114,7 +116,8 @@ The rest is only tested:
   border of its band's outline, and no line crosses a face where pieces join. Random patterns are
   compared with a model that works out its own outlines and layers. It leaves tight knots and some
   crowded places open, and there the checks use the program's own outlines and layers. Narrow
-  loops and shaky lines are checked against their true center lines.
+  loops and shaky lines are checked against their true center lines. Within a border of an edge in a
+  pile, the model allows a line without asking for one.
 - The faces of two straps have a line between them, which leaves each crossing's point clear. That's
   tried on random piles of up to five bands, and on stars.
 - The pixels match a slow renderer's, print at the surveyed size, and are the same wherever the
