@@ -20,6 +20,9 @@ None.
     the other way, has more conflicts. README.md gives the limit where pieces are lost.
 12. Letting a piece go never breaks a strap or loses a crossing.
 13. The faces of two straps never meet without a dark line between them.
+14. Nothing drawn inside a loss can be taken for surviving plaster.
+15. A copy only adds. Apart from snapping, it never moves or removes a line of mine.
+16. Every loose end is listed.
 
 ## Other rules
 - Lengths are rounded to a micrometer. Coordinates are within 500 m of the origin, which keeps the
@@ -78,3 +81,14 @@ None.
   and other files in their folder are left alone. If one would be the survey, nothing is changed.
 - `--list` points each `over` line along its upper strap. At a shallow crossing of shaky lines there
   may be no direction that's clear enough to be accepted back into the survey.
+- An outline may touch itself, as it must to go round an island of plaster, and may repeat a point.
+  What's within three quarters of a micrometer of it, as rounding may leave a point, is on it.
+- Each loss is counted by itself, so what's in two losses, or loose near both, is reported twice.
+- A copy is made of my straps as they were traced, after snapping. So my lines have to be accepted
+  without it, and two of them that meet end to end have no end there for a copy to meet.
+- A mistake that first appears with a copy names the `copy` line, and any line of mine that it's on.
+- A copied strap that touches the outline from inside is two pieces, which end there.
+- Where a copied piece comes nearest to my end at one of its corners, mine may point along either
+  side of that corner. Fits are equal if they're the same to a micrometer.
+- A copied piece's points that are within `snap` of its ends are dropped. A piece that joining
+  shortens to nothing, or leaves with one point, is left out, and the rest are joined without it.
