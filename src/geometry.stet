@@ -69,11 +69,18 @@ pub fn Segment.moved_left(self, distance: F64) -> Segment {
   Segment { from: @from.plus(shift), to: @to.plus(shift) }
 }
 
-pub fn Segment.distance(self, place: Vector) -> F64 {
+// Like `leftness`, for places that were computed.
+pub fn Segment.leftness(self, place: Vector) -> F64 { @to.minus(@from).cross(place.minus(@from)) }
+
+// How far along it the nearest place to `place` is.
+pub fn Segment.fraction_nearest(self, place: Vector) -> F64 {
   along = @to.minus(@from)
   ahead = place.minus(@from).dot(along)
-  nearest = if ahead <= 0.0 { @from } else { @at(min(ahead / along.dot(along), 1.0)) }
-  nearest.distance(place)
+  if ahead <= 0.0 { 0.0 } else { min(ahead / along.dot(along), 1.0) }
+}
+
+pub fn Segment.distance(self, place: Vector) -> F64 {
+  @at(@fraction_nearest(place)).distance(place)
 }
 
 // Returns a length in millimeters, to the nearest micrometer.

@@ -1,5 +1,6 @@
 // Reads a survey file. README.md describes the format.
 import ./geometry { Coordinate, Point, microns_per_mm }
+import ./outline { Outline }
 
 // A length in micrometers.
 pub type Length = Int where 1 <= it <= 500_000_000
@@ -13,9 +14,13 @@ pub data Line { points: List<Point>, width: Length, line_number: Int }
 // A crossing whose order is still visible. The strap on top runs from `at` toward `toward`.
 pub data Sighting { at: Point, toward: Point, line_number: Int }
 
+// An area where the plaster is gone.
+pub data Loss { outline: Outline }
+
 pub data Survey {
   lines: List<Line>,
   sightings: List<Sighting>,
+  losses: List<Loss>,
   border: Length,  // the dark edge on each side of a band, which is part of its width
   snap: Length,    // how close points have to be to count as one
 }
@@ -27,6 +32,7 @@ pub data Mistake { line_number: Int, message: Text }
 type Draft {
   lines: List<Line> = [],
   sightings: List<Sighting> = [],
+  losses: List<Loss> = [],
   width: Length? = none,
   border: Length? = none,
   snap: Length? = none,
@@ -56,7 +62,13 @@ pub fn parse(text: Str) -> Survey {
   }
 
   snap: Length = draft.snap else default_snap
-  Survey { lines: take draft.lines, sightings: take draft.sightings, border, snap }
+  Survey {
+    lines: take draft.lines,
+    sightings: take draft.sightings,
+    losses: take draft.losses,
+    border,
+    snap,
+  }
 }
 
 fn Draft.read(edit self, words: [Str], line_number: Int) {
@@ -73,6 +85,7 @@ fn Draft.read(edit self, words: [Str], line_number: Int) {
     ["over", at, "toward", toward] => {
       @sightings.push(Sighting { at: parse_point(at), toward: parse_point(toward), line_number })
     }
+    ["loss", _, _, _, ..] => @add_loss(words[1..].map(parse_point))
     else => fail Unreadable { message: "expected {usage(words[0])}" }
   }
 }
@@ -82,6 +95,11 @@ fn Draft.add_line(edit self, take points: List<Point>, line_number: Int) {
   @lines.push(Line { points, width, line_number })
 }
 
+fn Draft.add_loss(edit self, corners: [Point]) {
+  outline = Outline.through(corners) catch flaw { fail Unreadable { message: flaw.message } }
+  @losses.push(Loss { outline })
+}
+
 table usage(keyword: Str) -> Str {
   "width"  => "width MM"
   "border" => "border MM"
@@ -89,7 +107,8 @@ table usage(keyword: Str) -> Str {
   "line"   => "line X,Y X,Y ..."
   "loop"   => "loop X,Y X,Y X,Y ..."
   "over"   => "over X,Y toward X,Y"
-  else     => "width, border, snap, line, loop or over"
+  "loss"   => "loss X,Y X,Y X,Y ..."
+  else     => "width, border, snap, line, loop, over or loss"
 }
 
 // Reads millimeters, and rounds them to micrometers.

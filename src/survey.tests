@@ -16,6 +16,7 @@ test "every kind of statement is read" {
     border 2
     snap 0.25
     over 1,2 toward 3,4
+    loss 0,0 9,0 0,9
     """
   triangle: List<Point> = [point(0, 0), point(9000, 0), point(0, 9000), point(0, 0)]
   expect parse(text) == Survey {
@@ -24,6 +25,7 @@ test "every kind of statement is read" {
       Line { points: triangle, width: 12_500, line_number: 6 },
     ],
     sightings: [Sighting { at: point(1000, 2000), toward: point(3000, 4000), line_number: 9 }],
+    losses: [Loss { outline: Outline.through(triangle) }],
     border: 2000,
     snap: 250,
   }
@@ -36,7 +38,10 @@ test "a mistake is refused, with its line" {
   expect refusal("width 9\nloop 0,0 1,1") == "2: expected loop X,Y X,Y X,Y ..."
   expect refusal("width 9\nline 0,0 1") == "2: 1 isn't a point, X,Y"
   expect refusal("over 1,1 2,2") == "1: expected over X,Y toward X,Y"
-  expect refusal("under 1,1") == "1: expected width, border, snap, line, loop or over"
+  expect refusal("under 1,1") == "1: expected width, border, snap, line, loop, over or loss"
+  expect refusal("loss 0,0 1,1") == "1: expected loss X,Y X,Y X,Y ..."
+  expect refusal("width 10\nline 0,0 200,0\nloss 70,-30 130,30 130,-30 70,40")
+    == "3: this outline crosses itself"
   expect refusal("snap 1\nsnap 1") == "2: snap is given twice"
   expect refusal("width 4\nline 0,0 9,9\nborder 2")
     == "2: the band has to be wider than its two borders"
