@@ -75,6 +75,7 @@ fn run(options: Options) {
 
   var findings = report.summary(pattern, woven)
   findings.add(report.strays(pattern, overlaps.strays))
+  findings.add(report.repairs(pattern))
   if options.list { findings.add(report.listing(pattern, woven)) }
 
   if options.out is some(out) {

@@ -325,6 +325,36 @@ test "bands that overlap without crossing are pointed out" with scenarios {
   })
 }
 
+test "a loss is reported, with its loose ends" with scenarios {
+  lines = """
+    width 10
+    line 0,0 200,0
+    line 85,-60 85,60
+    line 115,-60 115,-20
+    line 115,45 115,80
+    over 85,0 toward 85,10
+    loss 70,-30 130,-30 130,30 70,30
+    """
+  with_survey(lines, () => {
+    stdout = """
+      4 straps: 0 closed, 4 with ends
+      1 crossing: 1 surveyed, 0 inferred, 0 guessed
+      0 conflicts
+      loss 1: 130 mm of strap, 1 crossing, 2 loose ends
+        loose end at 115,45
+        loose end at 115,-20
+      """
+    expect run_command("in") == CommandResult { stdout: "{stdout}\n" }
+  })
+}
+
+test "the losses come after the overlaps, and before the listing" with scenarios {
+  with_survey("width 10\nline -50,0 50,0\nline 0,2 0,50\nloss 90,0 99,0 99,9", () => {
+    expect run_command("in --list").stdout
+      .contains("near 0,4\nloss 1: 0 mm of strap, 0 crossings, 0 loose ends\nstrap 1: ")
+  })
+}
+
 test "the survey is never overwritten, and a failed save exits with 3" with scenarios {
   with_survey(ladder, () => {
     expect run_command("in -o ./in")

@@ -205,6 +205,16 @@ pub fn Panel.survey(self, edit rng: random.Rng) -> Text {
   lines.join("")
 }
 
+// The center lines, without any error.
+pub fn Panel.exact_lines(self) -> Text {
+  @straps
+    .map(strap => {
+      points = [strap.pieces[0].from] + strap.pieces.map(piece => piece.to)
+      "width {strap.width}\nline {points.map(point => point.label()).join(" ")}\n"
+    })
+    .join("")
+}
+
 // A strap's corners, and often a point at a crossing, or within 2 mm of it.
 fn Panel.points_to_measure(self, strap: Int, edit rng: random.Rng) -> List<Vector> {
   pieces = @straps[strap].pieces

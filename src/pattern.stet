@@ -3,6 +3,7 @@ import parallel
 import ./geometry { Point, Vector, fraction_to_cross }
 import ./grid { Capsule, Grid }
 import ./network
+import ./outline { Outline }
 import ./straps { Leg, Strap }
 import ./survey { Length, Mistake, Survey }
 
@@ -32,11 +33,15 @@ pub data Pass { crossing: Int, side: Side }
 // The stretch of a strap from one crossing to the next. It should be on top at just one end.
 pub data Link { from: Pass, to: Pass }
 
+// Where a strap stops, and the way that it points there, as it was surveyed.
+pub data StrapEnd { at: Point, heading: Vector, width: Length }
+
 pub data Pattern {
   straps: List<Strap>,
   legs: List<Leg>,
   crossings: List<Crossing>,  // from the top of the panel down, and then from the left
   links: List<Link>,
+  losses: List<Outline>,
   border: Length,
   snap: Length,
 }
@@ -52,6 +57,7 @@ pub fn Pattern.of(survey: Survey) -> Pattern {
     legs: take tracing.legs,
     crossings,
     links: [],
+    losses: survey.losses.map(loss => loss.outline),
     border: survey.border,
     snap: survey.snap,
   }
@@ -70,6 +76,19 @@ pub fn Pattern.forward(self, pass: Pass) -> Vector { @leg_of(pass).heading }
 // The direction that it came from.
 pub fn Pattern.backward(self, pass: Pass) -> Vector {
   @legs[@passage(pass).arriving].heading.times(-1.0)
+}
+
+// Both ends of each strap that isn't closed.
+pub fn Pattern.ends(self) -> List<StrapEnd> {
+  var ends = List<StrapEnd>()
+  for strap in @straps {
+    if strap.is_closed { continue }
+    (first, last) = (@legs[strap.first_leg], @legs[strap.last_leg])
+    ends.push(StrapEnd { at: first.from, heading: first.heading.times(-1.0), width: first.width })
+    ends.push(StrapEnd { at: last.to, heading: last.heading, width: last.width })
+  }
+
+  ends
 }
 
 // A node is a crossing if straps visit it twice. One of them may end there.

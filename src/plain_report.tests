@@ -3,6 +3,7 @@ import random
 import ./geometry { Vector }
 import ./panels { Panel, measure }
 import ./pattern { Link, Pass, Side }
+import ./plain_outline { PlainOutline }
 import ./samples { alternates, mm, unseen }
 
 // Fills in each crossing that's linked to a known one, so that the link alternates.
@@ -169,4 +170,31 @@ pub fn check(report: Str, panel: Panel, seen: [Side?]) {
   counts =
     ["surveyed", "inferred", "guessed"].map(word => "{bases.count(each => each == word)} {word}")
   expect report.contains(": {counts.join(", ")}\n{broken.size} conflict")
+}
+
+// Checks the lines about one loss, and so rule 16 of NOTES.md.
+pub fn check_loss(lines: [Str], panel: Panel, outline: PlainOutline) {
+  var loose = List<Vector>(), length = 0.0, doubt = 5.0
+  for strap in panel.straps {
+    for end in [strap.pieces[0].from, strap.pieces[strap.pieces.size - 1].to] {
+      is_near = outline.encloses(end) or outline.distance(end) <= 2000.0 * F64(strap.width)
+      if is_near and not strap.is_closed { loose.push(end) }
+    }
+
+    // The length is measured in steps, and may be out by one wherever it passes the outline.
+    for piece in strap.pieces {
+      step = piece.length() / 500.0
+      inside = List.filled_by(501, at => outline.encloses(piece.at(F64(at) / 500.0)))
+      length += step * F64(inside[1..].count(is_in => is_in))
+      doubt += step * F64(1 + inside.chunks_by(is_in => is_in).size)
+    }
+  }
+
+  ["loss", _, mm_inside, "mm", "of", "strap,", crossings, _, ends, "loose", _] =
+    lines[0].words().list() else panic("it begins with the counts")
+  expect (1000.0 * (mm_inside.to_float() else panic("it's a number")) - length).abs() <= doubt
+  expect crossings.to_int() == panel.crossings.count(crossing => outline.encloses(crossing.at))
+  expect ends.to_int() == loose.size
+  loose.sort_by(end => (-end.y.round(), end.x))
+  expect lines[1..].join("\n") == loose.map(end => "  loose end at {end.label()}").join("\n")
 }

@@ -2,6 +2,7 @@
 import ./evidence
 import ./frame { Frame }
 import ./geometry { Vector, mm_text }
+import ./losses
 import ./overlaps { Stray }
 import ./pattern { Link, Pass, Pattern }
 import ./weave { Basis, Weave }
@@ -40,6 +41,20 @@ pub fn strays(pattern: Pattern, found: [Stray]) -> Text {
   for stray in found {
     (upper, lower) = (pattern.legs[stray.upper].strap + 1, pattern.legs[stray.lower].strap + 1)
     text.add("  strap {upper} is drawn over strap {lower} near {stray.at.label()}\n")
+  }
+
+  text
+}
+
+// Says what's in each loss, and lists its loose ends.
+pub fn repairs(pattern: Pattern) -> Text {
+  var text = ""
+  for index, outline in pattern.losses {
+    loose = losses.loose_ends(pattern, outline)
+    text.add("loss {index + 1}: {mm_text(losses.length_inside(pattern, outline))} mm of strap, ")
+    text.add("{losses.crossings_inside(pattern, outline).with_noun("crossing", "crossings")}, ")
+    text.add("{loose.size.with_noun("loose end", "loose ends")}\n")
+    for end in loose { text.add("  loose end at {end.at.vector().label()}\n") }
   }
 
   text

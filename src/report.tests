@@ -1,9 +1,10 @@
 import random
 import ./evidence
-import ./panels { Saltire, measuring_error }
+import ./panels { Panel, Saltire, measuring_error }
 import ./pattern { Side }
+import ./plain_outline { PlainOutline }
 import ./plain_report { place_named }
-import ./samples { Scribble, pattern_of }
+import ./samples { Scribble, mm, pattern_of }
 import ./survey
 import ./weave as weaving
 
@@ -46,4 +47,60 @@ test "however shaky the lines are, a listed crossing points along its upper stra
 
     expect (sines[0] < sines[1]) == (upper == "1")
   }
+}
+
+const square_loss = "loss 0,0 100,0 100,100 0,100"
+
+test "an end is loose inside a loss, or within two of its own widths" {
+  lines = """
+    {square_loss}
+    line -90,90 -20,90
+    line -90,70 -20.001,70
+    line 112,116 200,200
+    line 50,50 50,-90
+    line 60,50 90,50
+    width 20
+    line 140,50 200,50
+    width 4
+    line 200,50 200,20 109,20
+    """
+  expect repairs(pattern_of(lines)) == """
+    loss 1: 80 mm of strap, 0 crossings, 6 loose ends
+      loose end at 112,116
+      loose end at -20,90
+      loose end at 50,50
+      loose end at 60,50
+      loose end at 90,50
+      loose end at 140,50
+
+    """
+}
+
+test "an end on another strap is loose too" {
+  expect repairs(pattern_of("{square_loss}\nline -50,50 150,50\nline 50,50 50,150"))
+    == "loss 1: 150 mm of strap, 1 crossing, 1 loose end\n  loose end at 50,50\n"
+}
+
+test "what's on an outline isn't counted, and what's in two losses is counted in both" {
+  lines = """
+    {square_loss}
+    loss 100,0 150,0 150,100 100,100
+    loss 50,0 150,0 150,100 50,100
+    line 100,-50 100,150
+    line -50,50 200,50
+    """
+  expect repairs(pattern_of(lines)) == """
+    loss 1: 100 mm of strap, 0 crossings, 0 loose ends
+    loss 2: 50 mm of strap, 0 crossings, 0 loose ends
+    loss 3: 200 mm of strap, 1 crossing, 0 loose ends
+
+    """
+}
+
+test "a loss is reported as it lies on the true panel" (seed: u32) {
+  var rng = random.new(seed)
+  panel = Panel.draw(edit rng)
+  outline = PlainOutline.draw(mm(150.0, 150.0), 150.0, edit rng)
+  lines = repairs(pattern_of("{panel.exact_lines()}loss {outline.text()}")).lines()
+  plain_report.check_loss(lines, panel, outline)
 }
