@@ -12,16 +12,19 @@ const bands_per_batch = 64
 const samples_per_pixel = samples_across * lines_per_row
 
 table color(tone: Tone) -> Color {
-  :ground   => [255, 255, 255]
-  :border   => [46, 36, 30]
-  :plaster  => [238, 222, 190]
-  :inferred => [126, 182, 214]
-  :guessed  => [232, 150, 130]
+  :ground      => [255, 255, 255]
+  :border      => [46, 36, 30]
+  :plaster     => [238, 222, 190]
+  :inferred    => [126, 182, 214]
+  :guessed     => [232, 150, 130]
+  :lost_ground => [220, 220, 220]
+  :rebuilt     => [150, 204, 140]
 }
 
 // Nearly every edge in the picture is an edge of a border. So the palette has each of these tones
 // with every share of border that a pixel can have.
-const light_tones: [Tone; 4] = [:ground, :plaster, :inferred, :guessed]
+const light_tones: [Tone; 6] = [:ground, :plaster, :inferred, :guessed, :lost_ground, :rebuilt]
+const tones_without_loss = 4
 const shades = samples_per_pixel + 1
 
 const palette = List.filled_by(light_tones.size * shades, palette_color)
@@ -38,11 +41,11 @@ fn palette_color(index: Int) -> Color {
 }
 
 // How many of a pixel's samples have each tone.
-type Tally = [Int; 5]
+type Tally = [Int; 7]
 
-inline fn palette_index(tally: Tally) -> u8 {
+inline fn palette_index(tally: Tally, tones: Int) -> u8 {
   var commonest = 0
-  for index in 1..light_tones.size {
+  for index in 1..tones {
     if tally[Int(light_tones[index])] > tally[Int(light_tones[commonest])] { commonest = index }
   }
 
@@ -60,7 +63,8 @@ pub fn Picture.of(take scene: Scene, frame: Frame) -> Picture {
 pub fn Picture.write<E>(self, first: Int, end: Int, add: fn([u8]) fails E) {
   require 0 <= first < end <= @frame.height
 
-  add(png.header(@frame.width, end - first, @frame.pixels_per_meter, palette))
+  tones = if @scene.losses.is_empty() { tones_without_loss } else { light_tones.size }
+  add(png.header(@frame.width, end - first, @frame.pixels_per_meter, palette[..tones * shades]))
   var checksum = Checksum.new()
   for batch_first in first..end by rows_per_band * bands_per_batch {
     batch_end = min(batch_first + rows_per_band * bands_per_batch, end)
@@ -86,18 +90,24 @@ fn Picture.draw_band(self, boundaries: [Boundary], first: Int, end: Int) -> Part
   for _ in first..end {
     for edit spans in lines { sweeper.next_line(@frame.width * samples_across, edit spans) }
     png.start_row(edit packer)
-    blend_row(lines, @frame.width, edit packer)
+
+    // Each call is compiled for its own number of tones, so that only a loss pays for the last two.
+    if @scene.losses.is_empty() {
+      blend_row(lines, @frame.width, tones_without_loss, edit packer)
+    } else {
+      blend_row(lines, @frame.width, light_tones.size, edit packer)
+    }
   }
 
   png.band(packer)
 }
 
 // Works out one pixel, and repeats it for as long as none of the row's lines changes.
-fn blend_row(lines: [List<Span>], width: Int, edit packer: Packer) {
+inline fn blend_row(lines: [List<Span>], width: Int, tones: Int, edit packer: Packer) {
   var cursors = [0; lines_per_row], x = 0
   while x < width {
     (left, right) = (x * samples_across, (x + 1) * samples_across)
-    var tally: Tally = [0; 5], first_change = width * samples_across
+    var tally: Tally = [0; 7], first_change = width * samples_across
     for line in 0..lines_per_row {
       spans = lines[line][..]
       var at = cursors[line], column = left
@@ -114,7 +124,7 @@ fn blend_row(lines: [List<Span>], width: Int, edit packer: Packer) {
     }
 
     run_end = max(first_change / samples_across, x + 1)
-    packer.add_run(palette_index(tally), run_end - x)
+    packer.add_run(palette_index(tally, tones), run_end - x)
     x = run_end
   }
 }

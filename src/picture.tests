@@ -17,6 +17,7 @@ test "each pixel is the mix of its own samples" {
   lines = each(
     "width 16\n{pentagram}\nline -9,-50 9,-30\nline -9,-30 9,-55",
     "width 70\nborder 12\nline -60,0 60,0\nline -50,-20 50,30\nline 50,-20 -50,30",
+    "width 16\n{pentagram}\nover 22,31 toward 90,31\nloss 0,0 200,9 30,200\nloss 0,0 30,200 -50,0",
   )
   picture = picture_of(lines, 3)
   for y, row in picture.image(0, picture.frame.height).rows {
@@ -38,7 +39,7 @@ test "the palette runs from each tone to the border's" {
     expect palette[33 * index] == color(tone) and palette[33 * index + 32] == color(:border)
   }
 
-  expect Set.of(Tone.all.list().map(color)).size == 5
+  expect Set.of(Tone.all.list().map(color)).size == 7
 }
 
 test "a band is as many pixels wide as its millimeters call for" {
@@ -47,6 +48,20 @@ test "a band is as many pixels wide as its millimeters call for" {
     (List.filled(100, u8(0)), List.filled(10, u8(32)), List.filled(80, u8(33)))
   expect image.rows[0] == ground + border + plaster + border + ground
   expect image.pixels_per_meter == 10_000
+}
+
+test "a picture with no loss has no colors for one" {
+  expect picture_of("line 0,0 0,20", 10).image(0, 1).palette.size == 3 * 4 * 33
+}
+
+test "losses that touch leave no seam, and don't change the picture's size" {
+  halves = "loss -500000,-500000 500000,-500000 500000,500000\n"
+    + "loss -500000,-500000 0,0 500000,500000 -500000,500000"
+  (bare, lost) = (picture_of(pentagram, 20), picture_of("{pentagram}\n{halves}", 20))
+  expect lost.frame == bare.frame
+  for row in lost.image(0, lost.frame.height).rows {
+    expect row.all(pixel => pixel % 33 == 32 or light_tones[pixel / 33] is not :ground | :plaster)
+  }
 }
 
 type Coarse = Int where 10 <= it <= 100

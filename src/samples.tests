@@ -5,6 +5,7 @@ import ./evidence
 import ./geometry { Segment, Vector }
 import ./overlaps { Overlaps }
 import ./pattern { Link, Pass, Pattern, Side }
+import ./plain_outline { PlainOutline }
 import ./polygon { Polygon }
 import ./scene { Cover, Scene, View, face_bit, outline_bit }
 import ./survey
@@ -119,7 +120,13 @@ pub fn plain_look(scene: Scene, place: Vector) -> View {
   dividers = List
     .filled_by(scene.dividers.size, id => id)
     .filter(id => is_inside(place, [scene.dividers[id].polygon]))
-  scene.look(covers, dividers, place)
+  view = scene.look(covers, dividers, place)
+  is_lost = scene.losses.any(outline => PlainOutline { sides: outline.sides }.encloses(place))
+  match view.tone {
+    :ground if is_lost => View { ..view, tone: :lost_ground }
+    :plaster if is_lost => View { ..view, tone: :rebuilt }
+    else => view
+  }
 }
 
 // What's left of a damaged panel: a strap or two that wander in pieces, most of them shorter than

@@ -6,13 +6,25 @@ import ./bands { Band, lap }
 import ./edges { BareEdges }
 import ./geometry { Segment, Vector }
 import ./grid { Capsule, Grid }
+import ./outline { Outline }
 import ./overlaps { Overlaps }
 import ./pattern { Crossing, Pattern }
 import ./polygon { Polygon, hairline }
 import ./straps { Leg }
 import ./weave { Basis, Weave }
 
-pub type Tone = ground | border | plaster | inferred | guessed
+pub type Tone = ground | border | plaster | inferred | guessed | lost_ground | rebuilt
+
+// What a tone becomes inside a loss.
+pub table in_loss(tone: Tone) -> Tone {
+  :ground      => :lost_ground
+  :border      => :border
+  :plaster     => :rebuilt
+  :inferred    => :inferred
+  :guessed     => :guessed
+  :lost_ground => :lost_ground
+  :rebuilt     => :rebuilt
+}
 
 // A surveyed crossing is drawn as it was seen, like the rest of its strap.
 table tint(basis: Basis) -> Tone {
@@ -28,6 +40,7 @@ pub data Scene {
   overlaps: Overlaps,
   weave: Weave,
   border: F64,
+  losses: List<Outline>,
   dividers: List<Divider> = [],
 }
 
@@ -39,7 +52,16 @@ pub fn Scene.of(
 ) -> Scene {
   border = F64(pattern.border)
   bare_edges = edges.find_bare(bands, overlaps, border)
-  var scene = Scene { crossings: pattern.crossings, bands, bare_edges, overlaps, weave, border }
+  var scene = Scene {
+    crossings: pattern.crossings,
+    bands,
+    bare_edges,
+    overlaps,
+    weave,
+    border,
+    losses: pattern.losses,
+  }
+
   scene.dividers = scene.find_dividers(pattern.legs)
   scene
 }
@@ -75,7 +97,8 @@ data Bid {
 }
 
 // `dividers` are those that cover the place. Their order makes no difference, and nor does that of
-// the covers. A large picture takes a tenth longer if the sweep has to call this.
+// the covers. The tone is for a place outside the losses. A large picture takes a tenth longer if
+// the sweep has to call this.
 pub inline fn Scene.look(self, covers: [Cover], dividers: [Int], place: Vector) -> View {
   if covers.is_empty() {
     return View { tone: :ground, leg: none, clearance: F64.infinity() }

@@ -9,11 +9,13 @@ import ./samples {
 }
 
 table letter(tone: Tone) -> Str {
-  :ground   => "."
-  :border   => "#"
-  :plaster  => "o"
-  :inferred => "i"
-  :guessed  => "g"
+  :ground      => "."
+  :border      => "#"
+  :plaster     => "o"
+  :inferred    => "i"
+  :guessed     => "g"
+  :lost_ground => "-"
+  :rebuilt     => "r"
 }
 
 // Samples the middle of each square millimeter, within `reach` of a place on the x axis.
@@ -54,6 +56,12 @@ test "the upper strap's borders run through a crossing, and only an unseen one i
     .#oooo#.
     """
   expect plain_look(scene_of(ladder), mm(30.0, 0.0)).tone == :guessed
+}
+
+test "in a loss the ground and a plain face change, even at a crossing that was seen" {
+  scene = scene_of("{ladder}\nover 0,0 toward 9,0\nloss 0,-9 30,-9 30,9 0,9")
+  expect sketch(scene, 0, 4).lines()[..3].join(" ") == ".#oorr#- ######## oooorrrr"
+  expect sketch(scene, 30, 4).lines()[..3].join(" ") == "-#rroo#. ##iiii## r#iiii#o"
 }
 
 test "where two crossings share an overlap, a border divides their straps" {

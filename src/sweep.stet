@@ -4,10 +4,10 @@
 import ./frame { Frame, samples_across }
 import ./geometry { Vector }
 import ./polygon { Polygon }
-import ./scene { Cover, Scene, Tone, face_bit, outline_bit, toggle_cover }
+import ./scene { Cover, Scene, Tone, face_bit, in_loss, outline_bit, toggle_cover }
 
 // What a polygon is a part of.
-pub type Owner = band(Cover) | divider(Int)
+pub type Owner = band(Cover) | divider(Int) | loss(Int)
 
 // A polygon's side, which crosses the lines `first_line..end_line`.
 pub data Boundary { first_line: Int, end_line: Int, first_x: F64, slope: F64, toggles: Owner }
@@ -29,26 +29,31 @@ pub fn boundaries(scene: Scene, frame: Frame) -> List<Boundary> {
   }
 
   for id, divider in scene.dividers { add_sides(edit all, frame, divider.polygon, :divider(id)) }
+  for id, outline in scene.losses {
+    for side in outline.sides { add_side(edit all, frame, side.from, side.to, :loss(id)) }
+  }
 
   all.sort_by_int(boundary => boundary.first_line)
   all
 }
 
 fn add_sides(edit all: List<Boundary>, frame: Frame, polygon: Polygon, toggles: Owner) {
-  polygon.for_each_side((from, to) => {
-    (a, b) = (frame.in_samples(from), frame.in_samples(to))
-    (top, bottom) = if a.y < b.y { (a, b) } else { (b, a) }
-    (first_line, end_line) = (next_sample(top.y), next_sample(bottom.y))
-    if first_line == end_line { return }
+  polygon.for_each_side((from, to) => add_side(edit all, frame, from, to, toggles))
+}
 
-    slope = (bottom.x - top.x) / (bottom.y - top.y)
-    first_x = top.x + (F64(first_line) - top.y) * slope
-    all.push(Boundary { first_line, end_line, first_x, slope, toggles })
-  })
+fn add_side(edit all: List<Boundary>, frame: Frame, from: Vector, to: Vector, toggles: Owner) {
+  (a, b) = (frame.in_samples(from), frame.in_samples(to))
+  (top, bottom) = if a.y < b.y { (a, b) } else { (b, a) }
+  (first_line, end_line) = (next_sample(top.y), next_sample(bottom.y))
+  if first_line == end_line { return }
+
+  slope = (bottom.x - top.x) / (bottom.y - top.y)
+  first_x = top.x + (F64(first_line) - top.y) * slope
+  all.push(Boundary { first_line, end_line, first_x, slope, toggles })
 }
 
 inline fn next_sample(position: F64) -> Int {
-  position.ceil().to_int() else panic("the frame holds every polygon")
+  position.ceil().to_int() else panic("a survey's coordinates are limited")
 }
 
 // Keeps the boundaries that cross any of the lines `first..end`.
@@ -68,6 +73,7 @@ pub type Sweep {
   active: List<Active>,
   covers: List<Cover>,
   dividers: List<Int>,
+  losses: List<Int>,
 }
 
 pub fn Sweep.new(scene: Scene, frame: Frame, boundaries: [Boundary], first_line: Int) -> Sweep {
@@ -79,6 +85,7 @@ pub fn Sweep.new(scene: Scene, frame: Frame, boundaries: [Boundary], first_line:
     active: [],
     covers: [],
     dividers: [],
+    losses: [],
   }
 }
 
@@ -89,15 +96,17 @@ pub fn Sweep.next_line(edit self, width: Int, edit spans: List<Span>) {
   samples_per_micron = F64(samples_across) / @frame.length_of(1.0)
   var column = 0
   for active in @active {
-    while column < active.column {
+    end = min(active.column, width)  // A loss may reach beyond the frame.
+    while column < end {
       view = @scene.look(@covers, @dividers, @frame.sample_place(column, @line))
-      column += (view.clearance * samples_per_micron).to_int_clamped(1, active.column - column)
-      add_span(edit spans, column, view.tone)
+      column += (view.clearance * samples_per_micron).to_int_clamped(1, end - column)
+      add_span(edit spans, column, if @losses.is_empty() { view.tone } else { in_loss(view.tone) })
     }
 
     match active.boundary.toggles {
       :band(cover) => toggle_cover(edit @covers, cover)
-      :divider(id) => toggle_divider(edit @dividers, id)
+      :divider(id) => toggle(edit @dividers, id)
+      :loss(id) => toggle(edit @losses, id)
     }
   }
 
@@ -141,9 +150,9 @@ fn insertion_sort(edit actives: [Active]) {
   }
 }
 
-fn toggle_divider(edit dividers: List<Int>, id: Int) {
-  index = dividers.find(id) else return dividers.push(id)
-  _ = dividers.swap_remove(index)
+fn toggle(edit ids: List<Int>, id: Int) {
+  index = ids.find(id) else return ids.push(id)
+  _ = ids.swap_remove(index)
 }
 
 inline fn add_span(edit spans: List<Span>, end: Int, tone: Tone) {

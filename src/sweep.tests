@@ -1,5 +1,7 @@
+import random
 import ./frame { lines_per_row }
-import ./samples { Remnant, Scribble, pentagram, plain_look, scene_of }
+import ./plain_outline { PlainOutline }
+import ./samples { Remnant, Scribble, mm, pentagram, plain_look, scene_of }
 
 // A sample that's on a side, to within rounding, may fairly fall on either hand of it.
 fn is_plain_tone(scene: Scene, place: Vector, tone: Tone) -> Bool {
@@ -23,6 +25,18 @@ test "a sweep from any line finds what trying each sample does" (scribble: Scrib
   scene = scene_of(scribble.text()) catch _ { return }
   frame = Frame.around(scene.bands, 5)
   first = (Int(start) + scribble.seed) % (frame.height * lines_per_row - 3)
+  check_lines(scene, frame, first, first + 4)
+}
+
+test "so does one through losses that overlap, and reach beyond the frame" (scribble: Scribble) {
+  var rng = random.new(scribble.seed), text = scribble.text()
+  for center in [mm(40.0, 60.0), mm(100.0, 100.0), mm(170.0, 150.0)] {
+    text.add("loss {PlainOutline.draw(center, 120.0, edit rng).text()}\n")
+  }
+
+  scene = scene_of(text) catch _ { return }
+  frame = Frame.around(scene.bands, 5)
+  first = rng.below(frame.height * lines_per_row - 3)
   check_lines(scene, frame, first, first + 4)
 }
 
