@@ -2,10 +2,10 @@
 import graph
 import ./geometry { Point }
 import ./network { Network }
-import ./survey { Line, Survey }
+import ./survey { Survey }
 
 // Ends of lines are at one joint if they're joined to each other, or through lines that have
-// vanished. The line that's numbered n has the ends 2n and 2n + 1.
+// vanished. Line n has the ends 2n and 2n + 1.
 pub type Joints {
   of_end: List<Size>,
   pub readonly vanished: List<Int>,  // the lines that have no edge, by position in the survey
@@ -13,44 +13,43 @@ pub type Joints {
 
 // `meetings` numbers the ends that meet, two for each line in turn.
 pub fn Joints.of(survey: Survey, meetings: [Size], network: Network) -> Joints {
-  var ends = List<(Point, Size)>(), ends_at = Map<Point, Int>()
+  var ends = List<Point>(), ends_at = Map<Point, Int>()
   for line in survey.lines {
-    ends.push((line.points[0], 2 * line.line_number))
-    ends.push((line.points[line.points.size - 1], 2 * line.line_number + 1))
+    ends.extend([line.points[0], line.points[line.points.size - 1]])
   }
 
-  for (point, _) in ends { ends_at.increment(point) }
+  for point in ends { ends_at.increment(point) }
 
   // Just two ends at the very same point are joined only to each other, whatever else they meet.
   var joints = graph.UnionFind.new(), firsts = Map<(Size, Point?), Size>()
-  for index, (point, end) in ends {
+  for end, point in ends {
     pair: Point? = if ends_at[point] == 2 { point } else { none }
-    _ = joints.union(firsts.get_or_insert((meetings[index], pair), end), end)
+    _ = joints.union(firsts.get_or_insert((meetings[end], pair), end), end)
   }
 
-  remaining = Set.of(network.edges.map(edge => edge.line_number))
+  remaining = Set.of(network.edges.map(edge => edge.line))
   var vanished = List<Int>()
-  for id, line in survey.lines {
-    if remaining.has(line.line_number) { continue }
+  for id in 0..survey.lines.size {
+    if remaining.has(id) { continue }
     vanished.push(id)
-    _ = joints.union(2 * line.line_number, 2 * line.line_number + 1)
+    _ = joints.union(2 * id, 2 * id + 1)
   }
 
-  Joints { of_end: joints.labels(ends[ends.size - 1].1 + 1), vanished }
+  Joints { of_end: joints.labels(ends.size), vanished }
 }
 
 // The joint that a line has vanished into.
-pub fn Joints.of_line(self, line: Line) -> Int { @of_end[2 * line.line_number] }
+pub fn Joints.of_line(self, line: Int) -> Int { @of_end[2 * line] }
 
 // The joint that the arm comes to. If its line goes on through the node, it's a negative number,
 // which only that line's other arm has.
 pub fn Joints.of_arm(self, network: Network, arm: Int) -> Int {
-  line_number = network.edges[arm / 2].line_number
+  line = network.edges[arm / 2].line
   onward = if arm % 2 == 0 { arm - 1 } else { arm + 1 }
-  if network.edges.get(onward >> 1)?.line_number == line_number {
+  if network.edges.get(onward >> 1)?.line == line {
     -max(arm, onward)
   } else {
-    @of_end[2 * line_number + arm % 2]
+    @of_end[2 * line + arm % 2]
   }
 }
 

@@ -13,6 +13,7 @@ pub data Edge {
   to: Int,
   surveyed: (Point, Point),  // the piece of line that it's from, before snapping moved or bent it
   width: Length,
+  line: Size,  // its line's position in the survey. Several lines may have one line number
   line_number: Int,
 }
 
@@ -135,6 +136,7 @@ fn snap_points(survey: Survey, meetings: [Size]) -> Network {
           to: node,
           surveyed,
           width: line.width,
+          line: id,
           line_number: line.line_number,
         })
       }

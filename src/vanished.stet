@@ -38,7 +38,7 @@ pub fn check(survey: Survey, network: Network, joints: Joints, wobbly: [Int]) {
 
   for id in joints.vanished {
     (line, node) = (survey.lines[id], network.start_of(id))
-    if not remains.is_within_limits(line, node) or not remains.can_spare(line, node) {
+    if not remains.is_within_limits(line, node) or not remains.can_spare(id, line, node) {
       message = "this line is too short to tell from a point. Remove it, or lower snap"
       fail Mistake { line_number: line.line_number, message }
     }
@@ -54,10 +54,10 @@ fn Remains.is_within_limits(self, line: Line, node: Int) -> Bool {
 }
 
 // Whether the node is a crossing, and the line's strap goes through it or ends there.
-fn Remains.can_spare(self, line: Line, node: Int) -> Bool {
+fn Remains.can_spare(self, id: Int, line: Line, node: Int) -> Bool {
   arms = @arms_at[node]
   if arms.size < 3 or @may_hide_crossing(node) { return false }
-  joined = @joints.arms_to(@network, @joints.of_line(line), arms)
+  joined = @joints.arms_to(@network, @joints.of_line(id), arms)
   [last] = joined else return joined.size > 1
 
   // The strap went no farther than this line, so it mustn't go on along another's arm.

@@ -1,4 +1,6 @@
+import ./pattern { Pattern }
 import ./samples { pattern_of }
+import ./survey
 
 // Counts the straps and crossings of lines that begin on the survey's second line, or names the one
 // that's refused for vanishing.
@@ -22,6 +24,12 @@ test "it may be joined across a gap, but it has to be joined to a line that's le
   expect outcome(["-50,0 0,0", "0.1,0 1,0", "1.1,0 50,0", rising]) == "2 straps, 1 crossings"
   expect outcome(["0,-50 0,50", "0,0 1,0", rising]) == "line 3"
   expect outcome(["0,-50 0,50", "-1,0 0,0", "0,0 1,0", rising]) == "line 3"
+}
+
+test "lines that have one line number are still told apart" {
+  var surveyed = survey.parse("width 10\nline 0,-50 0,50\nline 0,0 1,0\nline {rising}")
+  for edit line in surveyed.lines { line.line_number = 7 }
+  expect Pattern.of(surveyed) fails Mistake { line_number: 7, .. }
 }
 
 test "a piece that vanishes where there's no crossing is refused" {
