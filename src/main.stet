@@ -10,6 +10,7 @@ import ./overlaps { Overlaps }
 import ./pattern { Pattern }
 import ./picture { Picture }
 import ./png
+import ./repeats
 import ./report
 import ./scene { Scene }
 import ./strips
@@ -68,7 +69,7 @@ spec fn is_not_the_survey(path: Path) -> Bool {
 
 fn run(options: Options) {
   surveyed = survey.parse(read_survey(options))
-  pattern = Pattern.of(surveyed)
+  pattern = repeats.rebuild(surveyed)
   woven = weaver.weave_pattern(pattern, evidence.surveyed_tops(pattern, surveyed.sightings))
   bands = parallel.map(pattern.legs, leg => Band.of(pattern, leg))
   overlaps = Overlaps.of(pattern, bands)

@@ -355,6 +355,120 @@ test "the losses come after the overlaps, and before the listing" with scenarios
   })
 }
 
+test "a loss is rebuilt from another repeat, and drawn in its own colors" with scenarios {
+  lines = """
+    width 10
+    line -40,0 70,0
+    line 130,0 240,0
+    line 0,-60 0,60
+    line 100,-60 100,-30
+    line 100,30 100,60
+    line 200,-60 200,60
+    over 0,0 toward 10,0
+    loss 70,-30 130,-30 130,30 70,30
+    copy 0,0 toward 10,0 onto 100,0 toward 110,0
+    """
+  with_survey(lines, () => {
+    stdout = """
+      4 straps: 0 closed, 4 with ends
+      3 crossings: 1 surveyed, 2 inferred, 0 guessed
+      0 conflicts
+      loss 1: 120 mm of strap, 1 crossing, 0 loose ends
+      strap 1: 280 mm, from -40,0 to 240,0
+      strap 2: 120 mm, from 0,-60 to 0,60
+      strap 3: 120 mm, from 100,-60 to 100,60
+      strap 4: 120 mm, from 200,-60 to 200,60
+      over 0,0 toward 10,0  # surveyed: strap 1 over 2
+      over 100,0 toward 100,10  # inferred: strap 3 over 1
+      over 200,0 toward 210,0  # inferred: strap 1 over 4
+      picture: 3000 x 1400 pixels, 300 x 140 mm, top left at -50,70
+      """
+    expect run_command("in --list -o out.png --dpi 254") == CommandResult { stdout: "{stdout}\n" }
+
+    // These are green, gray, blue, plain and white.
+    image = saved_image("out.png")
+    colors = [(80.0, 0.0), (80.0, 20.0), (100.0, 0.0), (60.0, 0.0), (60.0, 20.0)].map(((x, y)) => {
+      index = Int(image.rows[pixels_in(70.0 - y)][pixels_in(x + 50.0)])
+      "{image.palette[3 * index..3 * index + 3].map(level => Int(level))}"
+    })
+
+    expect colors.join(" ")
+      == "[150, 204, 140] [220, 220, 220] [126, 182, 214] [238, 222, 190] [255, 255, 255]"
+  })
+}
+
+test "a mirrored copy carries a plait on" with scenarios {
+  lines = """
+    width 8
+    line 0,15 30,-15 60,15 75,0
+    line 0,-15 30,15 60,-15 75,0
+    over 15,0 toward 30,15
+    loss 75,-50 200,-50 200,50 75,50
+    copy 75,0 toward 75,10 onto 75,0 toward 75,10 mirrored
+    """
+  with_survey(lines, () => {
+    stdout = """
+      2 straps: 0 closed, 2 with ends
+      5 crossings: 1 surveyed, 4 inferred, 0 guessed
+      0 conflicts
+      loss 1: 212.132 mm of strap, 2 crossings, 2 loose ends
+        loose end at 150,15
+        loose end at 150,-15
+      strap 1: 212.132 mm, from 0,15 to 150,-15
+      strap 2: 212.132 mm, from 0,-15 to 150,15
+      over 15,0 toward 20.657,5.657  # surveyed: strap 2 over 1
+      over 45,0 toward 50.657,5.657  # inferred: strap 1 over 2
+      over 75,0 toward 80.657,5.657  # inferred: strap 2 over 1
+      over 105,0 toward 110.657,5.657  # inferred: strap 1 over 2
+      over 135,0 toward 140.657,5.657  # inferred: strap 2 over 1
+      """
+    expect run_command("in --list") == CommandResult { stdout: "{stdout}\n" }
+  })
+}
+
+test "each copy takes the earlier ones, so a quarter rebuilds a whole" with scenarios {
+  lines = """
+    width 10
+    loss 0,0 0,120 -120,120 -120,0
+    copy 0,0 toward 1,0 onto 0,0 toward 0,1
+    loss -120,0 -120,-120 120,-120 120,0
+    copy 0,0 toward 1,0 onto 0,0 toward -1,0
+    line 70,0 70,70 0,70
+    line 100,0 0,100
+    over 70,30 toward 70,70
+    """
+  with_survey(lines, () => {
+    stdout = """
+      2 straps: 2 closed, 0 with ends
+      8 crossings: 1 surveyed, 7 inferred, 0 guessed
+      0 conflicts
+      loss 1: 281.421 mm of strap, 2 crossings, 0 loose ends
+      loss 2: 562.843 mm of strap, 4 crossings, 0 loose ends
+      """
+    expect run_command("in") == CommandResult { stdout: "{stdout}\n" }
+  })
+}
+
+test "a bad outline, or a copy that runs along a line of mine, is refused" with scenarios {
+  with_survey("width 10\nline 0,0 200,0\nloss 70,-30 130,30 130,-30 70,40\n", () => {
+    expect run_command("in")
+      == CommandResult { exit_code: 1, stderr: "straps: line 3: this outline crosses itself\n" }
+
+    write_file(
+      "in",
+      """
+        width 10
+        line 0,200 200,200
+        line 0,0 200,0
+        loss 70,-30 130,-30 130,30 70,30
+        copy 0,200 toward 10,200 onto 0,0 toward 10,0
+        """,
+    )
+    stderr = "straps: line 5: this center line runs along line 3 near 100,0\n"
+    expect run_command("in") == CommandResult { exit_code: 1, stderr }
+  })
+}
+
 test "the survey is never overwritten, and a failed save exits with 3" with scenarios {
   with_survey(ladder, () => {
     expect run_command("in -o ./in")

@@ -120,3 +120,12 @@ pub fn Outline.parts_inside(self, segment: Segment) -> List<(F64, F64)> {
   if not @may_reach(segment, 0.0) { return [] }
   @cut(segment).filter(((start, end)) => @contains(segment.at((start + end) / 2.0)))
 }
+
+// Whether all of the segment is within `reach` of the outline. It is if both of its ends are that
+// near one side, and otherwise each half is tried.
+pub fn Outline.stays_near(self, segment: Segment, reach: F64) -> Bool {
+  if not @is_near(segment.from, reach) or not @is_near(segment.to, reach) { return false }
+  segment.length() < hairline
+    or @sides.any(side => max(side.distance(segment.from), side.distance(segment.to)) <= reach)
+    or @stays_near(segment.part(0.0, 0.5), reach) and @stays_near(segment.part(0.5, 1.0), reach)
+}

@@ -1,5 +1,5 @@
 // Reads a survey file. README.md describes the format.
-import ./geometry { Coordinate, Point, microns_per_mm }
+import ./geometry { Coordinate, Point, Vector, microns_per_mm }
 import ./outline { Outline }
 
 // A length in micrometers.
@@ -14,8 +14,14 @@ pub data Line { points: List<Point>, width: Length, line_number: Int }
 // A crossing whose order is still visible. The strap on top runs from `at` toward `toward`.
 pub data Sighting { at: Point, toward: Point, line_number: Int }
 
-// An area where the plaster is gone.
-pub data Loss { outline: Outline }
+// A place, and a unit direction from it.
+pub data Bearing { at: Vector, heading: Vector }
+
+// A `copy` line. It moves and turns the center lines so that one bearing lies on the other.
+pub data Repeat { from: Bearing, onto: Bearing, is_mirrored: Bool, line_number: Int }
+
+// An area where the plaster is gone, and what fills it.
+pub data Loss { outline: Outline, repeat: Repeat? = none }
 
 pub data Survey {
   lines: List<Line>,
@@ -86,6 +92,11 @@ fn Draft.read(edit self, words: [Str], line_number: Int) {
       @sightings.push(Sighting { at: parse_point(at), toward: parse_point(toward), line_number })
     }
     ["loss", _, _, _, ..] => @add_loss(words[1..].map(parse_point))
+    ["copy", a, "toward", b, "onto", c, "toward", d]
+        | ["copy", a, "toward", b, "onto", c, "toward", d, "mirrored"] => {
+      (from, onto) = (parse_bearing(a, b), parse_bearing(c, d))
+      @fill_loss(Repeat { from, onto, is_mirrored: words.last() == "mirrored", line_number })
+    }
     else => fail Unreadable { message: "expected {usage(words[0])}" }
   }
 }
@@ -100,6 +111,15 @@ fn Draft.add_loss(edit self, corners: [Point]) {
   @losses.push(Loss { outline })
 }
 
+fn Draft.fill_loss(edit self, repeat: Repeat) {
+  edit loss = @losses.last() else fail Unreadable { message: "give a loss before its copy" }
+  if loss.repeat is some(earlier) {
+    fail Unreadable { message: "line {earlier.line_number} already fills this loss" }
+  }
+
+  loss.repeat = repeat
+}
+
 table usage(keyword: Str) -> Str {
   "width"  => "width MM"
   "border" => "border MM"
@@ -108,7 +128,8 @@ table usage(keyword: Str) -> Str {
   "loop"   => "loop X,Y X,Y X,Y ..."
   "over"   => "over X,Y toward X,Y"
   "loss"   => "loss X,Y X,Y X,Y ..."
-  else     => "width, border, snap, line, loop, over or loss"
+  "copy"   => "copy X,Y toward X,Y onto X,Y toward X,Y, and perhaps mirrored"
+  else     => "width, border, snap, line, loop, over, loss or copy"
 }
 
 // Reads millimeters, and rounds them to micrometers.
@@ -122,6 +143,15 @@ fn parse_length(word: Str) -> Length {
 fn parse_point(word: Str) -> Point {
   (x, some(y)) = word.cut(',') else fail Unreadable { message: "{word} isn't a point, X,Y" }
   Point { x: parse_coordinate(x, word), y: parse_coordinate(y, word) }
+}
+
+fn parse_bearing(at: Str, toward: Str) -> Bearing {
+  (from, to) = (parse_point(at), parse_point(toward))
+  if from == to {
+    fail Unreadable { message: "{at} toward {toward} has no direction" }
+  }
+
+  Bearing { at: from.vector(), heading: to.vector().minus(from.vector()).unit() }
 }
 
 fn parse_coordinate(number: Str, point: Str) -> Coordinate {

@@ -38,13 +38,26 @@ test "a mistake is refused, with its line" {
   expect refusal("width 9\nloop 0,0 1,1") == "2: expected loop X,Y X,Y X,Y ..."
   expect refusal("width 9\nline 0,0 1") == "2: 1 isn't a point, X,Y"
   expect refusal("over 1,1 2,2") == "1: expected over X,Y toward X,Y"
-  expect refusal("under 1,1") == "1: expected width, border, snap, line, loop, over or loss"
+  expect refusal("under 1,1") == "1: expected width, border, snap, line, loop, over, loss or copy"
   expect refusal("loss 0,0 1,1") == "1: expected loss X,Y X,Y X,Y ..."
   expect refusal("width 10\nline 0,0 200,0\nloss 70,-30 130,30 130,-30 70,40")
     == "3: this outline crosses itself"
   expect refusal("snap 1\nsnap 1") == "2: snap is given twice"
   expect refusal("width 4\nline 0,0 9,9\nborder 2")
     == "2: the band has to be wider than its two borders"
+}
+
+test "a copy fills the latest loss above it, and needs one of its own" {
+  (loss, repeat) = ("loss 0,0 9,0 0,9", "copy 0,0 toward 1,0 onto 5,5 toward 5,9")
+  losses = parse("{loss}\n{loss}\nwidth 9\nline 0,0 9,9\n{repeat} mirrored\n{loss}").losses
+  expect losses.map(each => each.repeat?.line_number) == [none, some(5), none]
+  expect refusal("{repeat}\n{loss}") == "1: give a loss before its copy"
+  expect refusal("{loss}\n{loss}\n{repeat}\n{repeat}") == "4: line 3 already fills this loss"
+  expect refusal("{loss}\n{repeat} flipped").starts_with("2: expected copy X,Y toward X,Y onto")
+  expect refusal("{loss}\ncopy 1,1 toward 1,1 onto 5,5 toward 5,9")
+    == "2: 1,1 toward 1,1 has no direction"
+  expect refusal("{loss}\ncopy 0,0 toward 1,0 onto 5,5 toward 5,5.0001")
+    == "2: 5,5 toward 5,5.0001 has no direction"
 }
 
 test "a number out of range is refused" {

@@ -1,0 +1,98 @@
+// My straps as a copy lays them down, and the pieces of them that fall inside a loss.
+import ./geometry { Segment, Vector }
+import ./outline { Outline }
+import ./pattern { Pattern }
+import ./polygon { hairline }
+import ./survey { Length, Repeat }
+
+// A straight part of a course, which goes from `start` to `end` along it.
+pub data Run { segment: Segment, heading: Vector, width: Length, start: F64, end: F64 }
+
+// A whole strap. Along one that's closed, distances go on round in both directions.
+pub data Course { runs: List<Run>, length: F64, is_closed: Bool }
+
+// A part of a course. Only a loop, which is a whole closed course, has no ends.
+pub data Piece { course: read Course, start: F64, end: F64, is_loop: Bool = false }
+
+pub fn lay(pattern: Pattern, repeat: Repeat) -> List<Course> {
+  pattern.straps.map(strap => {
+    runs = pattern.legs[strap.first_leg..=strap.last_leg].map(leg => Run {
+      segment: Segment {
+        from: place(repeat, leg.from.vector()),
+        to: place(repeat, leg.to.vector()),
+      },
+      heading: turn(repeat, leg.heading),
+      width: leg.width,
+      start: leg.start,
+      end: leg.start + leg.length(),
+    })
+
+    Course { runs, length: strap.length, is_closed: strap.is_closed }
+  })
+}
+
+fn place(repeat: Repeat, source: Vector) -> Vector {
+  repeat.onto.at.plus(turn(repeat, source.minus(repeat.from.at)))
+}
+
+fn turn(repeat: Repeat, direction: Vector) -> Vector {
+  (ahead, aside) = (repeat.from.heading.dot(direction), repeat.from.heading.cross(direction))
+  onward = repeat.onto.heading
+  onward.times(ahead).plus(onward.left().times(if repeat.is_mirrored { -aside } else { aside }))
+}
+
+pub fn Course.pieces_inside(self, outline: Outline) -> List<Piece> {
+  var pieces = List<Piece>()
+  for run in @runs {
+    for (enters, leaves) in outline.parts_inside(run.segment) {
+      (start, end) = (run.along(enters), run.along(leaves))
+      if edit pieces.last() is some(last)
+          and last.end + hairline > start
+          and outline.contains(run.segment.at(enters)) {
+        last.end = end
+      } else {
+        pieces.push(Piece { course: self, start, end })
+      }
+    }
+  }
+
+  // A closed course may begin in the middle of a piece.
+  if @is_closed
+      and pieces.first() is some(first)
+      and first.start < hairline
+      and pieces[pieces.size - 1].end + hairline > @length
+      and outline.contains(@runs[0].segment.from) {
+    if pieces.size == 1 { return [Piece { ..first, is_loop: true }] }
+    pieces[pieces.size - 1].end += pieces[0].end
+    pieces.remove(0)
+  }
+
+  pieces
+}
+
+// How far along the course the place is that's this fraction of the way along the run.
+pub fn Run.along(self, fraction: F64) -> F64 { @start + fraction * (@end - @start) }
+
+// Returns what there is of the course between two distances along it.
+pub fn Course.between(self, start: F64, end: F64) -> List<Run> {
+  var found = List<Run>()
+  for lap in @lap_at(start)..=@lap_at(end) {
+    offset = F64(lap) * @length
+    for run in @runs[@runs.partition_point(each => each.end + offset <= start)..] {
+      (first, size) = (run.start + offset, run.end - run.start)
+      if first >= end { break }
+      (from, to) = (max(first, start), min(first + size, end))
+      segment = run.segment.part((from - first) / size, (to - first) / size)
+      if to - from >= hairline { found.push(Run { ..run, segment, start: from, end: to }) }
+    }
+  }
+
+  found
+}
+
+fn Course.lap_at(self, along: F64) -> Int {
+  if not @is_closed { return 0 }
+  (along / @length).floor().to_int() else panic("a strap has a length")
+}
+
+pub fn Piece.runs(self) -> List<Run> { @course.between(@start, @end) }

@@ -1,0 +1,89 @@
+// Fills each loss that has a `copy` line, by adding center lines after the survey's own. Snapping
+// moves later points to earlier ones, so in that order it's the copy that gives way.
+import ./courses { Piece }
+import ./geometry { Coordinate, Point, Vector }
+import ./outline { Outline }
+import ./pattern { Pattern }
+import ./polygon { hairline }
+import ./survey { Length, Line, Mistake, Repeat, Survey }
+
+// Returns the pattern of the survey's lines and of all its copies.
+pub fn rebuild(survey: Survey) -> Pattern {
+  var whole = copy survey, pattern = Pattern.of(survey)
+  for loss in survey.losses {
+    repeat = loss.repeat else continue
+    whole.lines.append(copied_lines(pattern, loss.outline, repeat))
+    pattern = Pattern.of(whole) catch e { fail blame(repeat, e) }
+  }
+
+  pattern
+}
+
+// The lines were accepted without this copy, so the mistake is the copy's, wherever it was found.
+fn blame(repeat: Repeat, mistake: Mistake) -> Mistake {
+  if mistake.line_number == repeat.line_number { return mistake }
+  message = "this copy clashes with line {mistake.line_number}: {mistake.message}"
+  Mistake { line_number: repeat.line_number, message }
+}
+
+fn copied_lines(mine: Pattern, outline: Outline, repeat: Repeat) -> List<Line> {
+  laid = courses.lay(mine, repeat)
+  laid
+    .flat_map(course => course.pieces_inside(outline))
+    .filter(piece => not is_sliver(piece, outline))
+    .flat_map(piece => lines_of(piece, F64(mine.snap), repeat.line_number))
+}
+
+// Whether it stays within half its own width of the outline.
+fn is_sliver(piece: Piece, outline: Outline) -> Bool {
+  piece.runs().all(run => outline.stays_near(run.segment, F64(run.width) / 2.0 + hairline))
+}
+
+// Returns a line for each width that the piece has in turn.
+fn lines_of(piece: Piece, snap: F64, line_number: Int) -> List<Line> {
+  stops = stops_of(piece, snap)
+  var lines = List<Line>()
+  for index in 1..stops.size {
+    (from, to) = (stops[index - 1], stops[index])
+    width = main_width(piece, from.along, to.along)
+    if lines.last()?.width != width {
+      lines.push(Line { points: [rounded(from.at, line_number)], width, line_number })
+    }
+
+    lines[lines.size - 1].points.push(rounded(to.at, line_number))
+  }
+
+  lines
+}
+
+// A point of a piece, and how far along its course that is.
+data Stop { at: Vector, along: F64 }
+
+// A point within `snap` of an end is dropped, since it could leave a line that's too short.
+fn stops_of(piece: Piece, snap: F64) -> List<Stop> {
+  runs = piece.runs()
+  corners = runs[1..]
+    .map(run => Stop { at: run.segment.from, along: run.start })
+    .filter(stop => piece.is_loop or piece.start + snap < stop.along < piece.end - snap)
+  first = Stop { at: runs[0].segment.from, along: piece.start }
+  last = Stop { at: runs[runs.size - 1].segment.to, along: piece.end }
+  [first] + corners + [last]
+}
+
+// The width may have changed at a point that was dropped, so the longest run decides.
+fn main_width(piece: Piece, start: F64, end: F64) -> Length {
+  piece.course.between(start, end).max_by(run => run.end - run.start)?.width
+    else panic("a piece's points are apart")
+}
+
+fn rounded(place: Vector, line_number: Int) -> Point {
+  if place.x.round().to_int() is some(x)
+      and place.y.round().to_int() is some(y)
+      and Coordinate.of(x) is some(across)
+      and Coordinate.of(y) is some(up) {
+    return Point { x: across, y: up }
+  }
+
+  message = "{place.label()} isn't two numbers from -500000 to 500000 mm"
+  fail Mistake { line_number, message }
+}
