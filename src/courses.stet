@@ -11,8 +11,18 @@ pub data Run { segment: Segment, heading: Vector, width: Length, start: F64, end
 // A whole strap. Along one that's closed, distances go on round in both directions.
 pub data Course { runs: List<Run>, length: F64, is_closed: Bool }
 
+// A piece's end moves off its course by `distance`, to an end of mine.
+pub data Splice { to: Vector, distance: F64 }
+
 // A part of a course. Only a loop, which is a whole closed course, has no ends.
-pub data Piece { course: read Course, start: F64, end: F64, is_loop: Bool = false }
+pub data Piece {
+  course: read Course,
+  start: F64,
+  end: F64,
+  is_loop: Bool = false,
+  start_splice: Splice? = none,
+  end_splice: Splice? = none,
+}
 
 pub fn lay(pattern: Pattern, repeat: Repeat) -> List<Course> {
   pattern.straps.map(strap => {
@@ -96,3 +106,34 @@ fn Course.lap_at(self, along: F64) -> Int {
 }
 
 pub fn Piece.runs(self) -> List<Run> { @course.between(@start, @end) }
+
+pub fn Piece.is_spliced(self) -> Bool { @start_splice is not none or @end_splice is not none }
+
+// A point of a piece, and how far along its course that is.
+pub data Stop { at: Vector, along: F64 }
+
+// Returns the points that the piece is drawn through.
+pub fn Piece.stops(self, snap: F64) -> List<Stop> {
+  runs = @runs()
+  (low, high) = (@start + margin(@start_splice, snap), @end - margin(@end_splice, snap))
+  corners = runs[1..]
+    .map(run => Stop { at: run.segment.from, along: run.start })
+    .filter(stop => @is_loop or low < stop.along < high)
+  first = Stop { at: @start_splice?.to else runs[0].segment.from, along: @start }
+  last = Stop { at: @end_splice?.to else runs[runs.size - 1].segment.to, along: @end }
+  [first] + corners + [last]
+}
+
+// Points this near an end are dropped. They could leave a spike, or a line that's too short.
+fn margin(splice: Splice?, snap: F64) -> F64 {
+  if splice is some(made) { max(2.0 * made.distance + hairline, snap) } else { snap }
+}
+
+// Whether joining has shortened it to nothing, or dropped its other end.
+pub fn Piece.is_spent(self, snap: F64) -> Bool {
+  match (@start_splice, @end_splice) {
+    (none, none) => false
+    (some(_), some(_)) => @end - @start < 1.0
+    (some(only), none) | (none, some(only)) => @end - @start <= margin(only, snap)
+  }
+}

@@ -449,6 +449,51 @@ test "each copy takes the earlier ones, so a quarter rebuilds a whole" with scen
   })
 }
 
+test "a copy's ends are lengthened round a corner, or shortened, to meet mine" with scenarios {
+  lines = """
+    width 10
+    line 64,260 64,200 200,200
+    line 64,60 64,12
+    line 124,3 200,3
+    loss 70,-30 130,-30 130,30 70,30
+    copy 0,200 toward 10,200 onto 0,0 toward 10,0
+    """
+  with_survey(lines, () => {
+    stdout = """
+      2 straps: 0 closed, 2 with ends
+      0 crossings: 0 surveyed, 0 inferred, 0 guessed
+      0 conflicts
+      loss 1: 60.067 mm of strap, 0 crossings, 0 loose ends
+      strap 1: 196 mm, from 64,260 to 200,200
+      strap 2: 196.075 mm, from 64,60 to 200,3
+      """
+    expect run_command("in --list") == CommandResult { stdout: "{stdout}\n" }
+  })
+}
+
+test "an end that's too far aside stays loose, and a sliver is left out" with scenarios {
+  lines = """
+    width 10
+    line 0,200 200,200
+    line 60,270 100,227 140,270
+    line 0,0 49,0
+    line 130,6 200,6
+    loss 70,-30 130,-30 130,30 70,30
+    copy 0,200 toward 10,200 onto 0,0 toward 10,0
+    """
+  with_survey(lines, () => {
+    stdout = """
+      4 straps: 0 closed, 4 with ends
+      0 crossings: 0 surveyed, 0 inferred, 0 guessed
+      0 conflicts
+      loss 1: 60 mm of strap, 0 crossings, 2 loose ends
+        loose end at 130,6
+        loose end at 130,0
+      """
+    expect run_command("in") == CommandResult { stdout: "{stdout}\n" }
+  })
+}
+
 test "a bad outline, or a copy that runs along a line of mine, is refused" with scenarios {
   with_survey("width 10\nline 0,0 200,0\nloss 70,-30 130,30 130,-30 70,40\n", () => {
     expect run_command("in")

@@ -5,6 +5,7 @@ import ./geometry { Coordinate, Point, Vector }
 import ./outline { Outline }
 import ./pattern { Pattern }
 import ./polygon { hairline }
+import ./splices
 import ./survey { Length, Line, Mistake, Repeat, Survey }
 
 // Returns the pattern of the survey's lines and of all its copies.
@@ -28,10 +29,10 @@ fn blame(repeat: Repeat, mistake: Mistake) -> Mistake {
 
 fn copied_lines(mine: Pattern, outline: Outline, repeat: Repeat) -> List<Line> {
   laid = courses.lay(mine, repeat)
-  laid
-    .flat_map(course => course.pieces_inside(outline))
-    .filter(piece => not is_sliver(piece, outline))
-    .flat_map(piece => lines_of(piece, F64(mine.snap), repeat.line_number))
+  snap = F64(mine.snap)
+  splices.join(laid.flat_map(course => course.pieces_inside(outline)), mine.ends(), snap)
+    .filter(piece => piece.is_spliced() or not is_sliver(piece, outline))
+    .flat_map(piece => lines_of(piece, snap, repeat.line_number))
 }
 
 // Whether it stays within half its own width of the outline.
@@ -41,7 +42,7 @@ fn is_sliver(piece: Piece, outline: Outline) -> Bool {
 
 // Returns a line for each width that the piece has in turn.
 fn lines_of(piece: Piece, snap: F64, line_number: Int) -> List<Line> {
-  stops = stops_of(piece, snap)
+  stops = piece.stops(snap)
   var lines = List<Line>()
   for index in 1..stops.size {
     (from, to) = (stops[index - 1], stops[index])
@@ -54,20 +55,6 @@ fn lines_of(piece: Piece, snap: F64, line_number: Int) -> List<Line> {
   }
 
   lines
-}
-
-// A point of a piece, and how far along its course that is.
-data Stop { at: Vector, along: F64 }
-
-// A point within `snap` of an end is dropped, since it could leave a line that's too short.
-fn stops_of(piece: Piece, snap: F64) -> List<Stop> {
-  runs = piece.runs()
-  corners = runs[1..]
-    .map(run => Stop { at: run.segment.from, along: run.start })
-    .filter(stop => piece.is_loop or piece.start + snap < stop.along < piece.end - snap)
-  first = Stop { at: runs[0].segment.from, along: piece.start }
-  last = Stop { at: runs[runs.size - 1].segment.to, along: piece.end }
-  [first] + corners + [last]
 }
 
 // The width may have changed at a point that was dropped, so the longest run decides.

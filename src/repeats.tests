@@ -71,3 +71,90 @@ test "a mistake in my own lines still names them" {
   expect refusal("{from_above}\nline 0,200 200,200\nline 50,200 150,200")
     == "5: this center line runs along line 4 near 100,200"
 }
+
+// What's added of a line that's copied from above, which is given either way round.
+fn joined(source: Str, mine: Str) -> Text {
+  forward = added("line {source}\n{mine}\n{from_above}")
+  backward = added("line {source.words().list().reversed().join(" ")}\n{mine}\n{from_above}")
+  expect backward.replace(";", "").words().list().sorted()
+    == forward.replace(";", "").words().list().sorted()
+  forward
+}
+
+// This is copied to 70,0 130,0.
+const level = "0,200 200,200"
+const unjoined = "10: 70,0 130,0"
+
+test "an end is lengthened or shortened by two of my widths, and then moves by half of one" {
+  expect joined(level, "line 0,0 45,0") == "10: 45,0 130,0"
+  expect joined(level, "line 0,0 44.999,0") == unjoined
+  expect joined(level, "line 0,0 95,0") == "10: 95,0 130,0"
+  expect joined(level, "line 0,0 95.001,0") == unjoined
+  expect joined(level, "line 0,4 47,4") == "10: 47,4 130,0"
+  expect joined(level, "line 0,4 46.999,4") == unjoined
+  expect joined(level, "line 0,5 70,5") == "10: 70,5 130,0"
+  expect joined(level, "line 0,5.001 70,5.001") == unjoined
+  expect joined(level, "width 20\nline 0,10 30,10") == "10: 30,10 130,0"
+  expect joined(level, "width 4\nline 0,0 59,0") == unjoined
+}
+
+test "a piece is only lengthened as far as its strap goes, which may be round a loop" {
+  expect joined("66,200 200,200", "line 0,0 60,0") == unjoined
+  expect joined("65,200 200,200", "line 0,0 60,0") == "10: 60,0 130,0"
+  expect joined("66,200 200,200 200,300 66,300 66,200", "line 66,60 66,12")
+    == "10: 66,12 66,0 130,0"
+}
+
+test "my end has to point on along the piece, within 30 degrees" {
+  expect joined(level, "line -35,57.7 65,0") == "10: 65,0 130,0"
+  expect joined(level, "line -35,57.8 65,0") == unjoined
+  expect joined(level, "line 100,3 65,3") == unjoined
+}
+
+test "at a corner, my end may point along either side" {
+  bent = "64,260 64,200 200,200"
+  expect joined(bent, "line 64,60 64,0") == "10: 64,0 130,0"
+  expect joined(bent, "line 0,0 64,0") == "10: 64,0 130,0"
+  expect joined(bent, "line 66,60 66,1") == unjoined
+}
+
+test "the closest fit goes first, and among equals the least change in length" {
+  (near, far) = ("line 0,-3 69,-3", "line 0,3 55,3")
+  expect joined(level, each("{near}\n{far}", "{far}\n{near}")) == "10: 69,-3 130,0"
+  expect joined(level, "{near}\nline 0,2.999 55,2.999") == "10: 55,2.999 130,0"
+}
+
+test "an end of mine meets only one piece, and the other takes its next choice" {
+  pair = "line 0,204 200,204\nline 0,1 70,1"
+  expect joined(level, pair) == "10: 70,1 130,0; 10: 70,4 130,4"
+  expect joined(level, "{pair}\nline 0,8 66,8") == "10: 70,1 130,0; 10: 66,8 130,4"
+}
+
+test "the points within twice the move are dropped" {
+  dotted = "0,200 66,200 71,200 71.6,200 200,200"
+  expect joined(dotted, "line 0,3 65,3") == "10: 65,3 71.6,0 130,0"
+  expect joined(dotted, "line 0,0 65,0") == "10: 65,0 66,0 71,0 71.6,0 130,0"
+}
+
+test "a sliver is kept if it meets an end" {
+  expect joined("0,227 200,227", "line 0,27 68,27") == "10: 68,27 130,27"
+}
+
+test "a piece that has nothing left is left out, and keeps my end from no other" {
+  // The outline cuts this into pieces from 70 to 72, and from 75 to 130.
+  notched = "loss 70,-30 130,-30 130,30 75,30 75,-9 72,-9 72,30 70,30"
+  lines = "line {level}\nline 0,0 72.2,0\n{notched}\ncopy 0,200 toward 9,200 onto 0,0 toward 9,0"
+  expect added(lines) == "10: 72.2,0 130,0"
+  expect joined("0,200 78,200", "line 0,4 71,4") == ""
+  expect joined("0,200 100,200 100,260", "line 0,0 80,0") == "10: 80,0 100,0 100,30"
+}
+
+test "a corner that's copied to beyond a survey's limits is refused" {
+  lines = """
+    line 0,0 502,0 502,9 0,9
+    line 499900,-4 499999,-4
+    loss 499950,-20 499999,-20 499999,-9 499950,-9
+    copy 0,0 toward 9,0 onto 499500,-13 toward 499509,-13
+    """
+  expect refusal(lines) == "5: 500002,-13 isn't two numbers from -500000 to 500000 mm"
+}
