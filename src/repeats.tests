@@ -1,3 +1,9 @@
+import random
+import ./damage { Damage, Pose }
+import ./geometry { Segment }
+import ./panels { Panel }
+import ./plain_outline { PlainOutline }
+import ./samples { Scribble, heading_of, mm }
 import ./survey
 
 // The lines begin on the survey's second line, and are 10 mm wide.
@@ -130,6 +136,11 @@ test "an end of mine meets only one piece, and the other takes its next choice" 
   expect joined(level, "{pair}\nline 0,8 66,8") == "10: 70,1 130,0; 10: 66,8 130,4"
 }
 
+test "a strap that ends on another can take its join, and then the copy is refused" {
+  lines = "line {level}\nline 0,0 85,0\nline 0,25 68,0\n{from_above}"
+  expect refusal(lines) == "6: this center line runs along line 3 near 76.5,0"
+}
+
 test "the points within twice the move are dropped" {
   dotted = "0,200 66,200 71,200 71.6,200 200,200"
   expect joined(dotted, "line 0,3 65,3") == "10: 65,3 71.6,0 130,0"
@@ -157,4 +168,61 @@ test "a corner that's copied to beyond a survey's limits is refused" {
     copy 0,0 toward 9,0 onto 499500,-13 toward 499509,-13
     """
   expect refusal(lines) == "5: 500002,-13 isn't two numbers from -500000 to 500000 mm"
+}
+
+fn distance_to(pattern: Pattern, place: Vector) -> F64 {
+  pattern.legs
+      .map(leg => Segment { from: leg.from.vector(), to: leg.to.vector() }.distance(place))
+      .min()
+    else panic("it has legs")
+}
+
+test "a damaged repeat gets back its true straps and crossings" (seed: u32) {
+  var rng = random.new(seed)
+  panel = Panel.draw(edit rng)
+  damage = Damage.draw(panel, edit rng) else return
+  pose = Pose.draw(edit rng)
+
+  // A strap that ends on another would miss it, if the two repeats differed.
+  has_junctions = panel.crossings.any(crossing => {
+    crossing.visits.any(visit => not (1e-9 < visit.fraction < 1.0 - 1e-9))
+  })
+
+  error = heading_of(rng.below(360)).times(if has_junctions { 0.0 } else { 1000.0 * rng.float() })
+  pattern = rebuild(survey_of(panel.exact_lines() + damage.text(pose, error)))
+  expect pattern.straps.size == 2 * panel.straps.size
+  expect pattern.straps.count(strap => strap.is_closed)
+    == 2 * panel.straps.count(strap => strap.is_closed)
+  expect pattern.crossings.size == 2 * panel.crossings.size
+
+  // Each leg of the second repeat lies on the true strap that has its width.
+  for leg in pattern.legs.filter(each => each.from.x > 1_000_000) {
+    strap = panel.straps.first_where(each => 1000 * each.width == leg.width) else panic("it's one")
+    middle = leg.from.vector().toward(leg.to.vector(), 0.5)
+    expect strap.pieces.any(piece => pose.segment(piece).distance(middle) < error.length() + 5.0)
+  }
+}
+
+test "however badly a copy fits, my lines stay where they were" (scribble: Scribble) {
+  var rng = random.new(scribble.seed), text = scribble.text()
+  mine = Pattern.of(survey_of(text)) catch _ { return }
+  for _ in 0..2 {
+    text.add("loss {PlainOutline.draw(mm(100.0, 100.0), 150.0, edit rng).text()}\n")
+    onto = mm(F64(rng.between(-9, 9)), F64(rng.between(-9, 9)))
+    toward = onto.plus(heading_of(rng.between(-20, 20)).times(100_000.0))
+    text.add("copy 0,0 toward 1,0 onto {onto.label()} toward {toward.label()}\n")
+  }
+
+  whole = rebuild(survey_of(text)) catch e {
+    expect "width 10\n{text}".lines()[e.line_number - 1].starts_with("copy")
+    return
+  }
+
+  // Snapping may bend a line by `snap`, and again where it shrinks a meeting.
+  for leg in mine.legs {
+    for step in 0..=10 {
+      place = leg.from.vector().toward(leg.to.vector(), F64(step) / 10.0)
+      expect distance_to(whole, place) <= 2.0 * F64(mine.snap)
+    }
+  }
 }
