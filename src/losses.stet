@@ -1,5 +1,5 @@
 // Counts what's inside a loss, and finds the ends that are loose there.
-import ./geometry { Segment }
+import ./geometry { Point, Segment }
 import ./outline { Outline }
 import ./pattern { Pattern, StrapEnd }
 import ./polygon { hairline }
@@ -21,10 +21,28 @@ pub fn crossings_inside(pattern: Pattern, outline: Outline) -> Int {
 
 // Returns them from the top down, and then from the left.
 pub fn loose_ends(pattern: Pattern, outline: Outline) -> List<StrapEnd> {
+  claim every strap in pattern.straps {
+    if not strap.is_closed and pattern.legs.get(strap.first_leg) is some(first) {
+      is_listed_if_loose(result, first.from, first.width, outline)
+    }
+  }
+
+  claim every strap in pattern.straps {
+    if not strap.is_closed and pattern.legs.get(strap.last_leg) is some(last) {
+      is_listed_if_loose(result, last.to, last.width, outline)
+    }
+  }
+
   pattern.ends().filter(end => is_loose(end, outline)).sorted_by(end => (-end.at.y, end.at.x))
 }
 
 fn is_loose(end: StrapEnd, outline: Outline) -> Bool {
   outline.contains(end.at.vector())
     or outline.is_near(end.at.vector(), loose_widths * F64(end.width) + hairline)
+}
+
+spec fn is_listed_if_loose(listed: [StrapEnd], at: Point, width: Int, outline: Outline) -> Bool {
+  if outline.contains(at.vector()) or outline.is_near(at.vector(), 2.0 * F64(width) + hairline) {
+    any end in listed { end.at == at }
+  }
 }

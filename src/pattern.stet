@@ -80,8 +80,12 @@ pub fn Pattern.backward(self, pass: Pass) -> Vector {
 
 // Both ends of each strap that isn't closed.
 pub fn Pattern.ends(self) -> List<StrapEnd> {
+  claim every strap in @straps { has_ends_of(result, strap, @legs) }
+
   var ends = List<StrapEnd>()
-  for strap in @straps {
+  for done, strap in @straps {
+    invariant every earlier in @straps[..done] { has_ends_of(ends, earlier, @legs) }
+
     if strap.is_closed { continue }
     (first, last) = (@legs[strap.first_leg], @legs[strap.last_leg])
     ends.push(StrapEnd { at: first.from, heading: first.heading.times(-1.0), width: first.width })
@@ -89,6 +93,14 @@ pub fn Pattern.ends(self) -> List<StrapEnd> {
   }
 
   ends
+}
+
+spec fn has_ends_of(ends: [StrapEnd], strap: Strap, legs: [Leg]) -> Bool {
+  strap.is_closed
+    or legs.get(strap.first_leg) is some(first)
+      and legs.get(strap.last_leg) is some(last)
+      and (any end in ends { end.at == first.from and end.width == first.width })
+      and any end in ends { end.at == last.to and end.width == last.width }
 }
 
 // A node is a crossing if straps visit it twice. One of them may end there.

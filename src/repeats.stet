@@ -10,14 +10,28 @@ import ./survey { Length, Line, Mistake, Repeat, Survey }
 
 // Returns the pattern of the survey's lines and of all its copies.
 pub fn rebuild(survey: Survey) -> Pattern {
+  // A copy only adds. Whatever is traced begins with all of my lines, as I gave them.
+  claim before Pattern.of(traced) { begins_with(traced, survey) }
+  claim if succeeds {
+    last Pattern.of(_) returned traced and identical(result, traced)
+  }
+
   var whole = copy survey, pattern = Pattern.of(survey)
   for loss in survey.losses {
+    invariant begins_with(whole, survey)
+
     repeat = loss.repeat else continue
     whole.lines.append(copied_lines(pattern, loss.outline, repeat))
     pattern = Pattern.of(whole) catch e { fail blame(repeat, e) }
   }
 
   pattern
+}
+
+spec fn begins_with(whole: Survey, mine: Survey) -> Bool {
+  whole.snap == mine.snap
+    and whole.lines.size >= mine.lines.size
+    and every index, line in mine.lines { whole.lines[index] == line }
 }
 
 // The lines were accepted without this copy, so the mistake is the copy's, wherever it was found.

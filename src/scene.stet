@@ -26,6 +26,9 @@ pub table in_loss(tone: Tone) -> Tone {
   :rebuilt     => :rebuilt
 }
 
+// Nothing in a loss has the color of surviving plaster, or of the ground around it.
+claim every tone: Tone { in_loss(tone) is not :plaster | :ground }
+
 // A surveyed crossing is drawn as it was seen, like the rest of its strap.
 table tint(basis: Basis) -> Tone {
   :surveyed => :plaster

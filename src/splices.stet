@@ -91,8 +91,27 @@ fn find_fit(piece: Piece, tip: Size, mine: Size, end: StrapEnd) -> Fit? {
 
 // Takes each fit in turn, if both of its ends are still free.
 fn choose(fits: [Fit]) -> List<Fit> {
+  // Each end meets one other at most, and two ends that fit are never both left free.
+  claim every index, fit in result {
+    every other in result[..index] { other.tip != fit.tip and other.mine != fit.mine }
+  }
+
+  claim every fit in fits {
+    any taken in result { taken.tip == fit.tip or taken.mine == fit.mine }
+  }
+
   var chosen = List<Fit>(), tips = Set<Size>(), mine = Set<Size>()
-  for fit in fits {
+  for done, fit in fits {
+    invariant every tip in tips {
+      any taken in chosen { taken.tip == tip }
+    }
+
+    invariant every end in mine {
+      any taken in chosen { taken.mine == end }
+    }
+
+    invariant every seen in fits[..done] { tips.has(seen.tip) or mine.has(seen.mine) }
+
     if tips.has(fit.tip) or mine.has(fit.mine) { continue }
     tips.add(fit.tip)
     mine.add(fit.mine)
