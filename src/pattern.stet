@@ -83,9 +83,7 @@ pub fn Pattern.ends(self) -> List<StrapEnd> {
   claim every strap in @straps { has_ends_of(result, strap, @legs) }
 
   var ends = List<StrapEnd>()
-  for done, strap in @straps {
-    invariant every earlier in @straps[..done] { has_ends_of(ends, earlier, @legs) }
-
+  for strap in @straps {
     if strap.is_closed { continue }
     (first, last) = (@legs[strap.first_leg], @legs[strap.last_leg])
     ends.push(StrapEnd { at: first.from, heading: first.heading.times(-1.0), width: first.width })

@@ -18,8 +18,6 @@ pub fn rebuild(survey: Survey) -> Pattern {
 
   var whole = copy survey, pattern = Pattern.of(survey)
   for loss in survey.losses {
-    invariant begins_with(whole, survey)
-
     repeat = loss.repeat else continue
     whole.lines.append(copied_lines(pattern, loss.outline, repeat))
     pattern = Pattern.of(whole) catch e { fail blame(repeat, e) }

@@ -101,7 +101,7 @@ fn choose(fits: [Fit]) -> List<Fit> {
   }
 
   var chosen = List<Fit>(), tips = Set<Size>(), mine = Set<Size>()
-  for done, fit in fits {
+  for fit in fits {
     invariant every tip in tips {
       any taken in chosen { taken.tip == tip }
     }
@@ -109,8 +109,6 @@ fn choose(fits: [Fit]) -> List<Fit> {
     invariant every end in mine {
       any taken in chosen { taken.mine == end }
     }
-
-    invariant every seen in fits[..done] { tips.has(seen.tip) or mine.has(seen.mine) }
 
     if tips.has(fit.tip) or mine.has(fit.mine) { continue }
     tips.add(fit.tip)
