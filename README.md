@@ -23,8 +23,8 @@ That prints:
 
     tmp/straps examples/stars.survey -o tmp/roll --dpi 600 --strips 200
 
-It exits with 0 even if there are conflicts, with 1 for a mistake in the survey, with 2 for a wrong
-option or a survey that it can't open, and with 3 if it can't save.
+It exits with 0 even if there are conflicts or loose ends, with 1 for a mistake in the survey, with
+2 for a wrong option or a survey that it can't open, and with 3 if it can't save.
 
 ## The survey
 
@@ -48,6 +48,91 @@ joined end to end to another line, and all that vanishes at one crossing has to 
 `snap`. Any other line that vanishes is refused as "too short to tell from a point", and so is one
 whose loss could break a strap or hide a crossing.
 
+## Rebuilding a loss
+
+    loss X,Y X,Y X,Y ...             # the outline of lost plaster
+    copy A toward B onto C toward D  # fills the latest loss above it, and may end with `mirrored`
+
+Outlines may touch or overlap, and a point on one is outside it. One that crosses itself or encloses
+nothing is refused. An `over` line inside a loss holds as it does anywhere.
+
+A `copy` takes all your center lines, wherever they are in the file, and lays them down unscaled,
+with the point A on C, and the direction from A to B along that from C to D. `mirrored` first flips
+them about the line through A and B. What falls inside the outline is added, with its widths but
+without its `over` lines. Copies are made in the file's order, and each takes the earlier ones as
+your lines. A loss has one copy at most, and a mistake in its lines names the `copy` line.
+
+The report counts the center line and the crossings inside each loss, and lists its loose ends.
+Those are all the ends of straps that are inside it, or within two of their widths of the outline.
+
+### What gets joined
+
+Each end of a copied piece is lengthened or shortened along its own strap, to where it comes nearest
+to an end of one of your straps. The limits go by the width of your end:
+
+| | at most |
+|-|-|
+| The change in length | two widths |
+| From there to your end | half a width |
+| The angle between your end's last piece and the way that the copy goes on | 30 degrees |
+
+Each end meets one other at most. The closest fits go first, and among equals, the least change in
+length. The copy's end then moves onto yours, and drops its points that are within twice that move.
+A piece that meets no end, and stays within half its own width of the outline, is left out.
+
+Those rules don't join everything:
+- An end that's beyond any of the limits stays loose. So may one that stops just beside a corner of
+  the copy, or whose last piece is too short to point truly. Add a line across the gap, or correct
+  your end.
+- Two of your lines that meet end to end, as at a crossing on the edge of a loss, are one strap with
+  no end there. Stop them short of the crossing.
+- A copy is added even where you have lines. If it runs along one it's refused, and if it runs
+  beside one you get both. So leave out of the outline whatever you surveyed, or an earlier copy
+  filled, that reaches more than two widths into it.
+- A strap that really ends near the outline, even on another strap, can take that one's join.
+
+A copy that's lengthened past the outline is drawn plain there, so outline all that's lost.
+
+### A worked repair
+
+This is examples/repair.survey. Its lines stop only roughly at the outline.
+
+    # A plait that has lost 120 mm. The same pattern survives 180 mm to the left.
+    width 10
+    line 0,30 60,-30 120,30 180,-30 221,11
+    line 0,-30 60,30 120,-30 180,30 229,-17
+    line 351,22 360,30 420,-30
+    line 372,-18 420,30
+    over 30,0 toward 60,30
+    loss 225,-45 290,-55 345,-40 345,40 280,55 225,45
+    copy 90,0 toward 150,0 onto 270,0 toward 330,0
+
+Run it:
+
+    tmp/straps examples/repair.survey -o tmp/repair.png
+
+That prints:
+
+    3 straps: 0 closed, 3 with ends
+    7 crossings: 1 surveyed, 6 inferred, 0 guessed
+    0 conflicts
+    loss 1: 341.397 mm of strap, 2 crossings, 1 loose end
+      loose end at 345,-15
+    picture: 5292 x 1111 pixels, 448.057 x 94.065 mm, top left at -14,47
+
+Three of the four ends were joined. The fourth, at 372,-18, is 38 mm along the strap from where the
+copy stops, and two widths are only 20. Add the missing stretch to the survey:
+
+    line 345,-15 360,-30 372,-18
+
+Now it prints:
+
+    2 straps: 0 closed, 2 with ends
+    7 crossings: 1 surveyed, 6 inferred, 0 guessed
+    0 conflicts
+    loss 1: 341.397 mm of strap, 2 crossings, 0 loose ends
+    picture: 5292 x 1111 pixels, 448.057 x 94.065 mm, top left at -14,47
+
 ## The picture
 
 | A crossing that's | is | because |
@@ -61,6 +146,9 @@ ones that disagree. Where lost pieces keep the lines themselves from alternating
 still be blue if it can only be turned along with other crossings. One that could be turned alone
 never is.
 
+Inside a loss the ground is pale gray and plain face is green, whether you entered that line or it
+was copied. Blue, red and borders don't change. The picture's size goes by the bands alone.
+
 All of a band that's within `border` of its outline is dark wherever it shows, even where the strap
 breaks off just past a corner. No line is drawn where its pieces merely join.
 
@@ -72,7 +160,8 @@ A conflict is a stretch of strap that's over at both ends, or under at both. It 
 that disagrees, or from a lost piece of strap. The report gives both of its crossings.
 
 A wall 3.6 m square with 19,500 crossings, at 600 dpi, is 7.4 billion pixels. On four cores that
-takes 3 seconds and 40 MB of memory, and makes a file of 240 MB.
+takes 3 seconds and 40 MB of memory, and makes a file of 240 MB. The whole survey is traced again
+for each copy, so 256 copies on that wall add 3 seconds.
 
 ## How sure it is
 
@@ -99,6 +188,13 @@ Also proved:
 - No picture is saved, and no old strip removed, until its path has been found not to be the survey.
   The only other change that it can make to files is to create folders.
 - The picture's density is the one that you asked for, to the nearest pixel per meter.
+- A copy only adds: the lines that are traced begin with all of yours, just as you gave them. That
+  snapping then leaves yours in place is only tested.
+- A loss's loose ends include every end of a strap that's found to be inside it, or within two
+  widths. Measuring that, and printing them, is only tested.
+- Among the fits that are found for a copy, no end is used twice, and two ends that fit are never
+  both left free. Finding the fits, and their order, is only tested.
+- No tone becomes plain or white in a loss. Finding which places are in one is only tested.
 
 The rest is only tested:
 - Reading the survey, tracing the straps, and finding the crossings and the stretches between them.
@@ -120,5 +216,9 @@ The rest is only tested:
   pile, the model allows a line without asking for one.
 - The faces of two straps have a line between them, which leaves each crossing's point clear. That's
   tried on random piles of up to five bands, and on stars.
+- What's inside a loss, in the report and in the picture, is compared with a slow model on random
+  outlines. Each limit on joining is tried from both sides. A random panel's second repeat is
+  turned, mirrored, put up to 1 mm out and broken off roughly, and has to get back its straps and
+  crossings. Its breaks are at least 45 mm apart along a strap, and clear of other lines and ends.
 - The pixels match a slow renderer's, print at the surveyed size, and are the same wherever the
   picture is cut. The PNGs are read back with zlib.
