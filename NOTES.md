@@ -1,7 +1,12 @@
 # Notes
 
 ## Open questions
-None.
+- With `tuck`, what should an `over` line do that puts a strap's end on top? The end should always
+  go under, but such a survey has to be accepted, and rule 1 says that it's never reversed. For now
+  rule 1 wins: that one place stays a surveyed crossing, and takes its turn as it would without
+  `tuck`. Remove the `over` line to tuck it.
+- With `tuck`, should a frame hide a crossing whose own point is under its band? For now rule 4
+  wins: that crossing shows, and cuts into the frame. Any other goes under the frame's edge.
 
 ## Rules that must always hold
 1. A crossing that I surveyed is never reversed, in the report or in the picture.
@@ -23,6 +28,8 @@ None.
 14. Nothing drawn inside a loss can be taken for surviving plaster.
 15. A copy only adds. Apart from snapping, it never moves or removes a line of mine.
 16. Every loose end is listed.
+17. A tuck has no say in the weave. The crossings are woven as if that end stopped short.
+18. A survey that's accepted without `tuck` is accepted with it.
 
 ## Other rules
 - Lengths are rounded to a micrometer. Coordinates are within 500 m of the origin, which keeps the
@@ -47,6 +54,9 @@ None.
 - Three straps through one point are refused, and the message gives the point. So are two crossings
   within `snap` of each other along a strap.
 - A strap that ends on another makes a crossing, which takes its turn in both straps' alternation.
+  With `tuck` it makes a tuck, unless an `over` line puts the end on top.
+- In matching `over` lines, and in refusing what's too close to tell apart, a tuck counts as a
+  crossing. An `over` line that agrees with its tuck changes nothing, and isn't counted as surveyed.
 - An `over` line has to be within half the widest arm's width of its crossing, at least twice as near
   to it as to any other, and more than twice as close in angle to one strap as to the other.
   Otherwise it's refused. So are two that disagree, since one of them would have to be reversed.
@@ -67,6 +77,9 @@ None.
 - Where bands are so wide that crossings run into each other, each place shows the upper strap of
   its nearest crossing, and a border divides them halfway between the crossings. If those are less
   than two borders apart, it's half as thick as that distance.
+- A tuck counts as a plain crossing in that. But where an end lies under the strap that it's tucked
+  under, its crossings with other straps don't show, unless their own points are under that strap.
+  If the two straps also cross before their bands part, the nearest crossing or tuck decides.
 - A line at the edge of a hidden band lies inside that edge, where the band's own border would. It
   goes at most halfway to a crossing's point, and makes up the rest on the other side if there's
   room. So a crossing at the end of a hidden strap can be at the very edge of a line.
