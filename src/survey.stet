@@ -27,8 +27,9 @@ pub data Survey {
   lines: List<Line>,
   sightings: List<Sighting>,
   losses: List<Loss>,
-  border: Length,  // the dark edge on each side of a band, which is part of its width
-  snap: Length,    // how close points have to be to count as one
+  border: Length,    // the dark edge on each side of a band, which is part of its width
+  snap: Length,      // how close points have to be to count as one
+  tucks_ends: Bool,  // whether a strap that ends on another goes under it
 }
 
 // Something that the survey's author has to mend before anything can be drawn.
@@ -42,6 +43,7 @@ type Draft {
   width: Length? = none,
   border: Length? = none,
   snap: Length? = none,
+  tucks_ends: Bool = false,
 }
 
 // A mistake on the line that's being read.
@@ -74,6 +76,7 @@ pub fn parse(text: Str) -> Survey {
     losses: take draft.losses,
     border,
     snap,
+    tucks_ends: draft.tucks_ends,
   }
 }
 
@@ -83,7 +86,10 @@ fn Draft.read(edit self, words: [Str], line_number: Int) {
     ["width", size] => @width = parse_length(size)
     ["border", size] if @border is none => @border = parse_length(size)
     ["snap", size] if @snap is none => @snap = parse_length(size)
-    ["border", _] | ["snap", _] => fail Unreadable { message: "{words[0]} is given twice" }
+    ["tuck"] if not @tucks_ends => @tucks_ends = true
+    ["border", _] | ["snap", _] | ["tuck"] => fail Unreadable {
+      message: "{words[0]} is given twice",
+    }
     ["line", _, _, ..] => @add_line(words[1..].map(parse_point), line_number)
     ["loop", first, _, _, ..] => {
       @add_line(words[1..].map(parse_point) + [parse_point(first)], line_number)
@@ -129,7 +135,8 @@ table usage(keyword: Str) -> Str {
   "over"   => "over X,Y toward X,Y"
   "loss"   => "loss X,Y X,Y X,Y ..."
   "copy"   => "copy X,Y toward X,Y onto X,Y toward X,Y, and perhaps mirrored"
-  else     => "width, border, snap, line, loop, over, loss or copy"
+  "tuck"   => "tuck, with nothing after it"
+  else     => "width, border, snap, line, loop, over, loss, copy or tuck"
 }
 
 // Reads millimeters, and rounds them to micrometers.

@@ -17,6 +17,7 @@ test "every kind of statement is read" {
     snap 0.25
     over 1,2 toward 3,4
     loss 0,0 9,0 0,9
+    tuck  # under the frame
     """
   triangle: List<Point> = [point(0, 0), point(9000, 0), point(0, 9000), point(0, 0)]
   expect parse(text) == Survey {
@@ -28,6 +29,7 @@ test "every kind of statement is read" {
     losses: [Loss { outline: Outline.through(triangle) }],
     border: 2000,
     snap: 250,
+    tucks_ends: true,
   }
 }
 
@@ -38,7 +40,8 @@ test "a mistake is refused, with its line" {
   expect refusal("width 9\nloop 0,0 1,1") == "2: expected loop X,Y X,Y X,Y ..."
   expect refusal("width 9\nline 0,0 1") == "2: 1 isn't a point, X,Y"
   expect refusal("over 1,1 2,2") == "1: expected over X,Y toward X,Y"
-  expect refusal("under 1,1") == "1: expected width, border, snap, line, loop, over, loss or copy"
+  expect refusal("under 1,1")
+    == "1: expected width, border, snap, line, loop, over, loss, copy or tuck"
   expect refusal("loss 0,0 1,1") == "1: expected loss X,Y X,Y X,Y ..."
   expect refusal("width 10\nline 0,0 200,0\nloss 70,-30 130,30 130,-30 70,40")
     == "3: this outline crosses itself"
@@ -58,6 +61,13 @@ test "a copy fills the latest loss above it, and needs one of its own" {
     == "2: 1,1 toward 1,1 has no direction"
   expect refusal("{loss}\ncopy 0,0 toward 1,0 onto 5,5 toward 5,5.0001")
     == "2: 5,5 toward 5,5.0001 has no direction"
+}
+
+test "tuck is one word, given once, anywhere in the file" {
+  lines = "width 10\nline 0,0 100,0"
+  expect parse("tuck\n{lines}").tucks_ends and not parse(lines).tucks_ends
+  expect refusal("tuck\n{lines}\ntuck\n") == "4: tuck is given twice"
+  expect refusal("{lines}\ntuck ends") == "3: expected tuck, with nothing after it"
 }
 
 test "a number out of range is refused" {
