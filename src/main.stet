@@ -15,6 +15,7 @@ import ./report
 import ./scene { Scene }
 import ./strips
 import ./survey { Mistake, Survey }
+import ./tucks
 import ./weave { Weave }
 import ./weaver
 
@@ -69,8 +70,9 @@ spec fn is_not_the_survey(path: Path) -> Bool {
 
 fn run(options: Options) {
   surveyed = survey.parse(read_survey(options))
-  pattern = repeats.rebuild(surveyed)
-  woven = weaver.weave_pattern(pattern, evidence.surveyed_tops(pattern, surveyed.sightings))
+  traced = repeats.rebuild(surveyed)
+  (pattern, seen) = tucks.set_apart(traced, evidence.surveyed_tops(traced, surveyed.sightings))
+  woven = weaver.weave_pattern(pattern, seen)
   bands = parallel.map(pattern.legs, leg => Band.of(pattern, leg))
   overlaps = Overlaps.of(pattern, bands)
 

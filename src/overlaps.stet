@@ -1,7 +1,7 @@
 // Sorts out why each two pieces of band overlap. Pieces of one strap that only meet around a corner
 // are merged. Any other pair belongs to an overlap, which reaches as far along the two straps as
 // they stay on top of each other. That's the local mask: one strap hides the other there, and the
-// order anywhere else makes no difference.
+// order anywhere else makes no difference. Here a tuck counts as a crossing.
 import parallel
 import ./bands { Band }
 import ./geometry { Vector }
@@ -13,7 +13,7 @@ import ./straps { Leg, Strap }
 // In each of an overlap's pairs, the leg from one of the straps is called the leader.
 pub type Contact = merged | layered(overlap: Int, leader: Int)
 
-// A crossing in an overlap, and which of its sides leads.
+// A crossing in an overlap, by its position in `Pattern.meetings`, and which of its sides leads.
 pub data Anchor { crossing: Int, leading: Side }
 
 // Nearly always there's one anchor. There are more if the straps cross back before their bands have
@@ -80,7 +80,8 @@ pub fn Overlaps.of(pattern: Pattern, bands: [Band]) -> Overlaps {
     intersections(bands[leg].outline, bands[next].outline)
   })
 
-  layout = Layout { pattern, bands, joints, crossing_pairs: crossing_pairs(pattern) }
+  meetings = pattern.meetings()
+  layout = Layout { pattern, bands, joints, crossing_pairs: crossing_pairs(meetings) }
   var overlaps = Overlaps { contacts: Map(), all: [], strays: [] }
   for id, leg in pattern.legs {
     if leg.next is some(next) { _ = overlaps.spread(layout, id, next, none) }
@@ -88,7 +89,7 @@ pub fn Overlaps.of(pattern: Pattern, bands: [Band]) -> Overlaps {
 
   for pair, (crossing, first_leg) in layout.crossing_pairs {
     second_leg = if first_leg == pair.0 { pair.1 } else { pair.0 }
-    overlaps.unmerge(layout, pattern.crossings[crossing], first_leg, second_leg)
+    overlaps.unmerge(layout, meetings[crossing], first_leg, second_leg)
   }
 
   for (a, b), _ in layout.crossing_pairs { overlaps.add_overlap(layout, a, b) }
@@ -99,9 +100,9 @@ pub fn Overlaps.of(pattern: Pattern, bands: [Band]) -> Overlaps {
   overlaps
 }
 
-fn crossing_pairs(pattern: Pattern) -> Map<(Int, Int), (Int, Int)> {
+fn crossing_pairs(meetings: [Crossing]) -> Map<(Int, Int), (Int, Int)> {
   var pairs = Map<(Int, Int), (Int, Int)>()
-  for id, crossing in pattern.crossings {
+  for id, crossing in meetings {
     for a in [crossing.first.arriving, crossing.first.leaving] {
       for b in [crossing.second.arriving, crossing.second.leaving] {
         pairs[unordered(a, b)] = (id, a)

@@ -39,13 +39,16 @@ pub data StrapEnd { at: Point, heading: Vector, width: Length }
 pub data Pattern {
   straps: List<Strap>,
   legs: List<Leg>,
-  crossings: List<Crossing>,  // from the top of the panel down, and then from the left
+  crossings: List<Crossing>,   // from the top of the panel down, and then from the left
+  tucks: List<Crossing> = [],  // in that order too. The second passage ends under the first
   links: List<Link>,
   losses: List<Outline>,
   border: Length,
   snap: Length,
+  tucks_ends: Bool,
 }
 
+// Wherever two straps meet is a crossing, until `tucks.set_apart` has been through them.
 pub fn Pattern.of(survey: Survey) -> Pattern {
   tracing = straps.trace_all(network.join(survey))
   var crossings = crossings_at_nodes(tracing.legs)
@@ -60,11 +63,15 @@ pub fn Pattern.of(survey: Survey) -> Pattern {
     losses: survey.losses.map(loss => loss.outline),
     border: survey.border,
     snap: survey.snap,
+    tucks_ends: survey.tucks_ends,
   }
 
   pattern.links = pattern.find_links()
   pattern
 }
+
+// Every place where one band is put over another: the crossings, and then the tucks.
+pub fn Pattern.meetings(self) -> List<Crossing> { @crossings + @tucks }
 
 pub fn Pattern.passage(self, pass: Pass) -> Passage { @crossings[pass.crossing].passage(pass.side) }
 
@@ -147,7 +154,7 @@ fn cross(legs: [Leg], first: Int, second: Int) -> Crossing? {
   }
 }
 
-fn Pattern.find_links(self) -> List<Link> {
+pub fn Pattern.find_links(self) -> List<Link> {
   var passes_of = List.filled(@straps.size, List<Pass>())
   for crossing in 0..@crossings.size {
     for side in Side.all {

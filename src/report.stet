@@ -13,6 +13,10 @@ pub fn summary(pattern: Pattern, weave: Weave) -> Text {
   var text = "{pattern.straps.size.with_noun("strap", "straps")}: "
   text.add("{closed} closed, {pattern.straps.size - closed} with ends\n")
   text.add("{pattern.crossings.size.with_noun("crossing", "crossings")}: {counts.join(", ")}\n")
+  if pattern.tucks_ends {
+    text.add("{pattern.tucks.size.with_noun("tucked end", "tucked ends")}\n")
+  }
+
   text.add("{weave.conflicts.size.with_noun("conflict", "conflicts")}\n")
   for id in weave.conflicts {
     text.add("  {conflict(pattern, weave, pattern.links[id])}\n")
@@ -68,7 +72,7 @@ pub fn placement(name: Str, frame: Frame, first: Int, end: Int) -> Text {
   "{name}: {size}, top left at {corner.label()}\n"
 }
 
-// Lists every strap, and then every crossing as a survey would give it.
+// Lists every strap, then every crossing as a survey would give it, and then every tuck.
 pub fn listing(pattern: Pattern, weave: Weave) -> Text {
   var text = ""
   for id, strap in pattern.straps {
@@ -86,6 +90,11 @@ pub fn listing(pattern: Pattern, weave: Weave) -> Text {
     toward = at.plus(evidence.direction_of(pattern, top).times(F64(upper.width)))
     text.add("over {at.label()} toward {toward.label()}  ")
     text.add("# {weave.bases[crossing].name}: strap {upper.strap + 1} over {lower.strap + 1}\n")
+  }
+
+  for tuck in pattern.tucks {
+    (upper, lower) = (pattern.legs[tuck.first.leaving], pattern.legs[tuck.second.leaving])
+    text.add("tucked end at {tuck.at.label()}: strap {lower.strap + 1} under {upper.strap + 1}\n")
   }
 
   text

@@ -9,6 +9,7 @@ import ./plain_outline { PlainOutline }
 import ./polygon { Polygon }
 import ./scene { Cover, Scene, View, face_bit, outline_bit }
 import ./survey
+import ./tucks
 import ./weaver
 
 pub const pentagram = "loop 0,100 59,-81 -95,31 95,31 -59,-81"
@@ -97,8 +98,9 @@ pub fn is_inside(place: Vector, polygons: [Polygon]) -> Bool {
 // Reads a whole survey, whose bands are 10 mm wide unless it says otherwise.
 pub fn scene_of(lines: Str) -> Scene {
   surveyed = survey.parse("width 10\n{lines}")
-  pattern = Pattern.of(surveyed)
-  woven_scene(pattern, evidence.surveyed_tops(pattern, surveyed.sightings))
+  traced = Pattern.of(surveyed)
+  (pattern, seen) = tucks.set_apart(traced, evidence.surveyed_tops(traced, surveyed.sightings))
+  woven_scene(pattern, seen)
 }
 
 pub fn woven_scene(pattern: Pattern, seen: [Side?]) -> Scene {

@@ -8,7 +8,7 @@ import ./geometry { Segment, Vector }
 import ./grid { Capsule, Grid }
 import ./outline { Outline }
 import ./overlaps { Overlaps }
-import ./pattern { Crossing, Pattern }
+import ./pattern { Crossing, Pattern, Side }
 import ./polygon { Polygon, hairline }
 import ./straps { Leg }
 import ./weave { Basis, Weave }
@@ -37,7 +37,7 @@ table tint(basis: Basis) -> Tone {
 }
 
 pub data Scene {
-  crossings: List<Crossing>,
+  crossings: List<Crossing>,  // the weave's, and then the tucks, which are layered in the same way
   bands: List<Band>,
   bare_edges: List<BareEdges>,  // of each leg
   overlaps: Overlaps,
@@ -56,7 +56,7 @@ pub fn Scene.of(
   border = F64(pattern.border)
   bare_edges = edges.find_bare(bands, overlaps, border)
   var scene = Scene {
-    crossings: pattern.crossings,
+    crossings: pattern.meetings(),
     bands,
     bare_edges,
     overlaps,
@@ -67,6 +67,12 @@ pub fn Scene.of(
 
   scene.dividers = scene.find_dividers(pattern.legs)
   scene
+}
+
+fn Scene.is_tuck(self, crossing: Int) -> Bool { crossing >= @weave.tops.size }
+
+fn Scene.top_at(self, crossing: Int) -> Side {
+  if @is_tuck(crossing) { :first } else { @weave.tops[crossing] }
 }
 
 // A leg whose band covers a place. `shapes` has a bit for each of its polygons that does.
@@ -130,7 +136,7 @@ pub inline fn Scene.look(self, covers: [Cover], dividers: [Int], place: Vector) 
   is_divided = dividers.any(id => @dividers[id].darkens(covers, upper))
   tone: Tone = if not is_face or past_border < 0.0 or seam.is_here or is_divided {
     :border
-  } else if best?.crossing is some(crossing) {
+  } else if best?.crossing is some(crossing) and not @is_tuck(crossing) {
     tint(@weave.bases[crossing])
   } else {
     :plaster
@@ -174,10 +180,10 @@ fn Scene.for_each_bid(self, covers: [Cover], place: Vector, visit: fn(Bid)) {
       }
 
       for anchor in anchors {
-        is_leader_upper = @weave.tops[anchor.crossing] == anchor.leading
+        is_leader_upper = @top_at(anchor.crossing) == anchor.leading
         upper = if is_leader_upper { leader } else { follower }
         crossing = @crossings[anchor.crossing]
-        top = crossing.passage(@weave.tops[anchor.crossing])
+        top = crossing.passage(@top_at(anchor.crossing))
         visit(Bid {
           distance: crossing.at.distance(place),
           crossing: anchor.crossing,
