@@ -735,6 +735,21 @@ test "an end that I saw on top stays there, as a surveyed crossing" with scenari
   })
 }
 
+test "a framed survey with evidence and measuring error is tucked and reported truly" (seed: u32)
+    with scenarios {
+  var rng = random.new(seed)
+  panel = Panel.draw_framed(edit rng)
+  seen = plain_report.draw_evidence(panel, edit rng)
+  with_survey(
+    "{panel.survey(edit rng)}tuck\n{plain_report.over_lines(panel, seen, edit rng)}",
+    () => {
+      result = run_command("in --list")
+      expect result.stderr == "" and result.exit_code == 0
+      plain_report.check_tucked(result.stdout, panel, seen)
+    },
+  )
+}
+
 test "the survey is never overwritten, and a failed save exits with 3" with scenarios {
   with_survey(ladder, () => {
     expect run_command("in -o ./in")

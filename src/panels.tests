@@ -36,6 +36,30 @@ pub fn Panel.draw(edit rng: random.Rng) -> Panel {
   panel
 }
 
+// A frame and up to six straps. Most of their ends are on the frame, or on an earlier strap.
+pub fn Panel.draw_framed(edit rng: random.Rng) -> Panel {
+  corners = [mm(0.0, 0.0), mm(300.0, 0.0), mm(300.0, 300.0), mm(0.0, 300.0)]
+  var panel = Panel { straps: [TrueStrap.through(corners, true, 8)] }
+  for _ in 0..40 {
+    if panel.straps.size == 7 { break }
+    var points = List<Vector>()
+    for _ in 0..rng.between(2, 4) { points.push(mm(300.0 * rng.float(), 300.0 * rng.float())) }
+
+    // The ends are on different pieces, or the strap could run along one.
+    var pieces = panel.pieces()
+    rng.shuffle(edit pieces)
+    for index, end in [0, points.size - 1] {
+      if rng.chance(0.8) { points[end] = pieces[index].at(rng.float()) }
+    }
+
+    straps = panel.straps + [TrueStrap.through(points, false, 8 + panel.straps.size)]
+    larger = Panel { straps, crossings: true_crossings(straps) }
+    if larger.is_clear() { panel = larger }
+  }
+
+  panel
+}
+
 fn Panel.draw_strap(self, edit rng: random.Rng) -> TrueStrap {
   var points = List<Vector>()
   for _ in 0..rng.between(2, 5) { points.push(mm(300.0 * rng.float(), 300.0 * rng.float())) }
@@ -43,12 +67,15 @@ fn Panel.draw_strap(self, edit rng: random.Rng) -> TrueStrap {
     points[rng.below(points.size)] = piece.at(rng.float())
   }
 
-  is_closed = points.size > 2 and rng.chance(0.5)
+  TrueStrap.through(points, points.size > 2 and rng.chance(0.5), 8 + @straps.size)
+}
+
+fn TrueStrap.through(points: [Vector], is_closed: Bool, width: Int) -> TrueStrap {
   pieces = List.filled_by(if is_closed { points.size } else { points.size - 1 }, index => {
     Segment { from: points[index], to: points[(index + 1) % points.size] }
   })
 
-  TrueStrap { pieces, is_closed, width: 8 + @straps.size }
+  TrueStrap { pieces, is_closed, width }
 }
 
 fn Panel.pieces(self) -> List<Segment> { @straps.flat_map(strap => strap.pieces) }
@@ -110,6 +137,13 @@ fn TrueCrossing.is_clear(self) -> Bool {
 }
 
 pub fn Panel.visit(self, pass: Pass) -> Visit { @crossings[pass.crossing].visits[Int(pass.side)] }
+
+// Whether the strap has only one arm there.
+pub fn Panel.ends_at(self, pass: Pass) -> Bool {
+  strap = @straps[@visit(pass).strap]
+  ends = [strap.pieces[0].from, strap.pieces[strap.pieces.size - 1].to]
+  not strap.is_closed and ends.any(end => end.distance(@crossings[pass.crossing].at) < 1.0)
+}
 
 // A strap's crossings, in order.
 fn Panel.passes_of(self, strap: Int) -> List<Pass> {

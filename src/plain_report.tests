@@ -172,6 +172,33 @@ pub fn check(report: Str, panel: Panel, seen: [Side?]) {
   expect report.contains(": {counts.join(", ")}\n{broken.size} conflict")
 }
 
+// The ends that `tuck` puts under. Those are all that are on a strap, unless they were seen on top.
+pub fn tucked_ends(panel: Panel, seen: [Side?]) -> List<Pass> {
+  List
+    .filled_by(2 * seen.size, n => Pass { crossing: n / 2, side: Side.all[n % 2] })
+    .filter(pass => panel.ends_at(pass) and seen[pass.crossing] != pass.side)
+}
+
+// Checks the tucks in a report, and that the rest of it is right for a panel without those places.
+pub fn check_tucked(report: Str, panel: Panel, seen: [Side?]) {
+  tucked = tucked_ends(panel, seen).map(end => end.crossing)
+  var lines = report.lines()
+  expect lines.remove(2) == tucked.size.with_noun("tucked end", "tucked ends")
+
+  places = lines.last_items(tucked.size).map(line => {
+    ["tucked", "end", "at", at, "strap", _, "under", _] =
+      line.words().list() else panic("the tucks come last")
+    at.trim_suffix(":")
+  })
+
+  expect places.map(word => crossing_named(panel, word)).sorted() == tucked
+  expect places.map(place_named).map(at => (-at.y, at.x)).is_sorted()
+
+  left = List.filled_by(seen.size, id => id).filter(id => not tucked.has(id))
+  woven = Panel { ..panel, crossings: left.map(id => panel.crossings[id]) }
+  check(lines.join("\n"), woven, left.map(id => seen[id]))
+}
+
 // Checks the lines about one loss, and so rule 16 of NOTES.md.
 pub fn check_loss(lines: [Str], panel: Panel, outline: PlainOutline) {
   var loose = List<Vector>(), length = 0.0, doubt = 5.0
