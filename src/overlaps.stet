@@ -35,6 +35,14 @@ pub fn Overlaps.are_layered(self, a: Int, b: Int) -> Bool {
   a != b and @contact(a, b) is some(:layered(_, _))
 }
 
+// Visits each layered pair's overlap, its leader and its other leg.
+pub fn Overlaps.for_each_layered(self, visit: fn(Overlap, Int, Int)) {
+  for (a, b), contact in @contacts {
+    :layered(overlap, leader) = contact else continue
+    visit(@all[overlap], leader, if leader == a { b } else { a })
+  }
+}
+
 // Returns the legs that each leg is merged with.
 pub fn Overlaps.merged_legs(self, leg_count: Size) -> List<List<Int>> {
   var merged = List.filled(leg_count, List<Int>())

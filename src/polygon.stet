@@ -73,6 +73,19 @@ pub fn Polygon.part_of(self, segment: Segment) -> (F64, F64)? {
   if enters <= leaves { (enters, leaves) } else { none }
 }
 
+// A place on one of its sides is outside it.
+pub fn Polygon.contains(self, place: Vector) -> Bool {
+  var is_inside = true
+  @for_each_side((from, to) => {
+    side = Segment { from, to }
+    if side.length() >= hairline and side.leftness(place) < hairline * side.length() {
+      is_inside = false
+    }
+  })
+
+  is_inside
+}
+
 // Whether any of it is less than `reach` from the segment.
 pub fn Polygon.is_near(self, segment: Segment, reach: F64) -> Bool {
   if @part_of(segment) is not none { return true }

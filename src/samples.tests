@@ -15,7 +15,10 @@ import ./weaver
 pub const pentagram = "loop 0,100 59,-81 -95,31 95,31 -59,-81"
 
 // The lines begin on the survey's second line, and are 10 mm wide.
-pub fn pattern_of(lines: Str) -> Pattern { Pattern.of(survey.parse("width 10\n{lines}")) }
+pub fn pattern_of(lines: Str) -> Pattern {
+  traced = Pattern.of(survey.parse("width 10\n{lines}"))
+  tucks.set_apart(traced, unseen(traced.crossings.size)).0
+}
 
 // A few random lines and loops. On a lattice they often share nodes, and end on each other.
 pub data Scribble { seed: u32, is_on_lattice: Bool }
@@ -195,6 +198,47 @@ test "most piles are accepted" {
   var accepted = 0
   for seed in 0..u32(20) {
     _ = pattern_of(Pile { seed }.text()) catch _ { continue }
+    accepted += 1
+  }
+
+  expect accepted >= 12
+}
+
+// A level frame, and two to four straps that come down to end on it, so near that they often cross
+// just above it. Some turn on the way. If it's tangled, some cross the frame, or end on another.
+pub data Fringe { seed: u32, is_tangled: Bool }
+
+pub fn Fringe.frame(self) -> Text {
+  points = if @seed % 3 == 0 { "-90,0 -9,0 -4,0 3,0 7,0 90,0" } else { "-90,0 90,0" }
+  "tuck\nborder {F64(1 + @seed % 4) / 2.0}\nwidth {6 + @seed % 11}\nline {points}\n"
+}
+
+pub fn Fringe.text(self) -> Text {
+  var rng = random.new(@seed), text = @frame(), earlier: Segment? = none
+  for _ in 0..rng.between(2, 4) {
+    degrees = rng.between(25, 155)
+    var end = mm(F64(rng.between(-20, 20)), 0.0)
+    if @is_tangled and rng.chance(0.3) {
+      end = end.minus(heading_of(degrees).times(20_000.0))
+    } else if @is_tangled and earlier is some(other) and rng.chance(0.4) {
+      end = other.at(rng.float())
+    }
+
+    corner = end.plus(heading_of(degrees).times(1000.0 * F64(rng.between(22, 40))))
+    far = corner.plus(heading_of(rng.between(25, 155)).times(30_000.0))
+    points = if rng.chance(0.5) { [end, corner, far] } else { [far, corner, end] }
+    text.add("width {rng.between(5, 14)}\nline {points.map(point => point.label()).join(" ")}\n")
+    earlier = Segment { from: end, to: end.toward(corner, 0.5) }
+  }
+
+  text
+}
+
+test "most fringes are accepted" {
+  is_tangled = each(false, true)
+  var accepted = 0
+  for seed in 0..u32(20) {
+    _ = pattern_of(Fringe { seed, is_tangled }.text()) catch _ { continue }
     accepted += 1
   }
 

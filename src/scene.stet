@@ -1,5 +1,5 @@
 // Decides what shows at a place, given the bands that cover it.
-part piles
+part lids, piles
 
 import parallel
 import ./bands { Band, lap }
@@ -44,6 +44,7 @@ pub data Scene {
   weave: Weave,
   border: F64,
   losses: List<Outline>,
+  lids: Lids = Lids {},
   dividers: List<Divider> = [],
 }
 
@@ -65,6 +66,7 @@ pub fn Scene.of(
     losses: pattern.losses,
   }
 
+  scene.lids = scene.find_lids()
   scene.dividers = scene.find_dividers(pattern.legs)
   scene
 }
@@ -102,6 +104,7 @@ data Bid {
   crossing: Int? = none,
   at: Vector,
   upper: Int,
+  lower: Int,
   is_own: Bool = false,  // whether `upper` itself goes through the crossing
 }
 
@@ -169,19 +172,34 @@ fn Bid.beats(self, other: Bid) -> Bool {
     < (other.distance, other.crossing else 0, not other.is_own, other.upper)
 }
 
+// Visits the bids that have a say. Which those are depends on the covers, and not on the place.
 fn Scene.for_each_bid(self, covers: [Cover], place: Vector, visit: fn(Bid)) {
+  var is_decided = false
+  if covers.size > 2 and not @lids.of_leg.is_empty() {
+    @for_all_bids(covers, place, bid => {
+      if @is_buried(bid, covers) { return }
+      is_decided = true
+      visit(bid)
+    })
+  }
+
+  // In a ring of straps that each end under the next, every bid is buried, so they all count.
+  if not is_decided { @for_all_bids(covers, place, visit) }
+}
+
+fn Scene.for_all_bids(self, covers: [Cover], place: Vector, visit: fn(Bid)) {
   for index, one in covers {
     for other in covers[..index] {
       some(:layered(overlap, leader)) = @overlaps.contact(one.leg, other.leg) else continue
       follower = if leader == one.leg { other.leg } else { one.leg }
       anchors = @overlaps.all[overlap].anchors
       if anchors.is_empty() {
-        visit(Bid { distance: F64.infinity(), at: place, upper: leader })
+        visit(Bid { distance: F64.infinity(), at: place, upper: leader, lower: follower })
       }
 
       for anchor in anchors {
         is_leader_upper = @top_at(anchor.crossing) == anchor.leading
-        upper = if is_leader_upper { leader } else { follower }
+        (upper, lower) = if is_leader_upper { (leader, follower) } else { (follower, leader) }
         crossing = @crossings[anchor.crossing]
         top = crossing.passage(@top_at(anchor.crossing))
         visit(Bid {
@@ -189,6 +207,7 @@ fn Scene.for_each_bid(self, covers: [Cover], place: Vector, visit: fn(Bid)) {
           crossing: anchor.crossing,
           at: crossing.at,
           upper,
+          lower,
           is_own: upper == top.arriving or upper == top.leaving,
         })
       }

@@ -112,8 +112,7 @@ test "a survey that's accepted without tuck is accepted with it, and has the sam
 }
 
 test "there's a tuck wherever three arms meet" (scribble: Scribble) {
-  traced = pattern_of("tuck\n{scribble.text()}") catch _ { return }
-  (pattern, _) = set_apart(traced, unseen(traced.crossings.size))
+  pattern = pattern_of("tuck\n{scribble.text()}") catch _ { return }
   ends = pattern.legs.flat_map(leg => [leg.from.vector(), leg.to.vector()])
   expect pattern.tucks.all(tuck => ends.count(end => end == tuck.at) == 3)
   expect pattern.crossings.all(crossing => ends.count(end => end == crossing.at) != 3)

@@ -1,0 +1,46 @@
+// Straps often cross just before they're tucked under a frame. That crossing may be nearer than the
+// tuck to a part of the frame, and would then bring the ends up through it. This keeps them under.
+part of scene
+
+// A leg's lids are the legs that it's tucked under. Both lists are empty if there's no tuck.
+pub data Lids {
+  of_leg: List<List<Int>> = [],
+  shows_through: List<Bool> = [],  // for each crossing, whether its own point is under a lid
+}
+
+fn Scene.find_lids(self) -> Lids {
+  if @crossings.size == @weave.tops.size { return Lids {} }
+
+  var of_leg = List.filled(@bands.size, List<Int>())
+  @overlaps.for_each_layered((overlap, leader, follower) => {
+    // If the two straps also cross in this overlap, or each ends on the other, the nearest decides.
+    [anchor, ..] = overlap.anchors else return
+    if overlap.anchors.all(each => @is_tuck(each.crossing) and each.leading == anchor.leading) {
+      if anchor.leading is :first {
+        of_leg[follower].push(leader)
+      } else {
+        of_leg[leader].push(follower)
+      }
+    }
+  })
+
+  shows_through = @crossings[..@weave.tops.size].map(crossing => {
+    [crossing.first, crossing.second]
+      .flat_map(passage => of_leg[passage.arriving] + of_leg[passage.leaving])
+      .any(lid => @bands[lid].outline.any(polygon => polygon.contains(crossing.at)))
+  })
+
+  Lids { of_leg, shows_through }
+}
+
+// Whether a lid among these covers takes away the bid's say. It never hides a crossing's own point.
+fn Scene.is_buried(self, bid: Bid, covers: [Cover]) -> Bool {
+  crossing = bid.crossing else return false
+  if @is_tuck(crossing) { return @is_under_lid(bid.upper, covers) }
+  not @lids.shows_through[crossing]
+    and (@is_under_lid(bid.upper, covers) or @is_under_lid(bid.lower, covers))
+}
+
+fn Scene.is_under_lid(self, leg: Int, covers: [Cover]) -> Bool {
+  covers.any(cover => @lids.of_leg[leg].has(cover.leg))
+}
