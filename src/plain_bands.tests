@@ -86,7 +86,15 @@ fn miter(leg: Leg, next: Leg, border: F64) -> Shape? {
 
 pub type Model { pattern: Pattern, weave: Weave, shapes: List<List<Shape>>, border: F64 }
 
+// A tuck is drawn like a crossing that's plain, with the strap that goes on above the one that
+// ends.
 pub fn Model.of(take pattern: Pattern, take weave: Weave) -> Model {
+  for tuck in pattern.tucks {
+    pattern.crossings.push(tuck)
+    weave.tops.push(if tuck.first.arriving != tuck.first.leaving { :first } else { :second })
+    weave.bases.push(:surveyed)
+  }
+
   border = F64(pattern.border)
   shapes = pattern.legs.map(leg => {
     var own: List<Shape> = [body(pattern, leg)]
@@ -244,6 +252,8 @@ fn Model.crossings_between(self, runs: [List<Int>], place: Vector) -> List<Int> 
 fn Model.decider(self, crossings: [Int], runs: [List<Int>], place: Vector) -> Int? {
   nearest = try crossings.first()
   crossing = @pattern.crossings[nearest]
+  if @may_be_hidden(nearest, runs) { return none }
+
   covering = runs.flatten().filter(leg => @depth(leg, place) > 0.0)
   if cross_at(covering, covering, crossing) { return nearest }
 
@@ -253,6 +263,18 @@ fn Model.decider(self, crossings: [Int], runs: [List<Int>], place: Vector) -> In
   } else {
     none
   }
+}
+
+// A crossing may be hidden where one of its straps is tucked under a third band, and so may a tuck
+// whose upper strap is. scene.tests checks that a frame does hide them.
+fn Model.may_be_hidden(self, id: Int, runs: [List<Int>]) -> Bool {
+  crossing = @pattern.crossings[id]
+  sides: List<Side> = if @pattern.tucks.has(crossing) { [@weave.tops[id]] } else { Side.all.list() }
+  straps = sides.map(side => @pattern.legs[crossing.passage(side).leaving].strap)
+  runs.size > 2 and @pattern.tucks.any(tuck => {
+    straps.has(@pattern.legs[tuck.second.leaving].strap)
+      and runs.any(run => @strap_of(run) == @pattern.legs[tuck.first.leaving].strap)
+  })
 }
 
 // Whether the other run is a single leg, and all of this run's joints lie on it.

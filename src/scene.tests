@@ -527,7 +527,7 @@ fn places_to_try(pattern: Pattern, model: Model, edit rng: random.Rng) -> List<V
     places.push(sides[rng.below(sides.size)].at(rng.float()).plus(aside))
     away = heading_of(rng.below(360)).times(10_000.0 * rng.float())
     places.push(pattern.legs[rng.below(pattern.legs.size)].to.vector().plus(away))
-    if rng.choice(pattern.crossings) is some(crossing) { places.push(crossing.at.plus(away)) }
+    if rng.choice(pattern.meetings()) is some(crossing) { places.push(crossing.at.plus(away)) }
   }
 
   places
@@ -661,4 +661,14 @@ test "with tucks, a strap still has its borders, and no others" (
     check_borders(lines, seed)
     check_faces(lines, seed)
   }
+}
+
+test "with tucks, each place has the tone that the model gives it" (
+  fringe: Fringe,
+  scribble: Scribble,
+  pile: Pile,
+) {
+  check_against_model(fringe.text(), fringe.seed)
+  check_against_model("tuck\n{scribble.text()}", scribble.seed)
+  check_against_model("tuck\n{pile.text()}", pile.seed)
 }
