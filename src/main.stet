@@ -54,9 +54,12 @@ claim before Scene.of(pattern, _, _, woven) {
 }
 
 spec fn is_woven_from(surveyed: Survey, pattern: Pattern, woven: Weave) -> Bool {
-  evidence.surveyed_tops(pattern, surveyed.sightings) returns seen
-    and evidence.records(seen, pattern, surveyed.sightings)
-    and woven.is_right_for(seen, pattern.links)
+  last repeats.rebuild(_) returned traced
+    and evidence.surveyed_tops(traced, surveyed.sightings) returns seen
+    and evidence.records(seen, traced, surveyed.sightings)
+    and tucks.set_apart(traced, seen) returns (_, still_seen)
+    and tucks.is_set_apart(traced, seen, pattern, still_seen)
+    and woven.is_right_for(still_seen, pattern.links)
 }
 
 // No file is replaced or removed until it's been found not to be the survey.

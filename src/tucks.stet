@@ -2,8 +2,82 @@
 // comes after the `over` lines have been matched, so each is read just as it is without `tuck`.
 import ./pattern { Crossing, Passage, Pattern, Side }
 
+// Whether this side has only one arm here, and the other has two.
+spec fn ends_on_other(meeting: Crossing, side: Side) -> Bool {
+  (own, other) = (meeting.passage(side), meeting.passage(side.other()))
+  own.arriving == own.leaving and other.arriving != other.leaving
+}
+
+// Whether this side has to be tucked. `top` is the side that was seen on top.
+spec fn goes_under(traced: Pattern, meeting: Crossing, top: Side?, side: Side) -> Bool {
+  traced.tucks_ends and ends_on_other(meeting, side) and top != side
+}
+
+spec fn is_woven(traced: Pattern, meeting: Crossing, top: Side?) -> Bool {
+  not goes_under(traced, meeting, top, :first) and not goes_under(traced, meeting, top, :second)
+}
+
+// Whether the tuck is that place, with this side underneath.
+spec fn puts_under(tuck: Crossing, meeting: Crossing, side: Side) -> Bool {
+  identical(tuck.at, meeting.at)
+    and identical(tuck.first, meeting.passage(side.other()))
+    and identical(tuck.second, meeting.passage(side))
+}
+
+// Each place is tucked if it has to be, and is otherwise a crossing with just what was seen there.
+// Nothing else is a crossing, so no tuck is woven.
+pub spec fn is_set_apart(
+  traced: Pattern,
+  seen: [Side?],
+  pattern: Pattern,
+  still_seen: [Side?],
+) -> Bool {
+  seen.size == traced.crossings.size
+    and still_seen.size == pattern.crossings.size
+    and identical(pattern.straps, traced.straps)
+    and identical(pattern.legs, traced.legs)
+    and (every id, meeting in traced.crossings {
+      if is_woven(traced, meeting, seen[id]) {
+        any at, kept in pattern.crossings {
+          identical(kept, meeting) and still_seen[at] == seen[id]
+        }
+      } else {
+        any tuck in pattern.tucks {
+          any side: Side {
+            goes_under(traced, meeting, seen[id], side) and puts_under(tuck, meeting, side)
+          }
+        }
+      }
+    })
+    and every at, kept in pattern.crossings {
+      any id, meeting in traced.crossings {
+        is_woven(traced, meeting, seen[id])
+          and identical(kept, meeting)
+          and still_seen[at] == seen[id]
+      }
+    }
+}
+
 // Returns the pattern with its tucks set apart, and what was seen at the crossings that are left.
 pub fn set_apart(take traced: Pattern, take seen: List<Side?>) -> (Pattern, List<Side?>) {
+  require seen.size == traced.crossings.size
+  claim if succeeds { is_set_apart(old traced, old seen, result.0, result.1) }
+  claim if not (old traced).tucks_ends { succeeds and identical(result, (old traced, old seen)) }
+
+  // No place is counted twice, as a crossing and as a tuck.
+  claim if succeeds and (old traced).tucks_ends {
+    result.0.crossings.size + result.0.tucks.size == (old traced).crossings.size
+  }
+
+  // No tuck has a strap underneath that I saw on top.
+  claim if succeeds and (old traced).tucks_ends {
+    every tuck in result.0.tucks {
+      any id, meeting in (old traced).crossings {
+        any side: Side { puts_under(tuck, meeting, side) and (old seen)[id] != side }
+      }
+    }
+  }
+
   if not traced.tucks_ends { return (traced, seen) }
 
   var crossings = List<Crossing>(), tucks = List<Crossing>(), still_seen = List<Side?>()
