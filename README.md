@@ -19,7 +19,7 @@ That prints:
 | `-o`, `--out PATH` | Where to save the picture. Without it you get only the report. |
 | `--dpi N` | Pixels per inch, 300 unless you say. Print at 100%, and not "fit to page". |
 | `--strips MM` | Cut the picture into strips at most this high, for a plotter's roll. `--out` is then their folder. They meet edge to edge, with no overlap. |
-| `--list` | Also list every strap, and every crossing as an `over` line. |
+| `--list` | Also list every strap, every crossing as an `over` line, and every tucked end. |
 
     tmp/straps examples/stars.survey -o tmp/roll --dpi 600 --strips 200
 
@@ -37,16 +37,64 @@ It's a text file in millimeters, with x to the right and **y up**. `#` begins a 
     over 22,31 toward 90,31    # at this crossing, the strap on top runs this way
     border 1.5                 # the dark edge of every band: 1 unless you say
     snap 0.5                   # points this close count as one: 0.5 unless you say
+    tuck                       # a strap that ends on another goes under it
 
 Enter the lines in any order and in any pieces. Two that meet end to end are one strap. Where four
 arms meet, the opposite ones are one strap, even if you entered two shapes that only touch. Where
-three meet, the straightest two go on, and the third ends in a crossing.
+three meet, the straightest two go on, and the third ends in a crossing, or in a tuck.
 
 A curve may be entered one piece to a line. If a piece shrinks to nothing at a crossing, it's let
 go, and its strap goes through that crossing or ends there. It has to be longer than `snap` and
 joined end to end to another line, and all that vanishes at one crossing has to be within ten times
 `snap`. Any other line that vanishes is refused as "too short to tell from a point", and so is one
 whose loss could break a strap or hide a crossing.
+
+## Tucking ends under a frame
+
+Put the word `tuck` on a line of its own, once, anywhere in the survey. Wherever three arms meet,
+the strap that ends then goes under the one that goes on, which may be itself. Such a tuck isn't
+counted as a crossing, and takes no turn: the crossings are woven as if that end stopped short. The
+upper strap is drawn unbroken, with no blue or red. This is examples/framed.survey:
+
+    # An eight-pointed star, whose straps run on to a frame.
+    tuck
+    width 20
+    loop 0,0 300,0 300,300 0,300
+    width 12
+    line 0,100 300,100
+    line 0,200 300,200
+    line 100,0 100,300
+    line 200,0 200,300
+    line 0,229.3 229.3,0
+    line 70.7,300 300,70.7
+    line 0,70.7 229.3,300
+    line 70.7,0 300,229.3
+    over 100,100 toward 200,100
+
+Run it:
+
+    tmp/straps examples/framed.survey -o tmp/framed.png
+
+That prints:
+
+    9 straps: 1 closed, 8 with ends
+    24 crossings: 1 surveyed, 23 inferred, 0 guessed
+    16 tucked ends
+    0 conflicts
+    picture: 4016 x 4016 pixels, 340.022 x 340.022 mm, top left at -20,320
+
+With `--list`, the tucks follow the crossings, from the top down and then from the left:
+
+    tucked end at 70.7,300: strap 6 under 9
+    tucked end at 100,300: strap 3 under 9
+
+- Take each end to the frame's center line, within `snap`. One that goes past it makes four arms,
+  and so do two that end at one point of it. Four arms are still a crossing.
+- An `over` line that puts an end under may stay in the survey, and changes nothing. One that puts
+  an end **on top** is never reversed, so that place stays a surveyed crossing, and takes its turn.
+- Where two straps cross just before their tucks, the frame hides what's under its band. But if the
+  crossing's own point is under the band, that crossing shows, and cuts into the frame.
+- A tucked end in or near a loss is still loose.
 
 ## Rebuilding a loss
 
@@ -167,7 +215,11 @@ for each copy, so 256 copies on that wall add 3 seconds.
 
 Proved, for every survey, of the weave that's handed to the report and to the picture:
 - No `over` line is lost or reversed. Each is kept at a crossing within half a band's width of it,
-  with the strap that it points along on top. Just those crossings are marked as surveyed.
+  with the strap that it points along on top, or else at a tuck that has that strap on top. Just
+  those crossings are marked as surveyed.
+- With `tuck`, each place where a strap is found to end on another is a tuck with that end
+  underneath, unless you saw it on top. Every other place is a crossing, and no tuck is one.
+  Without `tuck`, that step changes nothing.
 - If any weave that keeps your evidence alternates everywhere, there's no conflict. Otherwise no
   conflict could be mended without making another.
 - The conflicts are exactly the stretches that don't alternate, and none is there twice.
@@ -216,6 +268,10 @@ The rest is only tested:
   pile, the model allows a line without asking for one.
 - The faces of two straps have a line between them, which leaves each crossing's point clear. That's
   tried on random piles of up to five bands, and on stars.
+- The crossings are woven just as if each tucked end stopped short, down to the guesses. That's
+  tried on random framed panels, whose reports are also compared with the true panel. A survey
+  that's accepted without `tuck` is accepted with it. A straight frame looks the same as it does
+  with nothing tucked under it, if no crossing's point is under its band.
 - What's inside a loss, in the report and in the picture, is compared with a slow model on random
   outlines. Each limit on joining is tried from both sides. A random panel's second repeat is
   turned, mirrored, put up to 1 mm out and broken off roughly, and has to get back its straps and
