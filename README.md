@@ -190,9 +190,9 @@ Now it prints:
 | guessed | red | some weave that keeps what you saw has it the other way, with no more conflicts |
 
 So a crossing is red if nothing woven with it was surveyed, or if it's a toss-up between surveyed
-ones that disagree. Where lost pieces keep the lines themselves from alternating, a toss-up may
-still be blue if it can only be turned along with other crossings. One that could be turned alone
-never is.
+ones that disagree. Where lost pieces or tucked ends keep the lines themselves from alternating, a
+toss-up may still be blue if it can only be turned along with other crossings, even if turning them
+would leave fewer conflicts. One that could be turned alone is never blue.
 
 Inside a loss the ground is pale gray and plain face is green, whether you entered that line or it
 was copied. Blue, red and borders don't change. The picture's size goes by the bands alone.
@@ -213,40 +213,43 @@ for each copy, so 256 copies on that wall add 3 seconds.
 
 ## How sure it is
 
-Proved, for every survey, of the weave that's handed to the report and to the picture:
-- No `over` line is lost or reversed. Each is kept at a crossing within half a band's width of it,
-  with the strap that it points along on top, or else at a tuck that has that strap on top. Just
-  those crossings are marked as surveyed.
-- With `tuck`, each place where a strap is found to end on another is a tuck with that end
-  underneath, unless you saw it on top. Every other place is a crossing, and no tuck is one.
-  Without `tuck`, that step changes nothing.
-- If any weave that keeps your evidence alternates everywhere, there's no conflict. Otherwise no
-  conflict could be mended without making another.
-- The conflicts are exactly the stretches that don't alternate, and none is there twice.
-- An inferred crossing couldn't be the other way without making a new conflict, and turning it alone
-  would raise their number. A guessed one is the other way in some weave that keeps your evidence,
-  and has no more conflicts.
-- If there's no conflict, a guessed crossing is joined by stretches only to other guessed ones. So
-  the guessed ones are then just those that no evidence reaches.
+Proved about the weave, for every survey that's accepted:
+- No `over` line is lost or reversed. The strap that it points along is on top, at a crossing or a
+  tuck within half a band's width of it. Just the crossings that have one are marked as surveyed.
+- With `tuck`, an end that's found on another strap is tucked under it, unless you saw it on top.
+  Nothing else is tucked, and a tuck is never also a crossing. Without `tuck`, every crossing that's
+  found stays one.
+- If every strap can alternate and keep your evidence, every strap does. Otherwise, no conflict
+  could be mended without making another. They may still not be the fewest possible.
+- Every stretch that fails to alternate is listed once as a conflict, and no other is.
+- Reversing an inferred crossing would make a new conflict, and reversing it alone would raise their
+  number. Reversing it along with others may not, and on a damaged panel that can even lower the
+  number. So where there are conflicts, it isn't proved that blue is the better way.
+- A guessed crossing could be the other way, in a weave that keeps your evidence and has no more
+  conflicts. If there's no conflict, the guessed ones are just those that no evidence reaches.
 
-Those proofs begin with the `over` lines as they were read, and with the crossings, stretches and
-directions as they were found. They end before anything is worded or drawn. They don't say that an
+Those proofs begin after the survey has been read and its straps traced, and end before anything is
+printed or drawn. They take the crossings, and the stretches between them, as they were found. So
+it's only tested that a strap alternates past a tuck as if it weren't there. Nor do they say that an
 `over` line goes to the *nearest* crossing, that a survey is accepted, or that a run finishes. That
-the stretches join real crossings is checked on every run.
+each stretch joins two real crossings is checked on every run.
 
 Also proved:
-- The strips' rows run from the top of the picture to the bottom with no gap or overlap, and no
-  strip has more rows than were allowed. Drawing and saving those rows is only tested.
-- No picture is saved, and no old strip removed, until its path has been found not to be the survey.
-  The only other change that it can make to files is to create folders.
-- The picture's density is the one that you asked for, to the nearest pixel per meter.
-- A copy only adds: the lines that are traced begin with all of yours, just as you gave them. That
-  snapping then leaves yours in place is only tested.
-- A loss's loose ends include every end of a strap that's found to be inside it, or within two
-  widths. Measuring that, and printing them, is only tested.
-- Among the fits that are found for a copy, no end is used twice, and two ends that fit are never
-  both left free. Finding the fits, and their order, is only tested.
-- No tone becomes plain or white in a loss. Finding which places are in one is only tested.
+- Before a picture is saved or an old strip removed, its path is checked not to be the survey. The
+  only other change that the command can make to files is to create folders.
+- The pixels per meter are your `--dpi`, to the nearest whole number. That the picture is drawn and
+  saved at that scale, and so prints at full size, is only tested.
+- The strips share out the picture's rows from top to bottom, with no gap or overlap, and none gets
+  more rows than the limit. Working out that limit from `--strips`, and drawing and saving the rows,
+  is only tested.
+- A copy only adds: all of your lines are traced, just as you gave them. That snapping then leaves
+  yours in place is only tested.
+- Every end that's measured to be inside a loss, or within two widths of it, is counted as loose.
+  Measuring and printing them is only tested.
+- In pairing a copy's ends with yours, no end is used twice, and two that were found to fit are
+  never both left over. Finding the fits, taking the closest first and joining them is only tested.
+- The colors chosen for a loss never include plain face or white ground. That they're used
+  everywhere inside its outline is only tested.
 
 The rest is only tested:
 - Reading the survey, tracing the straps, and finding the crossings and the stretches between them.
