@@ -1,12 +1,7 @@
 # Notes
 
 ## Open questions
-- With `tuck`, what should an `over` line do that puts a strap's end on top? The end should always
-  go under, but such a survey has to be accepted, and rule 1 says that it's never reversed. For now
-  rule 1 wins: that one place stays a surveyed crossing, and takes its turn as it would without
-  `tuck`. Remove the `over` line to tuck it.
-- With `tuck`, should a frame hide a crossing whose own point is under its band? For now rule 4
-  wins: that crossing shows, and cuts into the frame. Any other goes under the frame's edge.
+None.
 
 ## Rules that must always hold
 1. A crossing that I surveyed is never reversed, in the report or in the picture.
@@ -54,7 +49,10 @@
 - Three straps through one point are refused, and the message gives the point. So are two crossings
   within `snap` of each other along a strap.
 - A strap that ends on another makes a crossing, which takes its turn in both straps' alternation.
-  With `tuck` it makes a tuck, unless an `over` line puts the end on top.
+  With `tuck` it makes a tuck. But an end that I saw on top stays a surveyed crossing, and takes its
+  turn as it would without `tuck`.
+- A crossing whose own point is under a frame's band shows, and cuts into the frame. Any other goes
+  under the frame's edge.
 - In matching `over` lines, and in refusing what's too close to tell apart, a tuck counts as a
   crossing. An `over` line that agrees with its tuck changes nothing, and isn't counted as surveyed.
 - An `over` line has to be within half the widest arm's width of its crossing, at least twice as near

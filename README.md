@@ -90,6 +90,10 @@ With `--list`, the tucks follow the crossings, from the top down and then from t
 
 - Take each end to the frame's center line, within `snap`. One that goes past it makes four arms,
   and so do two that end at one point of it. Four arms are still a crossing.
+- Two things **turn the frame aside**, with no warning. A corner that touches its center line, such
+  as a star's point, makes four arms, so the frame goes on into the star. And where a strap meets
+  the frame's corner from outside, the straightest two arms go on, so the frame leaves along that
+  strap. Stop such a corner short of the frame, and end such a strap on a side.
 - An `over` line that puts an end under may stay in the survey, and changes nothing. One that puts
   an end **on top** is never reversed, so that place stays a surveyed crossing, and takes its turn.
 - Where two straps cross just before their tucks, the frame hides what's under its band. But if the

@@ -688,6 +688,19 @@ test "a copied end is tucked, and in a loss it's loose and not a crossing" with 
   })
 }
 
+test "a corner that touches a frame, or a strap at its corner from outside, turns it aside"
+    with scenarios {
+  (line, straps) = each(
+    ("line 50,100 150,0 250,100", "1 strap: 0 closed"),
+    ("line 0,0 -80,-80", "1 strap: 0 closed"),
+    ("line 50,100 150,20 250,100", "2 straps: 1 closed"),
+    ("line 20,0 -80,-80", "2 straps: 1 closed"),
+  )
+  with_survey("tuck\nwidth 20\nloop 0,0 300,0 300,300 0,300\nwidth 12\n{line}", () => {
+    expect run_command("in").stdout.starts_with(straps)
+  })
+}
+
 test "a second tuck is refused" with scenarios {
   with_survey("tuck\nwidth 10\nline 0,0 100,0\ntuck\n", () => {
     expect run_command("in")
