@@ -111,8 +111,7 @@ pub fn woven_scene(pattern: Pattern, seen: [Side?]) -> Scene {
   Scene.of(pattern, bands, Overlaps.of(pattern, bands), weaver.weave_pattern(pattern, seen))
 }
 
-// Looks at a place the slow way, by trying every polygon.
-pub fn plain_look(scene: Scene, place: Vector) -> View {
+pub fn covers_at(scene: Scene, place: Vector) -> List<Cover> {
   var covers = List<Cover>()
   for leg, band in scene.bands {
     if is_inside(place, band.face) {
@@ -122,10 +121,15 @@ pub fn plain_look(scene: Scene, place: Vector) -> View {
     }
   }
 
+  covers
+}
+
+// Looks at a place the slow way, by trying every polygon.
+pub fn plain_look(scene: Scene, place: Vector) -> View {
   dividers = List
     .filled_by(scene.dividers.size, id => id)
     .filter(id => is_inside(place, [scene.dividers[id].polygon]))
-  view = scene.look(covers, dividers, place)
+  view = scene.look(covers_at(scene, place), dividers, place)
   is_lost = scene.losses.any(outline => PlainOutline { sides: outline.sides }.encloses(place))
   match view.tone {
     :ground if is_lost => View { ..view, tone: :lost_ground }
@@ -243,6 +247,48 @@ test "most fringes are accepted" {
   }
 
   expect accepted >= 12
+}
+
+// How a rope lies. One that's framed is straight, and is tucked under a bar at each end.
+pub type Lay = straight | framed | ring | broken_ring
+
+// Two strands that are twisted so tightly that no ground shows between them. A ring with an odd
+// number of crossings is all one strap.
+pub data Rope { seed: u32, lay: Lay }
+
+pub fn Rope.text(self, crossings: Int) -> Text {
+  var rng = random.new(@seed)
+  (count, swing, steps) = (F64(crossings), 2000.0 + 2500.0 * rng.float(), rng.between(1, 6))
+  pitch = max(14_000.0 + 26_000.0 * rng.float(), 130_000.0 / count)
+  is_ring = @lay is :ring | :broken_ring
+  laps = if is_ring and crossings % 2 == 1 { 2 } else { 1 }
+  var text = ""
+  for strand in 0..2 / laps {
+    start = if is_ring { rng.below(crossings * steps) } else { 0 }
+    var points = List.filled_by(laps * crossings * steps + 1, step => {
+      twists = F64(start + step) / F64(steps)
+      aside = swing * (180.0 * (twists + F64(strand))).to_radians().cos()
+      if not is_ring { return Vector { x: pitch * twists, y: aside } }
+      angle = (360.0 * twists / count).to_radians()
+      Vector { x: angle.cos(), y: angle.sin() }.times(pitch * count / F64(360).to_radians() + aside)
+    })
+
+    if @lay is :broken_ring {
+      points[0] = points[0].toward(points[1], 0.4 + 0.4 * rng.float())
+    }
+
+    if rng.chance(0.5) { points.reverse() }
+    text.add("line {points.map(point => point.label()).join(" ")}\n")
+  }
+
+  if @lay is :framed {
+    text.add("tuck\nwidth {rng.between(10, 30)}\n")
+    for x in [0.0, pitch * count] {
+      text.add("line {Vector { x, y: -50_000.0 }.label()} {Vector { x, y: 50_000.0 }.label()}\n")
+    }
+  }
+
+  text
 }
 
 pub fn heading_of(degrees: Int) -> Vector {

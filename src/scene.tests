@@ -4,8 +4,8 @@ import ./panels { Saltire, measuring_error }
 import ./pattern { Pass, Side }
 import ./plain_bands { Model, is_halfway }
 import ./samples {
-  Fringe, Pile, Remnant, Scribble, heading_of, is_inside, mm, pattern_of, plain_look, scene_of,
-  unseen, woven_scene,
+  Fringe, Pile, Remnant, Rope, Scribble, covers_at, heading_of, is_inside, mm, pattern_of,
+  plain_look, scene_of, unseen, woven_scene,
 }
 
 table letter(tone: Tone) -> Str {
@@ -671,4 +671,15 @@ test "with tucks, each place has the tone that the model gives it" (
   check_against_model(fringe.text(), fringe.seed)
   check_against_model("tuck\n{scribble.text()}", scribble.seed)
   check_against_model("tuck\n{pile.text()}", pile.seed)
+}
+
+// Each place in the picture costs as much as the crossings that are weighed there. If those stay
+// few, the time grows in step with the rope's length.
+test "however long a rope is, only a few of its crossings are weighed at any place" (rope: Rope) {
+  var rng = random.new(rope.seed)
+  scene = scene_of(rope.text(rng.between(20, 60)))
+  for crossing in scene.crossings {
+    place = crossing.at.plus(heading_of(rng.below(360)).times(10_000.0 * rng.float()))
+    expect scene.bidders(covers_at(scene, place)).size <= 12
+  }
 }
