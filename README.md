@@ -213,7 +213,8 @@ that disagrees, or from a lost piece of strap. The report gives both of its cros
 
 A wall 3.6 m square with 19,500 crossings, at 600 dpi, is 7.4 billion pixels. On four cores that
 takes 3 seconds and 40 MB of memory, and makes a file of 240 MB. The whole survey is traced again
-for each copy, so 256 copies on that wall add 3 seconds.
+for each copy, so 256 copies on that wall add 3 seconds. A tight rope border round it takes about a
+second, and a rope's time grows in step with its length.
 
 ## How sure it is
 

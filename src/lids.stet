@@ -14,8 +14,9 @@ fn Scene.find_lids(self) -> Lids {
   var of_leg = List.filled(@bands.size, List<Int>())
   @overlaps.for_each_layered((overlap, leader, follower) => {
     // If the two straps also cross in this overlap, or each ends on the other, the nearest decides.
-    [anchor, ..] = overlap.anchors else return
-    if overlap.anchors.all(each => @is_tuck(each.crossing) and each.leading == anchor.leading) {
+    anchors = @overlaps.all[overlap].anchors
+    [anchor, ..] = anchors else return
+    if anchors.all(each => @is_tuck(each.crossing) and each.leading == anchor.leading) {
       if anchor.leading is :first {
         of_leg[follower].push(leader)
       } else {
@@ -37,8 +38,13 @@ fn Scene.find_lids(self) -> Lids {
 fn Scene.is_buried(self, bid: Bid, covers: [Cover]) -> Bool {
   crossing = bid.crossing else return false
   if @is_tuck(crossing) { return @is_under_lid(bid.upper, covers) }
-  not @lids.shows_through[crossing]
+  @is_hidden_by_lids(crossing)
     and (@is_under_lid(bid.upper, covers) or @is_under_lid(bid.lower, covers))
+}
+
+// Whether this crossing loses its say wherever either of its two bands is under a lid.
+fn Scene.is_hidden_by_lids(self, crossing: Int) -> Bool {
+  not @is_tuck(crossing) and (@lids.shows_through.is_empty() or not @lids.shows_through[crossing])
 }
 
 fn Scene.is_under_lid(self, leg: Int, covers: [Cover]) -> Bool {

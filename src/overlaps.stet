@@ -36,10 +36,10 @@ pub fn Overlaps.are_layered(self, a: Int, b: Int) -> Bool {
 }
 
 // Visits each layered pair's overlap, its leader and its other leg.
-pub fn Overlaps.for_each_layered(self, visit: fn(Overlap, Int, Int)) {
+pub fn Overlaps.for_each_layered(self, visit: fn(Int, Int, Int)) {
   for (a, b), contact in @contacts {
     :layered(overlap, leader) = contact else continue
-    visit(@all[overlap], leader, if leader == a { b } else { a })
+    visit(overlap, leader, if leader == a { b } else { a })
   }
 }
 
@@ -157,15 +157,15 @@ fn Overlaps.add_overlap(edit self, layout: Layout, a: Int, b: Int) {
   pairs = @spread(layout, a, b, @all.size)
   if pairs.is_empty() { return }
 
-  var anchors = List<Anchor>()
+  var anchors = Set<Anchor>()
   for (leader, other) in pairs {
     (crossing, first_leg) = layout.crossing_pairs.get(unordered(leader, other)) else continue
     leading: Side = if first_leg == leader { :first } else { :second }
-    anchors.push_unique(Anchor { crossing, leading })
+    anchors.add(Anchor { crossing, leading })
   }
 
   if anchors.is_empty() and find_stray(layout, pairs) is some(stray) { @strays.push(stray) }
-  @all.push(Overlap { anchors })
+  @all.push(Overlap { anchors: anchors.keys() })
 }
 
 // The short pieces of a shaky line fan out, so one may reach a leg that none of its joints does.

@@ -1,5 +1,5 @@
 // Decides what shows at a place, given the bands that cover it.
-part lids, piles
+part anchors, lids, piles
 
 import parallel
 import ./bands { Band, lap }
@@ -7,7 +7,7 @@ import ./edges { BareEdges }
 import ./geometry { Segment, Vector }
 import ./grid { Capsule, Grid }
 import ./outline { Outline }
-import ./overlaps { Overlaps }
+import ./overlaps { Anchor, Overlaps }
 import ./pattern { Crossing, Pattern, Side }
 import ./polygon { Polygon, hairline }
 import ./straps { Leg }
@@ -45,6 +45,7 @@ pub data Scene {
   border: F64,
   losses: List<Outline>,
   lids: Lids = Lids {},
+  local_anchors: Map<(Int, Int), List<Anchor>> = Map(),
   dividers: List<Divider> = [],
 }
 
@@ -67,6 +68,7 @@ pub fn Scene.of(
   }
 
   scene.lids = scene.find_lids()
+  scene.local_anchors = scene.find_local_anchors()
   scene.dividers = scene.find_dividers(pattern.legs)
   scene
 }
@@ -192,7 +194,7 @@ fn Scene.for_all_bids(self, covers: [Cover], place: Vector, visit: fn(Bid)) {
     for other in covers[..index] {
       some(:layered(overlap, leader)) = @overlaps.contact(one.leg, other.leg) else continue
       follower = if leader == one.leg { other.leg } else { one.leg }
-      anchors = @overlaps.all[overlap].anchors
+      anchors = @local_anchors.get((leader, follower)) else @overlaps.all[overlap].anchors
       if anchors.is_empty() {
         visit(Bid { distance: F64.infinity(), at: place, upper: leader, lower: follower })
       }

@@ -683,3 +683,29 @@ test "however long a rope is, only a few of its crossings are weighed at any pla
     expect scene.bidders(covers_at(scene, place)).size <= 12
   }
 }
+
+// The same scene, but with all of an overlap's crossings weighed at every place in it.
+fn Scene.unshortened(self, pattern: Pattern) -> Scene {
+  var scene = Scene { ..self, local_anchors: Map() }
+  scene.dividers = scene.find_dividers(pattern.legs)
+  scene
+}
+
+test "the crossings that aren't weighed would make no difference" (rope: Rope) {
+  var rng = random.new(rope.seed)
+  third = "line {mm(-50.0, 0.0).label()} {heading_of(rng.between(0, 9)).times(200_000.0).label()}"
+  pattern = pattern_of(
+    "border {rng.between(1, 3)}\n{rope.text(2 * rng.between(3, 6))}{third}"
+  ) catch _ {
+    return
+  }
+
+  scene = woven_scene(pattern, some_seen(pattern, edit rng))
+  slow = scene.unshortened(pattern)
+  for _ in 0..200 {
+    leg = pattern.legs[rng.below(pattern.legs.size)]
+    place = leg.from.vector().plus(heading_of(rng.below(360)).times(10_000.0 * rng.float()))
+    (view, expected) = (plain_look(scene, place), plain_look(slow, place))
+    expect view.tone == expected.tone and view.leg == expected.leg
+  }
+}

@@ -42,6 +42,17 @@ def check_quick(lines, expected):
     assert seconds < 8, f"it took {seconds:.1f} seconds"
 
 
+def check_in_step(lay):
+    """Eight times the length may take three times eight as long, but not eight times eight."""
+    short, long = (draw(lay(crossings))[1] for crossings in (500, 4000))
+    assert long < 24 * short + 1, f"it took {short:.1f} seconds, and then {long:.1f}"
+
+
+def twined(crossings):
+    """One strand is a single straight line, which goes through every crossing."""
+    return f"line -10,0 {15 * crossings + 10},0\nline {words(strand(crossings + 1, 8))}\n"
+
+
 check_quick(
     straight(480),
     "2 straps: 0 closed, 2 with ends\n480 crossings: 0 surveyed, 0 inferred, 480 guessed\n"
@@ -52,3 +63,5 @@ check_quick(
     "2 straps: 2 closed, 0 with ends\n960 crossings: 0 surveyed, 0 inferred, 960 guessed\n"
     "0 conflicts\npicture: 43016 x 43016 pixels, 3642.029 x 3642.029 mm, top left at -1821,1821\n",
 )
+check_in_step(straight)
+check_in_step(twined)
