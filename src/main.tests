@@ -318,6 +318,26 @@ test "where three bands pile up, the line goes on along the hidden one's edge" w
   })
 }
 
+const rope_ring = "30,0 21,18 4,22 -10,18 -21,8 -26,-9 -15,-26 5,-27 17,-15 20,0 17,15 5,27 -15,26"
+  + " -26,9 -21,-8 -10,-18 4,-22 21,-18"
+
+test "in a tight rope ring of one strap, the run that I saw on top stays there" with scenarios {
+  points = each(rope_ring, rope_ring.words().list().reversed().join(" "))
+  with_survey("width 10\nloop {points}\nover 11.8,20.2 toward 4,22\n", () => {
+    stdout = """
+      1 strap: 1 closed, 0 with ends
+      3 crossings: 1 surveyed, 2 inferred, 0 guessed
+      0 conflicts
+      picture: 870 x 840 pixels, 87 x 84 mm, top left at -41,42
+      """
+    expect run_command("in -o out.png --dpi 254") == CommandResult { stdout: "{stdout}\n" }
+    rows = saved_image("out.png").rows
+    for (x, y) in [(-3.0, 20.0), (4.0, 22.0), (11.8, 20.2), (20.5, 18.1), (25.5, 9.0)] {
+      expect rows[pixels_in(42.0 - y)][pixels_in(x + 41.0)] == 33
+    }
+  })
+}
+
 test "bands that overlap without crossing are pointed out" with scenarios {
   with_survey("width 10\nline -50,0 50,0\nline 0,2 0,50", () => {
     expect run_command("in").stdout
