@@ -4,7 +4,7 @@ import ./panels { Saltire, measuring_error }
 import ./pattern { Pass, Side }
 import ./plain_bands { Model, is_halfway }
 import ./samples {
-  Fringe, Pile, Remnant, Rope, Scribble, covers_at, heading_of, is_inside, mm, pattern_of,
+  Fringe, Lay, Pile, Remnant, Rope, Scribble, covers_at, heading_of, is_inside, mm, pattern_of,
   plain_look, scene_of, unseen, woven_scene,
 }
 
@@ -297,11 +297,9 @@ test "the faces of two straps have a whole border between them" (
   check_changes(remnant.text(), remnant.seed)
 }
 
-// In a regular star, the lines halfway between crossings often lie just along the bands' sides.
-test "so do the faces of a star" (seed: u32) {
-  var rng = random.new(seed), lines = ""
-  (points, skip) =
-    rng.choice([(8, 2), (9, 3), (10, 4), (12, 3), (12, 4)]) else panic("there are five")
+// A star that joins every `skip`th of its points.
+fn star(points: Int, skip: Int) -> Text {
+  var lines = ""
   for first in 0..points.gcd(skip) {
     corners = List.filled_by(points / points.gcd(skip), index => {
       heading_of((first + index * skip) * 360 / points).times(60_000.0).label()
@@ -310,7 +308,15 @@ test "so do the faces of a star" (seed: u32) {
     lines.add("loop {corners.join(" ")}\n")
   }
 
-  check_changes("width {rng.between(6, 30)}\n{lines}", seed)
+  lines
+}
+
+// In a regular star, the lines halfway between crossings often lie just along the bands' sides.
+test "so do the faces of a star" (seed: u32) {
+  var rng = random.new(seed)
+  (points, skip) =
+    rng.choice([(8, 2), (9, 3), (10, 4), (12, 3), (12, 4)]) else panic("there are five")
+  check_changes("width {rng.between(6, 30)}\n{star(points, skip)}", seed)
 }
 
 // The upright strap ends under the level one, which lies under the slanting one from there on.
@@ -708,4 +714,89 @@ test "the crossings that aren't weighed would make no difference" (rope: Rope) {
     (view, expected) = (plain_look(scene, place), plain_look(slow, place))
     expect view.tone == expected.tone and view.leg == expected.leg
   }
+}
+
+// The legs that a strap goes along from a crossing, until it's halfway to the next one each way.
+fn run_through(pattern: Pattern, pass: Pass) -> List<Int> {
+  (passage, strap) = (pattern.passage(pass), pattern.straps[pattern.leg_of(pass).strap])
+  var run = List<Int>()
+  for is_onward in [true, false] {
+    var left = strap.length
+    for link in pattern.links {
+      if pass != (if is_onward { link.from } else { link.to }) { continue }
+      length = pattern.passage(link.to).along - pattern.passage(link.from).along
+      left = (if length > 0.0 { length } else { length + strap.length }) / 2.0
+    }
+
+    var id = if is_onward { passage.leaving } else { passage.arriving }
+    var at = pattern.crossings[pass.crossing].at
+    while left > 0.0 {
+      run.push(id)
+      leg = pattern.legs[id]
+      (end, next) = if is_onward { (leg.to, leg.next) } else { (leg.from, leg.previous) }
+      left -= at.distance(end.vector())
+      at = end.vector()
+      id = next else break
+    }
+  }
+
+  run
+}
+
+// Rule 1 of NOTES.md, for each crossing's whole part of the picture: the places that are nearest to
+// it. Its lower run never shows over its upper one. With just two strands, nor does anything else.
+fn check_runs(lines: Str, seed: u32, has_two_strands: Bool) {
+  pattern = pattern_of(lines) catch _ { return }
+  var rng = random.new(seed)
+  seen = some_seen(pattern, edit rng)
+  scene = woven_scene(pattern, seen)
+  for _ in 0..300 {
+    leg = pattern.legs[rng.below(pattern.legs.size)]
+    aside = heading_of(rng.below(360)).times(F64(leg.width) * rng.float() / 2.0)
+    place = leg.from.vector().toward(leg.to.vector(), rng.float()).plus(aside)
+    crossing = pattern.crossings.find_min_by(each => each.at.distance(place)) else return
+    side = seen[crossing] else scene.weave.tops[crossing]
+    upper = run_through(pattern, Pass { crossing, side })
+    lower = run_through(pattern, Pass { crossing, side: side.other() })
+    shown = plain_look(scene, place).leg else continue
+    is_upper_hidden = not upper.has(shown)
+      and scene.legs_at(place).any(id => upper.has(id) and scene.overlaps.are_layered(id, shown))
+    expect not (is_upper_hidden and (has_two_strands or lower.has(shown)))
+  }
+}
+
+fn check_rope(rope: Rope) {
+  lines = rope.text(3 + rope.seed % 9)
+  check_runs(lines, rope.seed, true)
+  check_crossings(lines, rope.seed)
+}
+
+test "in a rope, each upper run stays on top until halfway to the next crossing" (seed: u32) {
+  check_rope(Rope { seed, lay: :straight })
+}
+
+test "so it does in a ring, of one strap or two" (seed: u32) {
+  check_rope(Rope { seed, lay: :ring })
+}
+
+test "and in a ring that has a break, beyond which the other strand goes on" (seed: u32) {
+  check_rope(Rope { seed, lay: :broken_ring })
+}
+
+test "nor is any of a crossing reversed in a star of one strap, however wide" (seed: u32) {
+  var rng = random.new(seed)
+  (points, skip) =
+    rng.choice([(5, 2), (7, 2), (7, 3), (8, 3), (9, 2), (10, 3)]) else panic("there are six")
+  check_runs("width {rng.between(6, 30)}\n{star(points, skip)}", seed, false)
+}
+
+test "most ropes are accepted, and have no ground between their strands" {
+  lay = each(Lay.all)
+  var tight = 0
+  for seed in 0..u32(20) {
+    scene = scene_of(Rope { seed, lay }.text(7)) catch _ { continue }
+    if scene.overlaps.all.any(overlap => overlap.anchors.size >= 6) { tight += 1 }
+  }
+
+  expect tight >= 12
 }
