@@ -4,7 +4,8 @@
 None.
 
 ## Rules that must always hold
-1. A crossing that I surveyed is never reversed, in the report or in the picture.
+1. A crossing that I surveyed is never reversed, in the report or anywhere in its part of the
+   picture.
 2. If my evidence lets every strap alternate, every strap does.
 3. Every place where a strap fails to alternate is listed, and no other place is.
 4. Every crossing of my center lines is found, and exactly one strap shows on top there.
@@ -75,6 +76,8 @@ None.
 - Where bands are so wide that crossings run into each other, each place shows the upper strap of
   its nearest crossing, and a border divides them halfway between the crossings. If those are less
   than two borders apart, it's half as thick as that distance.
+- That holds for the two runs of one strap too, all the way round a rope ring, and across a break in
+  it. In a ring with only one crossing, they change places on the far side, across a border.
 - A tuck counts as a plain crossing in that. But where an end lies under the strap that it's tucked
   under, its crossings with other straps don't show, unless their own points are under that strap.
   If the two straps also cross before their bands part, the nearest crossing or tuck decides.

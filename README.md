@@ -274,6 +274,9 @@ The rest is only tested:
   crowded places open, and there the checks use the program's own outlines and layers. Narrow
   loops and shaky lines are checked against their true center lines. Within a border of an edge in a
   pile, the model allows a line without asking for one.
+- No crossing is reversed at any place that's nearest to it. That's tried on random tight ropes,
+  straight and in rings of one strap or two, on rings of three strands, and on wide stars. Their
+  pictures are the same whether each place weighs all of their crossings or only the near ones.
 - The faces of two straps have a line between them, which leaves each crossing's point clear. That's
   tried on random piles of up to five bands, and on stars.
 - The crossings are woven just as if each tucked end stopped short, down to the guesses. That's

@@ -1,5 +1,6 @@
 // A tight rope is one overlap, with any number of crossings. Each two of its legs only need those
-// that could be the nearest to a place that they share, or could put a seam there.
+// that could be the nearest to a place that they share, or could put a seam there. Where a strap
+// overlaps itself, which side of a crossing leads also depends on the two legs.
 part of scene
 
 // It's as quick to weigh this many anchors as to choose among them.
@@ -11,8 +12,18 @@ data Bounds { low: Vector, high: Vector }
 // Two layered legs, and a rectangle that holds all that their bands share.
 data Patch { leader: Int, follower: Int, bounds: Bounds }
 
-// Returns the anchors of each leader and follower, unless they're just those of their overlap.
-fn Scene.find_local_anchors(self) -> Map<(Int, Int), List<Anchor>> {
+pub data LocalAnchors {
+  of_pair: Map<(Int, Int), List<Anchor>> = Map(),  // for a leader and a follower
+  swapped: Set<Int> = Set(),                       // the legs for which an anchor has changed sides
+}
+
+// Most pairs just have the anchors of their overlap.
+fn Scene.anchors_of(self, overlap: Int, leader: Int, follower: Int) -> [Anchor] {
+  @local_anchors.of_pair.get((leader, follower)) else @overlaps.all[overlap].anchors
+}
+
+// Returns the anchors that each pair needs, in the overlaps that have many.
+fn Scene.find_near_anchors(self) -> Map<(Int, Int), List<Anchor>> {
   var patches_of = Map<Int, List<Patch>>()
   @overlaps.for_each_layered((overlap, leader, follower) => {
     if @overlaps.all[overlap].anchors.size <= few_anchors { return }
@@ -64,6 +75,66 @@ fn Scene.needed_in(self, bounds: Bounds, anchors: [Anchor]) -> List<Anchor> {
       corners.all(corner => corner.distance(rival) + @border + lap < corner.distance(at))
     })
   })
+}
+
+// Where a strap overlaps itself, gives each pair the anchors as they hold for it.
+fn Scene.orient_anchors(edit self, pattern: Pattern) {
+  var changed = List<((Int, Int), List<Anchor>)>(), swapped = Set<Int>()
+  @overlaps.for_each_layered((overlap, leader, follower) => {
+    (a, b) = (pattern.legs[leader], pattern.legs[follower])
+    if a.strap != b.strap { return }
+
+    anchors = @anchors_of(overlap, leader, follower)
+    (ring, is_twisted) = (as_ring(pattern, a.strap), @overlaps.twisted.has(overlap))
+    own = anchors.map(anchor => @oriented(anchor, ring, (a, b), is_twisted))
+    if own.map(anchor => anchor.leading) != anchors.map(anchor => anchor.leading) {
+      swapped.extend([leader, follower])
+    }
+
+    if own != anchors { changed.push(((leader, follower), own)) }
+  })
+
+  for (pair, own) in take changed { @local_anchors.of_pair[pair] = own }
+  @local_anchors.swapped = swapped
+}
+
+// A ring may have a break, so the way along a strap may also go straight from one end to the other.
+fn as_ring(pattern: Pattern, id: Int) -> Strap {
+  strap = pattern.straps[id]
+  across = pattern.legs[strap.last_leg].to.distance(pattern.legs[strap.first_leg].from)
+  Strap { ..strap, length: strap.length + across, is_closed: true }
+}
+
+// An overlap carries a crossing's sides along the strap, and may bring them back the other way
+// round. So two legs swap them if that's the shorter way, and they're on the crossing's own runs.
+// A twisted overlap has to swap them somewhere, so there the shorter way always decides.
+fn Scene.oriented(self, anchor: Anchor, ring: Strap, legs: (Leg, Leg), is_twisted: Bool) -> Anchor {
+  crossing = @crossings[anchor.crossing]
+  as_is = Way.of(ring, crossing, anchor.leading, legs)
+  swapped = Way.of(ring, crossing, anchor.leading.other(), legs)
+  if swapped.length + lap < as_is.length and (is_twisted or swapped.is_direct) {
+    Anchor { ..anchor, leading: anchor.leading.other(), is_roundabout: not swapped.is_direct }
+  } else {
+    Anchor { ..anchor, is_roundabout: not as_is.is_direct }
+  }
+}
+
+// The two stretches of strap that lead from a crossing's passages to a leader and a follower.
+data Way { length: F64, is_direct: Bool }
+
+// A leg is on a run from a crossing if the strap gets there in this many times the distance.
+const longest_detour = 2.0
+
+fn Way.of(ring: Strap, crossing: Crossing, leading: Side, legs: (Leg, Leg)) -> Way {
+  var way = Way { length: 0.0, is_direct: true }
+  for (leg, side) in [(legs.0, leading), (legs.1, leading.other())] {
+    length = overlaps.way_to(ring, leg, crossing.passage(side))
+    distance = Segment { from: leg.from.vector(), to: leg.to.vector() }.distance(crossing.at)
+    way.length += length
+    if length > longest_detour * distance + lap { way.is_direct = false }
+  }
+
+  way
 }
 
 fn Bounds.around(band: Band) -> Bounds {

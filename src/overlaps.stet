@@ -6,7 +6,7 @@ import parallel
 import ./bands { Band }
 import ./geometry { Vector }
 import ./grid { Capsule, Grid }
-import ./pattern { Crossing, Pattern, Side }
+import ./pattern { Crossing, Passage, Pattern, Side }
 import ./polygon { Polygon }
 import ./straps { Leg, Strap }
 
@@ -14,7 +14,11 @@ import ./straps { Leg, Strap }
 pub type Contact = merged | layered(overlap: Int, leader: Int)
 
 // A crossing in an overlap, by its position in `Pattern.meetings`, and which of its sides leads.
-pub data Anchor { crossing: Int, leading: Side }
+pub data Anchor {
+  crossing: Int,
+  leading: Side,
+  is_roundabout: Bool = false,  // for one pair, whether either leg isn't on a run from the crossing
+}
 
 // Nearly always there's one anchor. There are more if the straps cross back before their bands have
 // parted, and none if the bands overlap but the center lines don't cross.
@@ -24,6 +28,9 @@ pub type Overlaps {
   contacts: Map<(Int, Int), Contact>,
   pub readonly all: List<Overlap>,
   pub readonly strays: List<Stray>,
+
+  // Those that go all the way round a ring of one strap, and come back with its two runs swapped.
+  pub readonly twisted: Set<Int>,
 }
 
 // A place where two straps overlap by more than a border, with no crossing to put them in order.
@@ -90,7 +97,7 @@ pub fn Overlaps.of(pattern: Pattern, bands: [Band]) -> Overlaps {
 
   meetings = pattern.meetings()
   layout = Layout { pattern, bands, joints, crossing_pairs: crossing_pairs(meetings) }
-  var overlaps = Overlaps { contacts: Map(), all: [], strays: [] }
+  var overlaps = Overlaps { contacts: Map(), all: [], strays: [], twisted: Set() }
   for id, leg in pattern.legs {
     if leg.next is some(next) { _ = overlaps.spread(layout, id, next, none) }
   }
@@ -140,11 +147,16 @@ fn Overlaps.unmerge(edit self, layout: Layout, crossing: Crossing, first: Int, s
 // second than if it keeps to their strap.
 fn is_shortcut(pattern: Pattern, crossing: Crossing, a: Leg, b: Leg) -> Bool {
   strap = pattern.straps[a.strap]
-  on_a = (a.start, a.start + a.length())
-  on_b = (b.start, b.start + b.length())
-  (first, second) = (crossing.first.along, crossing.second.along)
-  gap(strap, on_a, (first, first)) + gap(strap, (second, second), on_b) < gap(strap, on_a, on_b)
+  way_to(strap, a, crossing.first) + way_to(strap, b, crossing.second)
+    < gap(strap, extent(a), extent(b))
 }
+
+// The length of strap between one of its legs and one of its passages.
+pub fn way_to(strap: Strap, leg: Leg, passage: Passage) -> F64 {
+  gap(strap, extent(leg), (passage.along, passage.along))
+}
+
+fn extent(leg: Leg) -> (F64, F64) { (leg.start, leg.start + leg.length()) }
 
 // The length of strap between two of its stretches, each of which is a start and an end.
 fn gap(strap: Strap, one: (F64, F64), other: (F64, F64)) -> F64 {
@@ -205,7 +217,12 @@ fn Overlaps.spread(edit self, layout: Layout, a: Int, b: Int, overlap: Int?) -> 
   var claimed = List<(Int, Int)>(), waiting: List<(Int, Int)> = [(a, b)]
   while waiting.pop() is some((leader, other)) {
     pair = unordered(leader, other)
-    if leader == other or @contacts.has(pair) { continue }
+    if leader == other { continue }
+    if @contacts.get(pair) is some(known) {
+      if overlap is some(id) and known == :layered(overlap: id, leader: other) { @twisted.add(id) }
+      continue
+    }
+
     if overlap is none and layout.crossing_pairs.has(pair) { continue }
 
     @contacts[pair] = if overlap is some(id) {

@@ -10,7 +10,7 @@ import ./outline { Outline }
 import ./overlaps { Anchor, Overlaps }
 import ./pattern { Crossing, Pattern, Side }
 import ./polygon { Polygon, hairline }
-import ./straps { Leg }
+import ./straps { Leg, Strap }
 import ./weave { Basis, Weave }
 
 pub type Tone = ground | border | plaster | inferred | guessed | lost_ground | rebuilt
@@ -45,7 +45,7 @@ pub data Scene {
   border: F64,
   losses: List<Outline>,
   lids: Lids = Lids {},
-  local_anchors: Map<(Int, Int), List<Anchor>> = Map(),
+  local_anchors: LocalAnchors = LocalAnchors {},
   dividers: List<Divider> = [],
 }
 
@@ -68,7 +68,8 @@ pub fn Scene.of(
   }
 
   scene.lids = scene.find_lids()
-  scene.local_anchors = scene.find_local_anchors()
+  scene.local_anchors.of_pair = scene.find_near_anchors()
+  scene.orient_anchors(pattern)
   scene.dividers = scene.find_dividers(pattern.legs)
   scene
 }
@@ -108,6 +109,7 @@ data Bid {
   upper: Int,
   lower: Int,
   is_own: Bool = false,  // whether `upper` itself goes through the crossing
+  is_roundabout: Bool = false,
 }
 
 // `dividers` are those that cover the place. Their order makes no difference, and nor does that of
@@ -170,8 +172,8 @@ fn Scene.distance_to_edge(self, covers: [Cover], place: Vector, upper: Int) -> F
 }
 
 fn Bid.beats(self, other: Bid) -> Bool {
-  (@distance, @crossing else 0, not @is_own, @upper)
-    < (other.distance, other.crossing else 0, not other.is_own, other.upper)
+  (@distance, @crossing else 0, not @is_own, @is_roundabout, @upper)
+    < (other.distance, other.crossing else 0, not other.is_own, other.is_roundabout, other.upper)
 }
 
 // Visits the bids that have a say. Which those are depends on the covers, and not on the place.
@@ -194,7 +196,7 @@ fn Scene.for_all_bids(self, covers: [Cover], place: Vector, visit: fn(Bid)) {
     for other in covers[..index] {
       some(:layered(overlap, leader)) = @overlaps.contact(one.leg, other.leg) else continue
       follower = if leader == one.leg { other.leg } else { one.leg }
-      anchors = @local_anchors.get((leader, follower)) else @overlaps.all[overlap].anchors
+      anchors = @anchors_of(overlap, leader, follower)
       if anchors.is_empty() {
         visit(Bid { distance: F64.infinity(), at: place, upper: leader, lower: follower })
       }
@@ -211,6 +213,7 @@ fn Scene.for_all_bids(self, covers: [Cover], place: Vector, visit: fn(Bid)) {
           upper,
           lower,
           is_own: upper == top.arriving or upper == top.leaving,
+          is_roundabout: anchor.is_roundabout,
         })
       }
     }

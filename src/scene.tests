@@ -692,7 +692,8 @@ test "however long a rope is, only a few of its crossings are weighed at any pla
 
 // The same scene, but with all of an overlap's crossings weighed at every place in it.
 fn Scene.unshortened(self, pattern: Pattern) -> Scene {
-  var scene = Scene { ..self, local_anchors: Map() }
+  var scene = Scene { ..self, local_anchors: LocalAnchors {} }
+  scene.orient_anchors(pattern)
   scene.dividers = scene.find_dividers(pattern.legs)
   scene
 }
@@ -701,7 +702,7 @@ test "the crossings that aren't weighed would make no difference" (rope: Rope) {
   var rng = random.new(rope.seed)
   third = "line {mm(-50.0, 0.0).label()} {heading_of(rng.between(0, 9)).times(200_000.0).label()}"
   pattern = pattern_of(
-    "border {rng.between(1, 3)}\n{rope.text(2 * rng.between(3, 6))}{third}"
+    "border {rng.between(1, 3)}\n{rope.text(rng.between(5, 12))}{third}"
   ) catch _ {
     return
   }
@@ -766,8 +767,11 @@ fn check_runs(lines: Str, seed: u32, has_two_strands: Bool) {
 }
 
 fn check_rope(rope: Rope) {
-  lines = rope.text(3 + rope.seed % 9)
-  check_runs(lines, rope.seed, true)
+  crossings = 3 + rope.seed % 9
+  lines = rope.text(crossings)
+
+  // Two breaks part a rope, so what's beyond either of them goes by its own part's crossings.
+  check_runs(lines, rope.seed, rope.lay is not :broken_ring or crossings % 2 == 1)
   check_crossings(lines, rope.seed)
 }
 
@@ -799,4 +803,36 @@ test "most ropes are accepted, and have no ground between their strands" {
   }
 
   expect tight >= 12
+}
+
+// One strap that goes round `laps` times, and swings out and in `swings` times on the way.
+fn coil(laps: Int, swings: Int, steps: Int, swing: F64) -> Text {
+  points = List.filled_by(steps, step => {
+    angle = F64(360 * step).to_radians() / F64(steps)
+    heading = Vector { x: (F64(laps) * angle).cos(), y: (F64(laps) * angle).sin() }
+    heading.times(40_000.0 + swing * (F64(swings) * angle).cos()).label()
+  })
+
+  "loop {points.join(" ")}"
+}
+
+test "nor is any of a crossing reversed in a ring of three strands that are one strap" (seed: u32) {
+  var rng = random.new(seed)
+  swings = rng.choice([4, 5, 7]) else panic("there are three")
+  check_runs(
+    coil(3, swings, swings * rng.between(6, 18), 2000.0 + 6000.0 * rng.float()),
+    seed,
+    false,
+  )
+}
+
+// The runs cross at -40,0. At 40,0 they're 6 mm apart, so the middle of the ring is on both faces.
+test "in a ring with only one crossing, the runs change places on the far side, across a border" {
+  scene = woven_scene(pattern_of("snap 0.05\n{coil(2, 1, 50, 3000.0)}"), [some(each(Side.all))])
+  dark = List.filled_by(1440, step => F64(step - 720) / 4.0).filter(degrees => {
+    heading = Vector { x: degrees.to_radians().cos(), y: degrees.to_radians().sin() }
+    plain_look(scene, heading.times(39_700.0)).tone == :border
+  })
+
+  expect not dark.is_empty() and dark.all(degrees => degrees.abs() < 25.0)
 }
