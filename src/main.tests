@@ -345,6 +345,20 @@ test "bands that overlap without crossing are pointed out" with scenarios {
   })
 }
 
+test "so is a point that goes into another band, whichever line comes first" with scenarios {
+  (bar, point) = ("line -50,0 50,0", "line -20,99 0,24 20,99")
+  with_survey("width 12\nborder 1.5\n{each("{bar}\n{point}", "{point}\n{bar}")}\n", () => {
+    stdout = """
+      2 straps: 0 closed, 2 with ends
+      0 crossings: 0 surveyed, 0 inferred, 0 guessed
+      0 conflicts
+      1 overlap without a crossing
+        strap 1 is drawn over strap 2 near 0,3.238
+      """
+    expect run_command("in") == CommandResult { stdout: "{stdout}\n" }
+  })
+}
+
 test "a loss is reported, with its loose ends" with scenarios {
   lines = """
     width 10
