@@ -87,7 +87,8 @@ None.
 - In a loop that's narrower than its band, the upper side's border and tint go on from the crossing
   about halfway to the far end. Beyond that, the two sides merely join.
 - Bands that overlap by more than a border, though their center lines don't cross, are reported.
-  Which of them is drawn on top means nothing. An overlap that runs on from a crossing isn't one.
+  That's so if either reaches the other's face. Which of them is drawn on top means nothing. An
+  overlap that runs on from a crossing isn't one.
 - "Banded" and "strips" hold in both senses: the picture is made a band of rows at a time, and it can
   also be cut into separate files for a plotter's roll.
 - The picture has a margin of about 10 mm, and its top left corner is on whole millimeters.

@@ -255,10 +255,14 @@ fn Layout.for_each_step(self, leg: Int, other: Int, visit: fn(Int)) {
   }
 }
 
+// Either band may reach the other's face, though a point only does so one way round.
 fn find_stray(layout: Layout, pairs: [(Int, Int)]) -> Stray? {
-  for (upper, lower) in pairs {
-    hidden = intersections(layout.bands[upper].outline, layout.bands[lower].face)
-    if hidden.first() is some(part) { return Stray { at: part.middle(), upper, lower } }
+  for is_upper_face in [false, true] {
+    for (upper, lower) in pairs {
+      (reaching, reached) = if is_upper_face { (lower, upper) } else { (upper, lower) }
+      shared = intersections(layout.bands[reaching].outline, layout.bands[reached].face)
+      if shared.first() is some(part) { return Stray { at: part.middle(), upper, lower } }
+    }
   }
 
   none
