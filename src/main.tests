@@ -359,6 +359,25 @@ test "so is a point that goes into another band, whichever line comes first" wit
   })
 }
 
+// The hook's miter goes right through the bar, beside the place where its tail crosses that.
+test "so is a point of a strap in several lines, in any order of those" with scenarios {
+  hook: List<Text> = [
+    "width 4\nline 115,148 94,61",
+    "width 4\nline 94,61 103,73",
+    "width 14\nline 103,73 77,61",
+  ]
+  (is_reversed, is_hook_on_top) = (each(false, true), each(false, true))
+  lines = if is_reversed { hook.reversed() } else { hook }
+  over = "over 99.1,82.2 toward {if is_hook_on_top { "115,148" } else { "79,91" }}"
+  with_survey("width 4\nline 166,53 79,91\n{lines.join("\n")}\n{over}", () => {
+    // Traced from its tail, the hook is layered there as it is at the crossing.
+    (upper, lower) = if is_hook_on_top and not is_reversed { (2, 1) } else { (1, 2) }
+    expect run_command("in").stdout.ends_with(
+      "1 overlap without a crossing\n  strap {upper} is drawn over strap {lower} near 106.1,79.163\n"
+    )
+  })
+}
+
 test "a loss is reported, with its loose ends" with scenarios {
   lines = """
     width 10
