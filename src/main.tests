@@ -6,6 +6,7 @@ import server/scenarios {
 import ./panels { Panel }
 import ./plain_report
 import ./png_reader { Image, read_png }
+import ./samples { Remnant }
 
 // Runs a test's commands on a machine where the file `in` holds this survey.
 fn with_survey(text: Str, scene: fn()) {
@@ -375,6 +376,40 @@ test "so is a point of a strap in several lines, in any order of those" with sce
     expect run_command("in").stdout.ends_with(
       "1 overlap without a crossing\n  strap {upper} is drawn over strap {lower} near 106.1,79.163\n"
     )
+  })
+}
+
+// Puts the center lines in a random order, each with its own width. Hardly anything snaps.
+fn shuffled(text: Str, edit rng: random.Rng) -> Text {
+  var settings = "snap 0.001\n", width = "", lines = List<Text>()
+  for row in text.lines() {
+    match row.words().first() {
+      some("width") => width = row
+      some("line") | some("loop") => lines.push("{width}\n{row}\n")
+      else => settings.add("{row}\n")
+    }
+  }
+
+  rng.shuffle(edit lines)
+  settings + lines.join("")
+}
+
+test "as many overlaps are reported in one order of the lines as in another" (seed: u32)
+    with scenarios {
+  var rng = random.new(seed)
+
+  // Only the first of these gives the border.
+  remnants = [seed, ~seed].map(each => Remnant { seed: each, is_square: false }.text())
+  tangle = remnants[0] + remnants[1].lines()[1..].join("\n")
+  surveys = List.filled_by(4, _ => shuffled(tangle, edit rng))
+  with_survey("", () => {
+    var counts = List<Int>()
+    for lines in surveys {
+      write_file("in", lines)
+      counts.push(run_command("in").stdout.count("is drawn over"))
+    }
+
+    expect counts.min() == counts.max()
   })
 }
 
