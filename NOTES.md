@@ -26,6 +26,7 @@ None.
 16. Every loose end is listed.
 17. A tuck has no say in the weave. The crossings are woven as if that end stopped short.
 18. A survey that's accepted without `tuck` is accepted with it.
+19. Apart from snapping, whether an overlap is reported doesn't depend on the order of my lines.
 
 ## Other rules
 - Lengths are rounded to a micrometer. Coordinates are within 500 m of the origin, which keeps the
@@ -88,7 +89,8 @@ None.
   about halfway to the far end. Beyond that, the two sides merely join.
 - Bands that overlap by more than a border, though their center lines don't cross, are reported.
   That's so if either reaches the other's face. Which of them is drawn on top means nothing. An
-  overlap that runs on from a crossing isn't one.
+  overlap that runs on from a crossing isn't one. Nor is any other between the two pieces that cross,
+  counting the miter at one end of each. In a strap of one line, that's the end that I gave later.
 - "Banded" and "strips" hold in both senses: the picture is made a band of rows at a time, and it can
   also be cut into separate files for a plotter's roll.
 - The picture has a margin of about 10 mm, and its top left corner is on whole millimeters.

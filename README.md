@@ -277,6 +277,8 @@ The rest is only tested:
 - No crossing is reversed at any place that's nearest to it. That's tried on random tight ropes,
   straight and in rings of one strap or two, on rings of three strands, and on wide stars. Their
   pictures are the same whether each place weighs all of their crossings or only the near ones.
+- A point is reported as an overlap just if it goes more than a border into another band. Random
+  tangles report as many overlaps however their lines are shuffled.
 - The faces of two straps have a line between them, which leaves each crossing's point clear. That's
   tried on random piles of up to five bands, and on stars.
 - The crossings are woven just as if each tucked end stopped short, down to the guesses. That's

@@ -6,13 +6,13 @@ import system
 import ./bands { Band }
 import ./evidence
 import ./frame { Dpi, Frame }
-import ./overlaps { Overlaps }
 import ./pattern { Pattern }
 import ./picture { Picture }
 import ./png
 import ./repeats
 import ./report
 import ./scene { Scene }
+import ./strays
 import ./strips
 import ./survey { Mistake, Survey }
 import ./tucks
@@ -77,10 +77,10 @@ fn run(options: Options) {
   (pattern, seen) = tucks.set_apart(traced, evidence.surveyed_tops(traced, surveyed.sightings))
   woven = weaver.weave_pattern(pattern, seen)
   bands = parallel.map(pattern.legs, leg => Band.of(pattern, leg))
-  overlaps = Overlaps.of(pattern, bands)
+  (overlaps, stray_overlaps) = strays.sort_out(pattern, bands, woven)
 
   var findings = report.summary(pattern, woven)
-  findings.add(report.strays(pattern, overlaps.strays))
+  findings.add(report.strays(pattern, stray_overlaps))
   findings.add(report.repairs(pattern))
   if options.list { findings.add(report.listing(pattern, woven)) }
 

@@ -34,7 +34,12 @@ pub type Overlaps {
 }
 
 // A place where two straps overlap by more than a border, with no crossing to put them in order.
-pub data Stray { at: Vector, upper: Int, lower: Int }
+pub data Stray {
+  at: Vector,
+  upper: Int,
+  lower: Int,
+  overlap: Int?,  // the one that layers the two legs, unless they're merged
+}
 
 pub fn Overlaps.contact(self, a: Int, b: Int) -> Contact? { @contacts.get(unordered(a, b)) }
 
@@ -176,7 +181,10 @@ fn Overlaps.add_overlap(edit self, layout: Layout, a: Int, b: Int) {
     anchors.add(Anchor { crossing, leading })
   }
 
-  if anchors.is_empty() and find_stray(layout, pairs) is some(stray) { @strays.push(stray) }
+  if anchors.is_empty() and find_stray(layout, @all.size, pairs) is some(stray) {
+    @strays.push(stray)
+  }
+
   @all.push(Overlap { anchors: anchors.keys() })
 }
 
@@ -256,12 +264,12 @@ fn Layout.for_each_step(self, leg: Int, other: Int, visit: fn(Int)) {
 }
 
 // Either band may reach the other's face, though a point only does so one way round.
-fn find_stray(layout: Layout, pairs: [(Int, Int)]) -> Stray? {
+fn find_stray(layout: Layout, overlap: Int, pairs: [(Int, Int)]) -> Stray? {
   for is_upper_face in [false, true] {
     for (upper, lower) in pairs {
       (reaching, reached) = if is_upper_face { (lower, upper) } else { (upper, lower) }
       shared = intersections(layout.bands[reaching].outline, layout.bands[reached].face)
-      if shared.first() is some(part) { return Stray { at: part.middle(), upper, lower } }
+      if shared.first() is some(part) { return Stray { at: part.middle(), upper, lower, overlap } }
     }
   }
 

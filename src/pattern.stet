@@ -43,6 +43,7 @@ pub data Pattern {
   tucks: List<Crossing> = [],  // in that order too. The second passage ends under the first
   links: List<Link>,
   losses: List<Outline>,
+  copy_lines: Set<Int>,  // the line numbers of the legs that were copied
   border: Length,
   snap: Length,
   tucks_ends: Bool,
@@ -61,6 +62,7 @@ pub fn Pattern.of(survey: Survey) -> Pattern {
     crossings,
     links: [],
     losses: survey.losses.map(loss => loss.outline),
+    copy_lines: Set.of(survey.losses.filter_map(loss => loss.repeat?.line_number)),
     border: survey.border,
     snap: survey.snap,
     tucks_ends: survey.tucks_ends,

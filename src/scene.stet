@@ -76,10 +76,6 @@ pub fn Scene.of(
 
 fn Scene.is_tuck(self, crossing: Int) -> Bool { crossing >= @weave.tops.size }
 
-fn Scene.top_at(self, crossing: Int) -> Side {
-  if @is_tuck(crossing) { :first } else { @weave.tops[crossing] }
-}
-
 // A leg whose band covers a place. `shapes` has a bit for each of its polygons that does.
 pub data Cover { leg: Int, shapes: u8 }
 
@@ -202,10 +198,10 @@ fn Scene.for_all_bids(self, covers: [Cover], place: Vector, visit: fn(Bid)) {
       }
 
       for anchor in anchors {
-        is_leader_upper = @top_at(anchor.crossing) == anchor.leading
+        is_leader_upper = @weave.top_at(anchor.crossing) == anchor.leading
         (upper, lower) = if is_leader_upper { (leader, follower) } else { (follower, leader) }
         crossing = @crossings[anchor.crossing]
-        top = crossing.passage(@top_at(anchor.crossing))
+        top = crossing.passage(@weave.top_at(anchor.crossing))
         visit(Bid {
           distance: crossing.at.distance(place),
           crossing: anchor.crossing,
