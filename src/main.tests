@@ -582,6 +582,74 @@ test "an end that's too far aside stays loose, and a sliver is left out" with sc
   })
 }
 
+const saltire = "width 10\nline 0,0 60,60\nline 0,60 60,0"
+
+test "a crossing that's rebuilt as a corner has two loose ends" with scenarios {
+  too_far = """
+    line 150,-30 189,9
+    line 150,90 189,51
+    line 231,51 260,80
+    line 231,9 260,-20
+    loss 190,-10 210,-10 210,70 190,70
+    copy 30,30 toward 40,30 onto 210,30 toward 220,30
+    """
+  with_survey("{saltire}\n{too_far}", () => {
+    stdout = """
+      5 straps: 0 closed, 5 with ends
+      1 crossing: 0 surveyed, 0 inferred, 1 guessed
+      0 conflicts
+      loss 1: 56.569 mm of strap, 0 crossings, 2 loose ends
+        loose end at 210,30
+        loose end at 210,30
+      """
+    expect run_command("in") == CommandResult { stdout: "{stdout}\n" }
+  })
+}
+
+test "so it has if my own lines make a corner beside it" with scenarios {
+  met = """
+    line 180,0 210,30
+    line 180,60 210,30
+    line 240,60 280,100
+    line 240,0 280,-40
+    loss 211,-10 240,-10 240,70 211,70
+    copy 30,30 toward 40,30 onto 211,30 toward 220,30
+    """
+  with_survey("{saltire}\n{met}", () => {
+    stdout = """
+      4 straps: 0 closed, 4 with ends
+      1 crossing: 0 surveyed, 0 inferred, 1 guessed
+      0 conflicts
+      1 overlap without a crossing
+        strap 3 is drawn over strap 4 near 207.933,29.763
+      loss 1: 83.451 mm of strap, 0 crossings, 2 loose ends
+        loose end at 211,30
+        loose end at 211,30
+      """
+    expect run_command("in") == CommandResult { stdout: "{stdout}\n" }
+  })
+}
+
+test "a copied corner that only touches the outline isn't loose" with scenarios {
+  lines = """
+    width 10
+    line 0,0 30,30 0,60
+    line 150,-30 189,9
+    line 150,90 189,51
+    loss 190,-10 210,-10 210,70 190,70
+    copy 30,30 toward 40,30 onto 210,30 toward 220,30
+    """
+  with_survey(lines, () => {
+    stdout = """
+      2 straps: 0 closed, 2 with ends
+      0 crossings: 0 surveyed, 0 inferred, 0 guessed
+      0 conflicts
+      loss 1: 56.569 mm of strap, 0 crossings, 0 loose ends
+      """
+    expect run_command("in") == CommandResult { stdout: "{stdout}\n" }
+  })
+}
+
 test "a bad outline, or a copy that runs along a line of mine, is refused" with scenarios {
   with_survey("width 10\nline 0,0 200,0\nloss 70,-30 130,30 130,-30 70,40\n", () => {
     expect run_command("in")
