@@ -1,10 +1,12 @@
 import random
+import ./damage { Pose }
 import ./evidence
 import ./panels { Panel, Saltire, measuring_error }
 import ./pattern { Side }
 import ./plain_outline { PlainOutline }
 import ./plain_report { place_named }
-import ./samples { Scribble, mm, pattern_of }
+import ./repeats
+import ./samples { Scribble, heading_of, mm, pattern_of }
 import ./survey
 import ./weave as weaving
 
@@ -103,4 +105,60 @@ test "a loss is reported as it lies on the true panel" (seed: u32) {
   outline = PlainOutline.draw(mm(150.0, 150.0), 150.0, edit rng)
   lines = repairs(pattern_of("{panel.exact_lines()}loss {outline.text()}")).lines()
   plain_report.check_loss(lines, panel, outline)
+}
+
+// What a repeat has at 0,0, from which two arms go left. A loop is one strap that crosses itself.
+type Figure = cross | tee | loop_outside | loop_inside | corner
+
+// The loss is to the left of a line that goes through that place, or within a millimeter of it.
+fn cut_through(figure: Figure, edit rng: random.Rng) -> Text {
+  (rising, falling) = (heading_of(rng.between(7, 60)), heading_of(-rng.between(7, 60)))
+  (a, b) = (rising.times(-40_000.0), falling.times(-40_000.0))
+  (c, d, middle) = (a.times(-1.0), b.times(-1.0), mm(0.0, 0.0))
+  var lines: List<List<Vector>> = match figure {
+    :cross => [[a, c], [b, d]]
+    :tee => [[a, c], [b, middle]]
+    :loop_outside => [[a, c, d, b]]
+    :loop_inside => [[c, a, b, d]]
+    :corner => [[a, middle, b]]
+  }
+
+  var text = ""
+  for edit points in lines {
+    if rng.chance(0.5) { points.reverse() }
+    text.add("line {points.map(point => point.label()).join(" ")}\n")
+  }
+
+  // A tee or a corner that's inside the loss isn't cut.
+  reach = rng.choice([0.0, 0.2, 1.0]) else panic("there are three")
+  edge = reach * if figure is :tee | :corner { -rng.float() } else { 2.0 * rng.float() - 1.0 }
+  pose = Pose.draw(edit rng)
+  corners = [mm(edge, -60.0), mm(edge, 60.0), mm(-60.0, 60.0), mm(-60.0, -60.0)]
+  text.add("loss {corners.map(corner => pose.place(corner).label()).join(" ")}\n")
+  onto = [middle, mm(900.0, 0.0)].map(place => pose.place(place).label())
+  text
+    + "copy 0,0 toward 1,0 onto {onto[0]} toward {onto[1]}"
+    + if pose.is_mirrored { " mirrored" } else { "" }
+}
+
+// Returns the loose ends that are listed at the cut.
+fn loose_at_cut(lines: Str) -> Int {
+  listed = repairs(repeats.rebuild(survey.parse("width 10\n{lines}"))).lines()[1..]
+  listed.count(line => {
+    place_named(line.trim_prefix("  loose end at ")).distance(mm(2000.0, 500.0)) < 10_000.0
+  })
+}
+
+test "wherever an outline cuts two straps where they meet, both are loose" (seed: u32) {
+  var rng = random.new(seed)
+  for figure in [Figure.cross, :tee, :loop_outside, :loop_inside] {
+    expect loose_at_cut(cut_through(figure, edit rng)) == 2
+  }
+}
+
+test "a corner that's cut off is loose just if it's left in two" (seed: u32) {
+  var rng = random.new(seed)
+  lines = cut_through(:corner, edit rng)
+  straps = repeats.rebuild(survey.parse("width 10\n{lines}")).straps.size
+  expect loose_at_cut(lines) == 2 * (straps - 2)
 }
