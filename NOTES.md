@@ -104,7 +104,9 @@ None.
 - A copy is made of my straps as they were traced, after snapping. So my lines have to be accepted
   without it, and two of them that meet end to end have no end there for a copy to meet.
 - A mistake that first appears with a copy names the `copy` line, and any line of mine that it's on.
-- A copied strap that touches the outline from inside is two pieces, which end there.
+- A copied strap that touches the outline from inside is two pieces, which end there. They go on
+  from one another, so they aren't loose. Nor are two that meet where the outline clips a corner, if
+  what's cut off stays within ten times `snap`.
 - Where a copied piece comes nearest to my end at one of its corners, mine may point along either
   side of that corner. Fits are equal if they're the same to a micrometer.
 - A copied piece's points that are within `snap` of its ends are dropped. A piece that joining

@@ -116,6 +116,9 @@ your lines. A loss has one copy at most, and a mistake in its lines names the `c
 
 The report counts the center line and the crossings inside each loss, and lists its loose ends.
 Those are all the ends of straps that are inside it, or within two of their widths of the outline.
+Two ends of a copy are loose too, if they meet only each other once all copies are made, and don't go
+on from one another in the repeat. That happens where the outline goes through a crossing, and its X
+is rebuilt as a V. Both are listed at the place where they meet, though they're drawn as one strap.
 
 ### What gets joined
 
@@ -250,7 +253,8 @@ Also proved:
 - A copy only adds: all of your lines are traced, just as you gave them. That snapping then leaves
   yours in place is only tested.
 - Every end that's measured to be inside a loss, or within two widths of it, is counted as loose.
-  Measuring and printing them is only tested.
+  Wherever a copy's ends are found to have wrongly met, that place is listed too. Finding those,
+  counting both of them, and measuring and printing the ends is only tested.
 - In pairing a copy's ends with yours, no end is used twice, and two that were found to fit are
   never both left over. Finding the fits, taking the closest first and joining them is only tested.
 - The colors chosen for a loss never include plain face or white ground. That they're used
@@ -289,5 +293,6 @@ The rest is only tested:
   outlines. Each limit on joining is tried from both sides. A random panel's second repeat is
   turned, mirrored, put up to 1 mm out and broken off roughly, and has to get back its straps and
   crossings. Its breaks are at least 45 mm apart along a strap, and clear of other lines and ends.
+  Outlines are also put through crossings, junctions and corners, and up to 1 mm to either side.
 - The pixels match a slow renderer's, print at the surveyed size, and are the same wherever the
   picture is cut. The PNGs are read back with zlib.

@@ -9,7 +9,7 @@ import ./survey { Length, Repeat }
 pub data Run { segment: Segment, heading: Vector, width: Length, start: F64, end: F64 }
 
 // A whole strap. Along one that's closed, distances go on round in both directions.
-pub data Course { runs: List<Run>, length: F64, is_closed: Bool }
+pub data Course { strap: Int, runs: List<Run>, length: F64, is_closed: Bool }
 
 // A piece's end moves off its course by `distance`, to an end of mine.
 pub data Splice { to: Vector, distance: F64 }
@@ -25,7 +25,8 @@ pub data Piece {
 }
 
 pub fn lay(pattern: Pattern, repeat: Repeat) -> List<Course> {
-  pattern.straps.map(strap => {
+  List.filled_by(pattern.straps.size, id => {
+    strap = pattern.straps[id]
     runs = pattern.legs[strap.first_leg..=strap.last_leg].map(leg => Run {
       segment: Segment {
         from: place(repeat, leg.from.vector()),
@@ -37,7 +38,7 @@ pub fn lay(pattern: Pattern, repeat: Repeat) -> List<Course> {
       end: leg.start + leg.length(),
     })
 
-    Course { runs, length: strap.length, is_closed: strap.is_closed }
+    Course { strap: id, runs, length: strap.length, is_closed: strap.is_closed }
   })
 }
 
@@ -108,6 +109,12 @@ fn Course.lap_at(self, along: F64) -> Int {
 pub fn Piece.runs(self) -> List<Run> { @course.between(@start, @end) }
 
 pub fn Piece.is_spliced(self) -> Bool { @start_splice is not none or @end_splice is not none }
+
+// Whether the course stays within `reach` of the piece's end, until it's this far along.
+pub fn Piece.stays_by_end(self, until: F64, reach: F64) -> Bool {
+  gap = @course.between(@end, until)
+  gap.all(run => run.segment.to.distance(gap[0].segment.from) <= reach)
+}
 
 // A point of a piece, and how far along its course that is.
 pub data Stop { at: Vector, along: F64 }

@@ -1,8 +1,9 @@
 // Counts what's inside a loss, and finds the ends that are loose there.
 import ./geometry { Point, Segment }
 import ./outline { Outline }
-import ./pattern { Pattern, StrapEnd }
+import ./pattern { Pattern }
 import ./polygon { hairline }
+import ./survey { Length }
 
 // An end that's outside a loss is still loose if it's within this many of its widths.
 const loose_widths = 2.0
@@ -19,8 +20,8 @@ pub fn crossings_inside(pattern: Pattern, outline: Outline) -> Int {
   pattern.crossings.count(crossing => outline.contains(crossing.at))
 }
 
-// Returns them from the top down, and then from the left.
-pub fn loose_ends(pattern: Pattern, outline: Outline) -> List<StrapEnd> {
+// Returns where they are, from the top down, and then from the left.
+pub fn loose_ends(pattern: Pattern, loss: Int, outline: Outline) -> List<Point> {
   claim every strap in pattern.straps {
     if not strap.is_closed and pattern.legs.get(strap.first_leg) is some(first) {
       is_listed_if_loose(result, first.from, first.width, outline)
@@ -33,16 +34,24 @@ pub fn loose_ends(pattern: Pattern, outline: Outline) -> List<StrapEnd> {
     }
   }
 
-  pattern.ends().filter(end => is_loose(end, outline)).sorted_by(end => (-end.at.y, end.at.x))
+  claim every end in pattern.misjoins {
+    (if end.loss == loss { result.has(end.at) })
+      and is_listed_if_loose(result, end.at, end.width, outline)
+  }
+
+  ends = pattern.ends().filter(end => is_loose(end.at, end.width, outline))
+  misjoined =
+    pattern.misjoins.filter(end => end.loss == loss or is_loose(end.at, end.width, outline))
+  (ends.map(end => end.at) + misjoined.map(end => end.at)).sorted_by(at => (-at.y, at.x))
 }
 
-fn is_loose(end: StrapEnd, outline: Outline) -> Bool {
-  outline.contains(end.at.vector())
-    or outline.is_near(end.at.vector(), loose_widths * F64(end.width) + hairline)
+fn is_loose(at: Point, width: Length, outline: Outline) -> Bool {
+  outline.contains(at.vector())
+    or outline.is_near(at.vector(), loose_widths * F64(width) + hairline)
 }
 
-spec fn is_listed_if_loose(listed: [StrapEnd], at: Point, width: Int, outline: Outline) -> Bool {
+spec fn is_listed_if_loose(listed: [Point], at: Point, width: Int, outline: Outline) -> Bool {
   if outline.contains(at.vector()) or outline.is_near(at.vector(), 2.0 * F64(width) + hairline) {
-    any end in listed { end.at == at }
+    listed.has(at)
   }
 }

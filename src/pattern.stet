@@ -2,6 +2,7 @@
 import parallel
 import ./geometry { Point, Vector, fraction_to_cross }
 import ./grid { Capsule, Grid }
+import ./misjoins { Misjoin }
 import ./network
 import ./outline { Outline }
 import ./straps { Leg, Strap }
@@ -44,6 +45,7 @@ pub data Pattern {
   links: List<Link>,
   losses: List<Outline>,
   copy_lines: Set<Int>,  // the line numbers of the legs that were copied
+  misjoins: List<Misjoin>,
   border: Length,
   snap: Length,
   tucks_ends: Bool,
@@ -51,7 +53,8 @@ pub data Pattern {
 
 // Wherever two straps meet is a crossing, until `tucks.set_apart` has been through them.
 pub fn Pattern.of(survey: Survey) -> Pattern {
-  tracing = straps.trace_all(network.join(survey))
+  joined = network.join(survey)
+  tracing = straps.trace_all(joined)
   var crossings = crossings_at_nodes(tracing.legs)
   crossings.append(crossings_between_nodes(tracing.legs))
   crossings.sort_by(crossing => (-crossing.at.y.round(), crossing.at.x))
@@ -63,6 +66,7 @@ pub fn Pattern.of(survey: Survey) -> Pattern {
     links: [],
     losses: survey.losses.map(loss => loss.outline),
     copy_lines: Set.of(survey.losses.filter_map(loss => loss.repeat?.line_number)),
+    misjoins: misjoins.find(survey, joined),
     border: survey.border,
     snap: survey.snap,
     tucks_ends: survey.tucks_ends,

@@ -2,6 +2,7 @@
 // moves later points to earlier ones, so in that order it's the copy that gives way.
 import ./courses { Piece }
 import ./geometry { Coordinate, Point, Vector }
+import ./network { longest_meeting }
 import ./outline { Outline }
 import ./pattern { Pattern }
 import ./polygon { hairline }
@@ -19,7 +20,7 @@ pub fn rebuild(survey: Survey) -> Pattern {
   var whole = copy survey, pattern = Pattern.of(survey)
   for loss in survey.losses {
     repeat = loss.repeat else continue
-    whole.lines.append(copied_lines(pattern, loss.outline, repeat))
+    whole.lines.append(copied_lines(pattern, loss.outline, repeat, whole.lines.size))
     pattern = Pattern.of(whole) catch e { fail blame(repeat, e) }
   }
 
@@ -39,12 +40,41 @@ fn blame(repeat: Repeat, mistake: Mistake) -> Mistake {
   Mistake { line_number: repeat.line_number, message }
 }
 
-fn copied_lines(mine: Pattern, outline: Outline, repeat: Repeat) -> List<Line> {
+// `position` is where the first of them will be in the survey.
+fn copied_lines(mine: Pattern, outline: Outline, repeat: Repeat, position: Size) -> List<Line> {
   laid = courses.lay(mine, repeat)
   snap = F64(mine.snap)
-  splices.join(laid.flat_map(course => course.pieces_inside(outline)), mine.ends(), snap)
+  pieces = splices.join(laid.flat_map(course => course.pieces_inside(outline)), mine.ends(), snap)
     .filter(piece => piece.is_spliced() or not is_sliver(piece, outline))
-    .flat_map(piece => lines_of(piece, snap, repeat.line_number))
+
+  var lines = List<Line>()
+  for of_course in pieces.chunks_by(piece => piece.course.strap) {
+    lines.append(linked_lines(of_course, snap, repeat.line_number, position + lines.size))
+  }
+
+  lines
+}
+
+// Returns the lines of one course's pieces, each with the one that it leads to. Where the outline
+// only clips a corner, snapping may join two pieces again, so those count as leading on.
+fn linked_lines(pieces: [Piece], snap: F64, line_number: Int, position: Int) -> List<Line> {
+  var lines = List<Line>()
+  for index, piece in pieces {
+    for line in lines_of(piece, snap, line_number) {
+      lines.push(Line { ..line, leads_to: position + lines.size + 1 })
+    }
+
+    is_last = index + 1 == pieces.size
+    resumes = if is_last { pieces[0].start + piece.course.length } else { pieces[index + 1].start }
+    edit leads_to = lines[lines.size - 1].leads_to
+    if is_last {
+      leads_to = if piece.course.is_closed { position } else { none }
+    }
+
+    if not piece.stays_by_end(resumes, longest_meeting * snap) { leads_to = none }
+  }
+
+  lines
 }
 
 // Whether it stays within half its own width of the outline.

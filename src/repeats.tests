@@ -13,7 +13,7 @@ fn survey_of(lines: Str) -> Survey { survey.parse("width 10\n{lines}") }
 fn added(lines: Str) -> Text {
   surveyed = survey_of(lines)
   loss = surveyed.losses[0]
-  copied_lines(Pattern.of(surveyed), loss.outline, loss.repeat else panic("it has a copy"))
+  copied_lines(Pattern.of(surveyed), loss.outline, loss.repeat else panic("it has a copy"), 0)
     .map(line => "{line.width / 1000}: {line.points.map(each => each.vector().label()).join(" ")}")
     .join("; ")
 }

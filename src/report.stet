@@ -54,11 +54,11 @@ pub fn strays(pattern: Pattern, found: [Stray]) -> Text {
 pub fn repairs(pattern: Pattern) -> Text {
   var text = ""
   for index, outline in pattern.losses {
-    loose = losses.loose_ends(pattern, outline)
+    loose = losses.loose_ends(pattern, index, outline)
     text.add("loss {index + 1}: {mm_text(losses.length_inside(pattern, outline))} mm of strap, ")
     text.add("{losses.crossings_inside(pattern, outline).with_noun("crossing", "crossings")}, ")
     text.add("{loose.size.with_noun("loose end", "loose ends")}\n")
-    for end in loose { text.add("  loose end at {end.at.vector().label()}\n") }
+    for at in loose { text.add("  loose end at {at.vector().label()}\n") }
   }
 
   text

@@ -162,3 +162,33 @@ test "a corner that's cut off is loose just if it's left in two" (seed: u32) {
   straps = repeats.rebuild(survey.parse("width 10\n{lines}")).straps.size
   expect loose_at_cut(lines) == 2 * (straps - 2)
 }
+
+// Fills the square from 200 mm above it.
+fn repair_of(lines: Str) -> Text {
+  copied = "{square_loss}\ncopy 0,200 toward 9,200 onto 0,0 toward 9,0"
+  repairs(repeats.rebuild(survey.parse("width 10\n{copied}\n{lines}")))
+}
+
+test "a copy isn't loose where its width changes, or where a loop closes or touches the outline" {
+  lines = each(
+    "loop 20,220 80,220 50,280",
+    "loop 100,250 20,220 20,280",
+    "loop 20,220 100,250 20,280",
+    "loop 0,250 50,200 100,250 50,300",
+    "line 20,220 80,220 50,280\nwidth 6\nline 50,280 20,220",
+  )
+  expect repair_of(lines).ends_with(" 0 loose ends\n")
+}
+
+test "a corner still goes on if the outline clips it by up to ten times snap" {
+  expect repair_of("loop 20,247 104.9,250 20,253").ends_with(" 0 loose ends\n")
+  expect repair_of("loop 20,247 105.1,250 20,253").contains(" 2 loose ends\n")
+}
+
+test "two ends that another copy makes a crossing of aren't loose" {
+  cross = "line 60,210 140,290\nline 60,290 140,210"
+  beside = "loss 100,0 200,0 200,100 100,100"
+  expect repair_of("{cross}\n{beside}").count("loose end at 100,50") == 4
+  expect not repair_of("{cross}\n{beside}\ncopy 0,200 toward 9,200 onto 0,0 toward 9,0")
+    .contains("loose end at 100,50")
+}

@@ -9,7 +9,12 @@ const default_border = 1000
 const default_snap = 500
 
 // A center line. A loop's first point is repeated at its end.
-pub data Line { points: List<Point>, width: Length, line_number: Int }
+pub data Line {
+  points: List<Point>,
+  width: Length,
+  line_number: Int,
+  leads_to: Int? = none,  // for a copied line, the position of the next in the repeat, if they meet
+}
 
 // A crossing whose order is still visible. The strap on top runs from `at` toward `toward`.
 pub data Sighting { at: Point, toward: Point, line_number: Int }
