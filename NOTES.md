@@ -96,8 +96,8 @@ None.
 - The picture has a margin of about 10 mm, and its top left corner is on whole millimeters.
 - A file is saved whole or not at all. Strips with the same names are removed before any is saved,
   and other files in their folder are left alone. If one would be the survey, nothing is changed.
-- `--list` points each `over` line along its upper strap. At a shallow crossing of shaky lines there
-  may be no direction that's clear enough to be accepted back into the survey.
+- `--list` points each `over` line along its upper strap. At a shallow crossing of shaky lines, or
+  one of less than 3 degrees, no direction may be clear enough to be accepted back into the survey.
 - An outline may touch itself, as it must to go round an island of plaster, and may repeat a point.
   What's within three quarters of a micrometer of it, as rounding may leave a point, is on it.
 - Each loss is counted by itself, so what's in two losses, or loose near both, is reported twice.

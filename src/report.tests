@@ -2,7 +2,7 @@ import random
 import ./damage { Pose }
 import ./evidence
 import ./panels { Panel, Saltire, measuring_error }
-import ./pattern { Side }
+import ./pattern { Pass, Side }
 import ./plain_outline { PlainOutline }
 import ./plain_report { place_named }
 import ./repeats
@@ -10,12 +10,31 @@ import ./samples { Scribble, heading_of, mm, pattern_of }
 import ./survey
 import ./weave as weaving
 
-test "the listed crossings, put back in the survey, say the same thing" (scribble: Scribble) {
+fn check_put_back(scribble: Scribble) {
   pattern = pattern_of(scribble.text()) catch _ { return }
   weave = weaving.solve(pattern.crossings.map(_ => none), pattern.links)
   overs = listing(pattern, weave).lines().filter(line => line.starts_with("over"))
   sightings = survey.parse("{scribble.text()}{overs.join("\n")}").sightings
-  expect evidence.surveyed_tops(pattern, sightings) == weave.tops.map(side => some(side))
+  seen = evidence.surveyed_tops(pattern, sightings) catch e {
+    // Measuring error could swap two straps that cross at less than 3 degrees.
+    crossing =
+      sightings.find_where(each => each.line_number == e.line_number) else panic("it names one")
+    [one, other] = Side.all.map(side => pattern.forward(Pass { crossing, side })) else panic("two")
+    expect e.message.ends_with("isn't clearly along either strap")
+    expect one.cross(other).abs() < F64(3).to_radians().sin()
+    return
+  }
+
+  expect seen == weave.tops.map(side => some(side))
+}
+
+test "the listed crossings, put back in the survey, say the same thing" (scribble: Scribble) {
+  check_put_back(scribble)
+}
+
+// A generated case found this. One strap ends on another at 0.6 degrees.
+test "or one that's too shallow is refused" {
+  check_put_back(Scribble { seed: 1_297_176_429, is_on_lattice: false })
 }
 
 // The rising line is all but level for the 3 mm after the crossing.
