@@ -339,6 +339,25 @@ test "in a tight rope ring of one strap, the run that I saw on top stays there" 
   })
 }
 
+test "a star's point keeps its miter, though it's measured closely" with scenarios {
+  with_survey("width 12\nline -10,-50 -0.4,-2 -0.2,-1 0,0 0.2,-1 0.4,-2 10,-50\n", () => {
+    stdout = """
+      1 strap: 0 closed, 1 with ends
+      0 crossings: 0 surveyed, 0 inferred, 0 guessed
+      0 conflicts
+      strap 1: 101.98 mm, from -10,-50 to 10,-50
+      picture: 520 x 1020 pixels, 52 x 102 mm, top left at -26,41
+      """
+    expect run_command("in --list -o out.png --dpi 254") == CommandResult { stdout: "{stdout}\n" }
+    rows = saved_image("out.png").rows
+    expect [20.0, 28.0].map(y => Int(rows[pixels_in(41.0 - y)][pixels_in(26.0)])) == [33, 32]
+
+    write_file("in", "width 12\nline -10,-50 0,0 10,-50\n")
+    expect run_command("in -o plain.png --dpi 254").exit_code == 0
+    expect saved_image("plain.png").rows == rows
+  })
+}
+
 test "bands that overlap without crossing are pointed out" with scenarios {
   with_survey("width 10\nline -50,0 50,0\nline 0,2 0,50", () => {
     expect run_command("in").stdout
