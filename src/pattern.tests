@@ -220,6 +220,53 @@ fn ring(center: Vector, edit rng: random.Rng) -> Text {
   "line {points.join(" ")} {points[0]}\n"
 }
 
+// The points of one side of a corner, from its tip at 0,0. They're up to 9 micrometers off, and all
+// but the last are within ten times `snap`. They're at least `least_step` times `snap` apart.
+fn measured_side(heading: Vector, snap: F64, least_step: F64, edit rng: random.Rng) -> List<Text> {
+  var points = List<Text>(), along = 0.0
+  widest_step = least_step + 4.0 * rng.float()
+  loop {
+    along += snap * (least_step + (widest_step - least_step) * rng.float())
+    if along > 9.5 * snap { return points + [heading.times(100.0 * snap).label()] }
+    points.push(heading.times(along).plus(heading.left().times(18.0 * rng.float() - 9.0)).label())
+  }
+}
+
+type Entry = one_line | in_loop | two_lines | in_pieces
+
+// Lists the legs, whichever way they run.
+fn outline_of(lines: Str) -> List<List<Text>> {
+  pattern_of(lines).legs
+    .map(leg => [leg.from, leg.to].map(end => end.vector().label()).sorted())
+    .sorted()
+}
+
+test "the points along a corner's straight sides make no difference to it" (
+  seed: u32,
+  entry: Entry,
+) {
+  var rng = random.new(seed)
+  snap = rng.choice([250.0, 500.0, 2000.0]) else panic("there are three")
+  (degrees, angle) = (rng.below(360), rng.between(13, if rng.chance(0.7) { 45 } else { 170 }))
+  least_step = if entry is :in_pieces { 1.1 } else { 0.1 }
+  back = measured_side(heading_of(degrees), snap, least_step, edit rng).reversed()
+  ahead = measured_side(heading_of(degrees + angle), snap, least_step, edit rng)
+  var points = back + ["0,0"] + ahead
+  if rng.chance(0.5) { points.reverse() }
+
+  start = rng.below(points.size)
+  lines = match entry {
+    :one_line => "line {points.join(" ")}"
+    :in_loop => "loop {(points[start..] + points[..start]).join(" ")}"
+    :two_lines => "line {back.join(" ")} 0,0\nline {ahead.reversed().join(" ")} 0,0"
+    :in_pieces => in_pieces("line {points.join(" ")}", edit rng)
+  }
+
+  plain =
+    "{if entry is :in_loop { "loop" } else { "line" }} {points[0]} 0,0 {points[points.size - 1]}"
+  expect outline_of("snap {snap / 1000.0}\n{lines}") == outline_of("snap {snap / 1000.0}\n{plain}")
+}
+
 // Each ring crosses the next at 25 to 90 degrees.
 test "interlaced rings are the same rings, when each piece is a line" (seed: u32) {
   var rng = random.new(seed)
