@@ -33,6 +33,12 @@ None.
   test for a crossing exact.
 - A point within `snap` of an earlier point moves to it, and a line bends to pass through a point
   that's within `snap` of it. It also meets a strap's end that's within `snap` of where it was.
+- A side of a spared corner is straight if some line from the tip is within 0.01 mm of all of it. It
+  may go on through lines that are joined end to end, but not through a change of width, and a
+  copied line counts as something else. A loop that begins on such a side begins at the tip.
+- A turn that's too slight to tell from a smooth curve isn't a corner. That's one that takes the
+  line less than 0.2 mm aside in ten times `snap`, which is usually about 2 degrees. If two close
+  points could each be a corner's tip, the one that makes it sharper is.
 - Ends of lines that are within `snap` of each other always meet, even if one of them has moved.
   A short line whose two ends both meet a third in that way shrinks to nothing.
 - Center lines that run together for up to ten times `snap` meet at one point. Any longer is
@@ -89,8 +95,8 @@ None.
   about halfway to the far end. Beyond that, the two sides merely join.
 - Bands that overlap by more than a border, though their center lines don't cross, are reported.
   That's so if either reaches the other's face. Which of them is drawn on top means nothing. An
-  overlap that runs on from a crossing isn't one. Nor is any other between the two pieces that cross,
-  counting the miter at one end of each. In a strap of one line, that's the end that I gave later.
+  overlap that runs on from a crossing isn't one. Nor is any other between the two pieces that
+  cross, counting a miter at one end of each. In a strap of one line, that's the end I gave later.
 - "Banded" and "strips" hold in both senses: the picture is made a band of rows at a time, and it can
   also be cut into separate files for a plotter's roll.
 - The picture has a margin of about 10 mm, and its top left corner is on whole millimeters.

@@ -46,8 +46,20 @@ three meet, the straightest two go on, and the third ends in a crossing, or in a
 A curve may be entered one piece to a line. If a piece shrinks to nothing at a crossing, it's let
 go, and its strap goes through that crossing or ends there. It has to be longer than `snap` and
 joined end to end to another line, and all that vanishes at one crossing has to be within ten times
-`snap`. Any other line that vanishes is refused as "too short to tell from a point", and so is one
-whose loss could break a strap or hide a crossing.
+`snap`. Such a piece is also let go along the side of a corner that's spared, as below. Any other
+line that vanishes is refused as "too short to tell from a point", and so is one whose loss could
+break a strap or hide a crossing.
+
+### Sharp points
+
+It's best to enter a sharp point as just its tip, and a point well along each side. Near the tip the
+sides are within `snap` of each other, so points there can be snapped together, and spoil the miter.
+
+One kind of corner is spared. It's of **12 degrees or more**, inside a line or loop or where two
+lines meet end to end. Both of its sides are **straight to within 0.01 mm for ten times `snap`**,
+which is 5 mm unless you say, and nothing else comes within `snap` of that stretch. The points along
+it then make no difference to the corner. Other close points snap as usual, with no warning. So if
+you measured a point by hand, leave out the points near its tip, or lower `snap`.
 
 ## Tucking ends under a frame
 
@@ -116,9 +128,10 @@ your lines. A loss has one copy at most, and a mistake in its lines names the `c
 
 The report counts the center line and the crossings inside each loss, and lists its loose ends.
 Those are all the ends of straps that are inside it, or within two of their widths of the outline.
-Two ends of a copy are loose too, if they meet only each other once all copies are made, and don't go
-on from one another in the repeat. That happens where the outline goes through a crossing, and its X
-is rebuilt as a V. Both are listed at the place where they meet, though they're drawn as one strap.
+Two ends of a copy are loose too, if they meet only each other once all copies are made, and don't
+go on from one another in the repeat. That happens where the outline goes through a crossing, and
+its X is rebuilt as a V. Both are listed at the place where they meet, though they're drawn as one
+strap.
 
 ### What gets joined
 
@@ -267,6 +280,8 @@ The rest is only tested:
   and crossings are at least 12 mm apart, and their straps cross at 20 degrees or more. Single
   crossings, corners and junctions are also tried with points from 0.2 to 2 mm apart. Rings, and
   corners that poke across a strap, are tried with each piece as a line of its own.
+- A corner that's spared has the same pieces as if only its tip were given. That's tried on random
+  corners, in a line, a loop, two lines or many, and each of its limits is tried from both sides.
 - Which crossing an `over` line goes to, and which lines are refused. That's compared with trying
   every crossing. On shaky lines that cross at 3 degrees or more, it has to be kept or refused.
 - If the lines alone can alternate, the conflicts are the fewest possible, and every toss-up is

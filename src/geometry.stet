@@ -83,6 +83,19 @@ pub fn Segment.distance(self, place: Vector) -> F64 {
   @at(@fraction_nearest(place)).distance(place)
 }
 
+// The least distance between the two, which is zero if they cross.
+pub fn Segment.gap_to(self, other: Segment) -> F64 {
+  if @leftness(other.from) * @leftness(other.to) < 0.0
+      and other.leftness(@from) * other.leftness(@to) < 0.0 {
+    return 0.0
+  }
+
+  min(
+    min(@distance(other.from), @distance(other.to)),
+    min(other.distance(@from), other.distance(@to)),
+  )
+}
+
 // Returns a length in millimeters, to the nearest micrometer.
 pub fn mm_text(microns: F64) -> Text {
   // Adding zero turns -0 into 0.

@@ -11,8 +11,9 @@ pub type Joints {
   pub readonly vanished: List<Int>,  // the lines that have no edge, by position in the survey
 }
 
-// `meetings` numbers the ends that meet, two for each line in turn.
-pub fn Joints.of(survey: Survey, meetings: [Size], network: Network) -> Joints {
+// Returns, for each end, the first of those that it's joined to, which may be itself. `meetings`
+// numbers the ends that meet, two for each line in turn.
+pub fn first_ends(survey: Survey, meetings: [Size]) -> List<Size> {
   var ends = List<Point>(), ends_at = Map<Point, Int>()
   for line in survey.lines {
     ends.extend([line.points[0], line.points[line.points.size - 1]])
@@ -21,11 +22,18 @@ pub fn Joints.of(survey: Survey, meetings: [Size], network: Network) -> Joints {
   for point in ends { ends_at.increment(point) }
 
   // Just two ends at the very same point are joined only to each other, whatever else they meet.
-  var joints = graph.UnionFind.new(), firsts = Map<(Size, Point?), Size>()
+  var firsts = Map<(Size, Point?), Size>(), found = List<Size>()
   for end, point in ends {
     pair: Point? = if ends_at[point] == 2 { point } else { none }
-    _ = joints.union(firsts.get_or_insert((meetings[end], pair), end), end)
+    found.push(firsts.get_or_insert((meetings[end], pair), end))
   }
+
+  found
+}
+
+pub fn Joints.of(survey: Survey, firsts: [Size], network: Network) -> Joints {
+  var joints = graph.UnionFind.new()
+  for end, first in firsts { _ = joints.union(first, end) }
 
   remaining = Set.of(network.edges.map(edge => edge.line))
   var vanished = List<Int>()
@@ -35,7 +43,7 @@ pub fn Joints.of(survey: Survey, meetings: [Size], network: Network) -> Joints {
     _ = joints.union(2 * id, 2 * id + 1)
   }
 
-  Joints { of_end: joints.labels(ends.size), vanished }
+  Joints { of_end: joints.labels(firsts.size), vanished }
 }
 
 // The joint that a line has vanished into.

@@ -8,11 +8,7 @@ import ./survey { Length, Survey }
 pub data Misjoin { at: Point, width: Length, loss: Int }
 
 pub fn find(survey: Survey, network: Network) -> List<Misjoin> {
-  var loss_of_copy = Map<Int, Int>(), found = List<Misjoin>()
-  for index, loss in survey.losses {
-    if loss.repeat is some(repeat) { loss_of_copy[repeat.line_number] = index }
-  }
-
+  loss_of_copy = survey.copies()
   var copied_arms = Map<Int, List<Int>>(), degrees = List.filled(network.nodes.size, 0)
   for arm in 0..2 * network.edges.size {
     degrees[network.node_of(arm)] += 1
@@ -21,6 +17,7 @@ pub fn find(survey: Survey, network: Network) -> List<Misjoin> {
     }
   }
 
+  var found = List<Misjoin>()
   for node, arms in copied_arms {
     [a, b] = arms else continue
     (one, other) = (network.edges[a / 2], network.edges[b / 2])

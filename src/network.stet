@@ -1,5 +1,6 @@
 // Joins the surveyed lines into one network, forgiving the small errors of a survey.
 import graph
+import ./corners { Corners }
 import ./geometry { Point, leftness, progress }
 import ./grid { Capsule, Grid }
 import ./vanished
@@ -24,6 +25,7 @@ pub data Network {
   edges: List<Edge>,
   snap: F64,
   first_nodes: List<Int>,  // where snapping put each line's first point
+  tip_count: Size,         // the first nodes are the tips of the corners that snapping spares
   kept: List<Size> = [],   // the node that each node has shrunk to, which is usually itself
 }
 
@@ -81,7 +83,8 @@ pub const steady_length = 20.0
 pub fn join(survey: Survey) -> Network {
   snap = F64(survey.snap)
   meetings = find_meetings(survey)
-  var network = snap_points(survey, meetings)
+  first_ends = joints.first_ends(survey, meetings)
+  var network = snap_points(survey, meetings, corners.find(survey, first_ends))
   network.split_at_nodes(snap)
 
   // Shrinking moves edges, which may land on other nodes or edges, and so make a meeting longer.
@@ -91,10 +94,10 @@ pub fn join(survey: Survey) -> Network {
     network.split_at_nodes(0.0)
     var more = network.shared_edges()
     if more.is_empty() {
-      joints = Joints.of(survey, meetings, network)
-      more = wobbles.find(network, joints)
+      joined = Joints.of(survey, first_ends, network)
+      more = wobbles.find(network, joined)
       if more.is_empty() {
-        vanished.check(survey, network, joints, wobbly)
+        vanished.check(survey, network, joined, wobbly)
         return network
       }
 
@@ -107,25 +110,28 @@ pub fn join(survey: Survey) -> Network {
 
 // Moves each point to the nearest earlier node within snapping distance, or makes it a new node.
 // But ends that meet all go to one node, or a third point could pull them apart and break a strap.
-fn snap_points(survey: Survey, meetings: [Size]) -> Network {
+// The points of a spared corner go to its tip. They still draw others, which so snap as they would.
+fn snap_points(survey: Survey, meetings: [Size], spared: Corners) -> Network {
   snap = F64(survey.snap)
   var node_of_meeting = List<Int?>.filled(meetings.size, none)
-  var nodes = List<Point>(), edges = List<Edge>(), grid = Grid.new(8.0 * snap)
+  var nodes = spared.tips, edges = List<Edge>(), grid = Grid.new(8.0 * snap)
   var first_nodes = List<Int>()
   for id, line in survey.lines {
     var previous: (Int, Point)? = none  // the last node, and the point that came to it first
-    for index, point in line.points {
+    for index, given in line.points {
       is_end = index == 0 or index == line.points.size - 1
       meeting = meetings[if index == 0 { 2 * id } else { 2 * id + 1 }]
       met = if is_end { node_of_meeting[meeting] } else { none }
-      node = met else nearest_node(nodes, grid, point, snap) else nodes.size
-      if is_end { node_of_meeting[meeting] = node }
-      if index == 0 { first_nodes.push(node) }
-      if node == nodes.size {
-        nodes.push(point)
-        grid.add(node, Capsule.around(point.vector(), 0.0))
+      snapped = met else nearest_node(nodes, grid, given, snap) else nodes.size
+      if is_end { node_of_meeting[meeting] = snapped }
+      if snapped == nodes.size {
+        nodes.push(given)
+        grid.add(snapped, Capsule.around(given.vector(), 0.0))
       }
 
+      at_tip = spared.points.get((id, index))
+      (node, point) = (at_tip?.corner else snapped, at_tip?.origin else given)
+      if index == 0 { first_nodes.push(node) }
       if previous is some((from, start)) {
         if from == node { continue }
 
@@ -145,7 +151,7 @@ fn snap_points(survey: Survey, meetings: [Size]) -> Network {
     }
   }
 
-  Network { nodes, edges, snap, first_nodes }
+  Network { nodes, edges, snap, first_nodes, tip_count: spared.tips.size }
 }
 
 fn nearest_node(nodes: [Point], grid: Grid, point: Point, snap: F64) -> Int? {

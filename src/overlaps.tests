@@ -28,7 +28,7 @@ test "straps that cross back share an overlap only if their bands don't part" {
 }
 
 test "short legs around a corner are merged" {
-  overlaps = overlaps_of("line -50,0 0,0 0,2 0,4 0,50")
+  overlaps = overlaps_of("snap 0.1\nline -50,0 0,0 0,2 0,4 0,50")
   expect overlaps.all.is_empty() and overlaps.contact(0, 3) == :merged
 }
 

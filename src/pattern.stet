@@ -65,7 +65,7 @@ pub fn Pattern.of(survey: Survey) -> Pattern {
     crossings,
     links: [],
     losses: survey.losses.map(loss => loss.outline),
-    copy_lines: Set.of(survey.losses.filter_map(loss => loss.repeat?.line_number)),
+    copy_lines: Set.of(survey.copies().keys()),
     misjoins: misjoins.find(survey, joined),
     border: survey.border,
     snap: survey.snap,

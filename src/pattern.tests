@@ -241,10 +241,7 @@ fn outline_of(lines: Str) -> List<List<Text>> {
     .sorted()
 }
 
-test "the points along a corner's straight sides make no difference to it" (
-  seed: u32,
-  entry: Entry,
-) {
+fn check_measured_corner(seed: u32, entry: Entry) {
   var rng = random.new(seed)
   snap = rng.choice([250.0, 500.0, 2000.0]) else panic("there are three")
   (degrees, angle) = (rng.below(360), rng.between(13, if rng.chance(0.7) { 45 } else { 170 }))
@@ -262,9 +259,29 @@ test "the points along a corner's straight sides make no difference to it" (
     :in_pieces => in_pieces("line {points.join(" ")}", edit rng)
   }
 
-  plain =
-    "{if entry is :in_loop { "loop" } else { "line" }} {points[0]} 0,0 {points[points.size - 1]}"
-  expect outline_of("snap {snap / 1000.0}\n{lines}") == outline_of("snap {snap / 1000.0}\n{plain}")
+  // At a blunt corner, a point that's just beside the tip may be on both sides, and be the tip too.
+  tips = points.filter(point => {
+    [degrees, degrees + angle].all(side => heading_of(side).cross(place_named(point)).abs() <= 10.0)
+  })
+
+  (settings, keyword) = ("snap {snap / 1000.0}", if entry is :in_loop { "loop" } else { "line" })
+  plain = tips.map(tip => "{settings}\n{keyword} {points[0]} {tip} {points[points.size - 1]}")
+  expect plain.map(outline_of).has(outline_of("{settings}\n{lines}"))
+}
+
+test "the points along a corner's straight sides make no difference to it" (
+  seed: u32,
+  entry: Entry,
+) {
+  check_measured_corner(seed, entry)
+}
+
+// A generated case found this. Its points are 0.025 mm apart, so their errors add to its length.
+test "even if they zigzag within the limit" { check_measured_corner(224_978_706, :one_line) }
+
+// A generated case found this, at 168 degrees.
+test "unless one of them could as well be its tip" {
+  check_measured_corner(1_605_391_376, :in_loop)
 }
 
 // Each ring crosses the next at 25 to 90 degrees.

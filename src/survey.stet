@@ -37,6 +37,16 @@ pub data Survey {
   tucks_ends: Bool,  // whether a strap that ends on another goes under it
 }
 
+// Returns the position of the loss that each `copy` fills, by its line number.
+pub fn Survey.copies(self) -> Map<Int, Int> {
+  var copies = Map<Int, Int>()
+  for index, loss in @losses {
+    if loss.repeat is some(repeat) { copies[repeat.line_number] = index }
+  }
+
+  copies
+}
+
 // Something that the survey's author has to mend before anything can be drawn.
 pub data Mistake { line_number: Int, message: Text }
 

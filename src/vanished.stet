@@ -1,6 +1,6 @@
 // A curve may be entered one piece to a line, and a crossing can shrink a whole piece to nothing.
-// That's harmless if its strap is still there, and crosses all that it did. Any other line that
-// vanishes is refused.
+// That's harmless if its strap is still there, and crosses all that it did. So is a piece that's
+// left out along a corner's straight side. Any other line that vanishes is refused.
 import ./geometry { Point, fraction_to_cross }
 import ./grid { Capsule, Grid }
 import ./joints { Joints }
@@ -38,17 +38,21 @@ pub fn check(survey: Survey, network: Network, joints: Joints, wobbly: [Int]) {
 
   for id in joints.vanished {
     (line, node) = (survey.lines[id], network.start_of(id))
-    if not remains.is_within_limits(line, node) or not remains.can_spare(id, line, node) {
+    is_harmless = node < network.tip_count
+      or remains.is_within_limits(line, node) and remains.can_spare(id, line, node)
+    if length(line) <= network.snap or not is_harmless {
       message = "this line is too short to tell from a point. Remove it, or lower snap"
       fail Mistake { line_number: line.line_number, message }
     }
   }
 }
 
+fn length(line: Line) -> F64 {
+  List.filled_by(line.points.size - 1, at => line.points[at].distance(line.points[at + 1])).sum()
+}
+
 fn Remains.is_within_limits(self, line: Line, node: Int) -> Bool {
-  lengths =
-    List.filled_by(line.points.size - 1, at => line.points[at].distance(line.points[at + 1]))
-  lengths.sum() > @network.snap and line.points.all(point => {
+  line.points.all(point => {
     @swallowed[node].all(other => point.distance(other) <= longest_meeting * @network.snap)
   })
 }

@@ -1,0 +1,104 @@
+// Strings my lines together where just two of their ends meet, before anything has been snapped.
+import ./geometry { Point, Vector }
+import ./survey { Length, Survey }
+
+// A line's position in the survey, and a point's position in that line.
+pub type Spot = (Int, Int)
+
+pub data Stop { spot: Spot, at: Point, width: Length, along: F64, begins_line: Bool }
+
+// Where two lines are joined, each has a stop. On a closed chain, the stops' numbers go on round
+// for a lap in both directions.
+pub type Chain { stops: List<Stop> = [], lap: F64? = none }
+
+pub fn Chain.size(self) -> Size { @stops.size }
+
+pub fn Chain.has(self, at: Int) -> Bool {
+  if @lap is none { 0 <= at < @stops.size } else { -@stops.size <= at < 2 * @stops.size }
+}
+
+pub fn Chain.stop(self, at: Int) -> Stop { @stops[at.floor_mod(@stops.size)] }
+
+pub fn Chain.place(self, at: Int) -> Vector { @stop(at).at.vector() }
+
+fn Chain.along(self, at: Int) -> F64 {
+  if @lap is some(lap) {
+    @stop(at).along + lap * F64(at.floor_div(@stops.size))
+  } else {
+    @stops[at].along
+  }
+}
+
+pub fn Chain.is_joint_before(self, at: Int) -> Bool {
+  @has(at - 1) and @has(at) and @stop(at).begins_line
+}
+
+// Returns the first stop that's at least `distance` along the chain, going by `step`.
+pub fn Chain.first_beyond(self, origin: Int, step: Int, distance: F64) -> Int? {
+  var short = 0, long = 1
+  while @is_within(origin, step * long, distance) { (short, long) = (long, 2 * long) }
+  while long - short > 1 {
+    middle = (short + long) / 2
+    if @is_within(origin, step * middle, distance) { short = middle } else { long = middle }
+  }
+
+  if @has(origin + step * long) { origin + step * long } else { none }
+}
+
+// Whether there's a stop at this offset, and it's less than `distance` along the chain.
+pub fn Chain.is_within(self, origin: Int, offset: Int, distance: F64) -> Bool {
+  @has(origin + offset) and (@along(origin + offset) - @along(origin)).abs() < distance
+}
+
+// `firsts` is from `joints.first_ends`. Copied lines are in no chain.
+pub fn follow(survey: Survey, firsts: [Size]) -> List<Chain> {
+  copies = survey.copies()
+  var is_done = survey.lines.map(line => copies.has(line.line_number))
+  var partners = List<Int?>.filled(firsts.size, none)
+  for _, ends in List.filled_by(firsts.size, end => end).group_by(end => firsts[end]) {
+    [a, b] = ends else continue
+    if not is_done[a / 2] and not is_done[b / 2] { (partners[a], partners[b]) = (b, a) }
+  }
+
+  // Open chains go first, each from one of its ends, so that all that's left is closed.
+  var found = List<Chain>()
+  for wants_open in [true, false] {
+    for first, partner in partners {
+      if is_done[first / 2] or (partner is none) != wants_open { continue }
+      var chain = Chain {}, next: Int? = first
+      while next is some(end) and not is_done[end / 2] {
+        is_done[end / 2] = true
+        chain.add_line(survey, end)
+        next = partners[end ^ 1]
+      }
+
+      if not wants_open { chain.lap = chain.along_to(chain.stops[0].at) }
+      found.push(chain)
+    }
+  }
+
+  found
+}
+
+// Line n has the ends 2n and 2n + 1.
+fn Chain.add_line(edit self, survey: Survey, from_end: Int) {
+  line = survey.lines[from_end / 2]
+  for count in 0..line.points.size {
+    index = if from_end % 2 == 0 { count } else { line.points.size - 1 - count }
+    at = line.points[index]
+    along = @along_to(at)
+    @stops.push(Stop {
+      spot: (from_end / 2, index),
+      at,
+      width: line.width,
+      along,
+      begins_line: count == 0,
+    })
+  }
+}
+
+// How far along the chain this point would be, if it came next.
+fn Chain.along_to(self, point: Point) -> F64 {
+  last = @stops.last() else return 0.0
+  last.along + last.at.distance(point)
+}
