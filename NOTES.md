@@ -1,7 +1,9 @@
 # Notes
 
 ## Open questions
-None.
+- Should a miter be reported where it goes into a piece that its own piece also crosses? Today that
+  counts as part of the crossing, so a separate overlap there can go unreported, in every order of
+  the lines. It takes very sharp corners or short pieces. Listing it would change other reports.
 
 ## Rules that must always hold
 1. A crossing that I surveyed is never reversed, in the report or anywhere in its part of the

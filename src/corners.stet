@@ -1,6 +1,5 @@
 // Near a sharp corner each side is within `snap` of the other, so snapping would pull the points
-// along them out of line, and the miter with them. This finds the corners that are spared from
-// that.
+// along them out of line, and the miter with them. This finds the corners that are spared.
 import parallel
 import ./chains { Chain, Spot }
 import ./geometry { Point, Segment, Vector }
@@ -17,8 +16,7 @@ const sharpest_degrees = 12.0
 // this many micrometers from where the other points.
 const least_turn = 20.0 * straightness
 
-// A point that's left out. The side that it's on begins at `origin`, where its line reaches the
-// tip.
+// A point that goes to a corner's tip. Its side begins at `origin`, within `snap` of that.
 pub data Spared { corner: Int, origin: Point }
 
 pub data Corners {
