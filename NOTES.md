@@ -1,10 +1,5 @@
 # Notes
 
-## Open questions
-- Should a miter be reported where it goes into a piece that its own piece also crosses? Today that
-  counts as part of the crossing, so a separate overlap there can go unreported, in every order of
-  the lines. It takes very sharp corners or short pieces. Listing it would change other reports.
-
 ## Rules that must always hold
 1. A crossing that I surveyed is never reversed, in the report or anywhere in its part of the
    picture.
@@ -31,87 +26,83 @@
 19. Apart from snapping, whether an overlap is reported doesn't depend on the order of my lines.
 
 ## Other rules
+
+### Tracing
 - Lengths are rounded to a micrometer. Coordinates are within 500 m of the origin, which keeps the
   test for a crossing exact.
 - A point within `snap` of an earlier point moves to it, and a line bends to pass through a point
   that's within `snap` of it. It also meets a strap's end that's within `snap` of where it was.
-- A side of a spared corner is straight if some line from the tip is within 0.01 mm of all of it. It
-  may go on through lines that are joined end to end, but not through a change of width, and a
-  copied line counts as something else. A loop that begins on such a side begins at the tip.
-- A turn that's too slight to tell from a smooth curve isn't a corner. That's one that takes the
-  line less than 0.2 mm aside in ten times `snap`, which is usually about 2 degrees. If two close
-  points could each be a corner's tip, the one that makes it sharper is.
-- Ends of lines that are within `snap` of each other always meet, even if one of them has moved.
-  A short line whose two ends both meet a third in that way shrinks to nothing.
-- Center lines that run together for up to ten times `snap` meet at one point. Any longer is
-  refused.
-- Just two ends at the very same point are joined only to each other. Lines that are joined end to
-  end count as one line in telling a touch from a crossing.
-- For rule 12, a piece that README.md would let go is still refused if no line of its strap is left,
-  or if it's a strap's last piece and either crosses a third strap or would leave its own to go on
-  along another. So is one between a touch and another meeting, if more than two ends are joined
-  there, since the touch may have been a crossing.
-- Where two lines only touch, and stay within three times `snap` until they meet again, they run
-  together between the two, if those are within a hundred times `snap` of each other. Four ends that
-  are all joined count as such a touch. A corner that pokes across a strap still crosses it twice,
-  though snapping may make it a touch if it's less than about twice `snap` deep. A line that touches
+- Ends of lines that are within `snap` of each other always meet, even if one of them has moved, so
+  a short line whose two ends both meet a third shrinks to nothing. Just two ends at the very same
+  point are joined only to each other.
+- A spared corner turns the line at least 0.2 mm aside in ten times `snap`, which is usually about 2
+  degrees. Each side is within 0.01 mm of some line from the tip. It may go on through lines that
+  are joined end to end, but not through a change of width or into a copied line. Of two close
+  points that could be the tip, the one that makes it sharper is. A loop that begins on such a side
+  begins at the tip.
+- Center lines that run together for up to ten times `snap` meet at one point, and any longer is
+  refused. Two that only touch, and stay within three times `snap` until they meet again, run
+  together between those places, if they're within a hundred times `snap`. A line that touches
   itself loses the loop, if all of that is within ten times `snap`.
+- In telling a touch from a crossing, lines that are joined end to end count as one, and four ends
+  that are all joined are a touch. A corner that pokes across a strap crosses it twice, though
+  snapping may make it a touch if it's less than about twice `snap` deep.
+- For rule 12, a piece that README.md would let go is refused if no line of its strap is left, or if
+  it's a strap's last piece and either crosses a third strap or would leave its own to go on along
+  another. So is one between a touch and another meeting, if more than two ends are joined there,
+  since the touch may have been a crossing.
+- Which two of three arms are straightest goes by the lines as they were surveyed, and not as
+  snapping bent them. If errors of half of `snap` could change that, the next twenty times `snap` of
+  each arm decides.
 - Three straps through one point are refused, and the message gives the point. So are two crossings
-  within `snap` of each other along a strap.
-- A strap that ends on another makes a crossing, which takes its turn in both straps' alternation.
-  With `tuck` it makes a tuck. But an end that I saw on top stays a surveyed crossing, and takes its
-  turn as it would without `tuck`.
-- A crossing whose own point is under a frame's band shows, and cuts into the frame. Any other goes
-  under the frame's edge.
-- In matching `over` lines, and in refusing what's too close to tell apart, a tuck counts as a
-  crossing. An `over` line that agrees with its tuck changes nothing, and isn't counted as surveyed.
-- An `over` line has to be within half the widest arm's width of its crossing, at least twice as near
-  to it as to any other, and more than twice as close in angle to one strap as to the other.
-  Otherwise it's refused. So are two that disagree, since one of them would have to be reversed.
-- An `over` line is also refused if errors of half of `snap` could have made it nearer to the wrong
-  strap. That goes by the pieces at the crossing, or by the next twenty times `snap` of strap. A
-  piece that's shorter than four times `snap` isn't enough.
-- Which strap an `over` line points along, and which two of three arms are straightest, go by the
-  lines as they were surveyed, and not as snapping bent them. If errors of half of `snap` could
-  change which two are straightest, the next twenty times `snap` of each arm decides.
+  or tucks within `snap` of each other along a strap.
+
+### Weaving
+- An `over` line has to be within half the widest arm's width of its crossing or tuck, and at least
+  twice as near to it as to any other. It has to be more than twice as close in angle to one strap
+  as to the other, as they were surveyed, and errors of half of `snap` mustn't be able to make it
+  nearer to the wrong one. That goes by the pieces at the crossing, if they're at least four times
+  `snap` long, or by the next twenty times `snap` of strap. Any other is refused, and so are two
+  that disagree. One that agrees with its tuck isn't counted as surveyed.
+- `--list` points each `over` line along its upper strap. At a shallow crossing of shaky lines, or
+  one of less than 3 degrees, no direction may be clear enough to be accepted back into the survey.
 - Where lost pieces keep the lines themselves from alternating, the conflicts are kept few and near
-  the loss, but they aren't always the fewest possible.
+  the loss.
+
+### Bands
 - A corner sharper than about 12 degrees has its miter cut off, five band widths from the corner.
   The border across the cut can be up to a tenth thicker.
 - A strap's end is square, and has a border. A strap may change its width at any point of its line.
   The wider part then goes on for a border. At a turn, the border may step in to the narrower part's.
 - The border is mitered on the inside of a turn. Around a notch that a short piece leaves in the
   outline, it's rounded.
-- Where bands are so wide that crossings run into each other, each place shows the upper strap of
-  its nearest crossing, and a border divides them halfway between the crossings. If those are less
-  than two borders apart, it's half as thick as that distance.
-- That holds for the two runs of one strap too, all the way round a rope ring, and across a break in
-  it. In a ring with only one crossing, they change places on the far side, across a border.
-- A tuck counts as a plain crossing in that. But where an end lies under the strap that it's tucked
-  under, its crossings with other straps don't show, unless their own points are under that strap.
-  If the two straps also cross before their bands part, the nearest crossing or tuck decides.
+- Where bands are so wide that crossings or tucks run into each other, each place shows the upper
+  strap of the nearest, and a border divides them halfway. If they're less than two borders apart,
+  it's half as thick as that distance. That holds for the two runs of one strap too, all the way
+  round a rope ring and across a break in it. In a ring with only one crossing, they change places
+  on the far side, across a border. The exception is a strap that lies under the one that it's
+  tucked under: its crossings are hidden there, as README.md says of a frame, unless those two
+  straps also cross before their bands part.
 - A line at the edge of a hidden band lies inside that edge, where the band's own border would. It
   goes at most halfway to a crossing's point, and makes up the rest on the other side if there's
   room. So a crossing at the end of a hidden strap can be at the very edge of a line.
 - In a loop that's narrower than its band, the upper side's border and tint go on from the crossing
   about halfway to the far end. Beyond that, the two sides merely join.
-- Bands that overlap by more than a border, though their center lines don't cross, are reported.
-  That's so if either reaches the other's face. Which of them is drawn on top means nothing. An
-  overlap that runs on from a crossing isn't one. Nor is any other between the two pieces that
-  cross, counting a miter at one end of each. In a strap of one line, that's the end I gave later.
-- "Banded" and "strips" hold in both senses: the picture is made a band of rows at a time, and it can
-  also be cut into separate files for a plotter's roll.
+- An overlap is reported if either band reaches the other's face. One that runs on from a crossing
+  counts as part of that crossing. So does any other between the two pieces that cross, counting a
+  miter at one end of each. In a strap of one line, that's the end I gave later.
+
+### Files
 - The picture has a margin of about 10 mm, and its top left corner is on whole millimeters.
 - A file is saved whole or not at all. Strips with the same names are removed before any is saved,
   and other files in their folder are left alone. If one would be the survey, nothing is changed.
-- `--list` points each `over` line along its upper strap. At a shallow crossing of shaky lines, or
-  one of less than 3 degrees, no direction may be clear enough to be accepted back into the survey.
+
+### Losses
 - An outline may touch itself, as it must to go round an island of plaster, and may repeat a point.
   What's within three quarters of a micrometer of it, as rounding may leave a point, is on it.
 - Each loss is counted by itself, so what's in two losses, or loose near both, is reported twice.
-- A copy is made of my straps as they were traced, after snapping. So my lines have to be accepted
-  without it, and two of them that meet end to end have no end there for a copy to meet.
-- A mistake that first appears with a copy names the `copy` line, and any line of mine that it's on.
+- A copy is made of my straps as they were traced, after snapping, so my lines have to be accepted
+  without it. A mistake that first appears with the copy also names any line of mine that it's on.
 - A copied strap that touches the outline from inside is two pieces, which end there. They go on
   from one another, so they aren't loose. Nor are two that meet where the outline clips a corner, if
   what's cut off stays within ten times `snap`.

@@ -41,7 +41,8 @@ It's a text file in millimeters, with x to the right and **y up**. `#` begins a 
 
 Enter the lines in any order and in any pieces. Two that meet end to end are one strap. Where four
 arms meet, the opposite ones are one strap, even if you entered two shapes that only touch. Where
-three meet, the straightest two go on, and the third ends in a crossing, or in a tuck.
+three meet, the straightest two go on, and the third ends in a tuck, or else in a crossing that
+takes its turn in both straps.
 
 A curve may be entered one piece to a line. If a piece shrinks to nothing at a crossing, it's let
 go, and its strap goes through that crossing or ends there. It has to be longer than `snap` and
@@ -60,6 +61,9 @@ lines meet end to end. Both of its sides are **straight to within 0.01 mm for te
 which is 5 mm unless you say, and nothing else comes within `snap` of that stretch. The points along
 it then make no difference to the corner. Other close points snap as usual, with no warning. So if
 you measured a point by hand, leave out the points near its tip, or lower `snap`.
+
+A sharp corner between two widths can have a spur, with no warning, where the wider piece's square
+end sticks out of the miter's side. It's about 3 mm where 12 and 20 mm bands meet at 23 degrees.
 
 ## Tucking ends under a frame
 
@@ -226,6 +230,9 @@ avoid one.
 
 A conflict is a stretch of strap that's over at both ends, or under at both. It comes from evidence
 that disagrees, or from a lost piece of strap. The report gives both of its crossings.
+
+An overlap without a crossing is a place where two bands overlap by more than a border, though their
+center lines don't cross. Which of them is drawn on top means nothing.
 
 A wall 3.6 m square with 19,500 crossings, at 600 dpi, is 7.4 billion pixels. On four cores that
 takes 3 seconds and 40 MB of memory, and makes a file of 240 MB. The whole survey is traced again
