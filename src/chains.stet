@@ -1,5 +1,6 @@
 // Strings my lines together where just two of their ends meet, before anything has been snapped.
 import ./geometry { Point, Vector }
+import ./joints { Joints, LineEnd }
 import ./survey { Length, Survey }
 
 // A line's position in the survey, and a point's position in that line.
@@ -50,45 +51,42 @@ pub fn Chain.is_within(self, origin: Int, offset: Int, distance: F64) -> Bool {
   @has(origin + offset) and (@along(origin + offset) - @along(origin)).abs() < distance
 }
 
-// `firsts` is from `joints.first_ends`. Copied lines are in no chain.
-pub fn follow(survey: Survey, firsts: [Size]) -> List<Chain> {
+// Copied lines are in no chain.
+pub fn follow(survey: Survey, joints: Joints) -> List<Chain> {
   copies = survey.copies()
-  var is_done = survey.lines.map(line => copies.has(line.line_number))
-  var partners = List<Int?>.filled(firsts.size, none)
-  for _, ends in List.filled_by(firsts.size, end => end).group_by(end => firsts[end]) {
-    [a, b] = ends else continue
-    if not is_done[a / 2] and not is_done[b / 2] { (partners[a], partners[b]) = (b, a) }
-  }
+  is_copied = survey.lines.map(line => copies.has(line.line_number))
+  var is_done = copy is_copied, found = List<Chain>()
 
   // Open chains go first, each from one of its ends, so that all that's left is closed.
-  var found = List<Chain>()
   for wants_open in [true, false] {
-    for first, partner in partners {
-      if is_done[first / 2] or (partner is none) != wants_open { continue }
-      var chain = Chain {}, next: Int? = first
-      while next is some(end) and not is_done[end / 2] {
-        is_done[end / 2] = true
-        chain.add_line(survey, end)
-        next = partners[end ^ 1]
-      }
+    for line in 0..survey.lines.size {
+      for first in LineEnd.both(line) {
+        goes_on = joints.partner(first) is some(partner) and not is_copied[partner.line]
+        if is_done[line] or goes_on == wants_open { continue }
+        var chain = Chain {}, next: LineEnd? = first
+        while next is some(end) and not is_done[end.line] {
+          is_done[end.line] = true
+          chain.add_line(survey, end)
+          next = joints.partner(end.other())
+        }
 
-      if not wants_open { chain.lap = chain.along_to(chain.stops[0].at) }
-      found.push(chain)
+        if not wants_open { chain.lap = chain.along_to(chain.stops[0].at) }
+        found.push(chain)
+      }
     }
   }
 
   found
 }
 
-// Line n has the ends 2n and 2n + 1.
-fn Chain.add_line(edit self, survey: Survey, from_end: Int) {
-  line = survey.lines[from_end / 2]
+fn Chain.add_line(edit self, survey: Survey, from: LineEnd) {
+  line = survey.lines[from.line]
   for count in 0..line.points.size {
-    index = if from_end % 2 == 0 { count } else { line.points.size - 1 - count }
+    index = if from.is_last { line.points.size - 1 - count } else { count }
     at = line.points[index]
     along = @along_to(at)
     @stops.push(Stop {
-      spot: (from_end / 2, index),
+      spot: (from.line, index),
       at,
       width: line.width,
       along,

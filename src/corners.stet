@@ -4,6 +4,7 @@ import parallel
 import ./chains { Chain, Spot }
 import ./geometry { Point, Segment, Vector }
 import ./grid { Capsule, Grid }
+import ./joints { Joints }
 import ./polygon { hairline }
 import ./survey { Survey }
 
@@ -37,10 +38,9 @@ fn Side.stops(self) -> List<Int> {
 
 fn Corner.angle(self) -> F64 { @sides[0].heading().angle_to(@sides[1].heading()) }
 
-// `firsts` is from `joints.first_ends`.
-pub fn find(survey: Survey, firsts: [Size]) -> Corners {
+pub fn find(survey: Survey, joints: Joints) -> Corners {
   snap = F64(survey.snap)
-  all = chains.follow(survey, firsts)
+  all = chains.follow(survey, joints)
   var found = parallel.filled_by(all.size, id => straight_corners(all[id], id, snap)).flatten()
   var corners = Corners {}
   if found.is_empty() { return corners }

@@ -1,74 +1,93 @@
-// Follows the survey's lines from end to end, so that a curve in pieces can count as one line.
+// Which ends of the survey's lines are joined to each other, so that a curve that's entered in
+// pieces can count as one line.
 import graph
 import ./geometry { Point }
-import ./network { Network }
+import ./grid { Capsule, Grid }
 import ./survey { Survey }
 
-// Ends of lines are at one joint if they're joined to each other, or through lines that have
-// vanished. Line n has the ends 2n and 2n + 1.
+// The first or the last point of the line that has this position in the survey.
+pub data LineEnd { line: Size, is_last: Bool }
+
+pub fn LineEnd.both(line: Size) -> [LineEnd; 2] {
+  [LineEnd { line, is_last: false }, LineEnd { line, is_last: true }]
+}
+
+pub fn LineEnd.other(self) -> LineEnd { LineEnd { ..self, is_last: not @is_last } }
+
+fn LineEnd.point(self, survey: Survey) -> Point {
+  points = survey.lines[@line].points
+  points[if @is_last { points.size - 1 } else { 0 }]
+}
+
+// Its position among all the ends, which are listed a line at a time.
+fn LineEnd.position(self) -> Size {
+  2 * @line + if @is_last { 1 } else { 0 }
+}
+
+// Ends that are within `snap` of each other are one cluster, and all snap to one node. They're also
+// at one joint, except that just two ends at the very same point have a joint to themselves.
+data Membership { cluster: Size, joint: Size }
+
 pub type Joints {
-  of_end: List<Size>,
-  pub readonly vanished: List<Int>,  // the lines that have no edge, by position in the survey
+  memberships: List<Membership>,  // of each end
+  ends_at: List<List<LineEnd>>,   // each joint's ends
 }
 
-// Returns, for each end, the first of those that it's joined to, which may be itself. `meetings`
-// numbers the ends that meet, two for each line in turn.
-pub fn first_ends(survey: Survey, meetings: [Size]) -> List<Size> {
-  var ends = List<Point>(), ends_at = Map<Point, Int>()
-  for line in survey.lines {
-    ends.extend([line.points[0], line.points[line.points.size - 1]])
+pub fn Joints.of(survey: Survey) -> Joints {
+  var ends = List<LineEnd>()
+  for line in 0..survey.lines.size { ends.extend(LineEnd.both(line)) }
+
+  points = ends.map(end => end.point(survey))
+  var counts = Map<Point, Int>()
+  for point in points { counts.increment(point) }
+
+  var joints = Joints { memberships: [], ends_at: [] }, known = Map<(Size, Point?), Size>()
+  for position, cluster in find_clusters(points, F64(survey.snap)) {
+    pair: Point? = if counts[points[position]] == 2 { points[position] } else { none }
+    joint = known.get_or_insert((cluster, pair), joints.ends_at.size)
+    if joint == joints.ends_at.size { joints.ends_at.push([]) }
+    joints.ends_at[joint].push(ends[position])
+    joints.memberships.push(Membership { cluster, joint })
   }
 
-  for point in ends { ends_at.increment(point) }
+  joints
+}
 
-  // Just two ends at the very same point are joined only to each other, whatever else they meet.
-  var firsts = Map<(Size, Point?), Size>(), found = List<Size>()
-  for end, point in ends {
-    pair: Point? = if ends_at[point] == 2 { point } else { none }
-    found.push(firsts.get_or_insert((meetings[end], pair), end))
+// Numbers the points so that any two within `snap` of each other have the same number.
+fn find_clusters(points: [Point], snap: F64) -> List<Size> {
+  var clusters = graph.UnionFind.new(), grid = Grid.new(8.0 * snap)
+  for id, point in points {
+    for other in grid.near(Capsule.around(point.vector(), snap)) {
+      if points[other].distance(point) <= snap { _ = clusters.union(other, id) }
+    }
+
+    grid.add(id, Capsule.around(point.vector(), 0.0))
   }
 
-  found
+  clusters.labels(points.size)
 }
 
-pub fn Joints.of(survey: Survey, firsts: [Size], network: Network) -> Joints {
-  var joints = graph.UnionFind.new()
-  for end, first in firsts { _ = joints.union(first, end) }
+// No cluster's number is as high as this.
+pub fn Joints.end_count(self) -> Size { @memberships.size }
 
-  remaining = Set.of(network.edges.map(edge => edge.line))
-  var vanished = List<Int>()
-  for id in 0..survey.lines.size {
-    if remaining.has(id) { continue }
-    vanished.push(id)
-    _ = joints.union(2 * id, 2 * id + 1)
-  }
+pub fn Joints.cluster_of(self, end: LineEnd) -> Size { @memberships[end.position()].cluster }
 
-  Joints { of_end: joints.labels(firsts.size), vanished }
+pub fn Joints.joint_of(self, end: LineEnd) -> Size { @memberships[end.position()].joint }
+
+// The other end at this one's joint, if it has just two.
+pub fn Joints.partner(self, end: LineEnd) -> LineEnd? {
+  [a, b] = @ends_at[@joint_of(end)] else return none
+  if a == end { b } else { a }
 }
 
-// The joint that a line has vanished into.
-pub fn Joints.of_line(self, line: Int) -> Int { @of_end[2 * line] }
+// Makes one joint of those at the two ends of a line, once the line has shrunk to nothing.
+pub fn Joints.join_across(edit self, line: Size) {
+  [first, last] = LineEnd.both(line)
+  (a, b) = (@joint_of(first), @joint_of(last))
+  if a == b { return }
 
-// The joint that the arm comes to. If its line goes on through the node, it's a negative number,
-// which only that line's other arm has.
-pub fn Joints.of_arm(self, network: Network, arm: Int) -> Int {
-  line = network.edges[arm / 2].line
-  onward = if arm % 2 == 0 { arm - 1 } else { arm + 1 }
-  if network.edges.get(onward >> 1)?.line == line {
-    -max(arm, onward)
-  } else {
-    @of_end[2 * line + arm % 2]
-  }
-}
-
-// Returns those of a node's arms that come to the joint.
-pub fn Joints.arms_to(self, network: Network, joint: Int, arms: [Int]) -> List<Int> {
-  arms.filter(arm => @of_arm(network, arm) == joint)
-}
-
-// Returns the arm by which the line goes on from this one, unless it ends or could go on by
-// several.
-pub fn Joints.onward(self, network: Network, arm: Int, arms: [Int]) -> Int? {
-  [a, b] = @arms_to(network, @of_arm(network, arm), arms) else return none
-  if a == arm { b } else { a }
+  (smaller, larger) = if @ends_at[a].size < @ends_at[b].size { (a, b) } else { (b, a) }
+  moved = replace(edit @ends_at[smaller], [])
+  for end in moved { @memberships[end.position()].joint = larger }
+  @ends_at[larger].extend(moved)
 }

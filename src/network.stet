@@ -3,9 +3,9 @@ import graph
 import ./corners { Corners }
 import ./geometry { Point, leftness, progress }
 import ./grid { Capsule, Grid }
-import ./vanished
-import ./joints { Joints }
+import ./joints { Joints, LineEnd }
 import ./survey { Length, Mistake, Survey }
+import ./vanished
 import ./wobbles
 
 // A straight piece of a center line, between two different nodes.
@@ -24,6 +24,7 @@ pub data Network {
   nodes: List<Point>,
   edges: List<Edge>,
   snap: F64,
+  joints: Joints,
   first_nodes: List<Int>,  // where snapping put each line's first point
   tip_count: Size,         // the first nodes are the tips of the corners that snapping spares
   kept: List<Size> = [],   // the node that each node has shrunk to, which is usually itself
@@ -65,6 +66,43 @@ pub fn Network.follow(self, arms_at: [List<Int>], first: Int, limit: F64) -> Lis
   path
 }
 
+// The lines that have no edge, by position in the survey.
+fn Network.vanished_lines(self) -> List<Size> {
+  var has_edge = List.filled(@first_nodes.size, false), lines = List<Size>()
+  for edge in @edges { has_edge[edge.line] = true }
+  for line, is_left in has_edge {
+    if not is_left { lines.push(line) }
+  }
+
+  lines
+}
+
+// What ties an arm to others at its node. Either its line goes on there, into this edge from the
+// one before, or it ends at a joint.
+pub type Tie = within_line(edge: Int) | joint(Size)
+
+pub fn Network.tie_of(self, arm: Int) -> Tie {
+  (edge, is_last) = (arm / 2, arm % 2 == 1)
+  (line, onward) = (@edges[edge].line, if is_last { edge + 1 } else { edge - 1 })
+  if @edges.get(onward)?.line == line {
+    :within_line(edge: max(edge, onward))
+  } else {
+    :joint(@joints.joint_of(LineEnd { line, is_last }))
+  }
+}
+
+// Returns those of a node's arms that have this tie.
+pub fn Network.tied_by(self, tie: Tie, arms: [Int]) -> List<Int> {
+  arms.filter(arm => @tie_of(arm) == tie)
+}
+
+// Returns the arm by which the line goes on from this one, unless it ends or could go on by
+// several.
+pub fn Network.onward(self, arm: Int, arms: [Int]) -> Int? {
+  [a, b] = @tied_by(@tie_of(arm), arms) else return none
+  if a == arm { b } else { a }
+}
+
 // Whether a hand that turns counterclockwise about `center`, from the right, reaches `a` before
 // `b`.
 fn turns_earlier(center: Point, a: Point, b: Point) -> Bool {
@@ -82,9 +120,9 @@ pub const steady_length = 20.0
 
 pub fn join(survey: Survey) -> Network {
   snap = F64(survey.snap)
-  meetings = find_meetings(survey)
-  first_ends = joints.first_ends(survey, meetings)
-  var network = snap_points(survey, meetings, corners.find(survey, first_ends))
+  joints = Joints.of(survey)
+  spared = corners.find(survey, joints)
+  var network = snap_points(survey, joints, spared)
   network.split_at_nodes(snap)
 
   // Shrinking moves edges, which may land on other nodes or edges, and so make a meeting longer.
@@ -94,10 +132,11 @@ pub fn join(survey: Survey) -> Network {
     network.split_at_nodes(0.0)
     var more = network.shared_edges()
     if more.is_empty() {
-      joined = Joints.of(survey, first_ends, network)
-      more = wobbles.find(network, joined)
+      gone = network.vanished_lines()
+      for line in gone { network.joints.join_across(line) }
+      more = wobbles.find(network)
       if more.is_empty() {
-        vanished.check(survey, network, joined, wobbly)
+        vanished.check(survey, network, gone, wobbly)
         return network
       }
 
@@ -111,19 +150,19 @@ pub fn join(survey: Survey) -> Network {
 // Moves each point to the nearest earlier node within snapping distance, or makes it a new node.
 // But ends that meet all go to one node, or a third point could pull them apart and break a strap.
 // The points of a spared corner go to its tip. They still draw others, which so snap as they would.
-fn snap_points(survey: Survey, meetings: [Size], spared: Corners) -> Network {
+fn snap_points(survey: Survey, take joints: Joints, spared: Corners) -> Network {
   snap = F64(survey.snap)
-  var node_of_meeting = List<Int?>.filled(meetings.size, none)
+  var node_of_cluster = List<Int?>.filled(joints.end_count(), none)
   var nodes = spared.tips, edges = List<Edge>(), grid = Grid.new(8.0 * snap)
   var first_nodes = List<Int>()
   for id, line in survey.lines {
     var previous: (Int, Point)? = none  // the last node, and the point that came to it first
     for index, given in line.points {
       is_end = index == 0 or index == line.points.size - 1
-      meeting = meetings[if index == 0 { 2 * id } else { 2 * id + 1 }]
-      met = if is_end { node_of_meeting[meeting] } else { none }
+      cluster = joints.cluster_of(LineEnd { line: id, is_last: index > 0 })
+      met = if is_end { node_of_cluster[cluster] } else { none }
       snapped = met else nearest_node(nodes, grid, given, snap) else nodes.size
-      if is_end { node_of_meeting[meeting] = snapped }
+      if is_end { node_of_cluster[cluster] = snapped }
       if snapped == nodes.size {
         nodes.push(given)
         grid.add(snapped, Capsule.around(given.vector(), 0.0))
@@ -151,30 +190,13 @@ fn snap_points(survey: Survey, meetings: [Size], spared: Corners) -> Network {
     }
   }
 
-  Network { nodes, edges, snap, first_nodes, tip_count: spared.tips.size }
+  Network { nodes, edges, snap, joints, first_nodes, tip_count: spared.tips.size }
 }
 
 fn nearest_node(nodes: [Point], grid: Grid, point: Point, snap: F64) -> Int? {
   var nearby = grid.near(Capsule.around(point.vector(), snap))
   nearby.retain(id => nodes[id].distance(point) <= snap)
   nearby.min_by(id => nodes[id].distance(point))
-}
-
-// Numbers the lines' ends so that those within snapping distance of each other have the same
-// number. Line n has the ends 2n and 2n + 1.
-fn find_meetings(survey: Survey) -> List<Size> {
-  snap = F64(survey.snap)
-  ends = survey.lines.flat_map(line => [line.points[0], line.points[line.points.size - 1]])
-  var meetings = graph.UnionFind.new(), grid = Grid.new(8.0 * snap)
-  for id, end in ends {
-    for other in grid.near(Capsule.around(end.vector(), snap)) {
-      if ends[other].distance(end) <= snap { _ = meetings.union(other, id) }
-    }
-
-    grid.add(id, Capsule.around(end.vector(), 0.0))
-  }
-
-  meetings.labels(ends.size)
 }
 
 // Returns a capsule that holds every node that the edge may be rerouted through.

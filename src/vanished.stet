@@ -3,7 +3,7 @@
 // left out along a corner's straight side. Any other line that vanishes is refused.
 import ./geometry { Point, fraction_to_cross }
 import ./grid { Capsule, Grid }
-import ./joints { Joints }
+import ./joints { LineEnd }
 import ./network { Network, longest_meeting }
 import ./straps
 import ./survey { Line, Mistake, Survey }
@@ -11,32 +11,31 @@ import ./survey { Line, Mistake, Survey }
 // What's left once the lines have vanished.
 type Remains {
   network: read Network,
-  joints: read Joints,
   arms_at: List<List<Int>>,
   grid: Grid,                        // of the edges
   swallowed: Map<Int, List<Point>>,  // the points of the lines that vanished at each node
   wobbled: Set<Size>,                // the nodes that a wobble has shrunk to
 }
 
-// `wobbly` has a node of each wobble that has shrunk.
-pub fn check(survey: Survey, network: Network, joints: Joints, wobbly: [Int]) {
-  if joints.vanished.is_empty() { return }
+// `lines` are the positions of those that have vanished, and `wobbly` has a node of each wobble
+// that has shrunk.
+pub fn check(survey: Survey, network: Network, lines: [Size], wobbly: [Int]) {
+  if lines.is_empty() { return }
 
   var swallowed = Map<Int, List<Point>>()
-  for id in joints.vanished {
+  for id in lines {
     swallowed.get_or_insert(network.start_of(id), []).extend(survey.lines[id].points)
   }
 
   remains = Remains {
     network,
-    joints,
     arms_at: network.arms_around(),
     grid: Grid.of(network.edges.map(edge => network.capsule(edge, 0.0))),
     swallowed,
     wobbled: Set.of(wobbly.map(node => network.kept[node])),
   }
 
-  for id in joints.vanished {
+  for id in lines {
     (line, node) = (survey.lines[id], network.start_of(id))
     is_harmless = node < network.tip_count
       or remains.is_within_limits(line, node) and remains.can_spare(id, line, node)
@@ -58,10 +57,11 @@ fn Remains.is_within_limits(self, line: Line, node: Int) -> Bool {
 }
 
 // Whether the node is a crossing, and the line's strap goes through it or ends there.
-fn Remains.can_spare(self, id: Int, line: Line, node: Int) -> Bool {
+fn Remains.can_spare(self, id: Size, line: Line, node: Int) -> Bool {
   arms = @arms_at[node]
   if arms.size < 3 or @may_hide_crossing(node) { return false }
-  joined = @joints.arms_to(@network, @joints.of_line(id), arms)
+  joint = @network.joints.joint_of(LineEnd { line: id, is_last: false })
+  joined = @network.tied_by(:joint(joint), arms)
   [last] = joined else return joined.size > 1
 
   // The strap went no farther than this line, so it mustn't go on along another's arm.
@@ -74,8 +74,7 @@ fn Remains.can_spare(self, id: Int, line: Line, node: Int) -> Bool {
 // crossing.
 fn Remains.may_hide_crossing(self, node: Int) -> Bool {
   arms = @arms_at[node]
-  @wobbled.has(node)
-    and arms.any(arm => @joints.arms_to(@network, @joints.of_arm(@network, arm), arms).size > 2)
+  @wobbled.has(node) and arms.any(arm => @network.tied_by(@network.tie_of(arm), arms).size > 2)
 }
 
 // Whether the line crosses an edge that doesn't come to the node.

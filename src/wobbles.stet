@@ -2,7 +2,6 @@
 // meeting would count as a crossing, and each strap would be traced back along the other line. A
 // corner that really pokes across a strap is different, since its lines cross at both meetings.
 import ./geometry { Point, Segment, fraction_to_cross }
-import ./joints { Joints }
 import ./network { Edge, Network, longest_meeting }
 
 // Between two meetings that measuring error and snapping made, the lines are no farther apart than
@@ -12,12 +11,12 @@ const farthest_meeting = 100.0
 
 // Finds where two lines touch without crossing, and stay close until they meet again. Returns the
 // edges that lie between the two meetings, each after an edge of the other line.
-pub fn find(network: Network, joints: Joints) -> List<(Edge, Edge)> {
+pub fn find(network: Network) -> List<(Edge, Edge)> {
   limit = farthest_meeting * network.snap
   arms_at = network.arms_around()
   var between = List<(Edge, Edge)>()
   for arms in arms_at {
-    for (a, b) in facing_arms(network, joints, arms) {
+    for (a, b) in facing_arms(network, arms) {
       (one, other) = (network.follow(arms_at, a, limit), network.follow(arms_at, b, limit))
       (one_size, other_size) = next_meeting(network, one, other, limit) else continue
       is_close = if one.last() == (b ^ 1) {
@@ -40,9 +39,9 @@ pub fn find(network: Network, joints: Joints) -> List<(Edge, Edge)> {
 
 // Unless a line is seen to cross at a node, its two lines may only touch there. Returns the arms
 // that may then face each other.
-fn facing_arms(network: Network, joints: Joints, arms: [Int]) -> List<(Int, Int)> {
+fn facing_arms(network: Network, arms: [Int]) -> List<(Int, Int)> {
   [a, b, c, d] = arms else return []
-  onward = arms.map(arm => joints.onward(network, arm, arms))
+  onward = arms.map(arm => network.onward(arm, arms))
   if onward[0] == c or onward[1] == d { return [] }
   if onward[0] == b or onward[2] == d { return [(b, c), (d, a)] }
   if onward[1] == c or onward[3] == a { return [(a, b), (c, d)] }
