@@ -1,9 +1,9 @@
 // Joins the surveyed lines into one network, forgiving the small errors of a survey.
 import graph
-import ./corners { Corners }
 import ./geometry { Point, leftness, progress }
 import ./grid { Capsule, Grid }
 import ./joints { Joints, LineEnd }
+import ./snapping
 import ./survey { Length, Mistake, Survey }
 import ./vanished
 import ./wobbles
@@ -26,7 +26,7 @@ pub data Network {
   snap: F64,
   joints: Joints,
   first_nodes: List<Int>,  // where snapping put each line's first point
-  tip_count: Size,         // the first nodes are the tips of the corners that snapping spares
+  spared_tips: Set<Int>,   // the nodes at the corners that snapping spares
   kept: List<Size> = [],   // the node that each node has shrunk to, which is usually itself
 }
 
@@ -120,9 +120,7 @@ pub const steady_length = 20.0
 
 pub fn join(survey: Survey) -> Network {
   snap = F64(survey.snap)
-  joints = Joints.of(survey)
-  spared = corners.find(survey, joints)
-  var network = snap_points(survey, joints, spared)
+  var network = snapping.snap_lines(survey)
   network.split_at_nodes(snap)
 
   // Shrinking moves edges, which may land on other nodes or edges, and so make a meeting longer.
@@ -145,58 +143,6 @@ pub fn join(survey: Survey) -> Network {
 
     together.extend(more)
   }
-}
-
-// Moves each point to the nearest earlier node within snapping distance, or makes it a new node.
-// But ends that meet all go to one node, or a third point could pull them apart and break a strap.
-// The points of a spared corner go to its tip. They still draw others, which so snap as they would.
-fn snap_points(survey: Survey, take joints: Joints, spared: Corners) -> Network {
-  snap = F64(survey.snap)
-  var node_of_cluster = List<Int?>.filled(joints.end_count(), none)
-  var nodes = spared.tips, edges = List<Edge>(), grid = Grid.new(8.0 * snap)
-  var first_nodes = List<Int>()
-  for id, line in survey.lines {
-    var previous: (Int, Point)? = none  // the last node, and the point that came to it first
-    for index, given in line.points {
-      is_end = index == 0 or index == line.points.size - 1
-      cluster = joints.cluster_of(LineEnd { line: id, is_last: index > 0 })
-      met = if is_end { node_of_cluster[cluster] } else { none }
-      snapped = met else nearest_node(nodes, grid, given, snap) else nodes.size
-      if is_end { node_of_cluster[cluster] = snapped }
-      if snapped == nodes.size {
-        nodes.push(given)
-        grid.add(snapped, Capsule.around(given.vector(), 0.0))
-      }
-
-      at_tip = spared.points.get((id, index))
-      (node, point) = (at_tip?.corner else snapped, at_tip?.origin else given)
-      if index == 0 { first_nodes.push(node) }
-      if previous is some((from, start)) {
-        if from == node { continue }
-
-        // A line that gives its end twice has no direction there.
-        surveyed = if start == point { (nodes[from], nodes[node]) } else { (start, point) }
-        edges.push(Edge {
-          from,
-          to: node,
-          surveyed,
-          width: line.width,
-          line: id,
-          line_number: line.line_number,
-        })
-      }
-
-      previous = (node, point)
-    }
-  }
-
-  Network { nodes, edges, snap, joints, first_nodes, tip_count: spared.tips.size }
-}
-
-fn nearest_node(nodes: [Point], grid: Grid, point: Point, snap: F64) -> Int? {
-  var nearby = grid.near(Capsule.around(point.vector(), snap))
-  nearby.retain(id => nodes[id].distance(point) <= snap)
-  nearby.min_by(id => nodes[id].distance(point))
 }
 
 // Returns a capsule that holds every node that the edge may be rerouted through.
@@ -223,23 +169,23 @@ fn Network.split_at_nodes(edit self, tolerance: F64) {
     arms[edge.to] += 1
   }
 
-  var stops = List.filled(@edges.size, List<Int>())
+  var passed = List.filled(@edges.size, List<Int>())
   for id, node in @nodes {
     if arms[id] == 0 { continue }
     for index in grid.near(Capsule.around(node.vector(), 0.0)) {
       edge = @edges[index]
       if is_beside(@nodes[edge.from], @nodes[edge.to], node, tolerance)
           or tolerance > 0.0 and arms[id] == 1 and @was_beside(edge, node, tolerance) {
-        stops[index].push(id)
+        passed[index].push(id)
       }
     }
   }
 
   var pieces = List<Edge>()
   for index, edge in @edges {
-    stops[index].sort_by(id => progress(@nodes[edge.from], @nodes[edge.to], @nodes[id]))
+    passed[index].sort_by(id => progress(@nodes[edge.from], @nodes[edge.to], @nodes[id]))
     var from = edge.from
-    for to in stops[index] {
+    for to in passed[index] {
       pieces.push(Edge { ..edge, from, to })
       from = to
     }

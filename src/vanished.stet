@@ -37,7 +37,7 @@ pub fn check(survey: Survey, network: Network, lines: [Size], wobbly: [Int]) {
 
   for id in lines {
     (line, node) = (survey.lines[id], network.start_of(id))
-    is_harmless = node < network.tip_count
+    is_harmless = network.spared_tips.has(node)
       or remains.is_within_limits(line, node) and remains.can_spare(id, line, node)
     if length(line) <= network.snap or not is_harmless {
       message = "this line is too short to tell from a point. Remove it, or lower snap"
