@@ -1,4 +1,5 @@
 // Widens each leg into a piece of band, with a miter where it turns into the next.
+import parallel
 import ./geometry { Segment, Vector, leftness }
 import ./grid { Capsule }
 import ./pattern { Pattern }
@@ -17,7 +18,12 @@ pub const lap = 1.0
 // A miter is cut off this many widths beyond its corner. Only a corner under 12 degrees gets there.
 const longest_miter = 5.0
 
-pub fn Band.of(pattern: Pattern, leg: Leg) -> Band {
+// Returns the band of each leg.
+pub fn Band.all_of(pattern: Pattern) -> List<Band> {
+  parallel.map(pattern.legs, leg => Band.of(pattern, leg))
+}
+
+fn Band.of(pattern: Pattern, leg: Leg) -> Band {
   border = F64(pattern.border)
   (outline_before, face_before) = overhangs(pattern, leg, piece => piece.previous)
   (outline_after, face_after) = overhangs(pattern, leg, piece => piece.next)

@@ -1,11 +1,11 @@
 // The command. This is the only module that reads or writes anything.
 import cli
 import io
-import parallel
 import system
 import ./bands { Band }
 import ./evidence
 import ./frame { Dpi, Frame }
+import ./interlace
 import ./pattern { Pattern }
 import ./picture { Picture }
 import ./png
@@ -17,7 +17,6 @@ import ./strips
 import ./survey { Mistake, Survey }
 import ./tucks
 import ./weave { Weave }
-import ./weaver
 
 // Weaves surveyed center lines into interlaced straps, and draws them at full size.
 data Options {
@@ -72,11 +71,8 @@ spec fn is_not_the_survey(path: Path) -> Bool {
 }
 
 fn run(options: Options) {
-  surveyed = survey.parse(read_survey(options))
-  traced = repeats.rebuild(surveyed)
-  (pattern, seen) = tucks.set_apart(traced, evidence.surveyed_tops(traced, surveyed.sightings))
-  woven = weaver.weave_pattern(pattern, seen)
-  bands = parallel.map(pattern.legs, leg => Band.of(pattern, leg))
+  (pattern, woven) = interlace.weave_survey(survey.parse(read_survey(options)))
+  bands = Band.all_of(pattern)
   (overlaps, stray_overlaps) = strays.sort_out(pattern, bands, woven)
 
   var findings = report.summary(pattern, woven)

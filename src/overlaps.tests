@@ -3,7 +3,7 @@ import ./samples { Scribble, heading_of, pattern_of, pentagram }
 
 fn overlaps_of(lines: Str) -> Overlaps {
   pattern = pattern_of(lines)
-  Overlaps.of(pattern, pattern.legs.map(leg => Band.of(pattern, leg)))
+  Overlaps.of(pattern, Band.all_of(pattern))
 }
 
 fn anchor_counts(lines: Str) -> List<Int> {
@@ -71,7 +71,7 @@ test "every two bands that touch have a contact, and every crossing has an ancho
   scribble: Scribble,
 ) {
   pattern = pattern_of(scribble.text()) catch _ { return }
-  bands = pattern.legs.map(leg => Band.of(pattern, leg))
+  bands = Band.all_of(pattern)
   overlaps = Overlaps.of(pattern, bands)
   for a, band in bands {
     for b in 0..a {

@@ -5,7 +5,6 @@ import ./panels { Panel, Saltire, measuring_error }
 import ./pattern { Pass, Side }
 import ./plain_outline { PlainOutline }
 import ./plain_report { place_named }
-import ./repeats
 import ./samples { Scribble, heading_of, mm, pattern_of }
 import ./survey
 import ./weave as weaving
@@ -162,7 +161,7 @@ fn cut_through(figure: Figure, edit rng: random.Rng) -> Text {
 
 // Returns the loose ends that are listed at the cut.
 fn loose_at_cut(lines: Str) -> Int {
-  listed = repairs(repeats.rebuild(survey.parse("width 10\n{lines}"))).lines()[1..]
+  listed = repairs(pattern_of(lines)).lines()[1..]
   listed.count(line => {
     place_named(line.trim_prefix("  loose end at ")).distance(mm(2000.0, 500.0)) < 10_000.0
   })
@@ -178,14 +177,14 @@ test "wherever an outline cuts two straps where they meet, both are loose" (seed
 test "a corner that's cut off is loose just if it's left in two" (seed: u32) {
   var rng = random.new(seed)
   lines = cut_through(:corner, edit rng)
-  straps = repeats.rebuild(survey.parse("width 10\n{lines}")).straps.size
+  straps = pattern_of(lines).straps.size
   expect loose_at_cut(lines) == 2 * (straps - 2)
 }
 
 // Fills the square from 200 mm above it.
 fn repair_of(lines: Str) -> Text {
   copied = "{square_loss}\ncopy 0,200 toward 9,200 onto 0,0 toward 9,0"
-  repairs(repeats.rebuild(survey.parse("width 10\n{copied}\n{lines}")))
+  repairs(pattern_of("{copied}\n{lines}"))
 }
 
 test "a copy isn't loose where its width changes, or where a loop closes or touches the outline" {

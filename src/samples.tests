@@ -1,23 +1,45 @@
 // Surveys that several modules' tests use.
 import random
 import ./bands { Band }
-import ./evidence
 import ./geometry { Segment, Vector }
+import ./interlace
 import ./overlaps { Overlaps }
 import ./pattern { Link, Pass, Pattern, Side }
 import ./plain_outline { PlainOutline }
 import ./polygon { Polygon }
 import ./scene { Cover, Scene, View, face_bit, outline_bit }
 import ./survey
-import ./tucks
-import ./weaver
+import ./weave { Weave }
 
 pub const pentagram = "loop 0,100 59,-81 -95,31 95,31 -59,-81"
 
-// The lines begin on the survey's second line, and are 10 mm wide.
-pub fn pattern_of(lines: Str) -> Pattern {
-  traced = Pattern.of(survey.parse("width 10\n{lines}"))
-  tucks.set_apart(traced, unseen(traced.crossings.size)).0
+// Reads a survey whose lines begin on its second line, and are 10 mm wide unless they say
+// otherwise.
+pub fn woven(lines: Str) -> (Pattern, Weave) {
+  interlace.weave_survey(survey.parse("width 10\n{lines}"))
+}
+
+pub fn pattern_of(lines: Str) -> Pattern { woven(lines).0 }
+
+pub fn scene_of(lines: Str) -> Scene {
+  (pattern, weave) = woven(lines)
+  woven_scene(pattern, weave)
+}
+
+pub fn woven_scene(pattern: Pattern, weave: Weave) -> Scene {
+  bands = Band.all_of(pattern)
+  Scene.of(pattern, bands, Overlaps.of(pattern, bands), weave)
+}
+
+// Tests pass over the random surveys that are refused, so those have to be few.
+fn expect_most_accepted(survey_for: fn(u32) -> Text) {
+  var accepted = 0
+  for seed in 0..u32(20) {
+    _ = pattern_of(survey_for(seed)) catch _ { continue }
+    accepted += 1
+  }
+
+  expect accepted >= 12
 }
 
 // A few random lines and loops. On a lattice they often share nodes, and end on each other.
@@ -40,16 +62,9 @@ pub fn Scribble.text(self) -> Text {
   text
 }
 
-// Tests pass over the scribbles that are refused, so those have to be few.
 test "most scribbles are accepted" {
   is_on_lattice = each(false, true)
-  var accepted = 0
-  for seed in 0..20 {
-    _ = pattern_of(Scribble { seed: u32(seed), is_on_lattice }.text()) catch _ { continue }
-    accepted += 1
-  }
-
-  expect accepted >= 12
+  expect_most_accepted(seed => Scribble { seed, is_on_lattice }.text())
 }
 
 // Straight straps 30 mm apart, `count` in each direction. They cross at 0,0 and up and to the
@@ -96,19 +111,6 @@ pub fn is_inside(place: Vector, polygons: [Polygon]) -> Bool {
 
     is_left_of_all
   })
-}
-
-// Reads a whole survey, whose bands are 10 mm wide unless it says otherwise.
-pub fn scene_of(lines: Str) -> Scene {
-  surveyed = survey.parse("width 10\n{lines}")
-  traced = Pattern.of(surveyed)
-  (pattern, seen) = tucks.set_apart(traced, evidence.surveyed_tops(traced, surveyed.sightings))
-  woven_scene(pattern, seen)
-}
-
-pub fn woven_scene(pattern: Pattern, seen: [Side?]) -> Scene {
-  bands = pattern.legs.map(leg => Band.of(pattern, leg))
-  Scene.of(pattern, bands, Overlaps.of(pattern, bands), weaver.weave_pattern(pattern, seen))
 }
 
 pub fn covers_at(scene: Scene, place: Vector) -> List<Cover> {
@@ -160,6 +162,11 @@ pub fn Remnant.text(self) -> Text {
   text
 }
 
+test "most remnants are accepted" {
+  is_square = each(false, true)
+  expect_most_accepted(seed => Remnant { seed, is_square }.text())
+}
+
 // Three to five wide straps that pass near 0,0. Some turn there, end on another, or are in short
 // pieces, and some are parts of one strap that goes round a long way.
 pub data Pile { seed: u32 }
@@ -198,15 +205,7 @@ pub fn Pile.text(self) -> Text {
   text
 }
 
-test "most piles are accepted" {
-  var accepted = 0
-  for seed in 0..u32(20) {
-    _ = pattern_of(Pile { seed }.text()) catch _ { continue }
-    accepted += 1
-  }
-
-  expect accepted >= 12
-}
+test "most piles are accepted" { expect_most_accepted(seed => Pile { seed }.text()) }
 
 // A level frame, and two to four straps that come down to end on it, so near that they often cross
 // just above it. Some turn on the way. If it's tangled, some cross the frame, or end on another.
@@ -240,13 +239,7 @@ pub fn Fringe.text(self) -> Text {
 
 test "most fringes are accepted" {
   is_tangled = each(false, true)
-  var accepted = 0
-  for seed in 0..u32(20) {
-    _ = pattern_of(Fringe { seed, is_tangled }.text()) catch _ { continue }
-    accepted += 1
-  }
-
-  expect accepted >= 12
+  expect_most_accepted(seed => Fringe { seed, is_tangled }.text())
 }
 
 // How a rope lies. One that's framed is straight, and is tucked under a bar at each end.
@@ -294,15 +287,4 @@ pub fn Rope.text(self, crossings: Int) -> Text {
 pub fn heading_of(degrees: Int) -> Vector {
   angle = F64(degrees).to_radians()
   Vector { x: angle.cos(), y: angle.sin() }
-}
-
-test "most remnants are accepted" {
-  is_square = each(false, true)
-  var accepted = 0
-  for seed in 0..20 {
-    _ = pattern_of(Remnant { seed: u32(seed), is_square }.text()) catch _ { continue }
-    accepted += 1
-  }
-
-  expect accepted >= 12
 }

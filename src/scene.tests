@@ -5,8 +5,9 @@ import ./pattern { Pass, Side }
 import ./plain_bands { Model, is_halfway }
 import ./samples {
   Fringe, Lay, Pile, Remnant, Rope, Scribble, covers_at, heading_of, is_inside, mm, pattern_of,
-  plain_look, scene_of, unseen, woven_scene,
+  plain_look, scene_of, unseen, woven, woven_scene,
 }
+import ./weaver { weave_pattern }
 
 table letter(tone: Tone) -> Str {
   :ground      => "."
@@ -159,7 +160,7 @@ fn check_shaky_overlap(seed: u32) {
   var rng = random.new(seed)
   pattern = pattern_of(Saltire.draw(measuring_error, edit rng).text) catch _ { return }
   top = Pass { crossing: 0, side: Side.all[rng.below(2)] }
-  scene = woven_scene(pattern, [some(top.side)])
+  scene = woven_scene(pattern, weave_pattern(pattern, [some(top.side)]))
 
   // A spike of one band may reach the other, away from where the crossing's overlap has them both.
   for stray in scene.overlaps.strays {
@@ -194,14 +195,19 @@ fn some_seen(pattern: Pattern, edit rng: random.Rng) -> List<Side?> {
   seen
 }
 
+fn partly_seen_scene(pattern: Pattern, edit rng: random.Rng) -> Scene {
+  woven_scene(pattern, weave_pattern(pattern, some_seen(pattern, edit rng)))
+}
+
 // Some crossings are surveyed at random, so the weave has conflicts, and many bands are crowded.
 fn check_crossings(lines: Str, seed: u32) {
   pattern = pattern_of(lines) catch _ { return }
   var rng = random.new(seed)
   seen = some_seen(pattern, edit rng)
-  scene = woven_scene(pattern, seen)
+  weave = weave_pattern(pattern, seen)
+  scene = woven_scene(pattern, weave)
   for id, crossing in pattern.crossings {
-    top = Pass { crossing: id, side: seen[id] else scene.weave.tops[id] }
+    top = Pass { crossing: id, side: seen[id] else weave.tops[id] }
     upper = pattern.leg_of(top)
 
     // If a strap ends here, the crossing is on its very edge, so step 10 micrometers into it.
@@ -224,7 +230,7 @@ fn check_crossings(lines: Str, seed: u32) {
     // The border across a strap's end may lie on the crossing.
     (strap, along) = (pattern.straps[upper.strap], pattern.passage(top).along)
     if strap.is_closed or scene.border < along < strap.length - scene.border {
-      expect view.tone == tint(scene.weave.bases[id])
+      expect view.tone == tint(weave.bases[id])
     }
   }
 }
@@ -260,7 +266,7 @@ fn least_thickness(pattern: Pattern, place: Vector) -> F64 {
 fn check_changes(lines: Str, seed: u32) {
   pattern = pattern_of(lines) catch _ { return }
   var rng = random.new(seed)
-  scene = woven_scene(pattern, some_seen(pattern, edit rng))
+  scene = partly_seen_scene(pattern, edit rng)
   for _ in 0..60 {
     crossing = rng.choice(scene.crossings) else return
     var from = crossing.at.plus(heading_of(rng.below(360)).times(10_000.0 * rng.float()))
@@ -542,8 +548,8 @@ fn places_to_try(pattern: Pattern, model: Model, edit rng: random.Rng) -> List<V
 fn check_against_model(lines: Str, seed: u32) {
   pattern = pattern_of(lines) catch _ { return }
   var rng = random.new(seed)
-  scene = woven_scene(pattern, some_seen(pattern, edit rng))
-  model = Model.of(pattern, scene.weave)
+  weave = weave_pattern(pattern, some_seen(pattern, edit rng))
+  (scene, model) = (woven_scene(pattern, weave), Model.of(pattern, weave))
   for place in places_to_try(pattern, model, edit rng) {
     expect model.allowed(place).has(plain_look(scene, place).tone)
   }
@@ -574,8 +580,8 @@ test "the model seldom leaves a choice" {
       Scribble { seed, is_on_lattice: seed % 2 == 0 }.text()
     }
 
-    pattern = pattern_of(lines) catch _ { continue }
-    model = Model.of(pattern, scene_of(lines).weave)
+    (pattern, weave) = woven(lines) catch _ { continue }
+    model = Model.of(pattern, weave)
     for place in places_to_try(pattern, model, edit rng) { counts.push(model.allowed(place).size) }
   }
 
@@ -630,7 +636,7 @@ test "a frame looks the same as if nothing were tucked under it" (seed: u32) {
   if frame.any(leg => leg.to.y != 0) or pattern.crossings.any(each => each.at.y < half) { return }
 
   var rng = random.new(seed)
-  (scene, bare) = (woven_scene(pattern, some_seen(pattern, edit rng)), scene_of(fringe.frame()))
+  (scene, bare) = (partly_seen_scene(pattern, edit rng), scene_of(fringe.frame()))
   for _ in 0..200 {
     place = Vector { x: 60_000.0 * (rng.float() - 0.5), y: half * (2.0 * rng.float() - 1.0) }
     view = plain_look(scene, place)
@@ -707,7 +713,7 @@ test "the crossings that aren't weighed would make no difference" (rope: Rope) {
     return
   }
 
-  scene = woven_scene(pattern, some_seen(pattern, edit rng))
+  scene = partly_seen_scene(pattern, edit rng)
   slow = scene.unshortened(pattern)
   for _ in 0..200 {
     leg = pattern.legs[rng.below(pattern.legs.size)]
@@ -750,13 +756,14 @@ fn check_runs(lines: Str, seed: u32, has_two_strands: Bool) {
   pattern = pattern_of(lines) catch _ { return }
   var rng = random.new(seed)
   seen = some_seen(pattern, edit rng)
-  scene = woven_scene(pattern, seen)
+  weave = weave_pattern(pattern, seen)
+  scene = woven_scene(pattern, weave)
   for _ in 0..300 {
     leg = pattern.legs[rng.below(pattern.legs.size)]
     aside = heading_of(rng.below(360)).times(F64(leg.width) * rng.float() / 2.0)
     place = leg.from.vector().toward(leg.to.vector(), rng.float()).plus(aside)
     crossing = pattern.crossings.find_min_by(each => each.at.distance(place)) else return
-    side = seen[crossing] else scene.weave.tops[crossing]
+    side = seen[crossing] else weave.tops[crossing]
     upper = run_through(pattern, Pass { crossing, side })
     lower = run_through(pattern, Pass { crossing, side: side.other() })
     shown = plain_look(scene, place).leg else continue
@@ -828,7 +835,8 @@ test "nor is any of a crossing reversed in a ring of three strands that are one 
 
 // The runs cross at -40,0. At 40,0 they're 6 mm apart, so the middle of the ring is on both faces.
 test "in a ring with only one crossing, the runs change places on the far side, across a border" {
-  scene = woven_scene(pattern_of("snap 0.05\n{coil(2, 1, 50, 3000.0)}"), [some(each(Side.all))])
+  pattern = pattern_of("snap 0.05\n{coil(2, 1, 50, 3000.0)}")
+  scene = woven_scene(pattern, weave_pattern(pattern, [some(each(Side.all))]))
   dark = List.filled_by(1440, step => F64(step - 720) / 4.0).filter(degrees => {
     heading = Vector { x: degrees.to_radians().cos(), y: degrees.to_radians().sin() }
     plain_look(scene, heading.times(39_700.0)).tone == :border

@@ -47,8 +47,7 @@ fn turned_bands(pattern: Pattern, needs_turning: [Bool]) -> List<Band> {
     Leg { ..leg, from: leg.to, to: leg.from, previous: leg.next, next: leg.previous }
   })
 
-  turned = Pattern { ..pattern, legs }
-  parallel.map(turned.legs, leg => Band.of(turned, leg))
+  Band.all_of(Pattern { ..pattern, legs })
 }
 
 // What the picture is made from.

@@ -1,20 +1,9 @@
 import random
-import ./evidence
 import ./panels { Panel }
 import ./pattern { Pass }
 import ./plain_report { tucked_ends }
 import ./report
-import ./samples { Pile, Remnant, Scribble, pattern_of, unseen }
-import ./survey
-import ./weave { Weave }
-import ./weaver
-
-fn woven(lines: Str) -> (Pattern, Weave) {
-  surveyed = survey.parse("width 10\n{lines}")
-  traced = Pattern.of(surveyed)
-  (pattern, seen) = set_apart(traced, evidence.surveyed_tops(traced, surveyed.sightings))
-  (pattern, weaver.weave_pattern(pattern, seen))
-}
+import ./samples { Pile, Remnant, Scribble, pattern_of, unseen, woven }
 
 fn tucks_in(lines: Str) -> Text {
   (pattern, weave) = woven("tuck\n{lines}")
