@@ -64,14 +64,14 @@ fn Scene.share_out(
 fn Scene.needed_in(self, bounds: Bounds, anchors: [Anchor]) -> List<Anchor> {
   corners = bounds.corners()
   places = anchors
-    .filter(anchor => @is_hidden_by_lids(anchor.crossing))
-    .map(anchor => @crossings[anchor.crossing].at)
+    .filter(anchor => @is_hidden_by_lids(anchor.overpass))
+    .map(anchor => @overpasses[anchor.overpass].at)
   rivals = corners.filter_map(corner => places.min_by(place => place.distance(corner)))
   anchors.filter(anchor => {
-    at = @crossings[anchor.crossing].at
+    at = @overpasses[anchor.overpass].at
 
     // One that a lid doesn't hide may win where all the nearer ones are hidden.
-    not @is_hidden_by_lids(anchor.crossing) or not rivals.any(rival => {
+    not @is_hidden_by_lids(anchor.overpass) or not rivals.any(rival => {
       corners.all(corner => corner.distance(rival) + @border + lap < corner.distance(at))
     })
   })
@@ -109,9 +109,9 @@ fn as_ring(pattern: Pattern, id: Int) -> Strap {
 // round. So two legs swap them if that's the shorter way, and they're on the crossing's own runs.
 // A twisted overlap has to swap them somewhere, so there the shorter way always decides.
 fn Scene.oriented(self, anchor: Anchor, ring: Strap, legs: (Leg, Leg), is_twisted: Bool) -> Anchor {
-  crossing = @crossings[anchor.crossing]
-  as_is = Way.of(ring, crossing, anchor.leading, legs)
-  swapped = Way.of(ring, crossing, anchor.leading.other(), legs)
+  overpass = @overpasses[anchor.overpass]
+  as_is = Way.of(ring, overpass, anchor.leading, legs)
+  swapped = Way.of(ring, overpass, anchor.leading.other(), legs)
   if swapped.length + lap < as_is.length and (is_twisted or swapped.is_direct) {
     Anchor { ..anchor, leading: anchor.leading.other(), is_roundabout: not swapped.is_direct }
   } else {
@@ -125,11 +125,11 @@ data Way { length: F64, is_direct: Bool }
 // A leg is on a run from a crossing if the strap gets there in this many times the distance.
 const longest_detour = 2.0
 
-fn Way.of(ring: Strap, crossing: Crossing, leading: Side, legs: (Leg, Leg)) -> Way {
+fn Way.of(ring: Strap, overpass: Overpass, leading: Side, legs: (Leg, Leg)) -> Way {
   var way = Way { length: 0.0, is_direct: true }
   for (leg, side) in [(legs.0, leading), (legs.1, leading.other())] {
-    length = overlaps.way_to(ring, leg, crossing.passage(side))
-    distance = Segment { from: leg.from.vector(), to: leg.to.vector() }.distance(crossing.at)
+    length = overlaps.way_to(ring, leg, overpass.passage(side))
+    distance = Segment { from: leg.from.vector(), to: leg.to.vector() }.distance(overpass.at)
     way.length += length
     if length > longest_detour * distance + lap { way.is_direct = false }
   }

@@ -1,21 +1,22 @@
 // Sorts out why each two pieces of band overlap. Pieces of one strap that only meet around a corner
 // are merged. Any other pair belongs to an overlap, which reaches as far along the two straps as
 // they stay on top of each other. That's the local mask: one strap hides the other there, and the
-// order anywhere else makes no difference. Here a tuck counts as a crossing.
+// order anywhere else makes no difference.
 import parallel
 import ./bands { Band }
 import ./geometry { Vector }
 import ./grid { Capsule, Grid }
-import ./pattern { Crossing, Passage, Pattern, Side }
+import ./overpasses { Overpass }
+import ./pattern { Passage, Pattern, Side }
 import ./polygon { Polygon }
 import ./straps { Leg, Strap }
 
 // In each of an overlap's pairs, the leg from one of the straps is called the leader.
 pub type Contact = merged | layered(overlap: Int, leader: Int)
 
-// A crossing in an overlap, by its position in `Pattern.meetings`, and which of its sides leads.
+// An overpass in an overlap, by its position in the list of them, and which of its sides leads.
 pub data Anchor {
-  crossing: Int,
+  overpass: Int,
   leading: Side,
   is_roundabout: Bool = false,  // for one pair, whether either leg isn't on a run from the crossing
 }
@@ -90,29 +91,28 @@ fn unordered(a: Int, b: Int) -> (Int, Int) { (min(a, b), max(a, b)) }
 type Layout {
   pattern: read Pattern,
   bands: [Band],
-  joints: List<List<Polygon>>,                  // what each leg shares with the next
-  crossing_pairs: Map<(Int, Int), (Int, Int)>,  // for two legs, their crossing and its first leg
+  joints: List<List<Polygon>>,                 // what each leg shares with the next
+  passing_pairs: Map<(Int, Int), (Int, Int)>,  // for two legs, their overpass and its first leg
 }
 
-pub fn Overlaps.of(pattern: Pattern, bands: [Band]) -> Overlaps {
+pub fn Overlaps.of(pattern: Pattern, bands: [Band], overpasses: [Overpass]) -> Overlaps {
   joints = parallel.filled_by(bands.size, leg => {
     next = pattern.legs[leg].next else return []
     intersections(bands[leg].outline, bands[next].outline)
   })
 
-  meetings = pattern.meetings()
-  layout = Layout { pattern, bands, joints, crossing_pairs: crossing_pairs(meetings) }
+  layout = Layout { pattern, bands, joints, passing_pairs: passing_pairs(overpasses) }
   var overlaps = Overlaps { contacts: Map(), all: [], strays: [], twisted: Set() }
   for id, leg in pattern.legs {
     if leg.next is some(next) { _ = overlaps.spread(layout, id, next, none) }
   }
 
-  for pair, (crossing, first_leg) in layout.crossing_pairs {
+  for pair, (overpass, first_leg) in layout.passing_pairs {
     second_leg = if first_leg == pair.0 { pair.1 } else { pair.0 }
-    overlaps.unmerge(layout, meetings[crossing], first_leg, second_leg)
+    overlaps.unmerge(layout, overpasses[overpass], first_leg, second_leg)
   }
 
-  for (a, b), _ in layout.crossing_pairs { overlaps.add_overlap(layout, a, b) }
+  for (a, b), _ in layout.passing_pairs { overlaps.add_overlap(layout, a, b) }
 
   others = touching_pairs(pattern, bands, overlaps)
   overlaps.absorb_all(layout, others)
@@ -120,11 +120,11 @@ pub fn Overlaps.of(pattern: Pattern, bands: [Band]) -> Overlaps {
   overlaps
 }
 
-fn crossing_pairs(meetings: [Crossing]) -> Map<(Int, Int), (Int, Int)> {
+fn passing_pairs(overpasses: [Overpass]) -> Map<(Int, Int), (Int, Int)> {
   var pairs = Map<(Int, Int), (Int, Int)>()
-  for id, crossing in meetings {
-    for a in [crossing.first.arriving, crossing.first.leaving] {
-      for b in [crossing.second.arriving, crossing.second.leaving] {
+  for id, overpass in overpasses {
+    for a in [overpass.first.arriving, overpass.first.leaving] {
+      for b in [overpass.second.arriving, overpass.second.leaving] {
         pairs[unordered(a, b)] = (id, a)
       }
     }
@@ -133,26 +133,26 @@ fn crossing_pairs(meetings: [Crossing]) -> Map<(Int, Int), (Int, Int)> {
   pairs
 }
 
-// If a loop is narrower than its band, merging runs along its two sides and on around the crossing
-// that closes it. This gives that crossing back the pairs that belong to it.
-fn Overlaps.unmerge(edit self, layout: Layout, crossing: Crossing, first: Int, second: Int) {
+// If a loop is narrower than its band, merging runs along its two sides and on around the overpass
+// that closes it. This gives that overpass back the pairs that belong to it.
+fn Overlaps.unmerge(edit self, layout: Layout, overpass: Overpass, first: Int, second: Int) {
   legs = layout.pattern.legs
   if legs[first].strap != legs[second].strap { return }
 
   var waiting = layout.steps_from(first, second)
   while waiting.pop() is some((a, b)) {
-    if @contact(a, b) is some(:merged) and is_shortcut(layout.pattern, crossing, legs[a], legs[b]) {
+    if @contact(a, b) is some(:merged) and is_shortcut(layout.pattern, overpass, legs[a], legs[b]) {
       _ = @contacts.swap_remove(unordered(a, b))
       waiting.append(layout.steps_from(a, b))
     }
   }
 }
 
-// Whether the way from `a` to `b` is shorter if it changes from the crossing's first passage to its
+// Whether the way from `a` to `b` is shorter if it changes from the overpass's first passage to its
 // second than if it keeps to their strap.
-fn is_shortcut(pattern: Pattern, crossing: Crossing, a: Leg, b: Leg) -> Bool {
+fn is_shortcut(pattern: Pattern, overpass: Overpass, a: Leg, b: Leg) -> Bool {
   strap = pattern.straps[a.strap]
-  way_to(strap, a, crossing.first) + way_to(strap, b, crossing.second)
+  way_to(strap, a, overpass.first) + way_to(strap, b, overpass.second)
     < gap(strap, extent(a), extent(b))
 }
 
@@ -176,9 +176,9 @@ fn Overlaps.add_overlap(edit self, layout: Layout, a: Int, b: Int) {
 
   var anchors = Set<Anchor>()
   for (leader, other) in pairs {
-    (crossing, first_leg) = layout.crossing_pairs.get(unordered(leader, other)) else continue
+    (overpass, first_leg) = layout.passing_pairs.get(unordered(leader, other)) else continue
     leading: Side = if first_leg == leader { :first } else { :second }
-    anchors.add(Anchor { crossing, leading })
+    anchors.add(Anchor { overpass, leading })
   }
 
   if anchors.is_empty() and find_stray(layout, @all.size, pairs) is some(stray) {
@@ -231,7 +231,7 @@ fn Overlaps.spread(edit self, layout: Layout, a: Int, b: Int, overlap: Int?) -> 
       continue
     }
 
-    if overlap is none and layout.crossing_pairs.has(pair) { continue }
+    if overlap is none and layout.passing_pairs.has(pair) { continue }
 
     @contacts[pair] = if overlap is some(id) {
       :layered(overlap: id, leader: leader)

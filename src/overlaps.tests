@@ -1,9 +1,9 @@
 import random
-import ./samples { Scribble, heading_of, pattern_of, pentagram }
+import ./samples { Scribble, heading_of, pentagram, woven }
 
 fn overlaps_of(lines: Str) -> Overlaps {
-  pattern = pattern_of(lines)
-  Overlaps.of(pattern, Band.all_of(pattern))
+  (pattern, weave) = woven(lines)
+  Overlaps.of(pattern, Band.all_of(pattern), overpasses.list(pattern, weave))
 }
 
 fn anchor_counts(lines: Str) -> List<Int> {
@@ -70,9 +70,9 @@ test "a shaky line doesn't overlap itself" {
 test "every two bands that touch have a contact, and every crossing has an anchor" (
   scribble: Scribble,
 ) {
-  pattern = pattern_of(scribble.text()) catch _ { return }
+  (pattern, weave) = woven(scribble.text()) catch _ { return }
   bands = Band.all_of(pattern)
-  overlaps = Overlaps.of(pattern, bands)
+  overlaps = Overlaps.of(pattern, bands, overpasses.list(pattern, weave))
   for a, band in bands {
     for b in 0..a {
       contact = overlaps.contact(a, b)
@@ -82,6 +82,6 @@ test "every two bands that touch have a contact, and every crossing has an ancho
   }
 
   anchored =
-    Set.of(overlaps.all.flat_map(overlap => overlap.anchors.map(anchor => anchor.crossing)))
+    Set.of(overlaps.all.flat_map(overlap => overlap.anchors.map(anchor => anchor.overpass)))
   expect anchored.size == pattern.crossings.size
 }

@@ -28,6 +28,9 @@ pub fn Crossing.passage(self, side: Side) -> Passage {
   if side is :first { @first } else { @second }
 }
 
+// A place where one strap ends under another, and takes no turn in the weave.
+pub data Tuck { at: Vector, upper: Passage, lower: Passage }
+
 // Names a passage.
 pub data Pass { crossing: Int, side: Side }
 
@@ -40,8 +43,8 @@ pub data StrapEnd { at: Point, heading: Vector, width: Length }
 pub data Pattern {
   straps: List<Strap>,
   legs: List<Leg>,
-  crossings: List<Crossing>,   // from the top of the panel down, and then from the left
-  tucks: List<Crossing> = [],  // in that order too. The second passage ends under the first
+  crossings: List<Crossing>,  // from the top of the panel down, and then from the left
+  tucks: List<Tuck> = [],     // in that order too
   links: List<Link>,
   losses: List<Outline>,
   copy_lines: Set<Int>,  // the line numbers of the legs that were copied
@@ -75,9 +78,6 @@ pub fn Pattern.of(survey: Survey) -> Pattern {
   pattern.links = pattern.find_links()
   pattern
 }
-
-// Every place where one band is put over another: the crossings, and then the tucks.
-pub fn Pattern.meetings(self) -> List<Crossing> { @crossings + @tucks }
 
 pub fn Pattern.passage(self, pass: Pass) -> Passage { @crossings[pass.crossing].passage(pass.side) }
 

@@ -41,8 +41,8 @@ fn Scene.find_dividers(self, legs: [Leg]) -> List<Divider> {
   cuts = found.flatten()
   if cuts.is_empty() { return [] }
   merged = @overlaps.merged_legs(legs.size)
-  crossings = Grid.of(@crossings.map(crossing => Capsule.around(crossing.at, 2.0 * @border)))
-  parallel.map(cuts, cut => @dividers_for(cut, crossings, merged)).flatten()
+  near = Grid.of(@overpasses.map(overpass => Capsule.around(overpass.at, 2.0 * @border)))
+  parallel.map(cuts, cut => @dividers_for(cut, near, merged)).flatten()
 }
 
 fn Scene.is_change(self, cut: Cut) -> Bool {
@@ -63,12 +63,12 @@ fn Scene.beside_clipped_seams(self, cut: Cut) -> List<Cut> {
   (winner, beyond) = (cut.left.winner, @bidders(cut.right.covers))
   var parts = List<Cut>()
   @for_each_bid(cut.left.covers, winner.at, rival => {
-    crossing = rival.crossing else return
-    if crossing == winner.crossing or not @overlaps.are_layered(rival.upper, winner.upper) {
+    overpass = rival.overpass else return
+    if overpass == winner.overpass or not @overlaps.are_layered(rival.upper, winner.upper) {
       return
     }
 
-    if beyond.has(crossing) and cut.right.winner.crossing == winner.crossing { return }
+    if beyond.has(overpass) and cut.right.winner.overpass == winner.overpass { return }
 
     // How far each end is short of the seam.
     start = to_halfway(cut.segment.from, winner.at, rival.at) - @border / 2.0
@@ -92,7 +92,7 @@ fn to_halfway(place: Vector, own: Vector, rival: Vector) -> F64 {
 fn Scene.bidders(self, covers: [Cover]) -> List<Int> {
   var found = List<Int>()
   @for_each_bid(covers, Vector { x: 0.0, y: 0.0 }, bid => {
-    if bid.crossing is some(crossing) { found.push(crossing) }
+    if bid.overpass is some(overpass) { found.push(overpass) }
   })
 
   found.sort()
@@ -173,7 +173,7 @@ fn Scene.stack_at(self, covers: [Cover], place: Vector) -> Stack? {
 
 // Returns how far along the segment each crossing of these bands takes over as the nearest.
 fn Scene.handovers(self, segment: Segment, covers: [Cover]) -> List<F64> {
-  places = @bidders(covers).map(crossing => @crossings[crossing].at)
+  places = @bidders(covers).map(overpass => @overpasses[overpass].at)
   along = segment.to.minus(segment.from)
   var fractions = List<F64>()
   var nearest = places.min_by(place => place.distance(segment.from)) else return []
@@ -193,13 +193,13 @@ fn Scene.handovers(self, segment: Segment, covers: [Cover]) -> List<F64> {
 
 // A line goes at most halfway to a crossing. What it loses on the left it makes up on the right,
 // unless the band on the left ends here, and so has its own border.
-fn Scene.dividers_for(self, cut: Cut, crossings: Grid, merged: [List<Int>]) -> List<Divider> {
+fn Scene.dividers_for(self, cut: Cut, grid: Grid, merged: [List<Int>]) -> List<Divider> {
   (left, right) = (cut.left.winner.upper, cut.right.winner.upper)
   can_shift =
     @is_change(cut) and cut.right.covers.any(cover => not @overlaps.are_layered(cover.leg, left))
   var dividers = List<Divider>(), waiting: List<Segment> = [cut.segment]
   while waiting.pop() is some(piece) {
-    (left_depth, right_room) = @room_beside(piece, cut, crossings)
+    (left_depth, right_room) = @room_beside(piece, cut, grid)
     right_depth = if can_shift { min(@border - left_depth, right_room) } else { 0.0 }
 
     // If the whole line won't fit, only the part that's near the crossing need be thin.
@@ -220,14 +220,14 @@ fn Scene.dividers_for(self, cut: Cut, crossings: Grid, merged: [List<Int>]) -> L
 }
 
 // How far a line may reach to the left of a piece of the cut, and to its right.
-fn Scene.room_beside(self, piece: Segment, cut: Cut, crossings: Grid) -> (F64, F64) {
+fn Scene.room_beside(self, piece: Segment, cut: Cut, grid: Grid) -> (F64, F64) {
   var left_room = @border, right_room = @border
-  for id in crossings.near(Capsule { from: piece.from, to: piece.to, reach: 0.0 }) {
-    at = @crossings[id].at
+  for id in grid.near(Capsule { from: piece.from, to: piece.to, reach: 0.0 }) {
+    at = @overpasses[id].at
     offset = piece.to.minus(piece.from).unit().cross(at.minus(piece.from))
 
     // One that's on the cut, as it is at a strap's end, belongs to the side that it shows on.
-    shows_on_right = cut.right.winner.crossing == id and cut.left.winner.crossing != id
+    shows_on_right = cut.right.winner.overpass == id and cut.left.winner.overpass != id
     is_on_right = if offset.abs() > 2.0 * lap { offset < 0.0 } else { shows_on_right }
     edit room = if is_on_right { right_room } else { left_room }
     room = min(room, piece.distance(at) / 2.0)

@@ -1,7 +1,7 @@
 // A slow model of the picture, from the rules in NOTES.md. It starts from the center lines and the
 // weave, and uses nothing that bands, overlaps, edges or scene work out.
 import ./geometry { Segment, Vector }
-import ./pattern { Crossing, Pattern, Side }
+import ./pattern { Crossing, Pattern, Side, Tuck }
 import ./scene { Tone }
 import ./straps { Leg, Strap }
 import ./weave { Basis, Weave }
@@ -90,8 +90,8 @@ pub type Model { pattern: Pattern, weave: Weave, shapes: List<List<Shape>>, bord
 // ends.
 pub fn Model.of(take pattern: Pattern, take weave: Weave) -> Model {
   for tuck in pattern.tucks {
-    pattern.crossings.push(tuck)
-    weave.tops.push(if tuck.first.arriving != tuck.first.leaving { :first } else { :second })
+    pattern.crossings.push(Crossing { at: tuck.at, first: tuck.upper, second: tuck.lower })
+    weave.tops.push(if tuck.upper.arriving != tuck.upper.leaving { :first } else { :second })
     weave.bases.push(:surveyed)
   }
 
@@ -269,11 +269,13 @@ fn Model.decider(self, crossings: [Int], runs: [List<Int>], place: Vector) -> In
 // whose upper strap is. scene.tests checks that a frame does hide them.
 fn Model.may_be_hidden(self, id: Int, runs: [List<Int>]) -> Bool {
   crossing = @pattern.crossings[id]
-  sides: List<Side> = if @pattern.tucks.has(crossing) { [@weave.tops[id]] } else { Side.all.list() }
+  is_tuck =
+    @pattern.tucks.has(Tuck { at: crossing.at, upper: crossing.first, lower: crossing.second })
+  sides: List<Side> = if is_tuck { [@weave.tops[id]] } else { Side.all.list() }
   straps = sides.map(side => @pattern.legs[crossing.passage(side).leaving].strap)
   runs.size > 2 and @pattern.tucks.any(tuck => {
-    straps.has(@pattern.legs[tuck.second.leaving].strap)
-      and runs.any(run => @strap_of(run) == @pattern.legs[tuck.first.leaving].strap)
+    straps.has(@pattern.legs[tuck.lower.leaving].strap)
+      and runs.any(run => @strap_of(run) == @pattern.legs[tuck.upper.leaving].strap)
   })
 }
 

@@ -93,7 +93,7 @@ pub fn listing(pattern: Pattern, weave: Weave) -> Text {
   }
 
   for tuck in pattern.tucks {
-    (upper, lower) = (pattern.legs[tuck.first.leaving], pattern.legs[tuck.second.leaving])
+    (upper, lower) = (pattern.legs[tuck.upper.leaving], pattern.legs[tuck.lower.leaving])
     text.add("tucked end at {tuck.at.label()}: strap {lower.strap + 1} under {upper.strap + 1}\n")
   }
 

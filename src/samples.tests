@@ -4,7 +4,8 @@ import ./bands { Band }
 import ./geometry { Segment, Vector }
 import ./interlace
 import ./overlaps { Overlaps }
-import ./pattern { Link, Pass, Pattern, Side }
+import ./overpasses
+import ./pattern { Crossing, Link, Pass, Pattern, Side }
 import ./plain_outline { PlainOutline }
 import ./polygon { Polygon }
 import ./scene { Cover, Scene, View, face_bit, outline_bit }
@@ -28,7 +29,12 @@ pub fn scene_of(lines: Str) -> Scene {
 
 pub fn woven_scene(pattern: Pattern, weave: Weave) -> Scene {
   bands = Band.all_of(pattern)
-  Scene.of(pattern, bands, Overlaps.of(pattern, bands), weave)
+  Scene.of(pattern, bands, Overlaps.of(pattern, bands, overpasses.list(pattern, weave)), weave)
+}
+
+pub fn crossings_and_tucks(pattern: Pattern) -> List<Crossing> {
+  pattern.crossings
+    + pattern.tucks.map(tuck => Crossing { at: tuck.at, first: tuck.upper, second: tuck.lower })
 }
 
 // Tests pass over the random surveys that are refused, so those have to be few.

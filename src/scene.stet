@@ -8,10 +8,11 @@ import ./geometry { Segment, Vector }
 import ./grid { Capsule, Grid }
 import ./outline { Outline }
 import ./overlaps { Anchor, Overlaps }
-import ./pattern { Crossing, Pattern, Side }
+import ./overpasses { Kind, Overpass }
+import ./pattern { Pattern, Side }
 import ./polygon { Polygon, hairline }
 import ./straps { Leg, Strap }
-import ./weave { Basis, Weave }
+import ./weave { Weave }
 
 pub type Tone = ground | border | plaster | inferred | guessed | lost_ground | rebuilt
 
@@ -29,19 +30,20 @@ pub table in_loss(tone: Tone) -> Tone {
 // Nothing in a loss has the color of surviving plaster, or of the ground around it.
 claim every tone: Tone { in_loss(tone) is not :plaster | :ground }
 
-// A surveyed crossing is drawn as it was seen, like the rest of its strap.
-table tint(basis: Basis) -> Tone {
-  :surveyed => :plaster
-  :inferred => :inferred
-  :guessed  => :guessed
+// A surveyed crossing is drawn as it was seen, like the rest of its strap, and so is a tuck.
+fn tint(kind: Kind) -> Tone {
+  match kind {
+    :crossing(:surveyed) | :tuck => :plaster
+    :crossing(:inferred) => :inferred
+    :crossing(:guessed) => :guessed
+  }
 }
 
 pub data Scene {
-  crossings: List<Crossing>,  // the weave's, and then the tucks, which are layered in the same way
+  overpasses: List<Overpass>,
   bands: List<Band>,
   bare_edges: List<BareEdges>,  // of each leg
   overlaps: Overlaps,
-  weave: Weave,
   border: F64,
   losses: List<Outline>,
   lids: Lids = Lids {},
@@ -53,16 +55,15 @@ pub fn Scene.of(
   pattern: Pattern,
   take bands: List<Band>,
   take overlaps: Overlaps,
-  take weave: Weave,
+  weave: Weave,
 ) -> Scene {
   border = F64(pattern.border)
   bare_edges = edges.find_bare(bands, overlaps, border)
   var scene = Scene {
-    crossings: pattern.meetings(),
+    overpasses: overpasses.list(pattern, weave),
     bands,
     bare_edges,
     overlaps,
-    weave,
     border,
     losses: pattern.losses,
   }
@@ -73,8 +74,6 @@ pub fn Scene.of(
   scene.dividers = scene.find_dividers(pattern.legs)
   scene
 }
-
-fn Scene.is_tuck(self, crossing: Int) -> Bool { crossing >= @weave.tops.size }
 
 // A leg whose band covers a place. `shapes` has a bit for each of its polygons that does.
 pub data Cover { leg: Int, shapes: u8 }
@@ -100,7 +99,7 @@ pub data View {
 // each crossing shows its own upper strap however crowded the bands are.
 data Bid {
   distance: F64,
-  crossing: Int? = none,
+  overpass: Int? = none,
   at: Vector,
   upper: Int,
   lower: Int,
@@ -118,7 +117,7 @@ pub inline fn Scene.look(self, covers: [Cover], dividers: [Int], place: Vector) 
 
   var best: Bid? = none, is_crowded = false
   @for_each_bid(covers, place, bid => {
-    if best is some(held) and held.crossing != bid.crossing { is_crowded = true }
+    if best is some(held) and held.overpass != bid.overpass { is_crowded = true }
     if best is not some(held) or bid.beats(held) { best = bid }
   })
 
@@ -139,8 +138,8 @@ pub inline fn Scene.look(self, covers: [Cover], dividers: [Int], place: Vector) 
   is_divided = dividers.any(id => @dividers[id].darkens(covers, upper))
   tone: Tone = if not is_face or past_border < 0.0 or seam.is_here or is_divided {
     :border
-  } else if best?.crossing is some(crossing) and not @is_tuck(crossing) {
-    tint(@weave.bases[crossing])
+  } else if best?.overpass is some(id) {
+    tint(@overpasses[id].kind)
   } else {
     :plaster
   }
@@ -168,8 +167,8 @@ fn Scene.distance_to_edge(self, covers: [Cover], place: Vector, upper: Int) -> F
 }
 
 fn Bid.beats(self, other: Bid) -> Bool {
-  (@distance, @crossing else 0, not @is_own, @is_roundabout, @upper)
-    < (other.distance, other.crossing else 0, not other.is_own, other.is_roundabout, other.upper)
+  (@distance, @overpass else 0, not @is_own, @is_roundabout, @upper)
+    < (other.distance, other.overpass else 0, not other.is_own, other.is_roundabout, other.upper)
 }
 
 // Visits the bids that have a say. Which those are depends on the covers, and not on the place.
@@ -198,14 +197,14 @@ fn Scene.for_all_bids(self, covers: [Cover], place: Vector, visit: fn(Bid)) {
       }
 
       for anchor in anchors {
-        is_leader_upper = @weave.top_at(anchor.crossing) == anchor.leading
+        overpass = @overpasses[anchor.overpass]
+        is_leader_upper = overpass.top == anchor.leading
         (upper, lower) = if is_leader_upper { (leader, follower) } else { (follower, leader) }
-        crossing = @crossings[anchor.crossing]
-        top = crossing.passage(@weave.top_at(anchor.crossing))
+        top = overpass.passage(overpass.top)
         visit(Bid {
-          distance: crossing.at.distance(place),
-          crossing: anchor.crossing,
-          at: crossing.at,
+          distance: overpass.at.distance(place),
+          overpass: anchor.overpass,
+          at: overpass.at,
           upper,
           lower,
           is_own: upper == top.arriving or upper == top.leaving,
@@ -223,7 +222,7 @@ type Seam { is_here: Bool = false, clearance: F64 = F64.infinity() }
 fn Scene.find_seam(self, covers: [Cover], place: Vector, winner: Bid) -> Seam {
   var seam = Seam {}
   @for_each_bid(covers, place, rival => {
-    if rival.crossing is none or rival.crossing == winner.crossing { return }
+    if rival.overpass is none or rival.overpass == winner.overpass { return }
     apart = rival.at.distance(winner.at)
     to_halfway = (rival.distance.powi(2) - winner.distance.powi(2)) / (2.0 * apart)
     to_border = to_halfway - min(@border / 2.0, apart / 4.0)

@@ -1,11 +1,11 @@
 import random
 import ./geometry { Segment }
 import ./panels { Saltire, measuring_error }
-import ./pattern { Pass, Side }
+import ./pattern { Pass }
 import ./plain_bands { Model, is_halfway }
 import ./samples {
-  Fringe, Lay, Pile, Remnant, Rope, Scribble, covers_at, heading_of, is_inside, mm, pattern_of,
-  plain_look, scene_of, unseen, woven, woven_scene,
+  Fringe, Lay, Pile, Remnant, Rope, Scribble, covers_at, crossings_and_tucks, heading_of, is_inside,
+  mm, pattern_of, plain_look, scene_of, unseen, woven, woven_scene,
 }
 import ./weaver { weave_pattern }
 
@@ -230,7 +230,7 @@ fn check_crossings(lines: Str, seed: u32) {
     // The border across a strap's end may lie on the crossing.
     (strap, along) = (pattern.straps[upper.strap], pattern.passage(top).along)
     if strap.is_closed or scene.border < along < strap.length - scene.border {
-      expect view.tone == tint(weave.bases[id])
+      expect view.tone == tint(:crossing(weave.bases[id]))
     }
   }
 }
@@ -252,9 +252,9 @@ fn show_two_straps(pattern: Pattern, one: View, other: View) -> Bool {
 // halfway between two which are less than two borders apart. Its rounded ends are polygons.
 fn least_thickness(pattern: Pattern, place: Vector) -> F64 {
   border = F64(pattern.border)
-  meetings = pattern.meetings()
-  near = meetings.count(each => each.at.distance(place) < 3.0 * border)
-  is_on_thin_seam = meetings.any(a => meetings.any(b => {
+  all = crossings_and_tucks(pattern)
+  near = all.count(each => each.at.distance(place) < 3.0 * border)
+  is_on_thin_seam = all.any(a => all.any(b => {
     a.at.distance(b.at) < 2.0 * border and is_halfway(a, b, place, 2.0 * border)
   }))
 
@@ -268,7 +268,7 @@ fn check_changes(lines: Str, seed: u32) {
   var rng = random.new(seed)
   scene = partly_seen_scene(pattern, edit rng)
   for _ in 0..60 {
-    crossing = rng.choice(scene.crossings) else return
+    crossing = rng.choice(scene.overpasses) else return
     var from = crossing.at.plus(heading_of(rng.below(360)).times(10_000.0 * rng.float()))
     var to = from.plus(heading_of(rng.below(360)).times(5000.0))
     start = plain_look(scene, from)
@@ -418,7 +418,7 @@ fn Scene.has_edge_near(self, pattern: Pattern, top: Int, place: Vector) -> Bool 
 // that cover the place, and a place that's halfway between them.
 fn Scene.is_between_crossings(self, pattern: Pattern, place: Vector) -> Bool {
   straps = @legs_at(place).map(leg => pattern.legs[leg].strap)
-  crossings = pattern.meetings().filter(crossing => {
+  crossings = crossings_and_tucks(pattern).filter(crossing => {
     first = pattern.legs[crossing.first.leaving].strap
     second = pattern.legs[crossing.second.leaving].strap
     if first == second {
@@ -539,7 +539,9 @@ fn places_to_try(pattern: Pattern, model: Model, edit rng: random.Rng) -> List<V
     places.push(sides[rng.below(sides.size)].at(rng.float()).plus(aside))
     away = heading_of(rng.below(360)).times(10_000.0 * rng.float())
     places.push(pattern.legs[rng.below(pattern.legs.size)].to.vector().plus(away))
-    if rng.choice(pattern.meetings()) is some(crossing) { places.push(crossing.at.plus(away)) }
+    if rng.choice(crossings_and_tucks(pattern)) is some(crossing) {
+      places.push(crossing.at.plus(away))
+    }
   }
 
   places
@@ -650,7 +652,7 @@ const pinwheel = "tuck\nwidth 14\nline -4,0 60,0\nline 4,0 -28,55.426\nline 0,6.
 test "three straps that each end under the next all show, with lines between them" (seed: u32) {
   scene = scene_of(pinwheel)
   expect Set.of(
-    scene.crossings.map(tuck => plain_look(scene, tuck.at.toward(mm(0.0, 2.309), 0.2)).leg)
+    scene.overpasses.map(tuck => plain_look(scene, tuck.at.toward(mm(0.0, 2.309), 0.2)).leg)
   ).size == 3
   check_changes(pinwheel, seed)
 }
@@ -690,7 +692,7 @@ test "with tucks, each place has the tone that the model gives it" (
 test "however long a rope is, only a few of its crossings are weighed at any place" (rope: Rope) {
   var rng = random.new(rope.seed)
   scene = scene_of(rope.text(rng.between(20, 60)))
-  for crossing in scene.crossings {
+  for crossing in scene.overpasses {
     place = crossing.at.plus(heading_of(rng.below(360)).times(10_000.0 * rng.float()))
     expect scene.bidders(covers_at(scene, place)).size <= 12
   }

@@ -5,25 +5,27 @@ import parallel
 import ./bands { Band, lap }
 import ./geometry { Segment, Vector }
 import ./overlaps { Overlaps, Stray }
-import ./pattern { Crossing, Pattern }
+import ./overpasses { Overpass }
+import ./pattern { Pattern }
 import ./straps { Leg, Strap }
 import ./weave { Weave }
 
 // Returns the overlaps as they're drawn, and the strays to report.
 pub fn sort_out(pattern: Pattern, bands: [Band], woven: Weave) -> (Overlaps, List<Stray>) {
+  all = overpasses.list(pattern, woven)
   needs_turning = pattern.straps.map(strap => is_traced_backward(pattern, strap))
   if not needs_turning.has(true) {
-    overlaps = Overlaps.of(pattern, bands)
+    overlaps = Overlaps.of(pattern, bands, all)
     strays = copy overlaps.strays
     return (overlaps, strays)
   }
 
   (overlaps, found) = parallel.both_complete(
-    () => Overlaps.of(pattern, bands),
-    () => Overlaps.of(pattern, turned_bands(pattern, needs_turning)).strays,
+    () => Overlaps.of(pattern, bands, all),
+    () => Overlaps.of(pattern, turned_bands(pattern, needs_turning), all).strays,
   )
 
-  drawing = Drawing { legs: pattern.legs, meetings: pattern.meetings(), bands, overlaps, woven }
+  drawing = Drawing { legs: pattern.legs, overpasses: all, bands, overlaps }
   strays = drawing.describe(found)
   (overlaps, strays)
 }
@@ -51,13 +53,7 @@ fn turned_bands(pattern: Pattern, needs_turning: [Bool]) -> List<Band> {
 }
 
 // What the picture is made from.
-type Drawing {
-  legs: [Leg],
-  meetings: List<Crossing>,
-  bands: [Band],
-  overlaps: read Overlaps,
-  woven: read Weave,
-}
+type Drawing { legs: [Leg], overpasses: [Overpass], bands: [Band], overlaps: read Overlaps }
 
 // Nearly always the picture has the same strays, and then they keep its order and its places.
 fn Drawing.describe(self, found: [Stray]) -> List<Stray> {
@@ -78,8 +74,8 @@ fn Drawing.as_drawn(self, stray: Stray) -> Stray {
 
   follower = if leader == a { b } else { a }
   anchors = @overlaps.all[overlap].anchors
-  nearest = anchors.min_by(anchor => @meetings[anchor.crossing].at.distance(stray.at))
-  if nearest is some(anchor) and @woven.top_at(anchor.crossing) != anchor.leading {
+  nearest = anchors.min_by(anchor => @overpasses[anchor.overpass].at.distance(stray.at))
+  if nearest is some(anchor) and @overpasses[anchor.overpass].top != anchor.leading {
     Stray { at: stray.at, upper: follower, lower: leader, overlap }
   } else {
     Stray { at: stray.at, upper: leader, lower: follower, overlap }

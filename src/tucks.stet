@@ -1,27 +1,27 @@
 // Takes the places where a strap ends on another out of the weave, if the survey says `tuck`. That
 // comes after the `over` lines have been matched, so each is read just as it is without `tuck`.
-import ./pattern { Crossing, Passage, Pattern, Side }
+import ./pattern { Crossing, Passage, Pattern, Side, Tuck }
 
 // Whether this side has only one arm here, and the other has two.
-spec fn ends_on_other(meeting: Crossing, side: Side) -> Bool {
-  (own, other) = (meeting.passage(side), meeting.passage(side.other()))
+spec fn ends_on_other(found: Crossing, side: Side) -> Bool {
+  (own, other) = (found.passage(side), found.passage(side.other()))
   own.arriving == own.leaving and other.arriving != other.leaving
 }
 
 // Whether this side has to be tucked. `top` is the side that was seen on top.
-spec fn goes_under(traced: Pattern, meeting: Crossing, top: Side?, side: Side) -> Bool {
-  traced.tucks_ends and ends_on_other(meeting, side) and top != side
+spec fn goes_under(traced: Pattern, found: Crossing, top: Side?, side: Side) -> Bool {
+  traced.tucks_ends and ends_on_other(found, side) and top != side
 }
 
-spec fn is_woven(traced: Pattern, meeting: Crossing, top: Side?) -> Bool {
-  not goes_under(traced, meeting, top, :first) and not goes_under(traced, meeting, top, :second)
+spec fn is_woven(traced: Pattern, found: Crossing, top: Side?) -> Bool {
+  not goes_under(traced, found, top, :first) and not goes_under(traced, found, top, :second)
 }
 
 // Whether the tuck is that place, with this side underneath.
-spec fn puts_under(tuck: Crossing, meeting: Crossing, side: Side) -> Bool {
-  identical(tuck.at, meeting.at)
-    and identical(tuck.first, meeting.passage(side.other()))
-    and identical(tuck.second, meeting.passage(side))
+spec fn puts_under(tuck: Tuck, found: Crossing, side: Side) -> Bool {
+  identical(tuck.at, found.at)
+    and identical(tuck.upper, found.passage(side.other()))
+    and identical(tuck.lower, found.passage(side))
 }
 
 // Each place is tucked if it has to be, and is otherwise a crossing with just what was seen there.
@@ -36,24 +36,20 @@ pub spec fn is_set_apart(
     and still_seen.size == pattern.crossings.size
     and identical(pattern.straps, traced.straps)
     and identical(pattern.legs, traced.legs)
-    and (every id, meeting in traced.crossings {
-      if is_woven(traced, meeting, seen[id]) {
-        any at, kept in pattern.crossings {
-          identical(kept, meeting) and still_seen[at] == seen[id]
-        }
+    and (every id, found in traced.crossings {
+      if is_woven(traced, found, seen[id]) {
+        any at, kept in pattern.crossings { identical(kept, found) and still_seen[at] == seen[id] }
       } else {
         any tuck in pattern.tucks {
           any side: Side {
-            goes_under(traced, meeting, seen[id], side) and puts_under(tuck, meeting, side)
+            goes_under(traced, found, seen[id], side) and puts_under(tuck, found, side)
           }
         }
       }
     })
     and every at, kept in pattern.crossings {
-      any id, meeting in traced.crossings {
-        is_woven(traced, meeting, seen[id])
-          and identical(kept, meeting)
-          and still_seen[at] == seen[id]
+      any id, found in traced.crossings {
+        is_woven(traced, found, seen[id]) and identical(kept, found) and still_seen[at] == seen[id]
       }
     }
 }
@@ -72,22 +68,22 @@ pub fn set_apart(take traced: Pattern, take seen: List<Side?>) -> (Pattern, List
   // No tuck has a strap underneath that I saw on top.
   claim if succeeds and (old traced).tucks_ends {
     every tuck in result.0.tucks {
-      any id, meeting in (old traced).crossings {
-        any side: Side { puts_under(tuck, meeting, side) and (old seen)[id] != side }
+      any id, found in (old traced).crossings {
+        any side: Side { puts_under(tuck, found, side) and (old seen)[id] != side }
       }
     }
   }
 
   if not traced.tucks_ends { return (traced, seen) }
 
-  var crossings = List<Crossing>(), tucks = List<Crossing>(), still_seen = List<Side?>()
-  for id, meeting in traced.crossings {
+  var crossings = List<Crossing>(), tucks = List<Tuck>(), still_seen = List<Side?>()
+  for id, found in traced.crossings {
     // An end that I saw on top stays there, so that place is still a crossing.
-    if ending_side(meeting) is some(lower) and seen[id] != lower {
-      (first, second) = (meeting.passage(lower.other()), meeting.passage(lower))
-      tucks.push(Crossing { at: meeting.at, first, second })
+    if ending_side(found) is some(side) and seen[id] != side {
+      (upper, lower) = (found.passage(side.other()), found.passage(side))
+      tucks.push(Tuck { at: found.at, upper, lower })
     } else {
-      crossings.push(meeting)
+      crossings.push(found)
       still_seen.push(seen[id])
     }
   }
@@ -99,8 +95,8 @@ pub fn set_apart(take traced: Pattern, take seen: List<Side?>) -> (Pattern, List
 
 // Returns the side that ends, if three arms meet. A strap that goes on through a node has two legs
 // there, and one that ends has one. Between nodes, each has one.
-fn ending_side(meeting: Crossing) -> Side? {
-  match (has_one_leg(meeting.first), has_one_leg(meeting.second)) {
+fn ending_side(found: Crossing) -> Side? {
+  match (has_one_leg(found.first), has_one_leg(found.second)) {
     (true, false) => :first
     (false, true) => :second
     else => none

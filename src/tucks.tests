@@ -58,7 +58,7 @@ test "the crossings are woven just as if each tucked end stopped short" (seed: u
 
   // A strap is known by its width.
   found = tucked.tucks.map(tuck => {
-    (panel.crossing_at(tuck.at) else -1, tucked.legs[tuck.second.leaving].width / 1000)
+    (panel.crossing_at(tuck.at) else -1, tucked.legs[tuck.lower.leaving].width / 1000)
   })
 
   expect found.sorted()
@@ -66,14 +66,14 @@ test "the crossings are woven just as if each tucked end stopped short" (seed: u
 }
 
 test "the framed panels have plenty of tucks, and of crossings" {
-  var rng = random.new(1), tucks = 0, meetings = 0
+  var rng = random.new(1), tucks = 0, places = 0
   for _ in 0..10 {
     panel = Panel.draw_framed(edit rng)
     tucks += tucked_ends(panel, unseen(panel.crossings.size)).size
-    meetings += panel.crossings.size
+    places += panel.crossings.size
   }
 
-  expect tucks >= 50 and meetings - tucks >= 50
+  expect tucks >= 50 and places - tucks >= 50
 }
 
 // Gives some of the crossings that are listed without `tuck` back as `over` lines.
@@ -87,7 +87,7 @@ fn check_accepted(lines: Str, seed: u32) {
   (before, _) = woven(lines + overs) catch _ { return }
   (after, _) = woven("{lines}{overs}\ntuck")
   expect after.straps == before.straps and after.legs == before.legs
-  expect after.meetings().size == before.crossings.size
+  expect after.crossings.size + after.tucks.size == before.crossings.size
 }
 
 test "a survey that's accepted without tuck is accepted with it, and has the same straps" (

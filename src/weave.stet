@@ -18,11 +18,6 @@ pub data Weave {
 
 pub fn Weave.is_over(self, pass: Pass) -> Bool { @tops[pass.crossing] == pass.side }
 
-// Takes a position in `Pattern.meetings`, where the tucks follow the crossings.
-pub fn Weave.top_at(self, meeting: Int) -> Side {
-  if meeting < @tops.size { @tops[meeting] } else { :first }
-}
-
 // Whether the strap is on top at both ends of the link, or underneath at both.
 spec fn repeats(tops: [Side], link: Link) -> Bool {
   (tops.get(link.from.crossing) == link.from.side) == (tops.get(link.to.crossing) == link.to.side)
