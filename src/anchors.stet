@@ -72,7 +72,7 @@ fn Scene.needed_in(self, bounds: Bounds, anchors: [Anchor]) -> List<Anchor> {
 
     // One that a lid doesn't hide may win where all the nearer ones are hidden.
     not @is_hidden_by_lids(anchor.overpass) or not rivals.any(rival => {
-      corners.all(corner => corner.distance(rival) + @border + lap < corner.distance(at))
+      corners.all(corner => corner.distance(rival) + @border + resolution < corner.distance(at))
     })
   })
 }
@@ -112,7 +112,7 @@ fn Scene.oriented(self, anchor: Anchor, ring: Strap, legs: (Leg, Leg), is_twiste
   overpass = @overpasses[anchor.overpass]
   as_is = Way.of(ring, overpass, anchor.leading, legs)
   swapped = Way.of(ring, overpass, anchor.leading.other(), legs)
-  if swapped.length + lap < as_is.length and (is_twisted or swapped.is_direct) {
+  if swapped.length + resolution < as_is.length and (is_twisted or swapped.is_direct) {
     Anchor { ..anchor, leading: anchor.leading.other(), is_roundabout: not swapped.is_direct }
   } else {
     Anchor { ..anchor, is_roundabout: not as_is.is_direct }
@@ -131,7 +131,7 @@ fn Way.of(ring: Strap, overpass: Overpass, leading: Side, legs: (Leg, Leg)) -> W
     length = overlaps.way_to(ring, leg, overpass.passage(side))
     distance = Segment { from: leg.from.vector(), to: leg.to.vector() }.distance(overpass.at)
     way.length += length
-    if length > longest_detour * distance + lap { way.is_direct = false }
+    if length > longest_detour * distance + resolution { way.is_direct = false }
   }
 
   way

@@ -1,6 +1,6 @@
 // Widens each leg into a piece of band, with a miter where it turns into the next.
 import parallel
-import ./geometry { Segment, Vector, leftness }
+import ./geometry { Segment, Vector, leftness, resolution }
 import ./grid { Capsule }
 import ./pattern { Pattern }
 import ./polygon { Polygon }
@@ -85,7 +85,7 @@ fn overhangs(pattern: Pattern, leg: Leg, onward: fn(Leg) -> Int?) -> (F64, F64) 
 fn half_width(leg: Leg, inset: F64) -> F64 { F64(leg.width) / 2.0 - inset }
 
 fn rectangle(leg: Leg, inset: F64, before: F64, after: F64) -> Polygon? {
-  if before + leg.length() + after < lap { return none }
+  if before + leg.length() + after < resolution { return none }
   ahead = leg.direction()
   aside = ahead.left().times(half_width(leg, inset))
   start = leg.from.vector().minus(ahead.times(before))
@@ -118,7 +118,7 @@ fn miter(leg: Leg, next: Leg, inset: F64) -> Polygon? {
   first = center.minus(leg.direction().left().times(turn.sign() * first_half))
   last = center.minus(next.direction().left().times(turn.sign() * second_half))
   limit = longest_miter * F64(max(leg.width, next.width)) - inset
-  tip: List<Vector> = if min(past, before) > limit + lap {
+  tip: List<Vector> = if min(past, before) > limit + resolution {
     [first.plus(leg.direction().times(limit)), last.minus(next.direction().times(limit))]
   } else {
     [first.plus(leg.direction().times(if do_edges_meet { past } else { narrower * slope }))]

@@ -9,13 +9,13 @@ pub type Spot = (Int, Int)
 pub data Stop { spot: Spot, at: Point, width: Length, along: F64, begins_line: Bool }
 
 // Where two lines are joined, each has a stop. On a closed chain, the stops' numbers go on round
-// for a lap in both directions.
-pub type Chain { stops: List<Stop> = [], lap: F64? = none }
+// once more in both directions.
+pub type Chain { stops: List<Stop> = [], perimeter: F64? = none }
 
 pub fn Chain.size(self) -> Size { @stops.size }
 
 pub fn Chain.has(self, at: Int) -> Bool {
-  if @lap is none { 0 <= at < @stops.size } else { -@stops.size <= at < 2 * @stops.size }
+  if @perimeter is none { 0 <= at < @stops.size } else { -@stops.size <= at < 2 * @stops.size }
 }
 
 pub fn Chain.stop(self, at: Int) -> Stop { @stops[at.floor_mod(@stops.size)] }
@@ -23,8 +23,8 @@ pub fn Chain.stop(self, at: Int) -> Stop { @stops[at.floor_mod(@stops.size)] }
 pub fn Chain.place(self, at: Int) -> Vector { @stop(at).at.vector() }
 
 fn Chain.along(self, at: Int) -> F64 {
-  if @lap is some(lap) {
-    @stop(at).along + lap * F64(at.floor_div(@stops.size))
+  if @perimeter is some(perimeter) {
+    @stop(at).along + perimeter * F64(at.floor_div(@stops.size))
   } else {
     @stops[at].along
   }
@@ -70,7 +70,7 @@ pub fn follow(survey: Survey, joints: Joints) -> List<Chain> {
           next = joints.partner(end.other())
         }
 
-        if not wants_open { chain.lap = chain.along_to(chain.stops[0].at) }
+        if not wants_open { chain.perimeter = chain.along_to(chain.stops[0].at) }
         found.push(chain)
       }
     }

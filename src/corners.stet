@@ -26,13 +26,13 @@ pub data Corners {
 }
 
 // The stops `origin..=far` of a chain, which may count down. Only the last is beyond `stretch`.
-data Side { origin: Int, far: Int, step: Int, stretch: Segment }
+data CornerSide { origin: Int, far: Int, step: Int, stretch: Segment }
 
-data Corner { chain: Int, sides: [Side; 2] }
+data Corner { chain: Int, sides: [CornerSide; 2] }
 
-fn Side.heading(self) -> Vector { @stretch.to.minus(@stretch.from).unit() }
+fn CornerSide.heading(self) -> Vector { @stretch.to.minus(@stretch.from).unit() }
 
-fn Side.stops(self) -> List<Int> {
+fn CornerSide.stops(self) -> List<Int> {
   List.filled_by((@far - @origin).abs() + 1, count => @origin + count * @step)
 }
 
@@ -80,8 +80,8 @@ fn straight_corners(chain: Chain, id: Int, snap: F64) -> List<Corner> {
   for at in 0..chain.size() {
     if chain.is_joint_before(at) { continue }
     leaving = if chain.is_joint_before(at + 1) { at + 1 } else { at }
-    back = Side.of(chain, at, -1, length) else continue
-    ahead = Side.of(chain, leaving, 1, length) else continue
+    back = CornerSide.of(chain, at, -1, length) else continue
+    ahead = CornerSide.of(chain, leaving, 1, length) else continue
     if back.far == at - 1 and ahead.far == leaving + 1 { continue }
 
     corner = Corner { chain: id, sides: [back, ahead] }
@@ -98,7 +98,7 @@ fn straight_corners(chain: Chain, id: Int, snap: F64) -> List<Corner> {
 
 // Returns none if the chain ends too soon, or is plainly not straight. Rounding may leave a side a
 // micrometer short, and points that are very close make the way along it longer than the side.
-fn Side.of(chain: Chain, origin: Int, step: Int, length: F64) -> Side? {
+fn CornerSide.of(chain: Chain, origin: Int, step: Int, length: F64) -> CornerSide? {
   tip = chain.place(origin)
   var far = try chain.first_beyond(origin, step, length - 1.0)
   while chain.place(far).distance(tip) < length - 1.0 {
@@ -113,11 +113,11 @@ fn Side.of(chain: Chain, origin: Int, step: Int, length: F64) -> Side? {
   fraction = (length - inside.distance(tip)) / (outside.distance(tip) - inside.distance(tip))
   stretch = Segment { from: tip, to: inside.toward(outside, min(fraction, 1.0)) }
   if stretch.length() < length / 2.0 { return none }
-  Side { origin, far, step, stretch }
+  CornerSide { origin, far, step, stretch }
 }
 
 // Whether it keeps its width and never turns back, and some line from the tip is near all of it.
-fn is_straight(chain: Chain, side: Side) -> Bool {
+fn is_straight(chain: Chain, side: CornerSide) -> Bool {
   (heading, tolerance) = (side.heading(), straightness + hairline)
   var steepest = tolerance / side.stretch.length(), flattest = -steepest, reached = 0.0
   var at = side.origin + side.step
@@ -137,12 +137,12 @@ fn is_straight(chain: Chain, side: Side) -> Bool {
 
 // Returns the stops that go to the tip. A bend just inside the stretch hardly shows in it, but has
 // to stay, or the piece beyond would swing aside. And two ends that meet mustn't be parted.
-fn to_leave_out(chain: Chain, side: Side) -> List<Int> {
+fn to_leave_out(chain: Chain, side: CornerSide) -> List<Int> {
   chord = Segment { from: side.stretch.from, to: chain.place(side.far) }
   var kept = side.far
   if chord.distance(chain.place(kept - side.step)) > 5.0 * straightness { kept -= side.step }
   if chain.is_joint_before(max(kept, kept - side.step)) { kept -= side.step }
-  Side { ..side, far: kept - side.step }.stops()
+  CornerSide { ..side, far: kept - side.step }.stops()
 }
 
 // The straight pieces of all the lines, each with the spots of its two ends.

@@ -87,8 +87,8 @@ pub fn Run.along(self, fraction: F64) -> F64 { @start + fraction * (@end - @star
 // Returns what there is of the course between two distances along it.
 pub fn Course.between(self, start: F64, end: F64) -> List<Run> {
   var found = List<Run>()
-  for lap in @lap_at(start)..=@lap_at(end) {
-    offset = F64(lap) * @length
+  for round in @round_at(start)..=@round_at(end) {
+    offset = F64(round) * @length
     for run in @runs[@runs.partition_point(each => each.end + offset <= start)..] {
       (first, size) = (run.start + offset, run.end - run.start)
       if first >= end { break }
@@ -101,7 +101,8 @@ pub fn Course.between(self, start: F64, end: F64) -> List<Run> {
   found
 }
 
-fn Course.lap_at(self, along: F64) -> Int {
+// How many times a closed course has been gone round, at this distance along it.
+fn Course.round_at(self, along: F64) -> Int {
   if not @is_closed { return 0 }
   (along / @length).floor().to_int() else panic("a strap has a length")
 }
@@ -117,17 +118,17 @@ pub fn Piece.stays_by_end(self, until: F64, reach: F64) -> Bool {
 }
 
 // A point of a piece, and how far along its course that is.
-pub data Stop { at: Vector, along: F64 }
+pub data Waypoint { at: Vector, along: F64 }
 
 // Returns the points that the piece is drawn through.
-pub fn Piece.stops(self, snap: F64) -> List<Stop> {
+pub fn Piece.waypoints(self, snap: F64) -> List<Waypoint> {
   runs = @runs()
   (low, high) = (@start + margin(@start_splice, snap), @end - margin(@end_splice, snap))
   corners = runs[1..]
-    .map(run => Stop { at: run.segment.from, along: run.start })
-    .filter(stop => @is_loop or low < stop.along < high)
-  first = Stop { at: @start_splice?.to else runs[0].segment.from, along: @start }
-  last = Stop { at: @end_splice?.to else runs[runs.size - 1].segment.to, along: @end }
+    .map(run => Waypoint { at: run.segment.from, along: run.start })
+    .filter(point => @is_loop or low < point.along < high)
+  first = Waypoint { at: @start_splice?.to else runs[0].segment.from, along: @start }
+  last = Waypoint { at: @end_splice?.to else runs[runs.size - 1].segment.to, along: @end }
   [first] + corners + [last]
 }
 

@@ -2,6 +2,9 @@
 
 pub const microns_per_mm = 1000.0
 
+// A survey is read to this many micrometers, so a smaller length or difference means nothing.
+pub const resolution = 1.0
+
 // Half a kilometer each way is as far as the cross product of two differences fits in an Int.
 pub type Coordinate = Int where -500_000_000 <= it <= 500_000_000
 

@@ -112,8 +112,8 @@ fn turns_earlier(center: Point, a: Point, b: Point) -> Bool {
 }
 
 // Lines that cross at a shallow angle stay within snapping distance for a while. If they share no
-// more than this many times that distance, they're taken to meet at one point.
-pub const longest_meeting = 10.0
+// more than this many times that distance, that stretch shrinks to one point.
+pub const shrink_limit = 10.0
 
 // This many times snapping distance is far enough along a shaky line to see which way it runs.
 pub const steady_length = 20.0
@@ -123,10 +123,10 @@ pub fn join(survey: Survey) -> Network {
   var network = snapping.snap_lines(survey)
   network.split_at_nodes(snap)
 
-  // Shrinking moves edges, which may land on other nodes or edges, and so make a meeting longer.
+  // Shrinking moves edges, which may land on other nodes or edges, and so make a stretch longer.
   var together = network.shared_edges(), wobbly = List<Int>()
   loop {
-    network.shrink(together, longest_meeting * snap)
+    network.shrink(together, shrink_limit * snap)
     network.split_at_nodes(0.0)
     var more = network.shared_edges()
     if more.is_empty() {

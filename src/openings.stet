@@ -22,13 +22,13 @@ pub fn links_to_yield(pattern: Pattern, conflicts: [Int]) -> Set<Int> {
 
   // Grow a tree from each odd opening, and then join the trees where they're closest.
   (distances, reached_by) = openings.spread_from(is_odd)
-  var meetings = List.filled_by(pattern.links.size, link => link)
-  meetings.sort_by_int(link => {
+  var closest_first = List.filled_by(pattern.links.size, link => link)
+  closest_first.sort_by_int(link => {
     [2 * link, 2 * link + 1].sum(half => distances[openings.beside_half[half]] else 0)
   })
 
   var joined = graph.UnionFind.new(), tree = Set<Int>()
-  for link in reached_by + meetings {
+  for link in reached_by + closest_first {
     if joined.union(openings.beside_half[2 * link], openings.beside_half[2 * link + 1]) {
       tree.add(link)
     }

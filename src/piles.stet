@@ -77,7 +77,7 @@ fn Scene.beside_clipped_seams(self, cut: Cut) -> List<Cut> {
     limit = start / (start - end)
     segment =
       cut.segment.part(if start < 0.0 { 0.0 } else { limit }, if end < 0.0 { 1.0 } else { limit })
-    if segment.length() >= lap { parts.push(Cut { ..cut, segment }) }
+    if segment.length() >= resolution { parts.push(Cut { ..cut, segment }) }
   })
 
   parts
@@ -104,11 +104,11 @@ fn Scene.bidders(self, covers: [Cover]) -> List<Int> {
 fn Scene.cuts_along(self, segment: Segment, legs: [Int]) -> List<Cut> {
   var cuts = List<Cut>()
   length = segment.length()
-  if length < lap { return cuts }
+  if length < resolution { return cuts }
 
   var left = List<Cover>(), right = List<Cover>(), reached = 0.0
   for toggle in @toggles_along(segment, legs) {
-    if left.size > 1 and right.size > 1 and (toggle.fraction - reached) * length >= lap {
+    if left.size > 1 and right.size > 1 and (toggle.fraction - reached) * length >= resolution {
       cuts.append(@cuts_between(segment.part(reached, toggle.fraction), left, right))
     }
 
@@ -153,7 +153,7 @@ fn Scene.cuts_between(self, segment: Segment, left: [Cover], right: [Cover]) -> 
   var cuts = List<Cut>()
   for at in 1..ends.size {
     piece = segment.part(ends[at - 1], ends[at])
-    if piece.length() < lap { continue }
+    if piece.length() < resolution { continue }
     on_left = @stack_at(left, piece.at(0.5)) else continue
     on_right = @stack_at(right, piece.at(0.5)) else continue
     cuts.push(Cut { segment: piece, left: on_left, right: on_right })
@@ -203,14 +203,14 @@ fn Scene.dividers_for(self, cut: Cut, grid: Grid, merged: [List<Int>]) -> List<D
     right_depth = if can_shift { min(@border - left_depth, right_room) } else { 0.0 }
 
     // If the whole line won't fit, only the part that's near the crossing need be thin.
-    if left_depth + right_depth < @border - lap and piece.length() > @border / 2.0 {
+    if left_depth + right_depth < @border - resolution and piece.length() > @border / 2.0 {
       waiting.extend([piece.part(0.0, 0.5), piece.part(0.5, 1.0)])
       continue
     }
 
     backward = piece.part(1.0, 0.0)
     for (base, depth, across) in [(piece, left_depth, right), (backward, right_depth, left)] {
-      if depth < lap { continue }
+      if depth < resolution { continue }
       band = edges.stretch_around(across, @bands, @overlaps, merged, @border)
       dividers.push(Divider { polygon: Polygon.beside(base, depth), across: band.legs })
     }
@@ -228,7 +228,7 @@ fn Scene.room_beside(self, piece: Segment, cut: Cut, grid: Grid) -> (F64, F64) {
 
     // One that's on the cut, as it is at a strap's end, belongs to the side that it shows on.
     shows_on_right = cut.right.winner.overpass == id and cut.left.winner.overpass != id
-    is_on_right = if offset.abs() > 2.0 * lap { offset < 0.0 } else { shows_on_right }
+    is_on_right = if offset.abs() > 2.0 * resolution { offset < 0.0 } else { shows_on_right }
     edit room = if is_on_right { right_room } else { left_room }
     room = min(room, piece.distance(at) / 2.0)
   }

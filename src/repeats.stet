@@ -2,7 +2,7 @@
 // moves later points to earlier ones, so in that order it's the copy that gives way.
 import ./courses { Piece }
 import ./geometry { Coordinate, Point, Vector }
-import ./network { longest_meeting }
+import ./network { shrink_limit }
 import ./outline { Outline }
 import ./pattern { Pattern }
 import ./polygon { hairline }
@@ -71,7 +71,7 @@ fn linked_lines(pieces: [Piece], snap: F64, line_number: Int, position: Int) -> 
       leads_to = if piece.course.is_closed { position } else { none }
     }
 
-    if not piece.stays_by_end(resumes, longest_meeting * snap) { leads_to = none }
+    if not piece.stays_by_end(resumes, shrink_limit * snap) { leads_to = none }
   }
 
   lines
@@ -84,10 +84,10 @@ fn is_sliver(piece: Piece, outline: Outline) -> Bool {
 
 // Returns a line for each width that the piece has in turn.
 fn lines_of(piece: Piece, snap: F64, line_number: Int) -> List<Line> {
-  stops = piece.stops(snap)
+  points = piece.waypoints(snap)
   var lines = List<Line>()
-  for index in 1..stops.size {
-    (from, to) = (stops[index - 1], stops[index])
+  for index in 1..points.size {
+    (from, to) = (points[index - 1], points[index])
     width = main_width(piece, from.along, to.along)
     if lines.last()?.width != width {
       lines.push(Line { points: [rounded(from.at, line_number)], width, line_number })

@@ -218,7 +218,7 @@ test "however badly a copy fits, my lines stay where they were" (scribble: Scrib
     return
   }
 
-  // Snapping may bend a line by `snap`, and again where it shrinks a meeting.
+  // Snapping may bend a line by `snap`, and again where it shrinks a stretch.
   for leg in mine.legs {
     for step in 0..=10 {
       place = leg.from.vector().toward(leg.to.vector(), F64(step) / 10.0)

@@ -2,9 +2,9 @@
 part anchors, lids, piles
 
 import parallel
-import ./bands { Band, lap }
+import ./bands { Band }
 import ./edges { BareEdges }
-import ./geometry { Segment, Vector }
+import ./geometry { Segment, Vector, resolution }
 import ./grid { Capsule, Grid }
 import ./outline { Outline }
 import ./overlaps { Anchor, Overlaps }

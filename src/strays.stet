@@ -2,8 +2,8 @@
 // is in the overlaps of the leg before it, so it can matter which way its strap was traced. If that
 // went by the order of the lines, the strays are found with the strap turned to run a fixed way.
 import parallel
-import ./bands { Band, lap }
-import ./geometry { Segment, Vector }
+import ./bands { Band }
+import ./geometry { Segment, Vector, resolution }
 import ./overlaps { Overlaps, Stray }
 import ./overpasses { Overpass }
 import ./pattern { Pattern }
@@ -85,6 +85,6 @@ fn Drawing.as_drawn(self, stray: Stray) -> Stray {
 // The picture draws the miter at a leg's start with the leg before.
 fn Drawing.leg_at(self, leg: Int, place: Vector) -> Int {
   point = Segment { from: place, to: place }
-  is_own = @bands[leg].outline.any(polygon => polygon.is_near(point, lap))
+  is_own = @bands[leg].outline.any(polygon => polygon.is_near(point, resolution))
   if not is_own and @legs[leg].previous is some(previous) { previous } else { leg }
 }

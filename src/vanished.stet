@@ -4,7 +4,7 @@
 import ./geometry { Point, fraction_to_cross }
 import ./grid { Capsule, Grid }
 import ./joints { LineEnd }
-import ./network { Network, longest_meeting }
+import ./network { Network, shrink_limit }
 import ./straps
 import ./survey { Line, Mistake, Survey }
 
@@ -52,7 +52,7 @@ fn length(line: Line) -> F64 {
 
 fn Remains.is_within_limits(self, line: Line, node: Int) -> Bool {
   line.points.all(point => {
-    @swallowed[node].all(other => point.distance(other) <= longest_meeting * @network.snap)
+    @swallowed[node].all(other => point.distance(other) <= shrink_limit * @network.snap)
   })
 }
 

@@ -2,7 +2,7 @@
 // meeting would count as a crossing, and each strap would be traced back along the other line. A
 // corner that really pokes across a strap is different, since its lines cross at both meetings.
 import ./geometry { Point, Segment, fraction_to_cross }
-import ./network { Edge, Network, longest_meeting }
+import ./network { Edge, Network, shrink_limit }
 
 // Between two meetings that measuring error and snapping made, the lines are no farther apart than
 // the first of these many times `snap`. They're followed for as far as the second.
@@ -71,7 +71,7 @@ fn next_meeting(network: Network, one: [Int], other: [Int], limit: F64) -> (Int,
 // A line can also touch itself, as it does in the point of a star.
 fn is_tiny_loop(network: Network, path: [Int]) -> Bool {
   start = network.point_of(path[0])
-  path.all(arm => network.point_of(arm).distance(start) <= longest_meeting * network.snap)
+  path.all(arm => network.point_of(arm).distance(start) <= shrink_limit * network.snap)
 }
 
 fn stays_near(network: Network, path: [Int], other: [Int]) -> Bool {
