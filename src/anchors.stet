@@ -6,9 +6,6 @@ part of scene
 // It's as quick to weigh this many anchors as to choose among them.
 const few_anchors = 2
 
-// An upright rectangle.
-data Bounds { low: Vector, high: Vector }
-
 // Two layered legs, and a rectangle that holds all that their bands share.
 data Patch { leader: Int, follower: Int, bounds: Bounds }
 
@@ -27,7 +24,7 @@ fn Scene.find_near_anchors(self) -> Map<(Int, Int), List<Anchor>> {
   var patches_of = Map<Int, List<Patch>>()
   @overlaps.for_each_layered((overlap, leader, follower) => {
     if @overlaps.all[overlap].anchors.size <= few_anchors { return }
-    bounds = Bounds.around(@bands[leader]).shared_with(Bounds.around(@bands[follower]))
+    bounds = @bands[leader].bounds().shared_with(@bands[follower].bounds())
     patches_of.get_or_insert(overlap, []).push(Patch { leader, follower, bounds })
   })
 
@@ -47,7 +44,7 @@ fn Scene.share_out(
   patches: [Patch],
   edit local: Map<(Int, Int), List<Anchor>>,
 ) {
-  var bounds = patches[0].bounds
+  var bounds = Bounds.empty()
   for patch in patches { bounds = bounds.joined_with(patch.bounds) }
   needed = @needed_in(bounds, anchors)
   if needed.size <= few_anchors or patches.size == 1 {
@@ -136,30 +133,3 @@ fn Way.of(ring: Strap, overpass: Overpass, leading: Side, legs: (Leg, Leg)) -> W
 
   way
 }
-
-fn Bounds.around(band: Band) -> Bounds {
-  first = band.outline[0].corners[0]
-  var bounds = Bounds { low: first, high: first }
-  for polygon in band.outline {
-    for corner in polygon.corners {
-      bounds = bounds.joined_with(Bounds { low: corner, high: corner })
-    }
-  }
-
-  bounds
-}
-
-fn Bounds.joined_with(self, other: Bounds) -> Bounds {
-  Bounds { low: lesser(@low, other.low), high: greater(@high, other.high) }
-}
-
-fn Bounds.shared_with(self, other: Bounds) -> Bounds {
-  Bounds { low: greater(@low, other.low), high: lesser(@high, other.high) }
-}
-
-fn Bounds.corners(self) -> List<Vector> {
-  [@low, Vector { x: @high.x, y: @low.y }, @high, Vector { x: @low.x, y: @high.y }]
-}
-
-fn lesser(a: Vector, b: Vector) -> Vector { Vector { x: min(a.x, b.x), y: min(a.y, b.y) } }
-fn greater(a: Vector, b: Vector) -> Vector { Vector { x: max(a.x, b.x), y: max(a.y, b.y) } }

@@ -1,5 +1,6 @@
 // Widens each leg into a piece of band, with a miter where it turns into the next.
 import parallel
+import ./bounds { Bounds }
 import ./geometry { Segment, Vector, leftness, resolution }
 import ./grid { Capsule }
 import ./pattern { Pattern }
@@ -47,6 +48,12 @@ pub fn Band.sides(self) -> List<Segment> {
   }
 
   all
+}
+
+pub fn Band.bounds(self) -> Bounds {
+  var bounds = Bounds.empty()
+  for polygon in @outline { bounds = bounds.joined_with(Bounds.around(polygon.corners)) }
+  bounds
 }
 
 // Returns a capsule that holds the leg's band.

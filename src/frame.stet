@@ -1,5 +1,6 @@
 // Where the picture's pixels lie on the panel.
 import ./bands { Band }
+import ./bounds { Bounds }
 import ./geometry { Vector, microns_per_mm }
 
 // At the most, a pixel is a micrometer, which is as fine as a survey is read.
@@ -24,23 +25,16 @@ pub fn Frame.around(bands: [Band], dpi: Dpi) -> Frame {
   // The density is the one that was asked for, to the nearest pixel per meter.
   claim (254 * result.pixels_per_meter - 10_000 * dpi).abs() <= 127
 
-  var left = F64.infinity(), right = -F64.infinity(), bottom = F64.infinity(), top = -F64.infinity()
-  for band in bands {
-    for polygon in band.outline {
-      for corner in polygon.corners {
-        (left, right) = (min(left, corner.x), max(right, corner.x))
-        (bottom, top) = (min(bottom, corner.y), max(top, corner.y))
-      }
-    }
-  }
+  var bounds = Bounds.empty()
+  for band in bands { bounds = bounds.joined_with(band.bounds()) }
 
   // A PNG gives its density in whole pixels per meter, so the drawing is scaled by that, exactly.
   pixels_per_meter = (dpi * 10_000 + 127) / 254
-  corner = Vector { x: -with_margin(-left), y: with_margin(top) }
+  corner = Vector { x: -with_margin(-bounds.low.x), y: with_margin(bounds.high.y) }
   Frame {
     corner,
-    width: pixels_to_cover(with_margin(right) - corner.x, pixels_per_meter),
-    height: pixels_to_cover(corner.y + with_margin(-bottom), pixels_per_meter),
+    width: pixels_to_cover(with_margin(bounds.high.x) - corner.x, pixels_per_meter),
+    height: pixels_to_cover(corner.y + with_margin(-bounds.low.y), pixels_per_meter),
     pixels_per_meter,
   }
 }

@@ -27,8 +27,14 @@ pub fn progress(from: Point, to: Point, point: Point) -> Int {
   (to.x - from.x) * (point.x - from.x) + (to.y - from.y) * (point.y - from.y)
 }
 
+// If the piece from `from` to `to` crosses the one from `a` to `b`, returns how far along each of
+// them that is. Pieces that only touch don't cross.
+pub fn fractions_at_crossing(from: Point, to: Point, a: Point, b: Point) -> (F64, F64)? {
+  (try fraction_to_cross(from, to, a, b), try fraction_to_cross(a, b, from, to))
+}
+
 // How far from `from` to `to` the line through `a` and `b` is, if they're on opposite sides of it.
-pub fn fraction_to_cross(from: Point, to: Point, a: Point, b: Point) -> F64? {
+fn fraction_to_cross(from: Point, to: Point, a: Point, b: Point) -> F64? {
   (before, after) = (leftness(a, b, from), leftness(a, b, to))
   if before.sign() * after.sign() >= 0 { return none }
   F64(before) / (F64(before) - F64(after))
@@ -86,13 +92,17 @@ pub fn Segment.distance(self, place: Vector) -> F64 {
   @at(@fraction_nearest(place)).distance(place)
 }
 
+// Like `fractions_at_crossing`, for places that were computed. Returns how far along this one it
+// is.
+pub fn Segment.fraction_at_crossing(self, other: Segment) -> F64? {
+  (before, after) = (other.leftness(@from), other.leftness(@to))
+  do_cross = before * after < 0.0 and @leftness(other.from) * @leftness(other.to) < 0.0
+  if do_cross { before / (before - after) } else { none }
+}
+
 // The least distance between the two, which is zero if they cross.
 pub fn Segment.gap_to(self, other: Segment) -> F64 {
-  if @leftness(other.from) * @leftness(other.to) < 0.0
-      and other.leftness(@from) * other.leftness(@to) < 0.0 {
-    return 0.0
-  }
-
+  if @fraction_at_crossing(other) is not none { return 0.0 }
   min(
     min(@distance(other.from), @distance(other.to)),
     min(other.distance(@from), other.distance(@to)),

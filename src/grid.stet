@@ -1,4 +1,5 @@
 // Finds the things that may be near a place, without looking at all of them.
+import ./bounds { Bounds }
 import ./geometry { Vector }
 
 // All that's within `reach` of the segment between two places.
@@ -25,20 +26,16 @@ pub fn Grid.of(capsules: [Capsule]) -> Grid {
 
 // Small cells separate more capsules, and large ones list each capsule fewer times.
 fn fitting_cell_size(capsules: [Capsule]) -> F64 {
-  first = capsules.first() else return slack
-  var low = first.from, high = first.from, total_length = 0.0, total_squared_reach = 0.0
+  if capsules.is_empty() { return slack }
+  var bounds = Bounds.empty(), total_length = 0.0, total_squared_reach = 0.0
   for capsule in capsules {
-    for end in [capsule.from, capsule.to] {
-      low = Vector { x: min(low.x, end.x), y: min(low.y, end.y) }
-      high = Vector { x: max(high.x, end.x), y: max(high.y, end.y) }
-    }
-
+    bounds = bounds.joined_with(Bounds.around([capsule.from, capsule.to]))
     total_length += capsule.from.distance(capsule.to)
     total_squared_reach += capsule.reach * capsule.reach
   }
 
   count = F64(capsules.size)
-  even_spacing = low.distance(high) / count.sqrt()
+  even_spacing = bounds.low.distance(bounds.high) / count.sqrt()
   max(min(total_length / count, even_spacing), 2.0 * (total_squared_reach / count).sqrt())
 }
 

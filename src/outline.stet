@@ -1,15 +1,12 @@
 // The outline of a loss: a polygon of any shape, which may touch itself but doesn't cross itself.
-import ./geometry { Point, Segment, Vector, fraction_to_cross }
+import ./bounds { Bounds }
+import ./geometry { Point, Segment, Vector, fractions_at_crossing }
 import ./polygon { hairline }
 
 // Rounding to micrometers moves a point by less than this, so what's this near an outline is on it.
 const on_outline = 0.75
 
-pub type Outline {
-  pub readonly sides: List<Segment>,
-  low: Vector,  // two corners of the box around it
-  high: Vector,
-}
+pub type Outline { pub readonly sides: List<Segment>, bounds: Bounds }
 
 pub table Flaw     | message: Str {
   crosses_itself   | "this outline crosses itself"
@@ -22,20 +19,13 @@ pub fn Outline.through(corners: [Point]) -> Outline {
     .filter(((from, to)) => from != to)
   for index, (from, to) in ends {
     for (a, b) in ends[..index] {
-      if fraction_to_cross(from, to, a, b) is not none
-          and fraction_to_cross(a, b, from, to) is not none {
-        fail Flaw.crosses_itself
-      }
+      if fractions_at_crossing(from, to, a, b) is not none { fail Flaw.crosses_itself }
     }
   }
 
   sides = ends.map(((from, to)) => Segment { from: from.vector(), to: to.vector() })
-  first = sides.first() else fail Flaw.encloses_nothing
-  var outline = Outline { sides, low: first.from, high: first.from }
-  for corner in corners.map(point => point.vector()) {
-    outline.low = Vector { x: min(outline.low.x, corner.x), y: min(outline.low.y, corner.y) }
-    outline.high = Vector { x: max(outline.high.x, corner.x), y: max(outline.high.y, corner.y) }
-  }
+  if sides.is_empty() { fail Flaw.encloses_nothing }
+  outline = Outline { sides, bounds: Bounds.around(corners.map(point => point.vector())) }
 
   // If it crosses itself at a corner, it goes round some place twice, or two places opposite ways.
   match outline.windings() {
@@ -78,11 +68,7 @@ fn Outline.winding(self, place: Vector) -> Int {
 fn Outline.cut(self, segment: Segment) -> List<(F64, F64)> {
   var cuts = List<F64>()
   for side in @sides {
-    (before, after) = (side.leftness(segment.from), side.leftness(segment.to))
-    if before * after < 0.0 and segment.leftness(side.from) * segment.leftness(side.to) < 0.0 {
-      cuts.push(before / (before - after))
-    }
-
+    if segment.fraction_at_crossing(side) is some(fraction) { cuts.push(fraction) }
     if segment.distance(side.to) <= on_outline { cuts.push(segment.fraction_nearest(side.to)) }
   }
 
@@ -96,10 +82,10 @@ fn Outline.cut(self, segment: Segment) -> List<(F64, F64)> {
 // A quick test. It's false only if the segment is more than `reach` from all that's enclosed.
 fn Outline.may_reach(self, segment: Segment, reach: F64) -> Bool {
   (from, to) = (segment.from, segment.to)
-  min(from.x, to.x) <= @high.x + reach
-    and max(from.x, to.x) >= @low.x - reach
-    and min(from.y, to.y) <= @high.y + reach
-    and max(from.y, to.y) >= @low.y - reach
+  min(from.x, to.x) <= @bounds.high.x + reach
+    and max(from.x, to.x) >= @bounds.low.x - reach
+    and min(from.y, to.y) <= @bounds.high.y + reach
+    and max(from.y, to.y) >= @bounds.low.y - reach
 }
 
 // Whether the place is within `reach` of the outline itself, on either side.

@@ -1,6 +1,6 @@
 // Finds where the straps cross, and which crossing follows which along each strap.
 import parallel
-import ./geometry { Point, Vector, fraction_to_cross }
+import ./geometry { Point, Vector, fractions_at_crossing }
 import ./grid { Capsule, Grid }
 import ./misjoins { Misjoin }
 import ./network
@@ -151,8 +151,7 @@ fn crossings_between_nodes(legs: [Leg]) -> List<Crossing> {
 
 fn cross(legs: [Leg], first: Int, second: Int) -> Crossing? {
   (a, b) = (legs[first], legs[second])
-  along_a = try fraction_to_cross(a.from, a.to, b.from, b.to)
-  along_b = try fraction_to_cross(b.from, b.to, a.from, a.to)
+  (along_a, along_b) = try fractions_at_crossing(a.from, a.to, b.from, b.to)
   Crossing {
     at: a.from.vector().toward(a.to.vector(), along_a),
     first: Passage { arriving: first, leaving: first, along: a.start + along_a * a.length() },

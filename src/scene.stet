@@ -3,6 +3,7 @@ part anchors, lids, piles
 
 import parallel
 import ./bands { Band }
+import ./bounds { Bounds }
 import ./edges { BareEdges }
 import ./geometry { Segment, Vector, resolution }
 import ./grid { Capsule, Grid }

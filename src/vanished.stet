@@ -1,7 +1,7 @@
 // A curve may be entered one piece to a line, and a crossing can shrink a whole piece to nothing.
 // That's harmless if its strap is still there, and crosses all that it did. So is a piece that's
 // left out along a corner's straight side. Any other line that vanishes is refused.
-import ./geometry { Point, fraction_to_cross }
+import ./geometry { Point, fractions_at_crossing }
 import ./grid { Capsule, Grid }
 import ./joints { LineEnd }
 import ./network { Network, shrink_limit }
@@ -85,10 +85,7 @@ fn Remains.crosses_elsewhere(self, line: Line, node: Int) -> Bool {
       edge = @network.edges[id]
       if edge.from == node or edge.to == node { continue }
       (a, b) = (@network.nodes[edge.from], @network.nodes[edge.to])
-      if fraction_to_cross(from, to, a, b) is not none
-          and fraction_to_cross(a, b, from, to) is not none {
-        return true
-      }
+      if fractions_at_crossing(from, to, a, b) is not none { return true }
     }
   }
 

@@ -1,7 +1,7 @@
 // Closely measured lines wobble, so at a shallow crossing snapping can also make them touch. Each
 // meeting would count as a crossing, and each strap would be traced back along the other line. A
 // corner that really pokes across a strap is different, since its lines cross at both meetings.
-import ./geometry { Point, Segment, fraction_to_cross }
+import ./geometry { Point, Segment, fractions_at_crossing }
 import ./network { Edge, Network, shrink_limit }
 
 // Between two meetings that measuring error and snapping made, the lines are no farther apart than
@@ -57,8 +57,7 @@ fn next_meeting(network: Network, one: [Int], other: [Int], limit: F64) -> (Int,
     for other_index, other_arm in other {
       (a, b) = ends(network, other_arm)
       if to == b and to.vector().distance(start) <= limit { return (index + 1, other_index + 1) }
-      if fraction_to_cross(from, to, a, b) is some(fraction)
-          and fraction_to_cross(a, b, from, to) is not none
+      if fractions_at_crossing(from, to, a, b) is some((fraction, _))
           and from.vector().toward(to.vector(), fraction).distance(start) <= limit {
         return (index, other_index)
       }
