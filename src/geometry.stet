@@ -62,6 +62,18 @@ pub fn Vector.toward(self, other: Vector, fraction: F64) -> Vector {
   @plus(other.minus(self).times(fraction))
 }
 
+// How far the place is from being as near to `rival` as to `own`.
+pub fn to_halfway(place: Vector, own: Vector, rival: Vector) -> F64 {
+  own.toward(rival, 0.5).minus(place).dot(rival.minus(own).unit())
+}
+
+// The same length, from the place's distances to the two, and theirs to each other. It's rounded
+// differently, and on a square grid a sample or a band's side can lie exactly on the edge of a
+// seam. So using either of these in place of the other changes some pictures.
+pub inline fn to_halfway_by_distances(own: F64, rival: F64, apart: F64) -> F64 {
+  (rival.powi(2) - own.powi(2)) / (2.0 * apart)
+}
+
 // A straight line between two places.
 pub data Segment { from: Vector, to: Vector }
 

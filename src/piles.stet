@@ -83,11 +83,6 @@ fn Scene.beside_clipped_seams(self, cut: Cut) -> List<Cut> {
   parts
 }
 
-// How far the place is from being as near to `rival` as to `own`.
-fn to_halfway(place: Vector, own: Vector, rival: Vector) -> F64 {
-  own.toward(rival, 0.5).minus(place).dot(rival.minus(own).unit())
-}
-
 // The crossings that have a say among these bands, in order.
 fn Scene.bidders(self, covers: [Cover]) -> List<Int> {
   var found = List<Int>()

@@ -5,7 +5,7 @@ import parallel
 import ./bands { Band }
 import ./bounds { Bounds }
 import ./edges { BareEdges }
-import ./geometry { Segment, Vector, resolution }
+import ./geometry { Segment, Vector, resolution, to_halfway, to_halfway_by_distances }
 import ./grid { Capsule, Grid }
 import ./outline { Outline }
 import ./overlaps { Anchor, Overlaps }
@@ -225,10 +225,10 @@ fn Scene.find_seam(self, covers: [Cover], place: Vector, winner: Bid) -> Seam {
   @for_each_bid(covers, place, rival => {
     if rival.overpass is none or rival.overpass == winner.overpass { return }
     apart = rival.at.distance(winner.at)
-    to_halfway = (rival.distance.powi(2) - winner.distance.powi(2)) / (2.0 * apart)
-    to_border = to_halfway - min(@border / 2.0, apart / 4.0)
+    to_middle = to_halfway_by_distances(winner.distance, rival.distance, apart)
+    to_border = to_middle - min(@border / 2.0, apart / 4.0)
     if to_border < 0.0 and @overlaps.are_layered(rival.upper, winner.upper) { seam.is_here = true }
-    seam.clearance = min(seam.clearance, min(to_halfway, to_border.abs()))
+    seam.clearance = min(seam.clearance, min(to_middle, to_border.abs()))
   })
 
   seam
