@@ -1,25 +1,30 @@
 // Straps often cross just before they're tucked under a frame. That crossing may be nearer than the
 // tuck to a part of the frame, and would then bring the ends up through it. This keeps them under.
-part of scene
+import ./bands { Band }
+import ./covers { Cover }
+import ./overlaps { Overlaps }
+import ./overpasses { Overpass }
 
-// A leg's lids are the legs that it's tucked under. Both lists are empty if there's no tuck.
-pub data Lids {
-  of_leg: List<List<Int>> = [],
-  shows_through: List<Bool> = [],  // for each overpass, whether its own point is under a lid
+// A leg's lids are the legs that it's tucked under.
+pub type Lids {
+  of_leg: List<List<Int>>,  // it's empty if there's no tuck
+  can_hide: List<Bool>,     // for each overpass
 }
 
-fn Scene.find_lids(self) -> Lids {
-  if not @overpasses.any(overpass => overpass.kind is :tuck) { return Lids {} }
+pub fn Lids.of(overpasses: [Overpass], bands: [Band], overlaps: Overlaps) -> Lids {
+  if not overpasses.any(overpass => overpass.kind is :tuck) {
+    return Lids { of_leg: [], can_hide: List.filled(overpasses.size, true) }
+  }
 
-  var of_leg = List.filled(@bands.size, List<Int>())
-  @overlaps.for_each_layered((overlap, leader, follower) => {
+  var of_leg = List.filled(bands.size, List<Int>())
+  overlaps.for_each_layered((overlap, leader, follower) => {
     // If the two straps also cross in this overlap, or each ends on the other, the nearest decides.
-    anchors = @overlaps.all[overlap].anchors
+    anchors = overlaps.all[overlap].anchors
     [anchor, ..] = anchors else return
     if anchors.all(
-      each => @overpasses[each.overpass].kind is :tuck and each.leading == anchor.leading
+      each => overpasses[each.overpass].kind is :tuck and each.leading == anchor.leading
     ) {
-      if anchor.leading == @overpasses[anchor.overpass].top {
+      if anchor.leading == overpasses[anchor.overpass].top {
         of_leg[follower].push(leader)
       } else {
         of_leg[leader].push(follower)
@@ -27,28 +32,22 @@ fn Scene.find_lids(self) -> Lids {
     }
   })
 
-  shows_through = @overpasses.map(overpass => {
-    [overpass.first, overpass.second]
-      .flat_map(passage => of_leg[passage.arriving] + of_leg[passage.leaving])
-      .any(lid => @bands[lid].outline.any(polygon => polygon.contains(overpass.at)))
+  can_hide = overpasses.map(overpass => {
+    overpass.kind is :crossing(_)
+      and not [overpass.first, overpass.second]
+        .flat_map(passage => of_leg[passage.arriving] + of_leg[passage.leaving])
+        .any(lid => bands[lid].outline.any(polygon => polygon.contains(overpass.at)))
   })
 
-  Lids { of_leg, shows_through }
+  Lids { of_leg, can_hide }
 }
 
-// Whether a lid among these covers takes away the bid's say. It never hides a crossing's own point.
-fn Scene.is_buried(self, bid: Bid, covers: [Cover]) -> Bool {
-  id = bid.overpass else return false
-  if @overpasses[id].kind is :tuck { return @is_under_lid(bid.upper, covers) }
-  @is_hidden_by_lids(id) and (@is_under_lid(bid.upper, covers) or @is_under_lid(bid.lower, covers))
-}
+pub fn Lids.is_empty(self) -> Bool { @of_leg.is_empty() }
 
-// Whether this overpass loses its say wherever either of its two bands is under a lid.
-fn Scene.is_hidden_by_lids(self, id: Int) -> Bool {
-  @overpasses[id].kind is :crossing(_)
-    and (@lids.shows_through.is_empty() or not @lids.shows_through[id])
-}
+// Whether this overpass loses its say wherever either of its two bands is under a lid. A crossing
+// does, unless its own point is under one.
+pub fn Lids.hides(self, overpass: Int) -> Bool { @can_hide[overpass] }
 
-fn Scene.is_under_lid(self, leg: Int, covers: [Cover]) -> Bool {
-  covers.any(cover => @lids.of_leg[leg].has(cover.leg))
+pub fn Lids.is_over(self, leg: Int, covers: [Cover]) -> Bool {
+  covers.any(cover => @of_leg[leg].has(cover.leg))
 }

@@ -15,11 +15,7 @@ import ./straps { Leg, Strap }
 pub type Contact = merged | layered(overlap: Int, leader: Int)
 
 // An overpass in an overlap, by its position in the list of them, and which of its sides leads.
-pub data Anchor {
-  overpass: Int,
-  leading: Side,
-  is_roundabout: Bool = false,  // for one pair, whether either leg isn't on a run from the crossing
-}
+pub data Anchor { overpass: Int, leading: Side }
 
 // Nearly always there's one anchor. There are more if the straps cross back before their bands have
 // parted, and none if the bands overlap but the center lines don't cross.

@@ -24,7 +24,7 @@ fn Cut.reversed(self) -> Cut {
 fn Scene.find_dividers(self, legs: [Leg]) -> List<Divider> {
   // Every pile has a crowded leg. Finely surveyed curves have many legs, and seldom one of those.
   var layerings = @overlaps.layerings(legs.size)
-  for leg in @local_anchors.swapped { layerings[leg] = :crowded }
+  for leg in @anchors.swapped { layerings[leg] = :crowded }
   if not layerings.has(:crowded) { return [] }
 
   capsules = parallel.filled_by(legs.size, id => @bands[id].capsule(legs[id]))

@@ -1,6 +1,7 @@
 // Surveys that several modules' tests use.
 import random
 import ./bands { Band }
+import ./covers { Cover, face_bit, outline_bit }
 import ./geometry { Segment, Vector }
 import ./interlace
 import ./overlaps { Overlaps }
@@ -8,7 +9,7 @@ import ./overpasses
 import ./pattern { Crossing, Link, Pass, Pattern, Side }
 import ./plain_outline { PlainOutline }
 import ./polygon { Polygon }
-import ./scene { Cover, Scene, View, face_bit, outline_bit }
+import ./scene { Scene, View }
 import ./survey
 import ./weave { Weave }
 

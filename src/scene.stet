@@ -1,18 +1,21 @@
 // Decides what shows at a place, given the bands that cover it.
-part anchors, lids, piles
+part piles
 
 import parallel
 import ./bands { Band }
-import ./bounds { Bounds }
+import ./covers { Cover, outline_bit, toggle_cover }
 import ./edges { BareEdges }
 import ./geometry { Segment, Vector, resolution, to_halfway, to_halfway_by_distances }
 import ./grid { Capsule, Grid }
+import ./lids { Lids }
+import ./near_anchors
 import ./outline { Outline }
-import ./overlaps { Anchor, Overlaps }
+import ./overlaps { Overlaps }
 import ./overpasses { Kind, Overpass }
-import ./pattern { Pattern, Side }
+import ./pair_anchors { PairAnchors }
+import ./pattern { Pattern }
 import ./polygon { Polygon, hairline }
-import ./straps { Leg, Strap }
+import ./straps { Leg }
 import ./weave { Weave }
 
 pub type Tone = ground | border | plaster | inferred | guessed | lost_ground | rebuilt
@@ -47,8 +50,8 @@ pub data Scene {
   overlaps: Overlaps,
   border: F64,
   losses: List<Outline>,
-  lids: Lids = Lids {},
-  local_anchors: LocalAnchors = LocalAnchors {},
+  lids: Lids,
+  anchors: PairAnchors,
   dividers: List<Divider> = [],
 }
 
@@ -60,8 +63,14 @@ pub fn Scene.of(
 ) -> Scene {
   border = F64(pattern.border)
   bare_edges = edges.find_bare(bands, overlaps, border)
+  all = overpasses.list(pattern, weave)
+  lids = Lids.of(all, bands, overlaps)
+  near = near_anchors.find(all, bands, overlaps, lids, border)
+  anchors = PairAnchors.of(pattern, all, overlaps, near)
   var scene = Scene {
-    overpasses: overpasses.list(pattern, weave),
+    overpasses: all,
+    lids,
+    anchors,
     bands,
     bare_edges,
     overlaps,
@@ -69,25 +78,8 @@ pub fn Scene.of(
     losses: pattern.losses,
   }
 
-  scene.lids = scene.find_lids()
-  scene.local_anchors.of_pair = scene.find_near_anchors()
-  scene.orient_anchors(pattern)
   scene.dividers = scene.find_dividers(pattern.legs)
   scene
-}
-
-// A leg whose band covers a place. `shapes` has a bit for each of its polygons that does.
-pub data Cover { leg: Int, shapes: u8 }
-
-pub fn outline_bit(index: Int) -> u8 { 1 << index }
-pub fn face_bit(index: Int) -> u8 { 4 << index }
-fn Cover.is_face(self) -> Bool { @shapes >= face_bit(0) }
-
-// A line crosses each polygon twice, so it doesn't matter which of the two sides comes first.
-pub inline fn toggle_cover(edit covers: List<Cover>, change: Cover) {
-  index = covers.find_where(cover => cover.leg == change.leg) else return covers.push(change)
-  covers[index].shapes ^= change.shapes
-  if covers[index].shapes == 0 { covers.swap_remove(index) }
 }
 
 pub data View {
@@ -175,7 +167,7 @@ fn Bid.beats(self, other: Bid) -> Bool {
 // Visits the bids that have a say. Which those are depends on the covers, and not on the place.
 fn Scene.for_each_bid(self, covers: [Cover], place: Vector, visit: fn(Bid)) {
   var is_decided = false
-  if covers.size > 2 and not @lids.of_leg.is_empty() {
+  if covers.size > 2 and not @lids.is_empty() {
     @for_all_bids(covers, place, bid => {
       if @is_buried(bid, covers) { return }
       is_decided = true
@@ -187,12 +179,19 @@ fn Scene.for_each_bid(self, covers: [Cover], place: Vector, visit: fn(Bid)) {
   if not is_decided { @for_all_bids(covers, place, visit) }
 }
 
+// Whether a lid among these covers takes away the bid's say.
+fn Scene.is_buried(self, bid: Bid, covers: [Cover]) -> Bool {
+  id = bid.overpass else return false
+  if @overpasses[id].kind is :tuck { return @lids.is_over(bid.upper, covers) }
+  @lids.hides(id) and (@lids.is_over(bid.upper, covers) or @lids.is_over(bid.lower, covers))
+}
+
 fn Scene.for_all_bids(self, covers: [Cover], place: Vector, visit: fn(Bid)) {
   for index, one in covers {
     for other in covers[..index] {
       some(:layered(overlap, leader)) = @overlaps.contact(one.leg, other.leg) else continue
       follower = if leader == one.leg { other.leg } else { one.leg }
-      anchors = @anchors_of(overlap, leader, follower)
+      anchors = @anchors.get(overlap, leader, follower)
       if anchors.is_empty() {
         visit(Bid { distance: F64.infinity(), at: place, upper: leader, lower: follower })
       }

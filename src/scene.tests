@@ -1,7 +1,7 @@
 import random
 import ./geometry { Segment }
 import ./panels { Saltire, measuring_error }
-import ./pattern { Pass }
+import ./pattern { Pass, Side }
 import ./plain_bands { Model, is_halfway }
 import ./samples {
   Fringe, Lay, Pile, Remnant, Rope, Scribble, covers_at, crossings_and_tucks, heading_of, is_inside,
@@ -700,8 +700,7 @@ test "however long a rope is, only a few of its crossings are weighed at any pla
 
 // The same scene, but with all of an overlap's crossings weighed at every place in it.
 fn Scene.unshortened(self, pattern: Pattern) -> Scene {
-  var scene = Scene { ..self, local_anchors: LocalAnchors {} }
-  scene.orient_anchors(pattern)
+  var scene = Scene { ..self, anchors: PairAnchors.of(pattern, @overpasses, @overlaps, Map()) }
   scene.dividers = scene.find_dividers(pattern.legs)
   scene
 }

@@ -1,10 +1,11 @@
 // Goes down the picture a line of samples at a time, and finds what shows between each two sides of
 // the bands' polygons. All that it computes depends on the line alone, and not on where the sweep
 // began, which is why bands and strips join without a mark.
+import ./covers { Cover, face_bit, outline_bit, toggle_cover }
 import ./frame { Frame, samples_across }
 import ./geometry { Vector }
 import ./polygon { Polygon }
-import ./scene { Cover, Scene, Tone, face_bit, in_loss, outline_bit, toggle_cover }
+import ./scene { Scene, Tone, in_loss }
 
 // What a polygon is a part of.
 pub type Owner = band(Cover) | divider(Int) | loss(Int)
