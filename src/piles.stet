@@ -1,13 +1,21 @@
 // Where three bands pile up, the nearest crossing decides which one shows. But a crossing only has
 // a say where both of its bands are, so the band that shows can change at the edge of a hidden one,
 // which has no border to be seen. This finds those changes, and lays a line along each.
-part of scene
+import parallel
+import ./bands { Band }
+import ./covers { Cover, outline_bit, toggle_cover }
+import ./edges
+import ./geometry { Segment, Vector, resolution, to_halfway }
+import ./grid { Capsule, Grid }
+import ./layers { Bid, Layers }
+import ./pattern { Pattern }
+import ./polygon { Polygon, hairline }
 
 // A part of such a line. It keeps other faces a border away from the band that shows across it.
 pub data Divider { polygon: Polygon, across: List<Int> }
 
 // A face is never within a border of its band's outline, so the line needn't go beyond that band.
-fn Divider.darkens(self, covers: [Cover], upper: Int) -> Bool {
+pub fn Divider.darkens(self, covers: [Cover], upper: Int) -> Bool {
   not @across.has(upper) and covers.any(cover => @across.has(cover.leg))
 }
 
@@ -21,52 +29,57 @@ fn Cut.reversed(self) -> Cut {
   Cut { segment: @segment.part(1.0, 0.0), left: @right, right: @left }
 }
 
-fn Scene.find_dividers(self, legs: [Leg]) -> List<Divider> {
+// What the search reads.
+type Piles { bands: [Band], layers: read Layers, border: F64 }
+
+pub fn find_dividers(pattern: Pattern, bands: [Band], layers: Layers) -> List<Divider> {
   // Every pile has a crowded leg. Finely surveyed curves have many legs, and seldom one of those.
-  var layerings = @overlaps.layerings(legs.size)
-  for leg in @anchors.swapped { layerings[leg] = :crowded }
+  var layerings = layers.overlaps.layerings(bands.size)
+
+  // A leg that has swapped sides for some of its pairs is on both sides of its overlap. So, as with
+  // any crowded leg, the band that shows over it can change where one of those pairs ends.
+  for leg in layers.anchors.swapped { layerings[leg] = :crowded }
   if not layerings.has(:crowded) { return [] }
 
-  capsules = parallel.filled_by(legs.size, id => @bands[id].capsule(legs[id]))
+  piles = Piles { bands, layers, border: F64(pattern.border) }
+  capsules = parallel.filled_by(bands.size, id => bands[id].capsule(pattern.legs[id]))
   grid = Grid.of(capsules)
-  found = parallel.filled_by(legs.size, leg => {
+  found = parallel.filled_by(bands.size, leg => {
     if layerings[leg] is :bare { return [] }
     nearby = grid.near(capsules[leg])
     if not nearby.any(other => layerings[other] is :crowded) { return [] }
-    @bands[leg].sides()
-      .flat_map(side => @cuts_along(side, nearby))
-      .flat_map(cut => @parts_to_line(cut))
+    bands[leg].sides()
+      .flat_map(side => piles.cuts_along(side, nearby))
+      .flat_map(cut => piles.parts_to_line(cut))
   })
 
   cuts = found.flatten()
   if cuts.is_empty() { return [] }
-  merged = @overlaps.merged_legs(legs.size)
-  near = Grid.of(@overpasses.map(overpass => Capsule.around(overpass.at, 2.0 * @border)))
-  parallel.map(cuts, cut => @dividers_for(cut, near, merged)).flatten()
+  merged = layers.overlaps.merged_legs(bands.size)
+  near = Grid.of(layers.overpasses.map(each => Capsule.around(each.at, 2.0 * piles.border)))
+  parallel.map(cuts, cut => piles.dividers_for(cut, near, merged)).flatten()
 }
 
-fn Scene.is_change(self, cut: Cut) -> Bool {
-  @overlaps.are_layered(cut.left.winner.upper, cut.right.winner.upper)
+fn Piles.is_change(self, cut: Cut) -> Bool {
+  @layers.are_layered(cut.left.winner.upper, cut.right.winner.upper)
 }
 
 // Returns the parts of a cut that need a line on their left. Along a band's side, that puts the
 // line just where its border would be.
-fn Scene.parts_to_line(self, cut: Cut) -> List<Cut> {
+fn Piles.parts_to_line(self, cut: Cut) -> List<Cut> {
   if @is_change(cut) { return [cut] }
-  if @bidders(cut.left.covers) == @bidders(cut.right.covers) { return [] }
+  if @layers.bidders(cut.left.covers) == @layers.bidders(cut.right.covers) { return [] }
   @beside_clipped_seams(cut) + @beside_clipped_seams(cut.reversed())
 }
 
 // The seam between two crossings is only drawn where both of them bid, so a cut can take off part
 // of its thickness. Returns the parts that do that to a seam on their left.
-fn Scene.beside_clipped_seams(self, cut: Cut) -> List<Cut> {
-  (winner, beyond) = (cut.left.winner, @bidders(cut.right.covers))
+fn Piles.beside_clipped_seams(self, cut: Cut) -> List<Cut> {
+  (winner, beyond) = (cut.left.winner, @layers.bidders(cut.right.covers))
   var parts = List<Cut>()
-  @for_each_bid(cut.left.covers, winner.at, rival => {
+  @layers.for_each_bid(cut.left.covers, winner.at, rival => {
     overpass = rival.overpass else return
-    if overpass == winner.overpass or not @overlaps.are_layered(rival.upper, winner.upper) {
-      return
-    }
+    if overpass == winner.overpass or not @layers.are_layered(rival.upper, winner.upper) { return }
 
     if beyond.has(overpass) and cut.right.winner.overpass == winner.overpass { return }
 
@@ -83,20 +96,8 @@ fn Scene.beside_clipped_seams(self, cut: Cut) -> List<Cut> {
   parts
 }
 
-// The crossings that have a say among these bands, in order.
-fn Scene.bidders(self, covers: [Cover]) -> List<Int> {
-  var found = List<Int>()
-  @for_each_bid(covers, Vector { x: 0.0, y: 0.0 }, bid => {
-    if bid.overpass is some(overpass) { found.push(overpass) }
-  })
-
-  found.sort()
-  found.dedup()
-  found
-}
-
 // Cuts the segment wherever the bands beside it change, or the nearest of their crossings does.
-fn Scene.cuts_along(self, segment: Segment, legs: [Int]) -> List<Cut> {
+fn Piles.cuts_along(self, segment: Segment, legs: [Int]) -> List<Cut> {
   var cuts = List<Cut>()
   length = segment.length()
   if length < resolution { return cuts }
@@ -118,7 +119,7 @@ fn Scene.cuts_along(self, segment: Segment, legs: [Int]) -> List<Cut> {
 // Where a polygon begins or ends along a segment, and which sides of the segment it's on.
 data Toggle { fraction: F64, cover: Cover, is_left: Bool, is_right: Bool }
 
-fn Scene.toggles_along(self, segment: Segment, legs: [Int]) -> List<Toggle> {
+fn Piles.toggles_along(self, segment: Segment, legs: [Int]) -> List<Toggle> {
   (left, right) = (segment.moved_left(hairline), segment.moved_left(-hairline))
   var toggles = List<Toggle>()
   for leg in legs {
@@ -143,7 +144,7 @@ fn Scene.toggles_along(self, segment: Segment, legs: [Int]) -> List<Toggle> {
 }
 
 // Like `cuts_along`, for a segment that has the same bands beside it all the way.
-fn Scene.cuts_between(self, segment: Segment, left: [Cover], right: [Cover]) -> List<Cut> {
+fn Piles.cuts_between(self, segment: Segment, left: [Cover], right: [Cover]) -> List<Cut> {
   ends = (@handovers(segment, left) + @handovers(segment, right) + [0.0, 1.0]).sorted()
   var cuts = List<Cut>()
   for at in 1..ends.size {
@@ -157,9 +158,9 @@ fn Scene.cuts_between(self, segment: Segment, left: [Cover], right: [Cover]) -> 
   cuts
 }
 
-fn Scene.stack_at(self, covers: [Cover], place: Vector) -> Stack? {
+fn Piles.stack_at(self, covers: [Cover], place: Vector) -> Stack? {
   var best: Bid? = none
-  @for_each_bid(covers, place, bid => {
+  @layers.for_each_bid(covers, place, bid => {
     if best is not some(held) or bid.beats(held) { best = bid }
   })
 
@@ -167,8 +168,8 @@ fn Scene.stack_at(self, covers: [Cover], place: Vector) -> Stack? {
 }
 
 // Returns how far along the segment each crossing of these bands takes over as the nearest.
-fn Scene.handovers(self, segment: Segment, covers: [Cover]) -> List<F64> {
-  places = @bidders(covers).map(overpass => @overpasses[overpass].at)
+fn Piles.handovers(self, segment: Segment, covers: [Cover]) -> List<F64> {
+  places = @layers.bidders(covers).map(overpass => @layers.overpasses[overpass].at)
   along = segment.to.minus(segment.from)
   var fractions = List<F64>()
   var nearest = places.min_by(place => place.distance(segment.from)) else return []
@@ -188,10 +189,10 @@ fn Scene.handovers(self, segment: Segment, covers: [Cover]) -> List<F64> {
 
 // A line goes at most halfway to a crossing. What it loses on the left it makes up on the right,
 // unless the band on the left ends here, and so has its own border.
-fn Scene.dividers_for(self, cut: Cut, grid: Grid, merged: [List<Int>]) -> List<Divider> {
+fn Piles.dividers_for(self, cut: Cut, grid: Grid, merged: [List<Int>]) -> List<Divider> {
   (left, right) = (cut.left.winner.upper, cut.right.winner.upper)
   can_shift =
-    @is_change(cut) and cut.right.covers.any(cover => not @overlaps.are_layered(cover.leg, left))
+    @is_change(cut) and cut.right.covers.any(cover => not @layers.are_layered(cover.leg, left))
   var dividers = List<Divider>(), waiting: List<Segment> = [cut.segment]
   while waiting.pop() is some(piece) {
     (left_depth, right_room) = @room_beside(piece, cut, grid)
@@ -206,7 +207,7 @@ fn Scene.dividers_for(self, cut: Cut, grid: Grid, merged: [List<Int>]) -> List<D
     backward = piece.part(1.0, 0.0)
     for (base, depth, across) in [(piece, left_depth, right), (backward, right_depth, left)] {
       if depth < resolution { continue }
-      band = edges.stretch_around(across, @bands, @overlaps, merged, @border)
+      band = edges.stretch_around(across, @bands, @layers.overlaps, merged, @border)
       dividers.push(Divider { polygon: Polygon.beside(base, depth), across: band.legs })
     }
   }
@@ -215,10 +216,10 @@ fn Scene.dividers_for(self, cut: Cut, grid: Grid, merged: [List<Int>]) -> List<D
 }
 
 // How far a line may reach to the left of a piece of the cut, and to its right.
-fn Scene.room_beside(self, piece: Segment, cut: Cut, grid: Grid) -> (F64, F64) {
+fn Piles.room_beside(self, piece: Segment, cut: Cut, grid: Grid) -> (F64, F64) {
   var left_room = @border, right_room = @border
   for id in grid.near(Capsule { from: piece.from, to: piece.to, reach: 0.0 }) {
-    at = @overpasses[id].at
+    at = @layers.overpasses[id].at
     offset = piece.to.minus(piece.from).unit().cross(at.minus(piece.from))
 
     // One that's on the cut, as it is at a strap's end, belongs to the side that it shows on.

@@ -1,5 +1,6 @@
 import random
 import ./geometry { Segment }
+import ./pair_anchors { PairAnchors }
 import ./panels { Saltire, measuring_error }
 import ./pattern { Pass, Side }
 import ./plain_bands { Model, is_halfway }
@@ -163,10 +164,12 @@ fn check_shaky_overlap(seed: u32) {
   scene = woven_scene(pattern, weave_pattern(pattern, [some(top.side)]))
 
   // A spike of one band may reach the other, away from where the crossing's overlap has them both.
-  for stray in scene.overlaps.strays {
+  for stray in scene.layers.overlaps.strays {
     legs = scene.legs_at(stray.at)
     expect pattern.legs[stray.upper].strap != pattern.legs[stray.lower].strap
-    expect legs.all(a => legs.all(b => scene.overlaps.contact(a, b) is not some(:layered(0, _))))
+    expect legs.all(
+      a => legs.all(b => scene.layers.overlaps.contact(a, b) is not some(:layered(0, _)))
+    )
   }
 
   upper = pattern.straps[pattern.leg_of(top).strap]
@@ -225,7 +228,7 @@ fn check_crossings(lines: Str, seed: u32) {
     view = plain_look(scene, place)
     shown = view.leg else panic("nothing shows")
     expect pattern.legs[shown].strap == upper.strap
-    expect not scene.overlaps.are_layered(shown, pattern.passage(top).leaving)
+    expect not scene.layers.are_layered(shown, pattern.passage(top).leaving)
 
     // The border across a strap's end may lie on the crossing.
     (strap, along) = (pattern.straps[upper.strap], pattern.passage(top).along)
@@ -268,7 +271,7 @@ fn check_changes(lines: Str, seed: u32) {
   var rng = random.new(seed)
   scene = partly_seen_scene(pattern, edit rng)
   for _ in 0..60 {
-    crossing = rng.choice(scene.overpasses) else return
+    crossing = rng.choice(scene.layers.overpasses) else return
     var from = crossing.at.plus(heading_of(rng.below(360)).times(10_000.0 * rng.float()))
     var to = from.plus(heading_of(rng.below(360)).times(5000.0))
     start = plain_look(scene, from)
@@ -374,7 +377,7 @@ fn check_borders(lines: Str, seed: u32) {
       if view.tone is :ground | :border { continue }
 
       top = view.leg else panic("a face shows")
-      hidden = scene.legs_at(place).filter(leg => scene.overlaps.are_layered(leg, top))
+      hidden = scene.legs_at(place).filter(leg => scene.layers.are_layered(leg, top))
       expect scene.legs_at(beyond)
         .any(leg => pattern.legs[leg].strap == pattern.legs[top].strap and not hidden.has(leg))
     }
@@ -407,8 +410,8 @@ fn Scene.has_edge_near(self, pattern: Pattern, top: Int, place: Vector) -> Bool 
     parts.any(part => {
       part.distance(place) < reach and @legs_at(part.at(0.5)).all(leg => {
         pattern.legs[leg].strap != pattern.legs[top].strap
-          or @overlaps.are_layered(leg, top)
-          or @overlaps.are_layered(leg, owner)
+          or @layers.are_layered(leg, top)
+          or @layers.are_layered(leg, owner)
       })
     })
   })
@@ -438,11 +441,9 @@ fn Scene.is_by_pile(self, place: Vector) -> Bool {
     @sides(0.0).filter(((_, side)) => side.distance(place) < @border + 1.0).map(each => each.0)
   legs = Set.of(beside + @legs_at(place)).keys()
   not beside.is_empty() and legs.any(middle => legs.any(a => legs.any(b => {
-    some(:layered(one, one_leader)) = @overlaps.contact(middle, a) else return false
-    some(:layered(other, other_leader)) = @overlaps.contact(middle, b) else return false
-    one != other
-      or (one_leader == middle) != (other_leader == middle)
-      or @overlaps.are_layered(a, b)
+    some(:layered(one, one_leader)) = @layers.overlaps.contact(middle, a) else return false
+    some(:layered(other, other_leader)) = @layers.overlaps.contact(middle, b) else return false
+    one != other or (one_leader == middle) != (other_leader == middle) or @layers.are_layered(a, b)
   })))
 }
 
@@ -463,7 +464,7 @@ fn check_faces(lines: Str, seed: u32) {
         .plus(leg.direction().left().times(aside))
       view = plain_look(scene, place)
       top = view.leg else panic("the leg covers it")
-      if scene.overlaps.are_layered(id, top) { continue }
+      if scene.layers.are_layered(id, top) { continue }
       expect view.tone != :border
         or scene.has_edge_near(pattern, top, place)
         or scene.is_between_crossings(pattern, place)
@@ -652,7 +653,7 @@ const pinwheel = "tuck\nwidth 14\nline -4,0 60,0\nline 4,0 -28,55.426\nline 0,6.
 test "three straps that each end under the next all show, with lines between them" (seed: u32) {
   scene = scene_of(pinwheel)
   expect Set.of(
-    scene.overpasses.map(tuck => plain_look(scene, tuck.at.toward(mm(0.0, 2.309), 0.2)).leg)
+    scene.layers.overpasses.map(tuck => plain_look(scene, tuck.at.toward(mm(0.0, 2.309), 0.2)).leg)
   ).size == 3
   check_changes(pinwheel, seed)
 }
@@ -692,17 +693,17 @@ test "with tucks, each place has the tone that the model gives it" (
 test "however long a rope is, only a few of its crossings are weighed at any place" (rope: Rope) {
   var rng = random.new(rope.seed)
   scene = scene_of(rope.text(rng.between(20, 60)))
-  for crossing in scene.overpasses {
+  for crossing in scene.layers.overpasses {
     place = crossing.at.plus(heading_of(rng.below(360)).times(10_000.0 * rng.float()))
-    expect scene.bidders(covers_at(scene, place)).size <= 12
+    expect scene.layers.bidders(covers_at(scene, place)).size <= 12
   }
 }
 
 // The same scene, but with all of an overlap's crossings weighed at every place in it.
 fn Scene.unshortened(self, pattern: Pattern) -> Scene {
-  var scene = Scene { ..self, anchors: PairAnchors.of(pattern, @overpasses, @overlaps, Map()) }
-  scene.dividers = scene.find_dividers(pattern.legs)
-  scene
+  anchors = PairAnchors.of(pattern, @layers.overpasses, @layers.overlaps, Map())
+  layers = Layers { ..@layers, anchors }
+  Scene { ..self, layers, dividers: piles.find_dividers(pattern, @bands, layers) }
 }
 
 test "the crossings that aren't weighed would make no difference" (rope: Rope) {
@@ -769,7 +770,7 @@ fn check_runs(lines: Str, seed: u32, has_two_strands: Bool) {
     lower = run_through(pattern, Pass { crossing, side: side.other() })
     shown = plain_look(scene, place).leg else continue
     is_upper_hidden = not upper.has(shown)
-      and scene.legs_at(place).any(id => upper.has(id) and scene.overlaps.are_layered(id, shown))
+      and scene.legs_at(place).any(id => upper.has(id) and scene.layers.are_layered(id, shown))
     expect not (is_upper_hidden and (has_two_strands or lower.has(shown)))
   }
 }
@@ -807,7 +808,7 @@ test "most ropes are accepted, and have no ground between their strands" {
   var tight = 0
   for seed in 0..u32(20) {
     scene = scene_of(Rope { seed, lay }.text(7)) catch _ { continue }
-    if scene.overlaps.all.any(overlap => overlap.anchors.size >= 6) { tight += 1 }
+    if scene.layers.overlaps.all.any(overlap => overlap.anchors.size >= 6) { tight += 1 }
   }
 
   expect tight >= 12
