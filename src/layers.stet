@@ -78,17 +78,15 @@ fn Layers.is_buried(self, bid: Bid, covers: [Cover]) -> Bool {
 fn Layers.for_all_bids(self, covers: [Cover], place: Vector, visit: fn(Bid)) {
   for index, one in covers {
     for other in covers[..index] {
-      some(:layered(overlap, leader)) = @overlaps.contact(one.leg, other.leg) else continue
-      follower = if leader == one.leg { other.leg } else { one.leg }
-      anchors = @anchors.get(overlap, leader, follower)
+      pair = @overlaps.pair(one.leg, other.leg) else continue
+      anchors = @anchors.get(pair)
       if anchors.is_empty() {
-        visit(Bid { distance: F64.infinity(), at: place, upper: leader, lower: follower })
+        visit(Bid { distance: F64.infinity(), at: place, upper: pair.leader, lower: pair.follower })
       }
 
       for anchor in anchors {
         overpass = @overpasses[anchor.overpass]
-        is_leader_upper = overpass.top == anchor.leading
-        (upper, lower) = if is_leader_upper { (leader, follower) } else { (follower, leader) }
+        (upper, lower) = pair.stacked_by(overpass, anchor.leading)
         top = overpass.passage(overpass.top)
         visit(Bid {
           distance: overpass.at.distance(place),

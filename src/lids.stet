@@ -17,18 +17,14 @@ pub fn Lids.of(overpasses: [Overpass], bands: [Band], overlaps: Overlaps) -> Lid
   }
 
   var of_leg = List.filled(bands.size, List<Int>())
-  overlaps.for_each_layered((overlap, leader, follower) => {
+  overlaps.for_each_pair(pair => {
     // If the two straps also cross in this overlap, or each ends on the other, the nearest decides.
-    anchors = overlaps.all[overlap].anchors
+    anchors = overlaps.all[pair.overlap].anchors
     [anchor, ..] = anchors else return
-    if anchors.all(
-      each => overpasses[each.overpass].kind is :tuck and each.leading == anchor.leading
-    ) {
-      if anchor.leading == overpasses[anchor.overpass].top {
-        of_leg[follower].push(leader)
-      } else {
-        of_leg[leader].push(follower)
-      }
+    are_tucks = anchors.all(each => overpasses[each.overpass].kind is :tuck)
+    if are_tucks and anchors.all(each => each.leading == anchor.leading) {
+      (upper, lower) = pair.stacked_by(overpasses[anchor.overpass], anchor.leading)
+      of_leg[lower].push(upper)
     }
   })
 

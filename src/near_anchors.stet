@@ -28,10 +28,11 @@ pub fn find(
   border: F64,
 ) -> NearAnchors {
   var patches_of = Map<Int, List<Patch>>()
-  overlaps.for_each_layered((overlap, leader, follower) => {
-    if overlaps.all[overlap].anchors.size <= few_anchors { return }
+  overlaps.for_each_pair(pair => {
+    if overlaps.all[pair.overlap].anchors.size <= few_anchors { return }
+    (leader, follower) = (pair.leader, pair.follower)
     bounds = bands[leader].bounds().shared_with(bands[follower].bounds())
-    patches_of.get_or_insert(overlap, []).push(Patch { leader, follower, bounds })
+    patches_of.get_or_insert(pair.overlap, []).push(Patch { leader, follower, bounds })
   })
 
   search = Search { overpasses, lids, border }

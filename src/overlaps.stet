@@ -4,11 +4,10 @@
 // order anywhere else makes no difference.
 import parallel
 import ./bands { Band }
-import ./geometry { Vector }
 import ./grid { Capsule, Grid }
 import ./overpasses { Overpass }
 import ./pattern { Passage, Pattern, Side }
-import ./polygon { Polygon }
+import ./polygon { Polygon, intersections }
 import ./straps { Leg, Strap }
 
 // In each of an overlap's pairs, the leg from one of the straps is called the leader.
@@ -24,18 +23,9 @@ pub data Overlap { anchors: List<Anchor> }
 pub type Overlaps {
   contacts: Map<(Int, Int), Contact>,
   pub readonly all: List<Overlap>,
-  pub readonly strays: List<Stray>,
 
   // Those that go all the way round a ring of one strap, and come back with its two runs swapped.
   pub readonly twisted: Set<Int>,
-}
-
-// A place where two straps overlap by more than a border, with no crossing to put them in order.
-pub data Stray {
-  at: Vector,
-  upper: Int,
-  lower: Int,
-  overlap: Int?,  // the one that layers the two legs, unless they're merged
 }
 
 pub fn Overlaps.contact(self, a: Int, b: Int) -> Contact? { @contacts.get(unordered(a, b)) }
@@ -44,11 +34,24 @@ pub fn Overlaps.are_layered(self, a: Int, b: Int) -> Bool {
   a != b and @contact(a, b) is some(:layered(_, _))
 }
 
-// Visits each layered pair's overlap, its leader and its other leg.
-pub fn Overlaps.for_each_layered(self, visit: fn(Int, Int, Int)) {
+// Two legs that an overlap layers.
+pub data Pair { overlap: Int, leader: Int, follower: Int }
+
+pub inline fn Overlaps.pair(self, a: Int, b: Int) -> Pair? { (try @contact(a, b)).pair(a, b) }
+
+inline fn Contact.pair(self, a: Int, b: Int) -> Pair? {
+  :layered(overlap, leader) = self else return none
+  Pair { overlap, leader, follower: if leader == a { b } else { a } }
+}
+
+// Returns the upper leg and then the lower, as this overpass has them if that side of it leads.
+pub inline fn Pair.stacked_by(self, overpass: Overpass, leading: Side) -> (Int, Int) {
+  if overpass.top == leading { (@leader, @follower) } else { (@follower, @leader) }
+}
+
+pub fn Overlaps.for_each_pair(self, visit: fn(Pair)) {
   for (a, b), contact in @contacts {
-    :layered(overlap, leader) = contact else continue
-    visit(overlap, leader, if leader == a { b } else { a })
+    if contact.pair(a, b) is some(pair) { visit(pair) }
   }
 }
 
@@ -98,7 +101,7 @@ pub fn Overlaps.of(pattern: Pattern, bands: [Band], overpasses: [Overpass]) -> O
   })
 
   layout = Layout { pattern, bands, joints, passing_pairs: passing_pairs(overpasses) }
-  var overlaps = Overlaps { contacts: Map(), all: [], strays: [], twisted: Set() }
+  var overlaps = Overlaps { contacts: Map(), all: [], twisted: Set() }
   for id, leg in pattern.legs {
     if leg.next is some(next) { _ = overlaps.spread(layout, id, next, none) }
   }
@@ -175,10 +178,6 @@ fn Overlaps.add_overlap(edit self, layout: Layout, a: Int, b: Int) {
     (overpass, first_leg) = layout.passing_pairs.get(unordered(leader, other)) else continue
     leading: Side = if first_leg == leader { :first } else { :second }
     anchors.add(Anchor { overpass, leading })
-  }
-
-  if anchors.is_empty() and find_stray(layout, @all.size, pairs) is some(stray) {
-    @strays.push(stray)
   }
 
   @all.push(Overlap { anchors: anchors.keys() })
@@ -259,19 +258,6 @@ fn Layout.for_each_step(self, leg: Int, other: Int, visit: fn(Int)) {
   }
 }
 
-// Either band may reach the other's face, though a point only does so one way round.
-fn find_stray(layout: Layout, overlap: Int, pairs: [(Int, Int)]) -> Stray? {
-  for is_upper_face in [false, true] {
-    for (upper, lower) in pairs {
-      (reaching, reached) = if is_upper_face { (lower, upper) } else { (upper, lower) }
-      shared = intersections(layout.bands[reaching].outline, layout.bands[reached].face)
-      if shared.first() is some(part) { return Stray { at: part.middle(), upper, lower, overlap } }
-    }
-  }
-
-  none
-}
-
 // Returns the pairs of legs whose bands touch, apart from those that are already known.
 fn touching_pairs(pattern: Pattern, bands: [Band], known: Overlaps) -> List<(Int, Int)> {
   capsules = List.filled_by(bands.size, id => bands[id].capsule(pattern.legs[id]))
@@ -289,8 +275,4 @@ fn touching_pairs(pattern: Pattern, bands: [Band], known: Overlaps) -> List<(Int
 
 fn touch(these: [Polygon], those: [Polygon]) -> Bool {
   these.any(one => those.any(other => one.touches(other)))
-}
-
-fn intersections(these: [Polygon], those: [Polygon]) -> List<Polygon> {
-  these.flat_map(one => those.filter_map(other => one.intersection(other)))
 }

@@ -1,5 +1,4 @@
-import random
-import ./samples { Scribble, heading_of, pentagram, woven }
+import ./samples { Scribble, pentagram, woven }
 
 fn overlaps_of(lines: Str) -> Overlaps {
   (pattern, weave) = woven(lines)
@@ -30,36 +29,6 @@ test "straps that cross back share an overlap only if their bands don't part" {
 test "short legs around a corner are merged" {
   overlaps = overlaps_of("snap 0.1\nline -50,0 0,0 0,2 0,4 0,50")
   expect overlaps.all.is_empty() and overlaps.contact(0, 3) == :merged
-}
-
-test "a strap that stops short of another's center line is a stray" {
-  strays = overlaps_of("line -50,0 50,0\nline 0,2 0,50").strays
-  expect strays.map(stray => (stray.at.label(), stray.upper, stray.lower)) == [("0,4", 0, 1)]
-
-  // Bands that lie side by side only share their borders.
-  expect overlaps_of("line -50,0 50,0\nline -50,9.5 50,9.5").strays.is_empty()
-}
-
-// The miter's tip goes `depth` into the bar, at a slant, so it's the first to reach the other's
-// face.
-test "a point is a stray just if it goes more than a border into a band, in either order" (
-  seed: u32,
-) {
-  var rng = random.new(seed)
-  (border, width, bar_width) = (rng.between(1, 2), rng.between(8, 16), rng.between(8, 16))
-  (degrees, half_angle, slant) = (rng.below(360), rng.between(10, 40), rng.between(-20, 20))
-  depth = 1000.0 * F64(border) * (0.3 + 0.4 * F64(rng.between(0, 5)))
-  axis = degrees + 90 + slant
-  tip = heading_of(degrees + 90).times(500.0 * F64(bar_width) - depth)
-  corner = tip.plus(heading_of(axis).times(500.0 * F64(width) / heading_of(half_angle).y))
-  ends = [-half_angle, half_angle].map(turn => corner.plus(heading_of(axis + turn).times(90_000.0)))
-  along = heading_of(degrees).times(90_000.0)
-  bar = "width {bar_width}\nline {along.label()} {along.times(-1.0).label()}"
-  point = "width {width}\nline {ends[0].label()} {corner.label()} {ends[1].label()}"
-  for lines in ["{bar}\n{point}", "{point}\n{bar}"] {
-    expect overlaps_of("border {border}\n{lines}").strays.size
-      == if depth > 1000.0 * F64(border) { 1 } else { 0 }
-  }
 }
 
 // A generated case found this. Two of the pieces fan out and meet, past all the joints between.

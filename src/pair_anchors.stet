@@ -3,7 +3,7 @@
 // is decided again for each two legs, by the way along the strap from the crossing to them.
 import ./geometry { Segment, resolution }
 import ./near_anchors { NearAnchors }
-import ./overlaps { Anchor, Overlaps, way_to }
+import ./overlaps { Anchor, Overlaps, Pair, way_to }
 import ./overpasses { Overpass }
 import ./pattern { Pattern, Side }
 import ./straps { Leg, Strap }
@@ -22,8 +22,8 @@ pub type PairAnchors {
   pub readonly swapped: Set<Int>,              // the legs for which an anchor has changed sides
 }
 
-pub fn PairAnchors.get(self, overlap: Int, leader: Int, follower: Int) -> [PairAnchor] {
-  @of_pair.get((leader, follower)) else @of_overlap[overlap]
+pub fn PairAnchors.get(self, pair: Pair) -> [PairAnchor] {
+  @of_pair.get((pair.leader, pair.follower)) else @of_overlap[pair.overlap]
 }
 
 // Only the near anchors are turned, or a ring would take time for each crossing at each pair.
@@ -34,9 +34,10 @@ pub fn PairAnchors.of(
   near: NearAnchors,
 ) -> PairAnchors {
   var of_pair = Map<(Int, Int), List<PairAnchor>>(), swapped = Set<Int>()
-  for pair, anchors in near { of_pair[pair] = anchors.map(unturned) }
+  for legs, anchors in near { of_pair[legs] = anchors.map(unturned) }
 
-  overlaps.for_each_layered((overlap, leader, follower) => {
+  overlaps.for_each_pair(pair => {
+    (overlap, leader, follower) = (pair.overlap, pair.leader, pair.follower)
     (a, b) = (pattern.legs[leader], pattern.legs[follower])
     if a.strap != b.strap { return }
 

@@ -39,6 +39,11 @@ pub fn Polygon.intersection(self, other: Polygon) -> Polygon? {
   if part.corners.is_empty() { none } else { part }
 }
 
+// Returns what each of these shares with each of those.
+pub fn intersections(these: [Polygon], those: [Polygon]) -> List<Polygon> {
+  these.flat_map(one => those.filter_map(other => one.intersection(other)))
+}
+
 fn Polygon.left_of(self, start: Vector, end: Vector) -> Polygon {
   along = end.minus(start)
   var corners = List<Vector>()

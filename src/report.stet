@@ -3,8 +3,8 @@ import ./evidence
 import ./frame { Frame }
 import ./geometry { Vector, mm_text }
 import ./losses
-import ./overlaps { Stray }
 import ./pattern { Link, Pass, Pattern }
+import ./strays { Stray }
 import ./weave { Basis, Weave }
 
 pub fn summary(pattern: Pattern, weave: Weave) -> Text {

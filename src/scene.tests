@@ -8,6 +8,7 @@ import ./samples {
   Fringe, Lay, Pile, Remnant, Rope, Scribble, covers_at, crossings_and_tucks, heading_of, is_inside,
   mm, pattern_of, plain_look, scene_of, unseen, woven, woven_scene,
 }
+import ./strays
 import ./weaver { weave_pattern }
 
 table letter(tone: Tone) -> Str {
@@ -161,10 +162,11 @@ fn check_shaky_overlap(seed: u32) {
   var rng = random.new(seed)
   pattern = pattern_of(Saltire.draw(measuring_error, edit rng).text) catch _ { return }
   top = Pass { crossing: 0, side: Side.all[rng.below(2)] }
-  scene = woven_scene(pattern, weave_pattern(pattern, [some(top.side)]))
+  weave = weave_pattern(pattern, [some(top.side)])
+  scene = woven_scene(pattern, weave)
 
   // A spike of one band may reach the other, away from where the crossing's overlap has them both.
-  for stray in scene.layers.overlaps.strays {
+  for stray in strays.sort_out(pattern, scene.bands, weave).1 {
     legs = scene.legs_at(stray.at)
     expect pattern.legs[stray.upper].strap != pattern.legs[stray.lower].strap
     expect legs.all(
