@@ -38,19 +38,43 @@ pub fn Joints.of(survey: Survey) -> Joints {
   for line in 0..survey.lines.size { ends.extend(LineEnd.both(line)) }
 
   points = ends.map(end => end.point(survey))
-  var counts = Map<Point, Int>()
-  for point in points { counts.increment(point) }
-
-  var joints = Joints { memberships: [], ends_at: [] }, known = Map<(Size, Point?), Size>()
+  twins = find_twins(points)
+  var joints = Joints { memberships: [], ends_at: [] }
+  var joint_of_cluster = List<Size?>.filled(ends.size, none)
   for position, cluster in find_clusters(points, F64(survey.snap)) {
-    pair: Point? = if counts[points[position]] == 2 { points[position] } else { none }
-    joint = known.get_or_insert((cluster, pair), joints.ends_at.size)
-    if joint == joints.ends_at.size { joints.ends_at.push([]) }
+    joint: Size = match twins[position] {
+      some(twin) if twin < position => joints.memberships[twin].joint
+      some(_) => joints.ends_at.size
+      none => {
+        shared: Size = joint_of_cluster[cluster] else joints.ends_at.size
+        joint_of_cluster[cluster] = shared
+        shared
+      }
+    }
+
+    joints.ends_at.grow_to(joint + 1, [])
     joints.ends_at[joint].push(ends[position])
     joints.memberships.push(Membership { cluster, joint })
   }
 
   joints
+}
+
+// Returns, for each point, the position of the other that's the very same, if there's just one.
+fn find_twins(points: [Point]) -> List<Size?> {
+  var twins = List<Size?>.filled(points.size, none), seen = Map<Point, (Size, Int)>()
+  for position, point in points {
+    edit entry = seen.get_or_insert(point, (position, 0))
+    entry.1 += 1
+    (first, count) = entry
+    if count == 2 {
+      (twins[first], twins[position]) = (position, first)
+    } else if twins[first] is some(second) {
+      (twins[first], twins[second]) = (none, none)
+    }
+  }
+
+  twins
 }
 
 // Numbers the points so that any two within `snap` of each other have the same number.

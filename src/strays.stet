@@ -39,7 +39,10 @@ pub fn sort_out(pattern: Pattern, bands: [Band], woven: Weave) -> (Overlaps, Lis
 
 // An overlap has one stray at most.
 fn find(overlaps: Overlaps, bands: [Band]) -> List<Stray> {
-  unanchored_pairs(overlaps).filter_map((_, pairs) => stray_among(pairs, bands))
+  pairs = unanchored_pairs(overlaps)
+  parallel
+    .filled_by(pairs.size, at => stray_among(pairs.value_at(at), bands))
+    .filter_map(stray => stray)
 }
 
 // Returns the pairs of each overlap that has no anchor.
