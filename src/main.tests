@@ -6,6 +6,7 @@ import server/scenarios {
 import ./panels { Panel }
 import ./plain_report
 import ./png_reader { Image, read_png }
+import ./printout { Ink, Printout }
 import ./samples { Remnant }
 
 // Runs a test's commands on a machine where the file `in` holds this survey.
@@ -152,6 +153,12 @@ fn saved_image(path: Str) -> Image {
   read_png(read_file_bytes(path) else panic("it wasn't saved"))
 }
 
+// Runs the command with `-o out.png`, checks its whole report, and returns the picture.
+fn printed(arguments: Str, stdout: Str) -> Printout {
+  expect run_command("{arguments} -o out.png") == CommandResult { stdout: "{stdout}\n" }
+  Printout.of(saved_image("out.png"), stdout)
+}
+
 const plait = """
   width 8
   line 0,15 30,-15 60,15 90,-15 120,15 150,-15 180,15
@@ -179,10 +186,11 @@ test "the crossings between two that disagree are only guessed" with scenarios {
       """
     expect run_command("in --list") == CommandResult { stdout: "{stdout}\n" }
 
-    // The palette has 33 shades each of the ground, plaster, blue and red.
-    expect run_command("in -o out.png --dpi 25").stdout.ends_with("top left at -13,31\n")
-    row = saved_image("out.png").rows[30]
-    expect [27, 57, 86, 116, 145, 175].map(x => row[x]) == [66, 33, 99, 99, 33, 66]
+    report = run_command("in -o out.png --dpi 25").stdout
+    expect report.ends_with("top left at -13,31\n")
+    picture = Printout.of(saved_image("out.png"), report)
+    expect [15.0, 45.0, 75.0, 105.0, 135.0, 165.0].map(x => picture.ink_at(x, 0.0))
+      == [:blue, :plain, :red, :red, :plain, :blue]
   })
 }
 
@@ -217,35 +225,21 @@ test "a crossing beside a conflict is inferred, if the other way would be worse"
 
 test "the picture is saved, and the report says where it goes" with scenarios {
   with_survey(ladder, () => {
-    expect run_command("in -o out.png --dpi 25").stdout
-      .ends_with("picture: 109 x 79 pixels, 110.772 x 80.285 mm, top left at -10,40\n")
+    report = run_command("in -o out.png --dpi 25").stdout
+    expect report.ends_with("picture: 109 x 79 pixels, 110.772 x 80.285 mm, top left at -10,40\n")
 
-    // The crossings are 40 mm from the top. The middle one wasn't seen, and the first was.
-    row = saved_image("out.png").rows[39]
-    expect row[29] == row[40] and row[54] != row[40]
+    // The first crossing was seen, so it's like the strap beyond it. The middle one wasn't.
+    picture = Printout.of(saved_image("out.png"), report)
+    expect [20.0, 31.0, 45.0].map(x => picture.ink_at(x, 0.0)) == [:plain, :plain, :blue]
   })
 }
 
-// Draws bands 14 mm wide with a border of 1.5, at ten pixels to the millimeter. Checks the report,
-// and the pixel at each place: + for the border, # for a plain face and . for the ground.
-fn check_panel(lines: Str, stdout: Str, top: F64, places: [(F64, F64)], marks: Str) {
+// Draws bands 14 mm wide with a border of 1.5, and checks the report and the ink at each place.
+fn check_panel(lines: Str, stdout: Str, places: [(F64, F64)], inks: [Ink]) {
   with_survey("width 14\nborder 1.5\n{lines}\n", () => {
-    expect run_command("in -o out.png --dpi 254") == CommandResult { stdout }
-    rows = saved_image("out.png").rows
-    found: List<Text> = places.map(((x, y)) => {
-      match rows[pixels_in(top - y)][pixels_in(x + 10.0)] {
-        0 => "."
-        32 => "+"
-        33 => "#"
-        else => "?"
-      }
-    })
-
-    expect found.join("") == marks
+    expect printed("in --dpi 254", stdout).inks_at(places) == inks
   })
 }
-
-fn pixels_in(mm: F64) -> Int { (mm * 10.0).to_int() else panic("it's in the picture") }
 
 fn lone_strap_report(width_mm: Int) -> Text {
   """
@@ -253,27 +247,26 @@ fn lone_strap_report(width_mm: Int) -> Text {
     0 crossings: 0 surveyed, 0 inferred, 0 guessed
     0 conflicts
     picture: {width_mm * 10} x 340 pixels, {width_mm} x 34 mm, top left at -10,17
-
     """
 }
 
 test "a strap that breaks off just past a corner keeps its border" with scenarios {
   lines = each("line 0,0 30,0 30,3", "line 30,3 30,0\nline 0,0 30,0")
   places = [(29.3, 4.5), (27.0, 4.0), (33.0, 0.0), (32.0, 5.0)]
-  check_panel(lines, lone_strap_report(57), 17.0, places, "+##.")
+  check_panel(lines, lone_strap_report(57), places, [:dark, :plain, :plain, :white])
 }
 
 test "so does one that breaks off just past a gentle turn" with scenarios {
-  check_panel("line 0,0 30,0 32,2", lone_strap_report(57), 17.0, [(29.3, 5.0)], "+")
+  check_panel("line 0,0 30,0 32,2", lone_strap_report(57), [(29.3, 5.0)], [:dark])
 }
 
 test "a last piece that's shorter than the border doesn't thin it" with scenarios {
   if each(true, false) {
     places = [(33.0, -0.25), (33.0, -0.8)]
-    check_panel("line 0,0 30,0 30,1", lone_strap_report(57), 17.0, places, "+#")
+    check_panel("line 0,0 30,0 30,1", lone_strap_report(57), places, [:dark, :plain])
   } else {
     places = [(29.6, 0.0), (29.0, 0.0)]
-    check_panel("line 0,0 30,0 30.8,0", lone_strap_report(51), 17.0, places, "+#")
+    check_panel("line 0,0 30,0 30.8,0", lone_strap_report(51), places, [:dark, :plain])
   }
 }
 
@@ -285,7 +278,7 @@ test "a broken end has its border over another strap too" with scenarios {
     0 conflicts
     picture: 580 x 1000 pixels, 58 x 100 mm, top left at -10,50
     """
-  check_panel(lines, "{stdout}\n", 50.0, [(29.3, 4.5), (26.0, 0.0), (32.0, 5.0)], "+##")
+  check_panel(lines, stdout, [(29.3, 4.5), (26.0, 0.0), (32.0, 5.0)], [:dark, :plain, :plain])
 }
 
 const pile = """
@@ -305,17 +298,11 @@ test "where three bands pile up, the line goes on along the hidden one's edge" w
       0 conflicts
       picture: 1400 x 820 pixels, 140 x 82 mm, top left at -70,46
       """
-    expect run_command("in -o out.png --dpi 254") == CommandResult { stdout: "{stdout}\n" }
+    picture = printed("in --dpi 254", stdout)
 
     // At x = -2 the third strap's edge is at y = -1.83, and a border at its slope is 1.68 mm high.
-    column = saved_image("out.png").rows.map(row => row[680])
-    marks: List<Text> = [0.0, -0.3, -1.7, -2.0].map(y => match column[pixels_in(45.99 - y)] {
-      33 => "plain"
-      66 => "blue"
-      shade => if shade % 33 == 32 { "dark" } else { "mixed" }
-    })
-
-    expect marks == ["plain", "dark", "dark", "blue"]
+    expect [0.01, -0.29, -1.69, -1.99].map(y => picture.ink_at(-2.0, y))
+      == [:plain, :dark, :dark, :blue]
   })
 }
 
@@ -331,10 +318,9 @@ test "in a tight rope ring of one strap, the run that I saw on top stays there" 
       0 conflicts
       picture: 870 x 840 pixels, 87 x 84 mm, top left at -41,42
       """
-    expect run_command("in -o out.png --dpi 254") == CommandResult { stdout: "{stdout}\n" }
-    rows = saved_image("out.png").rows
+    picture = printed("in --dpi 254", stdout)
     for (x, y) in [(-3.0, 20.0), (4.0, 22.0), (11.8, 20.2), (20.5, 18.1), (25.5, 9.0)] {
-      expect rows[pixels_in(42.0 - y)][pixels_in(x + 41.0)] == 33
+      expect picture.ink_at(x, y) == :plain
     }
   })
 }
@@ -348,13 +334,12 @@ test "a star's point keeps its miter, though it's measured closely" with scenari
       strap 1: 101.98 mm, from -10,-50 to 10,-50
       picture: 520 x 1020 pixels, 52 x 102 mm, top left at -26,41
       """
-    expect run_command("in --list -o out.png --dpi 254") == CommandResult { stdout: "{stdout}\n" }
-    rows = saved_image("out.png").rows
-    expect [20.0, 28.0].map(y => Int(rows[pixels_in(41.0 - y)][pixels_in(26.0)])) == [33, 32]
+    picture = printed("in --list --dpi 254", stdout)
+    expect [20.0, 28.0].map(y => picture.ink_at(0.0, y)) == [:plain, :dark]
 
     write_file("in", "width 12\nline -10,-50 0,0 10,-50\n")
     expect run_command("in -o plain.png --dpi 254").exit_code == 0
-    expect saved_image("plain.png").rows == rows
+    expect saved_image("plain.png").rows == picture.image.rows
   })
 }
 
@@ -490,17 +475,9 @@ test "a loss is rebuilt from another repeat, and drawn in its own colors" with s
       over 200,0 toward 210,0  # inferred: strap 1 over 4
       picture: 3000 x 1400 pixels, 300 x 140 mm, top left at -50,70
       """
-    expect run_command("in --list -o out.png --dpi 254") == CommandResult { stdout: "{stdout}\n" }
-
-    // These are green, gray, blue, plain and white.
-    image = saved_image("out.png")
-    colors = [(80.0, 0.0), (80.0, 20.0), (100.0, 0.0), (60.0, 0.0), (60.0, 20.0)].map(((x, y)) => {
-      index = Int(image.rows[pixels_in(70.0 - y)][pixels_in(x + 50.0)])
-      "{image.palette[3 * index..3 * index + 3].map(level => Int(level))}"
-    })
-
-    expect colors.join(" ")
-      == "[150, 204, 140] [220, 220, 220] [126, 182, 214] [238, 222, 190] [255, 255, 255]"
+    picture = printed("in --list --dpi 254", stdout)
+    expect picture.inks_at([(80.0, 0.0), (80.0, 20.0), (100.0, 0.0), (60.0, 0.0), (60.0, 20.0)])
+      == [:green, :gray, :blue, :plain, :white]
   })
 }
 
@@ -725,11 +702,8 @@ test "ends on a frame are tucked under it, and only take a turn without tuck" wi
       tucked end at 80,0: strap 2 under 5
       picture: 1500 x 1500 pixels, 150 x 150 mm, top left at -15,135
       """
-    expect run_command("in --list -o out.png --dpi 254") == CommandResult { stdout: "{stdout}\n" }
-
-    // These are plain, border and plain.
-    rows = saved_image("out.png").rows
-    expect [0.5, 4.5, 8.0].map(y => rows[pixels_in(135.0 - y)][550]) == [33, 32, 33]
+    picture = printed("in --list --dpi 254", stdout)
+    expect [0.5, 4.5, 8.0].map(y => picture.ink_at(40.0, y)) == [:plain, :dark, :plain]
   })
 
   with_survey(framed, () => {
@@ -915,11 +889,10 @@ test "an end that I saw on top stays there, as a surveyed crossing" with scenari
       tucked end at 100,0: strap 4 under 1
       picture: 2000 x 1000 pixels, 200 x 100 mm, top left at -50,50
       """
-    expect run_command("in --list -o out.png --dpi 254") == CommandResult { stdout: "{stdout}\n" }
+    picture = printed("in --list --dpi 254", stdout)
 
     // The level strap's border is under the first end's face, and over the second's.
-    row = saved_image("out.png").rows[455]
-    expect row[1000] == 33 and row[1500] == 32
+    expect [50.0, 100.0].map(x => picture.ink_at(x, 4.45)) == [:plain, :dark]
   })
 }
 
