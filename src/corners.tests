@@ -25,13 +25,13 @@ test "a corner is spared if it's of 12 degrees or more" {
   }
 }
 
-test "its sides have to be within a hundredth of a millimeter of straight" {
+test "a spared corner's sides have to be within a hundredth of a millimeter of straight" {
   expect traced("line -50,0 -3,0.01 -2,-0.01 -0.3,0 0,0 0,50") == "-50,0 0,0 0,50"
   expect not keeps_tip("line -50,0 -3,0.011 -2,-0.011 -0.3,0 0,0 0,50")
   expect not keeps_tip("line -50,0 -1,0 -1.3,0 -0.3,0 0,0 0,50")
 }
 
-test "and that for ten times snap, with no change of width" {
+test "a spared corner's sides have to be straight for ten times snap, with no change of width" {
   expect traced("line -5,30 -5,0 -0.3,0 0,0 0,5") == "-5,30 -5,0 0,0 0,5"
   expect not keeps_tip("line -4.9,30 -4.9,0 -0.3,0 0,0 0,5")
   expect not keeps_tip("line -50,0 -0.3,0 0,0 0,4.9")
@@ -40,11 +40,11 @@ test "and that for ten times snap, with no change of width" {
   expect keeps_tip("line -50,0 -0.3,0 0,0\nwidth 6\nline 0,0 0,3 0,50")
 }
 
-test "a bend that's just inside that stretch stays" {
+test "a bend that's just inside a corner's straight stretch stays" {
   expect traced("line -50,9 -4.99,0 -0.3,0 0,0 0,50") == "-50,9 -4.99,0 0,0 0,50"
 }
 
-test "lines that meet at the end of that stretch stay joined" {
+test "lines that meet at the end of a corner's straight stretch stay joined" {
   expect traced("line -50,9 -4.99,0\nline -4.99,0 -0.3,0 0,0 0,50") == "-50,9 -4.99,0 0,0 0,50"
   expect traced("line -50,0 -0.3,0 0,0 0,4.9\nline 0,5.2 0,50") == "-50,0 0,0 0,4.9 0,50"
 }
@@ -73,7 +73,7 @@ test "however a zigzag is cut into lines, it's one strap with all of its tips" (
   expect not found.contains(";") and tips.all(tip => found.words().has(tip.label()))
 }
 
-test "nothing else may come within snap of it, not even its own strap" {
+test "nothing else may come within snap of a spared corner, not even its own strap" {
   expect keeps_tip("{square}\nline -3,-0.501 -3,-50")
   expect not keeps_tip("{square}\nline -3,-0.5 -3,-50")
   expect keeps_tip("{square}\nline -5.6,-50 -5.6,50")
@@ -81,7 +81,7 @@ test "nothing else may come within snap of it, not even its own strap" {
   expect not keeps_tip("{square} -4,-50")
 }
 
-test "ends that nearly meet still go to the first of them" {
+test "ends that nearly meet at a spared corner go to the first of them" {
   expect traced("line -10,-50 -0.2,-1 0,0\nline 0.3,0 0.5,-1 10.3,-50") == "-10,-50 0,0 10.3,-50"
 }
 
@@ -89,12 +89,12 @@ test "two corners may share a side, and a tip may be given twice" {
   expect traced("line -50,0 -0.3,0 0,0 0,0 0,0.3 0,3 0,5.7 0,6 0.3,6 50,6") == "-50,0 0,0 0,6 50,6"
 }
 
-test "the points beyond the stretch snap just as they would" {
+test "the points beyond a spared corner's straight stretch snap as usual" {
   points = List.filled_by(21, step => "0,{mm_text(300.0 * F64(step))}").join(" ")
   expect traced("line -50,0 -0.3,0 {points} 0,50") == "-50,0 0,0 0,4.8 0,5.4 0,6 0,50"
 }
 
-test "a line that's no longer than snap is refused there too" {
+test "a line that's no longer than snap is refused, even along a spared corner" {
   expect traced("line -50,0 0,0\nline 0,0 0,0.4\nline 0,0.4 0,50").contains("too short")
 }
 

@@ -88,7 +88,7 @@ test "a sighting is refused if a very short piece makes the wrong strap look lik
 }
 
 // These pieces are 3 mm long, but the lines cross at only 10 degrees.
-test "at a shallow crossing, a longer piece can mislead too" {
+test "a sighting is refused if a piece of 3 mm could mislead at a shallow crossing" {
   shaky = "line -50,0 0,0.24 3,-0.24 50,0\nline -50,-8.8 0,0.24 3,0.3 50,8.8"
   expect lines_on_top("{shaky}\nover 0,0 toward 50,0")
     == "4: toward 50,0 isn't clearly along either strap"
@@ -123,7 +123,7 @@ test "where closely measured lines cross, a sighting is never reversed" (seed: u
   expect found == "2" or found.starts_with("4: toward") or found.contains("runs along")
 }
 
-test "and it's seldom refused" {
+test "where closely measured lines cross, a sighting is seldom refused" {
   expect List.filled_by(50, seed => read_shaky_crossing(u32(seed))).count(found => found == "2")
     >= 40
 }
@@ -158,7 +158,7 @@ test "however shallow a crossing is, its sighting is kept or refused" (seeds: [u
   }
 }
 
-test "and it's more often kept" {
+test "a sighting at a shallow crossing is more often kept than refused" {
   expect List.filled_by(50, seed => read_shallow_crossing(u32(seed))).count(found => found == "2")
     > 25
 }

@@ -256,7 +256,7 @@ test "a strap that breaks off just past a corner keeps its border" with scenario
   check_panel(lines, lone_strap_report(57), places, [:dark, :plain, :plain, :white])
 }
 
-test "so does one that breaks off just past a gentle turn" with scenarios {
+test "a strap that breaks off just past a gentle turn keeps its border" with scenarios {
   check_panel("line 0,0 30,0 32,2", lone_strap_report(57), [(29.3, 5.0)], [:dark])
 }
 
@@ -270,7 +270,7 @@ test "a last piece that's shorter than the border doesn't thin it" with scenario
   }
 }
 
-test "a broken end has its border over another strap too" with scenarios {
+test "a broken end has its border where it lies over another strap" with scenarios {
   lines = "line 0,0 30,0 30,3\nwidth 24\nline 26,-40 26,40\nover 26,0 toward 0,0"
   stdout = """
     2 straps: 0 closed, 2 with ends
@@ -350,7 +350,7 @@ test "bands that overlap without crossing are pointed out" with scenarios {
   })
 }
 
-test "so is a point that goes into another band, whichever line comes first" with scenarios {
+test "a point that goes into another band is reported, whichever line comes first" with scenarios {
   (bar, point) = ("line -50,0 50,0", "line -20,99 0,24 20,99")
   with_survey("width 12\nborder 1.5\n{each("{bar}\n{point}", "{point}\n{bar}")}\n", () => {
     stdout = """
@@ -365,7 +365,8 @@ test "so is a point that goes into another band, whichever line comes first" wit
 }
 
 // The hook's miter goes right through the bar, beside the place where its tail crosses that.
-test "so is a point of a strap in several lines, in any order of those" with scenarios {
+test "a point of a strap in several lines is reported as an overlap, in any order of those"
+    with scenarios {
   hook: List<Text> = [
     "width 4\nline 115,148 94,61",
     "width 4\nline 94,61 103,73",
@@ -602,7 +603,7 @@ test "a crossing that's rebuilt as a corner has two loose ends" with scenarios {
   })
 }
 
-test "so it has if my own lines make a corner beside it" with scenarios {
+test "a crossing that's rebuilt as a corner is loose, even beside a corner of mine" with scenarios {
   met = """
     line 180,0 210,30
     line 180,60 210,30
@@ -744,7 +745,7 @@ test "a strap alternates as if the tuck weren't there" with scenarios {
   })
 }
 
-test "so a conflict reaches across a tuck" with scenarios {
+test "a conflict reaches across a tuck" with scenarios {
   lines = """
     width 10
     line -40,0 140,0
@@ -920,7 +921,7 @@ test "the survey is never overwritten, and a failed save exits with 3" with scen
   })
 }
 
-test "nor does a strip replace the survey, and that refusal changes no file" with scenarios {
+test "a strip never replaces the survey, and that refusal changes no file" with scenarios {
   with_survey(ladder, () => {
     write_file("roll/strip-1-of-2.png", "old")
     write_file("roll/strip-2-of-2.png", ladder)

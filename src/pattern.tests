@@ -68,7 +68,7 @@ fn plainly_cross(a: Leg, b: Leg) -> Bool {
   [dx * by - dy * bx, dx * ay - dy * ax].all(n => 0 < n * divisor.sign() < divisor.abs())
 }
 
-test "it finds as many crossings as trying every pair does" (scribble: Scribble) {
+test "a pattern has as many crossings as trying every pair of legs finds" (scribble: Scribble) {
   pattern = pattern_of(scribble.text()) catch _ { return }
   var between_nodes = 0, arms = Map<Point, Int>()
   for index, leg in pattern.legs {
@@ -137,13 +137,13 @@ fn check_shaky(saltire: Saltire) {
   }
 }
 
-test "so do lines that have measuring error" (seed: u32) {
+test "lines with measuring error give one crossing, however close their points are" (seed: u32) {
   var rng = random.new(seed)
   check_shaky(Saltire.draw(measuring_error, edit rng))
 }
 
 // A generated case found this.
-test "unless that keeps them together for too long" {
+test "lines that measuring error keeps together for too long may be refused" {
   var rng = random.new(u32(3_732_515_391))
   check_shaky(Saltire.draw(measuring_error, edit rng))
 }
@@ -277,10 +277,12 @@ test "the points along a corner's straight sides make no difference to it" (
 }
 
 // A generated case found this. Its points are 0.025 mm apart, so their errors add to its length.
-test "even if they zigzag within the limit" { check_measured_corner(224_978_706, :one_line) }
+test "points that zigzag within the limit make no difference to a corner" {
+  check_measured_corner(224_978_706, :one_line)
+}
 
 // A generated case found this, at 168 degrees.
-test "unless one of them could as well be its tip" {
+test "a point that's on both sides of a blunt corner may be its tip" {
   check_measured_corner(1_605_391_376, :in_loop)
 }
 

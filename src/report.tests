@@ -32,7 +32,7 @@ test "the listed crossings, put back in the survey, say the same thing" (scribbl
 }
 
 // A generated case found this. One strap ends on another at 0.6 degrees.
-test "or one that's too shallow is refused" {
+test "a listed crossing that's too shallow may be refused when it's put back" {
   check_put_back(Scribble { seed: 1_297_176_429, is_on_lattice: false })
 }
 
@@ -96,7 +96,7 @@ test "an end is loose inside a loss, or within two of its own widths" {
     """
 }
 
-test "an end on another strap is loose too" {
+test "an end in a loss is loose even if it's on another strap" {
   expect repairs(pattern_of("{square_loss}\nline -50,50 150,50\nline 50,50 50,150"))
     == "loss 1: 150 mm of strap, 1 crossing, 1 loose end\n  loose end at 50,50\n"
 }

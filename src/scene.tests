@@ -189,7 +189,9 @@ test "shaky lines overlap only at their crossing, and the upper one's face is cl
 }
 
 // A generated case found this.
-test "or where a spike really reaches across" { check_shaky_overlap(23_479) }
+test "shaky lines may also overlap where a spike really reaches across" {
+  check_shaky_overlap(23_479)
+}
 
 fn some_seen(pattern: Pattern, edit rng: random.Rng) -> List<Side?> {
   var seen = unseen(pattern.crossings.size)
@@ -323,7 +325,7 @@ fn star(points: Int, skip: Int) -> Text {
 }
 
 // In a regular star, the lines halfway between crossings often lie just along the bands' sides.
-test "so do the faces of a star" (seed: u32) {
+test "the faces of a star's straps have a whole border between them" (seed: u32) {
   var rng = random.new(seed)
   (points, skip) =
     rng.choice([(8, 2), (9, 3), (10, 4), (12, 3), (12, 4)]) else panic("there are five")
@@ -606,7 +608,7 @@ test "a strap is unbroken and plain over a tuck, even between crossings that are
     """
 }
 
-test "so it is where it ends under itself" {
+test "a strap is unbroken and plain where it's tucked under itself" {
   scene = scene_of("tuck\nline {each("0,-50 0,50 60,50 60,0 0,0", "0,0 60,0 60,50 0,50 0,-50")}")
   expect [0.5, 4.5, 8.0].map(x => plain_look(scene, mm(x, 0.0)).tone)
     == [:plaster, :border, :plaster]
@@ -708,7 +710,9 @@ fn Scene.unshortened(self, pattern: Pattern) -> Scene {
   Scene { ..self, layers, dividers: piles.find_dividers(pattern, @bands, layers) }
 }
 
-test "the crossings that aren't weighed would make no difference" (rope: Rope) {
+test "the crossings of a rope that aren't weighed at a place would make no difference there" (
+  rope: Rope,
+) {
   var rng = random.new(rope.seed)
   third = "line {mm(-50.0, 0.0).label()} {heading_of(rng.between(0, 9)).times(200_000.0).label()}"
   pattern = pattern_of(
@@ -790,15 +794,15 @@ test "in a rope, each upper run stays on top until halfway to the next crossing"
   check_rope(Rope { seed, lay: :straight })
 }
 
-test "so it does in a ring, of one strap or two" (seed: u32) {
+test "in a rope ring of one strap or two, each upper run stays on top until halfway" (seed: u32) {
   check_rope(Rope { seed, lay: :ring })
 }
 
-test "and in a ring that has a break, beyond which the other strand goes on" (seed: u32) {
+test "in a rope ring that has a break, each upper run stays on top until halfway" (seed: u32) {
   check_rope(Rope { seed, lay: :broken_ring })
 }
 
-test "nor is any of a crossing reversed in a star of one strap, however wide" (seed: u32) {
+test "no part of a crossing is reversed in a star of one strap, however wide" (seed: u32) {
   var rng = random.new(seed)
   (points, skip) =
     rng.choice([(5, 2), (7, 2), (7, 3), (8, 3), (9, 2), (10, 3)]) else panic("there are six")
@@ -827,7 +831,7 @@ fn coil(laps: Int, swings: Int, steps: Int, swing: F64) -> Text {
   "loop {points.join(" ")}"
 }
 
-test "nor is any of a crossing reversed in a ring of three strands that are one strap" (seed: u32) {
+test "no part of a crossing is reversed in a ring of three strands that are one strap" (seed: u32) {
   var rng = random.new(seed)
   swings = rng.choice([4, 5, 7]) else panic("there are three")
   check_runs(

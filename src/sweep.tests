@@ -28,7 +28,9 @@ test "a sweep from any line finds what trying each sample does" (scribble: Scrib
   check_lines(scene, frame, first, first + 4)
 }
 
-test "so does one through losses that overlap, and reach beyond the frame" (scribble: Scribble) {
+test "a sweep finds each sample's tone in losses that overlap, and reach beyond the frame" (
+  scribble: Scribble,
+) {
   var rng = random.new(scribble.seed), text = scribble.text()
   for center in [mm(40.0, 60.0), mm(100.0, 100.0), mm(170.0, 150.0)] {
     text.add("loss {PlainOutline.draw(center, 120.0, edit rng).text()}\n")

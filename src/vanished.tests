@@ -20,7 +20,7 @@ test "a piece is only let go if it's longer than snap" {
   expect outcome(["-50,0 0,0", "0,0 0.5,0", "0.5,0 50,0", rising]) == "line 3"
 }
 
-test "it may be joined across a gap, but it has to be joined to a line that's left" {
+test "a piece that's let go has to be joined to a line that's left, if only across a gap" {
   expect outcome(["-50,0 0,0", "0.1,0 1,0", "1.1,0 50,0", rising]) == "2 straps, 1 crossings"
   expect outcome(["0,-50 0,50", "0,0 1,0", rising]) == "line 3"
   expect outcome(["0,-50 0,50", "-1,0 0,0", "0,0 1,0", rising]) == "line 3"

@@ -78,7 +78,10 @@ test "a crossing is guessed just if the other way is as good" (puzzle: Puzzle) {
   check_bases(fitted, puzzle.seen, puzzle.links(), draft.conflicts.is_empty())
 }
 
-test "so it is in a basket with random evidence, whole or torn" (seed: u32, is_torn: Bool) {
+test "in a basket that's whole or torn, a crossing is guessed just if the other way is as good" (
+  seed: u32,
+  is_torn: Bool,
+) {
   var rng = random.new(seed)
   lines = if is_torn {
     basket(4).replace("line -20,30 110,30", "line -20,30 15,30\nline 45,30 110,30")
