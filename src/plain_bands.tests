@@ -266,7 +266,7 @@ fn Model.decider(self, crossings: [Int], runs: [List<Int>], place: Vector) -> In
 }
 
 // A crossing may be hidden where one of its straps is tucked under a third band, and so may a tuck
-// whose upper strap is. scene.tests checks that a frame does hide them.
+// whose upper strap is. lids.tests checks that a frame does hide them.
 fn Model.may_be_hidden(self, id: Int, runs: [List<Int>]) -> Bool {
   crossing = @pattern.crossings[id]
   is_tuck =
@@ -307,7 +307,7 @@ fn Model.may_be_divided(self, near: [List<Int>], covering: [List<Int>], place: V
     and near.flatten().any(leg => @has_edge_near([leg], place, @border + slack, 0.01))
 }
 
-table face(basis: Basis) -> Tone {
+pub table face(basis: Basis) -> Tone {
   :surveyed => :plaster
   :inferred => :inferred
   :guessed  => :guessed

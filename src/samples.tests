@@ -12,6 +12,7 @@ import ./polygon { Polygon }
 import ./scene { Scene, View }
 import ./survey
 import ./weave { Weave }
+import ./weaver { weave_pattern }
 
 pub const pentagram = "loop 0,100 59,-81 -95,31 95,31 -59,-81"
 
@@ -294,4 +295,37 @@ pub fn Rope.text(self, crossings: Int) -> Text {
 pub fn heading_of(degrees: Int) -> Vector {
   angle = F64(degrees).to_radians()
   Vector { x: angle.cos(), y: angle.sin() }
+}
+
+pub fn some_seen(pattern: Pattern, edit rng: random.Rng) -> List<Side?> {
+  var seen = unseen(pattern.crossings.size)
+  for edit top in seen {
+    if rng.chance(0.5) { top = rng.choice(Side.all) }
+  }
+
+  seen
+}
+
+pub fn partly_seen_scene(pattern: Pattern, edit rng: random.Rng) -> Scene {
+  woven_scene(pattern, weave_pattern(pattern, some_seen(pattern, edit rng)))
+}
+
+// A star that joins every `skip`th of its points.
+pub fn star(points: Int, skip: Int) -> Text {
+  var lines = ""
+  for first in 0..points.gcd(skip) {
+    corners = List.filled_by(points / points.gcd(skip), index => {
+      heading_of((first + index * skip) * 360 / points).times(60_000.0).label()
+    })
+
+    lines.add("loop {corners.join(" ")}\n")
+  }
+
+  lines
+}
+
+pub fn legs_at(scene: Scene, place: Vector) -> List<Int> {
+  List
+    .filled_by(scene.bands.size, leg => leg)
+    .filter(leg => is_inside(place, scene.bands[leg].outline))
 }
