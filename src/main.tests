@@ -104,3 +104,27 @@ test "strips need a folder, and at least a row each" with scenarios {
       == CommandResult { exit_code: 2, stderr: "straps: --strips is less than one row of pixels\n" }
   })
 }
+
+test "the last strip has the rows that are left over" with scenarios {
+  lines = """
+    width 10
+    line 0,0 100,0
+    line 50,-40 50,40
+    over 50,0 toward 100,0
+    """
+  with_survey(lines, () => {
+    stdout = """
+      2 straps: 0 closed, 2 with ends
+      1 crossing: 1 surveyed, 0 inferred, 0 guessed
+      0 conflicts
+      strip-1-of-3.png: 1200 x 400 pixels, 120 x 40 mm, top left at -10,50
+      strip-2-of-3.png: 1200 x 400 pixels, 120 x 40 mm, top left at -10,10
+      strip-3-of-3.png: 1200 x 200 pixels, 120 x 20 mm, top left at -10,-30
+      """
+    expect run_command("in -o roll --dpi 254 --strips 40") == CommandResult { stdout: "{stdout}\n" }
+
+    expect run_command("in -o whole.png --dpi 254").exit_code == 0
+    joined = List.filled_by(3, index => saved_image("roll/strip-{index + 1}-of-3.png").rows)
+    expect joined.flatten() == saved_image("whole.png").rows
+  })
+}

@@ -78,3 +78,23 @@ test "as many overlaps are reported in one order of the lines as in another" (se
     expect counts.min() == counts.max()
   })
 }
+
+test "a point where two lines meet is reported if it goes into another band" with scenarios {
+  lines = """
+    width 12
+    border 1.5
+    line 20,99 0,24
+    line 0,24 -20,99
+    line -50,0 50,0
+    """
+  with_survey(lines, () => {
+    stdout = """
+      2 straps: 0 closed, 2 with ends
+      0 crossings: 0 surveyed, 0 inferred, 0 guessed
+      0 conflicts
+      1 overlap without a crossing
+        strap 1 is drawn over strap 2 near 0,3.238
+      """
+    expect run_command("in") == CommandResult { stdout: "{stdout}\n" }
+  })
+}

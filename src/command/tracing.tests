@@ -87,3 +87,42 @@ test "a star's point keeps its miter, though it's measured closely" with scenari
     expect saved_image("plain.png").rows == picture.image.rows
   })
 }
+
+test "two loops that touch within snap are one strap that crosses itself" with scenarios {
+  lines = """
+    snap 2
+    width 8
+    loop 0,0 80,60 80,-60
+    loop -1,1 -80,60 -80,-60
+    over 0,0 toward 80,60
+    """
+  with_survey(lines, () => {
+    stdout = """
+      1 strap: 1 closed, 0 with ends
+      1 crossing: 1 surveyed, 0 inferred, 0 guessed
+      0 conflicts
+      strap 1: 640 mm, closed, through 0,0
+      over 0,0 toward 6.4,4.8  # surveyed: strap 1 over 1
+      """
+    expect run_command("in --list") == CommandResult { stdout: "{stdout}\n" }
+  })
+}
+
+test "a star's point is kept when its pieces are lines in any order" with scenarios {
+  lines = """
+    width 12
+    line 0.2,-1 0,0
+    line -10,-50 -0.2,-1
+    line 0.2,-1 10,-50
+    line -0.2,-1 0,0
+    """
+  with_survey(lines, () => {
+    stdout = """
+      1 strap: 0 closed, 1 with ends
+      0 crossings: 0 surveyed, 0 inferred, 0 guessed
+      0 conflicts
+      strap 1: 101.98 mm, from -10,-50 to 10,-50
+      """
+    expect run_command("in --list") == CommandResult { stdout: "{stdout}\n" }
+  })
+}

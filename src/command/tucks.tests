@@ -249,3 +249,27 @@ test "a framed survey with evidence and measuring error is tucked and reported t
     },
   )
 }
+
+test "a frame hides a crossing beside it, but not one whose own point is under it" with scenarios {
+  lines = """
+    tuck
+    width 10
+    line -60,0 160,0
+    line -8,0 30,38
+    line 8,0 -30,38
+    line 96,0 130,34
+    line 104,0 70,34
+    """
+  with_survey(lines, () => {
+    stdout = """
+      5 straps: 0 closed, 5 with ends
+      2 crossings: 0 surveyed, 0 inferred, 2 guessed
+      4 tucked ends
+      0 conflicts
+      picture: 2400 x 670 pixels, 240 x 67 mm, top left at -70,52
+      """
+    expect printed("in --dpi 254", stdout)
+        .inks_at([(0.0, 3.5), (0.0, 4.5), (0.0, 5.5), (100.0, 4.0)])
+      == [:plain, :dark, :red, :red]
+  })
+}

@@ -118,3 +118,35 @@ test "a crossing beside a conflict is inferred, if the other way would be worse"
     expect run_command("in") == CommandResult { stdout: "{stdout}\n" }
   })
 }
+
+test "a loop's only crossing is a conflict, even if it was surveyed" with scenarios {
+  lines = """
+    width 10
+    loop 0,0 120,0 120,120 0,120
+    line 60,-30 60,30
+    over 60,0 toward 60,30
+    """
+  with_survey(lines, () => {
+    stdout = """
+      2 straps: 1 closed, 1 with ends
+      1 crossing: 1 surveyed, 0 inferred, 0 guessed
+      1 conflict
+        strap 2 is closed, and its only crossing is 60,0 (surveyed)
+      """
+    expect run_command("in") == CommandResult { stdout: "{stdout}\n" }
+  })
+}
+
+test "two over lines that disagree are refused" with scenarios {
+  lines = """
+    width 10
+    line 0,0 100,0
+    line 50,-40 50,40
+    over 50,0 toward 100,0
+    over 50,1 toward 50,40
+    """
+  with_survey(lines, () => {
+    stderr = "straps: line 5: line 4 puts the other strap on top at this crossing\n"
+    expect run_command("in") == CommandResult { exit_code: 1, stderr }
+  })
+}
