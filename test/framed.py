@@ -1,32 +1,10 @@
 #!/usr/bin/env python3
 """Runs README.md's framed panel as it's shown, and tucks the ends of a large lattice."""
-import os
-import re
-import shutil
-import subprocess
-import textwrap
-
-TOP = os.path.join(os.path.dirname(os.path.abspath(__file__)), "..")
-
-
-def run(*arguments):
-    command = [os.environ["PROGRAM"], *arguments]
-    return subprocess.run(command, check=True, capture_output=True, text=True).stdout
+from harness import run, run_example
 
 
 def check_framed_panel():
-    with open(os.path.join(TOP, "README.md")) as readme:
-        section = readme.read().split("## Tucking ends under a frame\n")[1].split("\n## ")[0]
-    blocks = re.findall(r"(?:^    .*\n)+", section, re.M)
-    survey, command, report, first_tucks = map(textwrap.dedent, blocks)
-    arguments = command.split()[1:]
-
-    os.mkdir("tmp")
-    os.mkdir("examples")
-    shutil.copyfile(os.path.join(TOP, arguments[0]), arguments[0])
-    with open(arguments[0]) as example:
-        assert example.read() == survey
-    assert run(*arguments) == report
+    arguments, [first_tucks] = run_example("Tucking ends under a frame")
     listing = run(arguments[0], "--list")
     assert listing[listing.index("tucked end at") :].startswith(first_tucks), listing
 

@@ -4,17 +4,13 @@ import math
 import os
 import re
 import struct
-import subprocess
 import zlib
 
-EXAMPLE = os.path.join(os.path.dirname(os.path.abspath(__file__)), "..", "examples", "stars.survey")
+from harness import TOP, run
+
+EXAMPLE = os.path.join(TOP, "examples", "stars.survey")
 BORDER = (46, 36, 30)
 TINTS = {"surveyed": (238, 222, 190), "inferred": (126, 182, 214)}
-
-
-def run(*arguments):
-    command = [os.environ["PROGRAM"], *arguments]
-    return subprocess.run(command, check=True, capture_output=True, text=True).stdout
 
 
 class Png:

@@ -1,41 +1,16 @@
 #!/usr/bin/env python3
 """Runs README.md's worked repair as it's shown, and rebuilds many losses on a large wall."""
 import math
-import os
 import random
-import re
-import shutil
-import subprocess
-import textwrap
 
-TOP = os.path.join(os.path.dirname(os.path.abspath(__file__)), "..")
-
-
-def run(*arguments):
-    command = [os.environ["PROGRAM"], *arguments]
-    return subprocess.run(command, check=True, capture_output=True, text=True).stdout
+from harness import run, run_example, words
 
 
 def check_worked_repair():
-    with open(os.path.join(TOP, "README.md")) as readme:
-        section = readme.read().split("### A worked repair\n")[1].split("\n## ")[0]
-    blocks = re.findall(r"(?:^    .*\n)+", section, re.M)
-    survey, command, before, addition, after = map(textwrap.dedent, blocks)
-    arguments = command.split()[1:]
-
-    os.mkdir("tmp")
-    os.mkdir("examples")
-    shutil.copyfile(os.path.join(TOP, arguments[0]), arguments[0])
-    with open(arguments[0]) as example:
-        assert example.read() == survey
-    assert run(*arguments) == before
+    arguments, [addition, after] = run_example("A worked repair")
     with open(arguments[0], "a") as example:
         example.write(addition)
     assert run(*arguments) == after
-
-
-def words(points):
-    return " ".join(f"{point.real:.2f},{point.imag:.2f}" for point in points)
 
 
 def ring(center, radius, count, step=1):
@@ -58,13 +33,13 @@ def check_wall():
             center = 120 * complex(column, row)
             tips = ring(center, 60, 8, step=3)
             if row % 2 == 0 or column % 2 == 0:
-                survey.write(f"loop {words(tips)}\n")
+                survey.write(f"loop {words(tips, 2)}\n")
                 continue
             for index, tip in enumerate(tips):
                 ends = stop(tip, tips[index - 1]), stop(tip, tips[(index + 1) % 8])
-                survey.write(f"line {words([ends[0], tip, ends[1]])}\n")
-            left, middle, right = words([center - 120, center, center + 120]).split()
-            survey.write(f"loss {words(ring(center, 45, 40))}\n")
+                survey.write(f"line {words([ends[0], tip, ends[1]], 2)}\n")
+            left, middle, right = words([center - 120, center, center + 120], 2).split()
+            survey.write(f"loss {words(ring(center, 45, 40), 2)}\n")
             survey.write(f"copy {left} toward {middle} onto {middle} toward {right}\n")
 
     report = run("wall.survey", "-o", "wall.png")

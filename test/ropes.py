@@ -1,22 +1,17 @@
 #!/usr/bin/env python3
 """Draws long ropes, whose two strands are so close that no ground shows between them."""
-import os
 import resource
-import subprocess
+
+from harness import run, words
 
 
 def draw(lines):
     """Returns the report, and the seconds that it took on all cores together."""
     with open("rope.survey", "w") as survey:
         survey.write(f"width 10\n{lines}")
-    command = [os.environ["PROGRAM"], "rope.survey", "-o", "rope.png"]
     before = resource.getrusage(resource.RUSAGE_CHILDREN).ru_utime
-    report = subprocess.run(command, check=True, capture_output=True, text=True).stdout
+    report = run("rope.survey", "-o", "rope.png")
     return report, resource.getrusage(resource.RUSAGE_CHILDREN).ru_utime - before
-
-
-def words(points):
-    return " ".join(f"{point.real:.3f},{point.imag:.3f}" for point in points)
 
 
 def strand(count, swing):
@@ -24,14 +19,15 @@ def strand(count, swing):
 
 
 def straight(crossings):
-    return "".join(f"line {words(strand(crossings + 1, swing))}\n" for swing in (4, -4))
+    return "".join(f"line {words(strand(crossings + 1, swing), 3)}\n" for swing in (4, -4))
 
 
 def border(crossings):
     lines, count = "", crossings // 4
     for swing in (4, -4):
         side = [point - complex(7.5 * (count - 1), 7.5 * count) for point in strand(count, swing)]
-        lines += f"loop {words(point * 1j**turn for turn in range(4) for point in side)}\n"
+        points = [point * 1j**turn for turn in range(4) for point in side]
+        lines += f"loop {words(points, 3)}\n"
     return lines
 
 
@@ -50,7 +46,7 @@ def check_in_step(lay):
 
 def twined(crossings):
     """One strand is a single straight line, which goes through every crossing."""
-    return f"line -10,0 {15 * crossings + 10},0\nline {words(strand(crossings + 1, 8))}\n"
+    return f"line -10,0 {15 * crossings + 10},0\nline {words(strand(crossings + 1, 8), 3)}\n"
 
 
 check_quick(
