@@ -81,8 +81,8 @@
   it's half as thick as that distance. That holds for the two runs of one strap too, all the way
   round a rope ring and across a break in it. In a ring with only one crossing, they change places
   on the far side, across a border. The exception is a strap that lies under the one that it's
-  tucked under: its crossings are hidden there, as README.md says of a frame, unless those two
-  straps also cross before their bands part.
+  tucked under: its crossings with other straps are hidden there, as README.md says of a frame,
+  unless it also crosses the upper one before their bands part.
 - A line at the edge of a hidden band lies inside that edge, where the band's own border would. It
   goes at most halfway to a crossing's point, and makes up the rest on the other side if there's
   room. So a crossing at the end of a hidden strap can be at the very edge of a line.

@@ -1,34 +1,88 @@
 # Straps Woven Over and Under
 
-`straps` turns the surveyed center lines of a panel into interlaced bands with mitered corners. It
-traces the straps, keeps the crossings that you could still see, alternates the rest, lists the
-conflicts, and draws a PNG that prints at full size.
+`straps` draws full-size templates for restoring the interlaced bands on a damaged plaster panel.
+You give it a survey: the bands' center lines, their widths, and any crossings whose order you can
+still see. It traces each continuous band, which is called a strap, and weaves the other crossings
+alternately over and under. Then it prints a report, and saves a PNG that prints at full size.
+
+## A first template
+
+A survey is a text file, in millimeters. This one is examples/plait.survey:
+
+    # Two straps are plaited together, and only their first crossing can still be seen.
+    width 10
+    line 0,30 60,-30 120,30 180,-30
+    line 0,-30 60,30 120,-30 180,30
+    over 30,0 toward 60,30
+
+Each `line` is the center line of a band that's 10 mm wide. The `over` line says that at 30,0 the
+strap on top is the one that runs toward 60,30. Build the program, and run it:
 
     stet build -o tmp/straps
-    tmp/straps examples/stars.survey -o tmp/stars.png
+    tmp/straps examples/plait.survey -o tmp/plait.png
 
 That prints:
 
-    4 straps: 4 closed, 0 with ends
-    111 crossings: 11 surveyed, 100 inferred, 0 guessed
+    2 straps: 0 closed, 2 with ends
+    3 crossings: 1 surveyed, 2 inferred, 0 guessed
     0 conflicts
-    picture: 9142 x 6308 pixels, 774.024 x 534.078 mm, top left at -27,507
+    picture: 2457 x 1111 pixels, 208.026 x 94.065 mm, top left at -14,47
+
+Print tmp/plait.png at 100%, and not "fit to page". For a whole panel, try examples/stars.survey.
+
+### Reading the report
+
+The report first counts the straps, of which the closed ones are loops. It then counts the
+crossings, by how their order is known: here you saw one, and the other two follow from it. The last
+line gives the picture's size, and the place on the panel where its top left corner goes.
+
+A **conflict** is a stretch of strap that's over at both ends, or under at both. It comes from
+evidence that disagrees, or from a lost piece of strap. The report gives both of its crossings. What
+you saw is never reversed to avoid one.
+
+An **overlap without a crossing** is a place where two bands overlap by more than a border, though
+their center lines don't cross. It's usually a slip in the survey, and which of them is drawn on top
+means nothing.
+
+### Reading the picture
+
+The straps are the color of plain plaster, with dark borders, on a white ground. At each crossing,
+the color of the upper strap tells you how far to trust it. In the plait, the first crossing is
+plain and the other two are blue.
+
+| A crossing that's | is | because |
+|-|-|-|
+| surveyed | plain, like its strap | you saw it |
+| inferred | blue | what you saw settles it: the other way would have more conflicts |
+| guessed | red | some weave that keeps what you saw has it the other way, with no more conflicts |
+
+So a crossing is red if nothing woven with it was surveyed, or if it's a toss-up between surveyed
+ones that disagree.
+
+**On a damaged panel with conflicts, a blue crossing can be wrong.** Where lost pieces or tucked
+ends keep the lines themselves from alternating, a crossing may be blue though it could be turned
+along with others, even if that would leave fewer conflicts. One that could be turned alone is never
+blue.
+
+## Options
 
 | Option | |
 |-|-|
 | `-o`, `--out PATH` | Where to save the picture. Without it you get only the report. |
-| `--dpi N` | Pixels per inch, 300 unless you say. Print at 100%, and not "fit to page". |
+| `--dpi N` | Pixels per inch, 300 unless you say. |
 | `--strips MM` | Cut the picture into strips at most this high, for a plotter's roll. `--out` is then their folder. They meet edge to edge, with no overlap. |
 | `--list` | Also list every strap, every crossing as an `over` line, and every tucked end. |
 
+For example, this draws a panel in strips for a 200 mm roll:
+
     tmp/straps examples/stars.survey -o tmp/roll --dpi 600 --strips 200
 
-It exits with 0 even if there are conflicts or loose ends, with 1 for a mistake in the survey, with
-2 for a wrong option or a survey that it can't open, and with 3 if it can't save.
+The command exits with 0 even if there are conflicts or loose ends. It exits with 1 for a mistake in
+the survey, with 2 for a wrong option or a survey that it can't open, and with 3 if it can't save.
 
 ## The survey
 
-It's a text file in millimeters, with x to the right and **y up**. `#` begins a comment.
+Lengths are in millimeters, with x to the right and **y up**. `#` begins a comment.
 
     width 16                   # of the bands that follow, borders included
     loop 0,100 59,-81 -95,31 95,31 -59,-81  # a closed center line
@@ -41,29 +95,11 @@ It's a text file in millimeters, with x to the right and **y up**. `#` begins a 
 
 Enter the lines in any order and in any pieces. Two that meet end to end are one strap. Where four
 arms meet, the opposite ones are one strap, even if you entered two shapes that only touch. Where
-three meet, the straightest two go on, and the third ends in a tuck, or else in a crossing that
-takes its turn in both straps.
+three meet, the straightest two go on, and the third ends there. That makes a crossing, which takes
+its turn in both straps, unless the survey says `tuck`.
 
-A curve may be entered one piece to a line. If a piece shrinks to nothing at a crossing, it's let
-go, and its strap goes through that crossing or ends there. It has to be longer than `snap` and
-joined end to end to another line, and all that vanishes at one crossing has to be within ten times
-`snap`. Such a piece is also let go along the side of a corner that's spared, as below. Any other
-line that vanishes is refused as "too short to tell from a point", and so is one whose loss could
-break a strap or hide a crossing.
-
-### Sharp points
-
-It's best to enter a sharp point as just its tip, and a point well along each side. Near the tip the
-sides are within `snap` of each other, so points there can be snapped together, and spoil the miter.
-
-One kind of corner is spared. It's of **12 degrees or more**, inside a line or loop or where two
-lines meet end to end. Both of its sides are **straight to within 0.01 mm for ten times `snap`**,
-which is 5 mm unless you say, and nothing else comes within `snap` of that stretch. The points along
-it then make no difference to the corner. Other close points snap as usual, with no warning. So if
-you measured a point by hand, leave out the points near its tip, or lower `snap`.
-
-A sharp corner between two widths can have a spur, with no warning, where the wider piece's square
-end sticks out of the miter's side. It's about 3 mm where 12 and 20 mm bands meet at 23 degrees.
+Enter a sharp point as just its tip, and a point well along each side. Points that are closer to the
+tip can spoil its miter, as "Sharp points" explains below.
 
 ## Tucking ends under a frame
 
@@ -118,11 +154,11 @@ With `--list`, the tucks follow the crossings, from the top down and then from t
 
 ## Rebuilding a loss
 
+Where the plaster is gone, outline the loss. If the same pattern survives elsewhere on the panel,
+you can fill the loss with a copy of it.
+
     loss X,Y X,Y X,Y ...             # the outline of lost plaster
     copy A toward B onto C toward D  # fills the latest loss above it, and may end with `mirrored`
-
-Outlines may touch or overlap, and a point on one is outside it. One that crosses itself or encloses
-nothing is refused. An `over` line inside a loss holds as it does anywhere.
 
 A `copy` takes all your center lines, wherever they are in the file, and lays them down unscaled,
 with the point A on C, and the direction from A to B along that from C to D. `mirrored` first flips
@@ -130,40 +166,16 @@ them about the line through A and B. What falls inside the outline is added, wit
 without its `over` lines. Copies are made in the file's order, and each takes the earlier ones as
 your lines. A loss has one copy at most, and a mistake in its lines names the `copy` line.
 
-The report counts the center line and the crossings inside each loss, and lists its loose ends.
+Outlines may touch or overlap, and a point on one is outside it. One that crosses itself or encloses
+nothing is refused. An `over` line inside a loss holds as it does anywhere.
+
+The report counts the center line and the crossings inside each loss, and lists its **loose ends**.
 Those are all the ends of straps that are inside it, or within two of their widths of the outline.
-Two ends of a copy are loose too, if they meet only each other once all copies are made, and don't
-go on from one another in the repeat. That happens where the outline goes through a crossing, and
-its X is rebuilt as a V. Both are listed at the place where they meet, though they're drawn as one
-strap.
 
-### What gets joined
-
-Each end of a copied piece is lengthened or shortened along its own strap, to where it comes nearest
-to an end of one of your straps. The limits go by the width of your end:
-
-| | at most |
-|-|-|
-| The change in length | two widths |
-| From there to your end | half a width |
-| The angle between your end's last piece and the way that the copy goes on | 30 degrees |
-
-Each end meets one other at most. The closest fits go first, and among equals, the least change in
-length. The copy's end then moves onto yours, and drops its points that are within twice that move.
-A piece that meets no end, and stays within half its own width of the outline, is left out.
-
-Those rules don't join everything:
-- An end that's beyond any of the limits stays loose. So may one that stops just beside a corner of
-  the copy, or whose last piece is too short to point truly. Add a line across the gap, or correct
-  your end.
-- Two of your lines that meet end to end, as at a crossing on the edge of a loss, are one strap with
-  no end there. Stop them short of the crossing.
-- A copy is added even where you have lines. If it runs along one it's refused, and if it runs
-  beside one you get both. So leave out of the outline whatever you surveyed, or an earlier copy
-  filled, that reaches more than two widths into it.
-- A strap that really ends near the outline, even on another strap, can take that one's join.
-
-A copy that's lengthened past the outline is drawn plain there, so outline all that's lost.
+In the picture, the ground inside a loss is pale gray and a plain face is green, whether you entered
+that line or it was copied. Blue, red and borders don't change. A copy that's lengthened past the
+outline is drawn plain there, so outline all that's lost. The picture's size goes by the bands
+alone.
 
 ### A worked repair
 
@@ -205,21 +217,63 @@ Now it prints:
     loss 1: 341.397 mm of strap, 2 crossings, 0 loose ends
     picture: 5292 x 1111 pixels, 448.057 x 94.065 mm, top left at -14,47
 
-## The picture
+### What gets joined
 
-| A crossing that's | is | because |
-|-|-|-|
-| surveyed | plain, like its strap | you saw it |
-| inferred | blue | what you saw settles it: the other way would have more conflicts |
-| guessed | red | some weave that keeps what you saw has it the other way, with no more conflicts |
+Each end of a copied piece is lengthened or shortened along its own strap, to where it comes nearest
+to an end of one of your straps. The limits go by the width of your end:
 
-So a crossing is red if nothing woven with it was surveyed, or if it's a toss-up between surveyed
-ones that disagree. Where lost pieces or tucked ends keep the lines themselves from alternating, a
-toss-up may still be blue if it can only be turned along with other crossings, even if turning them
-would leave fewer conflicts. One that could be turned alone is never blue.
+| | at most |
+|-|-|
+| The change in length | two widths |
+| From there to your end | half a width |
+| The angle between your end's last piece and the way that the copy goes on | 30 degrees |
 
-Inside a loss the ground is pale gray and plain face is green, whether you entered that line or it
-was copied. Blue, red and borders don't change. The picture's size goes by the bands alone.
+Each end meets one other at most. The closest fits go first, and among equals, the least change in
+length. The copy's end then moves onto yours, and drops its points that are within twice that move.
+A piece that meets no end, and stays within half its own width of the outline, is left out.
+
+Those rules don't join everything:
+- An end that's beyond any of the limits stays loose. So may one that stops just beside a corner of
+  the copy, or whose last piece is too short to point truly. Add a line across the gap, or correct
+  your end.
+- Two of your lines that meet end to end, as at a crossing on the edge of a loss, are one strap with
+  no end there. Stop them short of the crossing.
+- A copy is added even where you have lines. If it runs along one it's refused, and if it runs
+  beside one you get both. So leave out of the outline whatever you surveyed, or an earlier copy
+  filled, that reaches more than two widths into it.
+- A strap that really ends near the outline, even on another strap, can take that one's join.
+
+Two ends of a copy are also loose if they meet only each other once all copies are made, and don't
+go on from one another in the repeat. That happens where the outline goes through a crossing, and
+its X is rebuilt as a V. Both are listed at the place where they meet, though they're drawn as one
+strap.
+
+## Fine points
+
+### Sharp points
+
+Near the tip of a sharp point, its sides are within `snap` of each other. So points that you give
+there can be snapped together, and spoil the miter.
+
+One kind of corner is spared. It's of **12 degrees or more**, inside a line or loop or where two
+lines meet end to end. Both of its sides are **straight to within 0.01 mm for ten times `snap`**,
+which is 5 mm unless you say, and nothing else comes within `snap` of that stretch. The points along
+it then make no difference to the corner. Other close points snap as usual, with no warning. So if
+you measured a point by hand, leave out the points near its tip, or lower `snap`.
+
+A sharp corner between two widths can have a spur, with no warning, where the wider piece's square
+end sticks out of the miter's side. It's about 3 mm where 12 and 20 mm bands meet at 23 degrees.
+
+### Very short pieces
+
+A curve may be entered one piece to a line. If snapping shrinks a piece to nothing at a crossing,
+the piece is let go, and its strap goes through that crossing or ends there. It has to be longer
+than `snap` and joined end to end to another line, and all that vanishes at one crossing has to be
+within ten times `snap`. Such a piece is also let go along the side of a corner that's spared. Any
+other line that vanishes is refused as "too short to tell from a point", and so is one whose loss
+could break a strap or hide a crossing.
+
+### Borders
 
 All of a band that's within `border` of its outline is dark wherever it shows, even where the strap
 breaks off just past a corner. No line is drawn where its pieces merely join.
@@ -228,11 +282,7 @@ Where three bands pile up, a line of one `border` is drawn wherever the strap th
 even at the edge of a hidden band. It never covers a crossing's own point, and may be thinner to
 avoid one.
 
-A conflict is a stretch of strap that's over at both ends, or under at both. It comes from evidence
-that disagrees, or from a lost piece of strap. The report gives both of its crossings.
-
-An overlap without a crossing is a place where two bands overlap by more than a border, though their
-center lines don't cross. Which of them is drawn on top means nothing.
+### Large panels
 
 A wall 3.6 m square with 19,500 crossings, at 600 dpi, is 7.4 billion pixels. On four cores that
 takes 3 seconds and 40 MB of memory, and makes a file of 240 MB. The whole survey is traced again
@@ -241,80 +291,34 @@ second, and a rope's time grows in step with its length.
 
 ## How sure it is
 
-Proved about the weave, for every survey that's accepted:
-- No `over` line is lost or reversed. The strap that it points along is on top, at a crossing or a
-  tuck within half a band's width of it. Just the crossings that have one are marked as surveyed.
-- With `tuck`, an end that's found on another strap is tucked under it, unless you saw it on top.
-  Nothing else is tucked, and a tuck is never also a crossing. Without `tuck`, every crossing that's
-  found stays one.
-- If every strap can alternate and keep your evidence, every strap does. Otherwise, no conflict
-  could be mended without making another. They may still not be the fewest possible.
-- Every stretch that fails to alternate is listed once as a conflict, and no other is.
-- Reversing an inferred crossing would make a new conflict, and reversing it alone would raise their
-  number. Reversing it along with others may not, and on a damaged panel that can even lower the
-  number. So where there are conflicts, it isn't proved that blue is the better way.
-- A guessed crossing could be the other way, in a weave that keeps your evidence and has no more
-  conflicts. If there's no conflict, the guessed ones are just those that no evidence reaches.
+These things are proved of the weave, for every survey that's accepted. The proofs take the straps
+and crossings as they were found, and end before anything is printed or drawn.
+- No `over` line is lost or reversed, and only the crossings that have one are marked as surveyed.
+- If every strap can alternate and keep your evidence, every strap does. Otherwise, the conflicts
+  are just the stretches that fail to alternate, and none could be mended without making another.
+  They may not be the fewest possible.
+- Reversing an inferred crossing alone would add to the conflicts. A guessed one could be the other
+  way with no more conflicts.
+- With `tuck`, just the ends that are found on another strap are tucked, unless you saw them on top.
 
-Those proofs begin after the survey has been read and its straps traced, and end before anything is
-printed or drawn. They take the crossings, and the stretches between them, as they were found. So
-it's only tested that a strap alternates past a tuck as if it weren't there. Nor do they say that an
-`over` line goes to the *nearest* crossing, that a survey is accepted, or that a run finishes. That
-each stretch joins two real crossings is checked on every run.
+These are proved too:
+- Before a file is saved or removed, its path is checked not to be the survey.
+- The pixels per meter match `--dpi`, to the nearest whole number, and the strips share out the rows
+  with no gap or overlap.
+- A copy only adds to your lines, before they're snapped. Of the ends that are found to fit, none is
+  paired twice. Every end that's measured to be in or near a loss is counted as loose.
 
-Also proved:
-- Before a picture is saved or an old strip removed, its path is checked not to be the survey. The
-  only other change that the command can make to files is to create folders.
-- The pixels per meter are your `--dpi`, to the nearest whole number. That the picture is drawn and
-  saved at that scale, and so prints at full size, is only tested.
-- The strips share out the picture's rows from top to bottom, with no gap or overlap, and none gets
-  more rows than the limit. Working out that limit from `--strips`, and drawing and saving the rows,
-  is only tested.
-- A copy only adds: all of your lines are traced, just as you gave them. That snapping then leaves
-  yours in place is only tested.
-- Every end that's measured to be inside a loss, or within two widths of it, is counted as loose.
-  Wherever a copy's ends are found to have wrongly met, that place is listed too. Finding those,
-  counting both of them, and measuring and printing the ends is only tested.
-- In pairing a copy's ends with yours, no end is used twice, and two that were found to fit are
-  never both left over. Finding the fits, taking the closest first and joining them is only tested.
-- The colors chosen for a loss never include plain face or white ground. That they're used
-  everywhere inside its outline is only tested.
+Everything else is only tested, mostly by comparing random surveys with slow models:
+- Reading the survey, tracing the straps, finding the crossings and matching each `over` line to the
+  nearest are only tested. The random panels have errors of up to half of `snap`, corners and
+  crossings at least 12 mm apart, and straps that cross at 20 degrees or more. Closer points and
+  shallower crossings are tried only in small figures.
+- It's only tested that a tuck has no say in the weave, and that the conflicts are the fewest
+  possible if the lines alone can alternate.
+- The report and the picture are only tested, including which strap shows, its color and borders,
+  the printed size and the strips' pixels. In tight knots and some crowded places the model leaves
+  the answer open, and the tests rely on the program's own outlines and layers.
+- Measuring losses, and finding and making a copy's joins, are only tested. The random repairs are
+  up to 1 mm out, and their breaks are at least 45 mm apart along a strap and clear of other lines.
 
-The rest is only tested:
-- Reading the survey, tracing the straps, and finding the crossings and the stretches between them.
-  Random panels are cut up, shuffled and measured with errors of up to half of `snap`, and what's
-  found is compared with the true panel. So is the whole report, with random evidence. Their corners
-  and crossings are at least 12 mm apart, and their straps cross at 20 degrees or more. Single
-  crossings, corners and junctions are also tried with points from 0.2 to 2 mm apart. Rings, and
-  corners that poke across a strap, are tried with each piece as a line of its own.
-- A corner that's spared has the same pieces as if only its tip were given. That's tried on random
-  corners, in a line, a loop, two lines or many, and each of its limits is tried from both sides.
-- Which crossing an `over` line goes to, and which lines are refused. That's compared with trying
-  every crossing. On shaky lines that cross at 3 degrees or more, it has to be kept or refused.
-- If the lines alone can alternate, the conflicts are the fewest possible, and every toss-up is
-  guessed, even if it takes several crossings to turn it. That's compared with every possible weave
-  of small puzzles, and the toss-ups also with those of baskets and of the random panels.
-- The strap that was put on top is the one that shows, with the right tint. No face shows within a
-  border of its band's outline, and no line crosses a face where pieces join. Random patterns are
-  compared with a model that works out its own outlines and layers. It leaves tight knots and some
-  crowded places open, and there the checks use the program's own outlines and layers. Narrow
-  loops and shaky lines are checked against their true center lines. Within a border of an edge in a
-  pile, the model allows a line without asking for one.
-- No crossing is reversed at any place that's nearest to it. That's tried on random tight ropes,
-  straight and in rings of one strap or two, on rings of three strands, and on wide stars. Their
-  pictures are the same whether each place weighs all of their crossings or only the near ones.
-- A point is reported as an overlap just if it goes more than a border into another band. Random
-  tangles report as many overlaps however their lines are shuffled.
-- The faces of two straps have a line between them, which leaves each crossing's point clear. That's
-  tried on random piles of up to five bands, and on stars.
-- The crossings are woven just as if each tucked end stopped short, down to the guesses. That's
-  tried on random framed panels, whose reports are also compared with the true panel. A survey
-  that's accepted without `tuck` is accepted with it. A straight frame looks the same as it does
-  with nothing tucked under it, if no crossing's point is under its band.
-- What's inside a loss, in the report and in the picture, is compared with a slow model on random
-  outlines. Each limit on joining is tried from both sides. A random panel's second repeat is
-  turned, mirrored, put up to 1 mm out and broken off roughly, and has to get back its straps and
-  crossings. Its breaks are at least 45 mm apart along a strap, and clear of other lines and ends.
-  Outlines are also put through crossings, junctions and corners, and up to 1 mm to either side.
-- The pixels match a slow renderer's, print at the surveyed size, and are the same wherever the
-  picture is cut. The PNGs are read back with zlib.
+It isn't proved that a good survey is accepted, or that a run finishes.

@@ -6,7 +6,7 @@ import re
 import struct
 import zlib
 
-from harness import TOP, run
+from harness import TOP, run, run_example
 
 EXAMPLE = os.path.join(TOP, "examples", "stars.survey")
 BORDER = (46, 36, 30)
@@ -39,18 +39,32 @@ class Png:
         assert inflater.eof and size == (self.width + 1) * self.height
 
 
-def check_example():
-    """At each crossing, the listed strap is whole, and has the tint that it should."""
-    report = run(EXAMPLE, "--list", "-o", "stars.png", "--dpi", "150")
-    assert "111 crossings: 11 surveyed, 100 inferred, 0 guessed\n0 conflicts\n" in report, report
-    left, top = map(float, re.search(r"top left at (\S+),(\S+)", report).groups())
-    png = Png("stars.png")
+def colors_of(png, left, top):
+    """Returns a function that gives the color at a place on the panel."""
     rows = b"".join(png.pieces())
 
     def color(x, y):
         column, row = int((x - left) * png.pixels_per_mm), int((top - y) * png.pixels_per_mm)
         index = rows[row * (png.width + 1) + 1 + column]
         return tuple(png.chunks[b"PLTE"][0][3 * index : 3 * index + 3])
+
+    return color
+
+
+def check_first_template():
+    """README.md's first example runs as it's shown, and its crossings have the colors it says."""
+    run_example("A first template")
+    color = colors_of(Png("tmp/plait.png"), left=-14, top=47)
+    expected = [TINTS["surveyed"], TINTS["inferred"], TINTS["inferred"]]
+    assert [color(x, 0) for x in (30, 90, 150)] == expected
+
+
+def check_example():
+    """At each crossing, the listed strap is whole, and has the tint that it should."""
+    report = run(EXAMPLE, "--list", "-o", "stars.png", "--dpi", "150")
+    assert "111 crossings: 11 surveyed, 100 inferred, 0 guessed\n0 conflicts\n" in report, report
+    left, top = map(float, re.search(r"top left at (\S+),(\S+)", report).groups())
+    color = colors_of(Png("stars.png"), left, top)
 
     def check_on_top(x, y, toward_x, toward_y, basis):
         angle = math.atan2(toward_y - y, toward_x - x)
@@ -154,6 +168,7 @@ def check_wall():
     assert checksum(strips) == checksum(["wall.png"])
 
 
+check_first_template()
 check_example()
 check_piles()
 check_wall()
